@@ -1,0 +1,62 @@
+fn Measures.need(edit self, text: Str) -> Int { @amount(Quantity.read(text), :needed) }
+fn Measures.supply(edit self, text: Str) -> Int { @amount(Quantity.read(text), :supplied) }
+
+fn measured_in(text: Str) -> Measures {
+  var measures = Measures.new()
+  measures.adopt_if_first(Quantity.read(text).unit)
+  measures
+}
+
+test "quantities are read as cooks write them" {
+  (written, shown) = each(
+    ("3", "3"),
+    ("1.5 Pounds", "1 1/2 lb"),
+    ("1 1/2 cup", "1 1/2 cups"),
+    ("1½ cups", "1 1/2 cups"),
+    ("½ bunches", "1/2 bunch"),
+    ("2 bunch", "2 bunches"),
+    ("500g", "500 g"),
+    ("8 fl oz", "8 fl oz"),
+    ("0.123 kg", "0.12 kg"),
+    ("0.001 kg", "a trace"),
+  )
+  expect Quantity.read(written).text() == shown
+}
+
+test "anything else is refused" {
+  text = each("", "lb", "-1 lb", "1/0 lb", "1 2 lb", "1,5 lb", "1e9", "1.2.3", "1-2 cups", "1 a b")
+  expect Quantity.read(text) fails Invalid { .. }
+}
+
+test "zero and huge amounts are refused" {
+  var measures = measured_in("1 lb")
+  expect measures.need(each("0 lb", "1000001 lb")) fails Invalid { .. }
+  expect measures.need("1000000 lb") == max_amount
+}
+
+test "units of one dimension convert exactly" {
+  (one, other) =
+    each(("1 lb", "16 oz"), ("1 cup", "48 tsp"), ("1 gal", "16 cups"), ("1 kg", "1000 g"))
+  var measures = measured_in(each(one, other))
+  expect measures.need(one) == measures.supply(other)
+  expect measures.supply(one) == measures.need(other)
+}
+
+test "a food's own measures link two dimensions" {
+  var garlic = measured_in("1 head")
+  expect garlic.need("3 cloves") fails Invalid { .. }
+  garlic.equate(Quantity.read("1 head"), Quantity.read("10 cloves"))
+  garlic.equate(Quantity.read("1 tsp"), Quantity.read("1 clove"))
+  expect garlic.text(garlic.need("1 tbsp")) == "0.30 head"
+  expect garlic.text_in(Quantity.read("1 clove").unit, garlic.need("1 tbsp")) == "3 cloves"
+  expect garlic.equate(Quantity.read("1 head"), Quantity.read("1 cup")) fails Invalid { .. }
+  expect garlic.equate(Quantity.read("1 lb"), Quantity.read("1 bag")) fails Invalid { .. }
+  expect garlic.equate(Quantity.read("1 head"), Quantity.read("0 oz")) fails Invalid { .. }
+}
+
+test "rounding never makes the parts of a package need more than the package" {
+  slices = each(1..60)
+  var bread = measured_in("1 lb")
+  bread.equate(Quantity.read("20 oz"), Quantity.read("{slices} slices"))
+  expect bread.need("1 slice") * slices <= bread.supply("20 oz")
+}
