@@ -1,0 +1,28 @@
+fn read(text: Str) -> List<Section> { sections(Source { name: "f", text }) }
+
+test "headings, fields, entries and comments" {
+  found =
+    read("# Soups\r\nRecipe  Pea soup:\r\n\tTakes : 1 hour # or so\r\n\r\n  2 cups  peas\npantry")
+  expect found.map(section => section.kind) == [:recipe, :pantry]
+  expect found[0].name() == "Pea soup"
+  expect found[0].required("takes") == Line { place: "f:3", text: "1 hour" }
+  expect found[0].entries == [Line { place: "f:5", text: "2 cups peas" }]
+}
+
+test "a label's items are gathered from all of its lines" {
+  maya = read("person Maya\n  avoids: nuts, egg\n  avoids: soy")[0]
+  expect maya.items("avoids").map(item => item.text) == ["nuts", "egg", "soy"]
+  expect maya.optional("avoids") fails Mistake { place: "f:3", .. }
+  expect maya.required("age") fails Mistake { place: "f:1", .. }
+}
+
+test "a line that doesn't fit the layout is reported" {
+  line = each("avoids: nuts", "food", "week 12", "person A, B", "  avoids:", "# a\r  avoids: b")
+  expect read("person Maya\n{line}\n") fails Mistake { place: "f:2", .. }
+  expect read("  avoids: nuts") fails Mistake { place: "f:1", .. }
+}
+
+test "a line that no reader would look at is reported" {
+  maya = read("person Maya\n  {each("avoid: nuts", "avoids nuts")}")[0]
+  expect maya.allow_only(["avoids"]) fails Mistake { place: "f:2", .. }
+}
