@@ -1,0 +1,165 @@
+// The foods that the family knows: how each is sold, how long it keeps and what's in it.
+import ./calendar { Days, read_days }
+import ./names
+import ./outline { Line, Section }
+import ./quantities { Invalid, Measures, PositiveAmount, Purpose, Quantity, leading_number }
+
+pub type FoodId = index of Catalog.foods
+pub type Catalog { pub foods: List<Food> = [], by_name: Map<Text, FoodId> = Map() }
+
+// An allergen, such as "dairy", is only ever part of other foods. Servings are what's left of a
+// dish that was cooked in a whole batch.
+pub type FoodKind = allergen | ingredient | servings
+
+pub data Food {
+  name: Text,
+  kind: FoodKind,
+  keeping: Keeping = Keeping {},
+  contains: List<FoodId> = [],
+  aisle: Text = "",
+  packages: List<Package> = [],
+  measures: Measures = Measures.new(),
+}
+
+pub data Package { size: PositiveAmount, label: Quantity, is_frozen: Bool }
+
+// A keeping time of none has no end. A food with no time for thawing is never frozen.
+pub data Keeping {
+  fresh: Days? = none,
+  opened: Days? = none,
+  frozen: Days? = none,
+  thawed: Days = 0,
+  thawing: Days? = none,
+}
+
+// An amount of one food, and how it was written.
+pub data Portion { food: FoodId, amount: PositiveAmount, written: Quantity }
+
+pub fn Catalog.new(sections: [Section]) -> Catalog {
+  var catalog = Catalog {}
+  food_sections = sections.filter(section => section.kind is :food)
+  for section in food_sections {
+    if catalog.by_name.has(names.noun_key(section.name())) {
+      fail section.heading.mistake("there's already a food called \"{section.name()}\"")
+    }
+
+    catalog.add_named(read_food(section))
+  }
+
+  for section in sections {
+    if section.kind is :allergens { catalog.add_allergens(section) }
+  }
+
+  for at, section in food_sections {
+    catalog.foods[at].contains = section.items("contains").map(item => catalog.find(item))
+  }
+
+  catalog
+}
+
+pub fn Catalog.add(edit self, take food: Food) -> FoodId {
+  @foods.push(food)
+  FoodId.at(@foods, @foods.size - 1)
+}
+
+fn Catalog.add_named(edit self, food: Food) {
+  id = @add(food)
+  @by_name[names.noun_key(food.name)] = id
+}
+
+// An allergen may share a food's name, as "peanuts" does, and then they're the same thing.
+fn Catalog.add_allergens(edit self, section: Section) {
+  section.allow_only([], has_entries: true)
+  for item in section.entries.flat_map(entry => entry.items()) {
+    if not @by_name.has(names.noun_key(item.text)) {
+      @add_named(Food { name: item.text, kind: :allergen })
+    }
+  }
+}
+
+// Finds a food or an allergen. An unknown name is a mistake, or a typo could hide an allergy.
+pub fn Catalog.find(self, name: Line) -> FoodId {
+  @by_name.get(names.noun_key(name.text))
+    else fail name.mistake("\"{name.text}\" is neither a food nor listed under \"allergens\"")
+}
+
+// Reads text such as "2 onions" or "1/2 cup of rice".
+pub fn Catalog.portion(edit self, text: Str, purpose: Purpose) -> Portion {
+  (number, rest) = leading_number(text) else fail Invalid {
+    message: "expected an amount and a food, such as 2 cups rice, not \"{text}\"",
+  }
+
+  words = rest.words().list()
+  for unit_words in 0..min(words.size, 3) {
+    written = Quantity.of(number, words[..unit_words].join(" ")) else continue
+    name = words[unit_words..].join(" ")
+    food = @by_name.get(names.noun_key(name.trim_prefix("of "))) else continue
+    if @foods[food].kind is :allergen { continue }
+    return Portion { food, amount: @foods[food].measures.amount(written, purpose), written }
+  }
+
+  fail Invalid { message: "no \"food\" section matches \"{rest}\"" }
+}
+
+fn read_food(section: Section) -> Food {
+  section.allow_only([
+    "aisle", "sold", "measures", "contains", "keeps", "keeps opened", "keeps frozen",
+    "keeps thawed", "thaws",
+  ])
+  var food = Food { name: section.name(), kind: :ingredient, keeping: read_keeping(section) }
+  sold = section.all("sold")
+  if sold.first() is some(first) {
+    food.aisle = section.required("aisle").text
+    food.measures.adopt_if_first(first.read(text => Quantity.read(text.cut(',').0.trim())).unit)
+  }
+
+  for line in section.all("measures") { line.read(text => add_measure(edit food.measures, text)) }
+  for line in sold {
+    package = line.read(text => read_package(edit food.measures, text))
+    if package.is_frozen { food.check_can_freeze(line) }
+    food.packages.push(package)
+  }
+
+  food
+}
+
+pub fn Food.check_can_freeze(self, line: Line) {
+  if @keeping.thawing is not none { return }
+  fail line.mistake(
+    "\"{@name}\" needs a \"thaws:\" line. If it's cooked without thawing, leave out \"frozen\""
+  )
+}
+
+fn add_measure(edit measures: Measures, text: Str) {
+  (left, some(right)) = text.cut('=')
+    else fail Invalid { message: "expected two equal amounts, such as 1 head = 10 cloves" }
+
+  measures.equate(Quantity.read(left.trim()), Quantity.read(right.trim()))
+}
+
+fn read_package(edit measures: Measures, text: Str) -> Package {
+  (size, note) = text.cut(',')
+  if note is some(word) and names.key(word) != "frozen" {
+    fail Invalid { message: "only \"frozen\" can follow a size. Give each size its own line" }
+  }
+
+  label = Quantity.read(size.trim())
+  Package { size: measures.amount(label, :supplied), label, is_frozen: note is not none }
+}
+
+// "keeps" is required, since a forgotten line would otherwise let meat keep forever.
+fn read_keeping(section: Section) -> Keeping {
+  Keeping {
+    fresh: read_limit(section.required("keeps")),
+    opened: read_limit(section.optional("keeps opened")),
+    frozen: read_limit(section.optional("keeps frozen")),
+    thawed: optional_days(section.optional("keeps thawed")) else 0,
+    thawing: optional_days(section.optional("thaws")),
+  }
+}
+
+fn read_limit(line: Line?) -> Days? {
+  if names.key((try line).text) == "forever" { none } else { optional_days(line) }
+}
+
+pub fn optional_days(line: Line?) -> Days? { (try line).read(text => read_days(text)) }
