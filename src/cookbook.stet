@@ -1,0 +1,181 @@
+// Recipes, and how much of each food they take and leave for a number of people.
+import ./calendar { Minutes, read_minutes }
+import ./catalog { Catalog, Food, FoodId, Keeping, Portion, optional_days }
+import ./names
+import ./outline { Line, Section }
+import ./quantities { Amount, Invalid, Purpose, Quantity, max_amount, parts_per_unit }
+
+// The limit keeps a scaled amount from overflowing.
+pub type HeadCount = Int where 1 <= it <= 1000
+
+pub type RecipeId = index of Cookbook.recipes
+pub type Cookbook { pub recipes: List<Recipe> = [], by_name: Map<Text, RecipeId> = Map() }
+
+pub data Recipe {
+  name: Text,
+  minutes: Minutes,
+  serves: HeadCount,
+  cooking: Cooking,
+  needs: List<Portion>,
+  leaves: List<Portion> = [],
+}
+
+// A roast can't be scaled, so it's cooked whole, and what nobody eats becomes the food `servings`.
+pub type Cooking = scaled | whole_batches(servings: FoodId)
+
+pub data FoodAmount { food: FoodId, amount: Amount }
+
+pub fn Recipe.batches(self, diners: HeadCount) -> Int { diners.ceil_div(@serves) }
+
+pub fn Recipe.amount_needed(self, need: Portion, diners: HeadCount) -> Amount {
+  if @cooking is :whole_batches(_) { return need.amount * @batches(diners) }
+
+  // Nobody cooks with three quarters of an egg.
+  if need.written.is_plain_count() and need.written.is_whole() {
+    count = need.written.number.to_int(1, max_amount)
+    if count is some(things) {
+      return share(need.amount, (things * diners).ceil_div(@serves), things, :floor)
+    }
+  }
+
+  share(need.amount, diners, @serves, :floor)
+}
+
+fn share(amount: Amount, part: Int, whole: Int, rounding: Round) -> Amount {
+  amount.mul_div(part, whole, rounding) else panic("amounts and head counts are limited")
+}
+
+pub fn Recipe.inputs(self, diners: HeadCount) -> List<FoodAmount> {
+  @needs.map(need => FoodAmount { food: need.food, amount: @amount_needed(need, diners) })
+}
+
+// What's left for later evenings.
+pub fn Recipe.outputs(self, diners: HeadCount) -> List<FoodAmount> {
+  match @cooking {
+    :scaled => @leaves.map(left => FoodAmount {
+      food: left.food,
+      amount: share(left.amount, diners, @serves, :ceiling),
+    })
+    :whole_batches(servings) => {
+      batches = @batches(diners)
+      var outputs =
+        @leaves.map(left => FoodAmount { food: left.food, amount: left.amount * batches })
+      spare = batches * @serves - diners
+      if spare > 0 {
+        outputs.push(FoodAmount { food: servings, amount: spare * parts_per_unit })
+      }
+
+      outputs
+    }
+  }
+}
+
+// Every food that this recipe can leave, for any number of people.
+pub fn Recipe.leftovers(self) -> List<FoodId> {
+  var foods = @leaves.map(left => left.food)
+  if @cooking is :whole_batches(servings) { foods.push(servings) }
+  foods
+}
+
+// Adds to the catalog a food for the spare servings of each dish that's cooked whole.
+pub fn Cookbook.new(sections: [Section], edit catalog: Catalog) -> Cookbook {
+  var cookbook = Cookbook {}
+  for section in sections {
+    if section.kind is not :recipe { continue }
+    recipe = read_recipe(section, edit catalog)
+    cookbook.add(recipe, section.heading)
+    if section.optional("reheats") is some(line) { cookbook.add(reheated(recipe, line), line) }
+  }
+
+  cookbook
+}
+
+fn Cookbook.add(edit self, recipe: Recipe, line: Line) {
+  key = names.key(recipe.name)
+  if @by_name.has(key) {
+    fail line.mistake("there's already a recipe called \"{recipe.name}\"")
+  }
+
+  @recipes.push(recipe)
+  @by_name[key] = RecipeId.at(@recipes, @recipes.size - 1)
+}
+
+pub fn Cookbook.find(self, name: Line) -> RecipeId {
+  @by_name.get(names.key(name.text)) else fail name.mistake("no recipe is called \"{name.text}\"")
+}
+
+fn read_recipe(section: Section, edit catalog: Catalog) -> Recipe {
+  section.allow_only(["takes", "serves", "batch", "leaves", "keeps", "reheats"], has_entries: true)
+  if section.entries.is_empty() {
+    fail section.heading.mistake("this recipe has no ingredients")
+  }
+
+  Recipe {
+    name: section.name(),
+    minutes: section.required("takes").read(text => read_minutes(text)),
+    serves: section.required("serves").read(text => read_head_count(text)),
+    needs: read_portions(section.entries, :needed, edit catalog),
+    leaves: read_portions(section.all("leaves"), :supplied, edit catalog),
+    cooking: read_cooking(section, edit catalog),
+  }
+}
+
+pub fn read_head_count(text: Str) -> HeadCount {
+  if text.parse_digits(10) is some(number) and HeadCount.of(number) is some(count) { return count }
+  fail Invalid { message: "expected a number of people from 1 to 1000, not \"{text}\"" }
+}
+
+fn read_portions(lines: [Line], purpose: Purpose, edit catalog: Catalog) -> List<Portion> {
+  var portions = List<Portion>(), totals = Map<FoodId, Int>()
+  for line in lines {
+    portion = line.read(text => catalog.portion(text, purpose))
+    edit total = totals.get_or_insert(portion.food, 0)
+    total += portion.amount
+    if total > max_amount {
+      fail line.mistake("that makes over a million units of this food")
+    }
+
+    portions.push(portion)
+  }
+
+  portions
+}
+
+fn read_cooking(section: Section, edit catalog: Catalog) -> Cooking {
+  keeps = section.optional("keeps")
+  if (keeps is none) != (section.optional("reheats") is none) {
+    fail section.heading.mistake("spare servings need both \"keeps:\" and \"reheats:\"")
+  }
+
+  batch = section.optional("batch") else {
+    if keeps is some(line) {
+      fail line.mistake("only \"batch: whole\" leaves spare servings")
+    }
+
+    return :scaled
+  }
+
+  if names.key(batch.text) != "whole" { fail batch.mistake("expected \"batch: whole\"") }
+  var servings = Food {
+    name: section.name(),
+    kind: :servings,
+    keeping: Keeping { fresh: optional_days(keeps) else 0 },
+  }
+
+  servings.measures.adopt_if_first(one_serving().unit)
+  :whole_batches(catalog.add(servings))
+}
+
+fn one_serving() -> Quantity { Quantity.of(1.0, "serving") else panic("a word is a unit") }
+
+// A night of leftovers is an ordinary recipe, so that every rule covers it too.
+fn reheated(original: Recipe, reheats: Line) -> Recipe {
+  :whole_batches(servings) = original.cooking else panic("only a whole batch may say reheats")
+  Recipe {
+    name: "Leftover {original.name}",
+    minutes: reheats.read(text => read_minutes(text)),
+    serves: 1,
+    cooking: :scaled,
+    needs: [Portion { food: servings, amount: parts_per_unit, written: one_serving() }],
+  }
+}

@@ -1,0 +1,64 @@
+import ./outline { Mistake, Source, sections }
+
+type Kitchen { catalog: Catalog, cookbook: Cookbook }
+
+fn read(recipes: Str) -> Kitchen {
+  foods = ["eggs", "rice", "fried rice"].map(name => "food {name}\n  keeps: 3 days\n").join("")
+  found = sections(Source { name: "f", text: "{recipes}\n{foods}" })
+  var catalog = Catalog.new(found)
+  cookbook = Cookbook.new(found, edit catalog)
+  Kitchen { catalog, cookbook }
+}
+
+fn Kitchen.shown(self, amounts: [FoodAmount]) -> Text {
+  amounts
+    .map(part => {
+      food = @catalog.foods[part.food]
+      "{food.measures.text(part.amount)} {food.name}"
+    })
+    .join(", ")
+}
+
+const bowl = "recipe Bowl\n  takes: 20 min\n  serves: 4\n  3 eggs\n  2 cups rice\n"
+
+test "a recipe is scaled to the diners, and whole things are rounded up" {
+  kitchen = read("{bowl}  leaves: 1 cup fried rice")
+  recipe = kitchen.cookbook.recipes[0]
+  expect kitchen.shown(recipe.inputs(4)) == "3 eggs, 2 cups rice"
+  expect kitchen.shown(recipe.inputs(3)) == "3 eggs, 1 1/2 cups rice"
+  expect kitchen.shown(recipe.inputs(6)) == "5 eggs, 3 cups rice"
+  expect kitchen.shown(recipe.outputs(3)) == "3/4 cup fried rice"
+}
+
+test "whole batches leave spare servings" {
+  kitchen = read("{bowl}  batch: whole\n  leaves: 1 cup fried rice")
+  recipe = kitchen.cookbook.recipes[0]
+  expect kitchen.shown(recipe.inputs(1)) == "3 eggs, 2 cups rice"
+  expect kitchen.shown(recipe.inputs(5)) == "6 eggs, 4 cups rice"
+  expect kitchen.shown(recipe.outputs(4)) == "1 cup fried rice"
+  expect kitchen.shown(recipe.outputs(5)) == "2 cups fried rice, 3 servings Bowl"
+}
+
+test "a dish that reheats is also a dinner of leftovers" {
+  kitchen = read("{bowl}  batch: whole\n  keeps: 2 days\n  reheats: 5 min")
+  leftover = kitchen.cookbook.recipes[1]
+  expect leftover.name == "Leftover Bowl" and leftover.minutes == 5
+  expect kitchen.shown(leftover.inputs(3)) == "3 servings Bowl"
+  expect kitchen.catalog.foods[leftover.needs[0].food].keeping.fresh == 2
+}
+
+test "a mistake in a recipe is reported at its line" {
+  line = each(
+    "  1 cup saffron",
+    "  2 lb rice",
+    "  1000000 eggs",
+    "  batch: half",
+    "  keeps: 2 days\n  reheats: 5 min",
+    "recipe Air\n  takes: 1 min\n  serves: 1",
+    "recipe Egg\n  serves: 1\n  1 egg",
+    "recipe Egg\n  batch: whole\n  takes: 1 min\n  serves: 1\n  1 egg\n  reheats: 1 min",
+    bowl[..],
+  )
+  expect read("{bowl}{line}") fails Mistake { place: "f:6", .. }
+  expect read(bowl.replace("serves: 4", "serves: 0")) fails Mistake { place: "f:3", .. }
+}
