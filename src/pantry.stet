@@ -1,0 +1,114 @@
+// What's already in the cupboard, the refrigerator and the freezer.
+import ./calendar { Calendar, Day, read_date }
+import ./catalog { Catalog, Food, FoodId, Portion }
+import ./names
+import ./outline { Line, Section }
+import ./quantities { Invalid, PositiveAmount, max_amount }
+
+// One package or container, which is opened or thawed as a whole.
+pub data Stock { food: FoodId, amount: PositiveAmount, history: History }
+
+// `since` is the day on which the food was bought or cooked.
+pub data History {
+  since: Day? = none,
+  opened: Day? = none,
+  use_by: Day? = none,
+  is_frozen: Bool = false,
+}
+
+// Each package is followed separately, so a slip such as "99999999 x" has to be refused.
+type PackageCount = Int where 1 <= it <= 10_000
+
+pub fn read_pantry(sections: [Section], calendar: Calendar, edit catalog: Catalog) -> List<Stock> {
+  var pantry = List<Stock>(), totals = Map<FoodId, Int>()
+  for section in sections {
+    if section.kind is not :pantry { continue }
+    section.allow_only([], has_entries: true)
+    for line in section.entries {
+      for stock in read_entry(line, calendar, edit catalog) {
+        edit total = totals.get_or_insert(stock.food, 0)
+        total += stock.amount
+        if total > max_amount {
+          fail line.mistake("that makes over a million units of this food")
+        }
+
+        pantry.push(stock)
+      }
+    }
+  }
+
+  pantry
+}
+
+// Reads a line such as "2 x 1 lb ground beef, frozen, bought 2026-12-20".
+fn read_entry(line: Line, calendar: Calendar, edit catalog: Catalog) -> List<Stock> {
+  items = line.items()
+  (copies, portion) = items[0].read(text => read_packages(text, edit catalog))
+  var history = History {}
+  for item in items[1..] {
+    item.read(text => history.add_note(names.key(text), calendar))
+  }
+
+  food = catalog.foods[portion.food]
+  if history.is_frozen { food.check_can_freeze(line) }
+  keeping_time = if history.is_frozen { food.keeping.frozen } else { food.keeping.fresh }
+  if keeping_time is not none and history.since is none and history.use_by is none {
+    fail line.mistake(
+      "\"{food.name}\" can spoil, so add a \"use by\", \"bought\" or \"cooked\" date"
+    )
+  }
+
+  each_is_sealed = food.keeping.opened is not none or history.is_frozen
+  pieces = if each_is_sealed { whole_pieces(portion, food) } else { 1 }
+  count = PackageCount.of(copies * pieces) else fail line.mistake("that's over 10,000 packages")
+  List.filled(count, Stock { food: portion.food, amount: portion.amount / pieces, history })
+}
+
+fn read_packages(text: Str, edit catalog: Catalog) -> (PackageCount, Portion) {
+  (before, after) = text.replace(" × ", " x ").cut_text(" x ")
+  if after is some(rest) and before.parse_digits(10) is some(number) {
+    copies = PackageCount.of(number) else fail Invalid { message: "expected 1 to 10,000 packages" }
+    return (copies, catalog.portion(rest, :supplied))
+  }
+
+  (1, catalog.portion(text, :supplied))
+}
+
+// "3 cans" are three packages if the store sells "1 can". But "3 lb" may well be one.
+fn whole_pieces(portion: Portion, food: Food) -> Int {
+  written = portion.written
+  is_sold_singly = food.packages.any(package => {
+    package.label.number == 1.0 and package.label.unit == written.unit
+  })
+
+  if not (is_sold_singly and written.counts_things() and written.is_whole()) { return 1 }
+  written.number.to_int(1, portion.amount) else 1
+}
+
+fn History.add_note(edit self, note: Str, calendar: Calendar) {
+  if note == "frozen" {
+    @is_frozen = true
+    return
+  }
+
+  (label, date) = note.cut_last(' ')
+  edit slot = match label {
+    "bought" | "cooked" => @since
+    "opened" => @opened
+    "use by" => @use_by
+    else => fail Invalid {
+      message: "expected frozen, or a date after bought, cooked, opened or use by, not \"{note}\"",
+    }
+  }
+
+  if slot is not none {
+    fail Invalid { message: "\"{note}\" repeats an earlier date" }
+  }
+
+  day = calendar.day_of(read_date(date else ""))
+  if day > 0 and label != "use by" {
+    fail Invalid { message: "\"{note}\" is after the week starts" }
+  }
+
+  slot = day
+}

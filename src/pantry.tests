@@ -1,0 +1,55 @@
+import ./outline { Mistake, Source, sections }
+import ./quantities { parts_per_unit }
+
+const foods = """
+  food beans
+    aisle: Cans
+    sold: 1 can
+    keeps: forever
+    keeps opened: 3 days
+  food beef
+    aisle: Meat
+    sold: 1 lb
+    keeps: 2 days
+    thaws: 1 day
+  """
+
+fn read(line: Str) -> List<Stock> {
+  found = sections(Source { name: "f", text: "pantry\n  {line}\n{foods}" })
+  var catalog = Catalog.new(found)
+  read_pantry(found, Calendar { start: read_date("2027-01-10") }, edit catalog)
+}
+
+fn sizes(line: Str) -> List<F64> {
+  read(line).map(stock => F64(stock.amount) / F64(parts_per_unit))
+}
+
+test "dates are counted from the start of the week" {
+  stock = read("8 oz beef, Bought 2027-01-08, opened 2027-01-09, use by 2027-01-12")[0]
+  expect stock.history == History { since: -2, opened: -1, use_by: 2 }
+  expect read("1 lb beef, frozen")[0].history == History { is_frozen: true }
+}
+
+test "a line is one package unless it counts them" {
+  expect sizes("2 lb beef, frozen") == [2.0]
+  expect sizes("2 x 1 lb beef, frozen") == [1.0, 1.0]
+  expect sizes("3 cans beans") == [1.0, 1.0, 1.0]
+  expect sizes("1/2 can beans, opened 2027-01-09") == [0.5]
+}
+
+test "a mistake in the pantry is reported at its line" {
+  line = each(
+    "1 lb beef",
+    "1 lb beef, opened 2027-01-09",
+    "1 lb beef, bought 2027-01-11",
+    "1 lb beef, use by tuesday",
+    "1 lb beef, use by 2027-01-11, use by 2027-01-19",
+    "1 lb beef, use by: 2027-01-11",
+    "1 can beans, opened",
+    "1 can beans, frozen",
+    "0 x 1 can beans",
+    "10001 cans beans",
+    "2 x 1000000 lb beef, frozen",
+  )
+  expect read(line) fails Mistake { place: "f:2", .. }
+}
