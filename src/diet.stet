@@ -1,0 +1,128 @@
+// What a person can't eat, followed through prepared foods and leftovers.
+import ./catalog { Catalog, FoodId }
+import ./cookbook { Recipe }
+import ./household { Household }
+import ./week { Person }
+
+// Whether `part` goes straight into `whole`, by its label or by a recipe that leaves it. If several
+// recipes leave the same food, it's taken to hold what any of them uses, since nothing says which
+// one made the leftovers in the pantry.
+spec fn goes_into(household: Household, part: FoodId, whole: FoodId) -> Bool {
+  is_on_label(household.catalog, part, whole)
+    or any recipe in household.cookbook.recipes { takes(recipe, part) and leaves(recipe, whole) }
+}
+
+spec fn is_on_label(catalog: Catalog, part: FoodId, whole: FoodId) -> Bool {
+  0 <= Int(whole) < catalog.foods.size and catalog.foods[Int(whole)].contains.has(part)
+}
+
+spec fn takes(recipe: Recipe, food: FoodId) -> Bool {
+  any need in recipe.needs { need.food == food }
+}
+
+spec fn leaves(recipe: Recipe, food: FoodId) -> Bool {
+  (any left in recipe.leaves { left.food == food })
+    or (recipe.cooking is :whole_batches(servings) and servings == food)
+}
+
+// The foods that the person avoids, and all that those go into.
+pub fn forbidden_foods(household: Household, person: Person) -> Set<FoodId> {
+  claim every food in person.avoids { result.has(food) }
+  claim every part: FoodId, whole: FoodId {
+    if result.has(part) and goes_into(household, part, whole) { result.has(whole) }
+  }
+
+  var forbidden = Set.of(person.avoids)
+  loop {
+    invariant every food in person.avoids { forbidden.has(food) }
+
+    more = foods_made_with(household, forbidden).filter(food => not forbidden.has(food))
+    if more.is_empty() { return forbidden }
+    forbidden.extend(more)
+  }
+}
+
+fn foods_made_with(household: Household, parts: Set<FoodId>) -> List<FoodId> {
+  claim every part: FoodId, whole: FoodId {
+    if parts.has(part) and goes_into(household, part, whole) { result.has(whole) }
+  }
+
+  labeled_with(household.catalog, parts) + left_from(household.cookbook.recipes, parts)
+}
+
+fn labeled_with(catalog: Catalog, parts: Set<FoodId>) -> List<FoodId> {
+  claim every part: FoodId, whole: FoodId {
+    if parts.has(part) and is_on_label(catalog, part, whole) { result.has(whole) }
+  }
+
+  var found = List<FoodId>()
+  for at, food in catalog.foods {
+    invariant every part: FoodId, whole: FoodId {
+      if Int(whole) < at and parts.has(part) and is_on_label(catalog, part, whole) {
+        found.has(whole)
+      }
+    }
+
+    if food.contains.any(part => parts.has(part)) { found.push(FoodId.at(catalog.foods, at)) }
+  }
+
+  found
+}
+
+fn left_from(recipes: [Recipe], parts: Set<FoodId>) -> List<FoodId> {
+  claim every recipe in recipes {
+    every part: FoodId, whole: FoodId {
+      if parts.has(part) and takes(recipe, part) and leaves(recipe, whole) { result.has(whole) }
+    }
+  }
+
+  var found = List<FoodId>()
+  for at, recipe in recipes {
+    invariant every done in recipes[..at] {
+      every part: FoodId, whole: FoodId {
+        if parts.has(part) and takes(done, part) and leaves(done, whole) { found.has(whole) }
+      }
+    }
+
+    if first_forbidden(recipe, parts) is not none { found.append(recipe.leftovers()) }
+  }
+
+  found
+}
+
+pub fn first_forbidden(recipe: Recipe, forbidden: Set<FoodId>) -> FoodId? {
+  claim (result is none) == every need in recipe.needs { not forbidden.has(need.food) }
+
+  recipe.needs.first_where(need => forbidden.has(need.food))?.food
+}
+
+// A trail of foods, each going into the next, however long. If it starts at something that the
+// person avoids and ends in a recipe, then that recipe is ruled out for them.
+pub proof fn no_trail_reaches_the_plate(
+  household: Household,
+  person: Person,
+  trail: [FoodId],
+  recipe: Recipe,
+) {
+  require trail.size > 0 and person.avoids.has(trail[0]) and takes(recipe, trail[trail.size - 1])
+  require every at in 1..trail.size { goes_into(household, trail[at - 1], trail[at]) }
+  claim if forbidden_foods(household, person) returns forbidden {
+    first_forbidden(recipe, forbidden) is not none
+  }
+
+  if forbidden_foods(household, person) returns forbidden {
+    stays_forbidden(household, forbidden, trail, trail.size - 1)
+  }
+}
+
+proof fn stays_forbidden(household: Household, forbidden: Set<FoodId>, trail: [FoodId], end: Int) {
+  require 0 <= end < trail.size and forbidden.has(trail[0])
+  require every at in 1..trail.size { goes_into(household, trail[at - 1], trail[at]) }
+  require every part: FoodId, whole: FoodId {
+    if forbidden.has(part) and goes_into(household, part, whole) { forbidden.has(whole) }
+  }
+
+  claim forbidden.has(trail[end])
+
+  if end > 0 { stays_forbidden(household, forbidden, trail, end - 1) }
+}
