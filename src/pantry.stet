@@ -111,4 +111,7 @@ fn History.add_note(edit self, note: Str, calendar: Calendar) {
   }
 
   slot = day
+
+  // What was cooked at home has never been sealed.
+  if label == "cooked" { @add_note("opened {date else ""}", calendar) }
 }

@@ -1,0 +1,227 @@
+// A lot is some of one food with one history, such as a package, or what a dinner left. Food can
+// only be used by drawing it from a lot, so the claims on Lot cover every amount in a plan.
+import ./calendar { Day, Days }
+import ./catalog { Keeping, Package }
+import ./pantry { History, Stock }
+import ./quantities { Amount }
+
+pub type Origin =
+  | pantry(stock: Stock, first_day: Day)
+  | bought(Purchase)
+  | cooked(day: Day, amount: Amount)
+
+// These packages are all opened on the same evening.
+pub data Purchase { day: Day, package: Package, count: Count, is_frozen_at_home: Bool = false }
+pub type Count = Int where it >= 1
+
+pub data Draw { day: Day, amount: Amount }
+
+pub type Lot {
+  pub readonly origin: Origin,
+  pub readonly keeping: Keeping,
+  pub readonly draws: List<Draw> = [],
+  pub readonly left: Amount,
+}
+  // No food appears or vanishes.
+  claim supplied(@origin) == @draws.sum(draw => draw.amount) + @left
+  // The first draw is the one that opens or thaws the lot.
+  claim every draw in @draws { @draws[0].day <= draw.day }
+  claim every draw in @draws { has_arrived(@origin, draw.day) }
+  claim every draw in @draws { is_still_good(@origin, @keeping, @draws[0].day, draw.day) }
+  claim if @draws.size > 0 { has_time_to_thaw(@origin, @keeping, @draws[0].day) }
+
+spec fn supplied(origin: Origin) -> Int {
+  match origin {
+    :pantry(stock, _) => stock.amount
+    :bought(purchase) => purchase.count * purchase.package.size
+    :cooked(_, amount) => amount
+  }
+}
+
+spec fn has_arrived(origin: Origin, day: Int) -> Bool {
+  match origin {
+    :pantry(stock, first_day) => day >= first_day and day >= (stock.history.since else day)
+    :bought(purchase) => day >= purchase.day
+    :cooked(cooked_on, _) => day > cooked_on
+  }
+}
+
+spec fn is_within(limit: Days?, start: Int, day: Int) -> Bool {
+  if limit is some(days) { day - start <= days } else { true }
+}
+
+// Every keeping time that applies has to hold, whichever ends first.
+spec fn is_still_good(origin: Origin, keeping: Keeping, first_use: Int, day: Int) -> Bool {
+  match origin {
+    :pantry(stock, _) => {
+      history = stock.history
+      is_dated_well = day <= (history.use_by else day)
+      is_dated_well
+        and if history.is_frozen {
+          keeps_from_freezer(keeping, history.since else day, first_use, day)
+        } else {
+          keeps_unfrozen(keeping, history.since else day, history.opened else first_use, day)
+        }
+    }
+    :bought(purchase) => if purchase.package.is_frozen or purchase.is_frozen_at_home {
+      keeps_from_freezer(keeping, purchase.day, first_use, day)
+    } else {
+      keeps_unfrozen(keeping, purchase.day, first_use, day)
+    }
+    // Homemade stock isn't sealed as a carton is.
+    :cooked(cooked_on, _) => keeps_unfrozen(keeping, cooked_on, cooked_on, day)
+  }
+}
+
+spec fn keeps_unfrozen(keeping: Keeping, since: Int, opened: Int, day: Int) -> Bool {
+  is_within(keeping.fresh, since, day) and is_within(keeping.opened, opened, day)
+}
+
+spec fn keeps_from_freezer(keeping: Keeping, since: Int, first_use: Int, day: Int) -> Bool {
+  is_within(keeping.frozen, since, day)
+    and is_within(keeping.opened, first_use, day)
+    and day - first_use <= keeping.thawed
+}
+
+// Food that's frozen at home has to stay in for a night, or it would just be sitting in the fridge.
+spec fn has_time_to_thaw(origin: Origin, keeping: Keeping, first_use: Int) -> Bool {
+  match origin {
+    :pantry(stock, _) => not stock.history.is_frozen
+      or (keeping.thawing is some(days) and has_arrived(origin, first_use - days))
+    :bought(purchase) => if purchase.is_frozen_at_home {
+      keeping.thawing is some(days) and first_use - days > purchase.day
+    } else {
+      not purchase.package.is_frozen
+        or (keeping.thawing is some(days) and first_use - days >= purchase.day)
+    }
+    :cooked(_, _) => true
+  }
+}
+
+pub fn Origin.amount(self) -> Amount {
+  claim result == supplied(self)
+
+  match self {
+    :pantry(stock, _) => stock.amount
+    :bought(purchase) => purchase.count * purchase.package.size
+    :cooked(_, amount) => amount
+  }
+}
+
+fn Origin.history(self) -> History {
+  match self {
+    :pantry(stock, _) => stock.history
+    :bought(purchase) => History {
+      since: purchase.day,
+      is_frozen: purchase.package.is_frozen or purchase.is_frozen_at_home,
+    }
+    :cooked(day, _) => History { since: day, opened: day }
+  }
+}
+
+pub fn Origin.is_frozen(self) -> Bool { @history().is_frozen }
+
+// The first day on which it can be cooked, or else taken out of the freezer.
+fn Origin.first_day(self) -> Day {
+  match self {
+    :pantry(stock, first_day) => max(first_day, stock.history.since else first_day)
+    :bought(purchase) => if purchase.is_frozen_at_home { purchase.day + 1 } else { purchase.day }
+    :cooked(day, _) => day + 1
+  }
+}
+
+pub fn Lot.new(origin: Origin, keeping: Keeping) -> Lot {
+  Lot { origin, keeping, left: origin.amount() }
+}
+
+pub fn Lot.first_use(self) -> Day? { @draws.first()?.day }
+
+// The last day on which what's left may be eaten, or none if it keeps forever.
+pub fn Lot.last_day(self) -> Day? { @last_day_if_first_used(@first_use()) }
+
+fn Lot.last_day_if_first_used(self, first_use: Day?) -> Day? {
+  history = @origin.history()
+  (since_start, since_use) = if history.is_frozen {
+    (
+      end_of(@keeping.frozen, history.since),
+      earlier(end_of(@keeping.opened, first_use), end_of(@keeping.thawed, first_use)),
+    )
+  } else {
+    (end_of(@keeping.fresh, history.since), end_of(@keeping.opened, history.opened else first_use))
+  }
+
+  earlier(history.use_by, earlier(since_start, since_use))
+}
+
+fn end_of(limit: Days?, start: Day?) -> Day? { (try start) + (try limit) }
+
+fn earlier(one: Day?, other: Day?) -> Day? {
+  if one is some(a) and other is some(b) { min(a, b) } else { one else other }
+}
+
+pub fn Lot.is_usable(self, day: Day) -> Bool {
+  // Good food is never refused, and bad food never accepted.
+  spec opened = if @draws.size > 0 { @draws[0].day } else { day }
+  claim result
+    == (opened <= day
+      and has_arrived(@origin, day)
+      and has_time_to_thaw(@origin, @keeping, opened)
+      and is_still_good(@origin, @keeping, opened, day))
+
+  first_use = @first_use() else day
+  wait = if @origin.is_frozen() { @keeping.thawing else return false } else { 0 }
+  @origin.first_day() + wait <= first_use <= day
+    and day <= (@last_day_if_first_used(first_use) else day)
+}
+
+// Takes as much of `wanted` as there is, if the lot can be used that day. Returns what it took.
+pub fn Lot.draw(edit self, day: Day, wanted: Amount) -> Amount {
+  claim result <= wanted and @left == old @left - result
+
+  amount = min(wanted, @left)
+  if amount == 0 or not @is_usable(day) { return 0 }
+  @draws.push(Draw { day, amount })
+  @left -= amount
+  amount
+}
+
+// The day to move the lot from the freezer to the refrigerator, if it needs that.
+pub fn Lot.thaw_day(self) -> Day? {
+  claim (result is not none) == (@origin.is_frozen() and @draws.size > 0)
+  claim if result is some(day) {
+    has_arrived(@origin, day)
+      and @keeping.thawing is some(days)
+      and every draw in @draws { day + days <= draw.day }
+  }
+
+  if not @origin.is_frozen() { return none }
+  (try @first_use()) - (try @keeping.thawing)
+}
+
+// One food's totals for the week.
+pub data Balance { pantry: Int, bought: Int, cooked: Int, used: Int, left: Int }
+
+pub fn Balance.of(lots: [Lot]) -> Balance {
+  claim result.pantry + result.bought + result.cooked == result.used + result.left
+  claim result.bought == lots.sum(lot => whole_packages(lot.origin))
+  claim result.used == lots.sum(lot => lot.draws.sum(draw => draw.amount))
+  claim result.left >= 0
+
+  var balance = Balance { pantry: 0, bought: 0, cooked: 0, used: 0, left: 0 }
+  for lot in lots {
+    match lot.origin {
+      :pantry(_, _) => balance.pantry += lot.origin.amount()
+      :bought(_) => balance.bought += lot.origin.amount()
+      :cooked(_, _) => balance.cooked += lot.origin.amount()
+    }
+
+    balance.used += lot.draws.sum(draw => draw.amount)
+    balance.left += lot.left
+  }
+
+  balance
+}
+
+spec fn whole_packages(origin: Origin) -> Int {
+  if origin is :bought(purchase) { purchase.count * purchase.package.size } else { 0 }
+}

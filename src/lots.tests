@@ -1,0 +1,52 @@
+import ./quantities { Quantity }
+import ./samples { household_of }
+
+fn purchase(day: Day, is_frozen: Bool = false) -> Purchase {
+  Purchase { day, package: Package { size: 10, label: Quantity.read("1"), is_frozen }, count: 2 }
+}
+
+fn Lot.usable_days(self) -> List<Day> { [0, 1, 2, 3, 4, 5, 6].filter(day => @is_usable(day)) }
+
+// The week starts on 2027-01-10.
+fn from_pantry(notes: Str) -> Lot {
+  household = household_of([
+    "food stock; keeps: 5 days; keeps opened: 2 days; keeps frozen: 30 days; thaws: 1 day",
+    "pantry; 1 quart stock, {notes}",
+    "week; shopping: none; monday: 1 hour, 1 guest",
+  ])
+  Lot.new(:pantry(household.pantry[0], 0), household.catalog.foods[0].keeping)
+}
+
+test "bought food is usable from that evening, and leftovers from the next" {
+  keeping = Keeping { fresh: 2 }
+  expect Lot.new(:bought(purchase(1)), keeping).usable_days() == [1, 2, 3]
+  expect Lot.new(:cooked(0, 5), keeping).usable_days() == [1, 2]
+  expect Lot.new(:cooked(0, 5), Keeping { fresh: 365, opened: 3 }).usable_days() == [1, 2, 3]
+}
+
+test "the pantry's dates are kept, whichever ends first" {
+  expect from_pantry("bought 2027-01-08").usable_days() == [0, 1, 2, 3]
+  expect from_pantry("bought 2027-01-08, use by 2027-01-11").usable_days() == [0, 1]
+  expect from_pantry("opened 2027-01-09, use by 2027-03-01").usable_days() == [0, 1]
+  expect from_pantry("cooked 2027-01-09").usable_days() == [0, 1]
+  expect from_pantry("use by 2027-01-09").usable_days().is_empty()
+  expect from_pantry("frozen, cooked 2026-12-14").usable_days() == [1, 2, 3]
+}
+
+test "opening a package shortens its life" {
+  var lot = Lot.new(:bought(purchase(0)), Keeping { fresh: 30, opened: 2 })
+  expect lot.last_day() == 30
+  expect lot.draw(1, 15) == 15
+  expect lot.usable_days() == [1, 2, 3] and lot.last_day() == 3
+  expect lot.draw(4, 1) == 0 and lot.draw(3, 9) == 5
+  expect Balance.of([lot]) == Balance { pantry: 0, bought: 20, cooked: 0, used: 20, left: 0 }
+}
+
+test "frozen food needs time to thaw, and then keeps only as thawed food does" {
+  keeping = Keeping { fresh: 3, thawing: 2, thawed: 1 }
+  expect Lot.new(:bought(purchase(0, is_frozen: true)), keeping).usable_days() == [2, 3, 4, 5, 6]
+  var lot = Lot.new(:bought(Purchase { ..purchase(0), is_frozen_at_home: true }), keeping)
+  expect lot.usable_days() == [3, 4, 5, 6] and lot.thaw_day() is none
+  expect lot.draw(4, 1) == 1
+  expect lot.usable_days() == [4, 5] and lot.thaw_day() == 2
+}
