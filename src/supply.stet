@@ -1,0 +1,142 @@
+// How to cover one food's needs for the week: what to use first, what to buy, and when.
+import ./calendar { Day, days_in_week }
+import ./catalog { Food, Package }
+import ./lots { Lot, Origin, Purchase }
+import ./pantry { Stock }
+import ./quantities { Amount, parts_per_unit }
+import ./week { Week }
+
+// How much of one food each day's dinner takes, and how much it leaves.
+pub data Flow {
+  needed: [Amount; days_in_week] = [0; days_in_week],
+  cooked: [Amount; days_in_week] = [0; days_in_week],
+}
+
+pub data Shortage { day: Day }
+
+// A small package can be best for tonight and a large one best for the week, so both are tried.
+type Habit = least_surplus | always(Package)
+
+// `stock` is this food's part of the pantry.
+pub fn supply(food: Food, stock: [Stock], week: Week, flow: Flow) -> List<Lot> {
+  var best = supply_by(:least_surplus, food, stock, week, flow)
+  if food.packages.size < 2 { return best }
+  for package in food.packages {
+    lots = supply_by(:always(package), food, stock, week, flow) catch _ { continue }
+    if rank(food, lots) < rank(food, best) { best = lots }
+  }
+
+  best
+}
+
+// Less waste is better, and then fewer packages.
+fn rank(food: Food, lots: [Lot]) -> (F64, Int) {
+  (waste(food, lots), lots.sum(lot => if lot.origin is :bought(bought) { bought.count } else { 0 }))
+}
+
+fn supply_by(habit: Habit, food: Food, stock: [Stock], week: Week, flow: Flow) -> List<Lot> {
+  var lots = stock.map(item => Lot.new(:pantry(item, week.first_day()), food.keeping))
+  for day in 0..days_in_week {
+    var short = flow.needed[day]
+    if short > 0 { lots.sort_by(lot => urgency(lot)) }
+    for edit lot in lots { short -= lot.draw(day, short) }
+    if short > 0 {
+      for purchase in purchases(habit, food, week.trips, day, short) {
+        var lot = Lot.new(:bought(purchase), food.keeping)
+        short -= lot.draw(day, short)
+        lots.push(lot)
+      }
+    }
+
+    if short > 0 { fail Shortage { day } }
+    if flow.cooked[day] > 0 {
+      lots.push(Lot.new(:cooked(day, flow.cooked[day]), food.keeping))
+    }
+  }
+
+  lots
+}
+
+// The freezer comes last. Before that, what spoils first is used first, and then what's open.
+fn urgency(lot: Lot) -> (Bool, Day, Bool, Int) {
+  is_untouched = lot.draws.is_empty()
+  (
+    is_untouched and lot.origin.is_frozen(),
+    lot.last_day() else Int.max_value(),
+    is_untouched,
+    lot.left,
+  )
+}
+
+// Returns nothing if the store can't supply the food for that day.
+fn purchases(habit: Habit, food: Food, trips: [Day], day: Day, short: Amount) -> List<Purchase> {
+  offers = food.packages
+    .filter(package => habit is :least_surplus or habit == :always(package))
+    .filter_map(package => offer(food, package, trips, day))
+  mixes(offers, short).min_by(mix => {
+    (mix.sum(part => part.count * part.package.size), mix.sum(part => part.count))
+  }) else []
+}
+
+// One package from the latest trip that will do. It's frozen at home only if it wouldn't keep.
+fn offer(food: Food, package: Package, trips: [Day], day: Day) -> Purchase? {
+  for is_frozen_at_home in [false, true] {
+    for trip in reverse trips {
+      purchase = Purchase { day: trip, package, count: 1, is_frozen_at_home }
+      if Lot.new(:bought(purchase), food.keeping).is_usable(day) { return purchase }
+    }
+  }
+
+  none
+}
+
+// Ways to cover `short` with one size, or with most of it in one size and the rest in another.
+// In each of them every package has to be opened.
+fn mixes(offers: [Purchase], short: Amount) -> List<List<Purchase>> {
+  var found = List<List<Purchase>>()
+  for first in offers {
+    found.push([Purchase { ..first, count: short.ceil_div(first.package.size) }])
+    most = (short - 1) / first.package.size
+    for count in max(most - 3, 1)..=most {
+      rest = short - count * first.package.size
+      for second in offers {
+        if second == first { continue }
+        found.push([
+          Purchase { ..first, count },
+          Purchase { ..second, count: rest.ceil_div(second.package.size) },
+        ])
+      }
+    }
+  }
+
+  found
+}
+
+// Roughly how many packages' worth will be thrown out. Half a bunch of cilantro is 0.5.
+pub fn waste(food: Food, lots: [Lot]) -> F64 {
+  var total = 0.0
+  for lot in lots {
+    total += F64(lot.left) / one_package(food, lot) * risk(lot.last_day())
+  }
+
+  total
+}
+
+fn one_package(food: Food, lot: Lot) -> F64 {
+  if food.kind is :servings { return 4.0 * F64(parts_per_unit) }
+  F64(food.packages.map(package => package.size).min() else lot.origin.amount())
+}
+
+// What outlasts the week may still be eaten, and the longer it keeps, the likelier that is.
+fn risk(last_day: Day?) -> F64 {
+  days_to_spare = (last_day else return 0.02) - (days_in_week - 1)
+  if days_to_spare <= 0 {
+    1.0
+  } else if days_to_spare <= 7 {
+    0.6
+  } else if days_to_spare <= 30 {
+    0.15
+  } else {
+    0.02
+  }
+}
