@@ -33,6 +33,10 @@ pub fn Household.read(sources: [Source]) -> Household {
 pub fn Household.food(self, id: FoodId) -> read Food { @catalog.foods[id] }
 pub fn Household.recipe(self, id: RecipeId) -> read Recipe { @cookbook.recipes[id] }
 
+pub fn Household.stock_of(self, food: FoodId) -> List<Stock> {
+  @pantry.filter(stock => stock.food == food)
+}
+
 test "there has to be exactly one week, in any of the files" {
   family = Source { name: "a", text: "person Ana" }
   week = Source {

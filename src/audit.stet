@@ -1,0 +1,104 @@
+// The check that every plan passes before it's printed. A Lot proves its own dates and amounts, so
+// this checks that the lots are the real ones and that they add up to the dinners. It deliberately
+// shares nothing with the search or with supply.stet.
+import ./calendar { Day, days_in_week }
+import ./catalog { Food, FoodId }
+import ./cookbook { FoodAmount, Recipe, RecipeId }
+import ./diet { first_forbidden, forbidden_foods }
+import ./household { Household }
+import ./lots { Lot }
+import ./pantry { Stock }
+import ./week { Evening, Week }
+
+pub type Fault =
+  | too_slow
+  | forbidden_food
+  | wrong_keeping_time
+  | not_the_pantry
+  | not_for_sale
+  | not_what_was_cooked
+  | not_what_is_needed
+
+pub fn first_fault(
+  household: Household,
+  menu: [RecipeId?],
+  lots: SideTable<FoodId, List<Lot>>,
+) -> Fault? {
+  var inputs = List.filled(days_in_week, List<FoodAmount>())
+  var outputs = List.filled(days_in_week, List<FoodAmount>())
+  for at, evening in household.week.evenings {
+    recipe = household.recipe(menu[at] else continue)
+    if dinner_fault(household, evening, recipe) is some(fault) { return fault }
+    inputs[evening.day] = recipe.inputs(evening.diners)
+    outputs[evening.day] = recipe.outputs(evening.diners)
+  }
+
+  for id: FoodId, food in household.catalog.foods {
+    own = lots[id]
+    if own.any(lot => lot.keeping != food.keeping) { return :wrong_keeping_time }
+    if not is_the_pantry(own, household.stock_of(id), household.week) { return :not_the_pantry }
+    if not own.all(lot => can_be_had(lot, food, household.week)) { return :not_for_sale }
+    if cooked_by_day(own) != by_day(outputs, id) { return :not_what_was_cooked }
+    if drawn_by_day(own) != by_day(inputs, id) { return :not_what_is_needed }
+  }
+
+  none
+}
+
+fn dinner_fault(household: Household, evening: Evening, recipe: Recipe) -> Fault? {
+  if recipe.minutes > evening.minutes { return :too_slow }
+  for person in evening.people {
+    if first_forbidden(recipe, forbidden_foods(household, person)) is not none {
+      return :forbidden_food
+    }
+  }
+
+  none
+}
+
+// Each item in the pantry has to be exactly one lot.
+fn is_the_pantry(lots: [Lot], pantry: [Stock], week: Week) -> Bool {
+  var unmatched = Map<Stock, Int>()
+  for stock in pantry { unmatched.increment(stock) }
+  for lot in lots {
+    :pantry(stock, first_day) = lot.origin else continue
+    if first_day != week.first_day() { return false }
+    unmatched.get_or_insert(stock, 0) -= 1
+  }
+
+  unmatched.all((_, count) => count == 0)
+}
+
+fn can_be_had(lot: Lot, food: Food, week: Week) -> Bool {
+  :bought(purchase) = lot.origin else return true
+  week.trips.has(purchase.day) and food.packages.has(purchase.package)
+}
+
+// These three leave out the days that have nothing.
+fn by_day(days: [List<FoodAmount>], food: FoodId) -> Map<Day, Int> {
+  var totals = Map<Day, Int>()
+  for day, parts in days {
+    total = parts.sum(part => if part.food == food { part.amount } else { 0 })
+    if total > 0 { totals[day] = total }
+  }
+
+  totals
+}
+
+fn cooked_by_day(lots: [Lot]) -> Map<Day, Int> {
+  var totals = Map<Day, Int>()
+  for lot in lots {
+    if lot.origin is :cooked(day, amount) { totals.get_or_insert(day, 0) += amount }
+  }
+
+  totals
+}
+
+fn drawn_by_day(lots: [Lot]) -> Map<Day, Int> {
+  var totals = Map<Day, Int>()
+  for lot in lots {
+    for draw in lot.draws { totals.get_or_insert(draw.day, 0) += draw.amount }
+  }
+
+  totals
+}

@@ -1,0 +1,67 @@
+import ./audit { Fault }
+import ./lots { Balance }
+import ./quantities { parts_per_unit }
+import ./samples { food_id, household_of, recipe_id }
+import ./supply { Shortage }
+
+const lines: List<Text> = [
+  "food chicken; aisle: Meat; sold: 4 lb; keeps: 2 days",
+  "food butter; keeps: forever",
+  "food roast chicken; keeps: 2 days",
+  "recipe Roast; takes: 2 hours; serves: 2; 3 lb chicken; 1 oz butter; leaves: 1 lb roast chicken",
+  "recipe Tacos; takes: 20 min; serves: 2; 12 oz roast chicken",
+  "pantry; 4 oz butter",
+  "person Ana",
+  "person Maya; avoids: butter",
+  "week; shopping: sunday; sunday: 2 hours, Ana, 1 guest; monday: 2 hours, Ana, Maya",
+  "; tuesday: 30 min, Ana, 1 guest; wednesday: 30 min, Ana, 1 guest",
+]
+
+// The household above, with one thing changed.
+fn changed(from: Str, to: Str) -> Household {
+  edited = lines.map(line => line.replace(from, to))
+  household_of(edited.map(line => line[..]))
+}
+
+fn usual() -> Household { changed("Ana", "Ana") }
+
+fn planned(dinners: [Str]) -> Plan {
+  household = usual()
+  Plan.new(household, dinners.map(name => if name == "" {
+    none
+  } else {
+    recipe_id(household, name)
+  }))
+}
+
+test "Sunday's roast feeds Tuesday's tacos" {
+  plan = planned(["Roast", "", "Tacos", ""])
+  pound = parts_per_unit
+  expect Balance.of(plan.lots[food_id(usual(), "chicken")])
+    == Balance { pantry: 0, bought: 4 * pound, cooked: 0, used: 3 * pound, left: pound }
+  expect Balance.of(plan.lots[food_id(usual(), "roast chicken")])
+    == Balance { pantry: 0, bought: 0, cooked: pound, used: pound * 3 / 4, left: pound / 4 }
+}
+
+test "a menu that breaks a rule makes no plan" {
+  expect planned(["Roast", "Tacos", "", ""]) fails Fault.forbidden_food
+  expect planned(["", "", "Roast", ""]) fails Fault.too_slow
+  expect planned(["Roast", "", "", "Tacos"]) fails Shortage { day: 3 }
+  expect planned(["Tacos", "Roast", "", ""]) fails Shortage { day: 0 }
+}
+
+test "the audit refuses lots that don't match what was entered" {
+  (from, to, fault) = each(
+    ("4 lb; keeps: 2 days", "4 lb; keeps: 1 day", Fault.wrong_keeping_time),
+    ("4 oz butter", "3 oz butter", Fault.not_the_pantry),
+    ("4 oz butter", "2 x 4 oz butter", Fault.not_the_pantry),
+    ("pantry; 4 oz butter", "pantry", Fault.not_the_pantry),
+    ("sold: 4 lb", "sold: 5 lb", Fault.not_for_sale),
+    ("shopping: sunday", "shopping: monday", Fault.not_for_sale),
+    ("leaves: 1 lb", "leaves: 2 lb", Fault.not_what_was_cooked),
+    ("12 oz roast", "13 oz roast", Fault.not_what_is_needed),
+    ("tuesday: 30 min, Ana, 1", "tuesday: 30 min, Ana, 2", Fault.not_what_is_needed),
+  )
+  plan = planned(["Roast", "", "Tacos", ""])
+  expect audit.first_fault(changed(from, to), plan.menu, plan.lots) == fault
+}
