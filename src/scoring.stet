@@ -1,0 +1,77 @@
+// How good a menu is.
+import ./calendar { Day }
+import ./catalog { FoodId }
+import ./cookbook { RecipeId }
+import ./household { Household }
+import ./plan { Menu, flows_of }
+import ./supply { Flow, supply, waste }
+
+// These are in packages of wasted food. The first favors a short list, and the second favors
+// cooking once to eat twice.
+const cost_of_a_food_to_buy = 0.05
+const reward_for_using_leftovers = 0.25
+
+// Lower is better, and an earlier field outweighs all that follow it.
+pub data Score { flaws: Flaws, cost: F64 }
+pub data Flaws { unmet_requests: Int, open_evenings: Int, repeats: Int }
+pub Flaws is Ordered
+
+pub fn Score.beats(self, other: Score) -> Bool {
+  if @flaws == other.flaws { @cost < other.cost } else { @flaws < other.flaws }
+}
+
+// Some food would run out on that day.
+pub data Unworkable { day: Day, food: FoodId }
+
+// Menus that differ by a dinner have most of their flows in common, so outcomes are remembered.
+pub type Scorer { outcomes: Map<(FoodId, Flow), Outcome> = Map() }
+type Outcome = costs(F64) | short_on(Day)
+
+pub fn Scorer.new() -> Scorer { Scorer {} }
+
+// The cost is relative to a week with no dinners, so using up the pantry makes it negative.
+pub fn Scorer.score(edit self, household: Household, menu: Menu) -> Score {
+  var cost = 0.0
+  for food, flow in flows_of(household, menu) {
+    cost += @cost(household, food, flow) - @cost(household, food, Flow {})
+  }
+
+  Score { flaws: flaws_of(household, menu), cost }
+}
+
+fn Scorer.cost(edit self, household: Household, food: FoodId, flow: Flow) -> F64 {
+  match @outcomes.get_or_insert_by((food, flow), () => outcome_of(household, food, flow)) {
+    :costs(cost) => cost
+    :short_on(day) => fail Unworkable { day, food }
+  }
+}
+
+fn outcome_of(household: Household, id: FoodId, flow: Flow) -> Outcome {
+  food = household.food(id)
+  lots = supply(food, household.stock_of(id), household.week, flow) catch shortage {
+    return :short_on(shortage.day)
+  }
+
+  var cost = waste(food, lots)
+  if lots.any(lot => lot.origin is :bought(_)) { cost += cost_of_a_food_to_buy }
+  if lots.any(lot => lot.origin is :cooked(_, _) and not lot.draws.is_empty()) {
+    cost -= reward_for_using_leftovers
+  }
+
+  :costs(cost)
+}
+
+fn flaws_of(household: Household, menu: [RecipeId?]) -> Flaws {
+  var flaws = Flaws { unmet_requests: 0, open_evenings: 0, repeats: 0 }
+  for at, dinner in menu {
+    if dinner is none {
+      flaws.open_evenings += 1
+      if household.week.evenings[at].request is not none { flaws.unmet_requests += 1 }
+    } else {
+      // A third time is worse than another dinner's second.
+      flaws.repeats += menu[..at].count(earlier => earlier == dinner)
+    }
+  }
+
+  flaws
+}
