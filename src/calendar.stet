@@ -25,8 +25,10 @@ pub fn Calendar.day_named(self, weekday: Weekday) -> Day {
 // Returns a date such as "Sun Jan 10".
 pub fn Calendar.text(self, day: Day) -> Text { @format("%a %b %-d", day) }
 
+pub fn Calendar.weekday(self, day: Day) -> Text { @format("%A", day) }
+
 pub fn Calendar.format(self, pattern: Str, day: Day) -> Text {
-  date = @start.plus_days(day) else panic("a printed day lies between dates that were entered")
+  date = @start.plus_days(day) else panic("a printed day is near a date that was entered")
   zone.format(pattern, date.start_of_day())
 }
 

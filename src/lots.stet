@@ -1,6 +1,6 @@
 // A lot is some of one food with one history, such as a package, or what a dinner left. Food can
 // only be used by drawing it from a lot, so the claims on Lot cover every amount in a plan.
-import ./calendar { Day, Days }
+import ./calendar { Day, Days, days_in_week }
 import ./catalog { Keeping, Package }
 import ./pantry { History, Stock }
 import ./quantities { Amount }
@@ -136,8 +136,13 @@ pub fn Lot.new(origin: Origin, keeping: Keeping) -> Lot {
 
 pub fn Lot.first_use(self) -> Day? { @draws.first()?.day }
 
+pub fn Lot.is_used_on(self, day: Day) -> Bool { @draws.any(draw => draw.day == day) }
+
 // The last day on which what's left may be eaten, or none if it keeps forever.
 pub fn Lot.last_day(self) -> Day? { @last_day_if_first_used(@first_use()) }
+
+// Whether it has to be eaten by the end of next week.
+pub fn Lot.spoils_soon(self) -> Bool { @last_day() is some(day) and day < 2 * days_in_week }
 
 fn Lot.last_day_if_first_used(self, first_use: Day?) -> Day? {
   history = @origin.history()

@@ -1,7 +1,7 @@
 import ./audit { Fault }
 import ./lots { Balance }
 import ./quantities { parts_per_unit }
-import ./samples { food_id, household_of, recipe_id }
+import ./samples { food_id, household_of, plan_of }
 import ./supply { Shortage }
 
 const lines: List<Text> = [
@@ -25,14 +25,7 @@ fn changed(from: Str, to: Str) -> Household {
 
 fn usual() -> Household { changed("Ana", "Ana") }
 
-fn planned(dinners: [Str]) -> Plan {
-  household = usual()
-  Plan.new(household, dinners.map(name => if name == "" {
-    none
-  } else {
-    recipe_id(household, name)
-  }))
-}
+fn planned(dinners: [Str]) -> Plan { plan_of(usual(), dinners) }
 
 test "Sunday's roast feeds Tuesday's tacos" {
   plan = planned(["Roast", "", "Tacos", ""])

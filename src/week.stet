@@ -52,7 +52,7 @@ pub fn Week.read(section: Section, people: [Person], cookbook: Cookbook) -> Week
   for weekday in Weekday.all { labels.push("{weekday.name} dinner") }
   section.allow_only(labels.map(label => label[..]))
 
-  calendar = Calendar { start: section.required("starts").read(text => read_date(text)) }
+  calendar = read_calendar(section.required("starts"))
   var evenings = List<Evening>()
   for weekday in Weekday.all {
     request = section.optional("{weekday.name} dinner")
@@ -74,6 +74,16 @@ pub fn Week.read(section: Section, people: [Person], cookbook: Cookbook) -> Week
     evenings: evenings.sorted_by(evening => evening.day),
     skipped: section.all("skip").map(name => cookbook.find(name)),
   }
+}
+
+// Dates end with the year 9999, and a plan names days that come after its start.
+fn read_calendar(line: Line) -> Calendar {
+  start = line.read(text => read_date(text))
+  if start.year == 9999 {
+    fail line.mistake("a week has to start before the year 9999")
+  }
+
+  Calendar { start }
 }
 
 fn read_trips(line: Line, calendar: Calendar) -> List<Day> {

@@ -1,0 +1,68 @@
+// The printed menu: each day's dinner, who it's for and what it uses up.
+import unicode
+import ./calendar { Day, days_in_week, minutes_text }
+import ./catalog { FoodId }
+import ./household { Household }
+import ./lots { Lot }
+import ./names
+import ./plan { Plan }
+import ./week { Evening }
+
+pub fn menu_text(household: Household, plan: Plan) -> Text {
+  var rows = List<List<Text>>()
+  for day in 0..days_in_week {
+    for index, line in day_lines(household, plan, day) {
+      rows.push([if index == 0 { household.week.calendar.text(day) } else { "" }, line])
+    }
+  }
+
+  "DINNERS\n{unicode.format_table(rows, [])}"
+}
+
+fn day_lines(household: Household, plan: Plan, day: Day) -> List<Text> {
+  evenings = household.week.evenings
+  at = evenings.find_where(evening => evening.day == day) else return ["Nobody is home"]
+  recipe = household.recipe(plan.menu[at] else return ["NO DINNER FITS"])
+  var lines: List<Text> = [
+    "{recipe.name} ({minutes_text(recipe.minutes)})",
+    "  for {company(evenings[at])}",
+  ]
+
+  for source, foods in carried_over(household, plan, day) {
+    lines.push("  uses {names.in_words(foods)} from {source}")
+  }
+
+  lines
+}
+
+fn company(evening: Evening) -> Text {
+  var diners = evening.people.map(person => person.name)
+  if evening.others > 0 { diners.push(evening.others.with_noun("guest", "guests")) }
+  names.in_words(diners)
+}
+
+// The leftovers and perishables that were waiting for this dinner, by where they came from.
+fn carried_over(household: Household, plan: Plan, day: Day) -> Map<Text, List<Text>> {
+  var by_source = Map<Text, List<Text>>()
+  for id: FoodId, food in household.catalog.foods {
+    for lot in plan.lots[id] {
+      if lot.is_used_on(day) and earlier_source(household, lot, day) is some(source) {
+        by_source.get_or_insert(source, []).push_unique(food.name)
+      }
+    }
+  }
+
+  by_source
+}
+
+fn earlier_source(household: Household, lot: Lot, day: Day) -> Text? {
+  calendar = household.week.calendar
+  match lot.origin {
+    :cooked(cooked_on, _) => calendar.weekday(cooked_on)
+    :pantry(_, _) if lot.spoils_soon() => "the pantry"
+    :bought(_) if lot.spoils_soon() and lot.first_use() != day => {
+      calendar.weekday(try lot.first_use())
+    }
+    else => none
+  }
+}
