@@ -6,6 +6,7 @@ import ./household { Household }
 import ./lots { Lot }
 import ./names
 import ./plan { Plan }
+import ./reasons { reasons_for_gap }
 import ./week { Evening }
 
 pub fn menu_text(household: Household, plan: Plan) -> Text {
@@ -22,7 +23,7 @@ pub fn menu_text(household: Household, plan: Plan) -> Text {
 fn day_lines(household: Household, plan: Plan, day: Day) -> List<Text> {
   evenings = household.week.evenings
   at = evenings.find_where(evening => evening.day == day) else return ["Nobody is home"]
-  recipe = household.recipe(plan.menu[at] else return ["NO DINNER FITS"])
+  recipe = household.recipe(plan.menu[at] else return gap_lines(household, plan, at))
   var lines: List<Text> = [
     "{recipe.name} ({minutes_text(recipe.minutes)})",
     "  for {company(evenings[at])}",
@@ -32,6 +33,12 @@ fn day_lines(household: Household, plan: Plan, day: Day) -> List<Text> {
     lines.push("  uses {names.in_words(foods)} from {source}")
   }
 
+  lines
+}
+
+fn gap_lines(household: Household, plan: Plan, at: Int) -> List<Text> {
+  var lines: List<Text> = ["NO DINNER FITS"]
+  for reason in reasons_for_gap(household, plan.menu, at) { lines.push("  {reason}") }
   lines
 }
 

@@ -63,6 +63,7 @@ test "an evening with no dinner exits with 1" with scenarios {
     planned = run_command("kitchen week")
     expect planned.exit_code == 1 and planned.stderr == "dinners: no dinner fits 1 evening\n"
     expect planned.stdout.contains("Fri Jan 15  NO DINNER FITS")
+    expect planned.stdout.contains("Maya can't eat the cheddar: Burgers")
   })
 }
 

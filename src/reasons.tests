@@ -1,0 +1,39 @@
+import ./samples { household_of, plan_of }
+
+fn reasons_for_tuesday(request: Str) -> List<Text> {
+  household = household_of([
+    "food fish; aisle: Fish; sold: 1 lb; keeps: 1 day",
+    "food eggs; keeps: forever",
+    "food peanuts; keeps: forever",
+    "recipe Fish; takes: 10 min; serves: 1; 1 lb fish",
+    "recipe Chowder; takes: 1 hour; serves: 1; 1 lb fish",
+    "recipe Satay; takes: 10 min; serves: 1; 1 cup peanuts",
+    "recipe Omelet; takes: 10 min; serves: 1; 2 eggs",
+    "recipe Scramble; takes: 10 min; serves: 1; 2 eggs",
+    "pantry; 3 eggs",
+    "person Maya; avoids: peanuts",
+    "week; shopping: sunday; monday: 20 min, Maya; tuesday: 20 min, Maya; skip: Scramble{request}",
+  ])
+  reasons_for_gap(household, plan_of(household, ["Omelet", ""]).menu, 1)
+}
+
+test "every recipe is accounted for" {
+  expect reasons_for_tuesday("") == [
+    "not enough usable fish: Fish",
+    "takes over 20 min: Chowder",
+    "Maya can't eat the peanuts: Satay",
+    "skipped this week: Scramble",
+    "not enough usable eggs: Omelet",
+  ]
+}
+
+test "a request is refused rather than served to someone who can't eat it" {
+  expect reasons_for_tuesday("; tuesday dinner: Satay") == ["Maya can't eat the peanuts: Satay"]
+}
+
+test "an empty cookbook is a reason" {
+  household = household_of(["week; shopping: none; monday: 20 min, 1 guest"])
+  expect reasons_for_gap(household, [none], 0) == ["there are no recipes"]
+}
+
+expect first_few(["A", "B", "C", "D", "E"]) == "A, B, C and 2 more"
