@@ -2,5 +2,10 @@
 import ./dinners { menu_text }
 import ./household { Household }
 import ./plan { Plan }
+import ./shopping { shopping_text }
 
-pub fn report(household: Household, plan: Plan) -> Text { menu_text(household, plan) }
+pub fn report(household: Household, plan: Plan) -> Text {
+  var parts: List<Text> = [menu_text(household, plan)]
+  for trip in household.week.trips { parts.push(shopping_text(household, plan, trip)) }
+  parts.join("\n")
+}
