@@ -22,8 +22,10 @@ pub fn Calendar.day_named(self, weekday: Weekday) -> Day {
   (Int(weekday) + 1 - @start.weekday()).floor_mod(days_in_week)
 }
 
-// Returns a date such as "Sun Jan 10".
-pub fn Calendar.text(self, day: Day) -> Text { @format("%a %b %-d", day) }
+// Returns a date such as "Sun Jan 10", or "Mar 1, 2026" if it's over half a year away.
+pub fn Calendar.text(self, day: Day) -> Text {
+  @format(if day.abs() <= 182 { "%a %b %-d" } else { "%b %-d, %Y" }, day)
+}
 
 pub fn Calendar.weekday(self, day: Day) -> Text { @format("%A", day) }
 

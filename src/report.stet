@@ -2,10 +2,12 @@
 import ./dinners { menu_text }
 import ./household { Household }
 import ./plan { Plan }
+import ./reminders { reminders_text }
 import ./shopping { shopping_text }
 
 pub fn report(household: Household, plan: Plan) -> Text {
   var parts: List<Text> = [menu_text(household, plan)]
   for trip in household.week.trips { parts.push(shopping_text(household, plan, trip)) }
+  parts.push(reminders_text(household, plan))
   parts.join("\n")
 }
