@@ -66,6 +66,7 @@ fn earlier_source(household: Household, lot: Lot, day: Day) -> Text? {
   calendar = household.week.calendar
   match lot.origin {
     :cooked(cooked_on, _) => calendar.weekday(cooked_on)
+    :pantry(_, _) if lot.origin.is_frozen() and lot.first_use() == day => "the freezer"
     :pantry(_, _) if lot.spoils_soon() => "the pantry"
     :bought(_) if lot.spoils_soon() and lot.first_use() != day => {
       calendar.weekday(try lot.first_use())

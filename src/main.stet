@@ -10,7 +10,10 @@ import ./search { best_menu }
 
 // Plans a week of dinners, and prints the menu, a shopping list and reminders. The files hold your
 // foods, recipes, people, pantry and week, in any order. README.md says how to write them.
-data Options { files: Files }
+data Options {
+  files: Files,
+  details: Bool,  // also print each dinner's ingredients, and each food's totals
+}
 
 type Files = List<cli.File> where it.size > 0
 
@@ -45,7 +48,7 @@ fn main() -> u8 {
     panic("the chosen menu failed its audit")
   }
 
-  io.write_stdout(report(household, plan)) catch e {
+  io.write_stdout(report(household, plan, options.details)) catch e {
     return complain(:output_lost, "the output is incomplete: {e}")
   }
 

@@ -28,6 +28,35 @@ const kitchen = """
     1 lb beef, frozen, bought 2026-12-20
   """
 
+const usual_plan = """
+  DINNERS
+  Sun Jan 10  Nobody is home
+  Mon Jan 11  Nobody is home
+  Tue Jan 12  Nobody is home
+  Wed Jan 13  Nobody is home
+  Thu Jan 14  Nobody is home
+  Fri Jan 15  Burgers (25 min)
+                for Ana and 1 guest
+                uses beef from the freezer
+  Sat Jan 16  Nobody is home
+
+  SHOPPING ON SUN JAN 10
+  Meat
+    [ ] beef     1 lb  for Fri
+  Dairy
+    [ ] cheddar  8 oz  for Fri
+
+  REMINDERS
+  Sun Jan 10  Freeze beef (1 lb) for Friday
+  Thu Jan 14  Thaw beef (1 lb, pantry, from Sun Dec 20) for Friday
+              Thaw beef (1 lb, bought Sun Jan 10) for Friday
+
+  LEFT OVER
+  beef     1/2 lb  use by Fri Jan 15
+  cheddar  6 oz    use by Wed Jan 20
+
+  """
+
 fn week(evening: Str, starts: Str = "2027-01-10") -> Text {
   "week\n  starts: {starts}\n  shopping: sunday\n  friday: {evening}\n"
 }
@@ -44,9 +73,9 @@ fn refusal(message: Str) -> CommandResult {
 test "a week is planned from files in any order" with scenarios {
   with_tool(() => {
     planned = run_command("kitchen week")
-    expect planned.exit_code == 0 and planned.stderr == ""
-    expect planned.stdout.contains("Fri Jan 15  Burgers (25 min)")
+    expect planned == CommandResult { stdout: usual_plan }
     expect run_command("week kitchen") == planned
+    expect run_command("--details kitchen week").stdout.starts_with("{usual_plan}\nINGREDIENTS\n")
   })
 }
 

@@ -1,0 +1,46 @@
+import ./samples { household_of, plan_of }
+
+fn printed(part: fn(Household, Plan) -> Text) -> Text {
+  household = household_of([
+    "food rice; aisle: A; sold: 4 cups; keeps: forever",
+    "food kale; aisle: A; sold: 1 bunch; keeps: 5 days",
+    "food salt; aisle: A; sold: 1 cup; keeps: forever",
+    "food pilaf; keeps: 3 days",
+    "recipe Pilaf; takes: 1 min; serves: 2; 1 cup rice; 1/2 bunch kale; leaves: 1 cup pilaf",
+    "pantry; 1/4 bunch kale, bought 2027-01-08; 1 bunch kale, bought 2027-01-02",
+    "week; shopping: sunday; monday: 1 hour, 3 guests",
+  ])
+  part(household, plan_of(household, ["Pilaf"]))
+}
+
+test "only what spoils soon is listed as left over" {
+  expect printed(left_to_use_text) == """
+    LEFT OVER
+    kale   1 bunch     too old after Thu Jan 7
+    pilaf  1 1/2 cups  use by Thu Jan 14
+    kale   1/2 bunch   use by Fri Jan 15
+
+    """
+}
+
+test "a dinner's ingredients are scaled, and say where to find them" {
+  expect printed(ingredients_text) == """
+    INGREDIENTS
+    Mon Jan 11  Pilaf
+      rice  1 1/2 cups  bought Sun Jan 10
+      kale  1/4 bunch   pantry, from Fri Jan 8
+      kale  1/2 bunch   bought Sun Jan 10
+
+    """
+}
+
+test "the totals add up for every food in the house" {
+  expect printed(totals_text) == """
+    TOTALS
+                  pantry  + bought    + cooked      = used         + left
+    rice               -    4 cups           -  1 1/2 cups     2 1/2 cups
+    kale   1 1/4 bunches   1 bunch           -   3/4 bunch  1 1/2 bunches
+    pilaf              -         -  1 1/2 cups           -     1 1/2 cups
+
+    """
+}
