@@ -6,6 +6,7 @@ import ./household { Household }
 import ./lots { Balance }
 import ./plan { Plan }
 import ./wording { source_text }
+import ./cookbook { Recipe }
 
 // The food that the plan leaves and that won't keep long, soonest first.
 pub fn left_to_use_text(household: Household, plan: Plan) -> Text {
@@ -37,17 +38,20 @@ pub fn ingredients_text(household: Household, plan: Plan) -> Text {
   for at, evening in household.week.evenings {
     recipe = household.recipe(plan.menu[at] else continue)
     text.add("{household.week.calendar.text(evening.day)}  {recipe.name}\n")
-    text.add(unicode.format_table(ingredient_rows(household, plan, evening.day), []))
+    text.add(unicode.format_table(ingredient_rows(household, plan, recipe, evening.day), []))
   }
 
   text
 }
 
-fn ingredient_rows(household: Household, plan: Plan, day: Day) -> List<List<Text>> {
-  var rows = List<List<Text>>()
-  for id: FoodId, food in household.catalog.foods {
+// The rows keep the recipe's order and its units. A food that it lists twice is added up.
+fn ingredient_rows(household: Household, plan: Plan, recipe: Recipe, day: Day) -> List<List<Text>> {
+  var rows = List<List<Text>>(), listed = Set<FoodId>()
+  for need in recipe.needs {
+    if not listed.add(need.food) { continue }
+    food = household.food(need.food)
     var by_source = Map<Text, Int>()
-    for lot in plan.lots[id] {
+    for lot in plan.lots[need.food] {
       for draw in lot.draws.filter(each => each.day == day) {
         var source = source_text(household.week.calendar, lot)
         if lot.origin.is_frozen() { source.add(", thawed") }
@@ -56,7 +60,7 @@ fn ingredient_rows(household: Household, plan: Plan, day: Day) -> List<List<Text
     }
 
     for source, amount in by_source {
-      rows.push(["  {food.name}", food.measures.text(amount), source])
+      rows.push(["  {food.name}", food.measures.text_in(need.written.unit, amount), source])
     }
   }
 

@@ -6,7 +6,8 @@ fn printed(part: fn(Household, Plan) -> Text) -> Text {
     "food kale; aisle: A; sold: 1 bunch; keeps: 5 days",
     "food salt; aisle: A; sold: 1 cup; keeps: forever",
     "food pilaf; keeps: 3 days",
-    "recipe Pilaf; takes: 1 min; serves: 2; 1 cup rice; 1/2 bunch kale; leaves: 1 cup pilaf",
+    "recipe Pilaf; takes: 1 min; serves: 2; 4 fl oz rice; 1/2 bunch kale; 1/2 cup rice",
+    "; leaves: 1 cup pilaf",
     "pantry; 1/4 bunch kale, bought 2027-01-08; 1 bunch kale, bought 2027-01-02",
     "week; shopping: sunday; monday: 1 hour, 3 guests",
   ])
@@ -27,9 +28,9 @@ test "a dinner's ingredients are scaled, and say where to find them" {
   expect printed(ingredients_text) == """
     INGREDIENTS
     Mon Jan 11  Pilaf
-      rice  1 1/2 cups  bought Sun Jan 10
-      kale  1/4 bunch   pantry, from Fri Jan 8
-      kale  1/2 bunch   bought Sun Jan 10
+      rice  12 fl oz   bought Sun Jan 10
+      kale  1/4 bunch  pantry, from Fri Jan 8
+      kale  1/2 bunch  bought Sun Jan 10
 
     """
 }
