@@ -18,6 +18,35 @@ expect_text() {
   grep -qF -- "$2" "$1" || { echo "expected '$2' in $1, but got: $(cat "$1")"; exit 1; }
 }
 
+cp "$(dirname "$0")"/../example/*.txt .
+
+# The roast feeds the tacos, and one bunch of cilantro is finished.
+expect_exit 0 "$PROGRAM" ./*.txt
+expect_text out 'Sun Jan 10  Roast Chicken'
+expect_text out 'Tue Jan 12  Chicken Tacos'
+expect_text out 'uses cooked chicken from Sunday'
+expect_text out 'uses cilantro from Monday'
+expect_text out 'Thaw ground beef'
+if grep '^cilantro' out; then
+  echo 'some cilantro is left over'
+  exit 1
+fi
+
+# Now Theo can't have the soup, since its chicken was roasted with butter.
+sed 's/^person Theo/&\
+  avoids: dairy/' family.txt > changed
+mv changed family.txt
+sed 's/^week/&\
+  Wednesday dinner: Chicken Noodle Soup/' week.txt > changed
+mv changed week.txt
+expect_exit 1 "$PROGRAM" ./*.txt
+expect_text out "Theo can't eat the cooked chicken: Chicken Noodle Soup"
+
+if [ -w /dev/full ]; then
+  expect_exit 3 sh -c '"$PROGRAM" ./*.txt > /dev/full'
+  expect_text err 'the output is incomplete'
+fi
+
 expect_exit 2 "$PROGRAM" missing
 expect_text err 'no such file or folder'
 

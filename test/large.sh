@@ -1,0 +1,47 @@
+#!/bin/sh
+# Plans a week from a very large cookbook, and one with the largest amounts that are accepted.
+set -eu
+
+week() {
+  printf 'week\n starts: 2027-01-10\n shopping: sunday, thursday\n'
+  for day in sunday monday tuesday wednesday thursday friday saturday; do
+    echo " $day: 1 hour, $1"
+  done
+}
+
+awk 'BEGIN {
+  for (f = 0; f < 500; f++) {
+    printf "food f%d\n aisle: A%d\n sold: %d oz\n sold: %d oz\n", f, f % 12, 4 + f % 13, 17 + f % 23
+    printf " keeps: %d days\n keeps opened: %d days\n", 3 + f % 17, 1 + f % 7
+  }
+  for (r = 0; r < 1000; r++) {
+    printf "recipe R%d\n takes: %d min\n serves: 4\n", r, 10 + r % 80
+    for (i = 1; i <= 10; i++) printf " %d oz f%d\n", 1 + (r + i) % 16, (r * i + 37 * i * i) % 500
+    if (r % 10 == 0) printf " leaves: 1 lb f%d\n", r % 499
+  }
+  print "pantry"
+  for (f = 0; f < 300; f++) printf " %d oz f%d, use by 2027-01-%d\n", 1 + f % 16, f, 10 + f % 20
+}' > cookbook
+week '4 guests' > week
+"$PROGRAM" --details cookbook week > out
+[ "$(grep -c 'for 4 guests' out)" = 7 ]
+
+cat > banquet <<'END'
+food rice
+  aisle: Bulk
+  sold: 0.00000001 g
+  sold: 1000000 g
+  keeps: 1000000 days
+food pilaf
+  keeps: 1000000 days
+recipe Pilaf
+  takes: 1 min
+  serves: 1
+  1000000 g rice
+  leaves: 1000000 g pilaf
+pantry
+  10000 x 100 g rice, bought 0001-01-01
+END
+week '1000 guests' > week
+"$PROGRAM" --details banquet week > out
+tr -s ' ' < out | grep -qx 'rice 1000000 g 6999000000 g - 7000000000 g -'
