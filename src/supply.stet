@@ -15,11 +15,15 @@ pub data Flow {
 pub data Shortage { day: Day }
 
 // A small package can be best for tonight and a large one best for the week, so both are tried.
-type Habit = least_surplus | always(Package)
+// `store_first` is the last resort. It saves what's at home for the days that no trip can supply.
+type Habit = least_surplus | always(Package) | store_first
 
 // `stock` is this food's part of the pantry.
 pub fn supply(food: Food, stock: [Stock], week: Week, flow: Flow) -> List<Lot> {
-  var best = supply_by(:least_surplus, food, stock, week, flow)
+  var best = supply_by(:least_surplus, food, stock, week, flow) catch _ {
+    return supply_by(:store_first, food, stock, week, flow)
+  }
+
   if food.packages.size < 2 { return best }
   for package in food.packages {
     lots = supply_by(:always(package), food, stock, week, flow) catch _ { continue }
@@ -39,7 +43,17 @@ fn supply_by(habit: Habit, food: Food, stock: [Stock], week: Week, flow: Flow) -
   for day in 0..days_in_week {
     var short = flow.needed[day]
     if short > 0 { lots.sort_by(lot => urgency(lot)) }
-    for edit lot in lots { short -= lot.draw(day, short) }
+    is_saving = habit is :store_first and can_buy_for(food, week.trips, day)
+    for edit lot in lots {
+      if is_saving
+          and lot.origin is not :bought(_)
+          and is_wanted_later(lot, food, week, flow, day) {
+        continue
+      }
+
+      short -= lot.draw(day, short)
+    }
+
     if short > 0 {
       for purchase in purchases(habit, food, week.trips, day, short) {
         var lot = Lot.new(:bought(purchase), food.keeping)
@@ -57,6 +71,20 @@ fn supply_by(habit: Habit, food: Food, stock: [Stock], week: Week, flow: Flow) -
   lots
 }
 
+fn can_buy_for(food: Food, trips: [Day], day: Day) -> Bool {
+  food.packages.any(package => offer(food, package, trips, day) is not none)
+}
+
+fn is_wanted_later(lot: Lot, food: Food, week: Week, flow: Flow, today: Day) -> Bool {
+  for day in today + 1..days_in_week {
+    if flow.needed[day] > 0 and lot.is_usable(day) and not can_buy_for(food, week.trips, day) {
+      return true
+    }
+  }
+
+  false
+}
+
 // The freezer comes last. Before that, what spoils first is used first, and then what's open.
 fn urgency(lot: Lot) -> (Bool, Day, Bool, Int) {
   is_untouched = lot.draws.is_empty()
@@ -71,7 +99,7 @@ fn urgency(lot: Lot) -> (Bool, Day, Bool, Int) {
 // Returns nothing if the store can't supply the food for that day.
 fn purchases(habit: Habit, food: Food, trips: [Day], day: Day, short: Amount) -> List<Purchase> {
   offers = food.packages
-    .filter(package => habit is :least_surplus or habit == :always(package))
+    .filter(package => habit is not :always(_) or habit == :always(package))
     .filter_map(package => offer(food, package, trips, day))
   mixes(offers, short).min_by(mix => {
     (mix.sum(part => part.count * part.package.size), mix.sum(part => part.count))

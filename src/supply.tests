@@ -52,6 +52,13 @@ test "food is bought on the latest trip, and frozen only if it wouldn't keep" {
     == "1 x 16 oz on 0 for [0]; had 16 frozen for [1]"
 }
 
+test "the pantry is saved for a day that the store can't supply" {
+  fish = "sold: 16 oz; keeps: 1 day"
+  pantry = "16 oz it, use by 2027-01-15; 4 oz it, use by 2027-01-11"
+  expect supplied(fish, [20, 0, 0, 0, 16, 0, 0], pantry)
+    == "1 x 16 oz on 0 for [0]; had 16 for [4]; had 4 for [0]"
+}
+
 test "a need that can't be met is a shortage" {
   fish = "sold: 16 oz; keeps: 1 day"
   expect supplied(fish, [0, 0, 1, 0, 0, 0, 0]) fails Shortage { day: 2 }
