@@ -4,7 +4,7 @@
 import ./calendar { Day, days_in_week }
 import ./catalog { Food, FoodId }
 import ./cookbook { FoodAmount, Recipe, RecipeId }
-import ./diet { first_forbidden, forbidden_foods }
+import ./diet { can_eat, is_safe_for }
 import ./household { Household }
 import ./lots { Lot }
 import ./pantry { Stock }
@@ -24,11 +24,13 @@ pub fn first_fault(
   menu: [RecipeId?],
   lots: SideTable<FoodId, List<Lot>>,
 ) -> Fault? {
+  claim if result is none { every_dinner_suits(household, menu) }
+
+  if menu_fault(household, menu) is some(fault) { return fault }
   var inputs = List.filled(days_in_week, List<FoodAmount>())
   var outputs = List.filled(days_in_week, List<FoodAmount>())
   for at, evening in household.week.evenings {
     recipe = household.recipe(menu[at] else continue)
-    if dinner_fault(household, evening, recipe) is some(fault) { return fault }
     inputs[evening.day] = recipe.inputs(evening.diners)
     outputs[evening.day] = recipe.outputs(evening.diners)
   }
@@ -45,12 +47,37 @@ pub fn first_fault(
   none
 }
 
+spec fn suits(household: Household, evening: Evening, recipe: Recipe) -> Bool {
+  recipe.minutes <= evening.minutes
+    and every person in evening.people { is_safe_for(household, person, recipe) }
+}
+
+// Each dinner fits its evening's time, and is safe for everyone who's home.
+pub spec fn every_dinner_suits(household: Household, menu: [RecipeId?]) -> Bool {
+  every at, evening in household.week.evenings {
+    if menu.get(at) is some(some(id)) {
+      household.cookbook.recipes.get(Int(id)) is some(recipe) and suits(household, evening, recipe)
+    }
+  }
+}
+
+fn menu_fault(household: Household, menu: [RecipeId?]) -> Fault? {
+  claim if result is none { every_dinner_suits(household, menu) }
+
+  for at, evening in household.week.evenings {
+    recipe = household.recipe(menu[at] else continue)
+    if dinner_fault(household, evening, recipe) is some(fault) { return fault }
+  }
+
+  none
+}
+
 fn dinner_fault(household: Household, evening: Evening, recipe: Recipe) -> Fault? {
+  claim if result is none { suits(household, evening, recipe) }
+
   if recipe.minutes > evening.minutes { return :too_slow }
   for person in evening.people {
-    if first_forbidden(recipe, forbidden_foods(household, person)) is not none {
-      return :forbidden_food
-    }
+    if not can_eat(household, person, recipe) { return :forbidden_food }
   }
 
   none

@@ -96,23 +96,31 @@ pub fn first_forbidden(recipe: Recipe, forbidden: Set<FoodId>) -> FoodId? {
   recipe.needs.first_where(need => forbidden.has(need.food))?.food
 }
 
-// A trail of foods, each going into the next, however long. If it starts at something that the
-// person avoids and ends in a recipe, then that recipe is ruled out for them.
-pub proof fn no_trail_reaches_the_plate(
-  household: Household,
-  person: Person,
-  trail: [FoodId],
-  recipe: Recipe,
-) {
-  require trail.size > 0 and person.avoids.has(trail[0]) and takes(recipe, trail[trail.size - 1])
-  require every at in 1..trail.size { goes_into(household, trail[at - 1], trail[at]) }
-  claim if forbidden_foods(household, person) returns forbidden {
-    first_forbidden(recipe, forbidden) is not none
-  }
+// A trail starts at something that the person avoids, and each of its foods goes into the next.
+spec fn is_trail(household: Household, person: Person, trail: [FoodId]) -> Bool {
+  trail.size > 0
+    and person.avoids.has(trail[0])
+    and every at in 1..trail.size { goes_into(household, trail[at - 1], trail[at]) }
+}
 
-  if forbidden_foods(household, person) returns forbidden {
+// No trail, however long, reaches the plate.
+pub spec fn is_safe_for(household: Household, person: Person, recipe: Recipe) -> Bool {
+  every trail: List<FoodId> {
+    if is_trail(household, person, trail) { not takes(recipe, trail[trail.size - 1]) }
+  }
+}
+
+pub fn can_eat(household: Household, person: Person, recipe: Recipe) -> Bool {
+  claim if result { is_safe_for(household, person, recipe) }
+
+  forbidden = forbidden_foods(household, person)
+  prove every trail: List<FoodId> {
+    if is_trail(household, person, trail) { forbidden.has(trail[trail.size - 1]) }
+  } by {
     stays_forbidden(household, forbidden, trail, trail.size - 1)
   }
+
+  first_forbidden(recipe, forbidden) is none
 }
 
 proof fn stays_forbidden(household: Household, forbidden: Set<FoodId>, trail: [FoodId], end: Int) {

@@ -17,6 +17,8 @@ pub fn Plan.new(household: Household, menu: Menu) -> Plan {
     audit.first_fault(household, result.menu, result.lots) is none
   }
 
+  claim if succeeds { audit.every_dinner_suits(household, result.menu) }
+
   flows = flows_of(household, menu)
   var lots = SideTable<FoodId, List<Lot>>.new()
   for id: FoodId, food in household.catalog.foods {
