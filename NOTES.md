@@ -16,3 +16,33 @@
 5. No dinner takes longer than we have that evening.
 6. Frozen food is never needed before it can have thawed, and we're told when to take it out.
 7. A typing mistake is reported. It never quietly drops an allergy or a date.
+
+## Other rules
+- A menu is judged first by the requests that it meets, then by the evenings that it fills, then by
+  how seldom it repeats a recipe, and then by its waste. So a recipe is repeated only for lack of
+  another.
+- Waste is counted in packages, as there are no prices, and what keeps past the week counts for less.
+  A shorter shopping list and a dinner made from leftovers each count a little in a menu's favor.
+- A request that can't be met leaves its evening open. A request overrides `skip:`.
+- If several recipes leave the same food, it's taken to hold what any of them uses, even when it
+  comes from the pantry or the store. Unnamed guests eat anything.
+- Shopping comes before that day's dinner. Leftovers can be used from the day after they're cooked.
+- A weekday after `shopping:` is within the week. A trip before the week starts is given by its date.
+- What spoils first is used first, then the freezer, and then the store, unless what's at home is
+  needed for an evening that no trip can supply.
+- Food is bought on the latest trip that will do, and frozen at home only if it wouldn't keep. A
+  package is frozen and thawed whole, and the week's leftovers are never frozen.
+- Thawing is counted from dinnertime to dinnertime, and starts no earlier than the week or its first
+  trip. Thawed food is used on the day it's ready, and keeps longer only with `keeps thawed:`. Frozen
+  food with no `keeps frozen:` or "use by" date doesn't spoil in the freezer.
+- In the freezer, `keeps:` doesn't apply, and `keeps opened:` starts again when the food is thawed.
+- Where several keeping times apply, the first to end counts. A month is 30 days, and a year 365.
+- Pantry food that can spoil needs a date. With only a "use by" date, that stands in for `keeps:`.
+- In the pantry, "3 cans" are three packages if the store sells "1 can".
+- When a recipe is scaled, a whole count such as "3 eggs" is rounded up.
+- Printed amounts are rounded to two places unless a kitchen fraction is exact. The sums aren't.
+- "Left over" lists what spoils by the end of next week, and `--details` has the rest.
+- The cook is warned off spoiled food on the first evening that takes more of that food.
+- The first mistake in the files stops the run, and is reported with its file and line.
+- So that nothing overflows, an evening has at most 1,000 diners, an amount is at most a million of
+  its food's unit, a pantry line has at most 10,000 packages, and a week starts before the year 9999.
