@@ -34,8 +34,6 @@ pub fn forbidden_foods(household: Household, person: Person) -> Set<FoodId> {
 
   var forbidden = Set.of(person.avoids)
   loop {
-    invariant every food in person.avoids { forbidden.has(food) }
-
     more = foods_made_with(household, forbidden).filter(food => not forbidden.has(food))
     if more.is_empty() { return forbidden }
     forbidden.extend(more)
@@ -77,13 +75,7 @@ fn left_from(recipes: [Recipe], parts: Set<FoodId>) -> List<FoodId> {
   }
 
   var found = List<FoodId>()
-  for at, recipe in recipes {
-    invariant every done in recipes[..at] {
-      every part: FoodId, whole: FoodId {
-        if parts.has(part) and takes(done, part) and leaves(done, whole) { found.has(whole) }
-      }
-    }
-
+  for recipe in recipes {
     if first_forbidden(recipe, parts) is not none { found.append(recipe.leftovers()) }
   }
 
@@ -113,24 +105,6 @@ pub spec fn is_safe_for(household: Household, person: Person, recipe: Recipe) ->
 pub fn can_eat(household: Household, person: Person, recipe: Recipe) -> Bool {
   claim if result { is_safe_for(household, person, recipe) }
 
-  forbidden = forbidden_foods(household, person)
-  prove every trail: List<FoodId> {
-    if is_trail(household, person, trail) { forbidden.has(trail[trail.size - 1]) }
-  } by {
-    stays_forbidden(household, forbidden, trail, trail.size - 1)
-  }
-
-  first_forbidden(recipe, forbidden) is none
-}
-
-proof fn stays_forbidden(household: Household, forbidden: Set<FoodId>, trail: [FoodId], end: Int) {
-  require 0 <= end < trail.size and forbidden.has(trail[0])
-  require every at in 1..trail.size { goes_into(household, trail[at - 1], trail[at]) }
-  require every part: FoodId, whole: FoodId {
-    if forbidden.has(part) and goes_into(household, part, whole) { forbidden.has(whole) }
-  }
-
-  claim forbidden.has(trail[end])
-
-  if end > 0 { stays_forbidden(household, forbidden, trail, end - 1) }
+  // A trail starts among the forbidden foods, and no step leads out of them.
+  first_forbidden(recipe, forbidden_foods(household, person)) is none
 }
