@@ -1,4 +1,5 @@
 // The foods that the family knows: how each is sold, how long it keeps and what's in it.
+import unicode
 import ./calendar { Days, read_days }
 import ./names
 import ./outline { Line, Section }
@@ -36,9 +37,20 @@ pub data Keeping {
 pub data Portion { food: FoodId, amount: PositiveAmount, written: Quantity }
 
 pub fn Catalog.new(sections: [Section]) -> Catalog {
+  // Each food contains all that its section says it does.
+  claim if succeeds {
+    every at, section in sections.filter(each => each.kind is :food) {
+      result.foods.get(at) is some(food)
+        and food.name == section.heading.text
+        and result.has_all_listed(section, "contains", food.contains)
+    }
+  }
+
   var catalog = Catalog {}
   food_sections = sections.filter(section => section.kind is :food)
-  for section in food_sections {
+  for at, section in food_sections {
+    invariant catalog.foods.size == at and catalog.starts_with(food_sections[..at])
+
     if catalog.by_name.has(names.noun_key(section.name())) {
       fail section.heading.mistake("there's already a food called \"{section.name()}\"")
     }
@@ -47,14 +59,26 @@ pub fn Catalog.new(sections: [Section]) -> Catalog {
   }
 
   for section in sections {
+    invariant catalog.starts_with(food_sections)
+
     if section.kind is :allergens { catalog.add_allergens(section) }
   }
 
   for at, section in food_sections {
-    catalog.foods[at].contains = section.items("contains").map(item => catalog.find(item))
+    invariant catalog.starts_with(food_sections)
+    invariant every done in 0..at {
+      catalog.has_all_listed(food_sections[done], "contains", catalog.foods[done].contains)
+    }
+
+    catalog.foods[at].contains = catalog.find_listed(section, "contains")
   }
 
   catalog
+}
+
+spec fn Catalog.starts_with(self, sections: [Section]) -> Bool {
+  sections.size <= @foods.size
+    and every at, section in sections { @foods[at].name == section.heading.text }
 }
 
 pub fn Catalog.add(edit self, take food: Food) -> FoodId {
@@ -69,6 +93,8 @@ fn Catalog.add_named(edit self, food: Food) {
 
 // An allergen may share a food's name, as "peanuts" does, and then they're the same thing.
 fn Catalog.add_allergens(edit self, section: Section) {
+  claim every at, food in old @foods { @foods.get(at)?.name == food.name }
+
   section.allow_only([], has_entries: true)
   for item in section.entries.flat_map(entry => entry.items()) {
     if not @by_name.has(names.noun_key(item.text)) {
@@ -79,8 +105,27 @@ fn Catalog.add_allergens(edit self, section: Section) {
 
 // Finds a food or an allergen. An unknown name is a mistake, or a typo could hide an allergy.
 pub fn Catalog.find(self, name: Line) -> FoodId {
-  @by_name.get(names.noun_key(name.text))
+  id_named(@by_name, name.text)
     else fail name.mistake("\"{name.text}\" is neither a food nor listed under \"allergens\"")
+}
+
+fn id_named(by_name: Map<Text, FoodId>, name: Str) -> FoodId? { by_name.get(names.noun_key(name)) }
+
+pub fn Catalog.find_listed(self, section: Section, label: Str) -> List<FoodId> {
+  claim if succeeds { @has_all_listed(section, label, result) }
+
+  section.items(label).map(item => @find(item))
+}
+
+// Whether `foods` has what's named between any two commas, on any line that has this label.
+pub spec fn Catalog.has_all_listed(self, section: Section, label: Str, foods: [FoodId]) -> Bool {
+  every field in section.fields {
+    if field.label == label {
+      every part in field.value.text.split(',') {
+        id_named(@by_name, unicode.trim(part)) is some(id) and foods.has(id)
+      }
+    }
+  }
 }
 
 // Reads text such as "2 onions" or "1/2 cup of rice".
@@ -102,6 +147,8 @@ pub fn Catalog.portion(edit self, text: Str, purpose: Purpose) -> Portion {
 }
 
 fn read_food(section: Section) -> Food {
+  claim if succeeds { result.name == section.heading.text }
+
   section.allow_only([
     "aisle", "sold", "measures", "contains", "keeps", "keeps opened", "keeps frozen",
     "keeps thawed", "thaws",

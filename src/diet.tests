@@ -27,3 +27,17 @@ expect edible_recipes("shellfish") == "Soup, Leftover Soup, Broth, Roast, Grill"
 expect edible_recipes("dairy") == "Grill"
 expect edible_recipes("stock") == "Roast, Grill"
 expect edible_recipes("shellfish, chicken") == ""
+
+test "an allergy counts on whichever line and in whichever place it's written" {
+  avoids = each("dairy; avoids: soy", "soy; avoids: dairy", "soy; avoids: soy, dairy")
+  contains = each("dairy; contains: nuts", "nuts; contains: dairy", "nuts; contains: nuts, dairy")
+  household = household_of([
+    "allergens; nuts; soy, dairy",
+    "food pesto; keeps: forever; contains: {contains}",
+    "recipe Pasta; takes: 1 min; serves: 1; 1 cup pesto",
+    "{each("person", "guest")} Maya; avoids: {avoids}",
+    "week; shopping: none; monday: 1 hour, Maya",
+  ])
+  maya = household.week.evenings[0].people[0]
+  expect not can_eat(household, maya, household.cookbook.recipes[0])
+}

@@ -18,9 +18,17 @@ pub fn Line.read<T>(self, parse: fn(Str) -> T fails Invalid) -> T {
 
 // The comma-separated parts of the line.
 pub fn Line.items(self) -> List<Line> {
+  claim if succeeds { has_each_part(result, self) }
+
   items = @text.split(',').map(item => Line { place: @place, text: unicode.trim(item) })
   if items.any(item => item.text.is_empty()) { fail @mistake("something is missing by a comma") }
   items
+}
+
+spec fn has_each_part(items: [Line], line: Line) -> Bool {
+  every part in line.text.split(',') {
+    any item in items { item.text == unicode.trim(part) }
+  }
 }
 
 pub type Kind = allergens | food | recipe | person | guest | pantry | week
@@ -52,7 +60,15 @@ pub fn Section.all(self, label: Str) -> List<Line> {
 }
 
 // The items of every line that has this label.
-pub fn Section.items(self, label: Str) -> List<Line> { @all(label).flat_map(line => line.items()) }
+pub fn Section.items(self, label: Str) -> List<Line> {
+  claim if succeeds {
+    every field in @fields {
+      if field.label == label { has_each_part(result, field.value) }
+    }
+  }
+
+  @all(label).flat_map(line => line.items())
+}
 
 pub fn Section.optional(self, label: Str) -> Line? {
   lines = @all(label)

@@ -29,9 +29,26 @@ pub data Week {
 // The first day on which anything can be done, such as taking food out of the freezer.
 pub fn Week.first_day(self) -> Day { min(@trips.first() else 0, 0) }
 
+spec fn has_everyone(people: [Person], sections: [Section], catalog: Catalog) -> Bool {
+  every section in sections {
+    if section.kind is :person | :guest {
+      any person in people {
+        person.name == section.heading.text
+          and person.is_guest == (section.kind is :guest)
+          and catalog.has_all_listed(section, "avoids", person.avoids)
+      }
+    }
+  }
+}
+
 pub fn read_people(sections: [Section], catalog: Catalog) -> List<Person> {
+  // Nobody is left out, and nor is anything that they avoid.
+  claim if succeeds { has_everyone(result, sections, catalog) }
+
   var people = List<Person>(), taken = Set<Text>()
-  for section in sections {
+  for at, section in sections {
+    invariant has_everyone(people, sections[..at], catalog)
+
     if section.kind is not :person | :guest { continue }
     section.allow_only(["avoids"])
     key = names.key(section.name())
@@ -39,7 +56,7 @@ pub fn read_people(sections: [Section], catalog: Catalog) -> List<Person> {
       fail section.heading.mistake("the name \"{section.name()}\" is already taken")
     }
 
-    avoids = section.items("avoids").map(item => catalog.find(item))
+    avoids = catalog.find_listed(section, "avoids")
     people.push(Person { name: section.name(), is_guest: section.kind is :guest, avoids })
   }
 
