@@ -19,7 +19,20 @@ pub data History {
 // Each package is followed separately, so a slip such as "99999999 x" has to be refused.
 type PackageCount = Int where 1 <= it <= 10_000
 
+spec fn is_dated_enough(stock: Stock, foods: [Food]) -> Bool {
+  history = stock.history
+  food = foods.get(Int(stock.food)) else return false
+  history.since is not none
+    or history.use_by is not none
+    or if history.is_frozen { food.keeping.frozen is none } else { food.keeping.fresh is none }
+}
+
 pub fn read_pantry(sections: [Section], calendar: Calendar, edit catalog: Catalog) -> List<Stock> {
+  // Nothing that can spoil gets in without a date, which would let it keep forever.
+  claim if succeeds {
+    every stock in result { is_dated_enough(stock, catalog.foods) }
+  }
+
   var pantry = List<Stock>(), totals = Map<FoodId, Int>()
   for section in sections {
     if section.kind is not :pantry { continue }
@@ -42,6 +55,10 @@ pub fn read_pantry(sections: [Section], calendar: Calendar, edit catalog: Catalo
 
 // Reads a line such as "2 x 1 lb ground beef, frozen, bought 2026-12-20".
 fn read_entry(line: Line, calendar: Calendar, edit catalog: Catalog) -> List<Stock> {
+  claim if succeeds {
+    every stock in result { is_dated_enough(stock, catalog.foods) }
+  }
+
   items = line.items()
   (copies, portion) = items[0].read(text => read_packages(text, edit catalog))
   var history = History {}

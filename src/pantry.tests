@@ -12,6 +12,10 @@ const foods = """
     sold: 1 lb
     keeps: 2 days
     thaws: 1 day
+  food peas
+    keeps: forever
+    keeps frozen: 1 year
+    thaws: 0 days
   """
 
 fn read(line: Str) -> List<Stock> {
@@ -30,6 +34,12 @@ test "dates are counted from the start of the week" {
   expect read("1 lb beef, frozen")[0].history == History { is_frozen: true }
 }
 
+test "frozen food that can spoil needs just one date" {
+  expect read("1 lb peas, frozen, bought 2027-01-09")[0].history.since == -1
+  expect read("1 lb peas, frozen, use by 2027-01-11")[0].history.use_by == 1
+  expect read("1 lb peas")[0].history == History {}
+}
+
 test "a line is one package unless it counts them" {
   expect sizes("2 lb beef, frozen") == [2.0]
   expect sizes("2 x 1 lb beef, frozen") == [1.0, 1.0]
@@ -41,6 +51,10 @@ test "a mistake in the pantry is reported at its line" {
   line = each(
     "1 lb beef",
     "1 lb beef, opened 2027-01-09",
+    "1 lb peas, frozen",
+    "1 lb peas, frozen, opened 2027-01-09",
+    "1 lb beef, bought 2027-01-09, frozn",
+    "1 lb beef, bought 2027-01-09,",
     "1 lb beef, bought 2027-01-11",
     "1 lb beef, use by tuesday",
     "1 lb beef, use by 2027-01-11, use by 2027-01-19",

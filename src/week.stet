@@ -126,10 +126,29 @@ fn read_trips(line: Line, calendar: Calendar) -> List<Day> {
 
 // Reads a line such as "30 minutes, everyone, Grandma, 2 guests".
 fn read_evening(line: Line, day: Day, people: [Person]) -> Evening {
+  // Nobody who's home is overlooked, since their diet and their serving would go too.
+  claim if succeeds and line.items() returns written {
+    every at in 1..written.size {
+      every person in people {
+        if is_meant_by(person, names.key(written[at].text)) { result.people.has(person) }
+      }
+    }
+  }
+
+  claim if succeeds { result.diners == result.people.size + result.others }
+
   items = line.items()
   minutes = items[0].read(text => read_minutes(text))
   var named = Set<Text>(), others = 0
-  for item in items[1..] {
+  for at, item in items[1..] {
+    invariant every done in 1..=at {
+      every person in people {
+        if is_meant_by(person, names.key(items[done].text)) {
+          named.has(names.key(items[done].text))
+        }
+      }
+    }
+
     key = names.key(item.text)
     if key == "everyone" or people.any(person => names.key(person.name) == key) {
       _ = named.add(key)
@@ -147,4 +166,8 @@ fn read_evening(line: Line, day: Day, people: [Person]) -> Evening {
   diners = HeadCount.of(home.size + others)
     else fail line.mistake("name from 1 to 1000 people after the time, or write \"out\"")
   Evening { day, minutes, people: home, others, diners, request: none }
+}
+
+spec fn is_meant_by(person: Person, key: Str) -> Bool {
+  key == names.key(person.name) or (key == "everyone" and not person.is_guest)
 }
