@@ -38,6 +38,8 @@
 - In the freezer, `keeps:` doesn't apply, and `keeps opened:` starts again when the food is thawed.
 - Where several keeping times apply, the first to end counts. A month is 30 days, and a year 365.
 - Pantry food that can spoil needs a date. With only a "use by" date, that stands in for `keeps:`.
+  Opened food was bought by the day it was opened, so `keeps:` or `keeps frozen:` counts from then
+  at the latest.
 - In the pantry, "3 cans" are three packages if the store sells "1 can".
 - When a recipe is scaled, a whole count such as "3 eggs" is rounded up.
 - Printed amounts are rounded to two places unless a kitchen fraction is exact. The sums aren't.

@@ -55,12 +55,15 @@ spec fn is_still_good(origin: Origin, keeping: Keeping, first_use: Int, day: Int
   match origin {
     :pantry(stock, _) => {
       history = stock.history
+
+      // What's open was bought by then, whether or not the day of purchase was entered.
+      had_by = min(history.since else day, history.opened else day)
       is_dated_well = day <= (history.use_by else day)
       is_dated_well
         and if history.is_frozen {
-          keeps_from_freezer(keeping, history.since else day, first_use, day)
+          keeps_from_freezer(keeping, had_by, first_use, day)
         } else {
-          keeps_unfrozen(keeping, history.since else day, history.opened else first_use, day)
+          keeps_unfrozen(keeping, had_by, history.opened else first_use, day)
         }
     }
     :bought(purchase) => if purchase.package.is_frozen or purchase.is_frozen_at_home {
@@ -146,13 +149,14 @@ pub fn Lot.spoils_soon(self) -> Bool { @last_day() is some(day) and day < 2 * da
 
 fn Lot.last_day_if_first_used(self, first_use: Day?) -> Day? {
   history = @origin.history()
+  start = earlier(history.since, history.opened)
   (since_start, since_use) = if history.is_frozen {
     (
-      end_of(@keeping.frozen, history.since),
+      end_of(@keeping.frozen, start),
       earlier(end_of(@keeping.opened, first_use), end_of(@keeping.thawed, first_use)),
     )
   } else {
-    (end_of(@keeping.fresh, history.since), end_of(@keeping.opened, history.opened else first_use))
+    (end_of(@keeping.fresh, start), end_of(@keeping.opened, history.opened else first_use))
   }
 
   earlier(history.use_by, earlier(since_start, since_use))

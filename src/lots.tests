@@ -8,9 +8,9 @@ fn purchase(day: Day, is_frozen: Bool = false) -> Purchase {
 fn Lot.usable_days(self) -> List<Day> { [0, 1, 2, 3, 4, 5, 6].filter(day => @is_usable(day)) }
 
 // The week starts on 2027-01-10.
-fn from_pantry(notes: Str) -> Lot {
+fn from_pantry(notes: Str, keeps_opened: Str = "2 days") -> Lot {
   household = household_of([
-    "food stock; keeps: 5 days; keeps opened: 2 days; keeps frozen: 30 days; thaws: 1 day",
+    "food stock; keeps: 5 days; keeps opened: {keeps_opened}; keeps frozen: 30 days; thaws: 1 day",
     "pantry; 1 quart stock, {notes}",
     "week; shopping: none; monday: 1 hour, 1 guest",
   ])
@@ -31,6 +31,17 @@ test "the pantry's dates are kept, whichever ends first" {
   expect from_pantry("cooked 2027-01-09").usable_days() == [0, 1]
   expect from_pantry("use by 2027-01-09").usable_days().is_empty()
   expect from_pantry("frozen, cooked 2026-12-14").usable_days() == [1, 2, 3]
+}
+
+test "a late use-by date doesn't save food that has been open for longer than it keeps" {
+  (notes, last_day) = each(
+    ("opened 2026-12-01", -35),
+    ("opened 2027-01-07", 2),
+    ("opened 2027-01-07, bought 2027-01-09", 2),
+    ("opened 2027-01-07, bought 2027-01-06", 1),
+    ("opened 2026-12-14, frozen", 3),
+  )
+  expect from_pantry("{notes}, use by 2027-02-01", keeps_opened: "forever").last_day() == last_day
 }
 
 test "opening a package shortens its life" {
