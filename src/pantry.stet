@@ -78,7 +78,9 @@ fn read_entry(line: Line, calendar: Calendar, edit catalog: Catalog) -> List<Sto
   each_is_sealed = food.keeping.opened is not none or history.is_frozen
   pieces = if each_is_sealed { whole_pieces(portion, food) } else { 1 }
   count = PackageCount.of(copies * pieces) else fail line.mistake("that's over 10,000 packages")
-  List.filled(count, Stock { food: portion.food, amount: portion.amount / pieces, history })
+
+  // A supply is rounded up, or "3 cans" could fall just short of a recipe's 3 cans.
+  List.filled(count, Stock { food: portion.food, amount: portion.amount.ceil_div(pieces), history })
 }
 
 fn read_packages(text: Str, edit catalog: Catalog) -> (PackageCount, Portion) {

@@ -58,3 +58,15 @@ test "the audit refuses lots that don't match what was entered" {
   plan = planned(["Roast", "", "Tacos", ""])
   expect audit.first_fault(changed(from, to), plan.menu, plan.lots) == fault
 }
+
+test "cans in the pantry cover as many cans in a recipe, however they convert" {
+  cans = each(1..=12)
+  household = household_of([
+    "food beans; aisle: A; sold: 1 kg; sold: 1 can; keeps: forever; keeps opened: 3 days",
+    "; measures: {each("1 can = 15 oz", "1 kg = 17 cans")}",
+    "recipe Chili; takes: 5 min; serves: 1; {cans} cans beans",
+    "pantry; {cans} cans beans",
+    "week; shopping: sunday; monday: 1 hour, 1 guest",
+  ])
+  expect Balance.of(plan_of(household, ["Chili"]).lots[food_id(household, "beans")]).bought == 0
+}
