@@ -1,0 +1,87 @@
+// A slip of the fingers is either reported, or leaves every allergy and every date in place.
+import ./catalog { Keeping }
+
+const sample = """
+  allergens
+    dairy, nuts
+    soy
+  food pesto
+    aisle: Jars
+    sold: 6 oz
+    contains: dairy, soy
+    contains: nuts
+    keeps: 30 days
+    keeps opened: 5 days
+    keeps frozen: 3 months
+    thaws: 1 day
+  person Maya
+    avoids: nuts, soy
+    avoids: dairy
+  guest Grandma
+    avoids: pesto
+  recipe Pasta
+    takes: 20 min
+    serves: 2
+    4 oz pesto
+  pantry
+    6 oz pesto, bought 2027-01-02, opened 2027-01-08, use by 2027-01-20
+    6 oz pesto, frozen, cooked 2026-12-20
+  week
+    starts: 2027-01-10
+    shopping: sunday
+    monday: 30 min, everyone, Grandma
+  """
+
+// A wrong digit makes another valid date or length of time, so this only has which were given.
+data Safeguards {
+  labels: List<List<FoodId>>,
+  diets: List<List<FoodId>>,
+  limits: List<[Bool; 4]>,
+  dates: List<[Bool; 4]>,
+}
+
+fn limits_in(keeping: Keeping) -> [Bool; 4] {
+  Keeping { fresh, opened, frozen, thawing, .. } = keeping
+  [fresh is not none, opened is not none, frozen is not none, thawing is not none]
+}
+
+fn dates_on(stock: Stock) -> [Bool; 4] {
+  history = stock.history
+  [
+    history.since is not none,
+    history.opened is not none,
+    history.use_by is not none,
+    history.is_frozen,
+  ]
+}
+
+fn safeguards_in(text: Str) -> Safeguards {
+  household = Household.read([Source { name: "f", text }])
+  Safeguards {
+    labels: household.catalog.foods.map(food => food.contains),
+    diets: household.week.evenings.flat_map(evening => evening.people.map(person => person.avoids)),
+    limits: household.catalog.foods.map(food => limits_in(food.keeping)),
+    dates: household.pantry.map(stock => dates_on(stock)),
+  }
+}
+
+// The sample with one character left out, doubled, swapped with the next or replaced.
+fn slips_at(at: Int) -> List<Text> {
+  (before, one, next, after) =
+    (sample[..at], sample[at..at + 1], sample[at + 1..at + 2], sample[at + 2..])
+  ["", one + one, "x", " ", ",", ":", "\n"].map(typed => "{before}{typed}{next}{after}")
+    + ["{before}{next}{one}{after}"]
+}
+
+test "no single slip quietly drops an allergy or a date" {
+  set_time_limit(120s)
+  intended = safeguards_in(sample)
+  expect intended.labels[0].size == 3 and intended.diets.map(diet => diet.size) == [3, 1]
+  expect intended.dates == [[true, true, true, false], [true, true, false, true]]
+  for at in 0..sample.size - 1 {
+    for text in slips_at(at) {
+      found = safeguards_in(text) catch _ { continue }
+      expect found == intended
+    }
+  }
+}
