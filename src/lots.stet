@@ -122,7 +122,15 @@ fn Origin.history(self) -> History {
   }
 }
 
-pub fn Origin.is_frozen(self) -> Bool { @history().is_frozen }
+pub fn Origin.is_frozen(self) -> Bool {
+  claim result == match self {
+    :pantry(stock, _) => stock.history.is_frozen
+    :bought(purchase) => purchase.package.is_frozen or purchase.is_frozen_at_home
+    :cooked(_, _) => false
+  }
+
+  @history().is_frozen
+}
 
 // The first day on which it can be cooked, or else taken out of the freezer.
 fn Origin.first_day(self) -> Day {
@@ -194,14 +202,30 @@ pub fn Lot.draw(edit self, day: Day, wanted: Amount) -> Amount {
   amount
 }
 
+// Food that comes out of the freezer on `day` is ready for each of its dinners, and has outlasted
+// neither "keeps thawed" nor "keeps opened" at any of them.
+pub spec fn is_day_to_thaw(lot: Lot, day: Int) -> Bool {
+  thawing = lot.keeping.thawing else return false
+  ready = day + thawing
+  is_in_freezer(lot.origin, day) and every draw in lot.draws {
+    ready <= draw.day <= ready + lot.keeping.thawed
+      and is_within(lot.keeping.opened, ready, draw.day)
+  }
+}
+
+spec fn is_in_freezer(origin: Origin, day: Int) -> Bool {
+  match origin {
+    :pantry(stock, _) => stock.history.is_frozen and has_arrived(origin, day)
+    :bought(purchase) if purchase.is_frozen_at_home => day > purchase.day
+    :bought(purchase) => purchase.package.is_frozen and day >= purchase.day
+    :cooked(_, _) => false
+  }
+}
+
 // The day to move the lot from the freezer to the refrigerator, if it needs that.
 pub fn Lot.thaw_day(self) -> Day? {
   claim (result is not none) == (@origin.is_frozen() and @draws.size > 0)
-  claim if result is some(day) {
-    has_arrived(@origin, day)
-      and @keeping.thawing is some(days)
-      and every draw in @draws { day + days <= draw.day }
-  }
+  claim if result is some(day) { is_day_to_thaw(self, day) }
 
   if not @origin.is_frozen() { return none }
   (try @first_use()) - (try @keeping.thawing)

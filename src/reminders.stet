@@ -3,7 +3,7 @@ import unicode
 import ./calendar { Calendar, Day }
 import ./catalog { Food, FoodId }
 import ./household { Household }
-import ./lots { Lot }
+import ./lots { Lot, is_day_to_thaw }
 import ./names
 import ./plan { Plan }
 import ./shopping { packages_text }
@@ -50,18 +50,22 @@ pub fn reminders_text(household: Household, plan: Plan) -> Text {
 
 // `days_needed` are those on which a dinner takes this food, from any lot.
 fn chores_for(lot: Lot, days_needed: [Day]) -> List<Chore> {
-  // Frozen food that a dinner uses always gets a reminder, early enough for it to thaw.
-  claim if lot.origin.is_frozen() and lot.draws.size > 0 {
-    any chore in result {
-      chore.action is :thaw
-        and lot.keeping.thawing is some(days)
-        and every draw in lot.draws { chore.day + days <= draw.day }
-    }
+  // Frozen food that a dinner uses always gets a reminder, and none comes too early or too late.
+  claim result.any(chore => chore.action is :thaw)
+    == (lot.origin.is_frozen() and lot.draws.size > 0)
+  claim every chore in result {
+    if chore.action is :thaw { is_day_to_thaw(lot, chore.day) }
   }
 
-  // Food that only keeps because it's frozen at home is never left out of the freezer.
-  claim if lot.origin is :bought(purchase) and purchase.is_frozen_at_home {
-    result.has(Chore { day: purchase.day, action: :freeze })
+  // Food that only keeps because it's frozen at home goes in that day, and nothing else does.
+  claim every day: Day {
+    result.has(Chore { day, action: :freeze })
+      == (lot.origin is :bought(purchase) and purchase.is_frozen_at_home and purchase.day == day)
+  }
+
+  // Leftovers that a later dinner counts on are set aside when they're cooked.
+  claim if lot.origin is :cooked(day, _) and lot.draws.size > 0 {
+    result.has(Chore { day, action: :save })
   }
 
   var chores = List<Chore>()
