@@ -150,7 +150,18 @@ pub fn Lot.first_use(self) -> Day? { @draws.first()?.day }
 pub fn Lot.is_used_on(self, day: Day) -> Bool { @draws.any(draw => draw.day == day) }
 
 // The last day on which what's left may be eaten, or none if it keeps forever.
-pub fn Lot.last_day(self) -> Day? { @last_day_if_first_used(@first_use()) }
+pub fn Lot.last_day(self) -> Day? {
+  claim every day: Day {
+    has_spoiled(self, day) == (result is some(last) and day > last)
+  }
+
+  @last_day_if_first_used(@first_use())
+}
+
+// A lot that no dinner uses is taken to stay sealed, or frozen, until that day.
+pub spec fn has_spoiled(lot: Lot, day: Int) -> Bool {
+  not is_still_good(lot.origin, lot.keeping, lot.draws.first()?.day else day, day)
+}
 
 // Whether it has to be eaten by the end of next week.
 pub fn Lot.spoils_soon(self) -> Bool { @last_day() is some(day) and day < 2 * days_in_week }
@@ -193,7 +204,9 @@ pub fn Lot.is_usable(self, day: Day) -> Bool {
 
 // Takes as much of `wanted` as there is, if the lot can be used that day. Returns what it took.
 pub fn Lot.draw(edit self, day: Day, wanted: Amount) -> Amount {
-  claim result <= wanted and @left == old @left - result
+  claim result == if (old self).is_usable(day) { min(wanted, old @left) } else { 0 }
+  claim @left == old @left - result
+  claim @draws == if result > 0 { old @draws + [Draw { day, amount: result }] } else { old @draws }
 
   amount = min(wanted, @left)
   if amount == 0 or not @is_usable(day) { return 0 }
@@ -236,9 +249,12 @@ pub data Balance { pantry: Int, bought: Int, cooked: Int, used: Int, left: Int }
 
 pub fn Balance.of(lots: [Lot]) -> Balance {
   claim result.pantry + result.bought + result.cooked == result.used + result.left
+  claim result.pantry
+    == lots.sum(lot => if lot.origin is :pantry(stock, _) { stock.amount } else { 0 })
   claim result.bought == lots.sum(lot => whole_packages(lot.origin))
+  claim result.cooked == lots.sum(lot => if lot.origin is :cooked(_, amount) { amount } else { 0 })
   claim result.used == lots.sum(lot => lot.draws.sum(draw => draw.amount))
-  claim result.left >= 0
+  claim result.left == lots.sum(lot => lot.left) and result.left >= 0
 
   var balance = Balance { pantry: 0, bought: 0, cooked: 0, used: 0, left: 0 }
   for lot in lots {

@@ -3,7 +3,7 @@ import unicode
 import ./calendar { Calendar, Day }
 import ./catalog { Food, FoodId }
 import ./household { Household }
-import ./lots { Lot, is_day_to_thaw }
+import ./lots { Lot, has_spoiled, is_day_to_thaw }
 import ./names
 import ./plan { Plan }
 import ./shopping { packages_text }
@@ -66,6 +66,17 @@ fn chores_for(lot: Lot, days_needed: [Day]) -> List<Chore> {
   // Leftovers that a later dinner counts on are set aside when they're cooked.
   claim if lot.origin is :cooked(day, _) and lot.draws.size > 0 {
     result.has(Chore { day, action: :save })
+  }
+
+  // The cook is warned off spoiled food before reaching for it, and never off good food.
+  claim every day in days_needed {
+    if lot.left > 0 and has_spoiled(lot, day) {
+      any chore in result { chore.action is :avoid and chore.day <= day }
+    }
+  }
+
+  claim every chore in result {
+    if chore.action is :avoid { has_spoiled(lot, chore.day) }
   }
 
   var chores = List<Chore>()
