@@ -37,6 +37,10 @@ pub fn shopping_text(household: Household, plan: Plan, trip: Day) -> Text {
 fn items_to_buy(lots: [Lot], trip: Day) -> List<Item> {
   // The list has every package that the plan buys on this trip, and no other.
   claim result.sum(item => item.count * item.package.size) == lots.sum(lot => bought_on(lot, trip))
+  claim every package: Package {
+    result.sum(item => if item.package == package { item.count } else { 0 })
+      == lots.sum(lot => count_bought(lot, trip, package))
+  }
 
   var items = List<Item>()
   for lot in lots {
@@ -60,6 +64,12 @@ spec fn bought_on(lot: Lot, trip: Int) -> Int {
   } else {
     0
   }
+}
+
+// Fresh and frozen packages differ, even at the same size.
+spec fn count_bought(lot: Lot, trip: Int, package: Package) -> Int {
+  :bought(purchase) = lot.origin else return 0
+  if purchase.day == trip and purchase.package == package { purchase.count } else { 0 }
 }
 
 fn Item.row(self, food: Food, calendar: Calendar) -> List<Text> {

@@ -39,5 +39,21 @@ test "each trip has its own list" {
   expect list_for(6) == "SHOPPING ON SAT JAN 16\nNothing to buy\n"
 }
 
+// Wednesday is too late for fresh fish, and too soon to freeze and thaw it at home.
+test "fresh and frozen packages of one size have a line each" {
+  household = household_of([
+    "food fish; aisle: Fish; sold: 1 lb; sold: 1 lb, frozen; keeps: 1 day; thaws: 3 days",
+    "recipe Fish; takes: 20 min; serves: 1; 1 lb fish",
+    "week; shopping: sunday; monday: 1 hour, 1 guest; wednesday: 1 hour, 2 guests",
+  ])
+  expect shopping_text(household, plan_of(household, ["Fish", "Fish"]), 0) == """
+    SHOPPING ON SUN JAN 10
+    Fish
+      [ ] fish          1 lb      for Mon
+      [ ] fish, frozen  2 x 1 lb  for Wed
+
+    """
+}
+
 expect packages_text(2, Quantity.read("1 bunch")) == "2 bunches"
 expect packages_text(2, Quantity.read("12")) == "2 x 12-pack"
