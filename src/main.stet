@@ -36,6 +36,17 @@ fn complain(exit: Exit, message: Str) -> u8 {
 }
 
 fn main() -> u8 {
+  // The report that's printed is of an audited plan for the household that was read.
+  claim before io.write_stdout(text) {
+    last Household.read(_) returned household
+      and last Plan.new(planned, _) returned plan
+      and identical(planned, household)
+      and last report(reported, shown, _) returned page
+      and identical(reported, household)
+      and identical(shown, plan)
+      and text == page.bytes
+  }
+
   options = cli.read<Options>("dinners") catch e { return cli.report(e) }
   household = Household.read(options.files.map(file => read_source(file))) catch e {
     return match e {

@@ -79,6 +79,17 @@ test "a week is planned from files in any order" with scenarios {
   })
 }
 
+test "a trip before the week has its list, and its food is frozen that day" with scenarios {
+  with_tool(() => {
+    write_file("week", week("30 min, Ana, 1 guest").replace("sunday", "2027-01-08"))
+    expected = usual_plan
+      .replace("SUN JAN 10", "FRI JAN 8")
+      .replace("Sun Jan 10  Freeze", "Fri Jan 8   Freeze")
+      .replace("bought Sun Jan 10", "bought Fri Jan 8")
+    expect run_command("kitchen week") == CommandResult { stdout: expected }
+  })
+}
+
 test "a file from Windows reads the same" with scenarios {
   with_tool(() => {
     write_file("windows", "\u{feff}" + kitchen.replace("\n", "\r\n"))

@@ -27,6 +27,16 @@ test "thawing can start before the week does" {
     == ["Fri Jan 8  Thaw beef (2 lb, bought Fri Jan 8) for Monday and Friday"]
 }
 
+test "freezing can come before the week does" {
+  expect reminders("sold: 2 lb; keeps: 1 day; thaws: 2 days", shopping: "2027-01-07") == [
+    "Thu Jan 7   Freeze beef (2 lb) for Monday",
+    "            Freeze beef (2 lb) for Friday",
+    "Sat Jan 9   Thaw beef (2 lb, bought Thu Jan 7) for Monday",
+    "Wed Jan 13  Thaw beef (2 lb, bought Thu Jan 7) for Friday",
+    "Fri Jan 15  Don't use the old beef (1 lb, bought Thu Jan 7): its last day was Mon Jan 11",
+  ]
+}
+
 test "only the packages that a dinner needs come out of the freezer" {
   expect reminders("keeps: 2 days; thaws: 1 day", "5 x 1/2 lb beef, frozen, bought 2026-03-01") == [
     "Sun Jan 10  Thaw beef (2 x 1/2 lb, pantry, from Mar 1, 2026) for Monday",

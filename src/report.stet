@@ -7,6 +7,14 @@ import ./reminders { reminders_text }
 import ./shopping { shopping_text }
 
 pub fn report(household: Household, plan: Plan, has_details: Bool) -> Text {
+  parts_of(household, plan, has_details).join("\n")
+}
+
+fn parts_of(household: Household, plan: Plan, has_details: Bool) -> List<Text> {
+  // The menu, the reminders and every trip's list are always there.
+  claim result.has(menu_text(household, plan)) and result.has(reminders_text(household, plan))
+  claim every trip in household.week.trips { result.has(shopping_text(household, plan, trip)) }
+
   var parts: List<Text> = [menu_text(household, plan)]
   for trip in household.week.trips { parts.push(shopping_text(household, plan, trip)) }
   parts.push(reminders_text(household, plan))
@@ -16,5 +24,5 @@ pub fn report(household: Household, plan: Plan, has_details: Bool) -> Text {
     parts.push(totals_text(household, plan))
   }
 
-  parts.join("\n")
+  parts
 }
