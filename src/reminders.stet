@@ -23,29 +23,99 @@ data Chore { day: Day, action: Action }
 data Reminder { chore: Chore, food: Text, amount: Text, source: Text, ending: Text }
 
 pub fn reminders_text(household: Household, plan: Plan) -> Text {
-  calendar = household.week.calendar
+  rows = rows_for(reminders_in(household, plan), household.week.calendar)
+  "REMINDERS\n{unicode.format_table(rows, [])}"
+}
 
-  // Identical packages in the pantry share a line.
-  var copies = Map<Reminder, Int>()
-  for id: FoodId, food in household.catalog.foods {
-    days_needed = Set.of(plan.lots[id].flat_map(lot => lot.draws.map(draw => draw.day))).keys()
-    for lot in plan.lots[id] {
-      for chore in chores_for(lot, days_needed) {
-        copies.increment(Reminder.of(chore, food, lot, calendar))
-      }
-    }
+fn rows_for(copies: Map<Reminder, Int>, calendar: Calendar) -> List<List<Text>> {
+  // Every reminder gets a row, whatever its day.
+  claim every reminder, count in copies {
+    any row in result { row.get(1) == reminder.text(count) }
   }
 
   var rows = List<List<Text>>(), previous: Day? = none
-  for reminder in copies.keys().sorted_by(each => (each.chore.day, Int(each.chore.action))) {
-    day = reminder.chore.day
-    count = copies.get(reminder) else panic("it's one of the keys")
-    rows.push([if previous == day { "" } else { calendar.text(day) }, reminder.text(count)])
+  entries = copies.entry_list().sorted_by(each => (each.key.chore.day, Int(each.key.chore.action)))
+  for at, entry in entries {
+    invariant rows.size == at
+    invariant every done in 0..at {
+      rows[done].get(1) == entries[done].key.text(entries[done].value)
+    }
+
+    day = entry.key.chore.day
+    rows.push([if previous == day { "" } else { calendar.text(day) }, entry.key.text(entry.value)])
     previous = day
   }
 
   if rows.is_empty() { rows.push(["Nothing to thaw"]) }
-  "REMINDERS\n{unicode.format_table(rows, [])}"
+  rows
+}
+
+// Identical packages in the pantry share a reminder, so each comes with a count.
+fn reminders_in(household: Household, plan: Plan) -> Map<Reminder, Int> {
+  claim every id: FoodId, food in household.catalog.foods {
+    every lot in plan.lots[id] { has_freezer_reminders(result, food, lot) }
+  }
+
+  var copies = Map<Reminder, Int>()
+  for id: FoodId, food in household.catalog.foods {
+    invariant every earlier: FoodId, other in household.catalog.foods {
+      if Int(earlier) < Int(id) {
+        every lot in plan.lots[earlier] { has_freezer_reminders(copies, other, lot) }
+      }
+    }
+
+    days_needed = Set.of(plan.lots[id].flat_map(lot => lot.draws.map(draw => draw.day))).keys()
+    for at, lot in plan.lots[id] {
+      invariant every earlier: FoodId, other in household.catalog.foods {
+        if Int(earlier) < Int(id) {
+          every done in plan.lots[earlier] { has_freezer_reminders(copies, other, done) }
+        }
+      }
+
+      invariant every done in plan.lots[id][..at] { has_freezer_reminders(copies, food, done) }
+
+      add_reminders(edit copies, food, lot, days_needed, household.week.calendar)
+    }
+  }
+
+  copies
+}
+
+fn add_reminders(
+  edit copies: Map<Reminder, Int>,
+  food: Food,
+  lot: Lot,
+  days_needed: [Day],
+  calendar: Calendar,
+) {
+  claim has_freezer_reminders(copies, food, lot)
+  claim every reminder: Reminder {
+    if (old copies).has(reminder) { copies.has(reminder) }
+  }
+
+  chores = chores_for(lot, days_needed)
+  for at, chore in chores {
+    invariant every done in chores[..at] { has_reminder(copies, food, done) }
+
+    copies.increment(Reminder.of(chore, food, lot, calendar))
+  }
+}
+
+spec fn has_freezer_reminders(copies: Map<Reminder, Int>, food: Food, lot: Lot) -> Bool {
+  if lot.origin is :bought(purchase) and purchase.is_frozen_at_home {
+    if not has_reminder(copies, food, Chore { day: purchase.day, action: :freeze }) { return false }
+  }
+
+  if not lot.origin.is_frozen() or lot.draws.size == 0 { return true }
+  any day: Day {
+    is_day_to_thaw(lot, day) and has_reminder(copies, food, Chore { day, action: :thaw })
+  }
+}
+
+spec fn has_reminder(copies: Map<Reminder, Int>, food: Food, chore: Chore) -> Bool {
+  any reminder: Reminder {
+    copies.has(reminder) and reminder.food == food.name and reminder.chore == chore
+  }
 }
 
 // `days_needed` are those on which a dinner takes this food, from any lot.
@@ -104,6 +174,8 @@ fn first_day_in_the_way(lot: Lot, days_needed: [Day]) -> Day? {
 }
 
 fn Reminder.of(chore: Chore, food: Food, lot: Lot, calendar: Calendar) -> Reminder {
+  claim result.chore == chore and result.food == food.name
+
   (amount, ending) = if chore.action is :avoid {
     last_day = lot.last_day() else panic("only what has spoiled is avoided")
     (food.measures.text(lot.left), ": its last day was {calendar.text(last_day)}")
