@@ -73,7 +73,7 @@ fn menu_fault(household: Household, menu: [RecipeId?]) -> Fault? {
 }
 
 fn dinner_fault(household: Household, evening: Evening, recipe: Recipe) -> Fault? {
-  claim if result is none { suits(household, evening, recipe) }
+  claim (result is none) == suits(household, evening, recipe)
 
   if recipe.minutes > evening.minutes { return :too_slow }
   for person in evening.people {

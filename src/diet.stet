@@ -32,10 +32,31 @@ pub fn forbidden_foods(household: Household, person: Person) -> Set<FoodId> {
     if result.has(part) and goes_into(household, part, whole) { result.has(whole) }
   }
 
+  // Nothing is forbidden without a reason.
+  claim every food: FoodId {
+    if result.has(food) { is_tainted(household, person, food) }
+  }
+
   var forbidden = Set.of(person.avoids)
+  prove every food in person.avoids { is_tainted(household, person, food) } by {
+    trail_starts(household, person, food)
+  }
+
   loop {
+    invariant every food: FoodId {
+      if forbidden.has(food) { is_tainted(household, person, food) }
+    }
+
     more = foods_made_with(household, forbidden).filter(food => not forbidden.has(food))
     if more.is_empty() { return forbidden }
+    prove every part: FoodId, whole: FoodId {
+      if forbidden.has(part) and goes_into(household, part, whole) {
+        is_tainted(household, person, whole)
+      }
+    } by {
+      trail_goes_on(household, person, part, whole)
+    }
+
     forbidden.extend(more)
   }
 }
@@ -45,12 +66,20 @@ fn foods_made_with(household: Household, parts: Set<FoodId>) -> List<FoodId> {
     if parts.has(part) and goes_into(household, part, whole) { result.has(whole) }
   }
 
+  claim every whole in result {
+    any part: FoodId { parts.has(part) and goes_into(household, part, whole) }
+  }
+
   labeled_with(household.catalog, parts) + left_from(household.cookbook.recipes, parts)
 }
 
 fn labeled_with(catalog: Catalog, parts: Set<FoodId>) -> List<FoodId> {
   claim every part: FoodId, whole: FoodId {
     if parts.has(part) and is_on_label(catalog, part, whole) { result.has(whole) }
+  }
+
+  claim every whole in result {
+    any part: FoodId { parts.has(part) and is_on_label(catalog, part, whole) }
   }
 
   var found = List<FoodId>()
@@ -71,6 +100,12 @@ fn left_from(recipes: [Recipe], parts: Set<FoodId>) -> List<FoodId> {
   claim every recipe in recipes {
     every part: FoodId, whole: FoodId {
       if parts.has(part) and takes(recipe, part) and leaves(recipe, whole) { result.has(whole) }
+    }
+  }
+
+  claim every whole in result {
+    any recipe in recipes {
+      leaves(recipe, whole) and any need in recipe.needs { parts.has(need.food) }
     }
   }
 
@@ -95,15 +130,42 @@ spec fn is_trail(household: Household, person: Person, trail: [FoodId]) -> Bool 
     and every at in 1..trail.size { goes_into(household, trail[at - 1], trail[at]) }
 }
 
-// No trail, however long, reaches the plate.
-pub spec fn is_safe_for(household: Household, person: Person, recipe: Recipe) -> Bool {
-  every trail: List<FoodId> {
-    if is_trail(household, person, trail) { not takes(recipe, trail[trail.size - 1]) }
+// A trail may be any length, even one that no List could have.
+spec data Trail { foods: List<FoodId> }
+
+spec fn leads_to(household: Household, person: Person, trail: Trail, food: FoodId) -> Bool {
+  is_trail(household, person, trail.foods) and trail.foods[trail.foods.size - 1] == food
+}
+
+spec fn is_tainted(household: Household, person: Person, food: FoodId) -> Bool {
+  any trail: Trail { leads_to(household, person, trail, food) }
+}
+
+proof fn trail_starts(household: Household, person: Person, food: FoodId) {
+  require person.avoids.has(food)
+  claim is_tainted(household, person, food)
+
+  prove leads_to(household, person, Trail { foods: [food] }, food)
+}
+
+proof fn trail_goes_on(household: Household, person: Person, part: FoodId, whole: FoodId) {
+  require is_tainted(household, person, part), goes_into(household, part, whole)
+  claim is_tainted(household, person, whole)
+
+  prove every trail: Trail {
+    if leads_to(household, person, trail, part) {
+      leads_to(household, person, Trail { foods: trail.foods + [whole] }, whole)
+    }
   }
 }
 
+// No trail, however long, reaches the plate.
+pub spec fn is_safe_for(household: Household, person: Person, recipe: Recipe) -> Bool {
+  every need in recipe.needs { not is_tainted(household, person, need.food) }
+}
+
 pub fn can_eat(household: Household, person: Person, recipe: Recipe) -> Bool {
-  claim if result { is_safe_for(household, person, recipe) }
+  claim result == is_safe_for(household, person, recipe)
 
   // A trail starts among the forbidden foods, and no step leads out of them.
   first_forbidden(recipe, forbidden_foods(household, person)) is none
