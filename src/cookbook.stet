@@ -25,20 +25,62 @@ pub type Cooking = scaled | whole_batches(servings: FoodId)
 
 pub data FoodAmount { food: FoodId, amount: Amount }
 
+// How much of a food a dinner takes, counting each line of the recipe that has it.
+pub spec fn total_needed(recipe: Recipe, diners: Int, food: FoodId) -> Int {
+  recipe.needs.sum(need => if need.food == food { scaled_need(recipe, need, diners) } else { 0 })
+}
+
+spec fn scaled_need(recipe: Recipe, need: Portion, diners: Int) -> Int {
+  if recipe.cooking is :whole_batches(_) { return need.amount * diners.ceil_div(recipe.serves) }
+  things = whole_count(need.written) else return need.amount * diners / recipe.serves
+  need.amount * (things * diners).ceil_div(recipe.serves) / things
+}
+
+// How much of a food a dinner leaves, whether it's set aside or is a serving that nobody ate.
+pub spec fn total_left(recipe: Recipe, diners: Int, food: FoodId) -> Int {
+  set_aside = recipe.leaves.sum(left => if left.food == food {
+    scaled_leftover(recipe, left, diners)
+  } else {
+    0
+  })
+
+  if recipe.cooking != :whole_batches(food) { return set_aside }
+  set_aside + (diners.ceil_div(recipe.serves) * recipe.serves - diners) * parts_per_unit
+}
+
+spec fn scaled_leftover(recipe: Recipe, left: Portion, diners: Int) -> Int {
+  match recipe.cooking {
+    :scaled => (left.amount * diners).ceil_div(recipe.serves)
+    :whole_batches(_) => left.amount * diners.ceil_div(recipe.serves)
+  }
+}
+
+pub spec fn total_of(parts: [FoodAmount], food: FoodId) -> Int {
+  parts.sum(part => if part.food == food { part.amount } else { 0 })
+}
+
 pub fn Recipe.batches(self, diners: HeadCount) -> Int { diners.ceil_div(@serves) }
 
 pub fn Recipe.amount_needed(self, need: Portion, diners: HeadCount) -> Amount {
+  claim result == scaled_need(self, need, diners)
+
+  // Nobody goes short, beyond the rounding of one part.
+  claim (result + 1) * @serves > need.amount * diners
+
   if @cooking is :whole_batches(_) { return need.amount * @batches(diners) }
 
   // Nobody cooks with three quarters of an egg.
-  if need.written.is_plain_count() and need.written.is_whole() {
-    count = need.written.number.to_int(1, max_amount)
-    if count is some(things) {
-      return share(need.amount, (things * diners).ceil_div(@serves), things, :floor)
-    }
+  if whole_count(need.written) is some(things) {
+    return share(need.amount, (things * diners).ceil_div(@serves), things, :floor)
   }
 
   share(need.amount, diners, @serves, :floor)
+}
+
+// The 3 of "3 eggs". It's none for "3 cups" or "1/2 onion".
+fn whole_count(written: Quantity) -> Int? {
+  if not (written.is_plain_count() and written.is_whole()) { return none }
+  written.number.to_int(1, max_amount)
 }
 
 fn share(amount: Amount, part: Int, whole: Int, rounding: Round) -> Amount {
@@ -46,11 +88,15 @@ fn share(amount: Amount, part: Int, whole: Int, rounding: Round) -> Amount {
 }
 
 pub fn Recipe.inputs(self, diners: HeadCount) -> List<FoodAmount> {
+  claim every food: FoodId { total_of(result, food) == total_needed(self, diners, food) }
+
   @needs.map(need => FoodAmount { food: need.food, amount: @amount_needed(need, diners) })
 }
 
 // What's left for later evenings.
 pub fn Recipe.outputs(self, diners: HeadCount) -> List<FoodAmount> {
+  claim every food: FoodId { total_of(result, food) == total_left(self, diners, food) }
+
   match @cooking {
     :scaled => @leaves.map(left => FoodAmount {
       food: left.food,

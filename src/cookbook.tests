@@ -30,6 +30,11 @@ test "a recipe is scaled to the diners, and whole things are rounded up" {
   expect kitchen.shown(recipe.outputs(3)) == "3/4 cup fried rice"
 }
 
+test "a count that's written as a fraction isn't rounded" {
+  kitchen = read(bowl.replace("3 eggs", "1 1/2 eggs"))
+  expect kitchen.shown(kitchen.cookbook.recipes[0].inputs(1)) == "3/8 eggs, 1/2 cup rice"
+}
+
 test "whole batches leave spare servings" {
   kitchen = read("{bowl}  batch: whole\n  leaves: 1 cup fried rice")
   recipe = kitchen.cookbook.recipes[0]
