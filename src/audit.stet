@@ -25,6 +25,7 @@ pub fn first_fault(
   lots: SideTable<FoodId, List<Lot>>,
 ) -> Fault? {
   claim if result is none { every_dinner_suits(household, menu) }
+  claim if result is none { every_lot_is_real(household, lots) }
 
   if menu_fault(household, menu) is some(fault) { return fault }
   var inputs = List.filled(days_in_week, List<FoodAmount>())
@@ -61,6 +62,35 @@ pub spec fn every_dinner_suits(household: Household, menu: [RecipeId?]) -> Bool 
   }
 }
 
+// The lots have the keeping times that were entered, hold just what's in the pantry, and are bought
+// only on a trip and in a package that the store sells.
+pub spec fn every_lot_is_real(household: Household, lots: SideTable<FoodId, List<Lot>>) -> Bool {
+  every id: FoodId, food in household.catalog.foods {
+    lots.get(id) is some(own) and are_real(household, id, food, own)
+  }
+}
+
+spec fn are_real(household: Household, id: FoodId, food: Food, lots: [Lot]) -> Bool {
+  (every lot in lots {
+    lot.keeping == food.keeping and is_on_offer(lot, food, household.week)
+  }) and holds_pantry(lots, household.pantry.filter(stock => stock.food == id), household.week)
+}
+
+spec fn is_on_offer(lot: Lot, food: Food, week: Week) -> Bool {
+  :bought(purchase) = lot.origin else return true
+  week.trips.has(purchase.day) and food.packages.has(purchase.package)
+}
+
+spec fn holds_pantry(lots: [Lot], pantry: [Stock], week: Week) -> Bool {
+  (every lot in lots {
+    if lot.origin is :pantry(_, first_day) { first_day == week.first_day() }
+  }) and every stock: Stock { lots_of(stock, lots) == pantry.count_of(stock) }
+}
+
+spec fn lots_of(stock: Stock, lots: [Lot]) -> Int {
+  lots.count(lot => lot.origin is :pantry(held, _) and held == stock)
+}
+
 fn menu_fault(household: Household, menu: [RecipeId?]) -> Fault? {
   claim if result is none { every_dinner_suits(household, menu) }
 
@@ -85,9 +115,20 @@ fn dinner_fault(household: Household, evening: Evening, recipe: Recipe) -> Fault
 
 // Each item in the pantry has to be exactly one lot.
 fn is_the_pantry(lots: [Lot], pantry: [Stock], week: Week) -> Bool {
+  claim if result { holds_pantry(lots, pantry, week) }
+
   var unmatched = Map<Stock, Int>()
-  for stock in pantry { unmatched.increment(stock) }
-  for lot in lots {
+  for at, stock in pantry {
+    invariant every each: Stock { (unmatched.get(each) else 0) == pantry[..at].count_of(each) }
+
+    unmatched.increment(stock)
+  }
+
+  for at, lot in lots {
+    invariant every each: Stock {
+      (unmatched.get(each) else 0) == pantry.count_of(each) - lots_of(each, lots[..at])
+    }
+
     :pantry(stock, first_day) = lot.origin else continue
     if first_day != week.first_day() { return false }
     unmatched.get_or_insert(stock, 0) -= 1

@@ -49,6 +49,7 @@ test "the audit refuses lots that don't match what was entered" {
     ("4 oz butter", "3 oz butter", Fault.not_the_pantry),
     ("4 oz butter", "2 x 4 oz butter", Fault.not_the_pantry),
     ("pantry; 4 oz butter", "pantry", Fault.not_the_pantry),
+    ("shopping: sunday", "shopping: 2027-01-09, sunday", Fault.not_the_pantry),
     ("sold: 4 lb", "sold: 5 lb", Fault.not_for_sale),
     ("shopping: sunday", "shopping: monday", Fault.not_for_sale),
     ("leaves: 1 lb", "leaves: 2 lb", Fault.not_what_was_cooked),
