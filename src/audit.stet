@@ -3,7 +3,7 @@
 // shares nothing with the search or with supply.stet.
 import ./calendar { Day, days_in_week }
 import ./catalog { Food, FoodId }
-import ./cookbook { FoodAmount, Recipe, RecipeId }
+import ./cookbook { FoodAmount, HeadCount, Recipe, RecipeId, total_left, total_needed, total_of }
 import ./diet { can_eat, is_safe_for }
 import ./household { Household }
 import ./lots { Lot }
@@ -26,16 +26,10 @@ pub fn first_fault(
 ) -> Fault? {
   claim if result is none { every_dinner_suits(household, menu) }
   claim if result is none { every_lot_is_real(household, lots) }
+  claim if result is none { every_food_adds_up(household, menu, lots) }
 
   if menu_fault(household, menu) is some(fault) { return fault }
-  var inputs = List.filled(days_in_week, List<FoodAmount>())
-  var outputs = List.filled(days_in_week, List<FoodAmount>())
-  for at, evening in household.week.evenings {
-    recipe = household.recipe(menu[at] else continue)
-    inputs[evening.day] = recipe.inputs(evening.diners)
-    outputs[evening.day] = recipe.outputs(evening.diners)
-  }
-
+  (inputs, outputs) = amounts_by_day(household, menu)
   for id: FoodId, food in household.catalog.foods {
     own = lots[id]
     if own.any(lot => lot.keeping != food.keeping) { return :wrong_keeping_time }
@@ -91,6 +85,107 @@ spec fn lots_of(stock: Stock, lots: [Lot]) -> Int {
   lots.count(lot => lot.origin is :pantry(held, _) and held == stock)
 }
 
+// On each day, the lots give just what that day's dinner needs, and gain just what it leaves.
+pub spec fn every_food_adds_up(
+  household: Household,
+  menu: [RecipeId?],
+  lots: SideTable<FoodId, List<Lot>>,
+) -> Bool {
+  every id: FoodId, _ in household.catalog.foods {
+    lots.get(id) is some(own) and every day in 0..days_in_week {
+      drawn_on(own, day) == needed_on(household, menu, id, day, household.week.evenings.size)
+        and cooked_on(own, day) == left_on(household, menu, id, day, household.week.evenings.size)
+    }
+  }
+}
+
+spec fn drawn_on(lots: [Lot], day: Int) -> Int {
+  lots.sum(lot => lot.draws.sum(draw => if draw.day == day { draw.amount } else { 0 }))
+}
+
+spec fn cooked_on(lots: [Lot], day: Int) -> Int {
+  lots.sum(lot => if lot.origin is :cooked(on, amount) and on == day { amount } else { 0 })
+}
+
+spec fn needed_on(
+  household: Household,
+  menu: [RecipeId?],
+  food: FoodId,
+  day: Int,
+  evenings: Int,
+) -> Int {
+  range_list(0, evenings).sum(at => {
+    if dinner_at(household, menu, at, day) is some((recipe, diners)) {
+      total_needed(recipe, diners, food)
+    } else {
+      0
+    }
+  })
+}
+
+spec fn left_on(
+  household: Household,
+  menu: [RecipeId?],
+  food: FoodId,
+  day: Int,
+  evenings: Int,
+) -> Int {
+  range_list(0, evenings).sum(at => {
+    if dinner_at(household, menu, at, day) is some((recipe, diners)) {
+      total_left(recipe, diners, food)
+    } else {
+      0
+    }
+  })
+}
+
+// The recipe and the number of diners at that place in the menu, if it's a dinner on that day.
+spec fn dinner_at(
+  household: Household,
+  menu: [RecipeId?],
+  at: Int,
+  day: Int,
+) -> (Recipe, HeadCount)? {
+  evening = try household.week.evenings.get(at)
+  if evening.day != day { return none }
+  some(some(id)) = menu.get(at) else return none
+  (try household.cookbook.recipes.get(Int(id)), evening.diners)
+}
+
+// What each day's dinner takes, and what it leaves.
+fn amounts_by_day(
+  household: Household,
+  menu: [RecipeId?],
+) -> (List<List<FoodAmount>>, List<List<FoodAmount>>) {
+  claim result.0.size == days_in_week and result.1.size == days_in_week
+  claim every day in 0..days_in_week {
+    every food: FoodId {
+      total_of(result.0[day], food)
+          == needed_on(household, menu, food, day, household.week.evenings.size)
+        and total_of(result.1[day], food)
+          == left_on(household, menu, food, day, household.week.evenings.size)
+    }
+  }
+
+  var inputs = List.filled(days_in_week, List<FoodAmount>())
+  var outputs = List.filled(days_in_week, List<FoodAmount>())
+  for at, evening in household.week.evenings {
+    invariant inputs.size == days_in_week and outputs.size == days_in_week
+    invariant every day in 0..days_in_week {
+      every food: FoodId {
+        total_of(inputs[day], food) == needed_on(household, menu, food, day, at)
+          and total_of(outputs[day], food) == left_on(household, menu, food, day, at)
+      }
+    }
+
+    recipe = household.recipe(menu[at] else continue)
+    inputs[evening.day].append(recipe.inputs(evening.diners))
+    outputs[evening.day].append(recipe.outputs(evening.diners))
+  }
+
+  (inputs, outputs)
+}
+
 fn menu_fault(household: Household, menu: [RecipeId?]) -> Fault? {
   claim if result is none { every_dinner_suits(household, menu) }
 
@@ -144,6 +239,8 @@ fn can_be_had(lot: Lot, food: Food, week: Week) -> Bool {
 
 // These three leave out the days that have nothing.
 fn by_day(days: [List<FoodAmount>], food: FoodId) -> Map<Day, Int> {
+  claim every day, parts in days { (result.get(day) else 0) == total_of(parts, food) }
+
   var totals = Map<Day, Int>()
   for day, parts in days {
     total = parts.sum(part => if part.food == food { part.amount } else { 0 })
@@ -154,6 +251,8 @@ fn by_day(days: [List<FoodAmount>], food: FoodId) -> Map<Day, Int> {
 }
 
 fn cooked_by_day(lots: [Lot]) -> Map<Day, Int> {
+  claim every day: Day { (result.get(day) else 0) == cooked_on(lots, day) }
+
   var totals = Map<Day, Int>()
   for lot in lots {
     if lot.origin is :cooked(day, amount) { totals.get_or_insert(day, 0) += amount }
@@ -163,6 +262,8 @@ fn cooked_by_day(lots: [Lot]) -> Map<Day, Int> {
 }
 
 fn drawn_by_day(lots: [Lot]) -> Map<Day, Int> {
+  claim every day: Day { (result.get(day) else 0) == drawn_on(lots, day) }
+
   var totals = Map<Day, Int>()
   for lot in lots {
     for draw in lot.draws { totals.get_or_insert(draw.day, 0) += draw.amount }

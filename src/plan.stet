@@ -19,6 +19,9 @@ pub fn Plan.new(household: Household, menu: Menu) -> Plan {
 
   claim if succeeds { audit.every_dinner_suits(household, result.menu) }
   claim if succeeds { audit.every_lot_is_real(household, result.lots) }
+  claim if succeeds {
+    audit.every_food_adds_up(household, result.menu, result.lots)
+  }
 
   flows = flows_of(household, menu)
   var lots = SideTable<FoodId, List<Lot>>.new()
