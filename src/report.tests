@@ -2,7 +2,7 @@
 // It works from the World's numbers and the printed text, and calls none of the program's rules.
 import ./outline { Source }
 import ./search { best_menu }
-import ./worlds { World, WorldEvening, evening_days }
+import ./worlds { World, WorldEvening, WorldFood, evening_days }
 
 const dates: List<Text> = [
   "Sun Jan 10", "Mon Jan 11", "Tue Jan 12", "Wed Jan 13", "Thu Jan 14", "Fri Jan 15", "Sat Jan 16",
@@ -32,19 +32,70 @@ fn on_day(rows: [List<Text>], day: Int) -> List<List<Text>> {
   found
 }
 
-// Reads "-", "8 oz", "3 servings" or "2 x 4 oz".
-fn number_in(text: Str) -> Int {
+// Reads "-", "8 oz" or "3 servings".
+fn amount_in(text: Str) -> Int {
   if text == "-" { return 0 }
-  if text.cut_text(" x ") is (count, some(size)) { return number_in(count) * number_in(size) }
   text.cut(' ').0.to_int() else panic("a World's amounts are whole")
 }
 
+// The size of each package in "8 oz", "2 x 4 oz" or "2 x 3 x 4 oz".
+fn packages_in(text: Str) -> List<Int> {
+  (count, some(rest)) = text.cut_text(" x ") else return [amount_in(text)]
+  List.filled(whole_number(count), packages_in(rest)).flat_map(sizes => sizes)
+}
+
+fn whole_number(text: Str) -> Int { text.to_int() else panic("it's a number") }
+
 // The n of "fn", "Rn" or "Leftover Rn".
-fn number_of(name: Str) -> Int { number_in(name.last_bytes(1)) }
+fn number_of(name: Str) -> Int { whole_number(name.last_bytes(1)) }
 
-data Batch { food: Text, source: Text, amount: Int, first: Int, last: Int, hurts_maya: Bool }
+// One package, or what one dinner left. It can be used from day `first` to day `last`.
+data Batch {
+  food: Text,
+  source: Text,
+  amount: Int,
+  first: Int,
+  last: Int,
+  is_sealed: Bool = false,
+  hurts_maya: Bool = false,
+}
 
-type Kitchen { world: World, batches: List<Batch> = [] }
+// The printout doesn't say which of a source's packages to open, so the cook follows every way of
+// choosing. A Shelf is one of them: the sizes that are still sealed, and what's open until when.
+data Shelf { sealed: List<Int>, open: Int, last: Int }
+
+// What's open is used first, and another package is opened only if that isn't enough.
+fn Shelf.after_taking(self, amount: Int, day: Int, keeps_opened: Int) -> Set<Shelf> {
+  var pending = Set.of([Shelf { ..self, open: if day <= @last { @open } else { 0 } }])
+  var done = Set<Shelf>()
+  while not pending.is_empty() {
+    for shelf in replace(edit pending, Set()) {
+      if shelf.open >= amount {
+        done.add(Shelf { ..shelf, open: shelf.open - amount })
+        continue
+      }
+
+      for at, size in shelf.sealed {
+        sealed = shelf.sealed[..at] + shelf.sealed[at + 1..]
+        pending.add(Shelf { sealed, open: shelf.open + size, last: day + keeps_opened })
+      }
+    }
+  }
+
+  done
+}
+
+type Kitchen {
+  world: World,
+  batches: List<Batch> = [],
+  shelves: Map<(Text, Text), Set<Shelf>> = Map(),
+  to_save: Map<Text, Int> = Map(),
+  // A food, its trip and a weekday, as the lists have them and as the dinners turn out.
+  listed_for: Set<(Text, Text, Text)> = Set(),
+  used_for: Set<(Text, Text, Text)> = Set(),
+}
+
+fn Kitchen.food(self, name: Str) -> WorldFood { @world.foods[number_of(name)] }
 
 fn Kitchen.label_hurts_maya(self, food: Str) -> Bool {
   var part = number_of(food)
@@ -56,16 +107,26 @@ fn Kitchen.label_hurts_maya(self, food: Str) -> Bool {
   false
 }
 
-fn Kitchen.add(edit self, food: Str, source: Str, amount: Int, first: Int, last: Int) {
-  @batches.push(Batch { food, source, amount, first, last, hurts_maya: @label_hurts_maya(food) })
+fn Kitchen.add(edit self, batch: Batch) {
+  @batches.push(Batch { ..batch, hurts_maya: batch.hurts_maya or @label_hurts_maya(batch.food) })
 }
 
-// There has to be enough that's good on that day.
+fn Batch.is_at_hand(self, food: Str, source: Str, day: Int) -> Bool {
+  @food == food and @source == source and @first <= day <= @last
+}
+
+fn Kitchen.remove_package(edit self, food: Str, source: Str, size: Int, day: Int) -> Batch {
+  at = @batches.find_where(batch => batch.is_at_hand(food, source, day) and batch.amount == size)
+  @batches.remove(at else panic("the printout names a package that isn't there"))
+}
+
+// There has to be enough that's good on that day. What spoils first is used first.
 fn Kitchen.remove(edit self, food: Str, source: Str, amount: Int, day: Int) -> List<Batch> {
+  @open_packages(food, source, amount, day)
+  @batches.sort_by(batch => batch.last)
   var short = amount, removed = List<Batch>()
   for edit batch in @batches {
-    if batch.food != food or batch.source != source { continue }
-    part = if batch.first <= day <= batch.last { min(short, batch.amount) } else { 0 }
+    part = if batch.is_at_hand(food, source, day) { min(short, batch.amount) } else { 0 }
     if part > 0 { removed.push(Batch { ..batch, amount: part }) }
     batch.amount -= part
     short -= part
@@ -75,48 +136,102 @@ fn Kitchen.remove(edit self, food: Str, source: Str, amount: Int, day: Int) -> L
   removed
 }
 
+fn Kitchen.open_packages(edit self, food: Str, source: Str, amount: Int, day: Int) {
+  here = @batches.filter(batch => batch.food == food and batch.source == source)
+  if not here.any(batch => batch.is_sealed) { return }
+  keeps_opened = @food(food).keeps_opened else return
+  opened = here.filter(batch => not batch.is_sealed)
+  untouched = Shelf {
+    sealed: here.filter(batch => batch.is_sealed).map(batch => batch.amount).sorted(),
+    open: opened.sum(batch => batch.amount),
+    last: opened.map(batch => batch.last).min() else 0,
+  }
+
+  edit shelves = @shelves.get_or_insert((food, source), Set.of([untouched]))
+  for shelf in replace(edit shelves, Set()) {
+    shelves.add_all(shelf.after_taking(amount, day, keeps_opened))
+  }
+
+  expect not shelves.is_empty()
+}
+
 fn Kitchen.stocked(world: World) -> Kitchen {
   var kitchen = Kitchen { world }
   for stock in world.pantry {
     state = if world.is_frozen(stock) { ", frozen" } else { "" }
     source = "pantry, use by {dates[stock.use_by]}{state}"
-    kitchen.add("f{stock.food}", source, stock.ounces * 4, 0, stock.use_by)
+    kitchen.add(Batch {
+      food: "f{stock.food}",
+      source,
+      amount: stock.ounces * 4,
+      first: 0,
+      last: stock.use_by,
+      is_sealed: true,
+    })
   }
 
   kitchen
 }
 
+// A row looks like "[ ] f1", "2 x 3 oz", "for Mon, Wed".
 fn Kitchen.buy(edit self, row: [Text], day: Int) {
   name = row[0].trim_prefix("[ ] ")
-  food = @world.foods[number_of(name)]
-  size = number_in(row[1].cut_text(" x ").1 else row[1])
+  food = @food(name)
+  source = "bought {dates[day]}"
   expect day == 0 or day == @world.second_trip
-  expect food.sizes is some((a, b)) and (size == a * 3 or size == b * 4)
-  @add(name, "bought {dates[day]}", number_in(row[1]), day, day + food.keeps)
+  for amount in packages_in(row[1]) {
+    expect food.sizes is some((a, b)) and (amount == a * 3 or amount == b * 4)
+    @add(Batch { food: name, source, amount, first: day, last: day + food.keeps, is_sealed: true })
+  }
+
+  for weekday in row[2].trim_prefix("for ").split_text(", ") {
+    @listed_for.add((name, source, weekday))
+  }
 }
 
 // A reminder looks like "Thaw f1 (2 x 3 oz, bought Sun Jan 10) for Friday".
 fn Kitchen.obey(edit self, reminder: Str, day: Int) {
   [verb, food, ..] = reminder.words().list() else panic("a reminder is a sentence")
   (amount, source) = (reminder.cut('(').1 else "").cut(')').0.cut_text(", ")
-  if verb == "Freeze" {
-    _ = @remove(food, "bought {dates[day]}", number_in(amount), day)
-    @add(food, "bought {dates[day]}, frozen", number_in(amount), day, never_spoils)
-  } else if verb == "Thaw" and source is some(from) {
-    ready = day + (@world.foods[number_of(food)].thaws else panic("it can't be frozen")) - 1
-    for batch in @remove(food, "{from}, frozen", number_in(amount), day) {
-      @add(food, "{from}, thawed", batch.amount, ready, min(ready + 1, batch.last))
-    }
+  match verb {
+    "Freeze" => for size in packages_in(amount) { @freeze(food, size, day) }
+    "Thaw" => for size in packages_in(amount) { @thaw(food, source else "", size, day) }
+    "Save" => @to_save[food] = amount_in(amount)
+    else => expect reminder.starts_with("Don't use the old ")
   }
+}
+
+fn Kitchen.freeze(edit self, food: Str, size: Int, day: Int) {
+  batch = @remove_package(food, "bought {dates[day]}", size, day)
+  @add(Batch { ..batch, source: "{batch.source}, frozen", first: day + 1, last: never_spoils })
+}
+
+fn Kitchen.thaw(edit self, name: Str, source: Str, size: Int, day: Int) {
+  food = @food(name)
+  batch = @remove_package(name, "{source}, frozen", size, day)
+  ready = day + (food.thaws else panic("it can't be frozen")) - 1
+  last = min(ready + min(1, food.keeps_opened else 1), batch.last)
+  @add(Batch { ..batch, source: "{source}, thawed", first: ready, last, is_sealed: false })
+}
+
+// Leftovers that nobody said to save can't be counted on.
+fn Kitchen.put_away(edit self, batch: Batch) {
+  saved = @to_save.swap_remove(batch.food)
+  expect saved is none or saved == batch.amount
+  @batches.push(if saved is none { Batch { ..batch, first: never_spoils } } else { batch })
 }
 
 // `rows` has the recipe's name, and then its ingredients.
 fn Kitchen.cook(edit self, rows: [List<Text>], evening: WorldEvening, day: Int) {
   var used = Map<Text, Int>(), hurts_maya = false
   for row in rows[1..] {
-    for batch in @remove(row[0], row[2], number_in(row[1]), day) {
+    for batch in @remove(row[0], row[2], amount_in(row[1]), day) {
       used.get_or_insert(batch.food, 0) += batch.amount
       hurts_maya = hurts_maya or batch.hurts_maya
+    }
+
+    if row[2].starts_with("bought ") {
+      @used_for.add((row[0], row[2].trim_suffix(", thawed"), dates[day][..3]))
     }
   }
 
@@ -143,10 +258,10 @@ fn Kitchen.cook(edit self, rows: [List<Text>], evening: WorldEvening, day: Int) 
     hurts_maya,
   }
 
-  @batches.push(spare)
+  @put_away(spare)
   if recipe.leaves is some((number, ounces)) {
     food = @world.foods[number]
-    @batches.push(Batch {
+    @put_away(Batch {
       ..spare,
       food: "f{number}",
       amount: 2 * ounces * servings,
@@ -171,14 +286,18 @@ fn Kitchen.follow(edit self, printout: Str) {
     } else {
       expect dinner.is_empty()
     }
+
+    expect @to_save.is_empty()
   }
+
+  expect @listed_for == @used_for
 }
 
 fn Kitchen.check_totals(self, printout: Str) {
   var printed = Map<Text, Int>(), on_shelves = Map<Text, Int>()
   for row in table_in(printout, "TOTALS")[1..] {
     [pantry, bought, cooked, used, left] =
-      row[1..].map(cell => number_in(cell)) else panic("there are five totals")
+      row[1..].map(cell => amount_in(cell)) else panic("there are five totals")
     expect pantry + bought + cooked == used + left
     if left > 0 { printed[row[0]] = left }
   }
