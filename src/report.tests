@@ -2,13 +2,23 @@
 // It works from the World's numbers and the printed text, and calls none of the program's rules.
 import ./outline { Source }
 import ./search { best_menu }
-import ./worlds { World, WorldEvening, WorldFood, evening_days }
+import ./worlds { Label, World, WorldEvening, WorldFood, WorldStock, evening_days }
+
+// The cook starts three days before the week does, since a trip may.
+const first_day = -3
 
 const dates: List<Text> = [
-  "Sun Jan 10", "Mon Jan 11", "Tue Jan 12", "Wed Jan 13", "Thu Jan 14", "Fri Jan 15", "Sat Jan 16",
+  "Thu Jan 7", "Fri Jan 8", "Sat Jan 9", "Sun Jan 10", "Mon Jan 11", "Tue Jan 12", "Wed Jan 13",
+  "Thu Jan 14", "Fri Jan 15", "Sat Jan 16",
 ]
 
+fn date_of(day: Int) -> Str { dates[day - first_day] }
+
 const never_spoils = 99
+
+fn end_of(start: Int?, days: Int?) -> Int {
+  if start is some(day) and days is some(count) { day + count } else { never_spoils }
+}
 
 // The cells of each line below a heading.
 fn table_in(printout: Str, heading: Str) -> List<List<Text>> {
@@ -20,12 +30,12 @@ fn table_in(printout: Str, heading: Str) -> List<List<Text>> {
 
 // The lines from that day's date up to the next date, without the date.
 fn on_day(rows: [List<Text>], day: Int) -> List<List<Text>> {
-  var found = List<List<Text>>(), current = -1
+  var found = List<List<Text>>(), current: Text = ""
   for row in rows {
-    dated = dates.find(row[0])
-    current = dated else current
-    if current == day {
-      found.push(copy row[if dated is none { 0 } else { 1 }..])
+    is_dated = dates.has(row[0])
+    if is_dated { current = row[0] }
+    if current == date_of(day) {
+      found.push(copy row[if is_dated { 1 } else { 0 }..])
     }
   }
 
@@ -158,30 +168,59 @@ fn Kitchen.open_packages(edit self, food: Str, source: Str, amount: Int, day: In
 fn Kitchen.stocked(world: World) -> Kitchen {
   var kitchen = Kitchen { world }
   for stock in world.pantry {
-    state = if world.is_frozen(stock) { ", frozen" } else { "" }
-    source = "pantry, use by {dates[stock.use_by]}{state}"
-    kitchen.add(Batch {
-      food: "f{stock.food}",
-      source,
-      amount: stock.ounces * 4,
-      first: 0,
-      last: stock.use_by,
-      is_sealed: true,
-    })
+    kitchen.add(from_pantry(world, stock))
+    if stock.is_pair { kitchen.add(from_pantry(world, stock)) }
   }
 
   kitchen
 }
 
-// A row looks like "[ ] f1", "2 x 3 oz", "for Mon, Wed".
+fn from_pantry(world: World, stock: WorldStock) -> Batch {
+  food = world.foods[stock.food]
+  Label { since, opened, use_by, is_frozen } = world.label_on(stock)
+  var source: Text = "pantry"
+  if since is some(day) { source.add(", from {date_of(day)}") }
+  if opened is some(day) and opened != since { source.add(", opened {date_of(day)}") }
+  if use_by is some(day) { source.add(", use by {date_of(day)}") }
+  if is_frozen { source.add(", frozen") }
+
+  keeps: Int? = if is_frozen { food.freezer?.keeps } else { food.keeps }
+  var last = min(use_by else never_spoils, min(end_of(since, keeps), end_of(opened, keeps)))
+  if not is_frozen { last = min(last, end_of(opened, food.keeps_opened)) }
+  first = max(world.trips()[0], since else first_day)
+  Batch {
+    food: "f{stock.food}",
+    source,
+    amount: stock.ounces * 4,
+    first,
+    last,
+    is_sealed: opened is none,
+  }
+}
+
+// A row looks like "[ ] f1, frozen", "2 x 3 oz", "for Mon, Wed".
 fn Kitchen.buy(edit self, row: [Text], day: Int) {
-  name = row[0].trim_prefix("[ ] ")
+  (name, frozen) = row[0].trim_prefix("[ ] ").cut(',')
   food = @food(name)
-  source = "bought {dates[day]}"
-  expect day == 0 or day == @world.second_trip
+  source = "bought {date_of(day)}"
+  expect @world.trips().has(day)
   for amount in packages_in(row[1]) {
-    expect food.sizes is some((a, b)) and (amount == a * 3 or amount == b * 4)
-    @add(Batch { food: name, source, amount, first: day, last: day + food.keeps, is_sealed: true })
+    batch = Batch {
+      food: name,
+      source,
+      amount,
+      first: day,
+      last: day + food.keeps,
+      is_sealed: true,
+    }
+
+    if frozen is none {
+      expect food.sizes is some((a, b)) and (amount == a * 3 or amount == b * 4)
+      @add(batch)
+    } else {
+      expect food.freezer?.size is some(size) and amount == size * 4
+      @add(Batch { ..batch, source: "{source}, frozen", last: end_of(day, food.freezer?.keeps) })
+    }
   }
 
   for weekday in row[2].trim_prefix("for ").split_text(", ") {
@@ -202,15 +241,17 @@ fn Kitchen.obey(edit self, reminder: Str, day: Int) {
 }
 
 fn Kitchen.freeze(edit self, food: Str, size: Int, day: Int) {
-  batch = @remove_package(food, "bought {dates[day]}", size, day)
-  @add(Batch { ..batch, source: "{batch.source}, frozen", first: day + 1, last: never_spoils })
+  batch = @remove_package(food, "bought {date_of(day)}", size, day)
+  last = end_of(day, @food(food).freezer?.keeps)
+  @add(Batch { ..batch, source: "{batch.source}, frozen", first: day + 1, last })
 }
 
 fn Kitchen.thaw(edit self, name: Str, source: Str, size: Int, day: Int) {
   food = @food(name)
   batch = @remove_package(name, "{source}, frozen", size, day)
-  ready = day + (food.thaws else panic("it can't be frozen")) - 1
-  last = min(ready + min(1, food.keeps_opened else 1), batch.last)
+  freezer = food.freezer else panic("it can't be frozen")
+  ready = day + freezer.thaws
+  last = min(batch.last, min(ready + freezer.keeps_thawed, end_of(ready, food.keeps_opened)))
   @add(Batch { ..batch, source: "{source}, thawed", first: ready, last, is_sealed: false })
 }
 
@@ -231,7 +272,7 @@ fn Kitchen.cook(edit self, rows: [List<Text>], evening: WorldEvening, day: Int) 
     }
 
     if row[2].starts_with("bought ") {
-      @used_for.add((row[0], row[2].trim_suffix(", thawed"), dates[day][..3]))
+      @used_for.add((row[0], row[2].trim_suffix(", thawed"), date_of(day)[..3]))
     }
   }
 
@@ -251,7 +292,7 @@ fn Kitchen.cook(edit self, rows: [List<Text>], evening: WorldEvening, day: Int) 
 
   spare = Batch {
     food: name,
-    source: "cooked {dates[day]}",
+    source: "cooked {date_of(day)}",
     amount: servings - diners,
     first: day + 1,
     last: day + 2,
@@ -272,16 +313,16 @@ fn Kitchen.cook(edit self, rows: [List<Text>], evening: WorldEvening, day: Int) 
 }
 
 fn Kitchen.follow(edit self, printout: Str) {
-  for day, date in dates {
-    for row in table_in(printout, "SHOPPING ON {date.upper_ascii()}") {
+  for day in first_day..7 {
+    for row in table_in(printout, "SHOPPING ON {date_of(day).upper_ascii()}") {
       if row.size > 1 { @buy(row, day) }
     }
 
     for row in on_day(table_in(printout, "REMINDERS"), day) { @obey(row[0], day) }
     dinner = on_day(table_in(printout, "INGREDIENTS"), day)
-    on_menu = on_day(table_in(printout, "DINNERS"), day)[0][0]
-    if evening_days.find(day) is some(at) and on_menu != "NO DINNER FITS" {
-      expect on_menu.starts_with("{dinner[0][0]} (")
+    on_menu = on_day(table_in(printout, "DINNERS"), day)
+    if evening_days.find(day) is some(at) and on_menu[0][0] != "NO DINNER FITS" {
+      expect on_menu[0][0].starts_with("{dinner[0][0]} (")
       @cook(dinner, @world.evenings[at], day)
     } else {
       expect dinner.is_empty()

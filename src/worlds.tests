@@ -5,15 +5,19 @@ import ./samples { expanded }
 pub type FoodNumber = Int where 0 <= it <= 4
 pub type Few = Int where 1 <= it <= 4
 pub type DayNumber = Int where 0 <= it <= 6
+pub type FewDays = Int where 0 <= it <= 3
 
-// `sizes` of none is a food that isn't sold.
+// `sizes` of none is a food that isn't sold fresh.
 pub data WorldFood {
   sizes: (Few, Few)?,
   keeps: DayNumber,
   keeps_opened: DayNumber?,
-  thaws: Few?,
+  freezer: WorldFreezer?,
   contains: FoodNumber?,
 }
+
+// `size` is that of a package that's sold frozen, which may be a fresh one's too.
+pub data WorldFreezer { thaws: FewDays, keeps: DayNumber?, keeps_thawed: FewDays, size: Few? }
 
 pub data WorldRecipe {
   time: Few,
@@ -23,7 +27,18 @@ pub data WorldRecipe {
   leaves: (FoodNumber, Few)?,
 }
 
-pub data WorldStock { food: FoodNumber, ounces: Few, use_by: DayNumber, is_frozen: Bool }
+// `bought`, `opened` and `cooked` are days before the week starts.
+pub data WorldStock {
+  food: FoodNumber,
+  ounces: Few,
+  is_pair: Bool,
+  origin: WorldOrigin,
+  use_by: DayNumber?,
+  is_frozen: Bool,
+}
+
+pub type WorldOrigin = packaged(bought: FewDays?, opened: FewDays?) | cooked(FewDays)
+
 pub data WorldEvening { time: Few, guests: Few, has_maya: Bool }
 
 pub data World {
@@ -31,6 +46,7 @@ pub data World {
   recipes: [WorldRecipe; 4],
   pantry: [WorldStock; 3],
   evenings: [WorldEvening; 4],
+  first_trip_days_ago: FewDays,
   second_trip: DayNumber,
   maya_avoids: FoodNumber,
 }
@@ -41,8 +57,44 @@ const weekdays: List<Text> = [
   "sunday", "monday", "tuesday", "wednesday", "thursday", "friday", "saturday",
 ]
 
-pub fn World.is_frozen(self, stock: WorldStock) -> Bool {
-  stock.is_frozen and @foods[stock.food].thaws is not none
+pub fn World.trips(self) -> List<Int> { [-@first_trip_days_ago, @second_trip] }
+
+// What a line of the pantry says, in days of the week.
+pub data Label { since: Int?, opened: Int?, use_by: Int?, is_frozen: Bool }
+
+// What could spoil and has no other date is to be used by Saturday, or it would be refused.
+pub fn World.label_on(self, stock: WorldStock) -> Label {
+  freezer = @foods[stock.food].freezer
+  is_frozen = stock.is_frozen and freezer is not none
+  (since, opened): (Int?, Int?) = match stock.origin {
+    :packaged(bought, opened) => (bought.map(days => -days), opened.map(days => -days))
+    :cooked(days) => (-days, -days)
+  }
+
+  needs_date = since is none and not (is_frozen and freezer?.keeps is none)
+  Label {
+    since,
+    opened,
+    use_by: if needs_date { stock.use_by else 6 } else { stock.use_by },
+    is_frozen,
+  }
+}
+
+fn date(day: Int) -> Text { "2027-01-{(10 + day).zero_pad(2)}" }
+
+fn World.pantry_line(self, stock: WorldStock) -> Text {
+  label = @label_on(stock)
+  var line = "; {if stock.is_pair { "2 x " } else { "" }}{stock.ounces * 4} oz f{stock.food}"
+  if stock.origin is :cooked(days) {
+    line.add(", cooked {date(-days)}")
+  } else {
+    if label.since is some(day) { line.add(", bought {date(day)}") }
+    if label.opened is some(day) { line.add(", opened {date(day)}") }
+  }
+
+  if label.use_by is some(day) { line.add(", use by {date(day)}") }
+  if label.is_frozen { line.add(", frozen") }
+  line
 }
 
 pub fn World.text(self) -> Text {
@@ -51,7 +103,12 @@ pub fn World.text(self) -> Text {
     lines.push("food f{number}; aisle: A; keeps: {food.keeps} days")
     if food.sizes is some((a, b)) { lines.push("; sold: {a * 3} oz; sold: {b * 4} oz") }
     if food.keeps_opened is some(days) { lines.push("; keeps opened: {days} days") }
-    if food.thaws is some(days) { lines.push("; thaws: {days - 1} days; keeps thawed: 1 day") }
+    if food.freezer is some(freezer) {
+      lines.push("; thaws: {freezer.thaws} days; keeps thawed: {freezer.keeps_thawed} days")
+      if freezer.keeps is some(days) { lines.push("; keeps frozen: {days} days") }
+      if freezer.size is some(size) { lines.push("; sold: {size * 4} oz, frozen") }
+    }
+
     if food.contains is some(part) { lines.push("; contains: f{part}") }
   }
 
@@ -65,13 +122,9 @@ pub fn World.text(self) -> Text {
   }
 
   lines.push("pantry")
-  for stock in @pantry {
-    frozen = if @is_frozen(stock) { ", frozen" } else { "" }
-    lines.push("; {stock.ounces * 4} oz f{stock.food}, use by 2027-01-1{stock.use_by}{frozen}")
-  }
-
+  for stock in @pantry { lines.push(@pantry_line(stock)) }
   lines.push("person Maya; avoids: f{@maya_avoids}")
-  lines.push("week; starts: 2027-01-10; shopping: sunday, {weekdays[@second_trip]}")
+  lines.push("week; starts: 2027-01-10; shopping: {date(@trips()[0])}, {weekdays[@second_trip]}")
   for at, evening in @evenings {
     maya = if evening.has_maya { ", Maya" } else { "" }
     lines.push(
