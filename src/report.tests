@@ -2,7 +2,7 @@
 // It works from the World's numbers and the printed text, and calls none of the program's rules.
 import ./outline { Source }
 import ./search { best_menu }
-import ./worlds { Label, World, WorldEvening, WorldFood, WorldStock, evening_days }
+import ./worlds { Label, World, WorldEvening, WorldFood, WorldRecipe, WorldStock, evening_days }
 
 // The cook starts three days before the week does, since a trip may.
 const first_day = -3
@@ -59,7 +59,8 @@ fn whole_number(text: Str) -> Int { text.to_int() else panic("it's a number") }
 // The n of "fn", "Rn" or "Leftover Rn".
 fn number_of(name: Str) -> Int { whole_number(name.last_bytes(1)) }
 
-// One package, or what one dinner left. It can be used from day `first` to day `last`.
+// One package, or what one dinner left. It can be used from day `first` to day `last`, and `holds`
+// has every food and allergen that really went into it.
 data Batch {
   food: Text,
   source: Text,
@@ -67,7 +68,7 @@ data Batch {
   first: Int,
   last: Int,
   is_sealed: Bool = false,
-  hurts_maya: Bool = false,
+  holds: Set<Int> = Set(),
 }
 
 // The printout doesn't say which of a source's packages to open, so the cook follows every way of
@@ -107,18 +108,26 @@ type Kitchen {
 
 fn Kitchen.food(self, name: Str) -> WorldFood { @world.foods[number_of(name)] }
 
-fn Kitchen.label_hurts_maya(self, food: Str) -> Bool {
-  var part = number_of(food)
+// The food itself, what its label names, what their labels name, and so on.
+fn Kitchen.on_label(self, food: Int) -> Set<Int> {
+  var parts = Set.of([food])
   for _ in @world.foods {
-    if part == @world.maya_avoids { return true }
-    part = @world.foods[part].contains else return false
+    for number, each in @world.foods {
+      if parts.has(number) { parts.extend(each.contains.parts()) }
+    }
   }
 
-  false
+  parts
 }
 
 fn Kitchen.add(edit self, batch: Batch) {
-  @batches.push(Batch { ..batch, hurts_maya: batch.hurts_maya or @label_hurts_maya(batch.food) })
+  @batches.push(Batch { ..batch, holds: @on_label(number_of(batch.food)) })
+}
+
+fn Kitchen.suits_everyone(self, holds: Set<Int>, evening: WorldEvening) -> Bool {
+  [0, 1].all(who => {
+    not evening.is_home[who] or not @world.avoids[who].parts().any(part => holds.has(part))
+  })
 }
 
 fn Batch.is_at_hand(self, food: Str, source: Str, day: Int) -> Bool {
@@ -264,11 +273,11 @@ fn Kitchen.put_away(edit self, batch: Batch) {
 
 // `rows` has the recipe's name, and then its ingredients.
 fn Kitchen.cook(edit self, rows: [List<Text>], evening: WorldEvening, day: Int) {
-  var used = Map<Text, Int>(), hurts_maya = false
+  var used = Map<Text, Int>(), holds = Set<Int>()
   for row in rows[1..] {
     for batch in @remove(row[0], row[2], amount_in(row[1]), day) {
       used.get_or_insert(batch.food, 0) += batch.amount
-      hurts_maya = hurts_maya or batch.hurts_maya
+      holds.add_all(batch.holds)
     }
 
     if row[2].starts_with("bought ") {
@@ -276,9 +285,15 @@ fn Kitchen.cook(edit self, rows: [List<Text>], evening: WorldEvening, day: Int) 
     }
   }
 
-  expect not (hurts_maya and evening.has_maya)
+  expect @suits_everyone(holds, evening)
   name = rows[0][0]
-  diners = evening.guests + if evening.has_maya { 1 } else { 0 }
+  diners = evening.guests + evening.is_home.count(is_home => is_home)
+  if evening.request is some(number) {
+    expect name == "R{number}"
+  } else if @world.skipped is some(number) {
+    expect name != "R{number}"
+  }
+
   if name.strip_prefix("Leftover ") is some(dish) {
     expect used.size == 1 and used.get(dish) == diners
     return
@@ -296,7 +311,7 @@ fn Kitchen.cook(edit self, rows: [List<Text>], evening: WorldEvening, day: Int) 
     amount: servings - diners,
     first: day + 1,
     last: day + 2,
-    hurts_maya,
+    holds,
   }
 
   @put_away(spare)
@@ -307,9 +322,57 @@ fn Kitchen.cook(edit self, rows: [List<Text>], evening: WorldEvening, day: Int) 
       food: "f{number}",
       amount: 2 * ounces * servings,
       last: day + min(food.keeps, food.keeps_opened else food.keeps),
-      hurts_maya: hurts_maya or @label_hurts_maya("f{number}"),
+      holds: holds.union(@on_label(number)),
     })
   }
+}
+
+fn company_text(evening: WorldEvening) -> Text {
+  guests = evening.guests.with_noun("guest", "guests")
+  match evening.is_home {
+    [true, true] => "for Maya, Theo and {guests}"
+    [true, false] => "for Maya and {guests}"
+    [false, true] => "for Theo and {guests}"
+    [false, false] => "for {guests}"
+  }
+}
+
+// All that could be in a dinner, by labels and by any recipe that leaves one of its foods.
+fn Kitchen.could_hold(self, recipe: WorldRecipe) -> Set<Int> {
+  var parts = Set.of(recipe.needs.map(need => Int(need.0)))
+  for _ in @world.foods {
+    for part in parts.keys() { parts.add_all(@on_label(part)) }
+    for maker in @world.recipes {
+      if maker.leaves is some((food, _)) and parts.has(food) {
+        parts.extend(maker.needs.map(need => Int(need.0)))
+      }
+    }
+  }
+
+  parts
+}
+
+// The recipes that plainly fit an evening, since all of their food can be bought fresh for it.
+// Otherwise a printout with no dinners at all would please this cook.
+fn Kitchen.easy_dinners(self, evening: WorldEvening, day: Int) -> List<Int> {
+  [0, 1, 2, 3].filter(number => {
+    recipe = @world.recipes[number]
+    is_wanted = if evening.request is none {
+      @world.skipped != number
+    } else {
+      evening.request == number
+    }
+
+    is_in_store = recipe.needs.all(need => {
+      food = @world.foods[need.0]
+      food.sizes is not none and @world.trips().any(trip => trip <= day <= trip + food.keeps)
+    })
+
+    is_wanted
+      and is_in_store
+      and recipe.time * 10 <= evening.time * 20
+      and @suits_everyone(@could_hold(recipe), evening)
+  })
 }
 
 fn Kitchen.follow(edit self, printout: Str) {
@@ -321,11 +384,17 @@ fn Kitchen.follow(edit self, printout: Str) {
     for row in on_day(table_in(printout, "REMINDERS"), day) { @obey(row[0], day) }
     dinner = on_day(table_in(printout, "INGREDIENTS"), day)
     on_menu = on_day(table_in(printout, "DINNERS"), day)
-    if evening_days.find(day) is some(at) and on_menu[0][0] != "NO DINNER FITS" {
-      expect on_menu[0][0].starts_with("{dinner[0][0]} (")
-      @cook(dinner, @world.evenings[at], day)
-    } else {
-      expect dinner.is_empty()
+    match evening_days.find(day) {
+      none => expect dinner.is_empty() and (day < 0 or on_menu == [["Nobody is home"]])
+      some(at) if on_menu[0][0] == "NO DINNER FITS" => {
+        expect dinner.is_empty()
+        expect @easy_dinners(@world.evenings[at], day).is_empty()
+      }
+      some(at) => {
+        expect on_menu[0][0].starts_with("{dinner[0][0]} (")
+        expect on_menu[1][0] == company_text(@world.evenings[at])
+        @cook(dinner, @world.evenings[at], day)
+      }
     }
 
     expect @to_save.is_empty()
@@ -350,13 +419,48 @@ fn Kitchen.check_totals(self, printout: Str) {
   expect printed == on_shelves
 }
 
-test "a cook who follows the printout breaks no rule, and is left with what it says" (
-  world: World,
-) {
-  set_time_limit(120s)
+// Returns the printout.
+fn cook_for(world: World) -> Text {
   household = Household.read([Source { name: "f", text: world.text() }])
   printout = report(household, Plan.new(household, best_menu(household)), has_details: true)
   var kitchen = Kitchen.stocked(world)
   kitchen.follow(printout)
   kitchen.check_totals(printout)
+  printout
+}
+
+test "a cook who follows the printout breaks no rule, and is left with what it says" (
+  world: World,
+) {
+  set_time_limit(120s)
+  _ = cook_for(world)
+}
+
+test "the same cook follows the printout of a busy week" (seed: u64) {
+  set_time_limit(120s)
+  _ = cook_for(World.busy(seed))
+}
+
+test "the busy weeks have everything that the cook is there to check" {
+  set_time_limit(120s)
+  var printouts = List<Text>()
+  for seed in 0..100 { printouts.push(cook_for(World.busy(u64(seed)))) }
+  for sign in [
+    "SHOPPING ON THU JAN 7",
+    "Fri Jan 8   Freeze",
+    "Sat Jan 9   Thaw",
+    ", frozen  ",
+    ", opened ",
+    "pantry, from ",
+    "Save f",
+    "Leftover R",
+    "Don't use",
+    "for Maya, Theo",
+    "Maya can't eat",
+    "Theo can't eat",
+  ] {
+    expect printouts.any(printout => printout.contains(sign))
+  }
+
+  expect printouts.sum(printout => printout.count("NO DINNER FITS")) < 100
 }

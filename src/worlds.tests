@@ -1,11 +1,30 @@
 // Small generated households, in which foods, leftovers and allergies often overlap. Food n is
 // called "fn" and is measured in ounces. The week starts on Sunday, 2027-01-10, which is day 0.
+import arrays
+import random
 import ./samples { expanded }
 
 pub type FoodNumber = Int where 0 <= it <= 4
+pub type RecipeNumber = Int where 0 <= it <= 3
 pub type Few = Int where 1 <= it <= 4
 pub type DayNumber = Int where 0 <= it <= 6
 pub type FewDays = Int where 0 <= it <= 3
+
+// Foods 5 and 6 are allergens, which are in nothing unless a label says so.
+pub type PartNumber = Int where 0 <= it <= 6
+
+// Up to two foods after a label, on one line or on a line each.
+pub data Listed { first: PartNumber?, second: PartNumber?, is_one_line: Bool }
+
+pub fn Listed.parts(self) -> List<Int> {
+  [@first, @second].filter_map(part => part.map(n => Int(n)))
+}
+
+fn Listed.lines(self, label: Str) -> List<Text> {
+  names = @parts().map(part => "f{part}")
+  if @is_one_line and not names.is_empty() { return ["; {label}: {names.join(", ")}"] }
+  names.map(name => "; {label}: {name}")
+}
 
 // `sizes` of none is a food that isn't sold fresh.
 pub data WorldFood {
@@ -13,7 +32,7 @@ pub data WorldFood {
   keeps: DayNumber,
   keeps_opened: DayNumber?,
   freezer: WorldFreezer?,
-  contains: FoodNumber?,
+  contains: Listed,
 }
 
 // `size` is that of a package that's sold frozen, which may be a fresh one's too.
@@ -39,7 +58,8 @@ pub data WorldStock {
 
 pub type WorldOrigin = packaged(bought: FewDays?, opened: FewDays?) | cooked(FewDays)
 
-pub data WorldEvening { time: Few, guests: Few, has_maya: Bool }
+// `is_home` and `avoids` are for Maya, who is one of the family, and then Theo, who is a guest.
+pub data WorldEvening { time: Few, guests: Few, is_home: [Bool; 2], request: RecipeNumber? }
 
 pub data World {
   foods: [WorldFood; 5],
@@ -48,7 +68,8 @@ pub data World {
   evenings: [WorldEvening; 4],
   first_trip_days_ago: FewDays,
   second_trip: DayNumber,
-  maya_avoids: FoodNumber,
+  avoids: [Listed; 2],
+  skipped: RecipeNumber?,
 }
 
 pub const evening_days: List<Int> = [0, 1, 3, 4]
@@ -109,7 +130,7 @@ pub fn World.text(self) -> Text {
       if freezer.size is some(size) { lines.push("; sold: {size * 4} oz, frozen") }
     }
 
-    if food.contains is some(part) { lines.push("; contains: f{part}") }
+    lines.append(food.contains.lines("contains"))
   }
 
   for number, recipe in @recipes {
@@ -123,14 +144,104 @@ pub fn World.text(self) -> Text {
 
   lines.push("pantry")
   for stock in @pantry { lines.push(@pantry_line(stock)) }
-  lines.push("person Maya; avoids: f{@maya_avoids}")
+  lines.push("allergens; f5, f6")
+  for who, heading in ["person Maya", "guest Theo"] {
+    lines.push(heading)
+    lines.append(@avoids[who].lines("avoids"))
+  }
+
   lines.push("week; starts: 2027-01-10; shopping: {date(@trips()[0])}, {weekdays[@second_trip]}")
+  if @skipped is some(number) { lines.push("; skip: R{number}") }
   for at, evening in @evenings {
-    maya = if evening.has_maya { ", Maya" } else { "" }
-    lines.push(
-      "; {weekdays[evening_days[at]]}: {evening.time * 20} min, {evening.guests} guests{maya}"
-    )
+    weekday = weekdays[evening_days[at]]
+    maya = if evening.is_home[0] {
+      if at % 2 == 0 { ", Maya" } else { ", everyone" }
+    } else {
+      ""
+    }
+
+    theo = if evening.is_home[1] { ", Theo" } else { "" }
+    lines.push("; {weekday}: {evening.time * 20} min, {evening.guests} guests{maya}{theo}")
+    if evening.request is some(number) { lines.push("; {weekday} dinner: R{number}") }
   }
 
   expanded(lines.map(line => line[..]))
+}
+
+// In a World that Stet generates, most evenings have no dinner. These odds fill most of them, so
+// that a few hundred runs have many packages to share, freeze and thaw.
+pub fn World.busy(seed: u64) -> World {
+  var dice = Dice { rng: random.new(seed) }
+  four = [0; 4]
+  World {
+    foods: arrays.map([0; 5], _ => dice.food()),
+    recipes: arrays.map(four, _ => dice.recipe()),
+    pantry: arrays.map([0; 3], _ => dice.stock()),
+    evenings: arrays.map(four, _ => dice.evening()),
+    first_trip_days_ago: dice.maybe(0.5, 1, 3) else 0,
+    second_trip: dice.roll(0, 6),
+    avoids: arrays.map([0; 2], _ => dice.listed(0.4)),
+    skipped: dice.maybe(0.2, 0, 3),
+  }
+}
+
+type Dice { rng: random.Rng }
+
+fn Dice.roll(edit self, low: Int, high: Int) -> Int { low + @rng.below(high - low + 1) }
+fn Dice.few(edit self) -> Few { @roll(1, 4) }
+
+fn Dice.maybe(edit self, odds: F64, low: Int, high: Int) -> Int? {
+  if @rng.chance(odds) { @roll(low, high) } else { none }
+}
+
+fn Dice.listed(edit self, odds: F64) -> Listed {
+  Listed { first: @maybe(odds, 4, 6), second: @maybe(odds, 0, 6), is_one_line: @rng.chance(0.5) }
+}
+
+fn Dice.food(edit self) -> WorldFood {
+  freezer = WorldFreezer {
+    thaws: @roll(0, 3),
+    keeps: @maybe(0.4, 2, 6),
+    keeps_thawed: @roll(0, 3),
+    size: @maybe(0.5, 1, 4),
+  }
+
+  WorldFood {
+    sizes: if @rng.chance(0.85) { (@few(), @few()) } else { none },
+    keeps: @roll(0, 6),
+    keeps_opened: @maybe(0.5, 0, 3),
+    freezer: if @rng.chance(0.75) { freezer } else { none },
+    contains: @listed(0.2),
+  }
+}
+
+fn Dice.recipe(edit self) -> WorldRecipe {
+  WorldRecipe {
+    time: @few(),
+    serves: @few(),
+    is_whole: @rng.chance(0.3),
+    needs: [(@roll(0, 4), @few()), (@roll(0, 4), @few())],
+    leaves: if @rng.chance(0.4) { (@roll(0, 4), @few()) } else { none },
+  }
+}
+
+fn Dice.stock(edit self) -> WorldStock {
+  packaged: WorldOrigin = :packaged(@maybe(0.5, 0, 3), @maybe(0.4, 0, 3))
+  WorldStock {
+    food: @roll(0, 4),
+    ounces: @few(),
+    is_pair: @rng.chance(0.3),
+    origin: if @rng.chance(0.2) { :cooked(@roll(0, 3)) } else { packaged },
+    use_by: @maybe(0.4, 0, 6),
+    is_frozen: @rng.chance(0.4),
+  }
+}
+
+fn Dice.evening(edit self) -> WorldEvening {
+  WorldEvening {
+    time: @few(),
+    guests: @few(),
+    is_home: [@rng.chance(0.4), @rng.chance(0.4)],
+    request: @maybe(0.15, 0, 3),
+  }
 }
