@@ -42,10 +42,27 @@ fn on_day(rows: [List<Text>], day: Int) -> List<List<Text>> {
   found
 }
 
-// Reads "-", "8 oz" or "3 servings".
+// The cook counts in twelfths of an ounce or a serving, since a recipe serves up to four.
+const twelfths = 12
+
+// Reads "-", "8 oz", "3 servings", "1 2/3 oz", "3/4 oz" or "0.42 oz".
 fn amount_in(text: Str) -> Int {
   if text == "-" { return 0 }
-  text.cut(' ').0.to_int() else panic("a World's amounts are whole")
+  text.cut_last(' ').0.words().list().sum(word => twelfths_in(word))
+}
+
+fn twelfths_in(number: Str) -> Int {
+  if number.cut('/') is (above, some(below)) {
+    expect twelfths % whole_number(below) == 0
+    return twelfths * whole_number(above) / whole_number(below)
+  }
+
+  (whole, some(places)) = number.cut('.') else return twelfths * whole_number(number)
+
+  // Only the twelfths that no kitchen fraction shows are rounded.
+  rounded = [(1, "08"), (2, "17"), (5, "42"), (7, "58"), (10, "83"), (11, "92")]
+  part = rounded.first_where(each => each.1 == places) else panic("it isn't a twelfth")
+  twelfths * whole_number(whole) + part.0
 }
 
 // The size of each package in "8 oz", "2 x 4 oz" or "2 x 3 x 4 oz".
@@ -200,7 +217,7 @@ fn from_pantry(world: World, stock: WorldStock) -> Batch {
   Batch {
     food: "f{stock.food}",
     source,
-    amount: stock.ounces * 4,
+    amount: stock.ounces * 4 * twelfths,
     first,
     last,
     is_sealed: opened is none,
@@ -224,10 +241,10 @@ fn Kitchen.buy(edit self, row: [Text], day: Int) {
     }
 
     if frozen is none {
-      expect food.sizes is some((a, b)) and (amount == a * 3 or amount == b * 4)
+      expect food.sizes is some((a, b)) and [a * 3 * twelfths, b * 4 * twelfths].has(amount)
       @add(batch)
     } else {
-      expect food.freezer?.size is some(size) and amount == size * 4
+      expect food.freezer?.size is some(size) and amount == size * 4 * twelfths
       @add(Batch { ..batch, source: "{source}, frozen", last: end_of(day, food.freezer?.keeps) })
     }
   }
@@ -295,20 +312,21 @@ fn Kitchen.cook(edit self, rows: [List<Text>], evening: WorldEvening, day: Int) 
   }
 
   if name.strip_prefix("Leftover ") is some(dish) {
-    expect used.size == 1 and used.get(dish) == diners
+    expect used.size == 1 and used.get(dish) == diners * twelfths
     return
   }
 
   recipe = @world.recipes[number_of(name)]
   servings = if recipe.is_whole { diners.round_up(recipe.serves) } else { diners }
+  scale = servings * twelfths / recipe.serves
   var needed = Map<Text, Int>()
-  for (food, ounces) in recipe.needs { needed.get_or_insert("f{food}", 0) += ounces * servings }
+  for (food, ounces) in recipe.needs { needed.get_or_insert("f{food}", 0) += ounces * scale }
   expect used == needed and recipe.time * 10 <= evening.time * 20
 
   spare = Batch {
     food: name,
     source: "cooked {date_of(day)}",
-    amount: servings - diners,
+    amount: (servings - diners) * twelfths,
     first: day + 1,
     last: day + 2,
     holds,
@@ -320,7 +338,7 @@ fn Kitchen.cook(edit self, rows: [List<Text>], evening: WorldEvening, day: Int) 
     @put_away(Batch {
       ..spare,
       food: "f{number}",
-      amount: 2 * ounces * servings,
+      amount: 2 * ounces * scale,
       last: day + min(food.keeps, food.keeps_opened else food.keeps),
       holds: holds.union(@on_label(number)),
     })
@@ -445,7 +463,7 @@ test "the busy weeks have everything that the cook is there to check" {
   set_time_limit(120s)
   var printouts = List<Text>()
   for seed in 0..100 { printouts.push(cook_for(World.busy(u64(seed)))) }
-  for sign in [
+  signs: List<Text> = [
     "SHOPPING ON THU JAN 7",
     "Fri Jan 8   Freeze",
     "Sat Jan 9   Thaw",
@@ -458,9 +476,10 @@ test "the busy weeks have everything that the cook is there to check" {
     "for Maya, Theo",
     "Maya can't eat",
     "Theo can't eat",
-  ] {
-    expect printouts.any(printout => printout.contains(sign))
-  }
+    " 1/3 oz",
+    ".",  // Only a rounded amount has one.
+  ]
 
+  expect signs.filter(sign => not printouts.any(printout => printout.contains(sign))) == []
   expect printouts.sum(printout => printout.count("NO DINNER FITS")) < 100
 }

@@ -7,6 +7,7 @@ import ./samples { expanded }
 pub type FoodNumber = Int where 0 <= it <= 4
 pub type RecipeNumber = Int where 0 <= it <= 3
 pub type Few = Int where 1 <= it <= 4
+pub type Ounces = Int where 1 <= it <= 16
 pub type DayNumber = Int where 0 <= it <= 6
 pub type FewDays = Int where 0 <= it <= 3
 
@@ -38,12 +39,13 @@ pub data WorldFood {
 // `size` is that of a package that's sold frozen, which may be a fresh one's too.
 pub data WorldFreezer { thaws: FewDays, keeps: DayNumber?, keeps_thawed: FewDays, size: Few? }
 
+// The amounts are for the whole recipe, so most companies need a fraction of an ounce.
 pub data WorldRecipe {
   time: Few,
   serves: Few,
   is_whole: Bool,
-  needs: [(FoodNumber, Few); 2],
-  leaves: (FoodNumber, Few)?,
+  needs: [(FoodNumber, Ounces); 2],
+  leaves: (FoodNumber, Ounces)?,
 }
 
 // `bought`, `opened` and `cooked` are days before the week starts.
@@ -136,10 +138,8 @@ pub fn World.text(self) -> Text {
   for number, recipe in @recipes {
     lines.push("recipe R{number}; takes: {recipe.time * 10} min; serves: {recipe.serves}")
     if recipe.is_whole { lines.push("; batch: whole; keeps: 2 days; reheats: 5 min") }
-    for (food, ounces) in recipe.needs { lines.push("; {ounces * recipe.serves} oz f{food}") }
-    if recipe.leaves is some((food, ounces)) {
-      lines.push("; leaves: {2 * ounces * recipe.serves} oz f{food}")
-    }
+    for (food, ounces) in recipe.needs { lines.push("; {ounces} oz f{food}") }
+    if recipe.leaves is some((food, ounces)) { lines.push("; leaves: {2 * ounces} oz f{food}") }
   }
 
   lines.push("pantry")
@@ -207,7 +207,7 @@ fn Dice.food(edit self) -> WorldFood {
   }
 
   WorldFood {
-    sizes: if @rng.chance(0.85) { (@few(), @few()) } else { none },
+    sizes: if @rng.chance(0.92) { (@few(), @few()) } else { none },
     keeps: @roll(0, 6),
     keeps_opened: @maybe(0.5, 0, 3),
     freezer: if @rng.chance(0.75) { freezer } else { none },
@@ -220,8 +220,8 @@ fn Dice.recipe(edit self) -> WorldRecipe {
     time: @few(),
     serves: @few(),
     is_whole: @rng.chance(0.3),
-    needs: [(@roll(0, 4), @few()), (@roll(0, 4), @few())],
-    leaves: if @rng.chance(0.4) { (@roll(0, 4), @few()) } else { none },
+    needs: [(@roll(0, 4), @roll(1, 16)), (@roll(0, 4), @roll(1, 16))],
+    leaves: if @rng.chance(0.4) { (@roll(0, 4), @roll(1, 16)) } else { none },
   }
 }
 
