@@ -1,6 +1,8 @@
+import ./diet { can_eat }
 import ./outline { Source }
 import ./plan { Plan }
 import ./samples { household_of }
+import ./week { Evening }
 import ./worlds { World }
 
 fn dinners(lines: [Str]) -> Text {
@@ -50,6 +52,20 @@ test "scarce food goes to a request first, and an evening is left open last" {
   ]) == expected
 }
 
+// This doesn't ask Choices, or a recipe that it wrongly refused would be missed here too.
+fn may_serve(household: Household, evening: Evening, id: RecipeId) -> Bool {
+  recipe = household.recipe(id)
+  is_wanted = if evening.request is none {
+    not household.week.skipped.has(id)
+  } else {
+    evening.request == id
+  }
+
+  is_wanted
+    and recipe.minutes <= evening.minutes
+    and evening.people.all(person => can_eat(household, person, recipe))
+}
+
 // Tries every way to fill the rest of the menu.
 fn best_by_trying_all(household: Household, start: Menu, edit scorer: Scorer) -> Score? {
   evening = household.week.evenings.get(start.size) else {
@@ -57,7 +73,10 @@ fn best_by_trying_all(household: Household, start: Menu, edit scorer: Scorer) ->
   }
 
   var options: List<RecipeId?> = [none], best: Score? = none
-  for recipe in Choices.of(household, evening).allowed { options.push(recipe) }
+  for id: RecipeId, _ in household.cookbook.recipes {
+    if may_serve(household, evening, id) { options.push(id) }
+  }
+
   for option in options {
     score = best_by_trying_all(household, start + [option], edit scorer) else continue
     if score.beats(best else score) or best is none { best = score }
@@ -66,12 +85,21 @@ fn best_by_trying_all(household: Household, start: Menu, edit scorer: Scorer) ->
   best
 }
 
-test "in a small household the search finds the best menu there is" (world: World) {
-  set_time_limit(120s)
+fn expect_best_menu(world: World) {
   household = Household.read([Source { name: "f", text: world.text() }])
   var scorer = Scorer.new()
   found = scorer.score(household, Plan.new(household, best_menu(household)).menu)
   best = best_by_trying_all(household, [], edit scorer) else panic("an empty menu works")
   expect found.flaws == best.flaws
   expect found.cost < best.cost + 0.000001
+}
+
+test "in a small household the search finds the best menu there is" (world: World) {
+  set_time_limit(120s)
+  expect_best_menu(world)
+}
+
+test "in a small household's busy week the search finds the best menu too" (seed: u64) {
+  set_time_limit(120s)
+  expect_best_menu(World.busy(seed))
 }
