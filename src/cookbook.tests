@@ -35,6 +35,11 @@ test "a count that's written as a fraction isn't rounded" {
   expect kitchen.shown(kitchen.cookbook.recipes[0].inputs(1)) == "3/8 eggs, 1/2 cup rice"
 }
 
+test "only a plain count is rounded up, and not a count of cans" {
+  kitchen = read(bowl.replace("2 cups", "2 cans"))
+  expect kitchen.shown(kitchen.cookbook.recipes[0].inputs(1)) == "1 eggs, 1/2 can rice"
+}
+
 test "whole batches leave spare servings" {
   kitchen = read("{bowl}  batch: whole\n  leaves: 1 cup fried rice")
   recipe = kitchen.cookbook.recipes[0]

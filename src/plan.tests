@@ -1,6 +1,6 @@
 import ./audit { Fault }
 import ./lots { Balance }
-import ./quantities { parts_per_unit }
+import ./quantities { Quantity, parts_per_unit }
 import ./samples { food_id, household_of, plan_of }
 import ./supply { Shortage }
 
@@ -70,4 +70,34 @@ test "cans in the pantry cover as many cans in a recipe, however they convert" {
     "week; shopping: sunday; monday: 1 hour, 1 guest",
   ])
   expect Balance.of(plan_of(household, ["Chili"]).lots[food_id(household, "beans")]).bought == 0
+}
+
+type Source = store | leftovers | single_slices | counted_slices | one_bag
+
+test "rounding leaves no dinner short of what the store, the pantry or another dinner supplies" {
+  slices = each(1..=20)
+  source = each(Source.all)
+  sold = if source is :store { "; sold: 1 slice" } else { "" }
+  left = if source is :leftovers { "; leaves: 1 slice bread".repeat(slices) } else { "" }
+  stocked = match source {
+    :single_slices => "; 1 slice bread".repeat(slices)
+    :counted_slices => "; {slices} x 1 slice bread"
+    :one_bag => "; {slices} slices bread"
+    else => ""
+  }
+
+  needs = each("; {slices} slices bread", "; 1 slice bread".repeat(slices))
+  household = household_of([
+    "food bread; aisle: A; keeps: forever; sold: 1 lb{sold}; measures: 1 lb = 17 slices",
+    "food flour; keeps: forever",
+    "recipe Bake; takes: 1 min; serves: 1; 1 cup flour{left}",
+    "recipe Toast; takes: 1 min; serves: 1{needs}",
+    "pantry; 1 cup flour{stocked}",
+    "week; shopping: sunday; sunday: 1 hour, 1 guest; monday: 1 hour, 1 guest",
+  ])
+  bought =
+    Balance.of(plan_of(household, ["Bake", "Toast"]).lots[food_id(household, "bread")]).bought
+  expected = if sold == "" { "0 slices" } else { slices.with_noun("slice", "slices") }
+  expect household.catalog.foods[0].measures.text_in(Quantity.read("1 slice").unit, bought)
+    == expected
 }

@@ -13,6 +13,11 @@ test "quantities are read as cooks write them" {
     ("1.5 Pounds", "1 1/2 lb"),
     ("1 1/2 cup", "1 1/2 cups"),
     ("1½ cups", "1 1/2 cups"),
+    ("⅓ cup", "1/3 cup"),
+    ("2 ⅔ cups", "2 2/3 cups"),
+    ("¼ tsp", "1/4 tsp"),
+    ("1¾ lb", "1 3/4 lb"),
+    ("⅛ tsp", "1/8 tsp"),
     ("½ bunches", "1/2 bunch"),
     ("2 bunch", "2 bunches"),
     ("500g", "500 g"),
@@ -35,11 +40,27 @@ test "zero and huge amounts are refused" {
 }
 
 test "units of one dimension convert exactly" {
-  (one, other) =
-    each(("1 lb", "16 oz"), ("1 cup", "48 tsp"), ("1 gal", "16 cups"), ("1 kg", "1000 g"))
+  (one, other) = each(
+    ("1 lb", "16 oz"),
+    ("1 cup", "48 tsp"),
+    ("1 gal", "16 cups"),
+    ("1 kg", "1000 g"),
+    ("1 tablespoon", "3 teaspoons"),
+    ("1 cup", "8 fluid ounces"),
+    ("1 pint", "2 cups"),
+    ("1 quart", "2 pt"),
+    ("1 gallon", "4 qt"),
+    ("1 liter", "1000 ml"),
+  )
   var measures = measured_in(each(one, other))
   expect measures.need(one) == measures.supply(other)
   expect measures.supply(one) == measures.need(other)
+}
+
+test "metric and US units convert to each other" {
+  (metric, us, shown) = each(("1 g", "1 lb", "453.59 g"), ("1 ml", "1 gal", "3785.41 ml"))
+  var measures = measured_in(metric)
+  expect measures.text(measures.need(us)) == shown
 }
 
 test "a food's own measures link two dimensions" {
