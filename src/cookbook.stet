@@ -151,6 +151,12 @@ pub fn Cookbook.find(self, name: Line) -> RecipeId {
 }
 
 fn read_recipe(section: Section, edit catalog: Catalog) -> Recipe {
+  // An ingredient or a leftover that was dropped could take an allergy with it.
+  claim if succeeds { result.needs.size == section.entries.size }
+  claim if succeeds {
+    result.leaves.size == section.fields.count(field => field.label == "leaves")
+  }
+
   section.allow_only(["takes", "serves", "batch", "leaves", "keeps", "reheats"], has_entries: true)
   if section.entries.is_empty() {
     fail section.heading.mistake("this recipe has no ingredients")
@@ -172,6 +178,8 @@ pub fn read_head_count(text: Str) -> HeadCount {
 }
 
 fn read_portions(lines: [Line], purpose: Purpose, edit catalog: Catalog) -> List<Portion> {
+  claim if succeeds { result.size == lines.size }
+
   var portions = List<Portion>(), totals = Map<FoodId, Int>()
   for line in lines {
     portion = line.read(text => catalog.portion(text, purpose))

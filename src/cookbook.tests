@@ -49,6 +49,10 @@ test "whole batches leave spare servings" {
   expect kitchen.shown(recipe.outputs(5)) == "2 cups fried rice, 3 servings Bowl"
 }
 
+test "spare servings with no keeping time don't outlast the day" {
+  expect read("{bowl}  batch: whole").catalog.foods[3].keeping == Keeping { fresh: 0 }
+}
+
 test "a dish that reheats is also a dinner of leftovers" {
   kitchen = read("{bowl}  batch: whole\n  keeps: 2 days\n  reheats: 5 min")
   leftover = kitchen.cookbook.recipes[1]

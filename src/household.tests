@@ -1,5 +1,6 @@
-// A slip of the fingers is either reported, or leaves every allergy and every date in place.
+// Nothing that was entered is lost: not by where it was written, and not by a slip of the fingers.
 import ./catalog { Keeping }
+import ./samples { expanded }
 
 const sample = """
   allergens
@@ -84,4 +85,24 @@ test "no single slip quietly drops an allergy or a date" {
       expect found == intended
     }
   }
+}
+
+test "a section counts in any file, even after another of its kind" {
+  parts: List<Text> = [
+    "allergens; dairy",
+    "allergens; nuts",
+    "food pesto; keeps: forever; contains: dairy, nuts",
+    "pantry; 1 cup pesto",
+    "pantry; 2 cups pesto",
+    "recipe Pasta, Plain; takes: 1 min; serves: 1; 1 cup pesto",
+    "recipe Toast; takes: 1 min; serves: 1; 1 cup pesto",
+    "week; starts: 2027-01-10; shopping: none; monday: 1 hour, 2 guests, everyone, 3 guests"
+      + "; skip: Pasta, Plain; skip: Toast",
+    "person Maya; avoids: nuts",
+  ]
+
+  ordered = if each(false, true) { parts } else { parts.reversed() }
+  household = Household.read(ordered.map(text => Source { name: "f", text: expanded([text[..]]) }))
+  expect household.catalog.foods[0].contains.size == 2 and household.pantry.size == 2
+  expect household.week.skipped.size == 2 and household.week.evenings[0].diners == 6
 }

@@ -19,6 +19,11 @@ test "a label's items are gathered from all of its lines" {
 test "a line that doesn't fit the layout is reported" {
   line = each("avoids: nuts", "food", "week 12", "person A, B", "  avoids:", "# a\r  avoids: b")
   expect read("person Maya\n{line}\n") fails Mistake { place: "f:2", .. }
+  expect read("person Maya # a{each("\u{c}", "\u{1b}", "\u{85}")}  avoids: b") fails Mistake {
+    place: "f:1",
+    ..,
+  }
+
   expect read("  avoids: nuts") fails Mistake { place: "f:1", .. }
 }
 

@@ -12,6 +12,11 @@ const foods = """
     sold: 1 lb
     keeps: 2 days
     thaws: 1 day
+  food corn
+    aisle: Freezer
+    sold: 1 bag
+    keeps: forever
+    thaws: 0 days
   food peas
     keeps: forever
     keeps frozen: 1 year
@@ -43,6 +48,8 @@ test "frozen food that can spoil needs just one date" {
 test "a line is one package unless it counts them" {
   expect sizes("2 lb beef, frozen") == [2.0]
   expect sizes("2 x 1 lb beef, frozen") == [1.0, 1.0]
+  expect sizes("2 × 1 lb beef, frozen") == [1.0, 1.0]
+  expect sizes("2 bags corn, frozen") == [1.0, 1.0] and sizes("2 bags corn") == [2.0]
   expect sizes("3 cans beans") == [1.0, 1.0, 1.0]
   expect sizes("1/2 can beans, opened 2027-01-09") == [0.5]
 }

@@ -47,7 +47,7 @@ test "shopping is on weekdays, on dates that may come before the week, or never"
   monday = "  Monday: 30 min, Ana"
   expect read(monday, "Thursday, 2027-01-09, 2027-01-14").trips == [-1, 4]
   expect read(monday, "2027-01-09").first_day() == -1 and read(monday, "Friday").first_day() == 0
-  expect read(monday, "none").trips.is_empty()
+  expect read(monday, "none").trips.is_empty() and read(monday, "none").first_day() == 0
   expect read(monday, each("2027-01-17", "someday")) fails Mistake { place: "f:3", .. }
 }
 
