@@ -24,6 +24,24 @@ test "only what spoils soon is listed as left over" {
     """
 }
 
+test "what's left is added up by its last day, from long ago to the end of next week" {
+  household = household_of([
+    "food milk; keeps: 5 days",
+    "pantry; 1 cup milk, use by 2027-01-24; 2 cups milk, use by 2027-01-23",
+    "; 2 x 3 cups milk, use by 2027-01-10; 4 cups milk, use by 2027-01-09",
+    "; 5 cups milk, use by 2026-06-01",
+    "week; shopping: none; monday: 1 hour, 1 guest",
+  ])
+  expect left_to_use_text(household, plan_of(household, [""])) == """
+    LEFT OVER
+    milk  5 cups  too old after Jun 1, 2026
+    milk  4 cups  too old after Sat Jan 9
+    milk  6 cups  use by Sun Jan 10
+    milk  2 cups  use by Sat Jan 23
+
+    """
+}
+
 test "a dinner's ingredients are scaled, and say where to find them" {
   expect printed(ingredients_text) == """
     INGREDIENTS

@@ -104,6 +104,9 @@ test "an evening with no dinner exits with 1" with scenarios {
     expect planned.exit_code == 1 and planned.stderr == "dinners: no dinner fits 1 evening\n"
     expect planned.stdout.contains("Fri Jan 15  NO DINNER FITS")
     expect planned.stdout.contains("Maya can't eat the cheddar: Burgers")
+    write_file("week", week("30 min, Ana, Maya") + "  monday: 5 min, Ana\n")
+    twice = run_command("kitchen week")
+    expect twice.exit_code == 1 and twice.stderr == "dinners: no dinner fits 2 evenings\n"
   })
 }
 

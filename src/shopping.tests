@@ -57,3 +57,10 @@ test "fresh and frozen packages of one size have a line each" {
 
 expect packages_text(2, Quantity.read("1 bunch")) == "2 bunches"
 expect packages_text(2, Quantity.read("12")) == "2 x 12-pack"
+expect packages_text(2, Quantity.read("1/2 bunch")) == "2 x 1/2 bunch"
+
+test "a line of the list has the plan's count" (count: u16) {
+  if count < 2 { return }
+  expect packages_text(count, Quantity.read("1 can")) == "{count} cans"
+  expect packages_text(count, Quantity.read("1 lb")) == "{count} x 1 lb"
+}
