@@ -36,3 +36,30 @@ test "waste beats a repeat, and a repeat beats no dinner" {
 }
 
 expect score(["Tacos", "", "Curry"]) fails Unworkable { day: 6, .. }
+
+test "a third time counts for more than a second" {
+  pantry = "3 bunches cilantro, use by 2027-01-16"
+  expect score(["Tacos", "Curry", "Tacos"], pantry).flaws.repeats == 1
+  expect score(["Tacos", "Tacos", "Tacos"], pantry).flaws.repeats == 3
+}
+
+test "the longer that food keeps, the less is gained by using it up" {
+  costs = ["01-16", "01-23", "02-15", "06-01"].map(date => {
+    score(["Pasta", "", ""], "1/2 bunch basil, use by 2027-{date}").cost
+  })
+
+  expect costs[0] < costs[1] < costs[2] < costs[3] < 0.0
+}
+
+test "a dinner made from leftovers counts for more than the waste that it saves" {
+  household = household_of([
+    "food chicken; aisle: Meat; sold: 1; keeps: 2 days",
+    "food meat; keeps: 3 days",
+    "recipe Roast; takes: 1 min; serves: 1; 1 chicken; leaves: 1 lb meat",
+    "recipe Tacos; takes: 1 min; serves: 1; 1 lb meat",
+    "week; shopping: sunday; sunday: 1 min, 1 guest; tuesday: 1 min, 1 guest",
+  ])
+  var scorer = Scorer.new()
+  menu: Menu = [recipe_id(household, "Roast"), recipe_id(household, "Tacos")]
+  expect scorer.score(household, menu).cost < 0.0
+}

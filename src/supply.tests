@@ -35,6 +35,12 @@ test "the pantry is used before the store, and what spoils first is used first" 
     == "1 x 8 oz on 0 for [2]; had 3 for [0]; had 5 for [2]; had 9 for []"
 }
 
+test "the refrigerator is used before the freezer, whatever their dates" {
+  pantry = "4 oz it, frozen, use by 2027-01-14; 5 oz it, use by 2027-02-01"
+  expect supplied("keeps: 9 days; thaws: 1 day", [0, 0, 4, 0, 0, 0, 0], pantry)
+    == "had 4 frozen for []; had 5 for [2]"
+}
+
 test "package sizes are chosen for the whole week" {
   sizes = "sold: 8 oz; sold: 12 oz; keeps: 7 days"
   expect supplied(sizes, [4, 4, 4, 0, 0, 0, 0]) == "1 x 12 oz on 0 for [0, 1, 2]"
