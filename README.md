@@ -87,23 +87,52 @@ Sections can be in any file and any order, case doesn't matter, and `#` starts a
 it only if it says `contains: peanuts`. [NOTES.md](NOTES.md) has the finer rules.
 
 ## How sure is it?
-**Proved,** of the amounts, dates and labels as they were read:
-- No dinner in a plan takes longer than its evening allows, or has an ingredient that someone at
-  home avoids, through any chain of labels and leftovers. The proof is of a check that every plan
-  has to pass before it's printed. The search itself isn't proved.
-- Nothing is taken from a package or a leftover before it's bought or cooked, before it can have
-  thawed, or after any of its keeping times ends.
-- For each food, pantry stock plus whole packages bought plus leftovers cooked equals what's used
-  plus what's left.
-- The packages that are gathered for a trip's list add up to what the plan buys then. Frozen food
-  that's used gets a day to thaw that's early enough, and what's frozen at home gets a day to freeze.
-  Putting those on the page is only tested.
+### Checked on every run
+The search isn't proved, so each plan has to pass an audit before it's printed. It's proved that a
+plan which passes keeps these rules, for the amounts, dates and labels as they were read:
+- No dinner takes longer than its evening allows, or has an ingredient that someone at home avoids,
+  through any chain of labels and leftovers.
+- Its pantry and keeping times are the ones that you entered, and it buys only whole packages that
+  the store sells, on your trips.
+- Each dinner gets exactly its ingredients, scaled to its company, and the week's leftovers are
+  exactly what its dinners leave.
 
-**Checked on every run,** before anything is printed: the plan's packages, pantry and keeping times
-are the ones that you entered, its leftovers are what its dinners leave, and each dinner gets exactly
-its ingredients.
+That the search's plan always passes is only tested. If one didn't, the command would crash and
+print no plan.
 
-**Only tested:** reading the files, converting units, scaling recipes, the printed text and how good
-the menu is. A model cook follows the printouts of generated households. In small ones the search
-matches trying every menu, but in a large one it may miss the best menu, or a way to fill every
-evening. A hundred recipes take about half a second, and a thousand about two.
+### Proved
+- **Keeping times.** Nothing is taken from a package or a leftover before it's bought or cooked,
+  before it can have thawed, or after any of its keeping times ends.
+- **Totals.** For each food, pantry stock plus whole packages bought plus leftovers cooked equals
+  what's used plus what's left, and each of those five is the sum that its name says.
+- **Scaling.** A dinner's share of an ingredient is never short for its company, beyond rounding to
+  under a millionth of a unit.
+- **Diets.** The audit's test of a diet refuses a dinner only if such a chain really reaches it. That
+  the search passes over no safe dinner is only tested.
+- **Shopping.** The lines that are gathered for a trip have the plan's number of each package, with
+  fresh and frozen apart, and the report has a list for every trip. Sorting the lines into aisles and
+  wording them is only tested.
+- **The freezer.** What's frozen at home gets a reminder for the day it's bought. Frozen food that's
+  used gets one to thaw it, on a day that leaves it ready and within `keeps thawed:` at each of its
+  dinners. Every reminder gets a row. The date, amount and wording in that row are only tested.
+- **Other reminders.** A package or a leftover is given a warning by the first evening that wants its
+  food after it has spoiled, and never while it's good. Leftovers that a later dinner uses are marked
+  to be saved. Getting these onto the page is only tested.
+- **Reading.** No name on any `avoids:` or `contains:` line is dropped, and nor is a person who's
+  named for an evening, or a recipe's ingredient or `leaves:` line. Pantry food is refused without a
+  date if it has a `keeps:` time, or when frozen a `keeps frozen:` time. These proofs are of one reader
+  each. Splitting the files into sections, matching names, and putting together what the readers
+  return are only tested.
+
+### Only tested
+This covers reading numbers and dates, converting units, the rest of the printed text, requests and
+`skip:`, and how good the menu is.
+- A model cook follows the printouts of generated households, package by package. They have two
+  diets, opened, dated and frozen food, trips before the week, requests and fractional amounts, all
+  in ounces. The cook also objects if an evening is left open that a recipe plainly fits.
+- In a sample file, each character is dropped, doubled, swapped and mistyped, and that's either
+  reported or loses no allergy or date. A slip that makes another valid name, number or date, or
+  starts a comment, can't be noticed.
+- In small households the search matches trying every menu, but in a large one it may miss the best
+  menu, or a way to fill every evening. A hundred recipes take about half a second, and a thousand
+  about two.

@@ -107,6 +107,7 @@ spec fn cooked_on(lots: [Lot], day: Int) -> Int {
   lots.sum(lot => if lot.origin is :cooked(on, amount) and on == day { amount } else { 0 })
 }
 
+// These two add up the first `evenings` of the menu, so that a loop can name the part that's done.
 spec fn needed_on(
   household: Household,
   menu: [RecipeId?],
