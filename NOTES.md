@@ -7,7 +7,8 @@
 - **What if no dinner fits an evening?** No rule is bent. The other evenings are planned, that one
   is left open with the reasons, and the command exits with 1.
 - **Does a "use by" date still stand in for `keeps:` once a package is open?** Here it doesn't, as
-  that's safer: ham that keeps 5 days is too old 6 days after it was opened, whatever its label says.
+  that's safer: ham that keeps 5 days is too old 6 days after it was opened, whatever its label
+  says.
 
 ## Rules that must always hold
 1. Nobody is served an ingredient they can't eat, even through leftovers.

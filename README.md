@@ -107,22 +107,22 @@ print no plan.
   what's used plus what's left, and each of those five is the sum that its name says.
 - **Scaling.** A dinner's share of an ingredient is never short for its company, beyond rounding to
   under a millionth of a unit.
-- **Diets.** The audit's test of a diet refuses a dinner only if such a chain really reaches it. That
-  the search passes over no safe dinner is only tested.
+- **Diets.** The audit's test of a diet refuses a dinner only if such a chain really reaches it.
+  That the search passes over no safe dinner is only tested.
 - **Shopping.** The lines that are gathered for a trip have the plan's number of each package, with
-  fresh and frozen apart, and the report has a list for every trip. Sorting the lines into aisles and
-  wording them is only tested.
+  fresh and frozen apart, and the report has a list for every trip. Sorting the lines into aisles
+  and wording them is only tested.
 - **The freezer.** What's frozen at home gets a reminder for the day it's bought. Frozen food that's
   used gets one to thaw it, on a day that leaves it ready and within `keeps thawed:` at each of its
   dinners. Every reminder gets a row. The date, amount and wording in that row are only tested.
-- **Other reminders.** A package or a leftover is given a warning by the first evening that wants its
-  food after it has spoiled, and never while it's good. Leftovers that a later dinner uses are marked
-  to be saved. Getting these onto the page is only tested.
+- **Other reminders.** A package or a leftover is given a warning by the first evening that wants
+  its food after it has spoiled, and never while it's good. Leftovers that a later dinner uses are
+  marked to be saved. Getting these onto the page is only tested.
 - **Reading.** No name on any `avoids:` or `contains:` line is dropped, and nor is a person who's
   named for an evening, or a recipe's ingredient or `leaves:` line. Pantry food is refused without a
-  date if it has a `keeps:` time, or when frozen a `keeps frozen:` time. These proofs are of one reader
-  each. Splitting the files into sections, matching names, and putting together what the readers
-  return are only tested.
+  date if it has a `keeps:` time, or when frozen a `keeps frozen:` time. These proofs are of one
+  reader each. Splitting the files into sections, matching names, and putting together what the
+  readers return are only tested.
 
 ### Only tested
 This covers reading numbers and dates, converting units, the rest of the printed text, requests and

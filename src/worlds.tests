@@ -1,6 +1,5 @@
 // Small generated households, in which foods, leftovers and allergies often overlap. Food n is
 // called "fn" and is measured in ounces. The week starts on Sunday, 2027-01-10, which is day 0.
-import arrays
 import random
 import ./samples { expanded }
 
@@ -172,15 +171,14 @@ pub fn World.text(self) -> Text {
 // that a few hundred runs have many packages to share, freeze and thaw.
 pub fn World.busy(seed: u64) -> World {
   var dice = Dice { rng: random.new(seed) }
-  four = [0; 4]
   World {
-    foods: arrays.map([0; 5], _ => dice.food()),
-    recipes: arrays.map(four, _ => dice.recipe()),
-    pantry: arrays.map([0; 3], _ => dice.stock()),
-    evenings: arrays.map(four, _ => dice.evening()),
+    foods: [dice.food(), dice.food(), dice.food(), dice.food(), dice.food()],
+    recipes: [dice.recipe(), dice.recipe(), dice.recipe(), dice.recipe()],
+    pantry: [dice.stock(), dice.stock(), dice.stock()],
+    evenings: [dice.evening(), dice.evening(), dice.evening(), dice.evening()],
     first_trip_days_ago: dice.maybe(0.5, 1, 3) else 0,
     second_trip: dice.roll(0, 6),
-    avoids: arrays.map([0; 2], _ => dice.listed(0.4)),
+    avoids: [dice.listed(0.4), dice.listed(0.4)],
     skipped: dice.maybe(0.2, 0, 3),
   }
 }
