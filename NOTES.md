@@ -1,15 +1,5 @@
 # Notes
 
-## Open questions
-- **When does a keeping time end?** The spec doesn't say whether the last day counts. Here it does:
-  what is bought or cooked on Sunday and keeps 2 days may be eaten at Tuesday's dinner, and a
-  "use by" date may be used on that date. A family that wants a margin enters a day less.
-- **What if no dinner fits an evening?** No rule is bent. The other evenings are planned, that one
-  is left open with the reasons, and the command exits with 1.
-- **Does a "use by" date still stand in for `keeps:` once a package is open?** Here it doesn't, as
-  that's safer: ham that keeps 5 days is too old 6 days after it was opened, whatever its label
-  says.
-
 ## Rules that must always hold
 1. Nobody is served an ingredient they can't eat, even through leftovers.
 2. Food is used only after it's bought or cooked, and before its entered keeping time ends.
@@ -26,6 +16,8 @@
   another.
 - Waste is counted in packages, as there are no prices, and what keeps past the week counts for less.
   A shorter shopping list and a dinner made from leftovers each count a little in a menu's favor.
+- If no dinner fits an evening, no rule is bent. The other evenings are planned, that one is left
+  open with the reasons, and the command exits with 1.
 - A request that can't be met leaves its evening open. A request overrides `skip:`.
 - If several recipes leave the same food, it's taken to hold what any of them uses, even when it
   comes from the pantry or the store. Unnamed guests eat anything.
@@ -39,10 +31,12 @@
   trip. Thawed food is used on the day it's ready, and keeps longer only with `keeps thawed:`. Frozen
   food with no `keeps frozen:` or "use by" date doesn't spoil in the freezer.
 - In the freezer, `keeps:` doesn't apply, and `keeps opened:` starts again when the food is thawed.
+- The last day of a keeping time counts as good. What is bought or cooked on Sunday and keeps 2 days
+  may be eaten at Tuesday's dinner, and food may be used on its "use by" date.
 - Where several keeping times apply, the first to end counts. A month is 30 days, and a year 365.
-- Pantry food that can spoil needs a date. With only a "use by" date, that stands in for `keeps:`.
-  Opened food was bought by the day it was opened, so `keeps:` or `keeps frozen:` counts from then
-  at the latest.
+- Pantry food that can spoil needs a date. With only a "use by" date, that stands in for `keeps:`,
+  but not once the package is open. Opened food was bought by the day it was opened, so `keeps:` or
+  `keeps frozen:` counts from then at the latest.
 - In the pantry, "3 cans" are three packages if the store sells "1 can".
 - When a recipe is scaled, a whole count such as "3 eggs" is rounded up.
 - Printed amounts are rounded to two places unless a kitchen fraction is exact. The sums aren't.
