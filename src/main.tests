@@ -1,5 +1,6 @@
 // These tests run the real main on a simulated machine.
 import server/scenarios { CommandResult, run_command, write_file }
+import ./samples { expanded }
 
 const kitchen = """
   allergens
@@ -122,4 +123,116 @@ test "a mistake exits with 2, and prints no plan" with scenarios {
     expect run_command("kitchen week")
       == refusal("week:2: a week has to start before the year 9999")
   })
+}
+
+// Ana has a Ham Plate on each of these evenings, and the trip is on Thursday.
+fn ham_week(
+  pantry: Str,
+  evenings: [Str],
+  ham: Str = "sold: 16 oz; keeps: 5 days",
+  plate: Str = "8 oz",
+) -> Text {
+  expanded([
+    "food ham; aisle: Deli; {ham}",
+    "recipe Ham Plate; takes: 10 minutes; serves: 1; {plate} ham",
+    "person Ana",
+    "pantry; {pantry}",
+    "week; starts: 2027-01-10; shopping: Thursday",
+    evenings.map(weekday => "; {weekday}: 30 minutes, Ana").join(""),
+  ])
+}
+
+// `plates` has each dinner's day, and where the menu says that its ham is from, if it does.
+fn ham_menu(plates: [(Int, Str)]) -> Text {
+  var menu: Text = "DINNERS\n"
+  for day, weekday in ["Sun", "Mon", "Tue", "Wed", "Thu", "Fri", "Sat"] {
+    menu.add("{weekday} Jan {10 + day}  ")
+    if plates.first_where(plate => plate.0 == day) is some((_, source)) {
+      menu.add("Ham Plate (10 min)\n              for Ana\n")
+      if source != "" { menu.add("              uses ham from the {source}\n") }
+    } else {
+      menu.add("Nobody is home\n")
+    }
+  }
+
+  menu
+}
+
+fn expect_ham_plan(
+  home: Str,
+  plates: [(Int, Str)],
+  shopping: Str = "Nothing to buy",
+  reminders: Str = "Nothing to thaw",
+  left_over: Str = "Nothing that spoils soon",
+) {
+  stdout = "{ham_menu(plates)}\nSHOPPING ON THU JAN 14\n{shopping}\n"
+    + "\nREMINDERS\n{reminders}\n\nLEFT OVER\n{left_over}\n"
+  with_tool(() => {
+    write_file("home", home)
+    expect run_command("home") == CommandResult { stdout }
+  })
+}
+
+test "ham that's opened on Sunday and keeps 5 days is replaced for Saturday" with scenarios {
+  expect_ham_plan(
+    ham_week("16 oz ham, use by 2027-02-01", ["Sunday", "Saturday"]),
+    [(0, "pantry"), (6, "")],
+    shopping: "Deli\n  [ ] ham  16 oz  for Sat",
+    reminders: "Sat Jan 16  Don't use the old ham (8 oz, pantry, use by Mon Feb 1): "
+      + "its last day was Fri Jan 15",
+    left_over: "ham  8 oz  use by Fri Jan 15\nham  8 oz  use by Tue Jan 19",
+  )
+}
+
+test "ham that's opened on Monday and keeps 5 days is served on Saturday" with scenarios {
+  expect_ham_plan(ham_week("16 oz ham, use by 2027-02-01", ["Monday", "Saturday"]), [
+    (1, "pantry"),
+    (6, "pantry"),
+  ])
+}
+
+test "the rest of a package that a dinner opens is left over with its new last day" with scenarios {
+  expect_ham_plan(
+    ham_week("16 oz ham, use by 2027-02-01", ["Wednesday"]),
+    [(3, "pantry")],
+    left_over: "ham  8 oz  use by Mon Jan 18",
+  )
+}
+
+test "an opened package's use-by date counts if it comes first" with scenarios {
+  expect_ham_plan(
+    ham_week("16 oz ham, use by 2027-01-12", ["Sunday", "Thursday"]),
+    [(0, "pantry"), (4, "")],
+    shopping: "Deli\n  [ ] ham  16 oz  for Thu",
+    reminders: "Thu Jan 14  Don't use the old ham (8 oz, pantry, use by Tue Jan 12): "
+      + "its last day was Tue Jan 12",
+    left_over: "ham  8 oz  use by Tue Jan 12\nham  8 oz  use by Tue Jan 19",
+  )
+}
+
+test "\"keeps opened\" counts if it ends first" with scenarios {
+  ham = "sold: 16 oz; keeps: 5 days; keeps opened: 3 days"
+  expect_ham_plan(
+    ham_week("16 oz ham, use by 2027-02-01", ["Sunday"], ham),
+    [(0, "pantry")],
+    left_over: "ham  8 oz  use by Wed Jan 13",
+  )
+}
+
+test "opening one package doesn't age the other" with scenarios {
+  (both, sold, plate) = each(("2 x 8 oz", "16 oz", "8 oz"), ("2 cans", "1 can", "1 can"))
+  ham = "sold: {sold}; keeps: 5 days"
+  expect_ham_plan(ham_week("{both} ham, use by 2027-02-01", ["Sunday", "Saturday"], ham, plate), [
+    (0, "pantry"),
+    (6, "pantry"),
+  ])
+}
+
+test "\"keeps\" doesn't apply to a package from the freezer" with scenarios {
+  ham = "sold: 16 oz; keeps: 1 day; thaws: 1 day; keeps thawed: 3 days"
+  expect_ham_plan(
+    ham_week("16 oz ham, frozen, use by 2027-02-01", ["Monday", "Thursday"], ham),
+    [(1, "freezer"), (4, "pantry")],
+    reminders: "Sun Jan 10  Thaw ham (16 oz, pantry, use by Mon Feb 1) for Monday and Thursday",
+  )
 }
