@@ -29,6 +29,10 @@ pub type Lot {
   claim every draw in @draws { has_arrived(@origin, draw.day) }
   claim every draw in @draws { is_still_good(@origin, @keeping, @draws[0].day, draw.day) }
   claim if @draws.size > 0 { has_time_to_thaw(@origin, @keeping, @draws[0].day) }
+  // Whatever its dates say, no two of its dinners are further apart than open food keeps.
+  claim every one in @draws {
+    every other in @draws { lasts_open(@origin, @keeping, one.day, other.day) }
+  }
 
 spec fn supplied(origin: Origin) -> Int {
   match origin {
@@ -57,13 +61,14 @@ spec fn is_still_good(origin: Origin, keeping: Keeping, first_use: Int, day: Int
       history = stock.history
 
       // What's open was bought by then, whether or not the day of purchase was entered.
-      had_by = min(history.since else day, history.opened else day)
+      opened = history.opened else first_use
+      had_by = min(history.since else opened, opened)
       is_dated_well = day <= (history.use_by else day)
       is_dated_well
         and if history.is_frozen {
           keeps_from_freezer(keeping, had_by, first_use, day)
         } else {
-          keeps_unfrozen(keeping, had_by, history.opened else first_use, day)
+          keeps_unfrozen(keeping, had_by, opened, day)
         }
     }
     :bought(purchase) => if purchase.package.is_frozen or purchase.is_frozen_at_home {
@@ -84,6 +89,11 @@ spec fn keeps_from_freezer(keeping: Keeping, since: Int, first_use: Int, day: In
   is_within(keeping.frozen, since, day)
     and is_within(keeping.opened, first_use, day)
     and day - first_use <= keeping.thawed
+}
+
+spec fn lasts_open(origin: Origin, keeping: Keeping, from: Int, to: Int) -> Bool {
+  is_within(keeping.opened, from, to)
+    and is_within(if origin.is_frozen() { keeping.thawed } else { keeping.fresh }, from, to)
 }
 
 // Food that's frozen at home has to stay in for a night, or it would just be sitting in the fridge.
@@ -153,6 +163,12 @@ pub fn Lot.is_used_on(self, day: Day) -> Bool { @draws.any(draw => draw.day == d
 pub fn Lot.last_day(self) -> Day? {
   claim every day: Day {
     has_spoiled(self, day) == (result is some(last) and day > last)
+  }
+
+  // Until it's opened, a package with only a "use by" date is good through that date.
+  claim if @draws.size == 0 and @origin is :pantry(stock, _) {
+    history = stock.history
+    if history.since is none and history.opened is none { result == history.use_by }
   }
 
   @last_day_if_first_used(@first_use())

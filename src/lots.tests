@@ -1,5 +1,6 @@
 import ./quantities { Quantity }
 import ./samples { household_of }
+import ./worlds { DayNumber, FewDays }
 
 fn purchase(day: Day, is_frozen: Bool = false) -> Purchase {
   Purchase { day, package: Package { size: 10, label: Quantity.read("1"), is_frozen }, count: 2 }
@@ -42,6 +43,27 @@ test "a late use-by date doesn't save food that has been open for longer than it
     ("opened 2026-12-14, frozen", 3),
   )
   expect from_pantry("{notes}, use by 2027-02-01", keeps_opened: "forever").last_day() == last_day
+}
+
+data Times { fresh: DayNumber?, opened: DayNumber?, frozen: DayNumber?, thawed: DayNumber }
+
+test "a package that a dinner opens keeps as if its line said it was opened that day" (
+  times: Times,
+  bought_days_ago: FewDays?,
+  use_by: DayNumber?,
+  is_frozen: Bool,
+  day: DayNumber,
+) {
+  Times { fresh, opened, frozen, thawed } = times
+  keeping = Keeping { fresh, opened, frozen, thawed, thawing: 0 }
+  :pantry(stock, _) = from_pantry("bought 2027-01-10").origin else panic("it's from the pantry")
+  sealed = History { since: bought_days_ago.map(days => -days), use_by, is_frozen }
+  outcomes = [sealed, History { ..sealed, opened: day }].map(history => {
+    var lot = Lot.new(:pantry(Stock { ..stock, history }, 0), keeping)
+    if lot.draw(day, 1) == 0 { none } else { some((lot.last_day(), lot.usable_days())) }
+  })
+
+  expect outcomes[0] == outcomes[1]
 }
 
 test "opening a package shortens its life" {

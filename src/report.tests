@@ -175,7 +175,10 @@ fn Kitchen.remove(edit self, food: Str, source: Str, amount: Int, day: Int) -> L
 fn Kitchen.open_packages(edit self, food: Str, source: Str, amount: Int, day: Int) {
   here = @batches.filter(batch => batch.food == food and batch.source == source)
   if not here.any(batch => batch.is_sealed) { return }
-  keeps_opened = @food(food).keeps_opened else return
+
+  // What's opened today was bought by today, so "keeps" runs from now at the latest.
+  keeps = @food(food).keeps
+  keeps_opened = min(keeps, @food(food).keeps_opened else keeps)
   opened = here.filter(batch => not batch.is_sealed)
   untouched = Shelf {
     sealed: here.filter(batch => batch.is_sealed).map(batch => batch.amount).sorted(),
@@ -277,7 +280,8 @@ fn Kitchen.thaw(edit self, name: Str, source: Str, size: Int, day: Int) {
   batch = @remove_package(name, "{source}, frozen", size, day)
   freezer = food.freezer else panic("it can't be frozen")
   ready = day + freezer.thaws
-  last = min(batch.last, min(ready + freezer.keeps_thawed, end_of(ready, food.keeps_opened)))
+  last_open = min(end_of(ready, food.keeps_opened), end_of(ready, freezer.keeps))
+  last = min(batch.last, min(ready + freezer.keeps_thawed, last_open))
   @add(Batch { ..batch, source: "{source}, thawed", first: ready, last, is_sealed: false })
 }
 

@@ -1,4 +1,5 @@
 import ./samples { household_of }
+import ./worlds { DayNumber, Few }
 
 // Supplies a food called "it" with so many ounces on each day, and describes the lots.
 fn supplied(food: Str, ounces: [Int; 7], pantry: Str = "", shopping: Str = "sunday") -> Text {
@@ -70,4 +71,72 @@ test "a need that can't be met is a shortage" {
   expect supplied(fish, [0, 0, 1, 0, 0, 0, 0]) fails Shortage { day: 2 }
   expect supplied(fish, [1, 0, 0, 0, 0, 0, 0], shopping: "monday") fails Shortage { day: 0 }
   expect supplied("keeps: forever", [1, 1, 1, 0, 0, 0, 0], "2 oz it") fails Shortage { day: 2 }
+}
+
+// Sealed cans that have only a "use by" date, and the quarters of a can that each day takes.
+data Cans {
+  count: Few,
+  use_by: UseBy,
+  keeps: DayNumber,
+  keeps_opened: DayNumber?,
+  quarters: [Few?; 7],
+}
+
+type UseBy = Int where -1 <= it <= 14
+
+// What's left by its last day, or the day on which the cans run out.
+type Ending = left(Map<Day, Int>) | short_on(Day)
+
+const quarter = parts_per_unit / 4
+
+// A cook finishes the open can if it's still good, and then opens the next.
+fn Cans.by_hand(self) -> Ending {
+  var sealed: Int = @count, opened = List<(Day, Int)>()
+  for day, quarters in @quarters {
+    for _ in 0..(quarters else 0) {
+      if not (opened.last() is some((last_day, amount)) and day <= last_day and amount > 0) {
+        if sealed == 0 or day > @use_by { return :short_on(day) }
+        sealed -= 1
+        opened.push((min(@use_by, day + min(@keeps, @keeps_opened else @keeps)), 4 * quarter))
+      }
+
+      opened[opened.size - 1].1 -= quarter
+    }
+  }
+
+  opened.push((@use_by, sealed * 4 * quarter))
+  ending_with(opened)
+}
+
+fn Cans.as_planned(self, pantry: Str) -> Ending {
+  opened = if @keeps_opened is some(days) { "{days} days" } else { "forever" }
+  household = household_of([
+    "food ham; aisle: A; sold: 1 can; keeps: {@keeps} days; keeps opened: {opened}",
+    "pantry{pantry}",
+    "week; shopping: none; monday: 1 hour, 1 guest",
+  ])
+  var flow = Flow {}
+  for day, quarters in @quarters { flow.needed[day] = (quarters else 0) * quarter }
+  lots = supply(household.catalog.foods[0], household.pantry, household.week, flow) catch shortage {
+    return :short_on(shortage.day)
+  }
+
+  ending_with(lots.map(lot => (lot.last_day() else panic("it has a date"), Int(lot.left))))
+}
+
+fn ending_with(cans: [(Day, Int)]) -> Ending {
+  var left = Map<Day, Int>()
+  for (last_day, amount) in cans {
+    if amount > 0 { left.get_or_insert(last_day, 0) += amount }
+  }
+
+  :left(left)
+}
+
+test "each can keeps from its own opening, however the cans are written" (cans: Cans) {
+  ham = "ham, use by 2027-01-{(10 + cans.use_by).zero_pad(2)}"
+  expected = cans.by_hand()
+  expect cans.as_planned("; 1 can {ham}".repeat(cans.count)) == expected
+  expect cans.as_planned("; {cans.count} x 1 can {ham}") == expected
+  expect cans.as_planned("; {cans.count} cans {ham}") == expected
 }
