@@ -2,13 +2,15 @@
 
 ## Rules that must always hold
 1. Nobody is served an ingredient they can't eat, even through leftovers.
-2. Food is used only after it's bought or cooked, and before its entered keeping time ends.
+2. Food is used only after it's bought or cooked, and before its entered keeping time ends. That goes
+   for opened food too, whether it was opened before the week or during it.
 3. Pantry stock plus whole packages bought equals the amounts used plus what's left. Leftovers that
    are cooked during the week count as stock too.
 4. If we buy what's on the list, every dinner has all of its ingredients for everyone who's home.
 5. No dinner takes longer than we have that evening.
 6. Frozen food is never needed before it can have thawed, and we're told when to take it out.
 7. A typing mistake is reported. It never quietly drops an allergy or a date.
+8. A sealed package isn't counted as spoiled because another was opened.
 
 ## Other rules
 - A menu is judged first by the requests that it meets, then by the evenings that it fills, then by
@@ -37,7 +39,10 @@
 - Pantry food that can spoil needs a date. With only a "use by" date, that stands in for `keeps:`,
   but not once the package is open. Opened food was bought by the day it was opened, so `keeps:` or
   `keeps frozen:` counts from then at the latest.
-- In the pantry, "3 cans" are three packages if the store sells "1 can".
+- A sealed pantry package is opened by the first dinner that takes from it. From then on it keeps as
+  if its line said it was opened that day, and the whole printout follows that last day.
+- In the pantry, "3 cans" are three packages if the store sells "1 can", but "2 1/2 cans" are one.
+  A line's "opened" date is for all of its packages.
 - When a recipe is scaled, a whole count such as "3 eggs" is rounded up.
 - Printed amounts are rounded to two places unless a kitchen fraction is exact. The sums aren't.
 - "Left over" lists what spoils by the end of next week, and `--details` has the rest.

@@ -83,6 +83,10 @@ Sections can be in any file and any order, case doesn't matter, and `#` starts a
       Tuesday: 20 minutes, Ana
       Sunday dinner: Beef Bake      # asks for a recipe, and "skip: NAME" rules one out
 
+A sealed package with only a "use by" date is good through that date. Once a dinner opens it,
+`keeps:` and `keeps opened:` count from that day too. `keeps:` never applies to food from the
+freezer.
+
 **The program only knows the labels and keeping times that you enter.** Peanut butter has peanuts in
 it only if it says `contains: peanuts`. [NOTES.md](NOTES.md) has the finer rules.
 
@@ -102,7 +106,9 @@ print no plan.
 
 ### Proved
 - **Keeping times.** Nothing is taken from a package or a leftover before it's bought or cooked,
-  before it can have thawed, or after any of its keeping times ends.
+  before it can have thawed, or after any of its keeping times ends, including those that start when
+  a dinner opens it. Until then, a package with only a "use by" date has that as its last day.
+  Splitting a pantry line such as "2 cans" into its packages is only tested.
 - **Totals.** For each food, pantry stock plus whole packages bought plus leftovers cooked equals
   what's used plus what's left, and each of those five is the sum that its name says.
 - **Scaling.** A dinner's share of an ingredient is never short for its company, beyond rounding to
@@ -130,9 +136,12 @@ This covers reading numbers and dates, converting units, the rest of the printed
 - A model cook follows the printouts of generated households, package by package. They have two
   diets, opened, dated and frozen food, trips before the week, requests and fractional amounts, all
   in ounces. The cook also objects if an evening is left open that a recipe plainly fits.
+- Generated sealed cans are followed one by one, whether they're written as "2 cans", "2 x 1 can" or
+  a line each, and opening one ages no other.
 - In a sample file, each character is dropped, doubled, swapped and mistyped, and that's either
   reported or loses no allergy or date. A slip that makes another valid name, number or date, or
   starts a comment, can't be noticed.
 - In small households the search matches trying every menu, but in a large one it may miss the best
   menu, or a way to fill every evening. A hundred recipes take about half a second, and a thousand
-  about two.
+  about two. Thousands of pantry packages of one food are slower: 10,000 took 20 seconds with eight
+  recipes.

@@ -61,7 +61,7 @@ spec fn is_still_good(origin: Origin, keeping: Keeping, first_use: Int, day: Int
       history = stock.history
 
       // What's open was bought by then, whether or not the day of purchase was entered.
-      opened = history.opened else first_use
+      opened = min(history.opened else first_use, first_use)
       had_by = min(history.since else opened, opened)
       is_dated_well = day <= (history.use_by else day)
       is_dated_well
@@ -184,14 +184,15 @@ pub fn Lot.spoils_soon(self) -> Bool { @last_day() is some(day) and day < 2 * da
 
 fn Lot.last_day_if_first_used(self, first_use: Day?) -> Day? {
   history = @origin.history()
-  start = earlier(history.since, history.opened)
+  opened = earlier(history.opened, first_use)
+  start = earlier(history.since, opened)
   (since_start, since_use) = if history.is_frozen {
     (
       end_of(@keeping.frozen, start),
       earlier(end_of(@keeping.opened, first_use), end_of(@keeping.thawed, first_use)),
     )
   } else {
-    (end_of(@keeping.fresh, start), end_of(@keeping.opened, history.opened else first_use))
+    (end_of(@keeping.fresh, start), end_of(@keeping.opened, opened))
   }
 
   earlier(history.use_by, earlier(since_start, since_use))

@@ -1,6 +1,6 @@
 // What's already in the cupboard, the refrigerator and the freezer.
 import ./calendar { Calendar, Day, read_date }
-import ./catalog { Catalog, Food, FoodId, Portion }
+import ./catalog { Catalog, Food, FoodId, Keeping, Portion }
 import ./names
 import ./outline { Line, Section }
 import ./quantities { Invalid, PositiveAmount, max_amount }
@@ -75,8 +75,7 @@ fn read_entry(line: Line, calendar: Calendar, edit catalog: Catalog) -> List<Sto
     )
   }
 
-  each_is_sealed = food.keeping.opened is not none or history.is_frozen
-  pieces = if each_is_sealed { whole_pieces(portion, food) } else { 1 }
+  pieces = if can_age_apart(food.keeping, history) { whole_pieces(portion, food) } else { 1 }
   count = PackageCount.of(copies * pieces) else fail line.mistake("that's over 10,000 packages")
 
   // A supply is rounded up, or "3 cans" could fall just short of a recipe's 3 cans.
@@ -91,6 +90,15 @@ fn read_packages(text: Str, edit catalog: Catalog) -> (PackageCount, Portion) {
   }
 
   (1, catalog.portion(text, :supplied))
+}
+
+// Whether opening or thawing one of a line's packages can make it spoil before the rest.
+fn can_age_apart(keeping: Keeping, history: History) -> Bool {
+  if keeping.opened is not none or history.is_frozen { return true }
+  if history.since is not none or history.opened is not none { return false }
+
+  // Then "keeps" starts at the dinner that opens the package, which is on day 0 at the earliest.
+  keeping.fresh is some(days) and history.use_by is some(use_by) and days < use_by
 }
 
 // "3 cans" are three packages if the store sells "1 can". But "3 lb" may well be one.

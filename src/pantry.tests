@@ -17,6 +17,10 @@ const foods = """
     sold: 1 bag
     keeps: forever
     thaws: 0 days
+  food ham
+    aisle: Deli
+    sold: 1 can
+    keeps: 5 days
   food peas
     keeps: forever
     keeps frozen: 1 year
@@ -52,6 +56,12 @@ test "a line is one package unless it counts them" {
   expect sizes("2 bags corn, frozen") == [1.0, 1.0] and sizes("2 bags corn") == [2.0]
   expect sizes("3 cans beans") == [1.0, 1.0, 1.0]
   expect sizes("1/2 can beans, opened 2027-01-09") == [0.5]
+}
+
+test "cans are followed one by one if opening one can end its time before the others'" {
+  expect sizes("2 cans ham, use by 2027-01-16") == [1.0, 1.0]
+  expect sizes("2 cans ham, use by 2027-01-15") == [2.0]
+  expect sizes("2 cans ham, {each("bought", "opened")} 2027-01-09, use by 2027-02-01") == [2.0]
 }
 
 test "a mistake in the pantry is reported at its line" {
