@@ -101,3 +101,13 @@ test "rounding leaves no dinner short of what the store, the pantry or another d
   expect household.catalog.foods[0].measures.text_in(Quantity.read("1 slice").unit, bought)
     == expected
 }
+
+test "500 g of flour in the pantry covers 4 cups of 125 g" {
+  household = household_of([
+    "food flour; aisle: A; sold: 1 lb; measures: 1 cup = 125 g; keeps: forever",
+    "recipe Pizza; takes: 1 min; serves: 1; 4 cups flour",
+    "pantry; 500 g flour",
+    "week; shopping: sunday; monday: 1 hour, 1 guest",
+  ])
+  expect Balance.of(plan_of(household, ["Pizza"]).lots[food_id(household, "flour")]).bought == 0
+}
