@@ -81,3 +81,24 @@ test "rounding never makes the parts of a package need more than the package" {
   bread.equate(Quantity.read("20 oz"), Quantity.read("{slices} slices"))
   expect bread.need("1 slice") * slices <= bread.supply("20 oz")
 }
+
+type Number = Int where 1 <= it <= 200
+
+test "an amount covers the same amount in another unit, whatever the food is sold by" (
+  size: Number,
+  cups: Number,
+) {
+  unit = each("g", "oz")
+  (one_cup, its_weight) = (Quantity.read("1 cup"), Quantity.read("{size} {unit}"))
+  var flour = measured_in(each("1 lb", "1 oz", "1 kg", "1 g"))
+  if each(false, true) {
+    flour.equate(one_cup, its_weight)
+  } else {
+    flour.equate(its_weight, one_cup)
+  }
+
+  ways = ["{cups} cups", "{cups * 16} tbsp", "{cups * size} {unit}"]
+  for supplied in ways {
+    for needed in ways { expect 0 <= flour.supply(supplied) - flour.need(needed) <= 1 }
+  }
+}
