@@ -147,16 +147,21 @@ fn Measures.in_main_units(self, quantity: Quantity) -> F64? {
 // Records a fact such as "1 head = 10 cloves".
 pub fn Measures.equate(edit self, left: Quantity, right: Quantity) {
   @adopt_if_first(left.unit)
-  (known, new) = match (@in_main_units(left), @in_main_units(right)) {
-    (some(_), none) => (left, right)
-    (none, some(_)) => (right, left)
+  (known, units, new) = match (@in_main_units(left), @in_main_units(right)) {
+    (some(units), none) => (left, units, right)
+    (none, some(units)) => (right, units, left)
     (some(_), some(_)) => fail Invalid { message: "these two units already convert" }
     (none, none) => fail Invalid { message: "one side has to be in a unit that this food has" }
   }
 
   if new.number == 0.0 { fail Invalid { message: "an amount can't be zero" } }
-  main_units = F64(@amount(known, :supplied)) / F64(parts_per_unit) / (new.number * new.unit.size)
-  @rates.push(Rate { dimension: new.unit.dimension, main_units })
+
+  // This only checks the range. A rate made from a rounded amount would multiply the rounding.
+  _ = @amount(known, :supplied)
+  @rates.push(Rate {
+    dimension: new.unit.dimension,
+    main_units: units / (new.number * new.unit.size),
+  })
 }
 
 // Where a conversion isn't exact, a need loses less than a part and a supply gains less than one.

@@ -82,7 +82,8 @@ test "rounding never makes the parts of a package need more than the package" {
   expect bread.need("1 slice") * slices <= bread.supply("20 oz")
 }
 
-type Number = Int where 1 <= it <= 200
+// 180 cups of 180 oz are just under the limit of a million grams.
+type Number = Int where 1 <= it <= 180
 
 test "an amount covers the same amount in another unit, whatever the food is sold by" (
   size: Number,
