@@ -236,3 +236,14 @@ test "\"keeps\" doesn't apply to a package from the freezer" with scenarios {
     reminders: "Sun Jan 10  Thaw ham (16 oz, pantry, use by Mon Feb 1) for Monday and Thursday",
   )
 }
+
+test "8 oz of ham is finished by a dinner of 8 oz, though it's sold by the gram" with scenarios {
+  (weekday, day) = each(("Thursday", 4), ("Friday", 5))
+  ham = "sold: 500 g; keeps: 5 days"
+  expect_ham_plan(
+    ham_week("8 oz ham, bought 2027-01-09", ["Sunday", weekday], ham),
+    [(0, "pantry"), (day, "")],
+    shopping: "Deli\n  [ ] ham  500 g  for {weekday[..3]}",
+    left_over: "ham  273.20 g  use by Tue Jan 19",
+  )
+}
