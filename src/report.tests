@@ -1,8 +1,12 @@
 // A model of a cook who has only the printout, and does what it says in a generated household.
 // It works from the World's numbers and the printed text, and calls none of the program's rules.
 import ./outline { Source }
+import ./samples { household_of, plan_of }
 import ./search { best_menu }
-import ./worlds { Label, World, WorldEvening, WorldFood, WorldRecipe, WorldStock, evening_days }
+import ./worlds {
+  DayNumber, Few, Label, Ounces, World, WorldEvening, WorldFood, WorldRecipe, WorldStock,
+  evening_days,
+}
 
 // The cook starts three days before the week does, since a trip may.
 const first_day = -3
@@ -486,4 +490,29 @@ test "the busy weeks have everything that the cook is there to check" {
 
   expect signs.filter(sign => not printouts.any(printout => printout.contains(sign))) == []
   expect printouts.sum(printout => printout.count("NO DINNER FITS")) < 100
+}
+
+// Every amount is a multiple of `ounces`, so dinners often finish a lot exactly.
+data HamWeek { ounces: Ounces, packages: Few, is_frozen: Bool, keeps: DayNumber, guests: [Few; 3] }
+
+// The words of the printout, without its numbers and units. The huge package only sets the unit.
+fn HamWeek.words(self, unit: Str) -> List<Text> {
+  frozen = if @is_frozen { ", frozen" } else { "" }
+  household = household_of([
+    "food ham; aisle: A; sold: 999999 {unit}; sold: {@ounces} oz; keeps: {@keeps} days",
+    "; thaws: 0 days; keeps thawed: 1 day",
+    "recipe Roast; takes: 1 min; serves: 1; {@ounces} oz ham; leaves: {@ounces} oz ham",
+    "recipe Plate; takes: 1 min; serves: 1; {@ounces} oz ham",
+    "pantry; {@packages * @ounces} oz ham, bought 2027-01-10{frozen}",
+    "week; shopping: sunday; sunday: 1 hour, {@guests[0]} guests",
+    "; monday: 1 hour, {@guests[1]} guests; friday: 1 hour, {@guests[2]} guests",
+  ])
+  report(household, plan_of(household, ["Roast", "Plate", "Plate"]), has_details: true)
+    .words()
+    .map(word => "{word.trim_chars(ascii_set("0123456789./(),"))}")
+    .filter(word => word != "" and word != "oz" and word != unit)
+}
+
+test "the unit that a food is counted in changes only the printout's numbers" (week: HamWeek) {
+  expect week.words(each("g", "kg", "lb")) == week.words("oz")
 }
