@@ -45,6 +45,8 @@
   A line's "opened" date is for all of its packages.
 - When a recipe is scaled, a whole count such as "3 eggs" is rounded up.
 - Printed amounts are rounded to two places unless a kitchen fraction is exact. The sums aren't.
+  What would round to nothing is "a trace". But if converting units leaves under a millionth of a
+  unit in a package that dinners have used up, it counts as finished.
 - "Left over" lists what spoils by the end of next week, and `--details` has the rest.
 - The cook is warned off spoiled food on the first evening that takes more of that food.
 - The first mistake in the files stops the run, and is reported with its file and line.

@@ -13,7 +13,7 @@ pub fn left_to_use_text(household: Household, plan: Plan) -> Text {
   var left = Map<(Day, FoodId), Int>()
   for id: FoodId, _ in household.catalog.foods {
     for lot in plan.lots[id] {
-      if lot.left > 0 and lot.spoils_soon() and lot.last_day() is some(last_day) {
+      if not lot.is_finished() and lot.spoils_soon() and lot.last_day() is some(last_day) {
         left.get_or_insert((last_day, id), 0) += lot.left
       }
     }
@@ -72,8 +72,9 @@ pub fn totals_text(household: Household, plan: Plan) -> Text {
   for id: FoodId, food in household.catalog.foods {
     if plan.lots[id].is_empty() { continue }
     Balance { pantry, bought, cooked, used, left } = Balance.of(plan.lots[id])
+    is_gone = plan.lots[id].all(lot => lot.is_finished())
     var row: List<Text> = [food.name]
-    for amount in [pantry, bought, cooked, used, left] {
+    for amount in [pantry, bought, cooked, used, if is_gone { 0 } else { left }] {
       row.push(if amount == 0 { "-" } else { food.measures.text(amount) })
     }
 

@@ -3,7 +3,7 @@
 import ./calendar { Day, Days, days_in_week }
 import ./catalog { Keeping, Package }
 import ./pantry { History, Stock }
-import ./quantities { Amount }
+import ./quantities { Amount, parts_per_unit }
 
 pub type Origin =
   | pantry(stock: Stock, first_day: Day)
@@ -159,6 +159,16 @@ pub fn Lot.first_use(self) -> Day? { @draws.first()?.day }
 
 pub fn Lot.is_used_on(self, day: Day) -> Bool { @draws.any(draw => draw.day == day) }
 
+// A supply is rounded up and a need down, so dinners that use all of a lot can leave a speck in it.
+pub fn Lot.is_finished(self) -> Bool {
+  // Nothing that a cook could measure is written off, and nor is a lot that no dinner has used.
+  claim if result {
+    @left * 1_000_000 < parts_per_unit and (@left == 0 or @draws.size > 0)
+  }
+
+  @left <= min(parts_per_unit / 1_000_000, @origin.amount() / 1000)
+}
+
 // The last day on which what's left may be eaten, or none if it keeps forever.
 pub fn Lot.last_day(self) -> Day? {
   claim every day: Day {
@@ -221,12 +231,18 @@ pub fn Lot.is_usable(self, day: Day) -> Bool {
 
 // Takes as much of `wanted` as there is, if the lot can be used that day. Returns what it took.
 pub fn Lot.draw(edit self, day: Day, wanted: Amount) -> Amount {
-  claim result == if (old self).is_usable(day) { min(wanted, old @left) } else { 0 }
+  claim result
+    == if (old self).is_usable(day) and not (old self).is_finished() {
+      min(wanted, old @left)
+    } else {
+      0
+    }
+
   claim @left == old @left - result
   claim @draws == if result > 0 { old @draws + [Draw { day, amount: result }] } else { old @draws }
 
   amount = min(wanted, @left)
-  if amount == 0 or not @is_usable(day) { return 0 }
+  if amount == 0 or @is_finished() or not @is_usable(day) { return 0 }
   @draws.push(Draw { day, amount })
   @left -= amount
   amount

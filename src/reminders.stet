@@ -140,7 +140,7 @@ fn chores_for(lot: Lot, days_needed: [Day]) -> List<Chore> {
 
   // The cook is warned off spoiled food before reaching for it, and never off good food.
   claim every day in days_needed {
-    if lot.left > 0 and has_spoiled(lot, day) {
+    if not lot.is_finished() and has_spoiled(lot, day) {
       any chore in result { chore.action is :avoid and chore.day <= day }
     }
   }
@@ -168,7 +168,7 @@ fn chores_for(lot: Lot, days_needed: [Day]) -> List<Chore> {
 
 // The first day on which the cook might reach for this lot, though its time has run out.
 fn first_day_in_the_way(lot: Lot, days_needed: [Day]) -> Day? {
-  if lot.left == 0 { return none }
+  if lot.is_finished() { return none }
   last_day = try lot.last_day()
   days_needed.filter(day => day > last_day).min()
 }
