@@ -12,6 +12,11 @@ const foods = """
     sold: 1 lb
     keeps: 2 days
     thaws: 1 day
+  food burger
+    aisle: Meat
+    sold: 1 patty
+    keeps: 2 days
+    thaws: 1 day
   food corn
     aisle: Freezer
     sold: 1 bag
@@ -25,6 +30,13 @@ const foods = """
     keeps: forever
     keeps frozen: 1 year
     thaws: 0 days
+  food tomatoes
+    aisle: Cans
+    sold: 15 oz
+    measures: 1 can = 15 oz
+    measures: 1 can = 6
+    keeps: forever
+    keeps opened: 3 days
   """
 
 fn read(line: Str) -> List<Stock> {
@@ -83,4 +95,11 @@ test "a mistake in the pantry is reported at its line" {
     "2 x 1000000 lb beef, frozen",
   )
   expect read(line) fails Mistake { place: "f:2", .. }
+}
+
+test "sealed cans are followed one by one, however they're written or sold" {
+  expect sizes("2 1/2 cans beans") == [1.0, 1.0, 0.5]
+  expect sizes("2 Cans beans") == [1.0, 1.0]
+  expect sizes("2 patties burger, frozen") == [1.0, 1.0]
+  expect sizes("2 cans tomatoes") == [15.0, 15.0] and sizes("12 tomatoes") == [30.0]
 }
