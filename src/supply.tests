@@ -1,5 +1,5 @@
 import ./samples { household_of }
-import ./worlds { DayNumber, Few }
+import ./worlds { DayNumber, Few, FewDays }
 
 // Supplies a food called "it" with so many ounces on each day, and describes the lots.
 fn supplied(food: Str, ounces: [Int; 7], pantry: Str = "", shopping: Str = "sunday") -> Text {
@@ -74,8 +74,10 @@ test "a need that can't be met is a shortage" {
 }
 
 // Sealed cans that have only a "use by" date, and the quarters of a can that each day takes.
+// `part` is the quarters in one more container.
 data Cans {
   count: Few,
+  part: FewDays,
   use_by: UseBy,
   keeps: DayNumber,
   keeps_opened: DayNumber?,
@@ -91,27 +93,28 @@ const quarter = parts_per_unit / 4
 
 // A cook finishes the open can if it's still good, and then opens the next.
 fn Cans.by_hand(self) -> Ending {
-  var sealed: Int = @count, opened = List<(Day, Int)>()
+  var sealed = List.filled(@count, 4 * quarter), opened = List<(Day, Int)>()
+  if @part > 0 { sealed.push(@part * quarter) }
   for day, quarters in @quarters {
     for _ in 0..(quarters else 0) {
       if not (opened.last() is some((last_day, amount)) and day <= last_day and amount > 0) {
-        if sealed == 0 or day > @use_by { return :short_on(day) }
-        sealed -= 1
-        opened.push((min(@use_by, day + min(@keeps, @keeps_opened else @keeps)), 4 * quarter))
+        if day > @use_by { return :short_on(day) }
+        size = sealed.pop() else return :short_on(day)
+        opened.push((min(@use_by, day + min(@keeps, @keeps_opened else @keeps)), size))
       }
 
       opened[opened.size - 1].1 -= quarter
     }
   }
 
-  opened.push((@use_by, sealed * 4 * quarter))
+  opened.push((@use_by, sealed.sum()))
   ending_with(opened)
 }
 
-fn Cans.as_planned(self, pantry: Str) -> Ending {
+fn Cans.as_planned(self, sold: Str, pantry: Str) -> Ending {
   opened = if @keeps_opened is some(days) { "{days} days" } else { "forever" }
   household = household_of([
-    "food ham; aisle: A; sold: 1 can; keeps: {@keeps} days; keeps opened: {opened}",
+    "food ham; aisle: A; sold: {sold}; keeps: {@keeps} days; keeps opened: {opened}",
     "pantry{pantry}",
     "week; shopping: none; monday: 1 hour, 1 guest",
   ])
@@ -135,8 +138,16 @@ fn ending_with(cans: [(Day, Int)]) -> Ending {
 
 test "each can keeps from its own opening, however the cans are written" (cans: Cans) {
   ham = "ham, use by 2027-01-{(10 + cans.use_by).zero_pad(2)}"
+  (one, several) = each(("can", "cans"), ("Can", "CANS"), ("patty", "patties"))
+  sold = each("1 {one}", "1 lb; measures: 1 {one} = 16 oz")
+  (fraction, part_line) = if cans.part == 0 {
+    ("", "")
+  } else {
+    ("{cans.part}/4", "; {cans.part}/4 {one} {ham}")
+  }
+
   expected = cans.by_hand()
-  expect cans.as_planned("; 1 can {ham}".repeat(cans.count)) == expected
-  expect cans.as_planned("; {cans.count} x 1 can {ham}") == expected
-  expect cans.as_planned("; {cans.count} cans {ham}") == expected
+  expect cans.as_planned(sold, "; 1 {one} {ham}".repeat(cans.count) + part_line) == expected
+  expect cans.as_planned(sold, "; {cans.count} x 1 {one} {ham}{part_line}") == expected
+  expect cans.as_planned(sold, "; {cans.count} {fraction} {several} {ham}") == expected
 }
