@@ -41,8 +41,9 @@
   `keeps frozen:` counts from then at the latest.
 - A sealed pantry package is opened by the first dinner that takes from it. From then on it keeps as
   if its line said it was opened that day, and the whole printout follows that last day.
-- In the pantry, "3 cans" are three packages if the store sells "1 can", but "2 1/2 cans" are one.
-  A line's "opened" date is for all of its packages.
+- In the pantry, "3 cans" are three packages if the store sells a can, as "1 can" or as the weight
+  that one measures, and "2 1/2 cans" are then two cans and a half one. A line's "opened" date is
+  for all of its packages.
 - When a recipe is scaled, a whole count such as "3 eggs" is rounded up.
 - Printed amounts are rounded to two places unless a kitchen fraction is exact. The sums aren't.
   What would round to nothing is "a trace". But if converting units leaves under a millionth of a

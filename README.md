@@ -136,8 +136,9 @@ This covers reading numbers and dates, converting units, the rest of the printed
 - A model cook follows the printouts of generated households, package by package. They have two
   diets, opened, dated and frozen food, trips before the week, requests and fractional amounts, all
   in ounces. The cook also objects if an evening is left open that a recipe plainly fits.
-- Generated sealed cans are followed one by one, whether they're written as "2 cans", "2 x 1 can" or
-  a line each, and opening one ages no other.
+- Generated sealed cans are followed one by one, whether they're written as "2 cans", "2 1/2 cans",
+  "2 x 1 can" or a line each, and sold by the can or by weight. Opening one ages no other.
+- Counting a food in another unit changes only the numbers in a generated week's printout.
 - In a sample file, each character is dropped, doubled, swapped and mistyped, and that's either
   reported or loses no allergy or date. A slip that makes another valid name, number or date, or
   starts a comment, can't be noticed.

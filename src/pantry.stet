@@ -75,11 +75,8 @@ fn read_entry(line: Line, calendar: Calendar, edit catalog: Catalog) -> List<Sto
     )
   }
 
-  pieces = if can_age_apart(food.keeping, history) { whole_pieces(portion, food) } else { 1 }
-  count = PackageCount.of(copies * pieces) else fail line.mistake("that's over 10,000 packages")
-
-  // A supply is rounded up, or "3 cans" could fall just short of a recipe's 3 cans.
-  List.filled(count, Stock { food: portion.food, amount: portion.amount.ceil_div(pieces), history })
+  sizes = line.read(_ => package_sizes(copies, portion, food, history))
+  sizes.map(amount => Stock { food: portion.food, amount, history })
 }
 
 fn read_packages(text: Str, edit catalog: Catalog) -> (PackageCount, Portion) {
@@ -101,15 +98,35 @@ fn can_age_apart(keeping: Keeping, history: History) -> Bool {
   keeping.fresh is some(days) and history.use_by is some(use_by) and days < use_by
 }
 
-// "3 cans" are three packages if the store sells "1 can". But "3 lb" may well be one.
-fn whole_pieces(portion: Portion, food: Food) -> Int {
-  written = portion.written
-  is_sold_singly = food.packages.any(package => {
-    package.label.number == 1.0 and package.label.unit == written.unit
-  })
+// "2 1/2 cans" are two cans and a half one.
+fn package_sizes(
+  copies: PackageCount,
+  portion: Portion,
+  food: Food,
+  history: History,
+) -> List<PositiveAmount> {
+  counted = if can_age_apart(food.keeping, history) { counted_size(portion, food) } else { none }
+  size = counted else return List.filled(copies, portion.amount)
+  number = portion.written.number
+  pieces = number.ceil().to_int(1, max_amount) else panic("the pieces fit in an amount")
+  count = PackageCount.of(copies * pieces)
+    else fail Invalid { message: "that's over 10,000 packages" }
 
-  if not (is_sold_singly and written.counts_things() and written.is_whole()) { return 1 }
-  written.number.to_int(1, portion.amount) else 1
+  // The last piece may be partial. Like any supply, it's rounded up.
+  last = ((number - F64(pieces - 1)) * F64(size)).ceil().to_int(1, max_amount)
+    else panic("it's at most a whole package")
+  List.filled(count - copies, size) + List.filled(copies, last)
+}
+
+// The size of the store's package that the portion counts. "3 cans" count packages if the store
+// sells a can, whether as "1 can" or by its weight. But "3 lb" may well be one package.
+fn counted_size(portion: Portion, food: Food) -> PositiveAmount? {
+  written = portion.written
+  one = F64(portion.amount) / written.number
+  if not written.counts_things() or written.number < 1.0 or one < 1.0 { return none }
+
+  // Each side was rounded up, by less than a part.
+  food.packages.first_where(package => (F64(package.size) - one).abs() < 1.0)?.size
 }
 
 fn History.add_note(edit self, note: Str, calendar: Calendar) {
