@@ -103,3 +103,8 @@ test "sealed cans are followed one by one, however they're written or sold" {
   expect sizes("2 patties burger, frozen") == [1.0, 1.0]
   expect sizes("2 cans tomatoes") == [15.0, 15.0] and sizes("12 tomatoes") == [30.0]
 }
+
+test "a line can be in capitals" {
+  expect sizes("2 X 1 lb beef, frozen") == [1.0, 1.0]
+  expect sizes("1 Can Of Beans") == [1.0]
+}
