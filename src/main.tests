@@ -98,6 +98,27 @@ test "a file from Windows reads the same" with scenarios {
   })
 }
 
+test "capitals change nothing but the capitals in a plan" with scenarios {
+  home = expanded([
+    kitchen,
+    "food buns; aisle: Bakery; sold: 2 boxes, frozen; keeps: forever; thaws: 0 days",
+    "food bread; aisle: Bakery; sold: 1 loaf; keeps: 1 week; keeps opened: 3 days",
+    "recipe Melts; takes: 1 hour; serves: 2; batch: whole; keeps: 2 days; reheats: 5 minutes",
+    "; 3 boxes of buns; 5 loaves bread",
+    "pantry; 2 x 1 loaf of bread, opened 2027-01-09, use by 2027-01-20",
+    week("30 min, Ana, 1 guest"),
+    "; monday: 2 hours, everyone, 2 guests; monday dinner: Melts; tuesday: out",
+  ])
+
+  with_tool(() => {
+    write_file("home", home)
+    write_file("capitals", home.upper_ascii())
+    planned = run_command("--details home")
+    expect planned.exit_code == 0
+    expect run_command("--details capitals").stdout.lower_ascii() == planned.stdout.lower_ascii()
+  })
+}
+
 test "an evening with no dinner exits with 1" with scenarios {
   with_tool(() => {
     write_file("week", week("30 min, Ana, Maya"))
