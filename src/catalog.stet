@@ -137,7 +137,7 @@ pub fn Catalog.portion(edit self, text: Str, purpose: Purpose) -> Portion {
   words = rest.words().list()
   for unit_words in 0..min(words.size, 3) {
     written = Quantity.of(number, words[..unit_words].join(" ")) else continue
-    name = words[unit_words..].join(" ")
+    name = names.key(words[unit_words..].join(" "))
     food = @by_name.get(names.noun_key(name.trim_prefix("of "))) else continue
     if @foods[food].kind is :allergen { continue }
     return Portion { food, amount: @foods[food].measures.amount(written, purpose), written }

@@ -12,6 +12,7 @@ pub fn noun_key(name: Str) -> Text {
 
 const endings_before_es: List<Text> = ["ch", "sh", "x", "ss"]
 const endings_that_take_ves: List<Text> = ["leaf", "loaf", "half"]
+const vowels: List<Text> = ["a", "e", "i", "o", "u"]
 
 pub fn singular(noun: Str) -> Text {
   if noun.strip_suffix("ves") is some(stem) and ends_with_any("{stem}f", endings_that_take_ves) {
@@ -27,6 +28,7 @@ pub fn singular(noun: Str) -> Text {
 
 pub fn plural(noun: Str) -> Text {
   if ends_with_any(noun, endings_that_take_ves) { return "{noun.trim_suffix("f")}ves" }
+  if noun.strip_suffix("y") is some(stem) and not ends_with_any(stem, vowels) { return "{stem}ies" }
   if ends_with_any(noun, endings_before_es) { "{noun}es" } else { "{noun}s" }
 }
 

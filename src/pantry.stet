@@ -80,7 +80,7 @@ fn read_entry(line: Line, calendar: Calendar, edit catalog: Catalog) -> List<Sto
 }
 
 fn read_packages(text: Str, edit catalog: Catalog) -> (PackageCount, Portion) {
-  (before, after) = text.replace(" × ", " x ").cut_text(" x ")
+  (before, after) = text.replace(" × ", " x ").replace(" X ", " x ").cut_text(" x ")
   if after is some(rest) and before.parse_digits(10) is some(number) {
     copies = PackageCount.of(number) else fail Invalid { message: "expected 1 to 10,000 packages" }
     return (copies, catalog.portion(rest, :supplied))

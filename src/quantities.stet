@@ -52,7 +52,9 @@ fn Unit.read(word: Str) -> Unit? {
   }
 
   if not word.char_list().all(c => unicode.is_letter(c)) { return none }
-  singular = names.singular(word)
+
+  // A single letter keeps its case, since a cook would take "t" for a smaller spoon than "T".
+  singular = names.singular(if word.size == 1 { word } else { unicode.lower(word) })
   Unit { dimension: :named(key), size: 1.0, singular, plural: names.plural(singular) }
 }
 

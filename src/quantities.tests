@@ -20,7 +20,8 @@ test "quantities are read as cooks write them" {
     ("⅛ tsp", "1/8 tsp"),
     ("½ bunches", "1/2 bunch"),
     ("2 bunch", "2 bunches"),
-    ("4 CANS", "4 CANS"),
+    ("4 CANS", "4 cans"),
+    ("1 T", "1 T"),
     ("4 patty", "4 patties"),
     ("2 tray", "2 trays"),
     ("500g", "500 g"),
