@@ -106,3 +106,13 @@ test "a section counts in any file, even after another of its kind" {
   expect household.catalog.foods[0].contains.size == 2 and household.pantry.size == 2
   expect household.week.skipped.size == 2 and household.week.evenings[0].diners == 6
 }
+
+test "a heading that's indented by mistake isn't taken for an allergen" {
+  text = expanded([
+    "allergens; dairy; {each("person Ben", "pantry; 1 cup milk, use by 2027-01-02")}",
+    "food milk; keeps: 5 days",
+    "person Ana",
+    "week; starts: 2027-01-10; shopping: none; monday: 1 hour, everyone",
+  ])
+  expect Household.read([Source { name: "f", text }]) fails Mistake { place: "f:3", .. }
+}
