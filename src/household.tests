@@ -116,3 +116,23 @@ test "a heading that's indented by mistake isn't taken for an allergen" {
   ])
   expect Household.read([Source { name: "f", text }]) fails Mistake { place: "f:3", .. }
 }
+
+test "any heading that's indented is reported, whichever section comes before it" {
+  parts: List<Text> = [
+    "allergens; dairy, food coloring; food dye",
+    "allergens; nuts",
+    "food milk; keeps: 5 days",
+    "recipe Shake; takes: 1 min; serves: 1; 1 cup milk",
+    "Person Ana",
+    "guest Grandma",
+    "pantry; 1 cup milk, use by 2027-01-02",
+    "week; starts: 2027-01-10; shopping: none; monday: 1 hour, 1 guest",
+  ]
+
+  (above, slipped) = (each(0..parts.size), each(0..parts.size))
+  if above == slipped { return }
+  others = parts.filter(part => part != parts[above] and part != parts[slipped]).join("\n")
+  _ = Household.read([Source { name: "f", text: expanded([parts[above], parts[slipped], others]) }])
+  text = expanded([parts[above], " {parts[slipped]}", others])
+  expect Household.read([Source { name: "f", text }]) fails Mistake { .. }
+}
