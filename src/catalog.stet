@@ -96,6 +96,7 @@ fn Catalog.add_allergens(edit self, section: Section) {
   claim every at, food in old @foods { @foods.get(at)?.name == food.name }
 
   section.allow_only([], has_entries: true)
+  for entry in section.entries { entry.check_is_not_heading() }
   for item in section.entries.flat_map(entry => entry.items()) {
     if not @by_name.has(names.noun_key(item.text)) {
       @add_named(Food { name: item.text, kind: :allergen })

@@ -108,6 +108,13 @@ pub fn sections(source: Source) -> List<Section> {
   found
 }
 
+// Where any name may be an entry, a heading that's indented by mistake could pass for one. A food
+// or a recipe is given away by its labels instead, since "food dye" is a fair name.
+pub fn Line.check_is_not_heading(self) {
+  section = start_section(self) catch _ { return }
+  if section.kind is not :food | :recipe { fail @mistake("a heading can't be indented") }
+}
+
 fn start_section(line: Line) -> Section {
   (word, rest) = line.text.trim_suffix(":").cut(' ')
   kind = Kind.from_name(names.key(word)) else fail line.mistake(
