@@ -66,6 +66,12 @@ test "the pantry is saved for a day that the store can't supply" {
     == "1 x 16 oz on 0 for [0]; had 16 for [4]; had 4 for [0]"
 }
 
+test "only what that day needs is saved for it" {
+  fish = "sold: 8 oz; keeps: 2 days"
+  expect supplied(fish, [32, 0, 0, 0, 8, 0, 0], "4 x 8 oz it, use by 2027-01-15")
+    == "1 x 8 oz on 0 for [0]; had 8 for [0]; had 8 for [0]; had 8 for [0]; had 8 for [4]"
+}
+
 test "a need that can't be met is a shortage" {
   fish = "sold: 16 oz; keeps: 1 day"
   expect supplied(fish, [0, 0, 1, 0, 0, 0, 0]) fails Shortage { day: 2 }
