@@ -1,3 +1,4 @@
+import ./lots { Balance }
 import ./samples { household_of }
 import ./worlds { DayNumber, Few, FewDays }
 
@@ -156,4 +157,43 @@ test "each can keeps from its own opening, however the cans are written" (cans: 
   expect cans.as_planned(sold, "; 1 {one} {ham}".repeat(cans.count) + part_line) == expected
   expect cans.as_planned(sold, "; {cans.count} x 1 {one} {ham}{part_line}") == expected
   expect cans.as_planned(sold, "; {cans.count} {fraction} {several} {ham}") == expected
+}
+
+// Packages of 1 oz in the pantry, by their "use by" days, and the ounces that each day takes. The
+// store sells the same size on Sunday.
+data Singles { use_by: [DayNumber; 6], keeps: FewDays, ounces: [FewDays; 7] }
+
+// The days that no trip supplies choose first, and then the others. Each takes what spoils first.
+fn Singles.fewest_to_buy(self) -> Int? {
+  var at_home = @use_by.sorted(), to_buy = 0
+  for day in [0, 1, 2, 3, 4, 5, 6].sorted_by(day => day <= @keeps) {
+    for _ in 0..@ounces[day] {
+      match at_home.find_where(use_by => day <= use_by) {
+        some(at) => _ = at_home.remove(at)
+        none if day <= @keeps => to_buy += 1
+        none => return none
+      }
+    }
+  }
+
+  to_buy
+}
+
+fn Singles.bought(self) -> Int? {
+  household = household_of([
+    "food it; aisle: A; sold: 1 oz; keeps: {@keeps} days",
+    "pantry{@use_by.map(day => "; 1 oz it, use by 2027-01-{10 + day}").join("")}",
+    "week; shopping: sunday; monday: 1 hour, 1 guest",
+  ])
+  var flow = Flow {}
+  for day, ounces in @ounces { flow.needed[day] = ounces * parts_per_unit }
+  lots = supply(household.catalog.foods[0], household.pantry, household.week, flow) catch _ {
+    return none
+  }
+
+  Balance.of(lots).bought / parts_per_unit
+}
+
+test "nothing is bought that the pantry could have spared" (singles: Singles) {
+  expect singles.bought() == singles.fewest_to_buy()
 }
