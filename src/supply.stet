@@ -1,7 +1,7 @@
 // How to cover one food's needs for the week: what to use first, what to buy, and when.
 import ./calendar { Day, days_in_week }
 import ./catalog { Food, Package }
-import ./lots { Lot, Origin, Purchase }
+import ./lots { Draw, Lot, Origin, Purchase }
 import ./pantry { Stock }
 import ./quantities { Amount, parts_per_unit }
 import ./week { Week }
@@ -15,18 +15,29 @@ pub data Flow {
 pub data Shortage { day: Day }
 
 // A small package can be best for tonight and a large one best for the week, so both are tried.
-// `store_first` is the last resort. It saves what's at home for the days that no trip can supply.
-type Habit = least_surplus | always(Package) | store_first
+type Habit = least_surplus | always(Package)
 
 // `stock` is this food's part of the pantry.
 pub fn supply(food: Food, stock: [Stock], week: Week, flow: Flow) -> List<Lot> {
-  var best = supply_by(:least_surplus, food, stock, week, flow) catch _ {
-    return supply_by(:store_first, food, stock, week, flow)
+  at_home = stock.map(item => Lot.new(:pantry(item, week.first_day()), food.keeping))
+  day_by_day(food, at_home, week.trips, flow) catch _ { rationed(food, at_home, week.trips, flow) }
+}
+
+// The days that no trip can supply have the first pick of what's at home, and the others follow.
+fn rationed(food: Food, at_home: [Lot], trips: [Day], flow: Flow) -> List<Lot> {
+  var first = flow, others = Flow {}
+  for day in 0..days_in_week {
+    if can_buy_for(food, trips, day) { others.needed[day] = replace(edit first.needed[day], 0) }
   }
 
+  day_by_day(food, supply_by(:least_surplus, food, at_home, [], first), trips, others)
+}
+
+fn day_by_day(food: Food, at_home: [Lot], trips: [Day], flow: Flow) -> List<Lot> {
+  var best = supply_by(:least_surplus, food, at_home, trips, flow)
   if food.packages.size < 2 { return best }
   for package in food.packages {
-    lots = supply_by(:always(package), food, stock, week, flow) catch _ { continue }
+    lots = supply_by(:always(package), food, at_home, trips, flow) catch _ { continue }
     if rank(food, lots) < rank(food, best) { best = lots }
   }
 
@@ -38,24 +49,18 @@ fn rank(food: Food, lots: [Lot]) -> (F64, Int) {
   (waste(food, lots), lots.sum(lot => if lot.origin is :bought(bought) { bought.count } else { 0 }))
 }
 
-fn supply_by(habit: Habit, food: Food, stock: [Stock], week: Week, flow: Flow) -> List<Lot> {
-  var lots = stock.map(item => Lot.new(:pantry(item, week.first_day()), food.keeping))
+fn supply_by(habit: Habit, food: Food, at_home: [Lot], trips: [Day], flow: Flow) -> List<Lot> {
+  var lots = copy at_home
   for day in 0..days_in_week {
     var short = flow.needed[day]
     if short > 0 { lots.sort_by(lot => urgency(lot)) }
-    is_saving = habit is :store_first and can_buy_for(food, week.trips, day)
     for edit lot in lots {
-      if is_saving
-          and lot.origin is not :bought(_)
-          and is_wanted_later(lot, food, week, flow, day) {
-        continue
-      }
-
-      short -= lot.draw(day, short)
+      if short == 0 { break }
+      short -= draw_spare(edit lot, day, short)
     }
 
     if short > 0 {
-      for purchase in purchases(habit, food, week.trips, day, short) {
+      for purchase in purchases(habit, food, trips, day, short) {
         var lot = Lot.new(:bought(purchase), food.keeping)
         short -= lot.draw(day, short)
         lots.push(lot)
@@ -75,14 +80,20 @@ fn can_buy_for(food: Food, trips: [Day], day: Day) -> Bool {
   food.packages.any(package => offer(food, package, trips, day) is not none)
 }
 
-fn is_wanted_later(lot: Lot, food: Food, week: Week, flow: Flow, today: Day) -> Bool {
-  for day in today + 1..days_in_week {
-    if flow.needed[day] > 0 and lot.is_usable(day) and not can_buy_for(food, week.trips, day) {
-      return true
-    }
+// Takes what the lot can give on that day without failing a later dinner that already counts on it.
+fn draw_spare(edit lot: Lot, day: Day, wanted: Amount) -> Amount {
+  if lot.is_finished() { return 0 }
+  if lot.draws.all(draw => draw.day <= day) { return lot.draw(day, wanted) }
+
+  // Opening it sooner may end its time sooner, so every draw is made again.
+  amount = min(wanted, lot.left)
+  var redone = Lot.new(lot.origin, lot.keeping)
+  for draw in (lot.draws + [Draw { day, amount }]).sorted_by(each => each.day) {
+    if redone.draw(draw.day, draw.amount) < draw.amount { return 0 }
   }
 
-  false
+  lot = redone
+  amount
 }
 
 // The freezer comes last. Before that, what spoils first is used first, and then what's open.
