@@ -248,6 +248,16 @@ pub fn Lot.draw(edit self, day: Day, wanted: Amount) -> Amount {
   amount
 }
 
+// The lot as the cook finds it, before that day's dinner.
+pub fn Lot.as_of(self, day: Day) -> Lot {
+  var lot = Lot.new(@origin, @keeping)
+  for draw in @draws {
+    if draw.day < day { _ = lot.draw(draw.day, draw.amount) }
+  }
+
+  lot
+}
+
 // Food that comes out of the freezer on `day` is ready for each of its dinners, and has outlasted
 // neither "keeps thawed" nor "keeps opened" at any of them.
 pub spec fn is_day_to_thaw(lot: Lot, day: Int) -> Bool {

@@ -1,12 +1,13 @@
 // What has to be done besides cooking, for the plan's keeping times to hold.
 import unicode
-import ./calendar { Calendar, Day }
+import ./calendar { Calendar, Day, days_in_week }
 import ./catalog { Food, FoodId }
 import ./household { Household }
-import ./lots { Lot, has_spoiled, is_day_to_thaw }
+import ./lots { Draw, Lot, has_spoiled, is_day_to_thaw }
 import ./names
 import ./plan { Plan }
 import ./shopping { packages_text }
+import ./supply { kept_back }
 import ./wording { source_text }
 
 // A day's reminders come in this order.
@@ -14,6 +15,7 @@ table Action | verb: Str {
   freeze     | "Freeze"
   thaw       | "Thaw"
   avoid      | "Don't use the old"
+  keep       | "Keep"
   save       | "Save"
 }
 
@@ -56,7 +58,7 @@ fn reminders_in(household: Household, plan: Plan) -> Map<Reminder, Int> {
     every lot in plan.lots[id] { has_freezer_reminders(result, food, lot) }
   }
 
-  var copies = Map<Reminder, Int>()
+  var copies = reminders_to_keep(household, plan)
   for id: FoodId, food in household.catalog.foods {
     invariant every earlier: FoodId, other in household.catalog.foods {
       if Int(earlier) < Int(id) {
@@ -75,6 +77,20 @@ fn reminders_in(household: Household, plan: Plan) -> Map<Reminder, Int> {
       invariant every done in plan.lots[id][..at] { has_freezer_reminders(copies, food, done) }
 
       add_reminders(edit copies, food, lot, days_needed, household.week.calendar)
+    }
+  }
+
+  copies
+}
+
+fn reminders_to_keep(household: Household, plan: Plan) -> Map<Reminder, Int> {
+  var copies = Map<Reminder, Int>()
+  for id: FoodId, food in household.catalog.foods {
+    for day in 0..days_in_week {
+      chore = Chore { day, action: :keep }
+      for lot in kept_back(plan.lots[id], day) {
+        copies.increment(Reminder.of(chore, food, lot, household.week.calendar))
+      }
     }
   }
 
@@ -176,15 +192,27 @@ fn first_day_in_the_way(lot: Lot, days_needed: [Day]) -> Day? {
 fn Reminder.of(chore: Chore, food: Food, lot: Lot, calendar: Calendar) -> Reminder {
   claim result.chore == chore and result.food == food.name
 
-  (amount, ending) = if chore.action is :avoid {
-    last_day = lot.last_day() else panic("only what has spoiled is avoided")
-    (food.measures.text(lot.left), ": its last day was {calendar.text(last_day)}")
-  } else {
-    dinners = names.in_words(lot.draws.map(draw => calendar.weekday(draw.day)))
-    (whole_amount_text(food, lot), " for {dinners}")
+  (amount, ending) = match chore.action {
+    :avoid => {
+      last_day = lot.last_day() else panic("only what has spoiled is avoided")
+      (food.measures.text(lot.left), ": its last day was {calendar.text(last_day)}")
+    }
+    :keep => {
+      kept = lot.as_of(chore.day + 1)
+      is_sealed =
+        kept.draws.is_empty() and lot.origin is :pantry(stock, _) and stock.history.opened is none
+      later = dinners_text(lot.draws.filter(draw => draw.day > chore.day), calendar)
+      (food.measures.text(kept.left), "{if is_sealed { " unopened" } else { "" }} for {later}")
+    }
+    :freeze | :thaw | :save =>
+      (whole_amount_text(food, lot), " for {dinners_text(lot.draws, calendar)}")
   }
 
   Reminder { chore, food: food.name, amount, source: source_text(calendar, lot), ending }
+}
+
+fn dinners_text(draws: [Draw], calendar: Calendar) -> Text {
+  names.in_words(draws.map(draw => calendar.weekday(draw.day)))
 }
 
 fn whole_amount_text(food: Food, lot: Lot) -> Text {

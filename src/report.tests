@@ -269,6 +269,11 @@ fn Kitchen.obey(edit self, reminder: Str, day: Int) {
     "Freeze" => for size in packages_in(amount) { @freeze(food, size, day) }
     "Thaw" => for size in packages_in(amount) { @thaw(food, source else "", size, day) }
     "Save" => @to_save[food] = amount_in(amount)
+    "Keep" => {
+      places = [source else "", "{source else ""}, thawed"]
+      here = @batches.filter(batch => places.any(place => batch.is_at_hand(food, place, day)))
+      expect packages_in(amount).sum() <= here.sum(batch => batch.amount)
+    }
     else => expect reminder.starts_with("Don't use the old ")
   }
 }

@@ -98,14 +98,29 @@ fn draw_spare(edit lot: Lot, day: Day, wanted: Amount) -> Amount {
 
 // The freezer comes last. Before that, what spoils first is used first, and then what's open.
 fn urgency(lot: Lot) -> (Bool, Day, Bool, Int) {
-  is_untouched = lot.draws.is_empty()
-  (
-    is_untouched and lot.origin.is_frozen(),
-    lot.last_day() else Int.max_value(),
-    is_untouched,
-    lot.left,
-  )
+  (is_in_freezer(lot), lot.last_day() else Int.max_value(), lot.draws.is_empty(), lot.left)
 }
+
+// The lots at home that a cook would reach for first on that day, but has to leave for later. If
+// the dinner takes nothing from the refrigerator, the menu and the list already show that.
+pub fn kept_back(lots: [Lot], day: Day) -> List<Lot> {
+  used = lots.filter(lot => lot.is_used_on(day)).map(lot => lot.as_of(day))
+  if not used.any(lot => is_at_hand(lot, day)) { return [] }
+  is_buying = used.any(lot => lot.origin is :bought(_) and lot.draws.is_empty())
+  least_urgent = used.map(lot => urgency(lot)).max() else panic("a lot is used")
+  lots.filter(lot => {
+    found = lot.as_of(day)
+    lot.draws.any(draw => draw.day > day)
+      and is_at_hand(found, day)
+      and (is_buying or urgency(found) < least_urgent)
+  })
+}
+
+fn is_at_hand(lot: Lot, day: Day) -> Bool {
+  lot.origin is not :bought(_) and lot.is_usable(day) and not is_in_freezer(lot)
+}
+
+fn is_in_freezer(lot: Lot) -> Bool { lot.draws.is_empty() and lot.origin.is_frozen() }
 
 // Returns nothing if the store can't supply the food for that day.
 fn purchases(habit: Habit, food: Food, trips: [Day], day: Day, short: Amount) -> List<Purchase> {
