@@ -73,6 +73,18 @@ test "only what that day needs is saved for it" {
     == "1 x 8 oz on 0 for [0]; had 8 for [0]; had 8 for [0]; had 8 for [0]; had 8 for [4]"
 }
 
+test "a larger package is opened first if the smaller is needed for later" {
+  pantry = "8 oz it, use by 2027-02-01; 16 oz it, use by 2027-02-01"
+  expect supplied("keeps: 2 days", [16, 0, 0, 0, 0, 0, 8], pantry)
+    == "had 16 for [0]; had 8 for [6]"
+}
+
+test "the freezer is used first if only the refrigerator's food will last" {
+  pantry = "8 oz it, frozen, use by 2027-01-12; 8 oz it, use by 2027-02-01"
+  expect supplied("keeps: 9 days; thaws: 1 day", [0, 8, 0, 0, 0, 0, 8], pantry)
+    == "had 8 for [6]; had 8 frozen for [1]"
+}
+
 test "a need that can't be met is a shortage" {
   fish = "sold: 16 oz; keeps: 1 day"
   expect supplied(fish, [0, 0, 1, 0, 0, 0, 0]) fails Shortage { day: 2 }
