@@ -1,5 +1,6 @@
+import ./household { Household }
 import ./lots { Balance }
-import ./samples { household_of }
+import ./samples { household_of, plan_of }
 import ./worlds { DayNumber, Few, FewDays }
 
 // Supplies a food called "it" with so many ounces on each day, and describes the lots.
@@ -208,4 +209,60 @@ fn Singles.bought(self) -> Int? {
 
 test "nothing is bought that the pantry could have spared" (singles: Singles) {
   expect singles.bought() == singles.fewest_to_buy()
+}
+
+// Sealed packages of any sizes, in a week with no trip. Each guest eats an ounce.
+data Packs { packs: [Pack; 4], keeps: FewDays, keeps_thawed: FewDays, guests: [Few; 3] }
+data Pack { ounces: Few, use_by: LateDay, is_frozen: Bool }
+type LateDay = Int where 2 <= it <= 8
+
+const dinner_days = [0, 2, 4]
+
+fn Packs.household(self) -> Household {
+  pantry = @packs.map(pack => {
+    frozen = if pack.is_frozen { ", frozen" } else { "" }
+    "; {pack.ounces} oz ham, use by 2027-01-{10 + pack.use_by}{frozen}"
+  })
+
+  household_of([
+    "food ham; keeps: {@keeps} days; thaws: 0 days; keeps thawed: {@keeps_thawed} days",
+    "recipe Ham; takes: 1 min; serves: 1; 1 oz ham",
+    "pantry{pantry.join("")}",
+    "week; shopping: none; sunday: 1 hour, {@guests[0]} guests",
+    "; tuesday: 1 hour, {@guests[1]} guests; thursday: 1 hour, {@guests[2]} guests",
+  ])
+}
+
+// Tries every choice of a day to open each package. `opened` has the choices so far.
+fn Packs.can_feed(self, opened: List<Day> = []) -> Bool {
+  if opened.size < @packs.size { return dinner_days.any(day => @can_feed(opened + [day])) }
+
+  // Each ounce's last day and first day.
+  var ounces = List<(Day, Day)>()
+  for at, pack in @packs {
+    last = min(pack.use_by, opened[at] + if pack.is_frozen { @keeps_thawed } else { @keeps })
+    ounces.grow_by(pack.ounces, (last, opened[at]))
+  }
+
+  ounces.sort()
+  for at, day in dinner_days {
+    for _ in 0..@guests[at] {
+      _ = ounces.remove(
+        ounces.find_where(((last, first)) => first <= day <= last) else return false
+      )
+    }
+  }
+
+  true
+}
+
+test "the pantry runs short only if no way of opening its packages would do" (packs: Packs) {
+  is_planned = {
+    _ = plan_of(packs.household(), ["Ham", "Ham", "Ham"])
+    true
+  } catch Shortage(_) {
+    false
+  }
+
+  expect is_planned == packs.can_feed()
 }
