@@ -27,8 +27,10 @@
 - A weekday after `shopping:` is within the week. A trip before the week starts is given by its date.
 - What spoils first is used first, then the freezer, and then the store, unless what's at home is
   needed for an evening that no trip can supply. Only as much as that evening needs is kept back.
-- A "Keep" reminder names what a dinner has to leave for a later one, where it takes other food of
-  that kind from the refrigerator or the cupboard and the usual order would use this too.
+- Of packages that spoil together, the smallest is opened first. Packages are opened or thawed in
+  another order only if an evening would otherwise go without.
+- A "Keep" reminder names food that this order would use, but that a dinner has to leave for a later
+  one. There's none if the dinner gets all of that food from the store.
 - Food is bought on the latest trip that will do, and frozen at home only if it wouldn't keep. A
   package is frozen and thawed whole, and the week's leftovers are never frozen.
 - Thawing is counted from dinnertime to dinnertime, and starts no earlier than the week or its first

@@ -192,6 +192,7 @@ fn first_day_in_the_way(lot: Lot, days_needed: [Day]) -> Day? {
 fn Reminder.of(chore: Chore, food: Food, lot: Lot, calendar: Calendar) -> Reminder {
   claim result.chore == chore and result.food == food.name
 
+  var source = source_text(calendar, lot)
   (amount, ending) = match chore.action {
     :avoid => {
       last_day = lot.last_day() else panic("only what has spoiled is avoided")
@@ -199,16 +200,26 @@ fn Reminder.of(chore: Chore, food: Food, lot: Lot, calendar: Calendar) -> Remind
     }
     :keep => {
       kept = lot.as_of(chore.day + 1)
-      is_sealed =
-        kept.draws.is_empty() and lot.origin is :pantry(stock, _) and stock.history.opened is none
       later = dinners_text(lot.draws.filter(draw => draw.day > chore.day), calendar)
-      (food.measures.text(kept.left), "{if is_sealed { " unopened" } else { "" }} for {later}")
+      source.add(state_text(kept, calendar))
+      (food.measures.text(kept.left), " for {later}")
     }
     :freeze | :thaw | :save =>
       (whole_amount_text(food, lot), " for {dinners_text(lot.draws, calendar)}")
   }
 
-  Reminder { chore, food: food.name, amount, source: source_text(calendar, lot), ending }
+  Reminder { chore, food: food.name, amount, source, ending }
+}
+
+// Packages with the same dates keep for different times once dinners have opened or thawed them.
+fn state_text(lot: Lot, calendar: Calendar) -> Text {
+  was_sealed = lot.origin is :pantry(stock, _) and stock.history.opened is none
+  match lot.first_use() {
+    some(day) if lot.origin.is_frozen() => ", thawed for {calendar.weekday(day)}"
+    some(day) if was_sealed => ", opened for {calendar.weekday(day)}"
+    none if was_sealed => ", unopened"
+    else => ""
+  }
 }
 
 fn dinners_text(draws: [Draw], calendar: Calendar) -> Text {

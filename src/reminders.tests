@@ -56,9 +56,9 @@ test "the cook is warned off food whose time has run out" {
 test "the cook is told what to leave in the pantry for an evening that no trip can supply" {
   beef = "sold: 1/2 lb; keeps: 4 days"
   expect reminders(beef, "3 x 1/2 lb beef, use by 2027-01-15")
-    == ["Mon Jan 11  Keep beef (2 x 1/2 lb, pantry, use by Fri Jan 15) unopened for Friday"]
+    == ["Mon Jan 11  Keep beef (2 x 1/2 lb, pantry, use by Fri Jan 15, unopened) for Friday"]
   expect reminders(beef, "1 1/2 lb beef, use by 2027-01-15")
-    == ["Mon Jan 11  Keep beef (1 lb, pantry, use by Fri Jan 15) for Friday"]
+    == ["Mon Jan 11  Keep beef (1 lb, pantry, use by Fri Jan 15, opened for Monday) for Friday"]
   expect reminders(beef, "{each("1", "2", "2 x 1")} lb beef, use by 2027-01-15")
     == ["Nothing to thaw"]
 }

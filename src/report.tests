@@ -270,8 +270,8 @@ fn Kitchen.obey(edit self, reminder: Str, day: Int) {
     "Thaw" => for size in packages_in(amount) { @thaw(food, source else "", size, day) }
     "Save" => @to_save[food] = amount_in(amount)
     "Keep" => {
-      places = [source else "", "{source else ""}, thawed"]
-      here = @batches.filter(batch => places.any(place => batch.is_at_hand(food, place, day)))
+      place = (source else "").cut_text(" for ").0.trim_suffix(", opened").trim_suffix(", unopened")
+      here = @batches.filter(batch => batch.is_at_hand(food, place, day))
       expect packages_in(amount).sum() <= here.sum(batch => batch.amount)
     }
     else => expect reminder.starts_with("Don't use the old ")

@@ -4,6 +4,7 @@ import ./catalog { Food, Package }
 import ./lots { Draw, Lot, Origin, Purchase }
 import ./pantry { Stock }
 import ./quantities { Amount, parts_per_unit }
+import ./reordering { drawn_in_any_order }
 import ./week { Week }
 
 // How much of one food each day's dinner takes, and how much it leaves.
@@ -30,7 +31,14 @@ fn rationed(food: Food, at_home: [Lot], trips: [Day], flow: Flow) -> List<Lot> {
     if can_buy_for(food, trips, day) { others.needed[day] = replace(edit first.needed[day], 0) }
   }
 
-  day_by_day(food, supply_by(:least_surplus, food, at_home, [], first), trips, others)
+  day_by_day(food, without_store(food, at_home, first), trips, others)
+}
+
+fn without_store(food: Food, at_home: [Lot], flow: Flow) -> List<Lot> {
+  supply_by(:least_surplus, food, at_home, [], flow) catch shortage {
+    untouched = supply_by(:least_surplus, food, at_home, [], Flow { cooked: flow.cooked })
+    drawn_in_any_order(untouched.sorted_by(lot => urgency(lot)), flow.needed) else fail shortage
+  }
 }
 
 fn day_by_day(food: Food, at_home: [Lot], trips: [Day], flow: Flow) -> List<Lot> {
@@ -102,10 +110,10 @@ fn urgency(lot: Lot) -> (Bool, Day, Bool, Int) {
 }
 
 // The lots at home that a cook would reach for first on that day, but has to leave for later. If
-// the dinner takes nothing from the refrigerator, the menu and the list already show that.
+// all of the dinner's food is from the store, the list already shows that.
 pub fn kept_back(lots: [Lot], day: Day) -> List<Lot> {
   used = lots.filter(lot => lot.is_used_on(day)).map(lot => lot.as_of(day))
-  if not used.any(lot => is_at_hand(lot, day)) { return [] }
+  if used.all(lot => lot.origin is :bought(_)) { return [] }
   is_buying = used.any(lot => lot.origin is :bought(_) and lot.draws.is_empty())
   least_urgent = used.map(lot => urgency(lot)).max() else panic("a lot is used")
   lots.filter(lot => {

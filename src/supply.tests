@@ -1,5 +1,6 @@
 import ./household { Household }
 import ./lots { Balance }
+import ./reminders { reminders_text }
 import ./samples { household_of, plan_of }
 import ./worlds { DayNumber, Few, FewDays }
 
@@ -265,4 +266,99 @@ test "the pantry runs short only if no way of opening its packages would do" (pa
   }
 
   expect is_planned == packs.can_feed()
+}
+
+// A package as the cook sees it. `kept` is the ounces that tonight's dinner has to leave in it.
+data Shelved {
+  last: Day,
+  is_sealed: Bool,
+  ounces: Int,
+  is_frozen: Bool,
+  label: Text,
+  kept: Int = 0,
+}
+
+fn Shelved.has_spare(self, day: Day) -> Bool { not @is_frozen and day <= @last and @ounces > @kept }
+
+data Named { ounces: Int, label: Text }
+
+// A sealed package may be named as it is, or as tonight's dinner will leave it.
+fn Shelved.can_keep(self, named: Named, day: Day, weekday: Str) -> Bool {
+  states: List<Text> = if @is_sealed { [", unopened", ", opened for {weekday}"] } else { [""] }
+  @has_spare(day)
+    and @kept == 0
+    and @ounces >= named.ounces
+    and states.any(state => named.label == @label + state)
+}
+
+// The packages that a day's reminders name after this verb.
+fn named_by(reminders: Str, date: Str, verb: Str) -> List<Named> {
+  var named = List<Named>(), is_today = false
+  for line in reminders.lines() {
+    if not line.starts_with(" ") { is_today = line.starts_with(date) }
+    if not is_today { continue }
+    (_, some(rest)) = line.cut_text("{verb} ham (") else continue
+    (amount, some(label)) = rest.cut(')').0.cut_text(" oz, ") else panic("it has a source")
+    match amount.words().filter_map(word => word.to_int()) {
+      [ounces] => named.push(Named { ounces, label })
+      [count, ounces] => named.grow_by(count, Named { ounces, label })
+      else => panic("it has an amount")
+    }
+  }
+
+  named
+}
+
+test "a cook who keeps the usual order, except as the reminders say, never runs short" (
+  packs: Packs,
+) {
+  if not packs.can_feed() { return }
+  household = packs.household()
+  calendar = household.week.calendar
+  reminders = reminders_text(household, plan_of(household, ["Ham", "Ham", "Ham"]))
+  var shelf = packs.packs.map(pack => Shelved {
+    last: pack.use_by,
+    is_sealed: true,
+    ounces: pack.ounces,
+    is_frozen: pack.is_frozen,
+    label: "pantry, use by {calendar.text(pack.use_by)}",
+  })
+
+  for at, day in dinner_days {
+    weekday = calendar.weekday(day)
+    shelf.sort_by(pack => (pack.last, pack.is_sealed, pack.ounces))
+    for named in named_by(reminders, calendar.text(day), "Thaw") {
+      found = shelf.find_where(
+        pack => pack.is_frozen and (pack.ounces, pack.label) == (named.ounces, named.label)
+      )
+      pack = shelf.remove(found else panic("it isn't in the freezer"))
+      last = min(pack.last, day + packs.keeps_thawed)
+      shelf.push(Shelved {
+        ..pack,
+        last,
+        label: "{pack.label}, thawed for {weekday}",
+        is_sealed: false,
+        is_frozen: false,
+      })
+    }
+
+    for edit pack in shelf { pack.kept = 0 }
+    for named in named_by(reminders, calendar.text(day), "Keep") {
+      edit pack = shelf.min_by(each => (not each.can_keep(named, day, weekday), each.ounces))
+        else panic("there are packages")
+      expect pack.can_keep(named, day, weekday)
+      pack.kept = named.ounces
+    }
+
+    for _ in 0..packs.guests[at] {
+      edit pack = shelf.first_where(each => each.has_spare(day)) else panic("the cook ran short")
+      if pack.is_sealed {
+        pack.is_sealed = false
+        pack.last = min(pack.last, day + packs.keeps)
+        pack.label.add(", opened for {weekday}")
+      }
+
+      pack.ounces -= 1
+    }
+  }
 }
