@@ -27,6 +27,7 @@ pub fn first_fault(
   claim if result is none { every_dinner_suits(household, menu) }
   claim if result is none { every_lot_is_real(household, lots) }
   claim if result is none { every_food_adds_up(household, menu, lots) }
+  claim if result is none { stays_in_the_week(household, lots) }
 
   if menu_fault(household, menu) is some(fault) { return fault }
   (inputs, outputs) = amounts_by_day(household, menu)
@@ -95,6 +96,15 @@ pub spec fn every_food_adds_up(
     lots.get(id) is some(own) and every day in 0..days_in_week {
       drawn_on(own, day) == needed_on(household, menu, id, day, household.week.evenings.size)
         and cooked_on(own, day) == left_on(household, menu, id, day, household.week.evenings.size)
+    }
+  }
+}
+
+// No dinner is on any other day, so leftovers from last Saturday would be food that nobody cooked.
+pub spec fn stays_in_the_week(household: Household, lots: SideTable<FoodId, List<Lot>>) -> Bool {
+  every id: FoodId, _ in household.catalog.foods {
+    lots.get(id) is some(own) and every day: Day {
+      0 <= day < days_in_week or (drawn_on(own, day) == 0 and cooked_on(own, day) == 0)
     }
   }
 }
@@ -241,6 +251,9 @@ fn can_be_had(lot: Lot, food: Food, week: Week) -> Bool {
 // These three leave out the days that have nothing.
 fn by_day(days: [List<FoodAmount>], food: FoodId) -> Map<Day, Int> {
   claim every day, parts in days { (result.get(day) else 0) == total_of(parts, food) }
+  claim every day: Day {
+    if result.has(day) { 0 <= day < days.size }
+  }
 
   var totals = Map<Day, Int>()
   for day, parts in days {

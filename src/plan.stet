@@ -13,12 +13,15 @@ pub type Menu = List<RecipeId?>
 pub type Plan { pub readonly menu: Menu, pub readonly lots: SideTable<FoodId, List<Lot>> }
 
 pub fn Plan.new(household: Household, menu: Menu) -> Plan {
+  // A plan with no dinners would meet all of the other claims.
+  claim if succeeds { result.menu == menu }
   claim if succeeds {
     audit.first_fault(household, result.menu, result.lots) is none
   }
 
   claim if succeeds { audit.every_dinner_suits(household, result.menu) }
   claim if succeeds { audit.every_lot_is_real(household, result.lots) }
+  claim if succeeds { audit.stays_in_the_week(household, result.lots) }
   claim if succeeds {
     audit.every_food_adds_up(household, result.menu, result.lots)
   }

@@ -11,8 +11,9 @@ pub fn report(household: Household, plan: Plan, has_details: Bool) -> Text {
 }
 
 fn parts_of(household: Household, plan: Plan, has_details: Bool) -> List<Text> {
-  // The menu, the reminders and every trip's list are always there.
+  // The menu, the reminders, what's left over and every trip's list are always there.
   claim result.has(menu_text(household, plan)) and result.has(reminders_text(household, plan))
+  claim result.has(left_to_use_text(household, plan))
   claim every trip in household.week.trips { result.has(shopping_text(household, plan, trip)) }
 
   var parts: List<Text> = [menu_text(household, plan)]
