@@ -146,6 +146,16 @@ test "a mistake exits with 2, and prints no plan" with scenarios {
   })
 }
 
+test "a pantry isn't counted twice because its file is named twice" with scenarios {
+  with_tool(() => {
+    for name in ["freezer", "garage"] { write_file(name, "pantry\n  1 lb beef, frozen\n") }
+    expect run_command("kitchen week freezer garage").exit_code == 0
+    again = each("freezer", "./freezer")
+    expect run_command("freezer kitchen week {again}")
+      == refusal("{again}: this file is named twice")
+  })
+}
+
 // Ana has a Ham Plate on each of these evenings, and the trip is on Thursday.
 fn ham_week(
   pantry: Str,
