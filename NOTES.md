@@ -54,6 +54,7 @@
   unit in a package that dinners have used up, it counts as finished.
 - "Left over" lists what spoils by the end of next week, and `--details` has the rest.
 - The cook is warned off spoiled food on the first evening that takes more of that food.
-- The first mistake in the files stops the run, and is reported with its file and line.
+- The first mistake in the files stops the run, and is reported with its file and line. Naming a
+  file twice is a mistake too.
 - So that nothing overflows, an evening has at most 1,000 diners, an amount is at most a million of
   its food's unit, a pantry line has at most 10,000 packages, and a week starts before the year 9999.

@@ -31,6 +31,21 @@ fn read_source(file: cli.File) -> Source {
   Source { name: file.text(), text: io.read_text(file.path()).trim_prefix(byte_order_mark) }
 }
 
+// A pantry that was read twice would keep food off the list.
+fn read_sources(files: [cli.File]) -> List<Source> {
+  sources = files.map(file => read_source(file))
+  for at, source in sources {
+    for earlier in 0..at {
+      if sources[earlier].text == source.text
+          and io.is_same_file(files[earlier].path(), files[at].path()) {
+        fail Mistake { place: source.name, message: "this file is named twice" }
+      }
+    }
+  }
+
+  sources
+}
+
 fn complain(exit: Exit, message: Str) -> u8 {
   io.report(exit.code, "dinners: {system.unquoted_line(message)}")
 }
@@ -48,7 +63,7 @@ fn main() -> u8 {
   }
 
   options = cli.read<Options>("dinners") catch e { return cli.report(e) }
-  household = Household.read(options.files.map(file => read_source(file))) catch e {
+  household = Household.read(read_sources(options.files)) catch e {
     return match e {
       Mistake(mistake) => complain(:invalid_input, "{mistake.place}: {mistake.message}")
       io.Error(error) => complain(:invalid_input, "{error}")
