@@ -1,5 +1,19 @@
 # Notes
 
+## Open questions
+1. Should the package that fits a dinner best be opened ahead of an older or smaller one? Today that
+   happens only if an evening would otherwise go without. So with 1 lb and 2 lb in the freezer, a
+   dinner of 2 lb thaws both and leaves a pound.
+2. Does "3 cans, opened 2027-01-09" mean that just one is open? Today all three are, which is the
+   safer reading. A line for the open can avoids it.
+3. Should a pack of sealed cans have a way to be written? Today `sold: 4 cans` is one package, like
+   `sold: 20 slices`, so opening one can ages all four. So is "3 jars" of a food that isn't sold by
+   the jar, though the pantry can say "3 x 1 jar".
+4. Should "1/2 can" in the pantry be refused without an "opened" date? Today it counts as sealed, so
+   `keeps opened:` starts only at its first dinner.
+5. If a recipe leaves a food that someone avoids, but none of its ingredients is one, may they eat
+   that dinner? Today they may, since what it leaves is set aside.
+
 ## Rules that must always hold
 1. Nobody is served an ingredient they can't eat, even through leftovers.
 2. Food is used only after it's bought or cooked, and before its entered keeping time ends. That goes

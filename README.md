@@ -110,7 +110,8 @@ print no plan.
   a dinner opens it. Until then, a package with only a "use by" date has that as its last day.
   Splitting a pantry line such as "2 cans" into its packages is only tested.
 - **Totals.** For each food, pantry stock plus whole packages bought plus leftovers cooked equals
-  what's used plus what's left, and each of those five is the sum that its name says.
+  what's used plus what's left, and each of those five is the sum that its name says. Printing them
+  is only tested.
 - **Scaling.** A dinner's share of an ingredient is never short for its company, beyond rounding to
   under a millionth of a unit.
 - **Diets.** The audit's test of a diet refuses a dinner only if such a chain really reaches it.
@@ -122,8 +123,9 @@ print no plan.
   used gets one to thaw it, on a day that leaves it ready and within `keeps thawed:` at each of its
   dinners. Every reminder gets a row. The date, amount and wording in that row are only tested.
 - **Other reminders.** A package or a leftover is given a warning by the first evening that wants
-  its food after it has spoiled, and never while it's good. Leftovers that a later dinner uses are
-  marked to be saved. Getting these onto the page is only tested.
+  its food after it has spoiled, unless dinners left under a millionth of a unit of it, and never
+  while it's good. Leftovers that a later dinner uses are marked to be saved. Getting these onto the
+  page is only tested, and so are the reminders to keep food back.
 - **Reading.** No name on any `avoids:` or `contains:` line is dropped, and nor is a person who's
   named for an evening, or a recipe's ingredient or `leaves:` line. Pantry food is refused without a
   date if it has a `keeps:` time, or when frozen a `keeps frozen:` time. These proofs are of one
@@ -138,6 +140,10 @@ This covers reading numbers and dates, converting units, the rest of the printed
   in ounces. The cook also objects if an evening is left open that a recipe plainly fits.
 - Generated sealed cans are followed one by one, whether they're written as "2 cans", "2 1/2 cans",
   "2 x 1 can" or a line each, and sold by the can or by weight. Opening one ages no other.
+- With four generated packages and no trip, a dinner is refused only if no order of opening them
+  would do, and a cook who follows the reminders never runs short. With many different packages of
+  one food, not every order is tried.
+- Where dinners take whole packages of one size, none is bought that the pantry could have spared.
 - Counting a food in another unit changes only the numbers in a generated week's printout.
 - In a sample file, each character is dropped, doubled, swapped and mistyped, and that's either
   reported or loses no allergy or date. A slip that makes another valid name, number or date, or
