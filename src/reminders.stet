@@ -60,12 +60,6 @@ fn reminders_in(household: Household, plan: Plan) -> Map<Reminder, Int> {
 
   var copies = reminders_to_keep(household, plan)
   for id: FoodId, food in household.catalog.foods {
-    invariant every earlier: FoodId, other in household.catalog.foods {
-      if Int(earlier) < Int(id) {
-        every lot in plan.lots[earlier] { has_freezer_reminders(copies, other, lot) }
-      }
-    }
-
     days_needed = Set.of(plan.lots[id].flat_map(lot => lot.draws.map(draw => draw.day))).keys()
     for at, lot in plan.lots[id] {
       invariant every earlier: FoodId, other in household.catalog.foods {
