@@ -3,13 +3,14 @@
 import ./calendar { Day, days_in_week }
 import ./lots { Lot }
 import ./quantities { Amount }
+import ./supply { urgency }
 
 // Dozens of different packages have too many orders to try, so this limits the work for each menu.
 const max_lots_looked_at = 20_000
 
 type Reordering { lots: List<Lot>, needed: [Amount; days_in_week], lots_looked_at: Int = 0 }
 
-// Draws each day's needs from the lots, and prefers those that come first.
+// Draws each day's needs from the lots, as nearly in the usual order as it can.
 pub fn drawn_in_any_order(take lots: List<Lot>, needed: [Amount; days_in_week]) -> List<Lot>? {
   var reordering = Reordering { lots, needed }
   if reordering.covers_from(0) { reordering.lots } else { none }
@@ -17,7 +18,14 @@ pub fn drawn_in_any_order(take lots: List<Lot>, needed: [Amount; days_in_week]) 
 
 // This and the next leave the lots as they were if they return false.
 fn Reordering.covers_from(edit self, day: Day) -> Bool {
-  day == days_in_week or (@has_enough_from(day) and @covers(day, @needed[day], 0))
+  if day == days_in_week { return true }
+  if @needed[day] == 0 { return @covers_from(day + 1) }
+  if not @has_enough_from(day) { return false }
+  in_order = @lots.sorted_by(lot => urgency(lot))
+  before = replace(edit @lots, in_order)
+  if @covers(day, @needed[day], 0) { return true }
+  @lots = before
+  false
 }
 
 // A dinner finishes some lots, and then takes the rest from any one. Their order doesn't matter, so

@@ -37,7 +37,7 @@ fn rationed(food: Food, at_home: [Lot], trips: [Day], flow: Flow) -> List<Lot> {
 fn without_store(food: Food, at_home: [Lot], flow: Flow) -> List<Lot> {
   supply_by(:least_surplus, food, at_home, [], flow) catch shortage {
     untouched = supply_by(:least_surplus, food, at_home, [], Flow { cooked: flow.cooked })
-    drawn_in_any_order(untouched.sorted_by(lot => urgency(lot)), flow.needed) else fail shortage
+    drawn_in_any_order(untouched, flow.needed) else fail shortage
   }
 }
 
@@ -105,7 +105,7 @@ fn draw_spare(edit lot: Lot, day: Day, wanted: Amount) -> Amount {
 }
 
 // The freezer comes last. Before that, what spoils first is used first, and then what's open.
-fn urgency(lot: Lot) -> (Bool, Day, Bool, Int) {
+pub fn urgency(lot: Lot) -> (Bool, Day, Bool, Int) {
   (is_in_freezer(lot), lot.last_day() else Int.max_value(), lot.draws.is_empty(), lot.left)
 }
 

@@ -81,6 +81,14 @@ test "a larger package is opened first if the smaller is needed for later" {
     == "had 16 for [0]; had 8 for [6]"
 }
 
+test "a small package is saved if a large one has to be opened anyway" {
+  pantry = "2 oz it, use by 2027-02-01; 2 x 8 oz it, use by 2027-02-01"
+  expect supplied("keeps: 1 day", [4, 0, 0, 0, 7, 2, 1], pantry)
+    == "had 2 for [5, 6]; had 8 for [0]; had 8 for [4, 5]"
+  expect supplied("keeps: 1 day", [4, 0, 0, 0, 0, 6, 4], pantry)
+    == "had 2 for [5]; had 8 for [0]; had 8 for [5, 6]"
+}
+
 test "the freezer is used first if only the refrigerator's food will last" {
   pantry = "8 oz it, frozen, use by 2027-01-12; 8 oz it, use by 2027-02-01"
   expect supplied("keeps: 9 days; thaws: 1 day", [0, 8, 0, 0, 0, 0, 8], pantry)
@@ -112,10 +120,20 @@ type Ending = left(Map<Day, Int>) | short_on(Day)
 
 const quarter = parts_per_unit / 4
 
-// A cook finishes the open can if it's still good, and then opens the next.
+// The partial can is opened as soon as it can be, without leaving a later day short.
 fn Cans.by_hand(self) -> Ending {
+  for cans_before in 0..=@count {
+    ending = @with_part_after(cans_before)
+    if ending is :left(_) { return ending }
+  }
+
+  @with_part_after(0)
+}
+
+// A cook finishes the open can if it's still good, and then opens the next.
+fn Cans.with_part_after(self, cans_before: Int) -> Ending {
   var sealed = List.filled(@count, 4 * quarter), opened = List<(Day, Int)>()
-  if @part > 0 { sealed.push(@part * quarter) }
+  if @part > 0 { sealed.insert(@count - cans_before, @part * quarter) }
   for day, quarters in @quarters {
     for _ in 0..(quarters else 0) {
       if not (opened.last() is some((last_day, amount)) and day <= last_day and amount > 0) {
