@@ -173,22 +173,31 @@ fn ham_week(
   ])
 }
 
-// `plates` has each dinner's day, and where the menu says that its ham is from, if it does.
-fn ham_menu(plates: [(Int, Str)]) -> Text {
+// `dinners` has each dinner's day, and its lines with "; " between them.
+fn printout(
+  dinners: [(Int, Text)],
+  trip: Str = "SUN JAN 10",
+  shopping: Str = "Nothing to buy",
+  reminders: Str = "Nothing to thaw",
+  left_over: Str = "Nothing that spoils soon",
+) -> Text {
   var menu: Text = "DINNERS\n"
   for day, weekday in ["Sun", "Mon", "Tue", "Wed", "Thu", "Fri", "Sat"] {
-    menu.add("{weekday} Jan {10 + day}  ")
-    if plates.first_where(plate => plate.0 == day) is some((_, source)) {
-      menu.add("Ham Plate (10 min)\n              for Ana\n")
-      if source != "" { menu.add("              uses ham from the {source}\n") }
-    } else {
-      menu.add("Nobody is home\n")
-    }
+    lines = dinners.first_where(dinner => dinner.0 == day)?.1 else "Nobody is home"
+    menu.add("{weekday} Jan {10 + day}  {lines.replace("; ", "\n              ")}\n")
   }
 
-  menu
+  "{menu}\nSHOPPING ON {trip}\n{shopping}\n\nREMINDERS\n{reminders}\n\nLEFT OVER\n{left_over}\n"
 }
 
+fn expect_result(home: Str, expected: CommandResult) {
+  with_tool(() => {
+    write_file("home", home)
+    expect run_command("home") == expected
+  })
+}
+
+// `plates` has each dinner's day, and where the menu says that its ham is from, if it does.
 fn expect_ham_plan(
   home: Str,
   plates: [(Int, Str)],
@@ -196,12 +205,13 @@ fn expect_ham_plan(
   reminders: Str = "Nothing to thaw",
   left_over: Str = "Nothing that spoils soon",
 ) {
-  stdout = "{ham_menu(plates)}\nSHOPPING ON THU JAN 14\n{shopping}\n"
-    + "\nREMINDERS\n{reminders}\n\nLEFT OVER\n{left_over}\n"
-  with_tool(() => {
-    write_file("home", home)
-    expect run_command("home") == CommandResult { stdout }
+  dinners = plates.map(((day, source)) => {
+    note = if source == "" { "" } else { "; uses ham from the {source}" }
+    (day, "Ham Plate (10 min); for Ana{note}")
   })
+
+  stdout = printout(dinners, "THU JAN 14", shopping, reminders, left_over)
+  expect_result(home, CommandResult { stdout })
 }
 
 test "ham that's opened on Sunday and keeps 5 days is replaced for Saturday" with scenarios {
