@@ -1,5 +1,8 @@
+import ./lots { Lot }
 import ./outline { Mistake, Source, sections }
 import ./quantities { parts_per_unit }
+import ./samples { household_of }
+import ./worlds { DayNumber, FewDays }
 
 const foods = """
   food beans
@@ -107,4 +110,64 @@ test "sealed cans are followed one by one, however they're written or sold" {
 test "a line can be in capitals" {
   expect sizes("2 X 1 lb beef, frozen") == [1.0, 1.0]
   expect sizes("1 Can Of Beans") == [1.0]
+}
+
+// A line of whole cans, and of `quarters` in one more. `days_ago` is for its date, if it has one.
+data CanLine {
+  whole: FewDays,
+  quarters: FewDays,
+  dated: Dated?,
+  days_ago: FewDays,
+  use_by: DayNumber,
+  is_frozen: Bool,
+  keeps: DayNumber?,
+  keeps_opened: DayNumber?,
+} where whole + quarters > 0
+
+type Dated = bought | opened | cooked
+
+fn CanLine.stock(self, sold: Str, unit: Str) -> List<Stock> {
+  count =
+    each("{@whole} {@quarters}/4", "{@whole}.{25 * @quarters}", "2 x {4 * @whole + @quarters}/4")
+  var notes = "use by 2027-01-{10 + @use_by}"
+  if @dated is some(dated) {
+    notes.add(", {dated.name} 2027-01-{(10 - @days_ago).zero_pad(2)}")
+  }
+
+  if @is_frozen { notes.add(", frozen") }
+  household_of([
+    "food beans; aisle: A; sold: {sold}; thaws: 0 days",
+    "; keeps: {limit_text(@keeps)}; keeps opened: {limit_text(@keeps_opened)}",
+    "pantry; {count} {unit} beans, {notes}",
+    "week; shopping: none; monday: 1 hour, 1 guest",
+  ]).pantry
+}
+
+fn limit_text(days: DayNumber?) -> Text { "{days else return "forever"} days" }
+
+test "part of a can is refused, or else never outlasts one that was opened on Sunday" (
+  line: CanLine,
+) {
+  (sold, unit) =
+    each(("1 can", "cans"), ("1 kg; sold: 15 oz; measures: 1 can = 15 oz", "Can"), ("1", ""))
+  is_undated_part =
+    line.quarters > 0 and not line.is_frozen and (line.dated else :bought) is :bought
+  if is_undated_part and line.keeps_opened is not none {
+    expect line.stock(sold, unit) fails Mistake { .. }
+    return
+  }
+
+  packages = line.stock(sold, unit)
+  if not is_undated_part {
+    opened: Day? = if (line.dated else :bought) is :bought { none } else { -line.days_ago }
+    expect packages.all(package => package.history.opened == opened)
+  } else if line.keeps is some(days) {
+    part = packages.min_by(package => package.amount) else panic("a line has a package")
+    expect not Lot.new(:pantry(part, 0), Keeping { fresh: days }).is_usable(days + 1)
+  }
+}
+
+test "a weight, or a count of anything but the store's packages, needs no day of opening" {
+  line = each("7 1/2 oz tomatoes", "2 1/2 tomatoes", "1/2 bag peas")
+  expect read(line).map(stock => stock.history) == [History {}]
 }
