@@ -4,14 +4,11 @@
 1. Should the package that fits a dinner best be opened ahead of an older or smaller one? Today that
    happens only if an evening would otherwise go without. So with 1 lb and 2 lb in the freezer, a
    dinner of 2 lb thaws both and leaves a pound.
-2. Does "3 cans, opened 2027-01-09" mean that just one is open? Today all three are, which is the
-   safer reading. A line for the open can avoids it.
-3. Should a pack of sealed cans have a way to be written? Today `sold: 4 cans` is one package, like
-   `sold: 20 slices`, so opening one can ages all four. So is "3 jars" of a food that isn't sold by
-   the jar, though the pantry can say "3 x 1 jar".
-4. Should "1/2 can" in the pantry be refused without an "opened" date? Today it counts as sealed, so
-   `keeps opened:` starts only at its first dinner.
-5. If a recipe leaves a food that someone avoids, but none of its ingredients is one, may they eat
+2. Should "1/2 can" with no "opened" date also be refused if its food has no `keeps opened:`, or isn't
+   sold by the single can? Today it's accepted. For rule 9 it counts as opened on the week's first
+   day, though it may have been opened sooner. That goes only for the word "can": in the same case,
+   "1/2 jar" and "1/2 bunch" count as sealed.
+3. If a recipe leaves a food that someone avoids, but none of its ingredients is one, may they eat
    that dinner? Today they may, since what it leaves is set aside.
 
 ## Rules that must always hold
@@ -25,6 +22,7 @@
 6. Frozen food is never needed before it can have thawed, and we're told when to take it out.
 7. A typing mistake is reported. It never quietly drops an allergy or a date.
 8. A sealed package isn't counted as spoiled because another was opened.
+9. Part of a can is never taken for a sealed one where that would let us eat it too late.
 
 ## Other rules
 - A menu is judged first by the requests that it meets, then by the evenings that it fills, then by
@@ -62,6 +60,9 @@
 - In the pantry, "3 cans" are three packages if the store sells a can, as "1 can" or as the weight
   that one measures, and "2 1/2 cans" are then two cans and a half one. A line's "opened" date is
   for all of its packages.
+- A `sold:` line is one package, so opening one can of `sold: 4 cans` ages all four. So is "3 jars"
+  in the pantry, of a food that isn't sold by the jar, though it can be written "3 x 1 jar".
+- `keeps opened: forever` is the same as no such line, so "1/2 can" then needs no "opened" date.
 - When a recipe is scaled, a whole count such as "3 eggs" is rounded up.
 - Printed amounts are rounded to two places unless a kitchen fraction is exact. The sums aren't.
   What would round to nothing is "a trace". But if converting units leaves under a millionth of a

@@ -87,6 +87,21 @@ A sealed package with only a "use by" date is good through that date. Once a din
 `keeps:` and `keeps opened:` count from that day too. `keeps:` never applies to food from the
 freezer.
 
+An "opened" date is for every package on its line, so give the open can a line of its own:
+
+    pantry
+      2 cans black beans
+      1/2 can black beans, opened 2027-01-09
+
+- `sold: 4 cans` is one package, which is opened all at once. Write cans that are sealed apart as
+  `sold: 1 can`.
+- Where a line counts the store's packages and the food has `keeps opened:`, a count that isn't
+  whole is a mistake without an "opened" or "cooked" date, unless it's frozen.
+- Any other part of a can that isn't frozen counts as opened on the week's first day, so give the
+  real date if it was sooner.
+- **A weight or a volume, such as "4 oz cheddar", counts as sealed unless you say "opened".** So
+  does any other count, such as "2 1/2 slices" of a food that's sold by the loaf.
+
 **The program only knows the labels and keeping times that you enter.** Peanut butter has peanuts in
 it only if it says `contains: peanuts`. [NOTES.md](NOTES.md) has the finer rules.
 
@@ -140,6 +155,7 @@ This covers reading numbers and dates, converting units, the rest of the printed
   in ounces. The cook also objects if an evening is left open that a recipe plainly fits.
 - Generated sealed cans are followed one by one, whether they're written as "2 cans", "2 1/2 cans",
   "2 x 1 can" or a line each, and sold by the can or by weight. Opening one ages no other.
+- In generated pantry lines, part of a can is either refused or counted as open.
 - With four generated packages and no trip, a dinner is refused only if no order of opening them
   would do, and a cook who follows the reminders never runs short. With many different packages of
   one food, not every order is tried.

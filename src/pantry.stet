@@ -68,6 +68,16 @@ fn read_entry(line: Line, calendar: Calendar, edit catalog: Catalog) -> List<Sto
 
   food = catalog.foods[portion.food]
   if history.is_frozen { food.check_can_freeze(line) }
+  whole = counted_size(portion, food)
+  has_undated_part =
+    not portion.written.is_whole() and history.opened is none and not history.is_frozen
+  if has_undated_part and whole is not none and food.keeping.opened is not none {
+    fail line.mistake(
+      "part of a package isn't sealed, so put the open package on its own line, "
+        + "with an \"opened\" date"
+    )
+  }
+
   keeping_time = if history.is_frozen { food.keeping.frozen } else { food.keeping.fresh }
   if keeping_time is not none and history.since is none and history.use_by is none {
     fail line.mistake(
@@ -76,7 +86,14 @@ fn read_entry(line: Line, calendar: Calendar, edit catalog: Catalog) -> List<Sto
   }
 
   sizes = line.read(_ => package_sizes(copies, portion, food, history))
-  sizes.map(amount => Stock { food: portion.food, amount, history })
+
+  // Any other part of a can was opened by the first day of the week at the latest.
+  has_open_can =
+    has_undated_part and portion.written.counts_cans() and can_age_apart(food.keeping, history)
+  sizes.map(amount => {
+    opened: Day? = if has_open_can and whole != amount { 0 } else { history.opened }
+    Stock { food: portion.food, amount, history: History { ..history, opened } }
+  })
 }
 
 fn read_packages(text: Str, edit catalog: Catalog) -> (PackageCount, Portion) {
@@ -123,10 +140,11 @@ fn package_sizes(
 fn counted_size(portion: Portion, food: Food) -> PositiveAmount? {
   written = portion.written
   one = F64(portion.amount) / written.number
-  if not written.counts_things() or written.number < 1.0 or one < 1.0 { return none }
+  if not written.counts_things() or one < 1.0 { return none }
 
-  // Each side was rounded up, by less than a part.
-  food.packages.first_where(package => (F64(package.size) - one).abs() < 1.0)?.size
+  // Each side was rounded up by less than a part, which dividing by a fraction magnifies.
+  rounding = 1.0 / min(written.number, 1.0)
+  food.packages.first_where(package => (F64(package.size) - one).abs() < rounding)?.size
 }
 
 fn History.add_note(edit self, note: Str, calendar: Calendar) {

@@ -101,7 +101,7 @@ test "a mistake in the pantry is reported at its line" {
 }
 
 test "sealed cans are followed one by one, however they're written or sold" {
-  expect sizes("2 1/2 cans beans") == [1.0, 1.0, 0.5]
+  expect sizes("2 1/2 cans ham, use by 2027-02-01") == [1.0, 1.0, 0.5]
   expect sizes("2 Cans beans") == [1.0, 1.0]
   expect sizes("2 patties burger, frozen") == [1.0, 1.0]
   expect sizes("2 cans tomatoes") == [15.0, 15.0] and sizes("12 tomatoes") == [30.0]
@@ -161,7 +161,7 @@ test "part of a can is refused, or else never outlasts one that was opened on Su
   if not is_undated_part {
     opened: Day? = if (line.dated else :bought) is :bought { none } else { -line.days_ago }
     expect packages.all(package => package.history.opened == opened)
-  } else if line.keeps is some(days) {
+  } else if unit != "" and line.keeps is some(days) {
     part = packages.min_by(package => package.amount) else panic("a line has a package")
     expect not Lot.new(:pantry(part, 0), Keeping { fresh: days }).is_usable(days + 1)
   }
@@ -170,4 +170,13 @@ test "part of a can is refused, or else never outlasts one that was opened on Su
 test "a weight, or a count of anything but the store's packages, needs no day of opening" {
   line = each("7 1/2 oz tomatoes", "2 1/2 tomatoes", "1/2 bag peas")
   expect read(line).map(stock => stock.history) == [History {}]
+}
+
+test "part of a can is open even if the store doesn't sell one can" {
+  household = household_of([
+    "food beans; aisle: A; keeps: forever; keeps opened: 3 days{each("", "; sold: 4 cans")}",
+    "pantry; 1/2 can beans; 1 can beans",
+    "week; shopping: none; monday: 1 hour, 1 guest",
+  ])
+  expect household.pantry.map(stock => stock.history) == [History { opened: 0 }, History {}]
 }

@@ -75,6 +75,7 @@ pub fn Quantity.read(text: Str) -> Quantity {
 pub fn Quantity.is_whole(self) -> Bool { @number == @number.floor() }
 pub fn Quantity.is_plain_count(self) -> Bool { @unit.dimension is :count }
 pub fn Quantity.counts_things(self) -> Bool { @unit.dimension is :count | :named(_) }
+pub fn Quantity.counts_cans(self) -> Bool { @unit.singular == "can" }
 
 pub fn Quantity.text(self) -> Text {
   if 0.0 < @number < 0.005 { return "a trace" }

@@ -1,5 +1,6 @@
 import ./household { Household }
 import ./lots { Balance }
+import ./outline { Mistake }
 import ./reminders { reminders_text }
 import ./samples { household_of, plan_of }
 import ./worlds { DayNumber, Few, FewDays }
@@ -120,8 +121,9 @@ type Ending = left(Map<Day, Int>) | short_on(Day)
 
 const quarter = parts_per_unit / 4
 
-// The partial can is opened as soon as it can be, without leaving a later day short.
-fn Cans.by_hand(self) -> Ending {
+// A sealed part is opened as soon as it can be, without leaving a later day short.
+fn Cans.by_hand(self, is_part_open: Bool) -> Ending {
+  if is_part_open { return @with_part_after(none) }
   for cans_before in 0..=@count {
     ending = @with_part_after(cans_before)
     if ending is :left(_) { return ending }
@@ -130,16 +132,22 @@ fn Cans.by_hand(self) -> Ending {
   @with_part_after(0)
 }
 
-// A cook finishes the open can if it's still good, and then opens the next.
-fn Cans.with_part_after(self, cans_before: Int) -> Ending {
+// A cook finishes the open can if it's still good, and then opens the next. If `cans_before` is
+// none, the part was opened on Sunday.
+fn Cans.with_part_after(self, cans_before: Int?) -> Ending {
+  keeps_open = min(@keeps, @keeps_opened else @keeps)
   var sealed = List.filled(@count, 4 * quarter), opened = List<(Day, Int)>()
-  if @part > 0 { sealed.insert(@count - cans_before, @part * quarter) }
+  match cans_before {
+    some(cans) => if @part > 0 { sealed.insert(@count - cans, @part * quarter) }
+    none => opened.push((min(@use_by, keeps_open), @part * quarter))
+  }
+
   for day, quarters in @quarters {
     for _ in 0..(quarters else 0) {
       if not (opened.last() is some((last_day, amount)) and day <= last_day and amount > 0) {
         if day > @use_by { return :short_on(day) }
         size = sealed.pop() else return :short_on(day)
-        opened.push((min(@use_by, day + min(@keeps, @keeps_opened else @keeps)), size))
+        opened.push((min(@use_by, day + keeps_open), size))
       }
 
       opened[opened.size - 1].1 -= quarter
@@ -179,16 +187,24 @@ test "each can keeps from its own opening, however the cans are written" (cans: 
   ham = "ham, use by 2027-01-{(10 + cans.use_by).zero_pad(2)}"
   (one, several) = each(("can", "cans"), ("Can", "CANS"), ("patty", "patties"))
   sold = each("1 {one}", "1 lb; measures: 1 {one} = 16 oz")
+  dated = if cans.keeps_opened is none { "" } else { ", opened 2027-01-10" }
   (fraction, part_line) = if cans.part == 0 {
     ("", "")
   } else {
-    ("{cans.part}/4", "; {cans.part}/4 {one} {ham}")
+    ("{cans.part}/4", "; {cans.part}/4 {one} {ham}{dated}")
   }
 
-  expected = cans.by_hand()
+  expected = cans.by_hand(is_part_open: dated != "" or one != "patty")
   expect cans.as_planned(sold, "; 1 {one} {ham}".repeat(cans.count) + part_line) == expected
   expect cans.as_planned(sold, "; {cans.count} x 1 {one} {ham}{part_line}") == expected
-  expect cans.as_planned(sold, "; {cans.count} {fraction} {several} {ham}") == expected
+  expect cans.as_planned(sold, "; {cans.count} {several} {ham}{part_line}") == expected
+
+  one_line = "; {cans.count} {fraction} {several} {ham}"
+  if cans.part > 0 and cans.keeps_opened is not none {
+    expect cans.as_planned(sold, one_line) fails Mistake { .. }
+  } else {
+    expect cans.as_planned(sold, one_line) == expected
+  }
 }
 
 // Packages of 1 oz in the pantry, by their "use by" days, and the ounces that each day takes. The
