@@ -333,3 +333,39 @@ test "half a can doesn't last until its use-by date, as a sealed one would" with
     CommandResult { exit_code: 1, stdout, stderr: "dinners: no dinner fits 1 evening\n" },
   )
 }
+
+// Maya avoids peanuts, and is home on Sunday.
+fn satay_week(satay: Str, more: Str = "") -> Text {
+  expanded([
+    "allergens; peanuts",
+    "food chicken; aisle: Meat; sold: 1 lb; keeps: 2 days",
+    "food satay; {satay}",
+    "recipe Skewers; takes: 20 minutes; serves: 1; 1 lb chicken; leaves: 8 oz satay",
+    more,
+    "person Maya; avoids: peanuts",
+    "week; starts: 2027-01-10; shopping: Sunday; Sunday: 30 minutes, Maya",
+  ])
+}
+
+test "Maya isn't served a dish whose leftovers have peanuts" with scenarios {
+  stdout = printout([(0, "NO DINNER FITS; Maya can't eat the satay: Skewers")])
+  expect_result(satay_week("contains: peanuts; keeps: 3 days"), CommandResult {
+    exit_code: 1,
+    stdout,
+    stderr: "dinners: no dinner fits 1 evening\n",
+  })
+}
+
+test "a dish is served though one with peanuts leaves the same food" with scenarios {
+  more = expanded([
+    "food peanut sauce; aisle: Jars; sold: 8 oz; contains: peanuts; keeps: forever",
+    "recipe Peanut Skewers; takes: 20 minutes; serves: 1; 1 lb chicken; 8 oz peanut sauce",
+    "; leaves: 8 oz satay",
+  ])
+  stdout = printout(
+    [(0, "Skewers (20 min); for Maya")],
+    shopping: "Meat\n  [ ] chicken  1 lb  for Sun",
+    left_over: "satay  8 oz  use by Wed Jan 13",
+  )
+  expect_result(satay_week("keeps: 3 days", more), CommandResult { stdout })
+}
