@@ -5,15 +5,21 @@ import ./household { Household }
 import ./week { Person }
 
 // Whether `part` goes straight into `whole`, by its label or by a recipe that leaves it. If several
-// recipes leave the same food, it's taken to hold what any of them uses, since nothing says which
+// recipes leave the same food, it's taken to hold what any of them holds, since nothing says which
 // one made the leftovers in the pantry.
 spec fn goes_into(household: Household, part: FoodId, whole: FoodId) -> Bool {
-  is_on_label(household.catalog, part, whole)
-    or any recipe in household.cookbook.recipes { takes(recipe, part) and leaves(recipe, whole) }
+  is_on_label(household.catalog, part, whole) or any recipe in household.cookbook.recipes {
+    holds(household.catalog, recipe, part) and leaves(recipe, whole)
+  }
 }
 
 spec fn is_on_label(catalog: Catalog, part: FoodId, whole: FoodId) -> Bool {
   0 <= Int(whole) < catalog.foods.size and catalog.foods[Int(whole)].contains.has(part)
+}
+
+// A dinner and its leftovers come out of one pan, so it holds what's on their labels too.
+spec fn holds(catalog: Catalog, recipe: Recipe, part: FoodId) -> Bool {
+  takes(recipe, part) or any left in recipe.leaves { is_on_label(catalog, part, left.food) }
 }
 
 spec fn takes(recipe: Recipe, food: FoodId) -> Bool {
@@ -161,7 +167,9 @@ proof fn trail_goes_on(household: Household, person: Person, part: FoodId, whole
 
 // No trail, however long, reaches the plate.
 pub spec fn is_safe_for(household: Household, person: Person, recipe: Recipe) -> Bool {
-  every need in recipe.needs { not is_tainted(household, person, need.food) }
+  every part: FoodId {
+    if holds(household.catalog, recipe, part) { not is_tainted(household, person, part) }
+  }
 }
 
 pub fn can_eat(household: Household, person: Person, recipe: Recipe) -> Bool {

@@ -141,6 +141,12 @@ fn Kitchen.on_label(self, food: Int) -> Set<Int> {
   parts
 }
 
+// What a recipe's leftovers contain was in the pan with its dinner.
+fn Kitchen.on_leftover_label(self, recipe: WorldRecipe) -> Set<Int> {
+  some((left, _)) = recipe.leaves else return Set()
+  Set.of(@world.foods[left].contains.parts().flat_map(part => @on_label(part).keys()))
+}
+
 fn Kitchen.add(edit self, batch: Batch) {
   @batches.push(Batch { ..batch, holds: @on_label(number_of(batch.food)) })
 }
@@ -315,8 +321,10 @@ fn Kitchen.cook(edit self, rows: [List<Text>], evening: WorldEvening, day: Int) 
     }
   }
 
-  expect @suits_everyone(holds, evening)
   name = rows[0][0]
+  recipe = @world.recipes[number_of(name)]
+  holds.add_all(@on_leftover_label(recipe))
+  expect @suits_everyone(holds, evening)
   diners = evening.guests + evening.is_home.count(is_home => is_home)
   if evening.request is some(number) {
     expect name == "R{number}"
@@ -329,7 +337,6 @@ fn Kitchen.cook(edit self, rows: [List<Text>], evening: WorldEvening, day: Int) 
     return
   }
 
-  recipe = @world.recipes[number_of(name)]
   servings = if recipe.is_whole { diners.round_up(recipe.serves) } else { diners }
   scale = servings * twelfths / recipe.serves
   var needed = Map<Text, Int>()
@@ -368,15 +375,17 @@ fn company_text(evening: WorldEvening) -> Text {
   }
 }
 
+fn Kitchen.in_pan(self, recipe: WorldRecipe) -> Set<Int> {
+  Set.of(recipe.needs.map(need => Int(need.0))).union(@on_leftover_label(recipe))
+}
+
 // All that could be in a dinner, by labels and by any recipe that leaves one of its foods.
 fn Kitchen.could_hold(self, recipe: WorldRecipe) -> Set<Int> {
-  var parts = Set.of(recipe.needs.map(need => Int(need.0)))
+  var parts = @in_pan(recipe)
   for _ in @world.foods {
     for part in parts.keys() { parts.add_all(@on_label(part)) }
     for maker in @world.recipes {
-      if maker.leaves is some((food, _)) and parts.has(food) {
-        parts.extend(maker.needs.map(need => Int(need.0)))
-      }
+      if maker.leaves is some((food, _)) and parts.has(food) { parts.add_all(@in_pan(maker)) }
     }
   }
 
