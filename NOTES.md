@@ -8,11 +8,10 @@
    sold by the single can? Today it's accepted. For rule 9 it counts as opened on the week's first
    day, though it may have been opened sooner. That goes only for the word "can": in the same case,
    "1/2 jar" and "1/2 bunch" count as sealed.
-3. If a recipe leaves a food that someone avoids, but none of its ingredients is one, may they eat
-   that dinner? Today they may, since what it leaves is set aside.
 
 ## Rules that must always hold
-1. Nobody is served an ingredient they can't eat, even through leftovers.
+1. Nobody is served what they can't eat, even through leftovers, whether the label is on an
+   ingredient or on what the dinner leaves.
 2. Food is used only after it's bought or cooked, and before its entered keeping time ends. That goes
    for opened food too, whether it was opened before the week or during it.
 3. Pantry stock plus whole packages bought equals the amounts used plus what's left. Leftovers that
@@ -33,8 +32,9 @@
 - If no dinner fits an evening, no rule is bent. The other evenings are planned, that one is left
   open with the reasons, and the command exits with 1.
 - A request that can't be met leaves its evening open. A request overrides `skip:`.
-- If several recipes leave the same food, it's taken to hold what any of them uses, even when it
+- If several recipes leave the same food, it's taken to hold what any of them holds, even when it
   comes from the pantry or the store. Unnamed guests eat anything.
+- A leftover's label is given as the reason against a recipe only if there's no other.
 - Shopping comes before that day's dinner. Leftovers can be used from the day after they're cooked.
 - A weekday after `shopping:` is within the week. A trip before the week starts is given by its date.
 - What spoils first is used first, then the freezer, and then the store, unless what's at home is

@@ -102,6 +102,10 @@ An "opened" date is for every package on its line, so give the open can a line o
 - **A weight or a volume, such as "4 oz cheddar", counts as sealed unless you say "opened".** So
   does any other count, such as "2 1/2 slices" of a food that's sold by the loaf.
 
+A dinner holds its ingredients, whatever is on the `contains:` lines of the foods that it leaves, and
+whatever those things hold in turn. So do its spare servings and its other leftovers. Avoiding a
+leftover by name doesn't rule out the dinner that leaves it.
+
 **The program only knows the labels and keeping times that you enter.** Peanut butter has peanuts in
 it only if it says `contains: peanuts`. [NOTES.md](NOTES.md) has the finer rules.
 
@@ -109,8 +113,8 @@ it only if it says `contains: peanuts`. [NOTES.md](NOTES.md) has the finer rules
 ### Checked on every run
 The search isn't proved, so each plan has to pass an audit before it's printed. It's proved that a
 plan which passes keeps these rules, for the amounts, dates and labels as they were read:
-- No dinner takes longer than its evening allows, or has an ingredient that someone at home avoids,
-  through any chain of labels and leftovers.
+- No dinner takes longer than its evening allows, or holds anything that someone at home avoids,
+  through any chain of labels and leftovers. That includes the labels on what it leaves.
 - Its pantry and keeping times are the ones that you entered, and it buys only whole packages that
   the store sells, on your trips.
 - Each dinner gets exactly its ingredients, scaled to its company, and the week's leftovers are

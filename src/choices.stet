@@ -1,7 +1,7 @@
 // Which recipes could be an evening's dinner, whatever is cooked on the other evenings.
 import ./catalog { FoodId }
 import ./cookbook { RecipeId }
-import ./diet { first_forbidden, forbidden_foods }
+import ./diet { forbidden_foods, ingredient_among, leftover_labeled_with }
 import ./household { Household }
 import ./supply { Flow, supply }
 import ./week { Evening }
@@ -46,7 +46,7 @@ fn objection_to(
   recipe = household.recipe(id)
   if evening.request is none and household.week.skipped.has(id) { return :skipped }
   for diet in diets {
-    if first_forbidden(recipe, diet.forbidden) is some(food) {
+    if ingredient_among(recipe, diet.forbidden) is some(food) {
       return :cannot_eat(diet.person, food)
     }
   }
@@ -65,6 +65,13 @@ fn objection_to(
       flow,
     ) catch _ {
       return :unavailable(input.food)
+    }
+  }
+
+  // A leftover's label is given as the reason only if there's no other.
+  for diet in diets {
+    if leftover_labeled_with(household.catalog, recipe, diet.forbidden) is some(food) {
+      return :cannot_eat(diet.person, food)
     }
   }
 

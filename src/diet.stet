@@ -76,7 +76,8 @@ fn foods_made_with(household: Household, parts: Set<FoodId>) -> List<FoodId> {
     any part: FoodId { parts.has(part) and goes_into(household, part, whole) }
   }
 
-  labeled_with(household.catalog, parts) + left_from(household.cookbook.recipes, parts)
+  labeled_with(household.catalog, parts)
+    + left_from(household.catalog, household.cookbook.recipes, parts)
 }
 
 fn labeled_with(catalog: Catalog, parts: Set<FoodId>) -> List<FoodId> {
@@ -102,31 +103,48 @@ fn labeled_with(catalog: Catalog, parts: Set<FoodId>) -> List<FoodId> {
   found
 }
 
-fn left_from(recipes: [Recipe], parts: Set<FoodId>) -> List<FoodId> {
+fn left_from(catalog: Catalog, recipes: [Recipe], parts: Set<FoodId>) -> List<FoodId> {
   claim every recipe in recipes {
     every part: FoodId, whole: FoodId {
-      if parts.has(part) and takes(recipe, part) and leaves(recipe, whole) { result.has(whole) }
+      if parts.has(part) and holds(catalog, recipe, part) and leaves(recipe, whole) {
+        result.has(whole)
+      }
     }
   }
 
   claim every whole in result {
     any recipe in recipes {
-      leaves(recipe, whole) and any need in recipe.needs { parts.has(need.food) }
+      leaves(recipe, whole)
+        and any part: FoodId { parts.has(part) and holds(catalog, recipe, part) }
     }
   }
 
   var found = List<FoodId>()
   for recipe in recipes {
-    if first_forbidden(recipe, parts) is not none { found.append(recipe.leftovers()) }
+    if holds_any(catalog, recipe, parts) { found.append(recipe.leftovers()) }
   }
 
   found
 }
 
-pub fn first_forbidden(recipe: Recipe, forbidden: Set<FoodId>) -> FoodId? {
-  claim (result is none) == every need in recipe.needs { not forbidden.has(need.food) }
+fn holds_any(catalog: Catalog, recipe: Recipe, parts: Set<FoodId>) -> Bool {
+  claim result == any part: FoodId { parts.has(part) and holds(catalog, recipe, part) }
 
-  recipe.needs.first_where(need => forbidden.has(need.food))?.food
+  ingredient_among(recipe, parts) is not none
+    or leftover_labeled_with(catalog, recipe, parts) is not none
+}
+
+pub fn ingredient_among(recipe: Recipe, parts: Set<FoodId>) -> FoodId? {
+  claim (result is none) == every need in recipe.needs { not parts.has(need.food) }
+
+  recipe.needs.first_where(need => parts.has(need.food))?.food
+}
+
+// Only its label counts. The leftover itself may be forbidden by name, or by another recipe.
+pub fn leftover_labeled_with(catalog: Catalog, recipe: Recipe, parts: Set<FoodId>) -> FoodId? {
+  recipe.leaves.first_where(
+    left => catalog.foods[left.food].contains.any(part => parts.has(part))
+  )?.food
 }
 
 // A trail starts at something that the person avoids, and each of its foods goes into the next.
@@ -176,5 +194,5 @@ pub fn can_eat(household: Household, person: Person, recipe: Recipe) -> Bool {
   claim result == is_safe_for(household, person, recipe)
 
   // A trail starts among the forbidden foods, and no step leads out of them.
-  first_forbidden(recipe, forbidden_foods(household, person)) is none
+  not holds_any(household.catalog, recipe, forbidden_foods(household, person))
 }

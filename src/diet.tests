@@ -16,9 +16,12 @@ fn edible_recipes(avoids: Str) -> Text {
     "person Maya; avoids: {avoids}",
     "week; shopping: none; monday: 1 hour, Maya",
   ])
-  forbidden = forbidden_foods(household, household.people[0])
+  edible_in(household)
+}
+
+fn edible_in(household: Household) -> Text {
   household.cookbook.recipes
-    .filter(recipe => first_forbidden(recipe, forbidden) is none)
+    .filter(recipe => can_eat(household, household.people[0], recipe))
     .map(recipe => recipe.name)
     .join(", ")
 }
@@ -40,4 +43,34 @@ test "an allergy counts on whichever line and in whichever place it's written" {
   ])
   maya = household.week.evenings[0].people[0]
   expect not can_eat(household, maya, household.cookbook.recipes[0])
+}
+
+// No ingredient of Skewers is on the satay's label. Grill leaves drippings too.
+fn edible_beside_satay(label: Str, avoids: Str) -> Text {
+  edible_in(household_of([
+    "food peanuts; keeps: forever",
+    "food peanut butter; keeps: forever; contains: peanuts",
+    "food sauce; keeps: 2 days",
+    "food chicken; keeps: 2 days",
+    "food drippings; keeps: 2 days",
+    "food satay; keeps: 2 days; contains: chicken, {label}",
+    "recipe Skewers; takes: 1 min; serves: 2; batch: whole; keeps: 1 day; reheats: 1 min",
+    "; 1 chicken; leaves: 1 cup drippings; leaves: 8 oz satay",
+    "recipe Gravy; takes: 1 min; serves: 1; 1 cup drippings",
+    "recipe Noodles; takes: 1 min; serves: 1; 1 cup peanuts; leaves: 1 cup sauce",
+    "recipe Wraps; takes: 1 min; serves: 1; 8 oz satay",
+    "recipe Grill; takes: 1 min; serves: 1; 1 chicken; leaves: 1 cup drippings",
+    "person Maya; avoids: {avoids}",
+    "week; shopping: none; monday: 1 hour, Maya",
+  ]))
+}
+
+test "a leftover's label reaches its dinner, the spare servings and the other leftovers" {
+  expect edible_beside_satay(each("peanuts", "peanut butter", "sauce"), avoids: "peanuts")
+    == "Grill"
+}
+
+test "avoiding a leftover by name rules out only the dinners that take it" {
+  expect edible_beside_satay("peanuts", avoids: "satay")
+    == "Skewers, Leftover Skewers, Gravy, Noodles, Grill"
 }

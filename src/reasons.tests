@@ -37,3 +37,24 @@ test "an empty cookbook is a reason" {
 }
 
 expect first_few(["A", "B", "C", "D", "E"]) == "A, B, C and 2 more"
+
+test "a leftover's label is the reason if it alone rules the dinner out" {
+  (evening, reason) = each(
+    ("sunday: 1 hour, Maya", "Maya can't eat the satay"),
+    ("sunday: 1 hour, Maya; sunday dinner: Skewers", "Maya can't eat the satay"),
+    ("sunday: 1 hour, Maya, Theo", "Theo can't eat the chicken"),
+    ("sunday: 5 min, Maya", "takes over 5 min"),
+    ("friday: 1 hour, Maya", "not enough usable chicken"),
+  )
+  household = household_of([
+    "allergens; peanuts",
+    "food chicken; aisle: Meat; sold: 1 lb; keeps: 2 days",
+    "food bones; keeps: 2 days",
+    "food satay; keeps: 2 days; contains: peanuts",
+    "recipe Skewers; takes: 20 min; serves: 1; 1 lb chicken; leaves: 1 oz bones; leaves: 8 oz satay",
+    "person Maya; avoids: peanuts",
+    "person Theo; avoids: chicken",
+    "week; shopping: sunday; {evening}",
+  ])
+  expect reasons_for_gap(household, [none], 0) == ["{reason}: Skewers"]
+}
