@@ -369,3 +369,53 @@ test "a dish is served though one with peanuts leaves the same food" with scenar
   )
   expect_result(satay_week("keeps: 3 days", more), CommandResult { stdout })
 }
+
+// Ana has Burgers, which take 2 lb, on Monday and on any other evenings.
+fn beef_week(freezer: [(Int, Str)], others: Str = "") -> Text {
+  expanded([
+    "food ground beef; aisle: Meat; sold: 1 lb; keeps: 2 days; keeps frozen: 4 months",
+    "; thaws: 1 day; keeps thawed: 1 day",
+    "recipe Burgers; takes: 20 minutes; serves: 1; 2 lb ground beef",
+    "person Ana",
+    "pantry",
+    freezer.map(((pounds, date)) => "; {pounds} lb ground beef, frozen, {date}").join(""),
+    "week; starts: 2027-01-10; shopping: Sunday; Monday: 30 minutes, Ana{others}",
+  ])
+}
+
+fn burgers_from(source: Str) -> Text {
+  "Burgers (20 min); for Ana; uses ground beef from the {source}"
+}
+
+test "only the package that fits is thawed, though another is older" with scenarios {
+  stdout = printout(
+    [(1, burgers_from("freezer"))],
+    reminders: "Sun Jan 10  Thaw ground beef (2 lb, pantry, from Sun Dec 20) for Monday",
+  )
+  expect_result(
+    beef_week([(each(1, 5), "bought 2026-12-01"), (2, "bought 2026-12-20")]),
+    CommandResult { stdout },
+  )
+}
+
+test "one large package is thawed for two dinners" with scenarios {
+  stdout = printout(
+    [(1, burgers_from("freezer")), (2, burgers_from("pantry"))],
+    reminders: "Sun Jan 10  Thaw ground beef (4 lb, pantry, from Sun Dec 20) for Monday and Tuesday",
+  )
+  expect_result(
+    beef_week([(2, "bought 2026-12-01"), (4, "bought 2026-12-20")], "; Tuesday: 30 minutes, Ana"),
+    CommandResult { stdout },
+  )
+}
+
+test "a package that's about to expire is thawed ahead of one that fits" with scenarios {
+  stdout = printout(
+    [(1, burgers_from("freezer"))],
+    reminders: "Sun Jan 10  Thaw ground beef (3 lb, pantry, use by Wed Jan 13) for Monday",
+    left_over: "ground beef  1 lb  use by Tue Jan 12",
+  )
+  expect_result(beef_week([(3, "use by 2027-01-13"), (2, "bought 2026-12-20")]), CommandResult {
+    stdout,
+  })
+}
