@@ -1,10 +1,7 @@
 # Notes
 
 ## Open questions
-1. Should the package that fits a dinner best be opened ahead of an older or smaller one? Today that
-   happens only if an evening would otherwise go without. So with 1 lb and 2 lb in the freezer, a
-   dinner of 2 lb thaws both and leaves a pound.
-2. Should "1/2 can" with no "opened" date also be refused if its food has no `keeps opened:`, or isn't
+1. Should "1/2 can" with no "opened" date also be refused if its food has no `keeps opened:`, or isn't
    sold by the single can? Today it's accepted. For rule 9 it counts as opened on the week's first
    day, though it may have been opened sooner. That goes only for the word "can": in the same case,
    "1/2 jar" and "1/2 bunch" count as sealed.
@@ -22,6 +19,8 @@
 7. A typing mistake is reported. It never quietly drops an allergy or a date.
 8. A sealed package isn't counted as spoiled because another was opened.
 9. Part of a can is never taken for a sealed one where that would let us eat it too late.
+10. Choosing what to thaw never leaves a dinner short, or makes us buy or throw out more of that food
+    for the same dinners.
 
 ## Other rules
 - A menu is judged first by the requests that it meets, then by the evenings that it fills, then by
@@ -39,8 +38,13 @@
 - A weekday after `shopping:` is within the week. A trip before the week starts is given by its date.
 - What spoils first is used first, then the freezer, and then the store, unless what's at home is
   needed for an evening that no trip can supply. Only as much as that evening needs is kept back.
-- Of packages that spoil together, the smallest is opened first. Packages are opened or thawed in
+- Of packages that spoil together, the smallest is opened first. Fresh packages are opened in
   another order only if an evening would otherwise go without.
+- In choosing what to thaw, thawed food from the store counts as spoiling too. Fresh food that
+  expires within the week doesn't, but it counts as thrown out for rule 10. Of equally good choices,
+  the one that follows the usual order longest wins.
+- Food at home isn't kept back for an evening with no trip just to spoil less, if the usual order of
+  thawing feeds every evening without that.
 - A "Keep" reminder names food that this order would use, but that a dinner has to leave for a later
   one. There's none if the dinner gets all of that food from the store.
 - Food is bought on the latest trip that will do, and frozen at home only if it wouldn't keep. A

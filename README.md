@@ -109,6 +109,15 @@ leftover by name doesn't rule out the dinner that leaves it.
 **The program only knows the labels and keeping times that you enter.** Peanut butter has peanuts in
 it only if it says `contains: peanuts`. [NOTES.md](NOTES.md) has the finer rules.
 
+## What gets thawed
+Fresh food at home is used first, then the freezer, and then the store. The usual order of thawing is
+what expires first, and then what's smallest. The plan thaws other packages if that leaves less of
+the food to spoil over the week, without buying or throwing out more of it. What's thawed and not
+eaten this week counts as spoiling, and so does what stays frozen with a last day within the week.
+
+**This is exact with up to five frozen packages of a food. With more, the usual order is kept,** so
+the plan is no better and no worse than that. Packages that have already expired aren't counted.
+
 ## How sure is it?
 ### Checked on every run
 The search isn't proved, so each plan has to pass an audit before it's printed. It's proved that a
@@ -141,6 +150,9 @@ print no plan.
 - **The freezer.** What's frozen at home gets a reminder for the day it's bought. Frozen food that's
   used gets one to thaw it, on a day that leaves it ready and within `keeps thawed:` at each of its
   dinners. Every reminder gets a row. The date, amount and wording in that row are only tested.
+- **Choosing what to thaw.** If the usual order can supply some dinners, they're never refused for
+  the choice of what to thaw. That choice buys no more of the food, and throws out no more this
+  week, beyond rounding to under a millionth of a unit. That it spoils the least is only tested.
 - **Other reminders.** A package or a leftover is given a warning by the first evening that wants
   its food after it has spoiled, unless dinners left under a millionth of a unit of it, and never
   while it's good. Leftovers that a later dinner uses are marked to be saved. Getting these onto the
@@ -163,6 +175,8 @@ This covers reading numbers and dates, converting units, the rest of the printed
 - With four generated packages and no trip, a dinner is refused only if no order of opening them
   would do, and a cook who follows the reminders never runs short. With many different packages of
   one food, not every order is tried.
+- With up to five generated frozen packages, a fresh one and a store that sells one size, what's
+  thawed is the best of every way of thawing, and a tie keeps the usual order.
 - Where dinners take whole packages of one size, none is bought that the pantry could have spared.
 - Counting a food in another unit changes only the numbers in a generated week's printout.
 - In a sample file, each character is dropped, doubled, swapped and mistyped, and that's either

@@ -3,7 +3,7 @@ import ./catalog { FoodId }
 import ./cookbook { RecipeId }
 import ./diet { forbidden_foods, ingredient_among, leftover_labeled_with }
 import ./household { Household }
-import ./supply { Flow, supply }
+import ./supply { Flow, usual_supply }
 import ./week { Evening }
 
 pub type Objection =
@@ -58,7 +58,7 @@ fn objection_to(
     if leftovers.has(input.food) { continue }
     var flow = Flow {}
     flow.needed[evening.day] = input.amount
-    _ = supply(
+    _ = usual_supply(
       household.food(input.food),
       household.stock_of(input.food),
       household.week,

@@ -5,6 +5,7 @@ import ./lots { Draw, Lot, Origin, Purchase }
 import ./pantry { Stock }
 import ./quantities { Amount, parts_per_unit }
 import ./reordering { drawn_in_any_order }
+import ./thawing { is_no_worse, with_least_spoiled }
 import ./week { Week }
 
 // How much of one food each day's dinner takes, and how much it leaves.
@@ -20,12 +21,39 @@ type Habit = least_surplus | always(Package)
 
 // `stock` is this food's part of the pantry.
 pub fn supply(food: Food, stock: [Stock], week: Week, flow: Flow) -> List<Lot> {
-  at_home = stock.map(item => Lot.new(:pantry(item, week.first_day()), food.keeping))
-  day_by_day(food, at_home, week.trips, flow) catch _ { rationed(food, at_home, week.trips, flow) }
+  // Choosing what to thaw never leaves a dinner short, or buys or throws out more.
+  claim if usual_supply(food, stock, week, flow) returns baseline {
+    succeeds and is_no_worse(result, baseline.lots)
+  }
+
+  UsualSupply { lots, at_home, is_rationed } = usual_supply(food, stock, week, flow)
+  with_least_spoiled(lots, at_home, reordered => {
+    day_by_day(food, reordered, week.trips, flow) catch _ {
+      // Rationing can put the store ahead of the freezer, so it isn't begun just to spoil less.
+      if not is_rationed { return [] }
+      rationed(food, reordered, week.trips, flow) catch _ { [] }
+    }
+  })
+}
+
+// `at_home` is the pantry before any dinner, in the usual order.
+pub data UsualSupply { lots: List<Lot>, at_home: List<Lot>, is_rationed: Bool }
+
+// Thaws what expires first, and then what's smallest, however well it fits.
+pub fn usual_supply(food: Food, stock: [Stock], week: Week, flow: Flow) -> UsualSupply {
+  var at_home = stock.map(item => Lot.new(:pantry(item, week.first_day()), food.keeping))
+  at_home.sort_by(lot => (lot.last_day() else Int.max_value(), lot.left))
+  var is_rationed = false
+  var supplies = day_by_day(food, at_home, week.trips, flow) catch _ {
+    is_rationed = true
+    rationed(food, at_home, week.trips, flow)
+  }
+
+  UsualSupply { lots: supplies.remove(0), at_home, is_rationed }
 }
 
 // The days that no trip can supply have the first pick of what's at home, and the others follow.
-fn rationed(food: Food, at_home: [Lot], trips: [Day], flow: Flow) -> List<Lot> {
+fn rationed(food: Food, at_home: [Lot], trips: [Day], flow: Flow) -> List<List<Lot>> {
   var first = flow, others = Flow {}
   for day in 0..days_in_week {
     if can_buy_for(food, trips, day) { others.needed[day] = replace(edit first.needed[day], 0) }
@@ -41,15 +69,19 @@ fn without_store(food: Food, at_home: [Lot], flow: Flow) -> List<Lot> {
   }
 }
 
-fn day_by_day(food: Food, at_home: [Lot], trips: [Day], flow: Flow) -> List<Lot> {
-  var best = supply_by(:least_surplus, food, at_home, trips, flow)
-  if food.packages.size < 2 { return best }
-  for package in food.packages {
-    lots = supply_by(:always(package), food, at_home, trips, flow) catch _ { continue }
-    if rank(food, lots) < rank(food, best) { best = lots }
+// A supply for each habit that works, with the best first.
+fn day_by_day(food: Food, at_home: [Lot], trips: [Day], flow: Flow) -> List<List<Lot>> {
+  var supplies: List<List<Lot>> = [supply_by(:least_surplus, food, at_home, trips, flow)]
+  if food.packages.size < 2 or supplies[0].all(lot => lot.origin is not :bought(_)) {
+    return supplies
   }
 
-  best
+  for package in food.packages {
+    supplies.push(supply_by(:always(package), food, at_home, trips, flow) catch _ { continue })
+  }
+
+  supplies.sort_by(lots => rank(food, lots))
+  supplies
 }
 
 // Less waste is better, and then fewer packages.
@@ -104,9 +136,11 @@ fn draw_spare(edit lot: Lot, day: Day, wanted: Amount) -> Amount {
   amount
 }
 
-// The freezer comes last. Before that, what spoils first is used first, and then what's open.
+// What spoils first is used first, and then what's open. The freezer comes last, and its lots tie,
+// so that sorting keeps the order that was chosen for thawing them.
 pub fn urgency(lot: Lot) -> (Bool, Day, Bool, Int) {
-  (is_in_freezer(lot), lot.last_day() else Int.max_value(), lot.draws.is_empty(), lot.left)
+  if is_in_freezer(lot) { return (true, 0, true, 0) }
+  (false, lot.last_day() else Int.max_value(), lot.draws.is_empty(), lot.left)
 }
 
 // The lots at home that a cook would reach for first on that day, but has to leave for later. If

@@ -98,6 +98,35 @@ test "the freezer is used first if only the refrigerator's food will last" {
     == "had 8 for [6]; had 8 frozen for [1]"
 }
 
+const frozen_meat = "keeps: 2 days; thaws: 1 day"
+
+// Frozen packages of so many ounces, oldest first, which all outlast the week.
+fn freezer_of(sizes: [Int]) -> Text {
+  List.filled_by(sizes.size, at => "{sizes[at]} oz it, frozen, use by 2027-02-{10 + at}").join("; ")
+}
+
+test "a package that fits isn't thawed ahead of fresh food, or passed over for the store" {
+  meat = "sold: 2 oz; {frozen_meat}"
+  expect supplied(meat, [0, 2, 0, 0, 0, 0, 0], "{freezer_of([5, 2])}; 1 oz it, use by 2027-03-01")
+    == "had 1 for [1]; had 2 frozen for [1]; had 5 frozen for []"
+  expect supplied(meat, [0, 2, 0, 0, 0, 0, 0], freezer_of([5, 4]))
+    == "had 4 frozen for [1]; had 5 frozen for []"
+}
+
+test "the package that fits is thawed when fresh food has to be kept back" {
+  pantry = "{freezer_of([6, 4])}; 2 oz it, use by 2027-03-01"
+  expect supplied("keeps: 9 days; thaws: 1 day", [0, 4, 0, 0, 1, 0, 1], pantry)
+    == "had 2 for [4, 6]; had 4 frozen for [1]; had 6 frozen for []"
+}
+
+test "the best of five usable packages is thawed, and of six the oldest" {
+  monday = [0, 2, 0, 0, 0, 0, 0]
+  five = "{freezer_of([7, 6, 5, 4, 2])}; 3 oz it, frozen, use by 2027-01-09"
+  expect supplied(frozen_meat, monday, five).contains("had 2 frozen for [1]")
+  expect supplied(frozen_meat, monday, freezer_of([7, 6, 5, 4, 3, 2]))
+    .contains("had 7 frozen for [1]")
+}
+
 test "a need that can't be met is a shortage" {
   fish = "sold: 16 oz; keeps: 1 day"
   expect supplied(fish, [0, 0, 1, 0, 0, 0, 0]) fails Shortage { day: 2 }
