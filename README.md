@@ -117,6 +117,8 @@ eaten this week counts as spoiling, and so does what stays frozen with a last da
 
 **This is exact with up to five frozen packages of a food. With more, the usual order is kept,** so
 the plan is no better and no worse than that. Packages that have already expired aren't counted.
+To stay quick, a long search compares its later menus by the usual order, but the choice is always
+made in full for the menu that's printed.
 
 ## How sure is it?
 ### Checked on every run
@@ -185,4 +187,4 @@ This covers reading numbers and dates, converting units, the rest of the printed
 - In small households the search matches trying every menu, but in a large one it may miss the best
   menu, or a way to fill every evening. A hundred recipes take about half a second, and a thousand
   about two. Thousands of pantry packages of one food are slower: 10,000 took 20 seconds with eight
-  recipes.
+  recipes. A food that has five different frozen packages and is in many recipes adds about a second.

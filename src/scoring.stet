@@ -4,12 +4,17 @@ import ./catalog { FoodId }
 import ./cookbook { RecipeId }
 import ./household { Household }
 import ./plan { Menu, flows_of }
-import ./supply { Flow, supply, waste }
+import ./supply { Flow, supply, usual_supply, waste }
 
 // These are in packages of wasted food. The first favors a short list, and the second favors
 // cooking once to eat twice.
 const cost_of_a_food_to_buy = 0.05
 const reward_for_using_leftovers = 0.25
+
+// Choosing what to thaw can take a hundred times the work of the usual order. So once this many
+// lots of a food have been planned, further menus are judged by that order, which feeds the same
+// dinners. The plan that's printed always makes the choice.
+const max_lots_planned = 10_000
 
 // Lower is better, and an earlier field outweighs all that follow it.
 pub data Score { flaws: Flaws, cost: F64 }
@@ -24,7 +29,11 @@ pub fn Score.beats(self, other: Score) -> Bool {
 pub data Unworkable { day: Day, food: FoodId }
 
 // Menus that differ by a dinner have most of their flows in common, so outcomes are remembered.
-pub type Scorer { outcomes: Map<(FoodId, Flow), Outcome> = Map() }
+pub type Scorer {
+  outcomes: Map<(FoodId, Flow), Outcome> = Map(),
+  lots_planned: Map<FoodId, Int> = Map(),
+}
+
 type Outcome = costs(F64) | short_on(Day)
 
 pub fn Scorer.new() -> Scorer { Scorer {} }
@@ -40,18 +49,30 @@ pub fn Scorer.score(edit self, household: Household, menu: Menu) -> Score {
 }
 
 fn Scorer.cost(edit self, household: Household, food: FoodId, flow: Flow) -> F64 {
-  match @outcomes.get_or_insert_by((food, flow), () => outcome_of(household, food, flow)) {
+  outcome = @outcomes.get_or_insert_by((food, flow), () => {
+    outcome_of(household, food, flow, edit @lots_planned.get_or_insert(food, 0))
+  })
+
+  match outcome {
     :costs(cost) => cost
     :short_on(day) => fail Unworkable { day, food }
   }
 }
 
-fn outcome_of(household: Household, id: FoodId, flow: Flow) -> Outcome {
+fn outcome_of(household: Household, id: FoodId, flow: Flow, edit lots_planned: Int) -> Outcome {
   food = household.food(id)
-  lots = supply(food, household.stock_of(id), household.week, flow) catch shortage {
+  stock = household.stock_of(id)
+  lots = {
+    if lots_planned < max_lots_planned {
+      supply(food, stock, household.week, flow)
+    } else {
+      usual_supply(food, stock, household.week, flow).lots
+    }
+  } catch shortage {
     return :short_on(shortage.day)
   }
 
+  lots_planned += lots.size
   var cost = waste(food, lots)
   if lots.any(lot => lot.origin is :bought(_)) { cost += cost_of_a_food_to_buy }
   if lots.any(lot => lot.origin is :cooked(_, _) and not lot.draws.is_empty()) {

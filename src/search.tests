@@ -52,6 +52,16 @@ test "scarce food goes to a request first, and an evening is left open last" {
   ]) == expected
 }
 
+test "a dinner is judged by the package that will really be thawed for it" {
+  expect dinners([
+    "food beef; aisle: A; sold: 1 lb; keeps: 2 days; thaws: 1 day",
+    "recipe Meatloaf; takes: 10 min; serves: 1; 4 lb beef",
+    "recipe Burgers; takes: 10 min; serves: 1; 2 lb beef",
+    "pantry; 5 lb beef, frozen, use by 2027-03-01; 2 lb beef, frozen, use by 2027-04-01",
+    "week; shopping: sunday; monday: 1 hour, 1 guest",
+  ]) == "Burgers"
+}
+
 // This doesn't ask Choices, or a recipe that it wrongly refused would be missed here too.
 fn may_serve(household: Household, evening: Evening, id: RecipeId) -> Bool {
   recipe = household.recipe(id)

@@ -1,5 +1,6 @@
 #!/bin/sh
-# Plans a week from a very large cookbook, and one with the largest amounts that are accepted.
+# Plans a week from a very large cookbook, one with the largest amounts that are accepted, and one
+# in which every recipe has a choice of five frozen packages.
 set -eu
 
 week() {
@@ -45,3 +46,16 @@ END
 week '1000 guests' > week
 "$PROGRAM" --details banquet week > out
 tr -s ' ' < out | grep -qx 'rice 1000000 g 6999000000 g - 7000000000 g -'
+
+# However long the search, the plan thaws the one package that Monday finishes. Nobody is home on
+# Sunday, whose fresh beef would be used first.
+awk 'BEGIN {
+  print "food beef\n aisle: Meat\n sold: 1 lb\n sold: 3 lb\n keeps: 2 days\n thaws: 1 day"
+  for (r = 0; r < 100; r++) printf "recipe R%d\n takes: 1 min\n serves: 4\n %d oz beef\n", r, 8 + r
+  print "recipe Sliders\n takes: 1 min\n serves: 4\n 1 oz beef"
+  print "pantry\n 1 oz beef, frozen, use by 2027-04-01"
+  for (p = 1; p <= 4; p++) printf " %d oz beef, frozen, use by 2027-03-0%d\n", 10 + 13 * p, p
+}' > freezer
+{ week '4 guests' | grep -v '^ sunday:'; echo ' monday dinner: Sliders'; } > week
+"$PROGRAM" freezer week > out
+grep -q 'Thaw beef (0.06 lb, pantry, use by Thu Apr 1) for Monday' out
