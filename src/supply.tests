@@ -1,4 +1,3 @@
-import arrays
 import random
 import ./household { Household }
 import ./lots { Balance }
@@ -567,17 +566,19 @@ test "the same holds of full freezers, where the usual order is often beaten" {
   set_time_limit(120s)
   var rng = random.new(1), beaten = 0
   for round in 0..1000 {
-    freezer = Freezer {
-      frozen: arrays.map([0; 5], _ => some(any_package(edit rng))),
+    var freezer = Freezer {
+      frozen: [none; 5],
       fresh: if rng.chance(0.5) { any_package(edit rng) } else { none },
       keeps: rng.below(4),
       thaws: rng.below(2),
       keeps_thawed: rng.below(4),
       sold: 1 + rng.below(4),
       first_trip: if rng.chance(0.5) { 0 } else { rng.below(7) },
-      ounces: arrays.map([0; 7], _ => DayNumber(rng.below(7))),
+      ounces: [0; 7],
     }
 
+    for edit pack in freezer.frozen { pack = any_package(edit rng) }
+    for edit ounces in freezer.ounces { ounces = rng.below(7) }
     if freezer.check(["oz", "g", "kg"][round % 3]) { beaten += 1 }
   }
 
