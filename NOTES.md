@@ -64,8 +64,8 @@
 - In the pantry, "3 cans" are three packages if the store sells a can, as "1 can" or as the weight
   that one measures, and "2 1/2 cans" are then two cans and a half one. A line's "opened" date is
   for all of its packages.
-- A `sold:` line is one package, so opening one can of `sold: 4 cans` ages all four. So is "3 jars"
-  in the pantry, of a food that isn't sold by the jar, though it can be written "3 x 1 jar".
+- A `sold:` line is one package, so opening one can of `sold: 4 cans` ages all four. In the pantry,
+  "3 jars" of a food that isn't sold by the jar is one package too, and "3 x 1 jar" is three.
 - `keeps opened: forever` is the same as no such line, so "1/2 can" then needs no "opened" date.
 - When a recipe is scaled, a whole count such as "3 eggs" is rounded up.
 - Printed amounts are rounded to two places unless a kitchen fraction is exact. The sums aren't.
