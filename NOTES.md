@@ -1,10 +1,12 @@
 # Notes
 
 ## Open questions
-1. Should "1/2 can" with no "opened" date also be refused if its food has no `keeps opened:`, or isn't
-   sold by the single can? Today it's accepted. For rule 9 it counts as opened on the week's first
-   day, though it may have been opened sooner. That goes only for the word "can": in the same case,
-   "1/2 jar" and "1/2 bunch" count as sealed.
+1. What should "4 servings Chili" mean if Chili is both a recipe and a food that's measured in
+   servings? Today it's the food, as it always was. The recipe's are then "4 spare servings Chili",
+   and `--next` writes them so.
+2. May `--next` leave the unit of TOTALS where that unit would break rule 11 or 12? A sealed 8 oz of
+   beans that are counted in cans would be "1/2 can", which isn't sealed, and 32 oz would be two
+   packages. Today such a line takes the first unit from `measures:` that reads back the same.
 
 ## Rules that must always hold
 1. Nobody is served what they can't eat, even through leftovers, whether the label is on an
@@ -21,13 +23,21 @@
 9. Part of a can is never taken for a sealed one where that would let us eat it too late.
 10. Choosing what to thaw never leaves a dinner short, or makes us buy or throw out more of that food
     for the same dinners.
+11. What `--next` prints is accepted next week. What it carries plus what it throws out is what was
+    left, to a millionth of a unit.
+12. Carrying food over never changes its last day, sealed or once opened, or who can eat it.
+13. What we've eaten lately never costs a request, leaves an evening open or causes a repeat.
 
 ## Other rules
 - A menu is judged first by the requests that it meets, then by the evenings that it fills, then by
   how seldom it repeats a recipe, and then by its waste. So a recipe is repeated only for lack of
   another.
 - Waste is counted in packages, as there are no prices, and what keeps past the week counts for less.
-  A shorter shopping list and a dinner made from leftovers each count a little in a menu's favor.
+  A shorter shopping list and a dinner made from this week's leftovers each count a little in a
+  menu's favor. Leftovers from the pantry count only for the waste that eating them saves.
+- Each cooking of a recipe that we last ate in the 7 days before the week counts as half a package
+  wasted, and in the 7 days before those as a quarter.
+- Under `eaten`, "Leftover Chili" is accepted and ignored, and a line that's there twice counts once.
 - If no dinner fits an evening, no rule is bent. The other evenings are planned, that one is left
   open with the reasons, and the command exits with 1.
 - A request that can't be met leaves its evening open. A request overrides `skip:`.
@@ -53,6 +63,8 @@
   trip. Thawed food is used on the day it's ready, and keeps longer only with `keeps thawed:`. Frozen
   food with no `keeps frozen:` or "use by" date doesn't spoil in the freezer.
 - In the freezer, `keeps:` doesn't apply, and `keeps opened:` starts again when the food is thawed.
+- Pantry food that says "thawed" is open, and is used like fresh food, also in choosing what to thaw.
+  Its `keeps frozen:` counts from the earliest of its dates.
 - The last day of a keeping time counts as good. What is bought or cooked on Sunday and keeps 2 days
   may be eaten at Tuesday's dinner, and food may be used on its "use by" date.
 - Where several keeping times apply, the first to end counts. A month is 30 days, and a year 365.
@@ -66,12 +78,22 @@
   for all of its packages.
 - A `sold:` line is one package, so opening one can of `sold: 4 cans` ages all four. In the pantry,
   "3 jars" of a food that isn't sold by the jar is one package too, and "3 x 1 jar" is three.
+- "1/2 can" with no "opened" date is accepted if its food has no `keeps opened:`, or isn't sold by the
+  single can. It counts as opened on the week's first day. That goes only for the word "can": in the
+  same case, "1/2 jar" and "1/2 bunch" count as sealed.
 - `keeps opened: forever` is the same as no such line, so "1/2 can" then needs no "opened" date.
 - When a recipe is scaled, a whole count such as "3 eggs" is rounded up.
 - Printed amounts are rounded to two places unless a kitchen fraction is exact. The sums aren't.
   What would round to nothing is "a trace". But if converting units leaves under a millionth of a
   unit in a package that dinners have used up, it counts as finished.
 - "Left over" lists what spoils by the end of next week, and `--details` has the rest.
+- In `--next`, a simple fraction has a denominator of up to 100. Any other amount is the shortest
+  decimal that reads back the same. What keeps forever comes last among its food's packages.
+- Where opening a can changes no last day, `--next` leaves "3 cans" as it was written until a dinner
+  opens one. Only that one gains "opened".
+- `--next` writes "1 head of lettuce" if "1 head lettuce" would be another food, and starts a new line
+  after 10,000 packages. If no pantry could hold what's left, as with over a million units of a food,
+  it prints nothing and exits with 2.
 - The cook is warned off spoiled food on the first evening that takes more of that food.
 - The first mistake in the files stops the run, and is reported with its file and line. Naming a
   file twice is a mistake too.
