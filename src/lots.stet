@@ -44,7 +44,9 @@ spec fn supplied(origin: Origin) -> Int {
 
 spec fn has_arrived(origin: Origin, day: Int) -> Bool {
   match origin {
-    :pantry(stock, first_day) => day >= first_day and day >= (stock.history.since else day)
+    :pantry(stock, first_day) => day >= first_day
+      and day >= (stock.history.since else day)
+      and day >= (stock.history.thawed else day)
     :bought(purchase) => day >= purchase.day
     :cooked(cooked_on, _) => day > cooked_on
   }
@@ -67,6 +69,8 @@ spec fn is_still_good(origin: Origin, keeping: Keeping, first_use: Int, day: Int
       is_dated_well
         and if history.is_frozen {
           keeps_from_freezer(keeping, had_by, first_use, day)
+        } else if history.thawed is some(ready) {
+          keeps_from_freezer(keeping, min(had_by, ready), ready, day)
         } else {
           keeps_unfrozen(keeping, had_by, opened, day)
         }
@@ -92,8 +96,10 @@ spec fn keeps_from_freezer(keeping: Keeping, since: Int, first_use: Int, day: In
 }
 
 spec fn lasts_open(origin: Origin, keeping: Keeping, from: Int, to: Int) -> Bool {
+  is_thawed =
+    origin.is_frozen() or (origin is :pantry(stock, _) and stock.history.thawed is not none)
   is_within(keeping.opened, from, to)
-    and is_within(if origin.is_frozen() { keeping.thawed } else { keeping.fresh }, from, to)
+    and is_within(if is_thawed { keeping.thawed } else { keeping.fresh }, from, to)
 }
 
 // Food that's frozen at home has to stay in for a night, or it would just be sitting in the fridge.
@@ -145,7 +151,10 @@ pub fn Origin.is_frozen(self) -> Bool {
 // The first day on which it can be cooked, or else taken out of the freezer.
 fn Origin.first_day(self) -> Day {
   match self {
-    :pantry(stock, first_day) => max(first_day, stock.history.since else first_day)
+    :pantry(stock, first_day) => {
+      History { since, thawed, .. } = stock.history
+      max(first_day, max(since else first_day, thawed else first_day))
+    }
     :bought(purchase) => if purchase.is_frozen_at_home { purchase.day + 1 } else { purchase.day }
     :cooked(day, _) => day + 1
   }
@@ -178,7 +187,9 @@ pub fn Lot.last_day(self) -> Day? {
   // Until it's opened, a package with only a "use by" date is good through that date.
   claim if @draws.size == 0 and @origin is :pantry(stock, _) {
     history = stock.history
-    if history.since is none and history.opened is none { result == history.use_by }
+    if history.since is none and history.opened is none and history.thawed is none {
+      result == history.use_by
+    }
   }
 
   @last_day_if_first_used(@first_use())
@@ -196,10 +207,11 @@ fn Lot.last_day_if_first_used(self, first_use: Day?) -> Day? {
   history = @origin.history()
   opened = earlier(history.opened, first_use)
   start = earlier(history.since, opened)
-  (since_start, since_use) = if history.is_frozen {
+  (since_start, since_use) = if history.is_frozen or history.thawed is not none {
+    ready = if history.is_frozen { first_use } else { history.thawed }
     (
-      end_of(@keeping.frozen, start),
-      earlier(end_of(@keeping.opened, first_use), end_of(@keeping.thawed, first_use)),
+      end_of(@keeping.frozen, earlier(start, ready)),
+      earlier(end_of(@keeping.opened, ready), end_of(@keeping.thawed, ready)),
     )
   } else {
     (end_of(@keeping.fresh, start), end_of(@keeping.opened, opened))

@@ -83,3 +83,25 @@ test "frozen food needs time to thaw, and then keeps only as thawed food does" {
   expect lot.draw(4, 1) == 1
   expect lot.usable_days() == [4, 5] and lot.thaw_day() == 2
 }
+
+test "thawed food keeps from the evening that it was ready, and \"keeps\" doesn't apply" {
+  (times, notes, last_day) = each(
+    ("", "", -1),
+    ("; keeps thawed: 4 days", "", 3),
+    ("; keeps thawed: 4 days", ", bought 2026-12-01", 3),
+    ("; keeps thawed: 4 days", ", use by 2027-01-11", 1),
+    ("; keeps thawed: 4 days; keeps opened: 3 days", ", opened 2026-12-01", 2),
+    ("; keeps thawed: 4 days; keeps opened: 3 days", ", opened 2027-01-10", 2),
+    ("; keeps thawed: 4 days; keeps frozen: 30 days", ", cooked 2026-12-12", 1),
+    ("; keeps thawed: 4 days; keeps frozen: 2 days", "", 1),
+  )
+  household = household_of([
+    "food beef; keeps: 1 day; thaws: 2 days{times}",
+    "pantry; 1 lb beef, thawed 2027-01-09{notes}",
+    "week; shopping: none; monday: 1 hour, 1 guest",
+  ])
+  var lot = Lot.new(:pantry(household.pantry[0], 0), household.catalog.foods[0].keeping)
+  expect lot.usable_days() == List.filled_by(last_day + 1, day => day)
+  _ = lot.draw(0, 1)
+  expect lot.last_day() == last_day and lot.thaw_day() is none
+}

@@ -419,3 +419,15 @@ test "a package that's about to expire is thawed ahead of one that fits" with sc
     stdout,
   })
 }
+
+test "thawed ham is served without thawing, and is told apart once it's too old" with scenarios {
+  ham = "sold: 16 oz; keeps: 5 days; thaws: 1 day; keeps thawed: 1 day"
+  expect_ham_plan(
+    ham_week("16 oz ham, thawed 2027-01-09; 8 oz ham, frozen", ["Sunday", "Monday"], ham),
+    [(0, "pantry"), (1, "freezer")],
+    reminders: "Sun Jan 10  Thaw ham (8 oz, pantry) for Monday\n"
+      + "Mon Jan 11  Don't use the old ham (8 oz, pantry, thawed Sat Jan 9): "
+      + "its last day was Sun Jan 10",
+    left_over: "ham  8 oz  use by Sun Jan 10",
+  )
+}

@@ -8,13 +8,17 @@ import ./quantities { Invalid, PositiveAmount, max_amount }
 // One package or container, which is opened or thawed as a whole.
 pub data Stock { food: FoodId, amount: PositiveAmount, history: History }
 
-// `since` is the day on which the food was bought or cooked.
+// `since` is the day on which the food was bought or cooked. `thawed` is the evening on which it
+// was ready, if it left the freezer before this week's plan.
 pub data History {
   since: Day? = none,
   opened: Day? = none,
+  thawed: Day? = none,
   use_by: Day? = none,
   is_frozen: Bool = false,
 }
+
+pub fn History.is_sealed(self) -> Bool { @opened is none and @thawed is none }
 
 // Each package is followed separately, so a slip such as "99999999 x" has to be refused.
 type PackageCount = Int where 1 <= it <= 10_000
@@ -23,6 +27,7 @@ spec fn is_dated_enough(stock: Stock, foods: [Food]) -> Bool {
   history = stock.history
   food = foods.get(Int(stock.food)) else return false
   history.since is not none
+    or history.thawed is not none
     or history.use_by is not none
     or if history.is_frozen { food.keeping.frozen is none } else { food.keeping.fresh is none }
 }
@@ -68,9 +73,19 @@ fn read_entry(line: Line, calendar: Calendar, edit catalog: Catalog) -> List<Sto
 
   food = catalog.foods[portion.food]
   if history.is_frozen { food.check_can_freeze(line) }
+  if history.thawed is not none {
+    if history.is_frozen {
+      fail line.mistake("food can't be both \"frozen\" and \"thawed\"")
+    }
+
+    if food.keeping.thawing is none {
+      fail line.mistake("\"{food.name}\" has no \"thaws:\" line, so it can't be \"thawed\"")
+    }
+  }
+
   whole = counted_size(portion, food)
   has_undated_part =
-    not portion.written.is_whole() and history.opened is none and not history.is_frozen
+    not portion.written.is_whole() and history.is_sealed() and not history.is_frozen
   if has_undated_part and whole is not none and food.keeping.opened is not none {
     fail line.mistake(
       "part of a package isn't sealed, so put the open package on its own line, "
@@ -79,7 +94,7 @@ fn read_entry(line: Line, calendar: Calendar, edit catalog: Catalog) -> List<Sto
   }
 
   keeping_time = if history.is_frozen { food.keeping.frozen } else { food.keeping.fresh }
-  if keeping_time is not none and history.since is none and history.use_by is none {
+  if keeping_time is not none and (history.since else history.thawed else history.use_by) is none {
     fail line.mistake(
       "\"{food.name}\" can spoil, so add a \"use by\", \"bought\" or \"cooked\" date"
     )
@@ -109,7 +124,7 @@ fn read_packages(text: Str, edit catalog: Catalog) -> (PackageCount, Portion) {
 // Whether opening or thawing one of a line's packages can make it spoil before the rest.
 fn can_age_apart(keeping: Keeping, history: History) -> Bool {
   if keeping.opened is not none or history.is_frozen { return true }
-  if history.since is not none or history.opened is not none { return false }
+  if history.since is not none or not history.is_sealed() { return false }
 
   // Then "keeps" starts at the dinner that opens the package, which is on day 0 at the earliest.
   keeping.fresh is some(days) and history.use_by is some(use_by) and days < use_by
@@ -157,9 +172,11 @@ fn History.add_note(edit self, note: Str, calendar: Calendar) {
   edit slot = match label {
     "bought" | "cooked" => @since
     "opened" => @opened
+    "thawed" => @thawed
     "use by" => @use_by
     else => fail Invalid {
-      message: "expected frozen, or a date after bought, cooked, opened or use by, not \"{note}\"",
+      message: "expected frozen, or a date after bought, cooked, opened, thawed or use by, "
+        + "not \"{note}\"",
     }
   }
 

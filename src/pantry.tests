@@ -64,6 +64,16 @@ test "frozen food that can spoil needs just one date" {
   expect read("1 lb peas")[0].history == History {}
 }
 
+test "thawed food needs no other date, even as part of a can" {
+  expect read("1 lb beef, Thawed 2027-01-10")[0].history == History { thawed: 0 }
+  household = household_of([
+    "food juice; aisle: A; sold: 1 can; keeps: 9 days; keeps opened: 3 days; thaws: 1 day",
+    "pantry; 1/2 can juice, thawed 2027-01-09",
+    "week; shopping: none; monday: 1 hour, 1 guest",
+  ])
+  expect household.pantry.map(stock => stock.history) == [History { thawed: -1 }]
+}
+
 test "a line is one package unless it counts them" {
   expect sizes("2 lb beef, frozen") == [2.0]
   expect sizes("2 x 1 lb beef, frozen") == [1.0, 1.0]
@@ -93,6 +103,12 @@ test "a mistake in the pantry is reported at its line" {
     "1 lb beef, use by: 2027-01-11",
     "1 can beans, opened",
     "1 can beans, frozen",
+    "1 lb beef, frozen, thawed 2027-01-09",
+    "1 lb beef, thawed 2027-01-09, frozen",
+    "1 lb beef, thawed 2027-01-11",
+    "1 lb beef, thawed 2027-01-08, thawed 2027-01-09",
+    "1 lb beef, bought 2027-01-09, thawed",
+    "1 can beans, thawed 2027-01-09",
     "0 x 1 can beans",
     "10001 cans beans",
     "2 x 1000000 lb beef, frozen",

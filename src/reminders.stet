@@ -207,7 +207,7 @@ fn Reminder.of(chore: Chore, food: Food, lot: Lot, calendar: Calendar) -> Remind
 
 // Packages with the same dates keep for different times once dinners have opened or thawed them.
 fn state_text(lot: Lot, calendar: Calendar) -> Text {
-  was_sealed = lot.origin is :pantry(stock, _) and stock.history.opened is none
+  was_sealed = lot.origin is :pantry(stock, _) and stock.history.is_sealed()
   match lot.first_use() {
     some(day) if lot.origin.is_frozen() => ", thawed for {calendar.weekday(day)}"
     some(day) if was_sealed => ", opened for {calendar.weekday(day)}"

@@ -18,6 +18,7 @@ fn pantry_text(calendar: Calendar, history: History) -> Text {
     text.add(", opened {calendar.text(day)}")
   }
 
+  if history.thawed is some(day) { text.add(", thawed {calendar.text(day)}") }
   if history.use_by is some(day) { text.add(", use by {calendar.text(day)}") }
   text
 }
