@@ -131,20 +131,28 @@ pub spec fn Catalog.has_all_listed(self, section: Section, label: Str, foods: [F
 
 // Reads text such as "2 onions" or "1/2 cup of rice".
 pub fn Catalog.portion(edit self, text: Str, purpose: Purpose) -> Portion {
-  (number, rest) = leading_number(text) else fail Invalid {
+  (_, rest) = leading_number(text) else fail Invalid {
     message: "expected an amount and a food, such as 2 cups rice, not \"{text}\"",
   }
 
+  (food, written) = @food_in(text)
+    else fail Invalid { message: "no \"food\" section matches \"{rest}\"" }
+  Portion { food, amount: @foods[food].measures.amount(written, purpose), written }
+}
+
+// The food that such a text names, and its quantity, whether or not that unit converts.
+pub fn Catalog.food_in(self, text: Str) -> (FoodId, Quantity)? {
+  (number, rest) = try leading_number(text)
   words = rest.words().list()
   for unit_words in 0..min(words.size, 3) {
     written = Quantity.of(number, words[..unit_words].join(" ")) else continue
     name = names.key(words[unit_words..].join(" "))
     food = @by_name.get(names.noun_key(name.trim_prefix("of "))) else continue
     if @foods[food].kind is :allergen { continue }
-    return Portion { food, amount: @foods[food].measures.amount(written, purpose), written }
+    return (food, written)
   }
 
-  fail Invalid { message: "no \"food\" section matches \"{rest}\"" }
+  none
 }
 
 fn read_food(section: Section) -> Food {

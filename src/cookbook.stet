@@ -18,6 +18,7 @@ pub data Recipe {
   cooking: Cooking,
   needs: List<Portion>,
   leaves: List<Portion> = [],
+  is_reheated: Bool = false,
 }
 
 // A roast can't be scaled, so it's cooked whole, and what nobody eats becomes the food `servings`.
@@ -150,6 +151,14 @@ pub fn Cookbook.find(self, name: Line) -> RecipeId {
   @by_name.get(names.key(name.text)) else fail name.mistake("no recipe is called \"{name.text}\"")
 }
 
+pub fn Cookbook.has(self, name: Str) -> Bool { @by_name.has(names.key(name)) }
+
+// The food that a dish's spare servings are, if its recipe has a "reheats" line.
+pub fn Cookbook.servings_to_reheat(self, dish: Str) -> FoodId? {
+  recipe = @recipes[try @by_name.get(names.key(reheated_name(dish)))]
+  if recipe.is_reheated { recipe.needs[0].food } else { none }
+}
+
 fn read_recipe(section: Section, edit catalog: Catalog) -> Recipe {
   // An ingredient or a leftover that was dropped could take an allergy with it.
   claim if succeeds { result.needs.size == section.entries.size }
@@ -220,16 +229,19 @@ fn read_cooking(section: Section, edit catalog: Catalog) -> Cooking {
   :whole_batches(catalog.add(servings))
 }
 
-fn one_serving() -> Quantity { Quantity.of(1.0, "serving") else panic("a word is a unit") }
+pub fn one_serving() -> Quantity { Quantity.of(1.0, "serving") else panic("a word is a unit") }
+
+fn reheated_name(dish: Str) -> Text { "Leftover {dish}" }
 
 // A night of leftovers is an ordinary recipe, so that every rule covers it too.
 fn reheated(original: Recipe, reheats: Line) -> Recipe {
   :whole_batches(servings) = original.cooking else panic("only a whole batch may say reheats")
   Recipe {
-    name: "Leftover {original.name}",
+    name: reheated_name(original.name),
     minutes: reheats.read(text => read_minutes(text)),
     serves: 1,
     cooking: :scaled,
     needs: [Portion { food: servings, amount: parts_per_unit, written: one_serving() }],
+    is_reheated: true,
   }
 }

@@ -26,7 +26,7 @@ pub fn Household.read(sources: [Source]) -> Household {
   }
 
   week = Week.read(first, people, cookbook)
-  pantry = read_pantry(found, week.calendar, edit catalog)
+  pantry = read_pantry(found, week.calendar, cookbook, edit catalog)
   Household { catalog, cookbook, people, pantry, week }
 }
 

@@ -431,3 +431,40 @@ test "thawed ham is served without thawing, and is told apart once it's too old"
     left_over: "ham  8 oz  use by Sun Jan 10",
   )
 }
+
+const ground_beef = "food ground beef; aisle: Meat; sold: 1 lb; keeps: 2 days"
+  + "; keeps frozen: 4 months; thaws: 1 day; keeps thawed: 1 day"
+
+const chili = "recipe Chili; takes: 1 hour; serves: 6; batch: whole; keeps: 3 days"
+  + "; reheats: 10 minutes; 1 1/2 lb ground beef"
+
+const leftover_chili_plan = """
+  DINNERS
+  Sun Jan 17  Nobody is home
+  Mon Jan 18  Nobody is home
+  Tue Jan 19  Leftover Chili (10 min)
+                for Ana and Ben
+                uses Chili from the pantry
+  Wed Jan 20  Nobody is home
+  Thu Jan 21  Nobody is home
+  Fri Jan 22  Nobody is home
+  Sat Jan 23  Nobody is home
+
+  REMINDERS
+  Nothing to thaw
+
+  LEFT OVER
+  Chili  2 servings  use by Tue Jan 19
+
+  """
+
+test "last Saturday's chili is reheated without being cooked this week" with scenarios {
+  home = expanded([
+    ground_beef,
+    chili,
+    "person Ana\nperson Ben",
+    "week; starts: 2027-01-17; shopping: none; Tuesday: 15 minutes, everyone",
+    "pantry; 4 servings Chili, cooked 2027-01-16",
+  ])
+  expect_result(home, CommandResult { stdout: leftover_chili_plan })
+}

@@ -135,6 +135,9 @@ fn start_section(line: Line) -> Section {
 
 fn Section.add(edit self, line: Line) {
   (label, some(value)) = line.text.cut(':') else return @entries.push(line)
+
+  // Spare servings go by their recipe's name, which can have a colon.
+  if @kind is :pantry and names.key(label).contains("serving") { return @entries.push(line) }
   if value.is_blank() { fail line.mistake("something is missing after the colon") }
   @fields.push(Field { label: names.key(label), value: Line { ..line, text: value.trim() } })
 }

@@ -1,9 +1,11 @@
 // What's already in the cupboard, the refrigerator and the freezer.
 import ./calendar { Calendar, Day, read_date }
 import ./catalog { Catalog, Food, FoodId, Keeping, Portion }
+import ./cookbook { Cookbook }
 import ./names
 import ./outline { Line, Section }
 import ./quantities { Invalid, PositiveAmount, max_amount }
+import ./servings { read_servings }
 
 // One package or container, which is opened or thawed as a whole.
 pub data Stock { food: FoodId, amount: PositiveAmount, history: History }
@@ -16,6 +18,7 @@ pub data History {
   thawed: Day? = none,
   use_by: Day? = none,
   is_frozen: Bool = false,
+  is_cooked: Bool = false,
 }
 
 pub fn History.is_sealed(self) -> Bool { @opened is none and @thawed is none }
@@ -32,7 +35,12 @@ spec fn is_dated_enough(stock: Stock, foods: [Food]) -> Bool {
     or if history.is_frozen { food.keeping.frozen is none } else { food.keeping.fresh is none }
 }
 
-pub fn read_pantry(sections: [Section], calendar: Calendar, edit catalog: Catalog) -> List<Stock> {
+pub fn read_pantry(
+  sections: [Section],
+  calendar: Calendar,
+  cookbook: Cookbook,
+  edit catalog: Catalog,
+) -> List<Stock> {
   // Nothing that can spoil gets in without a date, which would let it keep forever.
   claim if succeeds {
     every stock in result { is_dated_enough(stock, catalog.foods) }
@@ -43,7 +51,7 @@ pub fn read_pantry(sections: [Section], calendar: Calendar, edit catalog: Catalo
     if section.kind is not :pantry { continue }
     section.allow_only([], has_entries: true)
     for line in section.entries {
-      for stock in read_entry(line, calendar, edit catalog) {
+      for stock in read_entry(line, calendar, cookbook, edit catalog) {
         edit total = totals.get_or_insert(stock.food, 0)
         total += stock.amount
         if total > max_amount {
@@ -59,30 +67,25 @@ pub fn read_pantry(sections: [Section], calendar: Calendar, edit catalog: Catalo
 }
 
 // Reads a line such as "2 x 1 lb ground beef, frozen, bought 2026-12-20".
-fn read_entry(line: Line, calendar: Calendar, edit catalog: Catalog) -> List<Stock> {
+fn read_entry(
+  line: Line,
+  calendar: Calendar,
+  cookbook: Cookbook,
+  edit catalog: Catalog,
+) -> List<Stock> {
   claim if succeeds {
     every stock in result { is_dated_enough(stock, catalog.foods) }
   }
 
-  items = line.items()
-  (copies, portion) = items[0].read(text => read_packages(text, edit catalog))
+  (copies, rest) = line.read(text => leading_copies(text))
+  (portion, notes) = read_portion(Line { ..line, text: rest }, cookbook, edit catalog)
   var history = History {}
-  for item in items[1..] {
-    item.read(text => history.add_note(names.key(text), calendar))
+  for note in notes {
+    note.read(text => history.add_note(names.key(text), calendar))
   }
 
   food = catalog.foods[portion.food]
-  if history.is_frozen { food.check_can_freeze(line) }
-  if history.thawed is not none {
-    if history.is_frozen {
-      fail line.mistake("food can't be both \"frozen\" and \"thawed\"")
-    }
-
-    if food.keeping.thawing is none {
-      fail line.mistake("\"{food.name}\" has no \"thaws:\" line, so it can't be \"thawed\"")
-    }
-  }
-
+  history.check_suits(food, line)
   whole = counted_size(portion, food)
   has_undated_part =
     not portion.written.is_whole() and history.is_sealed() and not history.is_frozen
@@ -111,14 +114,38 @@ fn read_entry(line: Line, calendar: Calendar, edit catalog: Catalog) -> List<Sto
   })
 }
 
-fn read_packages(text: Str, edit catalog: Catalog) -> (PackageCount, Portion) {
-  (before, after) = text.replace(" × ", " x ").replace(" X ", " x ").cut_text(" x ")
-  if after is some(rest) and before.parse_digits(10) is some(number) {
-    copies = PackageCount.of(number) else fail Invalid { message: "expected 1 to 10,000 packages" }
-    return (copies, catalog.portion(rest, :supplied))
+fn leading_copies(text: Str) -> (PackageCount, Text) {
+  (count, some(after)) = text.cut(' ') else return (1, text)
+  ("x" | "X" | "×", some(rest)) = after.cut(' ') else return (1, text)
+  number = count.parse_digits(10) else return (1, text)
+  (PackageCount.of(number) else fail Invalid { message: "expected 1 to 10,000 packages" }, rest)
+}
+
+// Returns it with the notes that follow it.
+fn read_portion(line: Line, cookbook: Cookbook, edit catalog: Catalog) -> (Portion, List<Line>) {
+  if read_servings(line, cookbook, edit catalog) is some(servings) { return servings }
+  var items = line.items()
+  first = items.remove(0)
+  (first.read(text => catalog.portion(text, :supplied)), items)
+}
+
+fn History.check_suits(self, food: Food, line: Line) {
+  if food.kind is :servings {
+    if not @is_cooked { fail line.mistake("spare servings need a \"cooked\" date") }
+    if @is_frozen or @thawed is not none {
+      fail line.mistake("spare servings can't be frozen or thawed")
+    }
   }
 
-  (1, catalog.portion(text, :supplied))
+  if @is_frozen { food.check_can_freeze(line) }
+  if @thawed is none { return }
+  if @is_frozen {
+    fail line.mistake("food can't be both \"frozen\" and \"thawed\"")
+  }
+
+  if food.keeping.thawing is none {
+    fail line.mistake("\"{food.name}\" has no \"thaws:\" line, so it can't be \"thawed\"")
+  }
 }
 
 // Whether opening or thawing one of a line's packages can make it spoil before the rest.
@@ -192,5 +219,8 @@ fn History.add_note(edit self, note: Str, calendar: Calendar) {
   slot = day
 
   // What was cooked at home has never been sealed.
-  if label == "cooked" { @add_note("opened {date else ""}", calendar) }
+  if label == "cooked" {
+    @is_cooked = true
+    @add_note("opened {date else ""}", calendar)
+  }
 }

@@ -45,7 +45,8 @@ const foods = """
 fn read(line: Str) -> List<Stock> {
   found = sections(Source { name: "f", text: "pantry\n  {line}\n{foods}" })
   var catalog = Catalog.new(found)
-  read_pantry(found, Calendar { start: read_date("2027-01-10") }, edit catalog)
+  cookbook = Cookbook.new(found, edit catalog)
+  read_pantry(found, Calendar { start: read_date("2027-01-10") }, cookbook, edit catalog)
 }
 
 fn sizes(line: Str) -> List<F64> {

@@ -147,6 +147,8 @@ fn Measures.in_main_units(self, quantity: Quantity) -> F64? {
   quantity.number * quantity.unit.size * rate.main_units
 }
 
+pub fn Measures.converts(self, quantity: Quantity) -> Bool { @in_main_units(quantity) is not none }
+
 // Records a fact such as "1 head = 10 cloves".
 pub fn Measures.equate(edit self, left: Quantity, right: Quantity) {
   @adopt_if_first(left.unit)
