@@ -1,6 +1,7 @@
 // Everything that the parent entered, read from any number of files.
 import ./catalog { Catalog, Food, FoodId }
 import ./cookbook { Cookbook, Recipe, RecipeId }
+import ./eaten { Dinner, read_eaten }
 import ./outline { Mistake, Source, sections }
 import ./pantry { Stock, read_pantry }
 import ./week { Person, Week, read_people }
@@ -11,6 +12,7 @@ pub data Household {
   people: List<Person>,
   pantry: List<Stock>,
   week: Week,
+  eaten: List<Dinner>,
 }
 
 pub fn Household.read(sources: [Source]) -> Household {
@@ -27,7 +29,8 @@ pub fn Household.read(sources: [Source]) -> Household {
 
   week = Week.read(first, people, cookbook)
   pantry = read_pantry(found, week.calendar, cookbook, edit catalog)
-  Household { catalog, cookbook, people, pantry, week }
+  eaten = read_eaten(found, week.calendar, cookbook)
+  Household { catalog, cookbook, people, pantry, week, eaten }
 }
 
 pub fn Household.food(self, id: FoodId) -> read Food { @catalog.foods[id] }

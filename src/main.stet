@@ -9,7 +9,8 @@ import ./report { report }
 import ./search { best_menu }
 
 // Plans a week of dinners, and prints the menu, a shopping list and reminders. The files hold your
-// foods, recipes, people, pantry and week, in any order. README.md says how to write them.
+// foods, recipes, people, pantry, week and recent dinners, in any order. README.md says how to
+// write them.
 data Options {
   files: Files,
   details: Bool,  // also print each dinner's ingredients, and each food's totals

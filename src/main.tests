@@ -465,6 +465,7 @@ test "last Saturday's chili is reheated without being cooked this week" with sce
     "person Ana\nperson Ben",
     "week; starts: 2027-01-17; shopping: none; Tuesday: 15 minutes, everyone",
     "pantry; 4 servings Chili, cooked 2027-01-16",
+    "eaten; 2027-01-16: Chili",
   ])
   expect_result(home, CommandResult { stdout: leftover_chili_plan })
 }

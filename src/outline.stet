@@ -31,7 +31,7 @@ spec fn has_each_part(items: [Line], line: Line) -> Bool {
   }
 }
 
-pub type Kind = allergens | food | recipe | person | guest | pantry | week
+pub type Kind = allergens | food | recipe | person | guest | pantry | week | eaten
 
 fn Kind.is_named(self) -> Bool { self is :food | :recipe | :person | :guest }
 

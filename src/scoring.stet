@@ -1,5 +1,5 @@
 // How good a menu is.
-import ./calendar { Day }
+import ./calendar { Day, days_in_week }
 import ./catalog { FoodId }
 import ./cookbook { RecipeId }
 import ./household { Household }
@@ -10,6 +10,10 @@ import ./supply { Flow, supply, usual_supply, waste }
 // cooking once to eat twice.
 const cost_of_a_food_to_buy = 0.05
 const reward_for_using_leftovers = 0.25
+
+// These steer away from recent dinners, and are in packages too.
+const cost_if_eaten_last_week = 0.5
+const cost_if_eaten_the_week_before = 0.25
 
 // Choosing what to thaw can take a hundred times the work of the usual order. So once this many
 // lots of a food have been planned, further menus are judged by that order, which feeds the same
@@ -45,7 +49,16 @@ pub fn Scorer.score(edit self, household: Household, menu: Menu) -> Score {
     cost += @cost(household, food, flow) - @cost(household, food, Flow {})
   }
 
+  for dinner in menu {
+    cost += cost_of_eating_again(household, dinner else continue)
+  }
+
   Score { flaws: flaws_of(household, menu), cost }
+}
+
+fn cost_of_eating_again(household: Household, recipe: RecipeId) -> F64 {
+  last = household.eaten.last_where(dinner => dinner.recipe == recipe) else return 0.0
+  if last.day >= -days_in_week { cost_if_eaten_last_week } else { cost_if_eaten_the_week_before }
 }
 
 fn Scorer.cost(edit self, household: Household, food: FoodId, flow: Flow) -> F64 {

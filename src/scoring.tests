@@ -63,3 +63,22 @@ test "a dinner made from leftovers counts for more than the waste that it saves"
   menu: Menu = [recipe_id(household, "Roast"), recipe_id(household, "Tacos")]
   expect scorer.score(household, menu).cost < 0.0
 }
+
+test "a recipe costs half a package or a quarter, by when it was last eaten" {
+  (eaten, extra) = each(
+    ("2027-01-09: Tacos", 0.5),
+    ("2027-01-03: Tacos", 0.5),
+    ("2027-01-02: Tacos", 0.25),
+    ("2026-12-27: Tacos", 0.25),
+    ("2026-12-26: Tacos", 0.0),
+    ("2027-01-09: Pasta", 0.0),
+    ("2027-01-09: Tacos; 2027-01-08: Tacos; 2027-01-01: Tacos", 0.5),
+    ("2027-01-09: Tacos; 2027-01-01: Curry", 0.75),
+  )
+  expect score(["Tacos", "Curry", ""], "\neaten; {eaten}").cost == cost_of_a_food_to_buy + extra
+}
+
+test "a recent dinner beats a repeat or no dinner" {
+  eaten = "\neaten; 2027-01-09: Pasta"
+  expect score(["Tacos", "Pasta", ""], eaten).beats(score(["Tacos", each("Tacos", ""), ""], eaten))
+}
