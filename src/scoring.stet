@@ -22,7 +22,7 @@ const max_lots_planned = 10_000
 
 // Lower is better, and an earlier field outweighs all that follow it.
 pub data Score { flaws: Flaws, cost: F64 }
-pub data Flaws { unmet_requests: Int, open_evenings: Int, repeats: Int }
+pub data Flaws { unmet_requests: Int = 0, open_evenings: Int = 0, repeats: Int = 0 }
 pub Flaws is Ordered
 
 pub fn Score.beats(self, other: Score) -> Bool {
@@ -96,7 +96,7 @@ fn outcome_of(household: Household, id: FoodId, flow: Flow, edit lots_planned: I
 }
 
 fn flaws_of(household: Household, menu: [RecipeId?]) -> Flaws {
-  var flaws = Flaws { unmet_requests: 0, open_evenings: 0, repeats: 0 }
+  var flaws = Flaws {}
   for at, dinner in menu {
     if dinner is none {
       flaws.open_evenings += 1

@@ -5,7 +5,7 @@ import ./choices { Choices }
 import ./cookbook { RecipeId }
 import ./household { Household }
 import ./plan { Menu }
-import ./scoring { Score, Scorer, Unworkable }
+import ./scoring { Flaws, Score, Scorer, Unworkable }
 
 const restarts = 8
 const max_steps = 6000
@@ -34,17 +34,33 @@ type Placement { at: Int, recipe: RecipeId }
 // The seed is fixed, so the same files always give the same menu. No change to a single evening
 // would improve it, so an evening is open only if no recipe can be added there.
 pub fn best_menu(household: Household) -> Menu {
+  var search = Search.new(household)
+  best = search.best_attempt()
+  if household.eaten.is_empty() or best.score.flaws == Flaws {} { return best.menu }
+
+  // Recent dinners only weigh against waste, but they can lead the search past a fuller menu.
+  forgetful = Household { ..household, eaten: [] }
+  var plain_search = Search.new(forgetful)
+  plain = plain_search.best_attempt()
+  if best.score.flaws <= plain.score.flaws { return best.menu }
+  search.polished(search.repaired(plain.menu)).menu
+}
+
+fn Search.new(household: Household) -> Search {
   allowed = household.week.evenings.map(evening => Choices.of(household, evening).allowed)
-  steps = min(steps_per_choice * allowed.sum(recipes => recipes.size), max_steps)
   makers = makers_of_leftovers(household, allowed)
-  var search = Search { household, allowed, makers, scorer: Scorer.new(), rng: random.new(1) }
-  var best = search.attempt(steps)
+  Search { household, allowed, makers, scorer: Scorer.new(), rng: random.new(1) }
+}
+
+fn Search.best_attempt(edit self) -> Scored {
+  steps = min(steps_per_choice * @allowed.sum(recipes => recipes.size), max_steps)
+  var best = @attempt(steps)
   for _ in 1..restarts {
-    found = search.attempt(steps)
+    found = @attempt(steps)
     if found.score.beats(best.score) { best = found }
   }
 
-  best.menu
+  best
 }
 
 fn makers_of_leftovers(
