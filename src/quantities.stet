@@ -79,8 +79,11 @@ pub fn Quantity.counts_cans(self) -> Bool { @unit.singular == "can" }
 
 pub fn Quantity.text(self) -> Text {
   if 0.0 < @number < 0.005 { return "a trace" }
-  unit = if 0.0 < @number < 1.005 { @unit.singular[..] } else { @unit.plural[..] }
-  "{number_text(@number)} {unit}".trim()
+  @unit.after(number_text(@number), is_singular: 0.0 < @number < 1.005)
+}
+
+fn Unit.after(self, number: Str, is_singular: Bool) -> Text {
+  "{number} {if is_singular { @singular } else { @plural }}".trim()
 }
 
 // Uses a kitchen fraction if one is exact, and otherwise rounds to two places.
@@ -88,14 +91,17 @@ pub fn number_text(number: F64) -> Text {
   for denominator in [1, 2, 3, 4, 8] {
     scaled = number * F64(denominator)
     if (scaled - scaled.round()).abs() > 0.000001 { continue }
-    numerator = scaled.round().to_int() else break
-    whole = numerator / denominator
-    if denominator == 1 { return "{whole}" }
-    fraction = "{numerator % denominator}/{denominator}"
-    return if whole == 0 { fraction } else { "{whole} {fraction}" }
+    return fraction_text(scaled.round().to_int() else break, denominator)
   }
 
   number.to_fixed(2)
+}
+
+fn fraction_text(numerator: Int, denominator: Int) -> Text {
+  whole = numerator / denominator
+  if denominator == 1 { return "{whole}" }
+  fraction = "{numerator % denominator}/{denominator}"
+  if whole == 0 { fraction } else { "{whole} {fraction}" }
 }
 
 const fraction_signs: List<(Text, Text)> = [
@@ -173,6 +179,15 @@ pub fn Measures.equate(edit self, left: Quantity, right: Quantity) {
 // Otherwise rounding alone could put another package on the list.
 pub type Purpose = needed | supplied
 
+fn rounded_parts(units: F64, purpose: Purpose) -> F64 {
+  parts = units * F64(parts_per_unit)
+  float_error = parts * 1e-15
+  match purpose {
+    :needed => (parts + float_error).floor()
+    :supplied => (parts - float_error).ceil()
+  }
+}
+
 pub fn Measures.amount(edit self, quantity: Quantity, purpose: Purpose) -> PositiveAmount {
   @adopt_if_first(quantity.unit)
   units = @in_main_units(quantity) else fail Invalid {
@@ -180,14 +195,7 @@ pub fn Measures.amount(edit self, quantity: Quantity, purpose: Purpose) -> Posit
       + "\"measures: {@text(parts_per_unit)} = {Quantity { ..quantity, number: 4.0 }.text()}\"",
   }
 
-  parts = units * F64(parts_per_unit)
-  float_error = parts * 1e-15
-  rounded = match purpose {
-    :needed => (parts + float_error).floor()
-    :supplied => (parts - float_error).ceil()
-  }
-
-  rounded.to_int(1, max_amount) else fail Invalid {
+  rounded_parts(units, purpose).to_int(1, max_amount) else fail Invalid {
     message: "an amount has to be more than zero and at most {@text(max_amount)}",
   }
 }
@@ -196,6 +204,40 @@ pub fn Measures.text(self, amount: Int) -> Text { @text_in(@main else return "0"
 
 // `unit` has to be one that this food was measured in.
 pub fn Measures.text_in(self, unit: Unit, amount: Int) -> Text {
-  one = @in_main_units(Quantity { number: 1.0, unit }) else panic("the unit converts")
-  Quantity { number: F64(amount) / F64(parts_per_unit) / one, unit }.text()
+  Quantity { number: F64(amount) / F64(parts_per_unit) / @converted(1.0, unit), unit }.text()
+}
+
+fn Measures.converted(self, number: F64, unit: Unit) -> F64 {
+  @in_main_units(Quantity { number, unit }) else panic("the unit converts")
+}
+
+const max_simple_denominator = 100
+
+// This shows one part in a unit that's a million times the main one, with places to spare.
+const max_places = 20
+
+// Unlike `text_in`, this reads back as a supply of the same amount. Only a simple fraction may be
+// off, by up to `slack` parts, so that rounding in earlier sums doesn't hide it.
+pub fn Measures.exact_text(self, unit: Unit, amount: PositiveAmount, slack: Amount) -> Text {
+  // A supply is rounded up, so the numbers that mean this amount lie just below it.
+  number = (F64(amount) - 0.25) / F64(parts_per_unit) / @converted(1.0, unit)
+  for denominator in 1..=max_simple_denominator {
+    numerator = (number * F64(denominator)).round().to_int(1, Int.max_value()) else continue
+    if @misreading(F64(numerator) / F64(denominator), unit, amount) <= F64(slack) {
+      return unit.after(fraction_text(numerator, denominator), numerator <= denominator)
+    }
+  }
+
+  var decimal: Text = ""
+  for places in 1..=max_places {
+    decimal = number.to_fixed(places)
+    if @misreading(decimal.to_float() else panic("it's a number"), unit, amount) == 0.0 { break }
+  }
+
+  unit.after(decimal.without_trailing_zeros(), is_singular: number <= 1.0)
+}
+
+// By how many parts a supply of that number differs from `amount`.
+fn Measures.misreading(self, number: F64, unit: Unit, amount: Int) -> F64 {
+  (rounded_parts(@converted(number, unit), :supplied) - F64(amount)).abs()
 }

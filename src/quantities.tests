@@ -107,3 +107,37 @@ test "an amount covers the same amount in another unit, whatever the food is sol
     for needed in ways { expect 0 <= flour.supply(supplied) - flour.need(needed) <= 1 }
   }
 }
+
+test "an exact amount is a simple fraction, or else the shortest decimal" {
+  (main, written, shown) = each(
+    ("1 lb", "5/6 lb", "5/6 lb"),
+    ("1 lb", "21 oz", "1 5/16 lb"),
+    ("1 lb", "3/17 lb", "3/17 lb"),
+    ("1 cup", "49 tsp", "1 1/48 cups"),
+    ("1 can", "1 can", "1 can"),
+    ("1 can", "1.001 can", "1.001 cans"),
+    ("1", "3", "3"),
+    ("1 g", "8 oz", "226.796185 g"),
+    ("1 g", "0.000001 g", "0.000001 g"),
+    ("1 lb", "100 g", "0.22046226 lb"),
+  )
+  var measures = measured_in(main)
+  amount = measures.supply(written)
+  expect measures.exact_text(Quantity.read(main).unit, amount, slack: each(0, 500)) == shown
+}
+
+test "slack finds the fraction that rounding has hidden" {
+  var bread = measured_in("1 lb")
+  left = parts_per_unit - 16 * bread.need("1/17 lb")
+  expect bread.exact_text(Quantity.read("1 lb").unit, left, slack: 16) == "1/17 lb"
+}
+
+type Parts = Int where 1 <= it <= max_amount
+
+test "any exact amount reads back the same" (parts: Parts) {
+  amount = each(parts, max_amount + 1 - parts)
+  (main, unit) = each(("1 lb", "1 lb"), ("1", "1"), ("1 g", "1 lb"), ("1 gal", "1 tsp"))
+  var measures = measured_in(main)
+  text = measures.exact_text(Quantity.read(unit).unit, amount, slack: 0)
+  expect measures.supply(text) == amount
+}
