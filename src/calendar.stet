@@ -30,9 +30,14 @@ pub fn Calendar.text(self, day: Day) -> Text {
 pub fn Calendar.weekday(self, day: Day) -> Text { @format("%A", day) }
 
 pub fn Calendar.format(self, pattern: Str, day: Day) -> Text {
-  date = @start.plus_days(day) else panic("a printed day is near a date that was entered")
-  zone.format(pattern, date.start_of_day())
+  zone.format(pattern, @date(day).start_of_day())
 }
+
+pub fn Calendar.date(self, day: Day) -> time.Date {
+  @start.plus_days(day) else panic("a printed day is near a date that was entered")
+}
+
+pub fn Calendar.next_week(self) -> Calendar { Calendar { start: @date(days_in_week) } }
 
 pub fn read_date(text: Str) -> time.Date {
   time.Date.parse(text)

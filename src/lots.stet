@@ -1,7 +1,7 @@
 // A lot is some of one food with one history, such as a package, or what a dinner left. Food can
 // only be used by drawing it from a lot, so the claims on Lot cover every amount in a plan.
 import ./calendar { Day, Days, days_in_week }
-import ./catalog { Keeping, Package }
+import ./catalog { FoodId, Keeping, Package }
 import ./pantry { History, Stock }
 import ./quantities { Amount, parts_per_unit }
 
@@ -134,7 +134,7 @@ fn Origin.history(self) -> History {
       since: purchase.day,
       is_frozen: purchase.package.is_frozen or purchase.is_frozen_at_home,
     }
-    :cooked(day, _) => History { since: day, opened: day }
+    :cooked(day, _) => History { since: day, opened: day, is_cooked: true }
   }
 }
 
@@ -268,6 +268,37 @@ pub fn Lot.as_of(self, day: Day) -> Lot {
   }
 
   lot
+}
+
+// What's left, as next week's pantry has it. Its dates are counted from the start of that week.
+pub fn Lot.carried(self, food: FoodId) -> Stock {
+  require @left > 0
+  claim result.food == food and result.amount == @left
+
+  // It's good on just the same days as before, whenever it's opened or thawed.
+  claim every first_use: Day, day: Day {
+    if first_use >= 0 and (@first_use() else 0) < days_in_week {
+      is_still_good(:pantry(result, 0), @keeping, first_use, day) == is_still_good(
+        @origin,
+        @keeping,
+        @first_use() else (first_use + days_in_week),
+        day + days_in_week,
+      )
+    }
+  }
+
+  // What was thawed doesn't go back in the freezer, and what wasn't still has to be thawed.
+  claim result.history.is_frozen == (@origin.is_frozen() and @draws.size == 0)
+
+  var history = @origin.history()
+  if not history.is_frozen {
+    if history.thawed is none { history.opened = earlier(history.opened, @first_use()) }
+  } else if @first_use() is some(day) {
+    history.is_frozen = false
+    history.thawed = day
+  }
+
+  Stock { food, amount: @left, history: history.from_next_week() }
 }
 
 // Food that comes out of the freezer on `day` is ready for each of its dinners, and has outlasted

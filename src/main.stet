@@ -3,6 +3,7 @@ import cli
 import io
 import system
 import ./household { Household }
+import ./next_week { next_week_text }
 import ./outline { Mistake, Source }
 import ./plan { Plan }
 import ./report { report }
@@ -14,7 +15,8 @@ import ./search { best_menu }
 data Options {
   files: Files,
   details: Bool,  // also print each dinner's ingredients, and each food's totals
-}
+  next: Bool,     // print next week's pantry and recent dinners, in place of the plan
+} where not (next and details), "--next can't be used with --details"
 
 type Files = List<cli.File> where it.size > 0
 
@@ -52,15 +54,19 @@ fn complain(exit: Exit, message: Str) -> u8 {
 }
 
 fn main() -> u8 {
-  // The report that's printed is of an audited plan for the household that was read.
+  // What's printed is of an audited plan for the household that was read.
   claim before io.write_stdout(text) {
     last Household.read(_) returned household
       and last Plan.new(planned, _) returned plan
       and identical(planned, household)
-      and last report(reported, shown, _) returned page
-      and identical(reported, household)
-      and identical(shown, plan)
-      and text == page.bytes
+      and ((last report(reported, shown, _) returned page
+          and identical(reported, household)
+          and identical(shown, plan)
+          and text == page.bytes)
+        or (last next_week_text(carried, followed) returned file
+          and identical(carried, household)
+          and identical(followed, plan)
+          and text == file.bytes))
   }
 
   options = cli.read<Options>("dinners") catch e { return cli.report(e) }
@@ -75,7 +81,13 @@ fn main() -> u8 {
     panic("the chosen menu failed its audit")
   }
 
-  io.write_stdout(report(household, plan, options.details)) catch e {
+  output = if options.next {
+    next_week_text(household, plan)
+  } else {
+    report(household, plan, options.details)
+  }
+
+  io.write_stdout(output) catch e {
     return complain(:output_lost, "the output is incomplete: {e}")
   }
 

@@ -469,3 +469,140 @@ test "last Saturday's chili is reheated without being cooked this week" with sce
   ])
   expect_result(home, CommandResult { stdout: leftover_chili_plan })
 }
+
+const cilantro = "food cilantro; aisle: Produce; sold: 1 bunch; keeps: 6 days"
+const rice = "food rice; aisle: Groceries; sold: 2 lb; keeps: forever"
+const pilaf = "recipe Pilaf; takes: 10 minutes; serves: 2; 1/2 lb rice"
+
+// Ana and Ben are the family, and `ana` has any lines for her section.
+fn expect_next(home: [Str], pantry: [Str], eaten: [Str], gaps: Str? = none, ana: Str = "") {
+  lines =
+    ["pantry"] + pantry.map(line => "  {line}") + ["", "eaten"] + eaten.map(line => "  {line}")
+  stdout = "{lines.join("\n")}\n"
+  with_tool(() => {
+    write_file("home", expanded([expanded(home), "person Ana{ana}", "person Ben"]))
+    expect run_command("--next home") == match gaps {
+      none => CommandResult { stdout }
+      some(evenings) => CommandResult {
+        exit_code: 1,
+        stdout,
+        stderr: "dinners: no dinner fits {evenings}\n",
+      }
+    }
+  })
+}
+
+test "--next lists what's sealed, what's open and what's too old" with scenarios {
+  expect_next(
+    [
+      cilantro,
+      "food carrots; aisle: Produce; sold: 1 lb; measures: 1 lb = 6; keeps: 3 weeks",
+      "food black beans; aisle: Groceries; sold: 1 can; keeps: forever; keeps opened: 3 days",
+      "recipe Bowls; takes: 20 minutes; serves: 2",
+      "; 1/2 bunch cilantro; 1 carrot; 1/2 can black beans",
+      "week; starts: 2027-01-10; shopping: Thursday; Friday: 30 minutes, everyone",
+      "pantry; 3 cans black beans; 1/4 bunch cilantro, bought 2027-01-05",
+    ],
+    pantry: [
+      "# throw out 1/4 bunch cilantro",
+      "1/2 bunch cilantro, bought 2027-01-14, opened 2027-01-15",
+      "5/6 lb carrots, bought 2027-01-14, opened 2027-01-15",
+      "1/2 can black beans, opened 2027-01-15",
+      "2 x 1 can black beans",
+    ],
+    eaten: ["2027-01-15: Bowls"],
+  )
+}
+
+test "--next carries Saturday's thawed beef and spare chili" with scenarios {
+  expect_next(
+    [
+      ground_beef,
+      chili,
+      "week; starts: 2027-01-10; shopping: none; Saturday: 1 hour, everyone",
+      "pantry; 3 x 1 lb ground beef, frozen, bought 2026-12-20",
+      "eaten; 2027-01-03: Chili; 2027-01-02: Chili",
+    ],
+    pantry: [
+      "1/2 lb ground beef, bought 2026-12-20, thawed 2027-01-16",
+      "1 lb ground beef, frozen, bought 2026-12-20",
+      "4 servings Chili, cooked 2027-01-16",
+    ],
+    eaten: ["2027-01-03: Chili", "2027-01-16: Chili"],
+  )
+}
+
+test "last week's chili isn't served too late, or to someone who avoids beef" with scenarios {
+  expect_next(
+    [
+      ground_beef,
+      chili,
+      "week; starts: 2027-01-17; shopping: none; Sunday: 15 minutes, everyone",
+      "; Monday: 15 minutes, Ben; Wednesday: 15 minutes, Ben",
+      "pantry; 4 servings Chili, cooked 2027-01-16",
+    ],
+    pantry: ["# throw out 3 servings Chili"],
+    eaten: [],
+    gaps: "2 evenings",
+    ana: "; avoids: ground beef",
+  )
+}
+
+test "what's thrown out of thawed and fresh beef is one total" with scenarios {
+  expect_next(
+    [
+      ground_beef,
+      "recipe Burgers; takes: 20 minutes; serves: 2; 1/2 lb ground beef",
+      "week; starts: 2027-01-17; shopping: Monday",
+      "; Sunday: 30 minutes, everyone; Monday: 30 minutes, everyone",
+      "pantry; 1 lb ground beef, bought 2026-12-20, thawed 2027-01-16",
+    ],
+    pantry: ["# throw out 1 lb ground beef"],
+    eaten: ["2027-01-17: Burgers", "2027-01-18: Burgers"],
+  )
+}
+
+test "the dinners that were eaten longest ago are chosen" with scenarios {
+  expect_next(
+    [
+      rice,
+      pilaf,
+      "recipe Risotto; takes: 30 minutes; serves: 2; 1/2 lb rice",
+      "recipe Congee; takes: 10 minutes; serves: 2; 1/2 lb rice",
+      "week; starts: 2027-01-17; shopping: none",
+      "; Sunday: 10 minutes, everyone; Monday: 30 minutes, everyone",
+      "pantry; 2 lb rice",
+      "eaten; 2027-01-02: Congee; 2027-01-09: Risotto; 2027-01-10: Pilaf",
+    ],
+    pantry: ["1 lb rice, opened 2027-01-17"],
+    eaten: ["2027-01-10: Pilaf", "2027-01-17: Congee", "2027-01-18: Risotto"],
+  )
+}
+
+test "a recent dinner is cooked again to save over half a package" with scenarios {
+  expect_next(
+    [
+      cilantro,
+      rice,
+      pilaf,
+      "recipe Green Rice; takes: 10 minutes; serves: 2; 1/2 lb rice; 3/4 bunch cilantro",
+      "week; starts: 2027-01-17; shopping: none; Sunday: 10 minutes, everyone",
+      "pantry; 3/4 bunch cilantro, bought 2027-01-14, opened 2027-01-16",
+      "; 1 lb rice, opened 2027-01-16",
+      "eaten; 2027-01-11: Green Rice; 2027-01-16: Green Rice",
+    ],
+    pantry: ["1/2 lb rice, opened 2027-01-16"],
+    eaten: ["2027-01-11: Green Rice", "2027-01-16: Green Rice", "2027-01-17: Green Rice"],
+  )
+}
+
+test "--next exits with 2 for a mistake, or with --details" with scenarios {
+  with_tool(() => {
+    write_file("eaten", "eaten\n  2027-01-10: Burgers\n")
+    expect run_command("{each("", "--next ")}eaten kitchen week")
+      == refusal("eaten:2: 2027-01-10 isn't before the week starts")
+    both = run_command("--next --details kitchen week")
+    expect both.exit_code == 2 and both.stdout == ""
+    expect both.stderr.contains("--next can't be used with --details")
+  })
+}

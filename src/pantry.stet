@@ -1,5 +1,5 @@
 // What's already in the cupboard, the refrigerator and the freezer.
-import ./calendar { Calendar, Day, read_date }
+import ./calendar { Calendar, Day, days_in_week, read_date }
 import ./catalog { Catalog, Food, FoodId, Keeping, Portion }
 import ./cookbook { Cookbook }
 import ./names
@@ -22,6 +22,17 @@ pub data History {
 }
 
 pub fn History.is_sealed(self) -> Bool { @opened is none and @thawed is none }
+
+// The same dates, counted from the start of next week.
+pub fn History.from_next_week(self) -> History {
+  History {
+    ..self,
+    since: @since.map(day => day - days_in_week),
+    opened: @opened.map(day => day - days_in_week),
+    thawed: @thawed.map(day => day - days_in_week),
+    use_by: @use_by.map(day => day - days_in_week),
+  }
+}
 
 // Each package is followed separately, so a slip such as "99999999 x" has to be refused.
 type PackageCount = Int where 1 <= it <= 10_000

@@ -137,21 +137,24 @@ fn read_fraction(text: Str) -> F64? {
 // The units that one food can be measured in. The first that it's given becomes its main unit.
 pub type Measures { main: Unit? = none, rates: List<Rate> = [] }
 
-// How many main units there are in a gram, a milliliter or one thing.
-type Rate { dimension: Dimension, main_units: F64 }
+// How many main units there are in a gram, a milliliter or one thing of `unit`'s dimension.
+type Rate { unit: Unit, main_units: F64 }
 
 pub fn Measures.new() -> Measures { Measures {} }
 
 pub fn Measures.adopt_if_first(edit self, unit: Unit) {
   if @main is not none { return }
   @main = unit
-  @rates.push(Rate { dimension: unit.dimension, main_units: 1.0 / unit.size })
+  @rates.push(Rate { unit, main_units: 1.0 / unit.size })
 }
 
 fn Measures.in_main_units(self, quantity: Quantity) -> F64? {
-  rate = try @rates.first_where(each => each.dimension == quantity.unit.dimension)
+  rate = try @rates.first_where(each => each.unit.dimension == quantity.unit.dimension)
   quantity.number * quantity.unit.size * rate.main_units
 }
+
+// One unit of each dimension that converts, with the main unit first.
+pub fn Measures.units(self) -> List<Unit> { @rates.map(rate => rate.unit) }
 
 pub fn Measures.converts(self, quantity: Quantity) -> Bool { @in_main_units(quantity) is not none }
 
@@ -169,10 +172,7 @@ pub fn Measures.equate(edit self, left: Quantity, right: Quantity) {
 
   // This only checks the range. A rate made from a rounded amount would multiply the rounding.
   _ = @amount(known, :supplied)
-  @rates.push(Rate {
-    dimension: new.unit.dimension,
-    main_units: units / (new.number * new.unit.size),
-  })
+  @rates.push(Rate { unit: new.unit, main_units: units / (new.number * new.unit.size) })
 }
 
 // Where a conversion isn't exact, a need loses less than a part and a supply gains less than one.
