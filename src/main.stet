@@ -82,7 +82,9 @@ fn main() -> u8 {
   }
 
   output = if options.next {
-    next_week_text(household, plan)
+    next_week_text(household, plan) catch e {
+      return complain(:invalid_input, "no pantry can hold what's left of \"{e.food}\"")
+    }
   } else {
     report(household, plan, options.details)
   }

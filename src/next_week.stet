@@ -2,24 +2,33 @@
 // followed.
 import ./calendar { Calendar, days_in_week }
 import ./carryover { Carryover }
-import ./catalog { FoodId }
+import ./catalog { Catalog, FoodId, Keeping }
 import ./eaten { Dinner, days_remembered }
 import ./household { Household }
 import ./lots { Lot }
-import ./pantry { History, Stock }
+import ./outline { Source, sections }
+import ./pantry { History, Stock, max_packages_per_line, read_pantry }
 import ./plan { Plan }
-import ./quantities { parts_per_unit }
+import ./quantities { Amount, parts_per_unit }
 
 // A week of dinners can leave this many parts of rounding in a package, and a simple fraction is
 // written without them. All of a food's lines together are off by under a millionth of a unit.
 const slack_per_package = 16
 const slack_per_food = parts_per_unit / 2_000_000
 
+// No pantry would accept what's left of this food.
+pub data CannotCarry { food: Text }
+
+// Each line is read back as next week will read it, which takes that week's calendar and a catalog
+// to edit.
+type PantryWriter { household: read Household, calendar: Calendar, catalog: Catalog }
+
 pub fn next_week_text(household: Household, plan: Plan) -> Text {
   calendar = household.week.calendar.next_week()
+  var writer = PantryWriter { household, calendar, catalog: household.catalog }
   var pantry = List<Text>()
   for id: FoodId, _ in household.catalog.foods {
-    pantry.append(food_lines(household, id, plan.lots[id], calendar))
+    pantry.append(writer.food_lines(id, plan.lots[id]))
   }
 
   "{section_text("pantry", pantry)}\n{section_text("eaten", eaten_lines(household, plan))}"
@@ -43,8 +52,8 @@ fn eaten_lines(household: Household, plan: Plan) -> List<Text> {
   })
 }
 
-fn food_lines(household: Household, id: FoodId, lots: [Lot], calendar: Calendar) -> List<Text> {
-  food = household.food(id)
+fn PantryWriter.food_lines(edit self, id: FoodId, lots: [Lot]) -> List<Text> {
+  food = @household.food(id)
   Carryover { packages, thrown_out } = Carryover.of(id, lots)
   slack = min(slack_per_package, slack_per_food / (packages.size + 1))
   var lines = List<Text>()
@@ -53,21 +62,64 @@ fn food_lines(household: Household, id: FoodId, lots: [Lot], calendar: Calendar)
     lines.push("# throw out {amount} {food.name}")
   }
 
+  var copies = Map<Text, Int>()
+  for stock, count in counted_in_order(packages, food.keeping) {
+    copies.get_or_insert(@package_line(stock, slack), 0) += count
+  }
+
+  for line, total in copies {
+    for written in 0..total by max_packages_per_line {
+      count = min(total - written, max_packages_per_line)
+      lines.push(if count == 1 { line } else { "{count} x {line}" })
+    }
+  }
+
+  if @read_back(lines) is none { fail CannotCarry { food: food.name } }
+  lines
+}
+
+// By last day, and then smallest first.
+fn counted_in_order(packages: [Stock], keeping: Keeping) -> Map<Stock, Int> {
   in_order = packages.sorted_by(stock => {
-    (Lot.new(:pantry(stock, 0), food.keeping).last_day() else Int.max_value(), stock.amount)
+    (Lot.new(:pantry(stock, 0), keeping).last_day() else Int.max_value(), stock.amount)
   })
 
-  var copies = Map<Text, Int>()
-  for stock in in_order {
-    amount = food.measures.exact_text(food.measures.units()[0], stock.amount, slack)
-    copies.increment("{amount} {food.name}{notes_text(stock.history, calendar)}")
+  var counts = Map<Stock, Int>()
+  for stock in in_order { counts.increment(stock) }
+  counts
+}
+
+// The usual wording can mean something else. A sealed 8 oz isn't "1/2 can", and "1 head lettuce"
+// or "4 servings Chili" may be another food. So this takes the first that reads back the same.
+fn PantryWriter.package_line(edit self, stock: Stock, slack: Amount) -> Text {
+  food = @household.food(stock.food)
+  notes = notes_text(stock.history, @calendar)
+  for unit in food.measures.units() {
+    usual = food.measures.exact_text(unit, stock.amount, slack)
+    clearer = if food.kind is :servings {
+      usual.replace("serving", "spare serving")
+    } else {
+      "{usual} of"
+    }
+
+    for amount in [usual, clearer] {
+      line = "{amount} {food.name}{notes}"
+      if @read_back([line]) is some(found) and is_same_package(found, stock) { return line }
+    }
   }
 
-  for line, count in copies {
-    lines.push(if count == 1 { line } else { "{count} x {line}" })
-  }
+  fail CannotCarry { food: food.name }
+}
 
-  lines
+fn PantryWriter.read_back(edit self, lines: [Text]) -> List<Stock>? {
+  source = Source { name: "next week", text: section_text("pantry", lines) }
+  read_pantry(sections(source), @calendar, @household.cookbook, edit @catalog) catch _ { none }
+}
+
+// Only what's open may come back in pieces, since no dinner can make one spoil before another.
+fn is_same_package(found: [Stock], stock: Stock) -> Bool {
+  found.all(piece => piece.food == stock.food and piece.history == stock.history)
+    and (found.size == 1 or stock.history.is_open_and_unfrozen())
 }
 
 fn notes_text(history: History, calendar: Calendar) -> Text {

@@ -22,6 +22,7 @@ pub data History {
 }
 
 pub fn History.is_sealed(self) -> Bool { @opened is none and @thawed is none }
+pub fn History.is_open_and_unfrozen(self) -> Bool { not @is_sealed() and not @is_frozen }
 
 // The same dates, counted from the start of next week.
 pub fn History.from_next_week(self) -> History {
@@ -35,7 +36,9 @@ pub fn History.from_next_week(self) -> History {
 }
 
 // Each package is followed separately, so a slip such as "99999999 x" has to be refused.
-type PackageCount = Int where 1 <= it <= 10_000
+pub const max_packages_per_line = 10_000
+
+type PackageCount = Int where 1 <= it <= max_packages_per_line
 
 spec fn is_dated_enough(stock: Stock, foods: [Food]) -> Bool {
   history = stock.history
@@ -179,8 +182,11 @@ fn package_sizes(
   size = counted else return List.filled(copies, portion.amount)
   number = portion.written.number
   pieces = number.ceil().to_int(1, max_amount) else panic("the pieces fit in an amount")
-  count = PackageCount.of(copies * pieces)
-    else fail Invalid { message: "that's over 10,000 packages" }
+  count = PackageCount.of(copies * pieces) else {
+    // A dinner can leave this many, and next week has to accept them. They all spoil together.
+    if history.is_open_and_unfrozen() { return List.filled(copies, portion.amount) }
+    fail Invalid { message: "that's over 10,000 packages" }
+  }
 
   // The last piece may be partial. Like any supply, it's rounded up.
   last = ((number - F64(pieces - 1)) * F64(size)).ceil().to_int(1, max_amount)
