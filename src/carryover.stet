@@ -2,8 +2,8 @@
 import ./calendar { days_in_week }
 import ./catalog { FoodId }
 import ./lots { Lot, has_spoiled }
-import ./pantry { Stock }
-import ./quantities { Amount }
+import ./pantry { Stock, max_packages_per_line }
+import ./quantities { Amount, parts_per_unit }
 
 // The packages' dates are counted from the start of next week.
 pub data Carryover { packages: List<Stock> = [], thrown_out: Amount = 0 }
@@ -24,11 +24,32 @@ pub fn Carryover.of(food: FoodId, lots: [Lot]) -> Carryover {
     if lot.last_day() is some(day) and day < days_in_week {
       carryover.thrown_out += lot.left
     } else {
-      carryover.packages.push(lot.carried(food))
+      carryover.packages.append(packages_in(lot, food))
     }
   }
 
   carryover
+}
+
+// Converting units can make a full package differ from its size by this much.
+const rounding = parts_per_unit / 1_000_000
+
+// Where "3 cans" were one lot, dinners have opened only the can that they were on.
+fn packages_in(lot: Lot, food: FoodId) -> List<Stock> {
+  require lot.left > 0
+  claim result.sum(stock => stock.amount) == lot.left
+  claim every stock in result { stock.food == food }
+
+  together = lot.carried(food)
+  :pantry(entered, _) = lot.origin else return [together]
+  size = entered.piece else return [together]
+  others = max(lot.left - rounding, 0) / size
+  if lot.draws.is_empty() or others >= max_packages_per_line { return [together] }
+
+  full = Stock { food, amount: size, history: entered.history.from_next_week() }
+  rest = lot.left - others * size
+  history = if rest >= size - rounding { full.history } else { together.history }
+  List.filled(others, full) + [Stock { food, amount: rest, history }]
 }
 
 spec fn left_in(lot: Lot) -> Int {

@@ -7,8 +7,14 @@ import ./outline { Line, Section }
 import ./quantities { Invalid, PositiveAmount, max_amount }
 import ./servings { read_servings }
 
-// One package or container, which is opened or thawed as a whole.
-pub data Stock { food: FoodId, amount: PositiveAmount, history: History }
+// One package or container, which is opened or thawed as a whole. A line such as "3 cans" is one
+// Stock too if opening a can ends no time sooner, and then `piece` is the size of each.
+pub data Stock {
+  food: FoodId,
+  amount: PositiveAmount,
+  history: History,
+  piece: PositiveAmount? = none,
+}
 
 // `since` is the day on which the food was bought or cooked. `thawed` is the evening on which it
 // was ready, if it left the freezer before this week's plan.
@@ -122,9 +128,10 @@ fn read_entry(
   // Any other part of a can was opened by the first day of the week at the latest.
   has_open_can =
     has_undated_part and portion.written.counts_cans() and can_age_apart(food.keeping, history)
+  piece = if can_age_apart(food.keeping, history) { none } else { whole }
   sizes.map(amount => {
     opened: Day? = if has_open_can and whole != amount { 0 } else { history.opened }
-    Stock { food: portion.food, amount, history: History { ..history, opened } }
+    Stock { food: portion.food, amount, history: History { ..history, opened }, piece }
   })
 }
 
