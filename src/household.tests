@@ -23,10 +23,15 @@ const sample = """
   recipe Pasta
     takes: 20 min
     serves: 2
+    batch: whole
+    keeps: 3 days
+    reheats: 5 min
     4 oz pesto
   pantry
     6 oz pesto, bought 2027-01-02, opened 2027-01-08, use by 2027-01-20
     6 oz pesto, frozen, cooked 2026-12-20
+    6 oz pesto, bought 2026-12-20, thawed 2027-01-09
+    2 servings Pasta, cooked 2027-01-09, use by 2027-01-11
   week
     starts: 2027-01-10
     shopping: sunday
@@ -38,7 +43,7 @@ data Safeguards {
   labels: List<List<FoodId>>,
   diets: List<List<FoodId>>,
   limits: List<[Bool; 4]>,
-  dates: List<[Bool; 4]>,
+  dates: List<[Bool; 5]>,
 }
 
 fn limits_in(keeping: Keeping) -> [Bool; 4] {
@@ -46,13 +51,14 @@ fn limits_in(keeping: Keeping) -> [Bool; 4] {
   [fresh is not none, opened is not none, frozen is not none, thawing is not none]
 }
 
-fn dates_on(stock: Stock) -> [Bool; 4] {
+fn dates_on(stock: Stock) -> [Bool; 5] {
   history = stock.history
   [
     history.since is not none,
     history.opened is not none,
     history.use_by is not none,
     history.is_frozen,
+    history.thawed is not none,
   ]
 }
 
@@ -78,7 +84,12 @@ test "no single slip quietly drops an allergy or a date" {
   set_time_limit(120s)
   intended = safeguards_in(sample)
   expect intended.labels[0].size == 3 and intended.diets.map(diet => diet.size) == [3, 1]
-  expect intended.dates == [[true, true, true, false], [true, true, false, true]]
+  expect intended.dates == [
+    [true, true, true, false, false],
+    [true, true, false, true, false],
+    [true, false, false, false, true],
+    [true, true, true, false, false],
+  ]
   for at in 0..sample.size - 1 {
     for text in slips_at(at) {
       found = safeguards_in(text) catch _ { continue }
@@ -125,6 +136,7 @@ test "any heading that's indented is reported, whichever section comes before it
     "recipe Shake; takes: 1 min; serves: 1; 1 cup milk",
     "Person Ana",
     "guest Grandma",
+    "eaten; 2027-01-09: Shake",
     "pantry; 1 cup milk, use by 2027-01-02",
     "week; starts: 2027-01-10; shopping: none; monday: 1 hour, 1 guest",
   ]

@@ -606,3 +606,14 @@ test "--next exits with 2 for a mistake, or with --details" with scenarios {
     expect both.stderr.contains("--next can't be used with --details")
   })
 }
+
+test "--next prints no pantry that would be refused next week" with scenarios {
+  with_tool(() => {
+    write_file("home", expanded([
+      rice,
+      "{pilaf}; leaves: 1000000 lb rice",
+      week("1 hour, 4 guests"),
+    ]))
+    expect run_command("--next home") == refusal(`no pantry can hold what's left of "rice"`)
+  })
+}

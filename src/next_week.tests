@@ -1,6 +1,9 @@
+import random
 import ./outline { Source }
+import ./quantities { Quantity }
 import ./samples { expanded }
 import ./search { best_menu }
+import ./worlds { World }
 
 // `kitchen` has the week that starts on 2027-01-10, and no pantry.
 fn week_of(kitchen: Str, pantry: Str, weeks_later: Int = 0) -> Household {
@@ -102,4 +105,126 @@ test "only the can that a dinner opened says so, even if that changes no last da
   kitchen = "food corn; aisle: A; sold: 1 can; measures: 1 can = 1 lb; keeps: forever"
     + "\nrecipe Bowl; takes: 1 min; serves: 1; {needed} corn"
   expect carried([kitchen], "{pantry} corn") == left
+}
+
+// A package's last day as it stands, and after a dinner on each day of the week from `start`.
+fn last_days(lot: Lot, start: Int) -> List<Int?> {
+  var days: List<Int?> = [lot.last_day()]
+  for day in start..start + 7 {
+    var opened = copy lot
+
+    // A week's thawing can't begin before that week does.
+    if day - start >= (lot.keeping.thawing else 0) { _ = opened.draw(day, 1) }
+    days.push(opened.last_day())
+  }
+
+  days.map(last => last.map(day => day - start))
+}
+
+// Returns what's printed, once next week has accepted it and found the same food in it.
+fn expect_carried_unchanged(kitchen: Str, pantry: Str, week: Int) -> Text {
+  household = week_of(kitchen, pantry, week)
+  plan = Plan.new(household, best_menu(household))
+  printed = next_week_text(household, plan)
+  next = week_of(kitchen, printed, week + 1)
+  for id: FoodId, food in household.catalog.foods {
+    var gained = Map<(Bool, List<Int?>), Int>(), too_old = 0
+    for lot in plan.lots[id] {
+      if lot.last_day() is some(day) and day < 7 {
+        too_old += lot.left
+      } else {
+        is_frozen = lot.origin.is_frozen() and lot.draws.is_empty()
+        gained.get_or_insert((is_frozen, last_days(lot, 7)), 0) -= lot.left
+      }
+    }
+
+    for stock in next.stock_of(id) {
+      lot = Lot.new(:pantry(stock, 0), food.keeping)
+      gained.get_or_insert((stock.history.is_frozen, last_days(lot, 0)), 0) += stock.amount
+    }
+
+    var measures = copy food.measures
+    for line in printed.lines() {
+      text = line.strip_prefix("  # throw out ")?.strip_suffix(" {food.name}") else continue
+      too_old -= measures.amount(Quantity.read(text), :supplied)
+    }
+
+    expect (too_old.abs() + gained.values().sum(parts => parts.abs())) * 1_000_000 < parts_per_unit
+  }
+
+  printed
+}
+
+fn two_weeks_carried(kitchen: Str, pantry: Str) -> Text {
+  first = expect_carried_unchanged(kitchen, pantry, 0)
+  first + expect_carried_unchanged(kitchen, first, 1)
+}
+
+test "a busy household's food is carried unchanged from week to week" (seed: u64) {
+  set_time_limit(120s)
+  (before, some(rest)) = World.busy(seed).text().cut_text("pantry\n") else panic("it has a pantry")
+  (pantry, some(after)) = rest.cut_text("allergens\n") else panic("allergens come next")
+  _ = two_weeks_carried("{before}allergens\n{after}", "pantry\n{pantry}")
+}
+
+fn one_of(edit rng: random.Rng, choices: [Str]) -> Text { choices[rng.below(choices.size)] }
+
+// One food that outlasts the week, in units that don't convert exactly and with any mix of dates.
+fn two_weeks_of_ham(seed: u64) -> Text {
+  var rng = random.new(seed)
+  amounts: [Str] = ["1 can", "3 cans", "2 1/3 cans", "1/2 can", "30 oz", "100 g", "7 slices", "3"]
+  kitchen = expanded([
+    "food ham; aisle: A; sold: {one_of(edit rng, ["1 can", "4 cans", "15 oz", "1 kg; sold: 1 can"])}",
+    "; measures: 1 can = 15 oz; measures: 1 can = 17 slices; measures: 1 can = 2",
+    "; keeps: {one_of(edit rng, ["2 days", "9 days", "3 weeks", "forever"])}",
+    "; keeps opened: {one_of(edit rng, ["3 days", "10 days", "forever"])}",
+    "; keeps frozen: {one_of(edit rng, ["4 days", "17 days", "forever"])}",
+    "; thaws: 1 day; keeps thawed: {rng.below(12)} days",
+    "recipe Hash; takes: 1 hour; serves: 3; {one_of(edit rng, amounts)} ham",
+    "recipe Bake; takes: 1 hour; serves: 5; batch: whole; keeps: {rng.below(12)} days",
+    "; reheats: 1 min; {one_of(edit rng, amounts)} ham; leaves: {one_of(edit rng, amounts)} ham",
+    "week; starts: 2027-01-10; shopping: monday",
+    "; tuesday: 1 hour, 1 guest; saturday: 1 hour, 2 guests",
+  ])
+
+  var pantry: Text = "pantry\n"
+  for _ in 0..6 {
+    var line = "  {one_of(edit rng, ["", "2 x "])}{one_of(edit rng, amounts)} ham"
+    if rng.chance(0.3) { line.add(", frozen") }
+    for label in ["bought", "cooked", "opened", "thawed"] {
+      if rng.chance(0.25) {
+        line.add(", {label} 2027-01-{(10 - rng.below(5)).zero_pad(2)}")
+      }
+    }
+
+    if rng.chance(0.5) { line.add(", use by 2027-01-{14 + rng.below(18)}") }
+
+    // Some mixes of dates are mistakes, and a week with one is never planned.
+    _ = week_of(kitchen, pantry + line) catch _ { continue }
+    pantry.add("{line}\n")
+  }
+
+  two_weeks_carried(kitchen, pantry)
+}
+
+test "ham is carried unchanged, whatever its units and dates" (seed: u64) {
+  set_time_limit(120s)
+  _ = two_weeks_of_ham(seed)
+}
+
+test "the weeks of ham have every kind of line" {
+  set_time_limit(120s)
+  var printed: Text = ""
+  for seed in 0..50 { printed.add(two_weeks_of_ham(u64(seed))) }
+  signs: List<Text> = [
+    "# throw out",
+    "2 x ",
+    ", frozen",
+    ", thawed",
+    "ham, cooked",
+    "servings Bake, cooked",
+    "  0.",
+    "/17 can",
+  ]
+  expect signs.filter(sign => not printed.contains(sign)) == []
 }
