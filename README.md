@@ -29,6 +29,39 @@ Here is part of what the first run prints:
 It changes no files, and the same files always give the same plan. It exits with 1 if no dinner fits
 some evening (the menu says why), with 2 for a mistake in the input, and with 3 if output was lost.
 
+## From one week to the next
+`--next` prints next week's pantry and your recent dinners in place of the plan, as if you'd followed
+it. It exits with the same codes, and can't be used with `--details`. Keep `pantry` and `eaten` in one
+file that has nothing else, as in the example, since what's printed replaces all of both.
+
+    cp -R example home
+    tmp/dinners home/*.txt                      # the week of January 10
+
+    tmp/dinners --next home/*.txt > next.tmp    # at the end of that week, before any edits
+    [ $? -le 1 ] && mv next.tmp home/pantry.txt
+
+    # In home/week.txt, write "starts: 2027-01-17" and the new evenings.
+    tmp/dinners home/*.txt                      # the week of January 17
+
+Don't print straight to home/pantry.txt, which the shell would empty before it's read, or to another
+home/*.txt, which would count the pantry twice. If you strayed from the plan, correct the new file.
+
+    pantry
+      # throw out 2 oz spinach
+      1/2 can black beans, opened 2027-01-15
+      2 x 1 can black beans
+      4 servings Chili, cooked 2027-01-16
+
+    eaten
+      2027-01-16: Chili
+
+Amounts aren't rounded, and are in the unit of TOTALS unless that would mean something else: a sealed
+8 oz isn't written as "1/2 can". What's too old for next week is only in a `# throw out` comment.
+
+`eaten` has the dinners cooked in the last 14 days. Cooking one again counts as half a package wasted,
+or a quarter if it was last eaten over 7 days before the week starts. That never costs a request,
+leaves an evening open or causes a repeat. Reheating counts nothing.
+
 ## Writing your own files
 Start from a copy of [example/](example). A section is a heading with indented lines below it.
 Sections can be in any file and any order, case doesn't matter, and `#` starts a comment.
@@ -74,6 +107,11 @@ Sections can be in any file and any order, case doesn't matter, and `#` starts a
       2 x 1 lb ground beef, frozen, bought 2026-12-20
       4 oz cheddar, opened 2027-01-06, use by 2027-02-01
       8 oz taco meat, cooked 2027-01-09
+      1/2 lb ground beef, thawed 2027-01-09
+      2 servings Beef Bake, cooked 2027-01-09
+
+    eaten                           # dinners cooked before the week starts
+      2027-01-09: Beef Bake
 
     week
       starts: 2027-01-10
@@ -86,6 +124,13 @@ Sections can be in any file and any order, case doesn't matter, and `#` starts a
 A sealed package with only a "use by" date is good through that date. Once a dinner opens it,
 `keeps:` and `keeps opened:` count from that day too. `keeps:` never applies to food from the
 freezer.
+
+"Thawed" gives the evening that the food was ready, and is the only date that it needs. It's open, and
+is used like fresh food. `keeps thawed:` and `keeps opened:` count from that evening, and "use by" and
+`keeps frozen:` still apply.
+
+Servings need a "cooked" date and a recipe with `reheats:`, and can't be frozen or thawed. If a food
+has the recipe's name and is measured in servings too, write "2 spare servings" for the recipe's.
 
 An "opened" date is for every package on its line, so give the open can a line of its own:
 
@@ -134,11 +179,16 @@ plan which passes keeps these rules, for the amounts, dates and labels as they w
 That the search's plan always passes is only tested. If one didn't, the command would crash and
 print no plan.
 
+`--next` reads each pantry line back as next week will, and prints it only if it's accepted and gives
+the same food with the same dates. If no pantry could hold what's left, as with over a million units
+of a food, it prints nothing and exits with 2.
+
 ### Proved
 - **Keeping times.** Nothing is taken from a package or a leftover before it's bought or cooked,
   before it can have thawed, or after any of its keeping times ends, including those that start when
-  a dinner opens it. Until then, a package with only a "use by" date has that as its last day.
-  Splitting a pantry line such as "2 cans" into its packages is only tested.
+  a dinner opens it or from a "thawed" date. Until it's opened, a package with only a "use by" date
+  has that as its last day. Splitting a pantry line such as "2 cans" into its packages is only
+  tested.
 - **Totals.** For each food, pantry stock plus whole packages bought plus leftovers cooked equals
   what's used plus what's left, and each of those five is the sum that its name says. Printing them
   is only tested.
@@ -159,6 +209,11 @@ print no plan.
   its food after it has spoiled, unless dinners left under a millionth of a unit of it, and never
   while it's good. Leftovers that a later dinner uses are marked to be saved. Getting these onto the
   page is only tested, and so are the reminders to keep food back.
+- **Carrying over.** For each food, what's carried plus what's thrown out is what was left, apart
+  from any package in which dinners left under a millionth of a unit. Just what's no good on next
+  week's first day is thrown out. The dates worked out for a package leave it good on the same days,
+  whenever it's opened or thawed. Separating "3 cans" once a dinner has opened one, and writing the
+  lines and their amounts, are only tested.
 - **Reading.** No name on any `avoids:` or `contains:` line is dropped, and nor is a person who's
   named for an evening, or a recipe's ingredient or `leaves:` line. Pantry food is refused without a
   date if it has a `keeps:` time, or when frozen a `keeps frozen:` time. These proofs are of one
@@ -167,10 +222,12 @@ print no plan.
 
 ### Only tested
 This covers reading numbers and dates, converting units, the rest of the printed text, requests and
-`skip:`, and how good the menu is.
+`skip:`, `eaten`, and how good the menu is.
 - A model cook follows the printouts of generated households, package by package. They have two
   diets, opened, dated and frozen food, trips before the week, requests and fractional amounts, all
   in ounces. The cook also objects if an evening is left open that a recipe plainly fits.
+- Generated pantries are carried over twice, with mixed dates and units that don't convert exactly.
+  Each file is accepted, adds up to a millionth of a unit, and changes no last day, sealed or opened.
 - Generated sealed cans are followed one by one, whether they're written as "2 cans", "2 1/2 cans",
   "2 x 1 can" or a line each, and sold by the can or by weight. Opening one ages no other.
 - In generated pantry lines, part of a can is either refused or counted as open.
@@ -188,3 +245,4 @@ This covers reading numbers and dates, converting units, the rest of the printed
   menu, or a way to fill every evening. A hundred recipes take about half a second, and a thousand
   about two. Thousands of pantry packages of one food are slower: 10,000 took 20 seconds with eight
   recipes. A food that has five different frozen packages and is in many recipes adds about a second.
+  With `eaten`, a week that has a repeat or an open evening is searched twice.

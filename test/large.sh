@@ -1,6 +1,6 @@
 #!/bin/sh
 # Plans a week from a very large cookbook, one with the largest amounts that are accepted, and one
-# in which every recipe has a choice of five frozen packages.
+# in which every recipe has a choice of five frozen packages. Then carries a very large pantry over.
 set -eu
 
 week() {
@@ -59,3 +59,21 @@ awk 'BEGIN {
 { week '4 guests' | grep -v '^ sunday:'; echo ' monday dinner: Sliders'; } > week
 "$PROGRAM" freezer week > out
 grep -q 'Thaw beef (0.06 lb, pantry, use by Thu Apr 1) for Monday' out
+
+# Nothing takes these beans, so next week prints the same 20,000 packages again.
+awk 'BEGIN {
+  print "food beans\n aisle: Cans\n sold: 1 can\n measures: 1 can = 15 oz"
+  print " keeps: forever\n keeps opened: 3 days"
+  print "food rice\n aisle: Bulk\n sold: 1 lb\n keeps: forever"
+  print "recipe Rice\n takes: 1 min\n serves: 4\n 1 lb rice"
+}' > cellar
+awk 'BEGIN {
+  print "pantry\n 10000 cans beans"
+  for (p = 1; p <= 10000; p++) printf " %d g beans\n", p
+}' > pantry
+week '4 guests' > week
+"$PROGRAM" --next cellar pantry week > second
+week '4 guests' | sed 's/2027-01-10/2027-01-17/' > week
+"$PROGRAM" --next cellar second week > third
+[ "$(grep -c beans second)" = 10001 ]
+[ "$(grep beans second)" = "$(grep beans third)" ]

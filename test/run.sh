@@ -32,6 +32,27 @@ if grep '^cilantro' out; then
   exit 1
 fi
 
+# Two weeks in a row, as README.md shows them.
+mkdir home
+cp ./*.txt home
+carry_over() {
+  code=0
+  "$PROGRAM" --next home/*.txt > next.tmp 2> err || code=$?
+  [ "$code" -le 1 ] && mv next.tmp home/pantry.txt
+}
+
+carry_over
+expect_text home/pantry.txt '# throw out 2 oz spinach'
+expect_text home/pantry.txt '2027-01-12: Chicken Tacos'
+if carry_over; then
+  echo 'the same week was carried over twice'
+  exit 1
+fi
+
+sed 's/starts: 2027-01-10/starts: 2027-01-17/' week.txt > home/week.txt
+expect_exit 0 "$PROGRAM" home/*.txt
+expect_text out 'from the pantry'
+
 # Now Theo can't have the soup, since its chicken was roasted with butter.
 sed 's/^person Theo/&\
   avoids: dairy/' family.txt > changed
