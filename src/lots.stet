@@ -275,9 +275,10 @@ pub fn Lot.carried(self, food: FoodId) -> Stock {
   require @left > 0
   claim result.food == food and result.amount == @left
 
-  // It's good on just the same days as before, whenever it's opened or thawed.
+  // It's good on just the same days as before, whichever later dinner opens or thaws it.
   claim every first_use: Day, day: Day {
-    if first_use >= 0 and (@first_use() else 0) < days_in_week {
+    if has_arrived(@origin, first_use + days_in_week)
+        and (@first_use() else 0) <= first_use + days_in_week {
       is_still_good(:pantry(result, 0), @keeping, first_use, day) == is_still_good(
         @origin,
         @keeping,
@@ -299,6 +300,16 @@ pub fn Lot.carried(self, food: FoodId) -> Stock {
   }
 
   Stock { food, amount: @left, history: history.from_next_week() }
+}
+
+// Carrying a lot over doesn't move its last day.
+pub proof fn carrying_keeps_the_last_day(lot: Lot, food: FoodId) {
+  require lot.left > 0
+  claim match (Lot.new(:pantry(lot.carried(food), 0), lot.keeping).last_day(), lot.last_day()) {
+    (some(carried), some(last)) => carried + days_in_week == last
+    (none, none) => true
+    else => false
+  }
 }
 
 // Food that comes out of the freezer on `day` is ready for each of its dinners, and has outlasted
