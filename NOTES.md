@@ -99,3 +99,4 @@
   file twice is a mistake too.
 - So that nothing overflows, an evening has at most 1,000 diners, an amount is at most a million of
   its food's unit, a pantry line has at most 10,000 packages, and a week starts before the year 9999.
+  A larger count of open packages that aren't frozen is taken as one, since a dinner can leave it.
