@@ -1,16 +1,13 @@
 # Notes
 
 ## Open questions
-1. What should "4 servings Chili" mean if Chili is both a recipe and a food that's measured in
-   servings? Today it's the food, as it always was. The recipe's are then "4 spare servings Chili",
-   and `--next` writes them so.
-2. May `--next` leave the unit of TOTALS where that unit would break rule 11 or 12? A sealed 8 oz of
-   beans that are counted in cans would be "1/2 can", which isn't sealed, and 32 oz would be two
-   packages. Today such a line takes the first unit from `measures:` that reads back the same.
+1. May a dinner use up a food that someone avoids, if its leftovers last into next week? Next week's
+   pantry wouldn't say what was added, so today it may not, even if that person is a guest who isn't
+   coming. It may if they can't eat those leftovers anyway.
 
 ## Rules that must always hold
 1. Nobody is served what they can't eat, even through leftovers, whether the label is on an
-   ingredient or on what the dinner leaves.
+   ingredient, on what the dinner leaves or on what it uses up.
 2. Food is used only after it's bought or cooked, and before its entered keeping time ends. That goes
    for opened food too, whether it was opened before the week or during it.
 3. Pantry stock plus whole packages bought equals the amounts used plus what's left. Leftovers that
@@ -27,6 +24,8 @@
     left, to a millionth of a unit.
 12. Carrying food over never changes its last day, sealed or once opened, or who can eat it.
 13. What we've eaten lately never costs a request, leaves an evening open or causes a repeat.
+14. A `uses up:` line never changes which dinners we have or what we buy.
+15. Using something up never leaves another dinner short.
 
 ## Other rules
 - A menu is judged first by the requests that it meets, then by the evenings that it fills, then by
@@ -94,7 +93,18 @@
 - `--next` writes "1 head of lettuce" if "1 head lettuce" would be another food, and starts a new line
   after 10,000 packages. If no pantry could hold what's left, as with over a million units of a food,
   it prints nothing and exits with 2.
-- The cook is warned off spoiled food on the first evening that takes more of that food.
+- If Chili is both a recipe and a food that's measured in servings, "4 servings Chili" is the food.
+  The recipe's are then "4 spare servings Chili", and `--next` writes them so.
+- `--next` leaves the unit of TOTALS where that unit would break rule 11 or 12, as "1/2 can" would for
+  a sealed 8 oz. Such a line takes the first unit from `measures:` that reads back the same.
+- A dinner doesn't use up a food if that would break rule 1 or 12: if someone who can't eat it is at
+  that dinner, or at one that its leftovers reach, or could be served them next week. The package
+  then goes into the last dinner that can take it, if there is one.
+- Of "3 cans" in the pantry, each is used up by itself. So two can go into Monday's soup, as
+  "2 x 1 can", though Wednesday takes from the third.
+- What to thaw is chosen, and rule 10 is judged, before anything is used up.
+- `uses up:` can't name an allergen or a dish's spare servings. A food that it names twice counts once.
+- The cook is warned off spoiled food on the first evening that has that food among its ingredients.
 - The first mistake in the files stops the run, and is reported with its file and line. Naming a
   file twice is a mistake too.
 - So that nothing overflows, an evening has at most 1,000 diners, an amount is at most a million of
