@@ -110,6 +110,12 @@ pub fn Catalog.find(self, name: Line) -> FoodId {
     else fail name.mistake("\"{name.text}\" is neither a food nor listed under \"allergens\"")
 }
 
+// Unlike `find`, this refuses what's only an allergen.
+pub fn Catalog.find_food(self, name: Line) -> FoodId {
+  if id_named(@by_name, name.text) is some(id) and @foods[id].kind is not :allergen { return id }
+  fail name.mistake("no \"food\" section matches \"{name.text}\"")
+}
+
 fn id_named(by_name: Map<Text, FoodId>, name: Str) -> FoodId? { by_name.get(names.noun_key(name)) }
 
 pub fn Catalog.find_listed(self, section: Section, label: Str) -> List<FoodId> {

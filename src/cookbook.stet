@@ -18,6 +18,7 @@ pub data Recipe {
   cooking: Cooking,
   needs: List<Portion>,
   leaves: List<Portion> = [],
+  uses_up: List<FoodId> = [],
   is_reheated: Bool = false,
 }
 
@@ -166,7 +167,10 @@ fn read_recipe(section: Section, edit catalog: Catalog) -> Recipe {
     result.leaves.size == section.fields.count(field => field.label == "leaves")
   }
 
-  section.allow_only(["takes", "serves", "batch", "leaves", "keeps", "reheats"], has_entries: true)
+  section.allow_only(
+    ["takes", "serves", "batch", "leaves", "uses up", "keeps", "reheats"],
+    has_entries: true,
+  )
   if section.entries.is_empty() {
     fail section.heading.mistake("this recipe has no ingredients")
   }
@@ -177,6 +181,7 @@ fn read_recipe(section: Section, edit catalog: Catalog) -> Recipe {
     serves: section.required("serves").read(text => read_head_count(text)),
     needs: read_portions(section.entries, :needed, edit catalog),
     leaves: read_portions(section.all("leaves"), :supplied, edit catalog),
+    uses_up: section.items("uses up").map(name => catalog.find_food(name)),
     cooking: read_cooking(section, edit catalog),
   }
 }

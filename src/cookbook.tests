@@ -61,12 +61,25 @@ test "a dish that reheats is also a dinner of leftovers" {
   expect kitchen.catalog.foods[leftover.needs[0].food].keeping.fresh == 2
 }
 
+test "a recipe uses up any foods, on one line or several, but not when it's reheated" {
+  lines = each("uses up: Fried Rice, egg", "uses up: fried rice\n  Uses Up: eggs")
+  kitchen = read("{bowl}  {lines}\n  batch: whole\n  keeps: 2 days\n  reheats: 5 min")
+  [cooked, leftover] = kitchen.cookbook.recipes[..] else panic("it reheats")
+  expect cooked.uses_up.map(id => kitchen.catalog.foods[id].name) == ["fried rice", "eggs"]
+  expect cooked.needs.size == 2 and leftover.uses_up.is_empty()
+}
+
 test "a mistake in a recipe is reported at its line" {
   line = each(
     "  1 cup saffron",
     "  2 lb rice",
     "  1000000 eggs",
     "  batch: half",
+    "  uses up: rice, saffron",
+    "  uses up: rice,",
+    "  uses up: 1 cup rice",
+    "  uses up: dairy\nallergens\n  dairy",
+    "  uses up: Bowl\n  batch: whole",
     "  keeps: 2 days\n  reheats: 5 min",
     "recipe Air\n  takes: 1 min\n  serves: 1",
     "recipe Egg\n  serves: 1\n  1 egg",
