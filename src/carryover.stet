@@ -3,7 +3,7 @@ import ./calendar { days_in_week }
 import ./catalog { FoodId }
 import ./lots { Lot, has_spoiled }
 import ./pantry { Stock, max_packages_per_line }
-import ./quantities { Amount, parts_per_unit }
+import ./quantities { Amount }
 
 // The packages' dates are counted from the start of next week.
 pub data Carryover { packages: List<Stock> = [], thrown_out: Amount = 0 }
@@ -21,7 +21,7 @@ pub fn Carryover.of(food: FoodId, lots: [Lot]) -> Carryover {
   var carryover = Carryover {}
   for lot in lots {
     if lot.is_finished() { continue }
-    if lot.last_day() is some(day) and day < days_in_week {
+    if lot.spoils_this_week() {
       carryover.thrown_out += lot.left
     } else {
       carryover.packages.append(packages_in(lot, food))
@@ -31,10 +31,7 @@ pub fn Carryover.of(food: FoodId, lots: [Lot]) -> Carryover {
   carryover
 }
 
-// Converting units can make a full package differ from its size by this much.
-const rounding = parts_per_unit / 1_000_000
-
-// Where "3 cans" were one lot, dinners have opened only the can that they were on.
+// Where "3 cans" were one lot, only the can that dinners were on gains an "opened" date.
 fn packages_in(lot: Lot, food: FoodId) -> List<Stock> {
   require lot.left > 0
   claim result.sum(stock => stock.amount) == lot.left
@@ -42,14 +39,15 @@ fn packages_in(lot: Lot, food: FoodId) -> List<Stock> {
 
   together = lot.carried(food)
   :pantry(entered, _) = lot.origin else return [together]
-  size = entered.piece else return [together]
-  others = max(lot.left - rounding, 0) / size
-  if lot.draws.is_empty() or others >= max_packages_per_line { return [together] }
+  if entered.piece is none or lot.draws.is_empty() { return [together] }
+  remainders = lot.remainders()
+  if remainders.sum(part => part.count) > max_packages_per_line { return [together] }
 
-  full = Stock { food, amount: size, history: entered.history.from_next_week() }
-  rest = lot.left - others * size
-  history = if rest >= size - rounding { full.history } else { together.history }
-  List.filled(others, full) + [Stock { food, amount: rest, history }]
+  untouched = entered.history.from_next_week()
+  remainders.flat_map(part => {
+    history = if part.last_use is none { untouched } else { together.history }
+    List.filled(part.count, Stock { food, amount: part.amount, history })
+  })
 }
 
 spec fn left_in(lot: Lot) -> Int {

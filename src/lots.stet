@@ -3,7 +3,7 @@
 import ./calendar { Day, Days, days_in_week }
 import ./catalog { FoodId, Keeping, Package }
 import ./pantry { History, Stock }
-import ./quantities { Amount, parts_per_unit }
+import ./quantities { Amount, PositiveAmount, parts_per_unit }
 
 pub type Origin =
   | pantry(stock: Stock, first_day: Day)
@@ -148,6 +148,10 @@ pub fn Origin.is_frozen(self) -> Bool {
   @history().is_frozen
 }
 
+fn Origin.piece(self) -> PositiveAmount? {
+  if self is :pantry(stock, _) { stock.piece } else { none }
+}
+
 // The first day on which it can be cooked, or else taken out of the freezer.
 fn Origin.first_day(self) -> Day {
   match self {
@@ -202,6 +206,9 @@ pub spec fn has_spoiled(lot: Lot, day: Int) -> Bool {
 
 // Whether it has to be eaten by the end of next week.
 pub fn Lot.spoils_soon(self) -> Bool { @last_day() is some(day) and day < 2 * days_in_week }
+
+// Whether it's no good on next week's first day.
+pub fn Lot.spoils_this_week(self) -> Bool { @last_day() is some(day) and day < days_in_week }
 
 fn Lot.last_day_if_first_used(self, first_use: Day?) -> Day? {
   history = @origin.history()
@@ -268,6 +275,30 @@ pub fn Lot.as_of(self, day: Day) -> Lot {
   }
 
   lot
+}
+
+// `count` packages with `amount` left in each, and the last day on which a dinner takes from them.
+pub data Remainder { count: Count, amount: PositiveAmount, last_use: Day? }
+
+// Converting units can make a full package differ from its size by this much.
+const rounding = parts_per_unit / 1_000_000
+
+// Where "3 cans" are one lot, dinners have opened only the can that they were on. It comes last.
+pub fn Lot.remainders(self) -> List<Remainder> {
+  require @left > 0
+  claim result.sum(part => part.count * part.amount) == @left
+
+  together = Remainder { count: 1, amount: @left, last_use: @draws.map(draw => draw.day).max() }
+  size = @origin.piece() else return [together]
+  others = max(@left - rounding, 0) / size
+  rest = @left - others * size
+  last_use = if rest >= size - rounding { none } else { together.last_use }
+  last = Remainder { count: 1, amount: rest, last_use }
+  if others == 0 {
+    [last]
+  } else {
+    [Remainder { count: others, amount: size, last_use: none }, last]
+  }
 }
 
 // What's left, as next week's pantry has it. Its dates are counted from the start of that week.

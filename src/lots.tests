@@ -105,3 +105,28 @@ test "thawed food keeps from the evening that it was ready, and \"keeps\" doesn'
   _ = lot.draw(0, 1)
   expect lot.last_day() == last_day and lot.thaw_day() is none
 }
+
+// Nothing but its "use by" date, which is Thursday, ends the time of this corn.
+fn corn(amount: Str) -> Lot {
+  household = household_of([
+    "food corn; aisle: A; sold: 1 can; measures: 1 can = 1 lb; keeps: forever",
+    "pantry; {amount} corn, use by 2027-01-14",
+    "week; shopping: none; monday: 1 hour, 1 guest",
+  ])
+  Lot.new(:pantry(household.pantry[0], 0), household.catalog.foods[0].keeping)
+}
+
+const half_can = parts_per_unit / 2
+
+test "what's left of a lot is told apart by its packages" {
+  (amount, halves_taken, expected): (Str, Int, List<(Int, Int, Day?)>) = each(
+    ("3 lb", 1, [(1, 5, 3)]),
+    ("3 cans", 1, [(2, 2, none), (1, 1, 3)]),
+    ("3 cans", 2, [(1, 2, none), (1, 2, none)]),
+    ("2 1/2 cans", 0, [(2, 2, none), (1, 1, none)]),
+  )
+  var lot = corn(amount)
+  _ = lot.draw(3, halves_taken * half_can)
+  expect lot.remainders().map(part => (Int(part.count), part.amount / half_can, part.last_use))
+    == expected
+}
