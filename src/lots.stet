@@ -1,5 +1,5 @@
 // A lot is some of one food with one history, such as a package, or what a dinner left. Food can
-// only be used by drawing it from a lot, so the claims on Lot cover every amount in a plan.
+// only be used by taking it from a lot, so the claims on Lot cover every amount in a plan.
 import ./calendar { Day, Days, days_in_week }
 import ./catalog { FoodId, Keeping, Package }
 import ./pantry { History, Stock }
@@ -14,16 +14,20 @@ pub type Origin =
 pub data Purchase { day: Day, package: Package, count: Count, is_frozen_at_home: Bool = false }
 pub type Count = Int where it >= 1
 
+// A draw is for a dinner's ingredients. An addition is the rest of `count` packages, with `amount`
+// in each, which a dinner takes so that they aren't thrown out.
 pub data Draw { day: Day, amount: Amount }
+pub data Addition { day: Day, count: Count, amount: PositiveAmount }
 
 pub type Lot {
   pub readonly origin: Origin,
   pub readonly keeping: Keeping,
   pub readonly draws: List<Draw> = [],
+  pub readonly additions: List<Addition> = [],
   pub readonly left: Amount,
 }
   // No food appears or vanishes.
-  claim supplied(@origin) == @draws.sum(draw => draw.amount) + @left
+  claim supplied(@origin) == @draws.sum(draw => draw.amount) + total_added(@additions) + @left
   // The first draw is the one that opens or thaws the lot.
   claim every draw in @draws { @draws[0].day <= draw.day }
   claim every draw in @draws { has_arrived(@origin, draw.day) }
@@ -33,6 +37,22 @@ pub type Lot {
   claim every one in @draws {
     every other in @draws { lasts_open(@origin, @keeping, one.day, other.day) }
   }
+  claim every addition in @additions { is_fit_to_add(@origin, @keeping, @draws, addition.day) }
+  // An addition empties its package. Only one of "3 cans", which a dinner is on, can stay behind.
+  claim if @additions.size > 0 and @left > 0 { @origin.piece() is not none and @draws.size > 0 }
+
+spec fn total_added(additions: [Addition]) -> Int {
+  additions.sum(addition => addition.count * addition.amount)
+}
+
+// It's a package that's at home, out of the freezer and still good, even if this dinner opens it.
+spec fn is_fit_to_add(origin: Origin, keeping: Keeping, draws: [Draw], day: Int) -> Bool {
+  is_opened = draws.size > 0 and draws[0].day <= day
+  origin is not :cooked(_, _)
+    and has_arrived(origin, day)
+    and (is_opened or not origin.is_frozen())
+    and is_still_good(origin, keeping, if is_opened { draws[0].day } else { day }, day)
+}
 
 spec fn supplied(origin: Origin) -> Int {
   match origin {
@@ -301,6 +321,51 @@ pub fn Lot.remainders(self) -> List<Remainder> {
   }
 }
 
+// Adds each package that would be thrown out to the last of those days' dinners that can take it.
+pub fn Lot.use_up(edit self, days: [Day]) {
+  // The same food is bought, and each dinner still has its ingredients.
+  claim @origin == old @origin and @keeping == old @keeping and @draws == old @draws
+
+  // What would last into next week is left alone.
+  claim if not has_spoiled(old self, days_in_week) { self == old self }
+
+  // A package is finished on the last of the days that it's fit for and that no dinner needs it
+  // after.
+  claim if @origin.piece() is none and not (old self).is_finished() {
+    if has_spoiled(old self, days_in_week) and any day in days { is_spare_on(old self, day) } {
+      @left == 0
+        and @additions.size == 1
+        and is_spare_on(old self, @additions[0].day)
+        and every day in days {
+          if is_spare_on(old self, day) { day <= @additions[0].day }
+        }
+    } else {
+      self == old self
+    }
+  }
+
+  if @is_finished() or not @spoils_this_week() { return }
+  last_fit = days.filter(day => @can_be_added(day)).max() else return
+  for part in @remainders() {
+    if part.last_use is some(day) and day > last_fit { continue }
+    @additions.push(Addition { day: last_fit, count: part.count, amount: part.amount })
+    @left -= part.count * part.amount
+  }
+}
+
+spec fn is_spare_on(lot: Lot, day: Int) -> Bool {
+  is_fit_to_add(lot.origin, lot.keeping, lot.draws, day)
+    and every draw in lot.draws { draw.day <= day }
+}
+
+fn Lot.can_be_added(self, day: Day) -> Bool {
+  claim result == is_fit_to_add(@origin, @keeping, @draws, day)
+
+  is_opened = @first_use() is some(first_use) and first_use <= day
+  if @origin is :cooked(_, _) or (@origin.is_frozen() and not is_opened) { return false }
+  if is_opened { @is_usable(day) } else { Lot.new(@origin, @keeping).is_usable(day) }
+}
+
 // What's left, as next week's pantry has it. Its dates are counted from the start of that week.
 pub fn Lot.carried(self, food: FoodId) -> Stock {
   require @left > 0
@@ -381,7 +446,8 @@ pub fn Balance.of(lots: [Lot]) -> Balance {
     == lots.sum(lot => if lot.origin is :pantry(stock, _) { stock.amount } else { 0 })
   claim result.bought == lots.sum(lot => whole_packages(lot.origin))
   claim result.cooked == lots.sum(lot => if lot.origin is :cooked(_, amount) { amount } else { 0 })
-  claim result.used == lots.sum(lot => lot.draws.sum(draw => draw.amount))
+  claim result.used
+    == lots.sum(lot => lot.draws.sum(draw => draw.amount) + total_added(lot.additions))
   claim result.left == lots.sum(lot => lot.left) and result.left >= 0
 
   var balance = Balance { pantry: 0, bought: 0, cooked: 0, used: 0, left: 0 }
@@ -393,6 +459,7 @@ pub fn Balance.of(lots: [Lot]) -> Balance {
     }
 
     balance.used += lot.draws.sum(draw => draw.amount)
+    balance.used += lot.additions.sum(addition => addition.count * addition.amount)
     balance.left += lot.left
   }
 

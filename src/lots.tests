@@ -130,3 +130,41 @@ test "what's left of a lot is told apart by its packages" {
   expect lot.remainders().map(part => (Int(part.count), part.amount / half_can, part.last_use))
     == expected
 }
+
+fn Lot.used_up_on(self, days: [Day]) -> List<Day> {
+  var lot = copy self
+  lot.use_up(days)
+  lot.additions.map(addition => addition.day)
+}
+
+test "the rest of a package goes into the last dinner that can take it, and counts as used" {
+  var lot = Lot.new(:bought(purchase(1)), Keeping { fresh: 4 })
+  _ = lot.draw(2, 15)
+  expect lot.used_up_on([0, 1, 6]) == [] and lot.used_up_on([2]) == [2]
+  lot.use_up([3, 6, 5, 4])
+  expect lot.additions == [Addition { day: 5, count: 1, amount: 5 }]
+  expect Balance.of([lot]) == Balance { pantry: 0, bought: 20, cooked: 0, used: 20, left: 0 }
+}
+
+test "what lasts into next week isn't used up, even if opening it would end that" {
+  expect from_pantry("use by 2027-01-16").used_up_on([0]) == [0]
+  expect from_pantry("use by 2027-01-17").used_up_on([0]) == []
+}
+
+test "what stays frozen and the week's own leftovers aren't used up" {
+  expect Lot.new(:cooked(0, 5), Keeping { fresh: 2 }).used_up_on([1]) == []
+  expect from_pantry("cooked 2027-01-09").used_up_on([1]) == [1]
+  var lot = from_pantry("frozen, use by 2027-01-15")
+  expect lot.used_up_on([2]) == []
+  _ = lot.draw(2, 1)
+  expect lot.used_up_on([1, 3]) == [] and lot.used_up_on([2]) == [2]
+}
+
+test "the cans that a later dinner doesn't open can be used up before it" {
+  var lot = corn("3 cans")
+  _ = lot.draw(3, half_can)
+  expect lot.used_up_on([1, 4]) == [4, 4]
+  lot.use_up([1])
+  expect lot.additions == [Addition { day: 1, count: 2, amount: 2 * half_can }]
+  expect lot.left == half_can
+}
