@@ -161,7 +161,7 @@ spec fn leads_to(household: Household, person: Person, trail: Trail, food: FoodI
   is_trail(household, person, trail.foods) and trail.foods[trail.foods.size - 1] == food
 }
 
-spec fn is_tainted(household: Household, person: Person, food: FoodId) -> Bool {
+pub spec fn is_tainted(household: Household, person: Person, food: FoodId) -> Bool {
   any trail: Trail { leads_to(household, person, trail, food) }
 }
 
