@@ -1,13 +1,14 @@
 // The printed menu: each day's dinner, who it's for and what it uses up.
 import unicode
-import ./calendar { Day, days_in_week, minutes_text }
-import ./catalog { FoodId }
+import ./calendar { Calendar, Day, days_in_week, minutes_text }
+import ./catalog { Food, FoodId }
 import ./household { Household }
-import ./lots { Lot }
+import ./lots { Addition, Lot }
 import ./names
 import ./plan { Plan }
 import ./reasons { reasons_for_gap }
 import ./week { Evening }
+import ./wording { source_text, times_text }
 
 pub fn menu_text(household: Household, plan: Plan) -> Text {
   var rows = List<List<Text>>()
@@ -33,7 +34,31 @@ fn day_lines(household: Household, plan: Plan, day: Day) -> List<Text> {
     lines.push("  uses {names.in_words(foods)} from {source}")
   }
 
+  for id: FoodId, food in household.catalog.foods {
+    lines.append(addition_lines(food, plan.lots[id], day, household.week.calendar))
+  }
+
   lines
+}
+
+// By last day, and then smallest first. Packages that would print alike share a line.
+fn addition_lines(food: Food, lots: [Lot], day: Day, calendar: Calendar) -> List<Text> {
+  var packages = List<(Day, Addition, Text)>()
+  for lot in lots {
+    for addition in lot.additions {
+      if addition.day != day { continue }
+      last_day = lot.last_day() else panic("only what spoils is used up")
+      packages.push((last_day, addition, source_text(calendar, lot)))
+    }
+  }
+
+  packages.sort_by(((last_day, addition, _)) => (last_day, addition.amount))
+  var copies = Map<Text, Int>()
+  for (_, addition, source) in packages {
+    copies.get_or_insert("{food.measures.text(addition.amount)}, {source}", 0) += addition.count
+  }
+
+  copies.map((package, count) => "  add the rest of the {food.name} ({times_text(count)}{package})")
 }
 
 fn gap_lines(household: Household, plan: Plan, at: Int) -> List<Text> {

@@ -5,6 +5,7 @@ import ./cookbook { RecipeId }
 import ./household { Household }
 import ./lots { Lot }
 import ./supply { Flow, supply }
+import ./using_up { use_up }
 
 // A dinner for each of the week's evenings, or none where it's left open.
 pub type Menu = List<RecipeId?>
@@ -32,6 +33,7 @@ pub fn Plan.new(household: Household, menu: Menu) -> Plan {
     lots.push(supply(food, household.stock_of(id), household.week, flows.get(id) else Flow {}))
   }
 
+  use_up(household, menu, edit lots)
   if audit.first_fault(household, menu, lots) is some(fault) { fail fault }
   Plan { menu, lots }
 }

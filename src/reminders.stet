@@ -8,7 +8,7 @@ import ./names
 import ./plan { Plan }
 import ./shopping { packages_text }
 import ./supply { kept_back }
-import ./wording { source_text }
+import ./wording { source_text, times_text }
 
 // A day's reminders come in this order.
 table Action | verb: Str {
@@ -229,9 +229,7 @@ fn whole_amount_text(food: Food, lot: Lot) -> Text {
 }
 
 fn Reminder.text(self, copies: Int) -> Text {
-  times = if copies == 1 { "" } else { "{copies} x " }
-
   // What's frozen or saved arrived that same day, so it needs no date.
   source = if @chore.action is :freeze | :save { "" } else { ", {@source}" }
-  "{@chore.action.verb} {@food} ({times}{@amount}{source}){@ending}"
+  "{@chore.action.verb} {@food} ({times_text(copies)}{@amount}{source}){@ending}"
 }

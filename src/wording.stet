@@ -22,3 +22,8 @@ fn pantry_text(calendar: Calendar, history: History) -> Text {
   if history.use_by is some(day) { text.add(", use by {calendar.text(day)}") }
   text
 }
+
+// What comes before the amount, where several packages share a line.
+pub fn times_text(copies: Int) -> Text {
+  if copies == 1 { "" } else { "{copies} x " }
+}
