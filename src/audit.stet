@@ -1,6 +1,7 @@
 // The check that every plan passes before it's printed. A Lot proves its own dates and amounts, so
 // this checks that the lots are the real ones and that they add up to the dinners. It deliberately
 // shares nothing with the search or with supply.stet.
+import ./barred { barred_foods, is_safe_to_add }
 import ./calendar { Day, days_in_week }
 import ./catalog { Food, FoodId }
 import ./cookbook { FoodAmount, HeadCount, Recipe, RecipeId, total_left, total_needed, total_of }
@@ -18,6 +19,7 @@ pub type Fault =
   | not_for_sale
   | not_what_was_cooked
   | not_what_is_needed
+  | not_listed_to_use_up
 
 pub fn first_fault(
   household: Household,
@@ -28,6 +30,7 @@ pub fn first_fault(
   claim if result is none { every_lot_is_real(household, lots) }
   claim if result is none { every_food_adds_up(household, menu, lots) }
   claim if result is none { stays_in_the_week(household, lots) }
+  claim if result is none { every_addition_suits(household, menu, lots) }
 
   if menu_fault(household, menu) is some(fault) { return fault }
   (inputs, outputs) = amounts_by_day(household, menu)
@@ -40,7 +43,7 @@ pub fn first_fault(
     if drawn_by_day(own) != by_day(inputs, id) { return :not_what_is_needed }
   }
 
-  none
+  addition_fault(household, menu, lots)
 }
 
 spec fn suits(household: Household, evening: Evening, recipe: Recipe) -> Bool {
@@ -54,6 +57,28 @@ pub spec fn every_dinner_suits(household: Household, menu: [RecipeId?]) -> Bool 
     if menu.get(at) is some(some(id)) {
       household.cookbook.recipes.get(Int(id)) is some(recipe) and suits(household, evening, recipe)
     }
+  }
+}
+
+// The rest of a package goes only into a dinner that lists its food, and is safe to add there.
+pub spec fn every_addition_suits(
+  household: Household,
+  menu: [RecipeId?],
+  lots: SideTable<FoodId, List<Lot>>,
+) -> Bool {
+  every id: FoodId, _ in household.catalog.foods {
+    lots.get(id) is some(own) and every lot in own {
+      every addition in lot.additions {
+        is_listed_on(household, menu, id, addition.day)
+          and is_safe_to_add(household, lots, id, addition.day)
+      }
+    }
+  }
+}
+
+spec fn is_listed_on(household: Household, menu: [RecipeId?], food: FoodId, day: Int) -> Bool {
+  any at in 0..household.week.evenings.size {
+    dinner_at(household, menu, at, day) is some((recipe, _)) and recipe.uses_up.has(food)
   }
 }
 
@@ -217,6 +242,33 @@ fn dinner_fault(household: Household, evening: Evening, recipe: Recipe) -> Fault
   }
 
   none
+}
+
+fn addition_fault(
+  household: Household,
+  menu: [RecipeId?],
+  lots: SideTable<FoodId, List<Lot>>,
+) -> Fault? {
+  claim if result is none { every_addition_suits(household, menu, lots) }
+
+  barred = barred_foods(household, lots)
+  for id: FoodId, _ in household.catalog.foods {
+    for lot in lots[id] {
+      for addition in lot.additions {
+        if not dinner_lists(household, menu, id, addition.day) { return :not_listed_to_use_up }
+        if barred[addition.day].has(id) { return :forbidden_food }
+      }
+    }
+  }
+
+  none
+}
+
+fn dinner_lists(household: Household, menu: [RecipeId?], food: FoodId, day: Day) -> Bool {
+  claim if result { is_listed_on(household, menu, food, day) }
+
+  at = household.week.evenings.find_where(evening => evening.day == day) else return false
+  household.recipe(menu[at] else return false).uses_up.has(food)
 }
 
 // Each item in the pantry has to be exactly one lot.

@@ -24,6 +24,10 @@ pub fn Plan.new(household: Household, menu: Menu) -> Plan {
   claim if succeeds { audit.every_lot_is_real(household, result.lots) }
   claim if succeeds { audit.stays_in_the_week(household, result.lots) }
   claim if succeeds {
+    audit.every_addition_suits(household, result.menu, result.lots)
+  }
+
+  claim if succeeds {
     audit.every_food_adds_up(household, result.menu, result.lots)
   }
 

@@ -60,6 +60,26 @@ test "the audit refuses lots that don't match what was entered" {
   expect audit.first_fault(changed(from, to), plan.menu, plan.lots) == fault
 }
 
+test "the audit refuses an addition that the recipe doesn't list, or that reaches someone's plate" {
+  roast = "recipe Roast; takes: 1 min; serves: 1; 1 lb chicken; leaves: 1 lb roast chicken"
+  others = [
+    lines[0],
+    lines[2],
+    lines[4],
+    "food sage; keeps: 3 days",
+    "pantry; 1 bunch sage, bought 2027-01-09",
+    "week; shopping: sunday; sunday: 1 hour, 1 guest; monday: 1 hour, Maya",
+  ].join("\n")
+  plan =
+    plan_of(household_of([others, "{roast}; uses up: sage", "person Maya"]), ["Roast", "Tacos"])
+  (recipe, maya, fault): (Text, Str, Fault?) = each(
+    ("{roast}; uses up: sage", "person Maya", none),
+    (roast, "person Maya", Fault.not_listed_to_use_up),
+    ("{roast}; uses up: sage", "person Maya; avoids: sage", Fault.forbidden_food),
+  )
+  expect audit.first_fault(household_of([others, recipe, maya]), plan.menu, plan.lots) == fault
+}
+
 test "cans in the pantry cover as many cans in a recipe, however they convert" {
   cans = each(1..=12)
   household = household_of([
