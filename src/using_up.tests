@@ -1,10 +1,24 @@
+import random
+import ./carryover { Carryover }
+import ./diet { forbidden_foods }
 import ./dinners { menu_text }
+import ./lots { Balance }
+import ./outline { Source }
+import ./plan { Plan }
+import ./report { report }
 import ./samples { household_of, plan_of }
+import ./search { best_menu }
+import ./wording { source_text }
+import ./worlds { World }
 
 // What the menu says to add, after each dinner's weekday.
 fn added(household: Household, dinners: [Str]) -> List<Text> {
+  added_in(menu_text(household, plan_of(household, dinners)))
+}
+
+fn added_in(menu: Str) -> List<Text> {
   var found = List<Text>(), weekday: Text = ""
-  for line in menu_text(household, plan_of(household, dinners)).lines() {
+  for line in menu.lines() {
     if not line.starts_with(" ") { weekday = line[..3] }
     if line.trim().strip_prefix("add the rest of the ") is some(rest) {
       found.push("{weekday} {rest}")
@@ -81,4 +95,130 @@ test "lines go by last day and then by size, and those that print alike are one"
     "Mon corn (2/3 can, pantry, from Thu Jan 7)",
     "Mon corn (2 x 1 can, pantry, use by Tue Jan 12)",
   ]
+}
+
+// A slow model of the rule. It starts from a plan that was made with no "uses up:" lines, and
+// `lists` has the names that each recipe is then given. Every lot in a World is one package.
+type Model { household: Household, plan: Plan, lists: Map<Text, List<Text>> }
+
+// Follows the food forward from that day's pan.
+fn Model.harms_someone(self, food: FoodId, day: Day) -> Bool {
+  var days = Set.of([day]), carried = List<FoodId>()
+  for today in day..7 {
+    for id: FoodId, _ in @household.catalog.foods {
+      for lot in @plan.lots[id] {
+        if days.has(today) and lot.origin is :cooked(on, _) and on == today {
+          days.extend(lot.draws.map(draw => draw.day))
+          if not Carryover.of(id, [lot]).packages.is_empty() { carried.push(id) }
+        }
+      }
+    }
+  }
+
+  @household.people.any(person => {
+    forbidden = forbidden_foods(@household, person)
+    is_served = carried.any(id => not forbidden.has(id))
+      or @household.week.evenings.any(
+        evening => days.has(evening.day) and evening.people.has(person)
+      )
+    is_served and forbidden.has(food)
+  })
+}
+
+fn Model.day_to_add(self, food: FoodId, lot: Lot) -> Day? {
+  stays_frozen = lot.origin.is_frozen() and lot.draws.is_empty()
+  if Carryover.of(food, [lot]).thrown_out == 0 or stays_frozen or lot.origin is :cooked(_, _) {
+    return none
+  }
+
+  for at, evening in reverse @household.week.evenings {
+    names = @lists.get(@household.recipe(@plan.menu[at] else continue).name) else continue
+    if names.has(@household.food(food).name)
+        and lot.is_usable(evening.day)
+        and lot.draws.all(draw => draw.day <= evening.day)
+        and not @harms_someone(food, evening.day) {
+      return evening.day
+    }
+  }
+
+  none
+}
+
+fn Model.lines(self) -> List<Text> {
+  calendar = @household.week.calendar
+  var copies = Map<(Text, Text), Int>()
+  for day in 0..7 {
+    for id: FoodId, food in @household.catalog.foods {
+      lots = @plan.lots[id].filter(lot => @day_to_add(id, lot) == day)
+      for lot in lots.sorted_by(each => (each.last_day() else 99, each.left)) {
+        start = "{calendar.format("%a", day)} {food.name} ("
+        copies.increment((start, "{food.measures.text(lot.left)}, {source_text(calendar, lot)})"))
+      }
+    }
+  }
+
+  copies.map((line, count) => "{line.0}{if count > 1 { "{count} x " } else { "" }}{line.1}")
+}
+
+// All that using up mustn't change. A day's first reminder has its date, so each is given that.
+fn rest_of(printout: Str) -> List<Text> {
+  var kept = List<Text>(), date: Text = ""
+  for part in printout.split_text("\n\n") {
+    if part.starts_with("LEFT OVER") or part.starts_with("TOTALS") { continue }
+    for line in part.lines() {
+      is_reminder = part.starts_with("REMINDERS\n") and line != "REMINDERS"
+      if is_reminder and not line.starts_with(" ") { date = line[..10] }
+      if ["add the rest", "Don't use", "Nothing to thaw"].any(text => line.contains(text)) {
+        continue
+      }
+
+      kept.push(if is_reminder { date + line[10..] } else { line })
+    }
+  }
+
+  kept
+}
+
+// Returns what's added.
+fn expect_like_model(seed: u64) -> List<Text> {
+  var rng = random.new(seed), lists = Map<Text, List<Text>>()
+  plain = World.busy(seed).text()
+  var text = copy plain
+  for number in 0..4 {
+    names = [0, 1, 2, 3, 4].filter(_ => rng.chance(0.6)).map(food => "f{food}")
+    lines = names.map(name => "  uses up: {name}\n").join("")
+    text = text.replace("recipe R{number}\n", "recipe R{number}\n{lines}")
+    lists["R{number}"] = names
+  }
+
+  without = Household.read([Source { name: "f", text: plain }])
+  model = Model { household: without, plan: Plan.new(without, best_menu(without)), lists }
+  household = Household.read([Source { name: "f", text }])
+  plan = Plan.new(household, best_menu(household))
+  printout = report(household, plan, has_details: true)
+  expect added_in(menu_text(household, plan)) == model.lines()
+  expect rest_of(printout) == rest_of(report(without, model.plan, has_details: true))
+  for id: FoodId, _ in household.catalog.foods {
+    lots = model.plan.lots[id]
+    others = lots.filter(lot => model.day_to_add(id, lot) is none)
+    (before, left) = (Balance.of(lots), others.sum(lot => lot.left))
+    expect Balance.of(plan.lots[id])
+      == Balance { ..before, used: before.used + before.left - left, left }
+    expect Carryover.of(id, plan.lots[id]) == Carryover.of(id, others)
+  }
+
+  model.lines()
+}
+
+test "a busy week uses up what the model does, and nothing else changes" (seed: u64) {
+  set_time_limit(120s)
+  _ = expect_like_model(seed)
+}
+
+test "the busy weeks use up every kind of package" {
+  set_time_limit(120s)
+  var lines = List<Text>()
+  for seed in 0..100 { lines.append(expect_like_model(u64(seed))) }
+  signs: List<Text> = ["2 x ", "bought Thu Jan 7", "pantry, from", ", opened ", ", use by "]
+  expect signs.filter(sign => not lines.any(line => line.contains(sign))) == []
 }
