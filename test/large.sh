@@ -1,6 +1,7 @@
 #!/bin/sh
 # Plans a week from a very large cookbook, one with the largest amounts that are accepted, and one
-# in which every recipe has a choice of five frozen packages. Then carries a very large pantry over.
+# in which every recipe has a choice of five frozen packages. Then carries a very large pantry over,
+# and uses very many packages up.
 set -eu
 
 week() {
@@ -24,8 +25,8 @@ awk 'BEGIN {
   for (f = 0; f < 300; f++) printf " %d oz f%d, use by 2027-01-%d\n", 1 + f % 16, f, 10 + f % 20
 }' > cookbook
 week '4 guests' > week
-"$PROGRAM" --details cookbook week > out
-[ "$(grep -c 'for 4 guests' out)" = 7 ]
+"$PROGRAM" --details cookbook week > plain
+[ "$(grep -c 'for 4 guests' plain)" = 7 ]
 
 cat > banquet <<'END'
 food rice
@@ -77,3 +78,23 @@ week '4 guests' | sed 's/2027-01-10/2027-01-17/' > week
 "$PROGRAM" --next cellar second week > third
 [ "$(grep -c beans second)" = 10001 ]
 [ "$(grep beans second)" = "$(grep beans third)" ]
+
+# Every recipe of the large cookbook lists all 500 foods, and the same dinners take what would spoil.
+week '4 guests' > week
+awk 'BEGIN { list = "f0"; for (f = 1; f < 500; f++) list = list ", f" f }
+  { print } /^recipe/ { print " uses up: " list }' cookbook > thrifty
+"$PROGRAM" thrifty week > out
+grep -q 'add the rest of the' out
+[ "$(sed '/^REMINDERS/,$d; /add the rest of the/d' out)" = "$(sed '/^REMINDERS/,$d' plain)" ]
+
+# One dinner takes a million cans on one line, and 10,000 packages of as many sizes.
+awk 'BEGIN {
+  print "food corn\n aisle: Cans\n sold: 1 can\n keeps: forever\nfood peas\n keeps: forever"
+  print "recipe Soup\n takes: 1 min\n serves: 4\n 1 lb rice\n uses up: corn, peas"
+  print "pantry\n 1000000 cans corn, use by 2027-01-16"
+  for (p = 1; p <= 10000; p++) printf " %.2f g peas, use by 2027-01-16\n", p / 100
+}' > glut
+echo ' skip: Rice' >> week
+"$PROGRAM" cellar glut week > out
+grep -q 'add the rest of the corn (1000000 x 1 can, pantry, use by Sat Jan 16)' out
+[ "$(grep -c 'add the rest of the peas' out)" = 10000 ]
