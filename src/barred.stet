@@ -17,7 +17,7 @@ pub spec fn is_safe_to_add(
   if not (0 <= day < days_in_week) { return false }
   suits_diners(household, food, day) and every leftover: FoodId, _ in household.catalog.foods {
     lots.get(leftover) is some(own) and every lot in own {
-      if lot.origin is :cooked(cooked_on, _) and cooked_on == day {
+      if is_cooked_on(lot, day) {
         suits_next_week(household, food, leftover, lot)
           and every draw in lot.draws { is_safe_to_add(household, lots, food, draw.day) }
       }
@@ -51,20 +51,120 @@ pub fn barred_foods(household: Household, lots: SideTable<FoodId, List<Lot>>) ->
 
   var barred = List.filled(days_in_week, Set<FoodId>())
   for day in reverse 0..days_in_week {
-    var foods = forbidden_to_diners(household, day)
-    for leftover: FoodId, _ in household.catalog.foods {
-      for lot in lots[leftover] {
-        if lot.origin is :cooked(cooked_on, _) and cooked_on == day {
-          foods.add_all(forbidden_next_week(household, leftover, lot))
-          for draw in lot.draws { foods.add_all(barred[draw.day]) }
-        }
+    invariant barred.size == days_in_week
+    invariant every done in day..days_in_week {
+      every food: FoodId {
+        barred[done].has(food) == not is_safe_to_add(household, lots, food, done)
       }
+    }
+
+    foods =
+      forbidden_to_diners(household, day).union(barred_by_leftovers(household, lots, day, barred))
+    prove every food: FoodId {
+      if foods.has(food) { not is_safe_to_add(household, lots, food, day) }
+    }
+
+    prove every food: FoodId {
+      if not foods.has(food) { is_safe_to_add(household, lots, food, day) }
     }
 
     barred[day] = foods
   }
 
   barred
+}
+
+// `barred` is only read for later days, since a leftover is eaten after it's cooked.
+fn barred_by_leftovers(
+  household: Household,
+  lots: SideTable<FoodId, List<Lot>>,
+  day: Day,
+  barred: [Set<FoodId>],
+) -> Set<FoodId> {
+  claim every food: FoodId {
+    (not result.has(food)) == every leftover: FoodId, _ in household.catalog.foods {
+      lots.get(leftover) is some(own) and every lot in own {
+        if is_cooked_on(lot, day) { may_hold(household, food, leftover, lot, barred) }
+      }
+    }
+  }
+
+  var foods = Set<FoodId>()
+  for leftover: FoodId, _ in household.catalog.foods {
+    foods.add_all(barred_from_lots(household, leftover, lots[leftover], day, barred))
+  }
+
+  foods
+}
+
+fn barred_from_lots(
+  household: Household,
+  leftover: FoodId,
+  lots: [Lot],
+  day: Day,
+  barred: [Set<FoodId>],
+) -> Set<FoodId> {
+  claim every food: FoodId {
+    (not result.has(food)) == every lot in lots {
+      if is_cooked_on(lot, day) { may_hold(household, food, leftover, lot, barred) }
+    }
+  }
+
+  var foods = Set<FoodId>()
+  for at, lot in lots {
+    invariant every food: FoodId {
+      (not foods.has(food)) == every done in 0..at {
+        if is_cooked_on(lots[done], day) { may_hold(household, food, leftover, lots[done], barred) }
+      }
+    }
+
+    if lot.origin is :cooked(cooked_on, _) and cooked_on == day {
+      foods.add_all(barred_from_lot(household, leftover, lot, barred))
+    }
+  }
+
+  foods
+}
+
+spec fn is_cooked_on(lot: Lot, day: Int) -> Bool { lot.origin is :cooked(on, _) and on == day }
+
+spec fn may_hold(
+  household: Household,
+  food: FoodId,
+  leftover: FoodId,
+  lot: Lot,
+  barred: [Set<FoodId>],
+) -> Bool {
+  suits_next_week(household, food, leftover, lot)
+    and every draw in lot.draws { is_allowed(barred, food, draw.day) }
+}
+
+spec fn is_allowed(barred: [Set<FoodId>], food: FoodId, day: Int) -> Bool {
+  barred.get(day) is some(foods) and not foods.has(food)
+}
+
+fn barred_from_lot(
+  household: Household,
+  leftover: FoodId,
+  lot: Lot,
+  barred: [Set<FoodId>],
+) -> Set<FoodId> {
+  claim every food: FoodId {
+    result.has(food) == not may_hold(household, food, leftover, lot, barred)
+  }
+
+  var foods = forbidden_next_week(household, leftover, lot)
+  for at, draw in lot.draws {
+    invariant every food: FoodId {
+      (not foods.has(food))
+        == (suits_next_week(household, food, leftover, lot)
+          and every done in 0..at { is_allowed(barred, food, lot.draws[done].day) })
+    }
+
+    foods.add_all(barred[draw.day])
+  }
+
+  foods
 }
 
 fn forbidden_to_diners(household: Household, day: Day) -> Set<FoodId> {

@@ -44,10 +44,16 @@ fn packages_in(lot: Lot, food: FoodId) -> List<Stock> {
   if remainders.sum(part => part.count) > max_packages_per_line { return [together] }
 
   untouched = entered.history.from_next_week()
-  remainders.flat_map(part => {
+  var packages = List<Stock>()
+  for at, part in remainders {
+    invariant packages.sum(stock => stock.amount)
+      == remainders[..at].sum(done => done.count * done.amount)
+
     history = if part.last_use is none { untouched } else { together.history }
-    List.filled(part.count, Stock { food, amount: part.amount, history })
-  })
+    packages.grow_by(part.count, Stock { food, amount: part.amount, history })
+  }
+
+  packages
 }
 
 spec fn left_in(lot: Lot) -> Int {

@@ -38,10 +38,8 @@ pub fn forbidden_foods(household: Household, person: Person) -> Set<FoodId> {
     if result.has(part) and goes_into(household, part, whole) { result.has(whole) }
   }
 
-  // Nothing is forbidden without a reason.
-  claim every food: FoodId {
-    if result.has(food) { is_tainted(household, person, food) }
-  }
+  // Nothing is forbidden without a reason, and no trail leads out of the forbidden foods.
+  claim every food: FoodId { result.has(food) == is_tainted(household, person, food) }
 
   var forbidden = Set.of(person.avoids)
   prove every food in person.avoids { is_tainted(household, person, food) } by {

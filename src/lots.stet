@@ -287,7 +287,7 @@ pub fn Lot.draw(edit self, day: Day, wanted: Amount) -> Amount {
   amount
 }
 
-// The lot as the cook finds it, before that day's dinner.
+// The lot as the cook finds it, before that day's dinner, if nothing is used up.
 pub fn Lot.as_of(self, day: Day) -> Lot {
   var lot = Lot.new(@origin, @keeping)
   for draw in @draws {
@@ -324,10 +324,10 @@ pub fn Lot.remainders(self) -> List<Remainder> {
 // Adds each package that would be thrown out to the last of those days' dinners that can take it.
 pub fn Lot.use_up(edit self, days: [Day]) {
   // The same food is bought, and each dinner still has its ingredients.
-  claim @origin == old @origin and @keeping == old @keeping and @draws == old @draws
+  claim identical(@origin, old @origin) and @keeping == old @keeping and @draws == old @draws
 
   // What would last into next week is left alone.
-  claim if not has_spoiled(old self, days_in_week) { self == old self }
+  claim if not has_spoiled(old self, days_in_week) { identical(self, old self) }
 
   // A package is finished on the last of the days that it's fit for and that no dinner needs it
   // after.
@@ -340,17 +340,17 @@ pub fn Lot.use_up(edit self, days: [Day]) {
           if is_spare_on(old self, day) { day <= @additions[0].day }
         }
     } else {
-      self == old self
+      identical(self, old self)
     }
   }
 
   if @is_finished() or not @spoils_this_week() { return }
   last_fit = days.filter(day => @can_be_added(day)).max() else return
-  for part in @remainders() {
-    if part.last_use is some(day) and day > last_fit { continue }
-    @additions.push(Addition { day: last_fit, count: part.count, amount: part.amount })
-    @left -= part.count * part.amount
-  }
+  additions = @remainders()
+    .filter(part => (part.last_use else last_fit) <= last_fit)
+    .map(part => Addition { day: last_fit, count: part.count, amount: part.amount })
+  @left -= additions.sum(addition => addition.count * addition.amount)
+  @additions.append(additions)
 }
 
 spec fn is_spare_on(lot: Lot, day: Int) -> Bool {
