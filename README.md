@@ -95,6 +95,7 @@ Sections can be in any file and any order, case doesn't matter, and `#` starts a
       2 1/2 lb ground beef
       1 cup cheddar
       leaves: 1 lb taco meat        # set aside for a later recipe
+      uses up: cheddar              # takes the rest of these foods, if it would be thrown out
       batch: whole                  # cooked in whole batches, and not scaled to the company
       keeps: 3 days                 # with these two lines, spare servings
       reheats: 10 minutes           # can be a dinner of their own
@@ -154,6 +155,22 @@ leftover by name doesn't rule out the dinner that leaves it.
 **The program only knows the labels and keeping times that you enter.** Peanut butter has peanuts in
 it only if it says `contains: peanuts`. [NOTES.md](NOTES.md) has the finer rules.
 
+## Using up the rest
+A recipe can say `uses up: cilantro, spinach`, on one line or several. They needn't be among its
+ingredients, and nothing is bought for them: dinners and shopping are chosen without these lines.
+
+    Wed Jan 13  Soup (20 min)
+                  for Ana and Ben
+                  add the rest of the cilantro (1/2 bunch, bought Sun Jan 10)
+
+Each package that `--next` would throw out, sealed or open, goes into the last dinner that lists its
+food while it's at home and still good, provided no later dinner takes from it. It then counts as
+used in TOTALS, and is no longer left over, warned against or thrown out. The rest of the printout is
+the same. Reheating uses up nothing, and what stays frozen and the week's own leftovers are left alone.
+
+**A dinner is passed over if someone who can't eat the food would be served it,** that evening or
+through leftovers. Leftovers that last into next week could reach any person or guest in your files.
+
 ## What gets thawed
 Fresh food at home is used first, then the freezer, and then the store. The usual order of thawing is
 what expires first, and then what's smallest. The plan thaws other packages if that leaves less of
@@ -174,7 +191,10 @@ plan which passes keeps these rules, for the amounts, dates and labels as they w
 - Its pantry and keeping times are the ones that you entered, and it buys only whole packages that
   the store sells, on your trips.
 - Each dinner gets exactly its ingredients, scaled to its company, and the week's leftovers are
-  exactly what its dinners leave.
+  exactly what its dinners leave. That's checked after using up, which so leaves no dinner short.
+- The rest of a package goes only into a dinner that lists its food. Nobody who can't eat that food
+  is at that dinner or at one that its leftovers reach. If they last into next week, everyone who
+  can't eat the food already can't eat them.
 
 That the search's plan always passes is only tested. If one didn't, the command would crash and
 print no plan.
@@ -192,6 +212,12 @@ of a food, it prints nothing and exits with 2.
 - **Totals.** For each food, pantry stock plus whole packages bought plus leftovers cooked equals
   what's used plus what's left, and each of those five is the sum that its name says. Printing them
   is only tested.
+- **Using up.** Taking the rest of a package changes neither how it was bought nor what dinners take
+  from it as ingredients. It's never taken from the freezer, from the week's own leftovers or from
+  what would last into next week. Of the evenings that it's offered, it goes whole into the last on
+  which it's good and no later dinner takes from it. A food is barred from a dinner only for the
+  diets above. Offering it to every other dinner that lists it, choosing among "3 cans" and printing
+  the lines are only tested.
 - **Scaling.** A dinner's share of an ingredient is never short for its company, beyond rounding to
   under a millionth of a unit.
 - **Diets.** The audit's test of a diet refuses a dinner only if such a chain really reaches it.
@@ -204,11 +230,12 @@ of a food, it prints nothing and exits with 2.
   dinners. Every reminder gets a row. The date, amount and wording in that row are only tested.
 - **Choosing what to thaw.** If the usual order can supply some dinners, they're never refused for
   the choice of what to thaw. That choice buys no more of the food, and throws out no more this
-  week, beyond rounding to under a millionth of a unit. That it spoils the least is only tested.
-- **Other reminders.** A package or a leftover is given a warning by the first evening that wants
-  its food after it has spoiled, unless dinners left under a millionth of a unit of it, and never
-  while it's good. Leftovers that a later dinner uses are marked to be saved. Getting these onto the
-  page is only tested, and so are the reminders to keep food back.
+  week before anything is used up, beyond rounding to under a millionth of a unit. That it spoils
+  the least is only tested.
+- **Other reminders.** A package or a leftover is given a warning by the first evening that has
+  its food as an ingredient after it has spoiled, unless dinners left under a millionth of a unit of
+  it, and never while it's good. Leftovers that a later dinner uses are marked to be saved. Getting
+  these onto the page is only tested, and so are the reminders to keep food back.
 - **Carrying over.** For each food, what's carried plus what's thrown out is what was left, apart
   from any package in which dinners left under a millionth of a unit. Just what's no good on next
   week's first day is thrown out. The dates worked out for a package leave it good on the same days,
@@ -226,6 +253,8 @@ This covers reading numbers and dates, converting units, the rest of the printed
 - A model cook follows the printouts of generated households, package by package. They have two
   diets, opened, dated and frozen food, trips before the week, requests and fractional amounts, all
   in ounces. The cook also objects if an evening is left open that a recipe plainly fits.
+- Generated weeks are planned with and without `uses up:` lines. The dinners, the shopping and the
+  rest of the printout are the same, and what's added is what a slow model of the rule adds.
 - Generated pantries are carried over twice, with mixed dates and units that don't convert exactly.
   Each file is accepted, adds up to a millionth of a unit, and changes no last day, sealed or opened.
 - Generated sealed cans are followed one by one, whether they're written as "2 cans", "2 1/2 cans",
