@@ -4,6 +4,9 @@
 1. May a dinner use up a food that someone avoids, if its leftovers last into next week? Next week's
    pantry wouldn't say what was added, so today it may not, even if that person is a guest who isn't
    coming. It may if they can't eat those leftovers anyway.
+2. Should the choice of what to thaw count on a dinner using up the rest? Today it doesn't, since the
+   shopping and the reminders have to stay the same. So a small package may expire in the freezer,
+   where the usual order would have thawed it and a large one, and a soup would have finished both.
 
 ## Rules that must always hold
 1. Nobody is served what they can't eat, even through leftovers, whether the label is on an

@@ -191,7 +191,7 @@ plan which passes keeps these rules, for the amounts, dates and labels as they w
 - Its pantry and keeping times are the ones that you entered, and it buys only whole packages that
   the store sells, on your trips.
 - Each dinner gets exactly its ingredients, scaled to its company, and the week's leftovers are
-  exactly what its dinners leave. That's checked after using up, which so leaves no dinner short.
+  exactly what its dinners leave. This is checked after using up, so that leaves no dinner short.
 - The rest of a package goes only into a dinner that lists its food. Nobody who can't eat that food
   is at that dinner or at one that its leftovers reach. If they last into next week, everyone who
   can't eat the food already can't eat them.
@@ -216,8 +216,9 @@ of a food, it prints nothing and exits with 2.
   from it as ingredients. It's never taken from the freezer, from the week's own leftovers or from
   what would last into next week. Of the evenings that it's offered, it goes whole into the last on
   which it's good and no later dinner takes from it. A food is barred from a dinner only for the
-  diets above. Offering it to every other dinner that lists it, choosing among "3 cans" and printing
-  the lines are only tested.
+  diets above. Offering it to every other dinner that lists it, and printing the lines, are only
+  tested. So is the choice of evening where a pantry line counts packages, as "3 cans" and
+  "1/2 bunch" do.
 - **Scaling.** A dinner's share of an ingredient is never short for its company, beyond rounding to
   under a millionth of a unit.
 - **Diets.** The audit's test of a diet refuses a dinner only if such a chain really reaches it.
