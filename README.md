@@ -176,6 +176,8 @@ Fresh food at home is used first, then the freezer, and then the store. The usua
 what expires first, and then what's smallest. The plan thaws other packages if that leaves less of
 the food to spoil over the week, without buying or throwing out more of it. What's thawed and not
 eaten this week counts as spoiling, and so does what stays frozen with a last day within the week.
+Today, thawed food that lasts into next week counts as thrown out too, so the plan may throw out a
+little in order to carry over less ([REVIEWS.md](REVIEWS.md), bug 2).
 
 **This is exact with up to five frozen packages of a food. With more, the usual order is kept,** so
 the plan is no better and no worse than that. Packages that have already expired aren't counted.
@@ -204,49 +206,50 @@ the same food with the same dates. If no pantry could hold what's left, as with 
 of a food, it prints nothing and exits with 2.
 
 ### Proved
+These rules hold for the amounts, dates and labels as they were read. The proofs stop short of the
+page: the wording, amounts and dates that are printed, also by `--next`, are only tested.
 - **Keeping times.** Nothing is taken from a package or a leftover before it's bought or cooked,
   before it can have thawed, or after any of its keeping times ends, including those that start when
   a dinner opens it or from a "thawed" date. Until it's opened, a package with only a "use by" date
-  has that as its last day. Splitting a pantry line such as "2 cans" into its packages is only
-  tested.
+  has that as its last day. Telling which pantry packages are open, and splitting a line such as
+  "2 cans" into its packages, are only tested.
 - **Totals.** For each food, pantry stock plus whole packages bought plus leftovers cooked equals
-  what's used plus what's left, and each of those five is the sum that its name says. Printing them
-  is only tested.
-- **Using up.** Taking the rest of a package changes neither how it was bought nor what dinners take
-  from it as ingredients. It's never taken from the freezer, from the week's own leftovers or from
-  what would last into next week. Of the evenings that it's offered, it goes whole into the last on
-  which it's good and no later dinner takes from it. A food is barred from a dinner only for the
-  diets above. Offering it to every other dinner that lists it, and printing the lines, are only
-  tested. So is the choice of evening where a pantry line counts packages, as "3 cans" and
-  "1/2 bunch" do.
+  what's used plus what's left, and each of those five is the sum that its name says.
+- **Using up.** A dinner never takes the rest of what's still frozen, of the week's own leftovers or
+  of what would last into next week. Taking the rest of a package doesn't change how it was bought,
+  or what dinners take from it as ingredients. Which dinner gets it is partly proved: given the
+  dinners that list the food and can safely take it, all of the rest goes into the last one at which
+  it's at home and good, provided no later dinner takes from it. Finding those dinners is only
+  tested. So is the choice where a pantry line counts packages, as "3 cans" and "1/2 bunch" do.
 - **Scaling.** A dinner's share of an ingredient is never short for its company, beyond rounding to
   under a millionth of a unit.
-- **Diets.** The audit's test of a diet refuses a dinner only if such a chain really reaches it.
-  That the search passes over no safe dinner is only tested.
-- **Shopping.** The lines that are gathered for a trip have the plan's number of each package, with
-  fresh and frozen apart, and the report has a list for every trip. Sorting the lines into aisles
-  and wording them is only tested.
+- **Diets.** The audit calls a dinner unsafe only if something that a diner avoids reaches it through
+  labels or leftovers. It calls a food unsafe to add only for the reasons above. That the search
+  passes over no safe dinner is only tested.
+- **Shopping.** Every trip has a list. Its items have the plan's number of each package, with fresh
+  and frozen apart. Sorting them into aisles is only tested.
 - **The freezer.** What's frozen at home gets a reminder for the day it's bought. Frozen food that's
   used gets one to thaw it, on a day that leaves it ready and within `keeps thawed:` at each of its
-  dinners. Every reminder gets a row. The date, amount and wording in that row are only tested.
-- **Choosing what to thaw.** If the usual order can supply some dinners, they're never refused for
-  the choice of what to thaw. That choice buys no more of the food, and throws out no more this
-  week before anything is used up, beyond rounding to under a millionth of a unit. That it spoils
-  the least is only tested.
-- **Other reminders.** A package or a leftover is given a warning by the first evening that has
-  its food as an ingredient after it has spoiled, unless dinners left under a millionth of a unit of
-  it, and never while it's good. Leftovers that a later dinner uses are marked to be saved. Getting
-  these onto the page is only tested, and so are the reminders to keep food back.
+  dinners. None of these reminders is left out of the printout.
+- **Choosing what to thaw.** Compared with the usual order, the choice leaves no dinner short, and
+  buys and loses no more of the food, beyond rounding to under a millionth of a unit. "Lost" here is
+  what expires this week plus what's thawed and not eaten, even if that lasts into next week, and
+  before anything is used up. **So `--next` can still throw out more than with the usual order.**
+  That the choice spoils the least is only tested.
+- **Other reminders.** Once a package or a leftover has spoiled, it gets a warning by the first
+  evening that has its food as an ingredient, unless dinners left under a millionth of a unit of it.
+  Good food never gets one. Leftovers that a later dinner uses get a reminder to save them. Finding
+  those evenings, and that these reminders are printed, are only tested. So are the "Keep" reminders.
 - **Carrying over.** For each food, what's carried plus what's thrown out is what was left, apart
-  from any package in which dinners left under a millionth of a unit. Just what's no good on next
-  week's first day is thrown out. The dates worked out for a package leave it good on the same days,
-  whenever it's opened or thawed. Separating "3 cans" once a dinner has opened one, and writing the
-  lines and their amounts, are only tested.
-- **Reading.** No name on any `avoids:` or `contains:` line is dropped, and nor is a person who's
-  named for an evening, or a recipe's ingredient or `leaves:` line. Pantry food is refused without a
-  date if it has a `keeps:` time, or when frozen a `keeps frozen:` time. These proofs are of one
-  reader each. Splitting the files into sections, matching names, and putting together what the
-  readers return are only tested.
+  from any package in which dinners left under a millionth of a unit. Food is thrown out if it's no
+  good on next week's first day, and not otherwise. The dates worked out for a package leave it good
+  on the same days, whenever it's opened or thawed. That its line gets those dates is only tested,
+  and so is separating "3 cans" once a dinner has opened one.
+- **Reading.** No name on an `avoids:` or `contains:` line is dropped, and nor is a person who's
+  named for an evening, or a recipe's ingredient or `leaves:` line. **But all that follows a `#` is a
+  comment, so `avoids: red #40, peanuts` loses the peanuts.** Pantry food is refused without a date
+  if it has a `keeps:` time, or when frozen a `keeps frozen:` time. Splitting the files into
+  sections, matching names, and putting the sections together are only tested.
 
 ### Only tested
 This covers reading numbers and dates, converting units, the rest of the printed text, requests and
@@ -271,8 +274,10 @@ This covers reading numbers and dates, converting units, the rest of the printed
 - In a sample file, each character is dropped, doubled, swapped and mistyped, and that's either
   reported or loses no allergy or date. A slip that makes another valid name, number or date, or
   starts a comment, can't be noticed.
-- In small households the search matches trying every menu, but in a large one it may miss the best
-  menu, or a way to fill every evening. A hundred recipes take about half a second, and a thousand
-  about two. Thousands of pantry packages of one food are slower: 10,000 took 20 seconds with eight
-  recipes. A food that has five different frozen packages and is in many recipes adds about a second.
-  With `eaten`, a week that has a repeat or an open evening is searched twice.
+- In small generated households the search matches trying every menu. In others, even of the
+  example's size, it may miss the best menu, or a way to meet a request or fill every evening. So
+  "NO DINNER FITS" can be wrong ([REVIEWS.md](REVIEWS.md), bug 1).
+- A hundred recipes take about half a second, and a thousand about two. Thousands of pantry packages
+  of one food are slower: 10,000 took 20 seconds with eight recipes. A food that has five different
+  frozen packages and is in many recipes adds about a second. With `eaten`, a week that has a repeat
+  or an open evening is searched twice.
