@@ -93,3 +93,122 @@ Each of these follows README.md, NOTES.md or a ticket, and each could hurt. I sa
 11. **Open question 2:** the freezer has `12 oz` with a "use by" date, `2 x 4 oz` and `2 oz`. Monday's
     soup takes 8 oz and uses up the rest, and Thursday takes 10 oz. The plan loses 2 oz, where the
     usual order loses nothing.
+
+## 2027-01-08, second review, of commit c306931
+I looked where the first review didn't: the order of the files, scaled leftovers, weeks with no trip,
+pantries built from a known answer, odd units and names that start with a digit, and `--next` piped
+back into the program. The example gave the same plan when moved to each of 430 starting days, and ran
+for 104 weeks in a row with no open evening. All 120 pantries that held just seven dinners filled the
+week. I saw no crash. The numbers go on from those above.
+
+### Bugs
+**3. The same files in another order give another plan, so `--next` records the wrong week.**
+
+    # home.txt
+    food beef
+      keeps: 3 days
+    food pork
+      keeps: 3 days
+    pantry
+      1 lb beef, use by 2027-01-20
+      1 lb pork, use by 2027-01-20
+    person Ana
+    week
+      starts: 2027-01-10
+      shopping: none
+      Monday: 1 hour, Ana
+
+    # a.txt
+    recipe Burgers
+      takes: 20 min
+      serves: 1
+      1 lb beef
+
+    # b.txt
+    recipe Chops
+      takes: 20 min
+      serves: 1
+      1 lb pork
+
+- Right: `dinners home.txt a.txt b.txt` and `dinners --next home.txt b.txt a.txt` agree on the dinner.
+  README.md says that "the same files always give the same plan", that sections can be "in any file and
+  any order", and that `--next` is as if you'd followed the plan.
+- Seen: the plan has Chops. `--next` says that Burgers were eaten, carries the pork that's gone and
+  loses the beef that's there, with no warning.
+- With the example's recipes as two files of six, their order swaps Friday's and Saturday's dinners.
+  It changed `--next` in 69 of the 104 weeks. Always writing `home/*.txt` avoids this.
+
+**4. A counted leftover is rounded up for the dinner that takes it, but not for the one that leaves it.**
+
+    food eggs
+      keeps: 3 weeks
+    food egg whites
+      keeps: 3 days
+    pantry
+      12 eggs, bought 2027-01-09
+    recipe Carbonara
+      takes: 20 min
+      serves: 4
+      3 eggs
+      leaves: 3 egg whites
+    recipe Omelet
+      takes: 20 min
+      serves: 4
+      3 egg whites
+    person Ana
+    person Ben
+    week
+      starts: 2027-01-10
+      shopping: none
+      Monday: 1 hour, everyone
+      Tuesday: 1 hour, everyone
+      Tuesday dinner: Omelet
+
+- Right: Carbonara takes 2 eggs and leaves 2 whites, the Omelet takes both, and exit 0. NOTES.md says
+  "When a recipe is scaled, a whole count such as "3 eggs" is rounded up". One recipe leaves just what
+  the other takes, for the same people, and with four diners it's planned.
+- Seen: 2 eggs leave 1 1/2 whites, which are thrown out. Tuesday has "NO DINNER FITS" and "not enough
+  usable egg whites", with exit 1. Without the request, Carbonara is served twice.
+
+**5. A week of eating from a small freezer takes 20 seconds.** This script prints the input:
+
+    printf 'food beef\n keeps: 2 days\n thaws: 1 day\nperson Ana\npantry\n'
+    printf ' %s oz beef, frozen\n' 10 13 14 22 42
+    printf ' %s oz beef, use by 2027-01-20\n' 34 37
+    for n in $(seq 12 40); do printf "recipe R$n\n takes: 20 min\n serves: 4\n $n oz beef\n"; done
+    printf 'week\n starts: 2027-01-10\n shopping: none\n'
+    printf ' %sday: 1 hour, Ana, 4 guests\n' Sun Mon Tues Wednes Thurs Fri Satur
+
+- Right: a second or two, for 29 recipes and seven packages. README.md gives half a second for a
+  hundred recipes, and one more for five frozen packages. With beef for sale on two trips, it takes 0.5.
+- Seen: 21 to 25 seconds, and 19 with a sixth frozen package. The slowest such household that I found
+  took 37, so this is the least of the three.
+
+### For the owner to decide
+I saw each of these too.
+
+12. **Next week counts on leftovers that nobody was told to save.** Saturday's roast
+    `leaves: 4 cups stock`, which keeps 2 weeks. The stock is nowhere in the plain printout: it gets no
+    "Save" and isn't under LEFT OVER. `--next` carries it, and none is bought for the next day's soup.
+13. **A recipe that takes and leaves the same food renews it without end.** Cooked rice keeps 2 days,
+    and a recipe's only ingredient and its `leaves:` are both `2 cups cooked rice`. Rice from January 8
+    is served on the 10th, 12th, 14th and 16th, and carried as "cooked 2027-01-16".
+14. **Fresh food in the pantry is never frozen.** `1 lb beef, bought 2027-01-10` keeps 2 days, and
+    Friday takes 1 lb. On that same January 10 the plan buys and freezes another, and lets the first spoil.
+15. **"Thaw" and "Don't use" can describe two packages alike,** as in gap 2. Of two pounds bought on
+    January 3, one was frozen. Both reminders say "beef (1 lb, pantry, from Sun Jan 3)".
+16. **Sealed cartons are opened only to be thrown out.** Broth is sold by 32 oz and keeps 3 days open.
+    The pantry has 32 oz that's good until October and 8 oz until November. Monday takes 8 oz and
+    Saturday 32. The plan opens the large one on Monday, throws out 24 oz and buys another. With only
+    the 8 oz at home and one dinner of 32, it opens that as well as a new carton, and throws out 8 oz.
+17. **A second night of leftovers counts as a repeat.** With the example's recipes,
+    `4 servings Chili, cooked 2027-01-09`, and two diners on Sunday and Monday, the plan throws out two
+    servings and buys three foods for a frittata.
+18. **A skipped recipe still rules out others.** Add to the example a peanut dish that leaves cooked
+    rice, and `skip:` it. Fried Rice is refused with "Maya can't eat the cooked rice", though the pantry
+    has none, and nothing names the dish that's to blame.
+19. **Twelve frozen packages can give a wrong "not enough".** With 10, 13, 17, 18, 22, 22, 25, 26, 27,
+    28, 29 and 35 oz, no trip and no `keeps thawed:`, ask for 86, 52, 36, 57, 13 and 28 oz from Monday
+    on. Friday is refused, though they divide exactly. None of 1,400 smaller freezers was.
+20. **"Tube" and "tub" are one unit,** like the spoons of gap 6. With `sold: 1 tub`, a recipe's
+    `1 tube pesto` is accepted and takes the whole tub.
