@@ -773,3 +773,36 @@ test "a name after \"uses up:\" that isn't a food is a mistake" with scenarios {
     refusal(`home:5: no "food" section matches "cilanto"`),
   )
 }
+
+// Maya is home on Monday, and the only recipe has peanuts in it.
+fn satay_for_maya(allergens: Str, maya: Str) -> Text {
+  expanded([
+    allergens,
+    "food satay; aisle: Meat; sold: 1 lb; keeps: 1 week; contains: peanuts",
+    "recipe Satay; takes: 20 min; serves: 1; 1 lb satay",
+    "person Maya; {maya}",
+    "week; starts: 2027-01-10; shopping: Sunday; Monday: 1 hour, Maya",
+  ])
+}
+
+test "\"red #40\" is a mistake, and doesn't hide the peanuts after it" with scenarios {
+  expect_result(
+    satay_for_maya("allergens; peanuts, red #40", "avoids: red #40, peanuts"),
+    refusal(
+      `home:2: after other text, "#" starts a comment only with a space or tab before it, `
+        + "and a space, a tab or the line's end after it"
+    ),
+  )
+}
+
+test "a comment can fill a line, be empty, follow a tab or hold a \"#\"" with scenarios {
+  home = satay_for_maya(
+    "#our kitchen\nallergens #; peanuts, red 40  # the label says red #40",
+    "#avoids: satay; avoids: red 40, peanuts\t# both are serious",
+  )
+  expect_result(home, CommandResult {
+    exit_code: 1,
+    stdout: printout([(1, "NO DINNER FITS; Maya can't eat the satay: Satay")]),
+    stderr: "dinners: no dinner fits 1 evening\n",
+  })
+}
