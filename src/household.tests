@@ -98,6 +98,25 @@ test "no single slip quietly drops an allergy or a date" {
   }
 }
 
+// Whether a "#" between these two starts its line, or stands apart from the words on both sides.
+fn is_plainly_a_comment(before: Str, after: Str) -> Bool {
+  (before.cut_last('\n').1 is some(start) and start.is_blank())
+    or (before.ends_with(" ") and (after.starts_with(" ") or after.starts_with("\n")))
+}
+
+test "a \"#\" that touches a word never quietly drops an allergy or a date" {
+  set_time_limit(120s)
+  intended = safeguards_in(sample)
+  for at in 1..sample.size {
+    for after in [sample[at..], sample[at + 1..]] {
+      before = sample[..at]
+      if is_plainly_a_comment(before, after) { continue }
+      found = safeguards_in("{before}#{after}") catch _ { continue }
+      expect found == intended
+    }
+  }
+}
+
 test "a section counts in any file, even after another of its kind" {
   parts: List<Text> = [
     "allergens; dairy",

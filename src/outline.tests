@@ -31,3 +31,24 @@ test "a line that no reader would look at is reported" {
   maya = read("person Maya\n  {each("avoid: nuts", "avoids nuts")}")[0]
   expect maya.allow_only(["avoids"]) fails Mistake { place: "f:2", .. }
 }
+
+test "after other text, only a \"#\" that stands between blanks starts a comment" {
+  (before, is_apart) = each((" ", true), ("\t", true), ("", false), (",", false), ("\u{a0}", false))
+  (after, is_followed_well) = each(
+    ("", true),
+    (" soy", true),
+    ("\tsoy#1", true),
+    ("40, soy", false),
+    ("# soy", false),
+    (", soy", false),
+    ("\u{a0}soy", false),
+  )
+  text = "person Maya\n  avoids: red{before}#{after}{each("", "\n", "\r\n")}"
+  if is_apart and is_followed_well {
+    expect read(text)[0].required("avoids").text == "red"
+  } else {
+    expect read(text) fails Mistake { place: "f:2", .. }
+  }
+
+  expect read("{each("", "  ", "\t")}#{after}").is_empty()
+}
