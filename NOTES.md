@@ -18,7 +18,8 @@
 4. If we buy what's on the list, every dinner has all of its ingredients for everyone who's home.
 5. No dinner takes longer than we have that evening.
 6. Frozen food is never needed before it can have thawed, and we're told when to take it out.
-7. A typing mistake is reported. It never quietly drops an allergy or a date.
+7. A typing mistake is reported. It never quietly drops an allergy or a date, and nor does a `#` that
+   touches a name.
 8. A sealed package isn't counted as spoiled because another was opened.
 9. Part of a can is never taken for a sealed one where that would let us eat it too late.
 10. Choosing what to thaw never leaves a dinner short, or makes us buy or throw out more of that food

@@ -64,7 +64,11 @@ leaves an evening open or causes a repeat. Reheating counts nothing.
 
 ## Writing your own files
 Start from a copy of [example/](example). A section is a heading with indented lines below it.
-Sections can be in any file and any order, case doesn't matter, and `#` starts a comment.
+Sections can be in any file and any order, and case doesn't matter.
+
+A line that starts with `#` is a comment. After other text, `#` starts one only with a space or tab
+before it, and a space, a tab or the line's end after it. Otherwise it's a mistake, as in "red #40".
+**"red # 40" still starts a comment,** which hides the rest of its line, so write "red 40".
 
     allergens
       dairy, peanuts
@@ -246,10 +250,10 @@ page: the wording, amounts and dates that are printed, also by `--next`, are onl
   on the same days, whenever it's opened or thawed. That its line gets those dates is only tested,
   and so is separating "3 cans" once a dinner has opened one.
 - **Reading.** No name on an `avoids:` or `contains:` line is dropped, and nor is a person who's
-  named for an evening, or a recipe's ingredient or `leaves:` line. **But all that follows a `#` is a
-  comment, so `avoids: red #40, peanuts` loses the peanuts.** Pantry food is refused without a date
-  if it has a `keeps:` time, or when frozen a `keeps frozen:` time. Splitting the files into
-  sections, matching names, and putting the sections together are only tested.
+  named for an evening, or a recipe's ingredient or `leaves:` line. Pantry food is refused without a
+  date if it has a `keeps:` time, or when frozen a `keeps frozen:` time. Cutting off comments,
+  splitting the files into sections, matching names, and putting the sections together are only
+  tested.
 
 ### Only tested
 This covers reading numbers and dates, converting units, the rest of the printed text, requests and
@@ -272,8 +276,8 @@ This covers reading numbers and dates, converting units, the rest of the printed
 - Where dinners take whole packages of one size, none is bought that the pantry could have spared.
 - Counting a food in another unit changes only the numbers in a generated week's printout.
 - In a sample file, each character is dropped, doubled, swapped and mistyped, and that's either
-  reported or loses no allergy or date. A slip that makes another valid name, number or date, or
-  starts a comment, can't be noticed.
+  reported or loses no allergy or date. The same goes for a `#` that touches a word. A slip that
+  makes another valid name, number, date or comment can't be noticed.
 - In small generated households the search matches trying every menu. In others, even of the
   example's size, it may miss the best menu, or a way to meet a request or fill every evening. So
   "NO DINNER FITS" can be wrong ([REVIEWS.md](REVIEWS.md), bug 1).

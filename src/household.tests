@@ -104,15 +104,13 @@ fn is_plainly_a_comment(before: Str, after: Str) -> Bool {
     or (before.ends_with(" ") and (after.starts_with(" ") or after.starts_with("\n")))
 }
 
-test "a \"#\" that touches a word never quietly drops an allergy or a date" {
-  set_time_limit(120s)
-  intended = safeguards_in(sample)
+test "a \"#\" that touches a word is reported, so it never drops an allergy or a date" {
   for at in 1..sample.size {
     for after in [sample[at..], sample[at + 1..]] {
       before = sample[..at]
       if is_plainly_a_comment(before, after) { continue }
-      found = safeguards_in("{before}#{after}") catch _ { continue }
-      expect found == intended
+      line = before.count("\n") + 1
+      expect safeguards_in("{before}#{after}") fails Mistake { place: "f:{line}", .. }
     }
   }
 }

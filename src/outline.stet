@@ -90,7 +90,7 @@ pub fn sections(source: Source) -> List<Section> {
       fail Mistake { place, message: "this line has a control character" }
     }
 
-    (content, _) = written.cut('#')
+    content = without_comment(written, place)
     line = Line { place, text: unicode.words(content).list().join(" ") }
     if line.text.is_empty() { continue }
     if not content.char_list()[0].is_space() {
@@ -106,6 +106,21 @@ pub fn sections(source: Source) -> List<Section> {
   }
 
   found
+}
+
+// The "#" of "red #40, peanuts" is refused, since a comment there would hide the peanuts.
+fn without_comment(written: Str, place: Str) -> Str {
+  (content, some(comment)) = written.cut('#') else return written
+  if unicode.trim(content).is_empty() { return content }
+  if content.bytes.last() is some(' ' | '\t') and comment.bytes.first() is none | some(' ' | '\t') {
+    return content
+  }
+
+  fail Mistake {
+    place,
+    message: "after other text, \"#\" starts a comment only with a space or tab before it, "
+      + "and a space, a tab or the line's end after it",
+  }
 }
 
 // Where any name may be an entry, a heading that's indented by mistake could pass for one. A food
