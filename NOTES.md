@@ -30,6 +30,7 @@
 13. What we've eaten lately never costs a request, leaves an evening open or causes a repeat.
 14. A `uses up:` line never changes which dinners we have or what we buy.
 15. Using something up never leaves another dinner short.
+16. A spoiled package is never described just like a good one that we're told to add or thaw.
 
 ## Other rules
 - A menu is judged first by the requests that it meets, then by the evenings that it fills, then by
@@ -109,6 +110,12 @@
 - What to thaw is chosen, and rule 10 is judged, before anything is used up.
 - `uses up:` can't name an allergen or a dish's spare servings. A food that it names twice counts once.
 - The cook is warned off spoiled food on the first evening that has that food among its ingredients.
+- A package that we're told to add or thaw counts as a good look-alike on whichever day that is. But
+  packages that are thawed for the same dinner spoil together, and aren't told from each other.
+- Of "3 cans" in the pantry, "opened for" names the first dinner to take from that very can. One
+  warning for several of them goes by the open one.
+- A sealed package says "unopened" in place of "never frozen" if one of its look-alikes is open and
+  wasn't frozen either, since both could then read the same.
 - The first mistake in the files stops the run, and is reported with its file and line. Naming a
   file twice is a mistake too.
 - So that nothing overflows, an evening has at most 1,000 diners, an amount is at most a million of

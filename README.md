@@ -170,10 +170,20 @@ ingredients, and nothing is bought for them: dinners and shopping are chosen wit
 Each package that `--next` would throw out, sealed or open, goes into the last dinner that lists its
 food while it's at home and still good, provided no later dinner takes from it. It then counts as
 used in TOTALS, and is no longer left over, warned against or thrown out. The rest of the printout is
-the same. Reheating uses up nothing, and what stays frozen and the week's own leftovers are left alone.
+the same, except for the words that tell look-alikes apart. Reheating uses up nothing, and what stays
+frozen and the week's own leftovers are left alone.
 
 **A dinner is passed over if someone who can't eat the food would be served it,** that evening or
 through leftovers. Leftovers that last into next week could reach any person or guest in your files.
+
+## Packages that read alike
+A "Don't use" reminder can have the same food and source as an "add the rest" line or a "Thaw"
+reminder for a good package. Those "Don't use" and "add the rest" lines then end their brackets with
+the first of these that applies:
+- "thawed for Friday" or "opened for Monday", if the first dinner that has it as an ingredient thaws
+  or opens it.
+- "never frozen", if it wasn't and the other was.
+- "unopened", if it's sealed.
 
 ## What gets thawed
 Fresh food at home is used first, then the freezer, and then the store. The usual order of thawing is
@@ -263,6 +273,8 @@ This covers reading numbers and dates, converting units, the rest of the printed
   in ounces. The cook also objects if an evening is left open that a recipe plainly fits.
 - Generated weeks are planned with and without `uses up:` lines. The dinners, the shopping and the
   rest of the printout are the same, and what's added is what a slow model of the rule adds.
+- In generated weeks whose fresh, open and frozen packages share their dates, nothing that's added or
+  thawed reads like a package that has spoiled by then.
 - Generated pantries are carried over twice, with mixed dates and units that don't convert exactly.
   Each file is accepted, adds up to a millionth of a unit, and changes no last day, sealed or opened.
 - Generated sealed cans are followed one by one, whether they're written as "2 cans", "2 1/2 cans",

@@ -3,6 +3,7 @@ import unicode
 import ./calendar { Calendar, Day, days_in_week, minutes_text }
 import ./catalog { Food, FoodId }
 import ./household { Household }
+import ./look_alikes { LookAlikes }
 import ./lots { Addition, Lot }
 import ./names
 import ./plan { Plan }
@@ -43,12 +44,14 @@ fn day_lines(household: Household, plan: Plan, day: Day) -> List<Text> {
 
 // By last day, and then smallest first. Packages that would print alike share a line.
 fn addition_lines(food: Food, lots: [Lot], day: Day, calendar: Calendar) -> List<Text> {
+  look_alikes = LookAlikes.among(lots, calendar)
   var packages = List<(Day, Addition, Text)>()
   for lot in lots {
     for addition in lot.additions {
       if addition.day != day { continue }
       last_day = lot.last_day() else panic("only what spoils is used up")
-      packages.push((last_day, addition, source_text(calendar, lot)))
+      source = source_text(calendar, lot) + look_alikes.added_mark(lot, addition)
+      packages.push((last_day, addition, source))
     }
   }
 

@@ -192,6 +192,11 @@ pub fn Lot.first_use(self) -> Day? { @draws.first()?.day }
 
 pub fn Lot.is_used_on(self, day: Day) -> Bool { @draws.any(draw => draw.day == day) }
 
+// The days on which a dinner takes from any of the lots.
+pub fn days_used(lots: [Lot]) -> List<Day> {
+  Set.of(lots.flat_map(lot => lot.draws.map(draw => draw.day))).keys()
+}
+
 // A supply is rounded up and a need down, so dinners that use all of a lot can leave a speck in it.
 pub fn Lot.is_finished(self) -> Bool {
   // Nothing that a cook could measure is written off, and nor is a lot that no dinner has used.
@@ -229,6 +234,13 @@ pub fn Lot.spoils_soon(self) -> Bool { @last_day() is some(day) and day < 2 * da
 
 // Whether it's no good on next week's first day.
 pub fn Lot.spoils_this_week(self) -> Bool { @last_day() is some(day) and day < days_in_week }
+
+// The first of those days on which the cook might reach for this lot, though its time has run out.
+pub fn Lot.first_day_in_the_way(self, days_needed: [Day]) -> Day? {
+  if @is_finished() { return none }
+  last_day = try @last_day()
+  days_needed.filter(day => day > last_day).min()
+}
 
 fn Lot.last_day_if_first_used(self, first_use: Day?) -> Day? {
   history = @origin.history()
@@ -319,6 +331,20 @@ pub fn Lot.remainders(self) -> List<Remainder> {
   } else {
     [Remainder { count: others, amount: size, last_use: none }, last]
   }
+}
+
+// The first dinner that takes from the package that ends the week with `rest` in it. Of "3 cans",
+// that's the dinner that began on this can, and a full can has none.
+pub fn Lot.first_use_of(self, rest: Amount) -> Day? {
+  size = @origin.piece() else return @first_use()
+  var taken = size - rest, first_use: Day? = none
+  for draw in reverse @draws {
+    if taken <= rounding { break }
+    taken -= draw.amount
+    first_use = draw.day
+  }
+
+  first_use
 }
 
 // Adds each package that would be thrown out to the last of those days' dinners that can take it.

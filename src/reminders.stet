@@ -3,12 +3,13 @@ import unicode
 import ./calendar { Calendar, Day, days_in_week }
 import ./catalog { Food, FoodId }
 import ./household { Household }
-import ./lots { Draw, Lot, has_spoiled, is_day_to_thaw }
+import ./look_alikes { LookAlikes }
+import ./lots { Draw, Lot, days_used, has_spoiled, is_day_to_thaw }
 import ./names
 import ./plan { Plan }
 import ./shopping { packages_text }
 import ./supply { kept_back }
-import ./wording { source_text, times_text }
+import ./wording { Condition, source_text, times_text }
 
 // A day's reminders come in this order.
 table Action | verb: Str {
@@ -60,7 +61,8 @@ fn reminders_in(household: Household, plan: Plan) -> Map<Reminder, Int> {
 
   var copies = reminders_to_keep(household, plan)
   for id: FoodId, food in household.catalog.foods {
-    days_needed = Set.of(plan.lots[id].flat_map(lot => lot.draws.map(draw => draw.day))).keys()
+    days_needed = days_used(plan.lots[id])
+    look_alikes = LookAlikes.among(plan.lots[id], household.week.calendar)
     for at, lot in plan.lots[id] {
       invariant every earlier: FoodId, other in household.catalog.foods {
         if Int(earlier) < Int(id) {
@@ -70,7 +72,7 @@ fn reminders_in(household: Household, plan: Plan) -> Map<Reminder, Int> {
 
       invariant every done in plan.lots[id][..at] { has_freezer_reminders(copies, food, done) }
 
-      add_reminders(edit copies, food, lot, days_needed, household.week.calendar)
+      add_reminders(edit copies, food, lot, days_needed, look_alikes, household.week.calendar)
     }
   }
 
@@ -96,6 +98,7 @@ fn add_reminders(
   food: Food,
   lot: Lot,
   days_needed: [Day],
+  look_alikes: LookAlikes,
   calendar: Calendar,
 ) {
   claim has_freezer_reminders(copies, food, lot)
@@ -107,7 +110,9 @@ fn add_reminders(
   for at, chore in chores {
     invariant every done in chores[..at] { has_reminder(copies, food, done) }
 
-    copies.increment(Reminder.of(chore, food, lot, calendar))
+    var reminder = Reminder.of(chore, food, lot, calendar)
+    if chore.action is :avoid { reminder.source.add(look_alikes.spoiled_mark(lot)) }
+    copies.increment(reminder)
   }
 }
 
@@ -168,19 +173,12 @@ fn chores_for(lot: Lot, days_needed: [Day]) -> List<Chore> {
     chores.push(Chore { day, action: :save })
   }
 
-  if first_day_in_the_way(lot, days_needed) is some(day) {
+  if lot.first_day_in_the_way(days_needed) is some(day) {
     chores.push(Chore { day, action: :avoid })
   }
 
   if lot.thaw_day() is some(day) { chores.push(Chore { day, action: :thaw }) }
   chores
-}
-
-// The first day on which the cook might reach for this lot, though its time has run out.
-fn first_day_in_the_way(lot: Lot, days_needed: [Day]) -> Day? {
-  if lot.is_finished() { return none }
-  last_day = try lot.last_day()
-  days_needed.filter(day => day > last_day).min()
 }
 
 fn Reminder.of(chore: Chore, food: Food, lot: Lot, calendar: Calendar) -> Reminder {
@@ -195,7 +193,7 @@ fn Reminder.of(chore: Chore, food: Food, lot: Lot, calendar: Calendar) -> Remind
     :keep => {
       kept = lot.as_of(chore.day + 1)
       later = dinners_text(lot.draws.filter(draw => draw.day > chore.day), calendar)
-      source.add(state_text(kept, calendar))
+      source.add(Condition.of(kept, kept.first_use()).text(calendar))
       (food.measures.text(kept.left), " for {later}")
     }
     :freeze | :thaw | :save =>
@@ -203,17 +201,6 @@ fn Reminder.of(chore: Chore, food: Food, lot: Lot, calendar: Calendar) -> Remind
   }
 
   Reminder { chore, food: food.name, amount, source, ending }
-}
-
-// Packages with the same dates keep for different times once dinners have opened or thawed them.
-fn state_text(lot: Lot, calendar: Calendar) -> Text {
-  was_sealed = lot.origin is :pantry(stock, _) and stock.history.is_sealed()
-  match lot.first_use() {
-    some(day) if lot.origin.is_frozen() => ", thawed for {calendar.weekday(day)}"
-    some(day) if was_sealed => ", opened for {calendar.weekday(day)}"
-    none if was_sealed => ", unopened"
-    else => ""
-  }
 }
 
 fn dinners_text(draws: [Draw], calendar: Calendar) -> Text {

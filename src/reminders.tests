@@ -33,7 +33,8 @@ test "freezing can come before the week does" {
     "            Freeze beef (2 lb) for Friday",
     "Sat Jan 9   Thaw beef (2 lb, bought Thu Jan 7) for Monday",
     "Wed Jan 13  Thaw beef (2 lb, bought Thu Jan 7) for Friday",
-    "Fri Jan 15  Don't use the old beef (1 lb, bought Thu Jan 7): its last day was Mon Jan 11",
+    "Fri Jan 15  Don't use the old beef (1 lb, bought Thu Jan 7, thawed for Monday): "
+      + "its last day was Mon Jan 11",
   ]
 }
 

@@ -144,6 +144,28 @@ fn Model.day_to_add(self, food: FoodId, lot: Lot) -> Day? {
   none
 }
 
+// What ends an added package's brackets, if a "Don't use" reminder has the same source.
+fn Model.mark(self, food: FoodId, lot: Lot) -> Text {
+  calendar = @household.week.calendar
+  days = @plan.lots[food].flat_map(each => each.draws.map(draw => draw.day))
+  spoiled = @plan.lots[food].filter(other => {
+    source_text(calendar, other) == source_text(calendar, lot)
+      and @day_to_add(food, other) is none
+      and other.left > 0
+      and days.any(day => day > (other.last_day() else day))
+  })
+
+  if spoiled.is_empty() { return "" }
+  was_open = lot.origin is :pantry(stock, _) and stock.history.opened is not none
+  if lot.draws.first() is some(draw) {
+    if lot.origin.is_frozen() { return ", thawed for {calendar.weekday(draw.day)}" }
+    if not was_open { return ", opened for {calendar.weekday(draw.day)}" }
+  }
+
+  if spoiled.any(other => other.origin.is_frozen()) { return ", never frozen" }
+  if was_open { "" } else { ", unopened" }
+}
+
 fn Model.lines(self) -> List<Text> {
   calendar = @household.week.calendar
   var copies = Map<(Text, Text), Int>()
@@ -152,7 +174,8 @@ fn Model.lines(self) -> List<Text> {
       lots = @plan.lots[id].filter(lot => @day_to_add(id, lot) == day)
       for lot in lots.sorted_by(each => (each.last_day() else 99, each.left)) {
         start = "{calendar.format("%a", day)} {food.name} ("
-        copies.increment((start, "{food.measures.text(lot.left)}, {source_text(calendar, lot)})"))
+        source = source_text(calendar, lot) + @mark(id, lot)
+        copies.increment((start, "{food.measures.text(lot.left)}, {source})"))
       }
     }
   }
