@@ -190,12 +190,12 @@ fn rest_of(printout: Str) -> List<Text> {
     if part.starts_with("LEFT OVER") or part.starts_with("TOTALS") { continue }
     for line in part.lines() {
       is_reminder = part.starts_with("REMINDERS\n") and line != "REMINDERS"
-      if is_reminder and not line.starts_with(" ") { date = line[..10] }
+      if is_reminder and not line.starts_with(" ") { date = line[..10].trim() }
       if ["add the rest", "Don't use", "Nothing to thaw"].any(text => line.contains(text)) {
         continue
       }
 
-      kept.push(if is_reminder { date + line[10..] } else { line })
+      kept.push(if is_reminder { "{date}: {line[10..].trim()}" } else { line })
     }
   }
 
@@ -236,6 +236,10 @@ fn expect_like_model(seed: u64) -> List<Text> {
 test "a busy week uses up what the model does, and nothing else changes" (seed: u64) {
   set_time_limit(120s)
   _ = expect_like_model(seed)
+}
+
+test "using up can narrow the reminders' column of dates, and changes nothing else there" {
+  expect not expect_like_model(999_999).is_empty()
 }
 
 test "the busy weeks use up every kind of package" {
