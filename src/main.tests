@@ -866,3 +866,22 @@ test "two cans from one trip are told apart by the dinners that open them" with 
   )
   expect_result(home, CommandResult { stdout })
 }
+
+// Burgers and Chops are equally good, so the order of the recipes decides between them.
+const beef_or_pork = "food beef; keeps: 3 days\nfood pork; keeps: 3 days"
+  + "\npantry; 1 lb beef, use by 2027-01-20; 1 lb pork, use by 2027-01-20"
+  + "\nperson Ana\nweek; starts: 2027-01-10; shopping: none; Monday: 1 hour, Ana"
+
+const burgers = "recipe Burgers; takes: 20 min; serves: 1; 1 lb beef"
+const chops = "recipe Chops; takes: 20 min; serves: 1; 1 lb pork"
+const after_chops = "pantry\n  1 lb beef, use by 2027-01-20\n\neaten\n  2027-01-11: Chops\n"
+
+test "--next records the dinner that was planned, with the files in another order" with scenarios {
+  with_tool(() => {
+    write_file("home.txt", expanded([beef_or_pork]))
+    write_file("a.txt", expanded([burgers]))
+    write_file("b.txt", expanded([chops]))
+    expect run_command("home.txt a.txt b.txt").stdout.contains("Mon Jan 11  Chops")
+    expect run_command("--next home.txt b.txt a.txt") == CommandResult { stdout: after_chops }
+  })
+}
