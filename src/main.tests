@@ -885,3 +885,49 @@ test "--next records the dinner that was planned, with the files in another orde
     expect run_command("--next home.txt b.txt a.txt") == CommandResult { stdout: after_chops }
   })
 }
+
+fn every_order_of(files: [Text]) -> List<Text> {
+  if files.size == 1 { return copy files }
+  files.flat_map(first => {
+    every_order_of(files.filter(file => file != first)).map(rest => "{first} {rest}")
+  })
+}
+
+test "files go by their names without folders, and then by their contents" with scenarios {
+  (first, second) = each(
+    ("a", "b"),
+    ("z/a", "a/b"),
+    ("Z", "a"),
+    ("r10", "r2"),
+    ("r", "r.txt"),
+    ("z", "é"),
+    ("z/same", "a/same"),
+  )
+  with_tool(() => {
+    write_file("home", expanded([beef_or_pork]))
+    write_file(first, expanded([burgers]))
+    write_file(second, expanded([chops]))
+    for files in every_order_of(["home", first, second]) {
+      expect run_command("--next {files}") == CommandResult { stdout: after_chops }
+    }
+  })
+}
+
+test "the order of the files changes no plan, no next week and no complaint" with scenarios {
+  set_time_limit(120s)
+  others: List<Text> = each(
+    ["more/kitchen", "week"],
+    ["more/kitchen", "more/week"],
+    ["missing", "gone"],
+    ["week", "./kitchen"],
+    ["week", "more/week", "other/week"],
+    ["more/kitchen"],
+  )
+  options = each("--details", "--next")
+  with_tool(() => {
+    write_file("more/kitchen", expanded([cilantro, rice, pilaf, bowls, "person Ben"]))
+    for name in ["more/week", "other/week"] { write_file(name, week("1 hour, everyone")) }
+    results = every_order_of(others + ["kitchen"]).map(files => run_command("{options} {files}"))
+    for found in results { expect found == results[0] }
+  })
+}
