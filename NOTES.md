@@ -31,6 +31,7 @@
 14. A `uses up:` line never changes which dinners we have or what we buy.
 15. Using something up never leaves another dinner short.
 16. A spoiled package is never described just like a good one that we're told to add or thaw.
+17. The same files give the same plan and the same next week, in whatever order they're named.
 
 ## Other rules
 - A menu is judged first by the requests that it meets, then by the evenings that it fills, then by
@@ -116,6 +117,8 @@
   warning for several of them goes by the open one.
 - A sealed package says "unopened" in place of "never frozen" if one of its look-alikes is open and
   wasn't frozen either, since both could then read the same.
+- Files' names and contents are compared by their characters' Unicode numbers, so "Z" comes before
+  "a", and "r10" before "r2".
 - The first mistake in the files stops the run, and is reported with its file and line. Naming a
   file twice is a mistake too.
 - So that nothing overflows, an evening has at most 1,000 diners, an amount is at most a million of

@@ -26,8 +26,12 @@ Here is part of what the first run prints:
                 Save cooked chicken (1 1/2 lb) for Tuesday and Wednesday
     Thu Jan 14  Thaw salmon (2 x 12 oz, bought Sun Jan 10) for Friday
 
-It changes no files, and the same files always give the same plan. It exits with 1 if no dinner fits
-some evening (the menu says why), with 2 for a mistake in the input, and with 3 if output was lost.
+It changes no files. It exits with 1 if no dinner fits some evening (the menu says why), with 2 for a
+mistake in the input, and with 3 if output was lost.
+
+The same files always give the same plan and the same next week, in whatever order you name them.
+They're read in order of their names, without folders, and files of the same name go by their
+contents. So renaming a file can change the plan.
 
 ## From one week to the next
 `--next` prints next week's pantry and your recent dinners in place of the plan, as if you'd followed
@@ -267,7 +271,7 @@ page: the wording, amounts and dates that are printed, also by `--next`, are onl
 
 ### Only tested
 This covers reading numbers and dates, converting units, the rest of the printed text, requests and
-`skip:`, `eaten`, and how good the menu is.
+`skip:`, `eaten`, the order of the files, and how good the menu is.
 - A model cook follows the printouts of generated households, package by package. They have two
   diets, opened, dated and frozen food, trips before the week, requests and fractional amounts, all
   in ounces. The cook also objects if an evening is left open that a recipe plainly fits.

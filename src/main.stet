@@ -34,9 +34,15 @@ fn read_source(file: cli.File) -> Source {
   Source { name: file.text(), text: io.read_text(file.path()).trim_prefix(byte_order_mark) }
 }
 
-// A pantry that was read twice would keep food off the list.
-fn read_sources(files: [cli.File]) -> List<Source> {
+fn without_folders(path: Str) -> Str { path.cut_last('/').1 else path }
+
+// The order of the recipes breaks ties between menus, so it mustn't come from the command line.
+// Where only folders differ, they decide just which file a mistake is reported in.
+fn read_sources(named: [cli.File]) -> List<Source> {
+  files = named.sorted_by(file => (without_folders(file.text()), file.text().size, file.text()))
   sources = files.map(file => read_source(file))
+
+  // A pantry that was read twice would keep food off the list.
   for at, source in sources {
     for earlier in 0..at {
       if sources[earlier].text == source.text
@@ -46,7 +52,7 @@ fn read_sources(files: [cli.File]) -> List<Source> {
     }
   }
 
-  sources
+  sources.sorted_by(source => (without_folders(source.name), source.text[..]))
 }
 
 fn complain(exit: Exit, message: Str) -> u8 {
