@@ -118,6 +118,17 @@ pub fn Recipe.outputs(self, diners: HeadCount) -> List<FoodAmount> {
   }
 }
 
+// A recipe that takes just what another leaves, and is for as many people, is never short of it.
+pub proof fn what_is_left_is_enough(
+  maker: Recipe,
+  taker: Recipe,
+  portion: Portion,
+  diners: HeadCount,
+) {
+  require maker.serves == taker.serves, taker.cooking is :scaled
+  claim scaled_leftover(maker, portion, diners) >= scaled_need(taker, portion, diners)
+}
+
 // Every food that this recipe can leave, for any number of people.
 pub fn Recipe.leftovers(self) -> List<FoodId> {
   var foods = @leaves.map(left => left.food)

@@ -89,3 +89,23 @@ test "a mistake in a recipe is reported at its line" {
   expect read("{bowl}{line}") fails Mistake { place: "f:6", .. }
   expect read(bowl.replace("serves: 4", "serves: 0")) fails Mistake { place: "f:3", .. }
 }
+
+type Few = Int where 1 <= it <= 12
+
+test "a whole count is left just as it's taken, and any other amount in proportion" (
+  count: Few,
+  serves: Few,
+  diners: HeadCount,
+) {
+  amount = each("{count}", "{count} 1/2", "{count} cans", "{count} oz")
+  kitchen =
+    read("recipe R\n  takes: 1 min\n  serves: {serves}\n  {amount} eggs\n  leaves: {amount} rice")
+  recipe = kitchen.cookbook.recipes[0]
+  left = recipe.outputs(diners)[0].amount
+  expect left == recipe.inputs(diners)[0].amount
+  if amount == "{count}" {
+    expect left == (count * diners).ceil_div(serves) * parts_per_unit
+  } else {
+    expect left * serves == recipe.leaves[0].amount * diners
+  }
+}
