@@ -87,7 +87,7 @@
   single can. It counts as opened on the week's first day. That goes only for the word "can": in the
   same case, "1/2 jar" and "1/2 bunch" count as sealed.
 - `keeps opened: forever` is the same as no such line, so "1/2 can" then needs no "opened" date.
-- When a recipe is scaled, a whole count such as "3 eggs" is rounded up.
+- When a recipe is scaled, a whole count such as "3 eggs" is rounded up, under `leaves:` too.
 - Printed amounts are rounded to two places unless a kitchen fraction is exact. The sums aren't.
   What would round to nothing is "a trace". But if converting units leaves under a millionth of a
   unit in a package that dinners have used up, it counts as finished.

@@ -51,10 +51,9 @@ pub spec fn total_left(recipe: Recipe, diners: Int, food: FoodId) -> Int {
 }
 
 spec fn scaled_leftover(recipe: Recipe, left: Portion, diners: Int) -> Int {
-  match recipe.cooking {
-    :scaled => (left.amount * diners).ceil_div(recipe.serves)
-    :whole_batches(_) => left.amount * diners.ceil_div(recipe.serves)
-  }
+  if recipe.cooking is :whole_batches(_) { return left.amount * diners.ceil_div(recipe.serves) }
+  things = whole_count(left.written) else return (left.amount * diners).ceil_div(recipe.serves)
+  (left.amount * (things * diners).ceil_div(recipe.serves)).ceil_div(things)
 }
 
 pub spec fn total_of(parts: [FoodAmount], food: FoodId) -> Int {
@@ -71,12 +70,23 @@ pub fn Recipe.amount_needed(self, need: Portion, diners: HeadCount) -> Amount {
 
   if @cooking is :whole_batches(_) { return need.amount * @batches(diners) }
 
-  // Nobody cooks with three quarters of an egg.
-  if whole_count(need.written) is some(things) {
-    return share(need.amount, (things * diners).ceil_div(@serves), things, :floor)
+  @scaled(need, diners, :floor)
+}
+
+fn Recipe.amount_left(self, left: Portion, diners: HeadCount) -> Amount {
+  claim result == scaled_leftover(self, left, diners)
+
+  if @cooking is :whole_batches(_) { return left.amount * @batches(diners) }
+  @scaled(left, diners, :ceiling)
+}
+
+fn Recipe.scaled(self, portion: Portion, diners: HeadCount, rounding: Round) -> Amount {
+  // Nobody cooks with three quarters of an egg, or sets aside half a white.
+  if whole_count(portion.written) is some(things) {
+    return share(portion.amount, (things * diners).ceil_div(@serves), things, rounding)
   }
 
-  share(need.amount, diners, @serves, :floor)
+  share(portion.amount, diners, @serves, rounding)
 }
 
 // The 3 of "3 eggs". It's none for "3 cups" or "1/2 onion".
@@ -99,23 +109,16 @@ pub fn Recipe.inputs(self, diners: HeadCount) -> List<FoodAmount> {
 pub fn Recipe.outputs(self, diners: HeadCount) -> List<FoodAmount> {
   claim every food: FoodId { total_of(result, food) == total_left(self, diners, food) }
 
-  match @cooking {
-    :scaled => @leaves.map(left => FoodAmount {
-      food: left.food,
-      amount: share(left.amount, diners, @serves, :ceiling),
-    })
-    :whole_batches(servings) => {
-      batches = @batches(diners)
-      var outputs =
-        @leaves.map(left => FoodAmount { food: left.food, amount: left.amount * batches })
-      spare = batches * @serves - diners
-      if spare > 0 {
-        outputs.push(FoodAmount { food: servings, amount: spare * parts_per_unit })
-      }
-
-      outputs
+  var outputs =
+    @leaves.map(left => FoodAmount { food: left.food, amount: @amount_left(left, diners) })
+  if @cooking is :whole_batches(servings) {
+    spare = @batches(diners) * @serves - diners
+    if spare > 0 {
+      outputs.push(FoodAmount { food: servings, amount: spare * parts_per_unit })
     }
   }
+
+  outputs
 }
 
 // A recipe that takes just what another leaves, and is for as many people, is never short of it.
@@ -127,6 +130,18 @@ pub proof fn what_is_left_is_enough(
 ) {
   require maker.serves == taker.serves, taker.cooking is :scaled
   claim scaled_leftover(maker, portion, diners) >= scaled_need(taker, portion, diners)
+
+  batches = diners.ceil_div(maker.serves)
+  prove diners <= batches * maker.serves
+  if whole_count(portion.written) is some(things) {
+    prove things * diners <= things * batches * maker.serves
+    rounded = (things * diners).ceil_div(maker.serves)
+    prove rounded <= things * batches
+    prove portion.amount * rounded <= portion.amount * batches * things
+    prove portion.amount * rounded / things <= portion.amount * batches
+  } else {
+    prove portion.amount * diners <= portion.amount * batches * maker.serves
+  }
 }
 
 // Every food that this recipe can leave, for any number of people.
