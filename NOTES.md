@@ -45,6 +45,8 @@
 - Under `eaten`, "Leftover Chili" is accepted and ignored, and a line that's there twice counts once.
 - If no dinner fits an evening, no rule is bent. The other evenings are planned, that one is left
   open with the reasons, and the command exits with 1.
+- A request is met whenever earlier dinners could leave enough for it. That's exact within the limit
+  that README.md gives. Beyond it, each request that was missed gets a limited search, earliest first.
 - A request that can't be met leaves its evening open. A request overrides `skip:`.
 - If several recipes leave the same food, it's taken to hold what any of them holds, even when it
   comes from the pantry or the store. Unnamed guests eat anything.

@@ -163,6 +163,12 @@ leftover by name doesn't rule out the dinner that leaves it.
 **The program only knows the labels and keeping times that you enter.** Peanut butter has peanuts in
 it only if it says `contains: peanuts`. [NOTES.md](NOTES.md) has the finer rules.
 
+## Requests that need leftovers
+Requests come ahead of variety, so earlier dinners are chosen, and repeated if need be, to leave
+enough for one. **This is exact if it's the week's only request, it takes one leftover food, and the
+store can supply all else that it and those dinners take,** however many recipes you have. Otherwise
+the search is limited, and can miss a way to meet a request.
+
 ## Using up the rest
 A recipe can say `uses up: cilantro, spinach`, on one line or several. They needn't be among its
 ingredients, and nothing is bought for them: dinners and shopping are chosen without these lines.
@@ -297,9 +303,15 @@ This covers reading numbers and dates, converting units, the rest of the printed
   reported or loses no allergy or date. The same goes for a `#` that touches a word. A slip that
   makes another valid name, number, date or comment can't be noticed.
 - In small generated households the search matches trying every menu. In others, even of the
-  example's size, it may miss the best menu, or a way to meet a request or fill every evening. So
-  "NO DINNER FITS" can be wrong ([REVIEWS.md](REVIEWS.md), bug 1).
+  example's size, it may miss the best menu, a way to fill every evening, or a way to meet a request
+  that's outside the limit above. So "NO DINNER FITS" can be wrong.
+- In generated weeks with one request for a leftover, it's refused only if no choice of earlier
+  dinners would do. Those weeks have sealed, open and frozen packages of that food, and recipes that
+  take it as well as leave it.
 - A hundred recipes take about half a second, and a thousand about two. Thousands of pantry packages
   of one food are slower: 10,000 took 20 seconds with eight recipes. A food that has five different
   frozen packages and is in many recipes adds about a second. With `eaten`, a week that has a repeat
-  or an open evening is searched twice.
+  or an open evening is searched twice. So is a week with a request that the first search misses.
+- Two kinds of week are much slower. With no trip, 29 recipes that share seven packages took over 20
+  seconds. And a request can be slow to settle if many recipes both take and leave its food: ten such
+  recipes took up to 6 seconds, and a few dozen can take far longer.

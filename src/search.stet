@@ -5,6 +5,7 @@ import ./choices { Choices }
 import ./cookbook { RecipeId }
 import ./household { Household }
 import ./plan { Menu }
+import ./requests { with_leftovers_for }
 import ./scoring { Flaws, Score, Scorer, Unworkable }
 
 const restarts = 8
@@ -52,11 +53,34 @@ fn Search.new(household: Household) -> Search {
   Search { household, allowed, makers, scorer: Scorer.new(), rng: random.new(1) }
 }
 
+// A request that the annealing missed is built up directly, and the annealing starts over from
+// there. It never gives up a request for anything but another.
 fn Search.best_attempt(edit self) -> Scored {
+  var best = @best_from(none)
+  for at in 0..best.menu.size {
+    if best.menu[at] is not none { continue }
+    request = @household.week.evenings[at].request else continue
+    if not @allowed[at].has(request) { continue }
+    var requested = copy best.menu
+    for other, evening in @household.week.evenings {
+      if evening.request is none { requested[other] = none }
+    }
+
+    requested[at] = request
+    if with_leftovers_for(@household, @allowed, requested) is some(start) {
+      best = @best_from(start)
+    }
+  }
+
+  best
+}
+
+// With no `start`, each attempt has a random one.
+fn Search.best_from(edit self, start: Menu?) -> Scored {
   steps = min(steps_per_choice * @allowed.sum(recipes => recipes.size), max_steps)
-  var best = @attempt(steps)
+  var best = @attempt(start, steps)
   for _ in 1..restarts {
-    found = @attempt(steps)
+    found = @attempt(start, steps)
     if found.score.beats(best.score) { best = found }
   }
 
@@ -79,8 +103,8 @@ fn makers_of_leftovers(
   makers
 }
 
-fn Search.attempt(edit self, steps: Int) -> Scored {
-  var current = @repaired(@allowed.map(recipes => @rng.choice(recipes)))
+fn Search.attempt(edit self, start: Menu?, steps: Int) -> Scored {
+  var current = @repaired(start else @allowed.map(recipes => @rng.choice(recipes)))
   var best = current
   for step in 0..steps {
     progress = F64(step) / F64(steps)

@@ -116,7 +116,7 @@ fn supply_by(habit: Habit, food: Food, at_home: [Lot], trips: [Day], flow: Flow)
   lots
 }
 
-fn can_buy_for(food: Food, trips: [Day], day: Day) -> Bool {
+pub fn can_buy_for(food: Food, trips: [Day], day: Day) -> Bool {
   food.packages.any(package => offer(food, package, trips, day) is not none)
 }
 

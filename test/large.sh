@@ -1,7 +1,7 @@
 #!/bin/sh
 # Plans a week from a very large cookbook, one with the largest amounts that are accepted, and one
 # in which every recipe has a choice of five frozen packages. Then carries a very large pantry over,
-# and uses very many packages up.
+# uses very many packages up, and meets a request that takes all that a week can leave.
 set -eu
 
 week() {
@@ -98,3 +98,21 @@ echo ' skip: Rice' >> week
 "$PROGRAM" cellar glut week > out
 grep -q 'add the rest of the corn (1000000 x 1 can, pantry, use by Sat Jan 16)' out
 [ "$(grep -c 'add the rest of the peas' out)" = 10000 ]
+
+# Of 2,000 more recipes that leave dough, only the one that leaves most will do, six times over.
+party() {
+  awk -v ounces="$1" 'BEGIN {
+    print "food flour\n aisle: Bulk\n sold: 1 lb\n keeps: forever\nfood dough\n keeps: 6 days"
+    for (r = 1; r <= 2000; r++) {
+      printf "recipe Bread %d\n takes: 1 min\n serves: 4\n 1 lb flour\n leaves: %d oz dough\n", r, r
+    }
+    printf "recipe Pizza\n takes: 1 min\n serves: 4\n %d oz dough\n", ounces
+  }' > bakery
+  "$PROGRAM" bakery cookbook week > out
+}
+
+{ week '4 guests'; echo ' saturday dinner: Pizza'; } > week
+party 12000
+[ "$(grep -c 'Bread 2000 ' out)" = 6 ]
+if party 12001 2> err; then exit 1; fi
+grep -q 'not enough usable dough: Pizza' out

@@ -1,0 +1,190 @@
+// Finds earlier dinners that leave enough for the requests. The search changes a dinner or two at a
+// time, so it can miss a request that needs several, none of which helps alone.
+import ./calendar { Day, days_in_week }
+import ./catalog { FoodId }
+import ./cookbook { FoodAmount, RecipeId }
+import ./household { Household }
+import ./lots { Lot }
+import ./plan { Menu, flows_of }
+import ./quantities { Amount }
+import ./supply { Flow, can_buy_for, usual_supply }
+
+// Where several foods can run out there are too many menus to try, so this limits the work.
+const max_menus_tried = 2000
+
+// How much of one food a dinner takes, and how much of it the dinner leaves.
+data Turnover { takes: Amount, leaves: Amount }
+
+// A dinner that leaves some of a food. It's simple if the store can supply all else that it takes.
+data Maker { recipe: RecipeId, turnover: Turnover, is_simple: Bool }
+
+// By the food and the evening's position. The simple come first, and then those that leave most.
+type Makers = Map<(FoodId, Int), List<Maker>>
+
+// `flow` is that of the food, which runs out on `day`.
+data Shortfall { food: FoodId, flow: Flow, day: Day }
+
+type Backtracking { household: read Household, makers: Makers, menu: Menu, tries_left: Int? }
+
+// Adds dinners to `requested` until no food runs out. `allowed` has each evening's recipes. If only
+// one food is short, and simple makers could leave enough of it, this always finds them.
+pub fn with_leftovers_for(
+  household: Household,
+  allowed: [List<RecipeId>],
+  requested: Menu,
+) -> Menu? {
+  makers = makers_among(household, allowed)
+  if shortfalls(household, requested) is [only] {
+    simple = strongest_simple(makers, only.food)
+    var exact = Backtracking { household, makers: simple, menu: requested, tries_left: none }
+    if exact.completes() { return exact.menu }
+  }
+
+  var limited = Backtracking { household, makers, menu: requested, tries_left: max_menus_tried }
+  if limited.completes() { limited.menu } else { none }
+}
+
+fn makers_among(household: Household, allowed: [List<RecipeId>]) -> Makers {
+  var makers: Makers = Map()
+  for at, evening in household.week.evenings {
+    for recipe in allowed[at] {
+      inputs = household.recipe(recipe).inputs(evening.diners)
+      outputs = household.recipe(recipe).outputs(evening.diners)
+      for food in Set.of(outputs.map(output => output.food)) {
+        turnover = Turnover { takes: amount_of(food, inputs), leaves: amount_of(food, outputs) }
+        is_simple = inputs.all(input => {
+          input.food == food
+            or can_buy_for(household.food(input.food), household.week.trips, evening.day)
+        })
+
+        makers.get_or_insert((food, at), []).push(Maker { recipe, turnover, is_simple })
+      }
+    }
+  }
+
+  for _, edit list in makers {
+    list.sort_by(maker => (not maker.is_simple, -maker.turnover.leaves, maker.turnover.takes))
+  }
+
+  makers
+}
+
+fn amount_of(food: FoodId, parts: [FoodAmount]) -> Amount {
+  parts.sum(part => if part.food == food { part.amount } else { 0 })
+}
+
+// A simple maker is no use if another leaves as much and takes no more. So however many recipes
+// there are, an evening keeps just one, unless they take the very food that they leave.
+fn strongest_simple(makers: Makers, food: FoodId) -> Makers {
+  var strongest: Makers = Map()
+  for (made, at), list in makers {
+    if made != food { continue }
+    edit kept = strongest.get_or_insert((food, at), [])
+    for maker in list {
+      if maker.is_simple and kept.all(other => maker.turnover.takes < other.turnover.takes) {
+        kept.push(maker)
+      }
+    }
+  }
+
+  strongest
+}
+
+fn shortfalls(household: Household, menu: Menu) -> List<Shortfall> {
+  flows_of(household, menu).filter_map((food, flow) => {
+    _ = usual_supply(household.food(food), household.stock_of(food), household.week, flow) catch e {
+      return Shortfall { food, flow, day: e.day }
+    }
+
+    none
+  })
+}
+
+// Gives the last free evening before a shortfall each of its makers in turn, and then none. If this
+// returns false, the menu and the makers are as they were.
+fn Backtracking.completes(edit self) -> Bool {
+  if @tries_left == 0 { return false }
+  @tries_left = @tries_left.map(tries => tries - 1)
+  short = shortfalls(@household, @menu)
+  Shortfall { food, day, .. } = short.first() else return true
+  if not short.all(each => @could_cover(each)) { return false }
+  at = @last_chance(food, day) else return false
+  makers = replace(edit @makers.get_or_insert((food, at), []), [])
+  for maker in makers {
+    @menu[at] = maker.recipe
+    if @completes() { return true }
+  }
+
+  @menu[at] = none
+  if @completes() { return true }
+  @makers[(food, at)] = makers
+  false
+}
+
+fn Backtracking.last_chance(self, food: FoodId, day: Day) -> Int? {
+  for at, evening in reverse @household.week.evenings {
+    if evening.day < day and not @untried(food, at).is_empty() { return at }
+  }
+
+  none
+}
+
+fn Backtracking.untried(self, food: FoodId, at: Int) -> [Maker] {
+  if @menu[at] is none and @makers.get((food, at)) is some(makers) { makers } else { [] }
+}
+
+// This is false only if no makers on the free evenings would do. It works out the most that could
+// be on hand for each day, as if opening a package didn't shorten its time.
+fn Backtracking.could_cover(self, shortfall: Shortfall) -> Bool {
+  week = @household.week
+  food = @household.food(shortfall.food)
+  arrivals = pantry_by_first_day(@household, shortfall.food)
+  var most: ByDay = [0; days_in_week]
+  for today in 0..days_in_week {
+    for day in today..days_in_week { most[day] += arrivals[today][day] }
+    flow = shortfall.flow
+    var options: List<Turnover> = [
+      Turnover { takes: flow.needed[today], leaves: flow.cooked[today] },
+    ]
+    if week.evenings.find_where(evening => evening.day == today) is some(at) {
+      for maker in @untried(shortfall.food, at) { options.push(maker.turnover) }
+    }
+
+    if can_buy_for(food, week.trips, today) {
+      for edit option in options { option.takes = 0 }
+    }
+
+    on_hand = most[today]
+    options.retain(option => option.takes <= on_hand)
+    if options.is_empty() { return false }
+    for day in today + 1..days_in_week {
+      still_keeps = Lot.new(:cooked(today, 1), food.keeping).is_usable(day)
+      before = most[day]
+      most[day] = 0
+      for option in options {
+        added = if still_keeps { option.leaves } else { 0 }
+        most[day] = max(most[day], min(before, on_hand - option.takes) + added)
+      }
+    }
+  }
+
+  true
+}
+
+type ByDay = [Amount; days_in_week]
+
+// For each day, how much of what can first be used then is still good on each later day.
+fn pantry_by_first_day(household: Household, id: FoodId) -> [ByDay; days_in_week] {
+  var arrivals: [ByDay; days_in_week] = [[0; days_in_week]; days_in_week]
+  for stock in household.stock_of(id) {
+    lot = Lot.new(:pantry(stock, household.week.first_day()), household.food(id).keeping)
+    var first: Day? = none
+    for day in 0..days_in_week {
+      if not lot.is_usable(day) { continue }
+      first = first else day
+      arrivals[first else day][day] += stock.amount
+    }
+  }
+
+  arrivals
+}
