@@ -1,12 +1,13 @@
 # Notes
 
 ## Open questions
-1. May a dinner use up a food that someone avoids, if its leftovers last into next week? Next week's
-   pantry wouldn't say what was added, so today it may not, even if that person is a guest who isn't
-   coming. It may if they can't eat those leftovers anyway.
-2. Should the choice of what to thaw count on a dinner using up the rest? Today it doesn't, since the
-   shopping and the reminders have to stay the same. So a small package may expire in the freezer,
-   where the usual order would have thawed it and a large one, and a soup would have finished both.
+1. Which packages count as "good" look-alikes? Today it's any that we're told to add or thaw, on
+   whichever day, even if it's eaten before the other spoils. But packages that are thawed for the
+   same dinner aren't told from each other, since they spoil together.
+2. Should there be a word for an open package that no dinner opened? Of two that were opened before
+   the week and have the same dates, one can be added or thawed and the other warned against later.
+   None of the marks applies, so they read alike. They spoil on the same day, so both are good when
+   we're told to use one.
 
 ## Rules that must always hold
 1. Nobody is served what they can't eat, even through leftovers, whether the label is on an
@@ -22,8 +23,8 @@
    touches a name.
 8. A sealed package isn't counted as spoiled because another was opened.
 9. Part of a can is never taken for a sealed one where that would let us eat it too late.
-10. Choosing what to thaw never leaves a dinner short, or makes us buy or throw out more of that food
-    for the same dinners.
+10. Choosing what to thaw never leaves a dinner short, or makes us buy or lose more of that food for
+    the same dinners. Thawed food that isn't eaten this week counts as lost, even if it's carried over.
 11. What `--next` prints is accepted next week. What it carries plus what it throws out is what was
     left, to a millionth of a unit.
 12. Carrying food over never changes its last day, sealed or once opened, or who can eat it.
@@ -58,7 +59,7 @@
 - Of packages that spoil together, the smallest is opened first. Fresh packages are opened in
   another order only if an evening would otherwise go without.
 - In choosing what to thaw, thawed food from the store counts as spoiling too. Fresh food that
-  expires within the week doesn't, but it counts as thrown out for rule 10. Of equally good choices,
+  expires within the week doesn't, but it counts as lost for rule 10. Of equally good choices,
   the one that follows the usual order longest wins.
 - Food at home isn't kept back for an evening with no trip just to spoil less, if the usual order of
   thawing feeds every evening without that.
@@ -108,13 +109,16 @@
 - A dinner doesn't use up a food if that would break rule 1 or 12: if someone who can't eat it is at
   that dinner, or at one that its leftovers reach, or could be served them next week. The package
   then goes into the last dinner that can take it, if there is one.
+- Next week's pantry wouldn't say what was added. So a dinner whose leftovers last into next week
+  doesn't use up a food that anyone avoids, even a guest who isn't coming, unless they can't eat
+  those leftovers anyway.
 - Of "3 cans" in the pantry, each is used up by itself. So two can go into Monday's soup, as
   "2 x 1 can", though Wednesday takes from the third.
-- What to thaw is chosen, and rule 10 is judged, before anything is used up.
+- What to thaw is chosen, and rule 10 is judged, before anything is used up. So a small package may
+  expire in the freezer, where the usual order would have thawed it and a large one, and a soup would
+  have finished both.
 - `uses up:` can't name an allergen or a dish's spare servings. A food that it names twice counts once.
 - The cook is warned off spoiled food on the first evening that has that food among its ingredients.
-- A package that we're told to add or thaw counts as a good look-alike on whichever day that is. But
-  packages that are thawed for the same dinner spoil together, and aren't told from each other.
 - Of "3 cans" in the pantry, "opened for" names the first dinner to take from that very can. One
   warning for several of them goes by the open one.
 - A sealed package says "unopened" in place of "never frozen" if one of its look-alikes is open and

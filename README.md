@@ -198,10 +198,9 @@ the first of these that applies:
 ## What gets thawed
 Fresh food at home is used first, then the freezer, and then the store. The usual order of thawing is
 what expires first, and then what's smallest. The plan thaws other packages if that leaves less of
-the food to spoil over the week, without buying or throwing out more of it. What's thawed and not
-eaten this week counts as spoiling, and so does what stays frozen with a last day within the week.
-Today, thawed food that lasts into next week counts as thrown out too, so the plan may throw out a
-little in order to carry over less ([REVIEWS.md](REVIEWS.md), bug 2).
+the food to spoil over the week, without buying or losing more of it. What's thawed and not eaten this
+week counts as lost, even if it's carried over, so the plan may throw out a little in order to carry
+over less. What stays frozen with a last day within the week counts as lost too.
 
 **This is exact with up to five frozen packages of a food. With more, the usual order is kept,** so
 the plan is no better and no worse than that. Packages that have already expired aren't counted.

@@ -1,4 +1,6 @@
 # Reviews
+Bugs 1, 3 and 4 and gaps 1, 2 and 15 have since been mended. The owner made rules of bug 2 and of gaps
+10 and 11, and left the other findings as they are.
 
 ## 2027-01-08, of commit 82e2efe
 I ran 2,500 generated households for three weeks each, feeding `--next` back in, with and without
