@@ -6,8 +6,8 @@
    same dinner aren't told from each other, since they spoil together.
 2. Should there be a word for an open package that no dinner opened? Of two that were opened before
    the week and have the same dates, one can be added or thawed and the other warned against later.
-   None of the marks applies, so they read alike. They spoil on the same day, so both are good when
-   we're told to use one.
+   None of the marks applies, so they read alike. But both are still good on the day that we're told
+   to use one.
 
 ## Rules that must always hold
 1. Nobody is served what they can't eat, even through leftovers, whether the label is on an
