@@ -134,11 +134,8 @@ pub proof fn what_is_left_is_enough(
   batches = diners.ceil_div(maker.serves)
   prove diners <= batches * maker.serves
   if whole_count(portion.written) is some(things) {
-    prove things * diners <= things * batches * maker.serves
     rounded = (things * diners).ceil_div(maker.serves)
-    prove rounded <= things * batches
     prove portion.amount * rounded <= portion.amount * batches * things
-    prove portion.amount * rounded / things <= portion.amount * batches
   } else {
     prove portion.amount * diners <= portion.amount * batches * maker.serves
   }
