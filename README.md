@@ -245,9 +245,9 @@ page: the wording, amounts and dates that are printed, also by `--next`, are onl
   it's at home and good, provided no later dinner takes from it. Finding those dinners is only
   tested. So is the choice where a pantry line counts packages, as "3 cans" and "1/2 bunch" do.
 - **Scaling.** A dinner's share of an ingredient is never short for its company, beyond rounding to
-  under a millionth of a unit. If one recipe leaves the amount that another is scaled to take, and
-  both serve as many, the leftovers are enough for the same company. Telling which amounts are whole
-  counts, which are rounded up, is only tested.
+  under a millionth of a unit. If one recipe leaves just what a scaled one takes, written the same
+  way, and both serve as many, the leftovers are enough for the same company. Telling which amounts
+  are whole counts, which are rounded up, is only tested.
 - **Diets.** The audit calls a dinner unsafe only if something that a diner avoids reaches it through
   labels or leftovers. It calls a food unsafe to add only for the reasons above. That the search
   passes over no safe dinner is only tested.
