@@ -1,14 +1,5 @@
 # Notes
 
-## Open questions
-1. Which packages count as "good" look-alikes? Today it's any that we're told to add or thaw, on
-   whichever day, even if it's eaten before the other spoils. But packages that are thawed for the
-   same dinner aren't told from each other, since they spoil together.
-2. Should there be a word for an open package that no dinner opened? Of two that were opened before
-   the week and have the same dates, one can be added or thawed and the other warned against later.
-   None of the marks applies, so they read alike. But both are still good on the day that we're told
-   to use one.
-
 ## Rules that must always hold
 1. Nobody is served what they can't eat, even through leftovers, whether the label is on an
    ingredient, on what the dinner leaves or on what it uses up.
@@ -121,6 +112,11 @@
 - The cook is warned off spoiled food on the first evening that has that food among its ingredients.
 - Of "3 cans" in the pantry, "opened for" names the first dinner to take from that very can. One
   warning for several of them goes by the open one.
+- A "good" look-alike is any package that we're told to add or thaw, on whichever day, even if it's
+  eaten before the other spoils. But packages that are thawed for the same dinner aren't told from
+  each other, since they spoil together.
+- There's no mark for an open package that no dinner opened. So two that were opened before the week
+  and have the same dates can read alike, but both are good on the day that we're told to use one.
 - A sealed package says "unopened" in place of "never frozen" if one of its look-alikes is open and
   wasn't frozen either, since both could then read the same.
 - Files' names and contents are compared by their characters' Unicode numbers, so "Z" comes before
