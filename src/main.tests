@@ -1,33 +1,20 @@
 // These tests run the real main on a simulated machine.
 import server/scenarios { CommandResult, run_command, write_file }
-import ./samples { expanded }
+import ./samples {
+  beef, bowls, chili, cilantro, expanded, ground_beef, pilaf, rice, satay_week, week_requesting,
+  weekdays, with_family,
+}
 
-const kitchen = """
-  allergens
-    dairy
-  food beef
-    aisle: Meat
-    sold: 1 lb
-    keeps: 2 days
-    thaws: 1 day
-  food cheddar
-    aisle: Dairy
-    sold: 8 oz
-    measures: 1 cup = 4 oz
-    contains: dairy
-    keeps: 2 months
-    keeps opened: 5 days
-  recipe Burgers
-    takes: 25 min
-    serves: 2
-    1 1/2 lb beef
-    1/2 cup cheddar
-  person Ana
-  guest Maya
-    avoids: dairy
-  pantry
-    1 lb beef, frozen, bought 2026-12-20
-  """
+const kitchen = expanded([
+  "allergens; dairy",
+  beef,
+  "food cheddar; aisle: Dairy; sold: 8 oz; measures: 1 cup = 4 oz; contains: dairy"
+    + "; keeps: 2 months; keeps opened: 5 days",
+  "recipe Burgers; takes: 25 min; serves: 2; 1 1/2 lb beef; 1/2 cup cheddar",
+  "person Ana",
+  "guest Maya; avoids: dairy",
+  "pantry; 1 lb beef, frozen, bought 2026-12-20",
+])
 
 const usual_plan = """
   DINNERS
@@ -182,9 +169,9 @@ fn printout(
   left_over: Str = "Nothing that spoils soon",
 ) -> Text {
   var menu: Text = "DINNERS\n"
-  for day, weekday in ["Sun", "Mon", "Tue", "Wed", "Thu", "Fri", "Sat"] {
+  for day, weekday in weekdays {
     lines = dinners.first_where(dinner => dinner.0 == day)?.1 else "Nobody is home"
-    menu.add("{weekday} Jan {10 + day}  {lines.replace("; ", "\n              ")}\n")
+    menu.add("{weekday[..3]} Jan {10 + day}  {lines.replace("; ", "\n              ")}\n")
   }
 
   "{menu}\nSHOPPING ON {trip}\n{shopping}\n\nREMINDERS\n{reminders}\n\nLEFT OVER\n{left_over}\n"
@@ -334,22 +321,9 @@ test "half a can doesn't last until its use-by date, as a sealed one would" with
   )
 }
 
-// Maya avoids peanuts, and is home on Sunday.
-fn satay_week(satay: Str, more: Str = "") -> Text {
-  expanded([
-    "allergens; peanuts",
-    "food chicken; aisle: Meat; sold: 1 lb; keeps: 2 days",
-    "food satay; {satay}",
-    "recipe Skewers; takes: 20 minutes; serves: 1; 1 lb chicken; leaves: 8 oz satay",
-    more,
-    "person Maya; avoids: peanuts",
-    "week; starts: 2027-01-10; shopping: Sunday; Sunday: 30 minutes, Maya",
-  ])
-}
-
 test "Maya isn't served a dish whose leftovers have peanuts" with scenarios {
   stdout = printout([(0, "NO DINNER FITS; Maya can't eat the satay: Skewers")])
-  expect_result(satay_week("contains: peanuts; keeps: 3 days"), CommandResult {
+  expect_result(satay_week(), CommandResult {
     exit_code: 1,
     stdout,
     stderr: "dinners: no dinner fits 1 evening\n",
@@ -367,14 +341,13 @@ test "a dish is served though one with peanuts leaves the same food" with scenar
     shopping: "Meat\n  [ ] chicken  1 lb  for Sun",
     left_over: "satay  8 oz  use by Wed Jan 13",
   )
-  expect_result(satay_week("keeps: 3 days", more), CommandResult { stdout })
+  expect_result(satay_week(satay: "keeps: 3 days", more: more), CommandResult { stdout })
 }
 
 // Ana has Burgers, which take 2 lb, on Monday and on any other evenings.
 fn beef_week(freezer: [(Int, Str)], others: Str = "") -> Text {
   expanded([
-    "food ground beef; aisle: Meat; sold: 1 lb; keeps: 2 days; keeps frozen: 4 months",
-    "; thaws: 1 day; keeps thawed: 1 day",
+    ground_beef,
     "recipe Burgers; takes: 20 minutes; serves: 1; 2 lb ground beef",
     "person Ana",
     "pantry",
@@ -432,12 +405,6 @@ test "thawed ham is served without thawing, and is told apart once it's too old"
   )
 }
 
-const ground_beef = "food ground beef; aisle: Meat; sold: 1 lb; keeps: 2 days"
-  + "; keeps frozen: 4 months; thaws: 1 day; keeps thawed: 1 day"
-
-const chili = "recipe Chili; takes: 1 hour; serves: 6; batch: whole; keeps: 3 days"
-  + "; reheats: 10 minutes; 1 1/2 lb ground beef"
-
 const leftover_chili_plan = """
   DINNERS
   Sun Jan 17  Nobody is home
@@ -469,10 +436,6 @@ test "last Saturday's chili is reheated without being cooked this week" with sce
   ])
   expect_result(home, CommandResult { stdout: leftover_chili_plan })
 }
-
-const cilantro = "food cilantro; aisle: Produce; sold: 1 bunch; keeps: 6 days"
-const rice = "food rice; aisle: Groceries; sold: 2 lb; keeps: forever"
-const pilaf = "recipe Pilaf; takes: 10 minutes; serves: 2; 1/2 lb rice"
 
 // Ana and Ben are the family, and `ana` has any lines for her section.
 fn expect_next(home: [Str], pantry: [Str], eaten: [Str], gaps: Str? = none, ana: Str = "") {
@@ -618,7 +581,6 @@ test "--next prints no pantry that would be refused next week" with scenarios {
   })
 }
 
-const bowls = "recipe Bowls; takes: 20 minutes; serves: 2; 1/2 lb rice; 1/2 bunch cilantro"
 const bowls_dinner = "Bowls (20 min); for Ana and Ben"
 const soup_dinner = "Soup (20 min); for Ana and Ben"
 const rest_of_bunch = "; add the rest of the cilantro (1/2 bunch, bought Sun Jan 10)"
@@ -626,17 +588,6 @@ const rest_of_bunch = "; add the rest of the cilantro (1/2 bunch, bought Sun Jan
 fn soup(name: Str = "Soup", uses_up: Str = "cilantro") -> Text {
   "recipe {name}; takes: 20 minutes; serves: 2; 1/2 lb rice; uses up: {uses_up}"
 }
-
-// `dinners` has the weekdays on which Ana and Ben are home, and the recipe for each.
-fn requests(dinners: [(Str, Str)], shopping: Str = "Sunday") -> Text {
-  evenings = dinners.map(((weekday, recipe)) => {
-    "; {weekday}: 30 minutes, everyone; {weekday} dinner: {recipe}"
-  })
-
-  "week; starts: 2027-01-10; shopping: {shopping}{evenings.join("")}"
-}
-
-fn with_family(home: [Str]) -> Text { expanded([expanded(home), "person Ana", "person Ben"]) }
 
 fn bunch_and_rice(cilantro_for: Str, rice_for: Str) -> Text {
   "Produce\n  [ ] cilantro  1 bunch  for {cilantro_for}\n"
@@ -665,7 +616,7 @@ test "Wednesday's soup takes the rest of Monday's cilantro" with scenarios {
     shopping: bunch_and_rice("Mon", "Mon, Wed"),
   )
   with_tool(() => {
-    evenings = requests([("Monday", "Bowls"), ("Wednesday", "Soup")])
+    evenings = week_requesting([("Monday", "Bowls"), ("Wednesday", "Soup")])
     write_file("home", with_family([cilantro, rice, bowls, soup(), evenings]))
     expect run_command("--details home") == CommandResult { stdout: plan + soup_details }
   })
@@ -682,7 +633,7 @@ test "--next doesn't throw out what's used up, and still carries what lasts" wit
       ],
     ),
   )
-  evenings = requests([("Monday", "Bowls"), ("Wednesday", "Soup")], shopping)
+  evenings = week_requesting([("Monday", "Bowls"), ("Wednesday", "Soup")], shopping)
   expect_next([cilantro, rice, bowls, soup(), evenings], pantry, eaten: [
     "2027-01-11: Bowls", "2027-01-13: Soup",
   ])
@@ -696,7 +647,7 @@ test "the last dinner at which the cilantro is still good takes it" with scenari
     soup(),
     soup("Pilaf"),
     soup("Congee"),
-    requests([
+    week_requesting([
       ("Monday", "Bowls"),
       ("Tuesday", "Soup"),
       ("Wednesday", "Pilaf"),
@@ -716,7 +667,7 @@ test "the last dinner at which the cilantro is still good takes it" with scenari
 }
 
 test "a package isn't used up if a later dinner takes from it" with scenarios {
-  evenings = requests([("Sunday", "Soup"), ("Tuesday", "Bowls")])
+  evenings = week_requesting([("Sunday", "Soup"), ("Tuesday", "Bowls")])
   stdout = printout(
     [(0, soup_dinner), (2, bowls_dinner)],
     shopping: bunch_and_rice("Tue", "Sun, Tue"),
@@ -732,7 +683,7 @@ test "sealed and open packages in the pantry are used up, with no warning" with 
     rice,
     bowls,
     soup(uses_up: "spinach, cilantro"),
-    requests([("Monday", "Soup"), ("Friday", "Bowls")], shopping: "Thursday"),
+    week_requesting([("Monday", "Soup"), ("Friday", "Bowls")], shopping: "Thursday"),
     "pantry; 2 lb rice; 2 x 2 oz spinach, bought 2027-01-07",
     "; 1/4 bunch cilantro, bought 2027-01-05, opened 2027-01-08",
   ])
@@ -769,25 +720,14 @@ test "a stew takes the rest when it's cooked, and not when it's reheated" with s
 
 test "a name after \"uses up:\" that isn't a food is a mistake" with scenarios {
   expect_result(
-    with_family([soup(uses_up: "cilanto"), cilantro, rice, requests([("Monday", "Soup")])]),
+    with_family([soup(uses_up: "cilanto"), cilantro, rice, week_requesting([("Monday", "Soup")])]),
     refusal(`home:5: no "food" section matches "cilanto"`),
   )
 }
 
-// Maya is home on Monday, and the only recipe has peanuts in it.
-fn satay_for_maya(allergens: Str, maya: Str) -> Text {
-  expanded([
-    allergens,
-    "food satay; aisle: Meat; sold: 1 lb; keeps: 1 week; contains: peanuts",
-    "recipe Satay; takes: 20 min; serves: 1; 1 lb satay",
-    "person Maya; {maya}",
-    "week; starts: 2027-01-10; shopping: Sunday; Monday: 1 hour, Maya",
-  ])
-}
-
 test "\"red #40\" is a mistake, and doesn't hide the peanuts after it" with scenarios {
   expect_result(
-    satay_for_maya("allergens; peanuts, red #40", "avoids: red #40, peanuts"),
+    satay_week(allergens: "allergens; peanuts, red #40", maya: "avoids: red #40, peanuts"),
     refusal(
       `home:2: after other text, "#" starts a comment only with a space or tab before it, `
         + "and a space, a tab or the line's end after it"
@@ -796,18 +736,16 @@ test "\"red #40\" is a mistake, and doesn't hide the peanuts after it" with scen
 }
 
 test "a comment can fill a line, be empty, follow a tab or hold a \"#\"" with scenarios {
-  home = satay_for_maya(
-    "#our kitchen\nallergens #; peanuts, red 40  # the label says red #40",
-    "#avoids: satay; avoids: red 40, peanuts\t# both are serious",
+  home = satay_week(
+    allergens: "#our kitchen\nallergens #; peanuts, red 40  # the label says red #40",
+    maya: "#avoids: chicken; avoids: red 40, peanuts\t# both are serious",
   )
   expect_result(home, CommandResult {
     exit_code: 1,
-    stdout: printout([(1, "NO DINNER FITS; Maya can't eat the satay: Satay")]),
+    stdout: printout([(0, "NO DINNER FITS; Maya can't eat the satay: Skewers")]),
     stderr: "dinners: no dinner fits 1 evening\n",
   })
 }
-
-const beef = "food beef; aisle: Meat; sold: 1 lb; keeps: 2 days; thaws: 1 day"
 
 test "Friday's thawed beef is told from what's left of Monday's" with scenarios {
   home = expanded([
@@ -815,7 +753,7 @@ test "Friday's thawed beef is told from what's left of Monday's" with scenarios 
     "recipe Burgers; takes: 20 min; serves: 1; 1/2 lb beef",
     "recipe Soup; takes: 20 min; serves: 1; 1/2 lb beef; uses up: beef",
     "person Ana",
-    requests([("Monday", "Burgers"), ("Friday", "Soup")]),
+    week_requesting([("Monday", "Burgers"), ("Friday", "Soup")]),
   ])
   addition = "add the rest of the beef (1/2 lb, bought Sun Jan 10, thawed for Friday)"
   stdout = printout(
@@ -854,7 +792,7 @@ test "two cans from one trip are told apart by the dinners that open them" with 
     "recipe Tacos; takes: 20 min; serves: 1; 1/2 can beans",
     "recipe Soup; takes: 20 min; serves: 1; 1/2 can beans; uses up: beans",
     "person Ana",
-    requests([("Monday", "Tacos"), ("Thursday", "Soup")]),
+    week_requesting([("Monday", "Tacos"), ("Thursday", "Soup")]),
   ])
   addition = "add the rest of the beans (1/2 can, bought Sun Jan 10, opened for Thursday)"
   stdout = printout(
@@ -868,7 +806,7 @@ test "two cans from one trip are told apart by the dinners that open them" with 
 }
 
 // Burgers and Chops are equally good, so the order of the recipes decides between them.
-const beef_or_pork = "food beef; keeps: 3 days\nfood pork; keeps: 3 days"
+const beef_or_pork = "{beef}\n{beef.replace("beef", "pork")}"
   + "\npantry; 1 lb beef, use by 2027-01-20; 1 lb pork, use by 2027-01-20"
   + "\nperson Ana\nweek; starts: 2027-01-10; shopping: none; Monday: 1 hour, Ana"
 
@@ -973,7 +911,7 @@ test "two eggs leave the two whites that the omelet takes" with scenarios {
     write_file("home", with_family([
       carbonara,
       "recipe Omelet; takes: 20 min; serves: 4; 3 egg whites",
-      requests([("Tuesday", "Omelet")], shopping: "none"),
+      week_requesting([("Tuesday", "Omelet")], shopping: "none"),
       "; Monday: 1 hour, everyone",
     ]))
     expect run_command("--details home") == CommandResult { stdout: egg_whites_plan }
@@ -982,7 +920,7 @@ test "two eggs leave the two whites that the omelet takes" with scenarios {
 
 test "--next carries whole egg whites" with scenarios {
   expect_next(
-    [carbonara, requests([("Saturday", "Carbonara")], shopping: "none")],
+    [carbonara, week_requesting([("Saturday", "Carbonara")], shopping: "none")],
     pantry: ["10 eggs, bought 2027-01-09, opened 2027-01-16", "2 egg whites, cooked 2027-01-16"],
     eaten: ["2027-01-16: Carbonara"],
   )
@@ -991,8 +929,8 @@ test "--next carries whole egg whites" with scenarios {
 const example = embed "../example/"
 
 // Runs the example's family, pantry, recipes and store, with Fried Rice for nine on `party`.
-fn party_plan(weekdays: [Str], party: Str) -> CommandResult {
-  evenings = weekdays.map(weekday => {
+fn party_plan(days_home: [Text], party: Str) -> CommandResult {
+  evenings = days_home.map(weekday => {
     "; {weekday}: 1 hour, everyone{if weekday == party { ", 5 guests" } else { "" }}"
   })
 
@@ -1052,14 +990,12 @@ const fried_rice_plan = """
 test "three nights of Black Bean Bowls leave the rice for a party" with scenarios {
   set_time_limit(120s)
   with_tool(() => {
-    expect party_plan(["Sunday", "Monday", "Tuesday", "Wednesday"], "Wednesday")
-      == CommandResult { stdout: fried_rice_plan }
+    expect party_plan(weekdays[..4], "Wednesday") == CommandResult { stdout: fried_rice_plan }
   })
 }
 
 test "the party gets its Fried Rice in a full week too" with scenarios {
   set_time_limit(120s)
-  weekdays: [Str] = ["Sunday", "Monday", "Tuesday", "Wednesday", "Thursday", "Friday", "Saturday"]
   with_tool(() => {
     planned = party_plan(weekdays, each("Wednesday", "Friday"))
     expect planned.exit_code == 0 and planned.stdout.count("Black Bean Bowls") == 3

@@ -1,14 +1,12 @@
 import random
 import ./choices { Choices }
-import ./samples { household_of }
+import ./samples { household_of, weekdays }
 import ./scoring { Scorer }
-
-const weekdays: List<Text> = ["sunday", "monday", "tuesday", "wednesday", "thursday", "friday"]
 
 // The evenings before Saturday's Party are free, and each has one guest.
 fn party_week(kitchen: [Text], evenings: Int = 6, more: Str = "") -> Household {
   week = "week; shopping: sunday; saturday: 1 hour, 1 guest; saturday dinner: Party{more}"
-    + weekdays.last_items(evenings).map(weekday => "; {weekday}: 10 min, 1 guest").join("")
+    + weekdays[..6].last_items(evenings).map(weekday => "; {weekday}: 10 min, 1 guest").join("")
   lines = ["food flour; aisle: A; sold: 1 lb; keeps: forever", week] + kitchen
   household_of(lines.map(line => line[..]))
 }

@@ -3,7 +3,7 @@ import ./calendar { Weekday }
 import ./diet { can_eat }
 import ./outline { Source }
 import ./plan { Plan }
-import ./samples { household_of }
+import ./samples { household_of, weekdays }
 import ./week { Evening }
 import ./worlds { World }
 
@@ -182,7 +182,6 @@ fn PartyWeek.most_dough(self, day: Int, shelf: [Int]) -> Int {
 
 // The feasts would leave more than any baking, but the one truffle at home is for the party.
 fn PartyWeek.has_pizza(self, ounces: Int) -> Bool {
-  weekdays = ["sunday", "monday", "tuesday", "wednesday", "thursday", "friday", "saturday"]
   party = weekdays[@minutes.size]
   var lines: List<Text> = [
     "food flour; aisle: A; sold: 1 lb; keeps: forever",

@@ -1,7 +1,7 @@
 // Small generated households, in which foods, leftovers and allergies often overlap. Food n is
 // called "fn" and is measured in ounces. The week starts on Sunday, 2027-01-10, which is day 0.
 import random
-import ./samples { expanded }
+import ./samples { expanded, weekdays }
 
 pub type FoodNumber = Int where 0 <= it <= 4
 pub type RecipeNumber = Int where 0 <= it <= 3
@@ -74,10 +74,6 @@ pub data World {
 }
 
 pub const evening_days: List<Int> = [0, 1, 3, 4]
-
-const weekdays: List<Text> = [
-  "sunday", "monday", "tuesday", "wednesday", "thursday", "friday", "saturday",
-]
 
 pub fn World.trips(self) -> List<Int> { [-@first_trip_days_ago, @second_trip] }
 
