@@ -1,3 +1,4 @@
+import ./printouts { instructions_in }
 import ./report { report }
 import ./samples { household_of, plan_of }
 
@@ -13,12 +14,11 @@ fn brackets(corn: Str, pantry: [Str], evenings: [(Str, Int, Str)]) -> List<Text>
     "week; shopping: sunday",
     evenings.map(((weekday, guests, _)) => "; {weekday}: 1 hour, {guests} guests").join(""),
   ])
-  report(household, plan_of(household, evenings.map(evening => evening.2)), has_details: false)
-    .lines()
-    .filter(line => line.contains("add the rest") or line.contains("Don't use"))
+  plan = plan_of(household, evenings.map(evening => evening.2))
+  instructions_in(report(household, plan, has_details: false))
+    .filter(line => line.verb is :add | :avoid)
     .map(line => {
-      verb = if line.contains("Don't use") { "avoid" } else { "add" }
-      "{verb} {(line.cut('(').1 else "").cut(')').0.replace(", pantry, from Sun Jan 10", "")}"
+      "{line.verb.name} {line.amount}, {line.description}".replace(", pantry, from Sun Jan 10", "")
     })
 }
 

@@ -1,5 +1,6 @@
 // These tests run the real main on a simulated machine.
 import server/scenarios { CommandResult, run_command, write_file }
+import ./printouts { printout }
 import ./samples {
   beef, bowls, chili, cilantro, expanded, ground_beef, pilaf, rice, satay_week, week_requesting,
   weekdays, with_family,
@@ -158,23 +159,6 @@ fn ham_week(
     "week; starts: 2027-01-10; shopping: Thursday",
     evenings.map(weekday => "; {weekday}: 30 minutes, Ana").join(""),
   ])
-}
-
-// `dinners` has each dinner's day, and its lines with "; " between them.
-fn printout(
-  dinners: [(Int, Text)],
-  trip: Str = "SUN JAN 10",
-  shopping: Str = "Nothing to buy",
-  reminders: Str = "Nothing to thaw",
-  left_over: Str = "Nothing that spoils soon",
-) -> Text {
-  var menu: Text = "DINNERS\n"
-  for day, weekday in weekdays {
-    lines = dinners.first_where(dinner => dinner.0 == day)?.1 else "Nobody is home"
-    menu.add("{weekday[..3]} Jan {10 + day}  {lines.replace("; ", "\n              ")}\n")
-  }
-
-  "{menu}\nSHOPPING ON {trip}\n{shopping}\n\nREMINDERS\n{reminders}\n\nLEFT OVER\n{left_over}\n"
 }
 
 fn expect_result(home: Str, expected: CommandResult) {

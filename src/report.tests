@@ -3,49 +3,20 @@
 import random
 import ./calendar { Weekday }
 import ./outline { Source }
-import ./samples { household_of, plan_of }
+import ./printouts {
+  Instruction, date_of, first_day, instructions_in, rows_in, sizes_in, table_in, whole_number,
+}
+import ./samples { household_of, plan_of, weekdays }
 import ./search { best_menu }
 import ./worlds {
   DayNumber, Few, Label, Ounces, World, WorldEvening, WorldFood, WorldRecipe, WorldStock,
   evening_days,
 }
 
-// The cook starts three days before the week does, since a trip may.
-const first_day = -3
-
-const dates: List<Text> = [
-  "Thu Jan 7", "Fri Jan 8", "Sat Jan 9", "Sun Jan 10", "Mon Jan 11", "Tue Jan 12", "Wed Jan 13",
-  "Thu Jan 14", "Fri Jan 15", "Sat Jan 16",
-]
-
-fn date_of(day: Int) -> Str { dates[day - first_day] }
-
 const never_spoils = 99
 
 fn end_of(start: Int?, days: Int?) -> Int {
   if start is some(day) and days is some(count) { day + count } else { never_spoils }
-}
-
-// The cells of each line below a heading.
-fn table_in(printout: Str, heading: Str) -> List<List<Text>> {
-  part = printout.split_text("\n\n").first_where(each => each.starts_with(heading)) else return []
-  part.lines()[1..].map(line => {
-    line.split_text("  ").filter(cell => not cell.is_blank()).map(cell => "{cell.trim()}")
-  })
-}
-
-// The lines from that day's date up to the next date, without the date.
-fn on_day(rows: [List<Text>], day: Int) -> List<List<Text>> {
-  var found = List<List<Text>>(), current: Text = ""
-  for row in rows {
-    is_dated = dates.has(row[0])
-    if is_dated { current = row[0] }
-    if current == date_of(day) {
-      found.push(copy row[if is_dated { 1 } else { 0 }..])
-    }
-  }
-
-  found
 }
 
 // The cook counts in twelfths of an ounce or a serving, since a recipe serves up to four.
@@ -71,13 +42,7 @@ fn twelfths_in(number: Str) -> Int {
   twelfths * whole_number(whole) + part.0
 }
 
-// The size of each package in "8 oz", "2 x 4 oz" or "2 x 3 x 4 oz".
-fn packages_in(text: Str) -> List<Int> {
-  (count, some(rest)) = text.cut_text(" x ") else return [amount_in(text)]
-  List.filled(whole_number(count), packages_in(rest)).flat_map(sizes => sizes)
-}
-
-fn whole_number(text: Str) -> Int { text.to_int() else panic("it's a number") }
+fn packages_in(text: Str) -> List<Int> { sizes_in(text).map(size => amount_in(size)) }
 
 // The n of "fn", "Rn" or "Leftover Rn".
 fn number_of(name: Str) -> Int { whole_number(name.last_bytes(1)) }
@@ -269,20 +234,19 @@ fn Kitchen.buy(edit self, row: [Text], day: Int) {
   }
 }
 
-// A reminder looks like "Thaw f1 (2 x 3 oz, bought Sun Jan 10) for Friday".
-fn Kitchen.obey(edit self, reminder: Str, day: Int) {
-  [verb, food, ..] = reminder.words().list() else panic("a reminder is a sentence")
-  (amount, source) = (reminder.cut('(').1 else "").cut(')').0.cut_text(", ")
+fn Kitchen.obey(edit self, instruction: Instruction) {
+  Instruction { day, verb, food, amount, description, .. } = instruction
   match verb {
-    "Freeze" => for size in packages_in(amount) { @freeze(food, size, day) }
-    "Thaw" => for size in packages_in(amount) { @thaw(food, source else "", size, day) }
-    "Save" => @to_save[food] = amount_in(amount)
-    "Keep" => {
-      place = (source else "").cut_text(" for ").0.trim_suffix(", opened").trim_suffix(", unopened")
+    :freeze => for size in packages_in(amount) { @freeze(food, size, day) }
+    :thaw => for size in packages_in(amount) { @thaw(food, description, size, day) }
+    :save => @to_save[food] = amount_in(amount)
+    :keep => {
+      place = description.cut_text(" for ").0.trim_suffix(", opened").trim_suffix(", unopened")
       here = @batches.filter(batch => batch.is_at_hand(food, place, day))
       expect packages_in(amount).sum() <= here.sum(batch => batch.amount)
     }
-    else => expect reminder.starts_with("Don't use the old ")
+    :avoid => {}
+    :add => panic("no recipe of a World uses anything up")
   }
 }
 
@@ -418,14 +382,16 @@ fn Kitchen.easy_dinners(self, evening: WorldEvening, day: Int) -> List<Int> {
 }
 
 fn Kitchen.follow(edit self, printout: Str) {
+  rows = rows_in(printout)
+  instructions = instructions_in(printout)
   for day in first_day..7 {
-    for row in table_in(printout, "SHOPPING ON {date_of(day).upper_ascii()}") {
+    for row in table_in(rows, "SHOPPING ON {date_of(day).upper_ascii()}") {
       if row.size > 1 { @buy(row, day) }
     }
 
-    for row in on_day(table_in(printout, "REMINDERS"), day) { @obey(row[0], day) }
-    dinner = on_day(table_in(printout, "INGREDIENTS"), day)
-    on_menu = on_day(table_in(printout, "DINNERS"), day)
+    for instruction in instructions.filter(each => each.day == day) { @obey(instruction) }
+    dinner = table_in(rows, "INGREDIENTS", day)
+    on_menu = table_in(rows, "DINNERS", day)
     match evening_days.find(day) {
       none => expect dinner.is_empty() and (day < 0 or on_menu == [["Nobody is home"]])
       some(at) if on_menu[0][0] == "NO DINNER FITS" => {
@@ -447,7 +413,7 @@ fn Kitchen.follow(edit self, printout: Str) {
 
 fn Kitchen.check_totals(self, printout: Str) {
   var printed = Map<Text, Int>(), on_shelves = Map<Text, Int>()
-  for row in table_in(printout, "TOTALS")[1..] {
+  for row in table_in(rows_in(printout), "TOTALS")[1..] {
     [pantry, bought, cooked, used, left] =
       row[1..].map(cell => amount_in(cell)) else panic("there are five totals")
     expect pantry + bought + cooked == used + left
@@ -565,32 +531,20 @@ fn printout_of_twins(seed: u64) -> Text {
   report(household, plan_of(household, dinners) catch _ { return "" }, has_details: false)
 }
 
-// What a line's brackets say besides the amount.
-fn description_in(line: Str) -> Text { (line.cut('(').1 else "").cut(')').0.cut(',').1 else "" }
-
 // The day of the week that's named last in a text, or -1 for a date before the week.
 fn last_day_in(text: Str) -> Int {
   if text.cut_text("Jan ").1 is some(date) { return max(whole_number(date) - 10, -1) }
-  weekday = text.cut_last(' ').1 else ""
-  dates[-first_day..].find_where(date => date[..3] == weekday[..3]) else panic("it's a weekday")
+  weekdays.find_where(weekday => text.ends_with(weekday)) else panic("it's a weekday")
 }
 
-fn expect_no_spoiled_twin(printout: Str) {
-  // Each description that the cook is told to add or thaw, and the last dinner that it's for.
-  var used = List<(Text, Int)>(), warnings = List<Text>()
-  for day in 0..7 {
-    rows = on_day(table_in(printout, "DINNERS"), day) + on_day(table_in(printout, "REMINDERS"), day)
-    for line in rows.map(row => row[0]) {
-      ending = line.cut(')').1 else ""
-      if line.starts_with("add the rest") { used.push((description_in(line), day)) }
-      if line.starts_with("Thaw") { used.push((description_in(line), last_day_in(ending))) }
-      if line.starts_with("Don't use") { warnings.push(line) }
+fn expect_no_spoiled_twin(printed: Str) {
+  lines = instructions_in(printed)
+  for warning in lines.filter(line => line.verb is :avoid) {
+    last_day = last_day_in(warning.ending)
+    for twin in lines.filter(line => line.description == warning.description) {
+      expect twin.verb is not :add or twin.day <= last_day
+      expect twin.verb is not :thaw or last_day_in(twin.ending) <= last_day
     }
-  }
-
-  for warning in warnings {
-    last_day = last_day_in(warning.cut(')').1 else "")
-    expect used.filter(((words, day)) => words == description_in(warning) and day > last_day) == []
   }
 }
 

@@ -2,6 +2,7 @@ import random
 import ./household { Household }
 import ./lots { Balance }
 import ./outline { Mistake }
+import ./printouts { Verb, instructions_in, sizes_in, whole_number }
 import ./reminders { reminders_text }
 import ./samples { household_of, plan_of }
 import ./worlds { DayNumber, Few, FewDays }
@@ -355,18 +356,14 @@ fn Shelved.can_keep(self, named: Named, day: Day, weekday: Str) -> Bool {
     and states.any(state => named.label == @label + state)
 }
 
-// The packages that a day's reminders name after this verb.
-fn named_by(reminders: Str, date: Str, verb: Str) -> List<Named> {
-  var named = List<Named>(), is_today = false
-  for line in reminders.lines() {
-    if not line.starts_with(" ") { is_today = line.starts_with(date) }
-    if not is_today { continue }
-    (_, some(rest)) = line.cut_text("{verb} ham (") else continue
-    (amount, some(label)) = rest.cut(')').0.cut_text(" oz, ") else panic("it has a source")
-    match amount.words().filter_map(word => word.to_int()) {
-      [ounces] => named.push(Named { ounces, label })
-      [count, ounces] => named.grow_by(count, Named { ounces, label })
-      else => panic("it has an amount")
+// Each package that a day's reminders name after this verb.
+fn named_by(reminders: Str, day: Day, verb: Verb) -> List<Named> {
+  var named = List<Named>()
+  for line in instructions_in(reminders) {
+    if line.day != day or line.verb != verb or line.food != "ham" { continue }
+    for size in sizes_in(line.amount) {
+      ounces = whole_number(size.strip_suffix(" oz") else panic("it's in ounces"))
+      named.push(Named { ounces, label: line.description })
     }
   }
 
@@ -391,7 +388,7 @@ test "a cook who keeps the usual order, except as the reminders say, never runs 
   for at, day in dinner_days {
     weekday = calendar.weekday(day)
     shelf.sort_by(pack => (pack.last, pack.is_sealed, pack.ounces))
-    for named in named_by(reminders, calendar.text(day), "Thaw") {
+    for named in named_by(reminders, day, :thaw) {
       found = shelf.find_where(
         pack => pack.is_frozen and (pack.ounces, pack.label) == (named.ounces, named.label)
       )
@@ -407,7 +404,7 @@ test "a cook who keeps the usual order, except as the reminders say, never runs 
     }
 
     for edit pack in shelf { pack.kept = 0 }
-    for named in named_by(reminders, calendar.text(day), "Keep") {
+    for named in named_by(reminders, day, :keep) {
       edit pack = shelf.min_by(each => (not each.can_keep(named, day, weekday), each.ounces))
         else panic("there are packages")
       expect pack.can_keep(named, day, weekday)

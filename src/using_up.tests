@@ -5,6 +5,7 @@ import ./dinners { menu_text }
 import ./lots { Balance }
 import ./outline { Source }
 import ./plan { Plan }
+import ./printouts { Row, date_of, instructions_in, rows_in }
 import ./report { report }
 import ./samples { household_of, plan_of }
 import ./search { best_menu }
@@ -17,15 +18,9 @@ fn added(household: Household, dinners: [Str]) -> List<Text> {
 }
 
 fn added_in(menu: Str) -> List<Text> {
-  var found = List<Text>(), weekday: Text = ""
-  for line in menu.lines() {
-    if not line.starts_with(" ") { weekday = line[..3] }
-    if line.trim().strip_prefix("add the rest of the ") is some(rest) {
-      found.push("{weekday} {rest}")
-    }
-  }
-
-  found
+  instructions_in(menu)
+    .filter(line => line.verb is :add)
+    .map(line => "{date_of(line.day)[..3]} {line.food} ({line.amount}, {line.description})")
 }
 
 // Maya avoids nuts, and joins Ana on any of Monday, Tuesday and Wednesday.
@@ -183,23 +178,16 @@ fn Model.lines(self) -> List<Text> {
   copies.map((line, count) => "{line.0}{if count > 1 { "{count} x " } else { "" }}{line.1}")
 }
 
-// All that using up mustn't change. A day's first reminder has its date, so each is given that.
-fn rest_of(printout: Str) -> List<Text> {
-  var kept = List<Text>(), date: Text = ""
-  for part in printout.split_text("\n\n") {
-    if part.starts_with("LEFT OVER") or part.starts_with("TOTALS") { continue }
-    for line in part.lines() {
-      is_reminder = part.starts_with("REMINDERS\n") and line != "REMINDERS"
-      if is_reminder and not line.starts_with(" ") { date = line[..10].trim() }
-      if ["add the rest", "Don't use", "Nothing to thaw"].any(text => line.contains(text)) {
-        continue
-      }
-
-      kept.push(if is_reminder { "{date}: {line[10..].trim()}" } else { line })
-    }
-  }
-
-  kept
+// All that using up mustn't change. A warning that goes can move the other reminders' dates and
+// padding, so those are compared by their days and words.
+fn rest_of(printed: Str) -> List<Row> {
+  rows_in(printed).filter_map(row => {
+    may_change = row.heading is "LEFT OVER" | "TOTALS"
+      or row.instruction()?.verb is some(:add | :avoid)
+      or row.line == "Nothing to thaw"
+    if may_change { return none }
+    if row.heading == "REMINDERS" { Row { ..row, line: "" } } else { row }
+  })
 }
 
 // Returns what's added.
