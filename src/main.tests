@@ -1,9 +1,49 @@
-// These tests run the real main on a simulated machine.
+// The command line, its exit codes and its files. Only this file can see main, so it begins with
+// the helpers that let each feature's tests run the real command on a simulated machine.
 import server/scenarios { CommandResult, run_command, write_file }
 import ./printouts { printout }
 import ./samples {
   beef, bowls, chili, cilantro, expanded, ground_beef, pilaf, rice, satay_week, week_requesting,
   weekdays, with_family,
+}
+
+// The machine starts with the files "kitchen" and "week".
+pub fn with_tool(scene: fn()) {
+  usual = friday_week("30 min, Ana, 1 guest")
+  scenarios.run(main, autostart: false, files: [("kitchen", kitchen), ("week", usual)], scene)
+}
+
+pub fn expect_result(home: Str, expected: CommandResult) {
+  with_tool(() => {
+    write_file("home", home)
+    expect run_command("home") == expected
+  })
+}
+
+pub fn refusal(message: Str) -> CommandResult {
+  CommandResult { exit_code: 2, stderr: "dinners: {message}\n" }
+}
+
+// Ana and Ben are the family, and `ana` has any lines for her section.
+pub fn expect_next(home: [Str], pantry: [Str], eaten: [Str], gaps: Str? = none, ana: Str = "") {
+  lines =
+    ["pantry"] + pantry.map(line => "  {line}") + ["", "eaten"] + eaten.map(line => "  {line}")
+  stdout = "{lines.join("\n")}\n"
+  with_tool(() => {
+    write_file("home", expanded([expanded(home), "person Ana{ana}", "person Ben"]))
+    expect run_command("--next home") == match gaps {
+      none => CommandResult { stdout }
+      some(evenings) => CommandResult {
+        exit_code: 1,
+        stdout,
+        stderr: "dinners: no dinner fits {evenings}\n",
+      }
+    }
+  })
+}
+
+pub fn friday_week(evening: Str, starts: Str = "2027-01-10") -> Text {
+  "week\n  starts: {starts}\n  shopping: sunday\n  friday: {evening}\n"
 }
 
 const kitchen = expanded([
@@ -46,19 +86,6 @@ const usual_plan = """
 
   """
 
-fn week(evening: Str, starts: Str = "2027-01-10") -> Text {
-  "week\n  starts: {starts}\n  shopping: sunday\n  friday: {evening}\n"
-}
-
-fn with_tool(scene: fn()) {
-  usual = week("30 min, Ana, 1 guest")
-  scenarios.run(main, autostart: false, files: [("kitchen", kitchen), ("week", usual)], scene)
-}
-
-fn refusal(message: Str) -> CommandResult {
-  CommandResult { exit_code: 2, stderr: "dinners: {message}\n" }
-}
-
 test "a week is planned from files in any order" with scenarios {
   with_tool(() => {
     planned = run_command("kitchen week")
@@ -70,7 +97,7 @@ test "a week is planned from files in any order" with scenarios {
 
 test "a trip before the week has its list, and its food is frozen that day" with scenarios {
   with_tool(() => {
-    write_file("week", week("30 min, Ana, 1 guest").replace("sunday", "2027-01-08"))
+    write_file("week", friday_week("30 min, Ana, 1 guest").replace("sunday", "2027-01-08"))
     expected = usual_plan
       .replace("SUN JAN 10", "FRI JAN 8")
       .replace("Sun Jan 10  Freeze", "Fri Jan 8   Freeze")
@@ -94,7 +121,7 @@ test "capitals change nothing but the capitals in a plan" with scenarios {
     "recipe Melts; takes: 1 hour; serves: 2; batch: whole; keeps: 2 days; reheats: 5 minutes",
     "; 3 boxes of buns; 5 loaves bread",
     "pantry; 2 x 1 loaf of bread, opened 2027-01-09, use by 2027-01-20",
-    week("30 min, Ana, 1 guest"),
+    friday_week("30 min, Ana, 1 guest"),
     "; monday: 2 hours, everyone, 2 guests; monday dinner: Melts; tuesday: out",
   ])
 
@@ -109,12 +136,12 @@ test "capitals change nothing but the capitals in a plan" with scenarios {
 
 test "an evening with no dinner exits with 1" with scenarios {
   with_tool(() => {
-    write_file("week", week("30 min, Ana, Maya"))
+    write_file("week", friday_week("30 min, Ana, Maya"))
     planned = run_command("kitchen week")
     expect planned.exit_code == 1 and planned.stderr == "dinners: no dinner fits 1 evening\n"
     expect planned.stdout.contains("Fri Jan 15  NO DINNER FITS")
     expect planned.stdout.contains("Maya can't eat the cheddar: Burgers")
-    write_file("week", week("30 min, Ana, Maya") + "  monday: 5 min, Ana\n")
+    write_file("week", friday_week("30 min, Ana, Maya") + "  monday: 5 min, Ana\n")
     twice = run_command("kitchen week")
     expect twice.exit_code == 1 and twice.stderr == "dinners: no dinner fits 2 evenings\n"
   })
@@ -125,10 +152,10 @@ test "a mistake exits with 2, and prints no plan" with scenarios {
     expect run_command("kitchen x") == refusal(`"x": no such file or folder`)
     expect run_command("kitchen") == refusal(`kitchen: there's no "week" section`)
     expect run_command("").exit_code == 2
-    write_file("week", week("30 min, Mayo"))
+    write_file("week", friday_week("30 min, Mayo"))
     expect run_command("kitchen week")
       == refusal(`week:4: no "person" or "guest" section is called "Mayo"`)
-    write_file("week", week("30 min, Ana", starts: "9999-12-31"))
+    write_file("week", friday_week("30 min, Ana", starts: "9999-12-31"))
     expect run_command("kitchen week")
       == refusal("week:2: a week has to start before the year 9999")
   })
@@ -159,13 +186,6 @@ fn ham_week(
     "week; starts: 2027-01-10; shopping: Thursday",
     evenings.map(weekday => "; {weekday}: 30 minutes, Ana").join(""),
   ])
-}
-
-fn expect_result(home: Str, expected: CommandResult) {
-  with_tool(() => {
-    write_file("home", home)
-    expect run_command("home") == expected
-  })
 }
 
 // `plates` has each dinner's day, and where the menu says that its ham is from, if it does.
@@ -328,55 +348,6 @@ test "a dish is served though one with peanuts leaves the same food" with scenar
   expect_result(satay_week(satay: "keeps: 3 days", more: more), CommandResult { stdout })
 }
 
-// Ana has Burgers, which take 2 lb, on Monday and on any other evenings.
-fn beef_week(freezer: [(Int, Str)], others: Str = "") -> Text {
-  expanded([
-    ground_beef,
-    "recipe Burgers; takes: 20 minutes; serves: 1; 2 lb ground beef",
-    "person Ana",
-    "pantry",
-    freezer.map(((pounds, date)) => "; {pounds} lb ground beef, frozen, {date}").join(""),
-    "week; starts: 2027-01-10; shopping: Sunday; Monday: 30 minutes, Ana{others}",
-  ])
-}
-
-fn burgers_from(source: Str) -> Text {
-  "Burgers (20 min); for Ana; uses ground beef from the {source}"
-}
-
-test "only the package that fits is thawed, though another is older" with scenarios {
-  stdout = printout(
-    [(1, burgers_from("freezer"))],
-    reminders: "Sun Jan 10  Thaw ground beef (2 lb, pantry, from Sun Dec 20) for Monday",
-  )
-  expect_result(
-    beef_week([(each(1, 5), "bought 2026-12-01"), (2, "bought 2026-12-20")]),
-    CommandResult { stdout },
-  )
-}
-
-test "one large package is thawed for two dinners" with scenarios {
-  stdout = printout(
-    [(1, burgers_from("freezer")), (2, burgers_from("pantry"))],
-    reminders: "Sun Jan 10  Thaw ground beef (4 lb, pantry, from Sun Dec 20) for Monday and Tuesday",
-  )
-  expect_result(
-    beef_week([(2, "bought 2026-12-01"), (4, "bought 2026-12-20")], "; Tuesday: 30 minutes, Ana"),
-    CommandResult { stdout },
-  )
-}
-
-test "a package that's about to expire is thawed ahead of one that fits" with scenarios {
-  stdout = printout(
-    [(1, burgers_from("freezer"))],
-    reminders: "Sun Jan 10  Thaw ground beef (3 lb, pantry, use by Wed Jan 13) for Monday",
-    left_over: "ground beef  1 lb  use by Tue Jan 12",
-  )
-  expect_result(beef_week([(3, "use by 2027-01-13"), (2, "bought 2026-12-20")]), CommandResult {
-    stdout,
-  })
-}
-
 test "thawed ham is served without thawing, and is told apart once it's too old" with scenarios {
   ham = "sold: 16 oz; keeps: 5 days; thaws: 1 day; keeps thawed: 1 day"
   expect_ham_plan(
@@ -419,24 +390,6 @@ test "last Saturday's chili is reheated without being cooked this week" with sce
     "eaten; 2027-01-16: Chili",
   ])
   expect_result(home, CommandResult { stdout: leftover_chili_plan })
-}
-
-// Ana and Ben are the family, and `ana` has any lines for her section.
-fn expect_next(home: [Str], pantry: [Str], eaten: [Str], gaps: Str? = none, ana: Str = "") {
-  lines =
-    ["pantry"] + pantry.map(line => "  {line}") + ["", "eaten"] + eaten.map(line => "  {line}")
-  stdout = "{lines.join("\n")}\n"
-  with_tool(() => {
-    write_file("home", expanded([expanded(home), "person Ana{ana}", "person Ben"]))
-    expect run_command("--next home") == match gaps {
-      none => CommandResult { stdout }
-      some(evenings) => CommandResult {
-        exit_code: 1,
-        stdout,
-        stderr: "dinners: no dinner fits {evenings}\n",
-      }
-    }
-  })
 }
 
 test "--next lists what's sealed, what's open and what's too old" with scenarios {
@@ -559,7 +512,7 @@ test "--next prints no pantry that would be refused next week" with scenarios {
     write_file("home", expanded([
       rice,
       "{pilaf}; leaves: 1000000 lb rice",
-      week("1 hour, 4 guests"),
+      friday_week("1 hour, 4 guests"),
     ]))
     expect run_command("--next home") == refusal(`no pantry can hold what's left of "rice"`)
   })
@@ -848,7 +801,7 @@ test "the order of the files changes no plan, no next week and no complaint" wit
   options = each("--details", "--next")
   with_tool(() => {
     write_file("more/kitchen", expanded([cilantro, rice, pilaf, bowls, "person Ben"]))
-    for name in ["more/week", "other/week"] { write_file(name, week("1 hour, everyone")) }
+    for name in ["more/week", "other/week"] { write_file(name, friday_week("1 hour, everyone")) }
     results = every_order_of(others + ["kitchen"]).map(files => run_command("{options} {files}"))
     for found in results { expect found == results[0] }
   })

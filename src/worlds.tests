@@ -9,6 +9,7 @@ pub type Few = Int where 1 <= it <= 4
 pub type Ounces = Int where 1 <= it <= 16
 pub type DayNumber = Int where 0 <= it <= 6
 pub type FewDays = Int where 0 <= it <= 3
+pub type UseBy = Int where -1 <= it <= 14
 
 // Foods 5 and 6 are allergens, which are in nothing unless a label says so.
 pub type PartNumber = Int where 0 <= it <= 6
