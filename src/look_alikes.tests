@@ -1,6 +1,68 @@
-import ./printouts { instructions_in }
+import random
+import server/scenarios { CommandResult }
+import ./calendar { Weekday }
+import ./main { expect_result }
+import ./printouts { instructions_in, printout, whole_number }
 import ./report { report }
-import ./samples { household_of, plan_of }
+import ./samples { beef, expanded, household_of, plan_of, week_requesting, weekdays }
+
+test "Friday's thawed beef is told from what's left of Monday's" with scenarios {
+  home = expanded([
+    beef,
+    "recipe Burgers; takes: 20 min; serves: 1; 1/2 lb beef",
+    "recipe Soup; takes: 20 min; serves: 1; 1/2 lb beef; uses up: beef",
+    "person Ana",
+    week_requesting([("Monday", "Burgers"), ("Friday", "Soup")]),
+  ])
+  addition = "add the rest of the beef (1/2 lb, bought Sun Jan 10, thawed for Friday)"
+  stdout = printout(
+    [(1, "Burgers (20 min); for Ana"), (5, "Soup (20 min); for Ana; {addition}")],
+    shopping: "Meat\n  [ ] beef  2 x 1 lb  for Mon, Fri",
+    reminders: "Sun Jan 10  Freeze beef (1 lb) for Friday\n"
+      + "Thu Jan 14  Thaw beef (1 lb, bought Sun Jan 10) for Friday\n"
+      + "Fri Jan 15  Don't use the old beef (1/2 lb, bought Sun Jan 10, opened for Monday): "
+      + "its last day was Tue Jan 12",
+    left_over: "beef  1/2 lb  use by Tue Jan 12",
+  )
+  expect_result(home, CommandResult { stdout })
+}
+
+test "beef that spoiled in the refrigerator is told from the beef to thaw" with scenarios {
+  home = expanded([
+    beef,
+    "pantry; 1 lb beef, bought 2027-01-03; 1 lb beef, frozen, bought 2027-01-03",
+    "recipe Burgers; takes: 20 min; serves: 1; 1 lb beef",
+    "person Ana",
+    "week; starts: 2027-01-10; shopping: Sunday; Monday: 1 hour, Ana",
+  ])
+  stdout = printout(
+    [(1, "Burgers (20 min); for Ana; uses beef from the freezer")],
+    reminders: "Sun Jan 10  Thaw beef (1 lb, pantry, from Sun Jan 3) for Monday\n"
+      + "Mon Jan 11  Don't use the old beef (1 lb, pantry, from Sun Jan 3, never frozen): "
+      + "its last day was Tue Jan 5",
+    left_over: "beef  1 lb  too old after Tue Jan 5",
+  )
+  expect_result(home, CommandResult { stdout })
+}
+
+test "two cans from one trip are told apart by the dinners that open them" with scenarios {
+  home = expanded([
+    "food beans; aisle: Cans; sold: 1 can; keeps: forever; keeps opened: 1 day",
+    "recipe Tacos; takes: 20 min; serves: 1; 1/2 can beans",
+    "recipe Soup; takes: 20 min; serves: 1; 1/2 can beans; uses up: beans",
+    "person Ana",
+    week_requesting([("Monday", "Tacos"), ("Thursday", "Soup")]),
+  ])
+  addition = "add the rest of the beans (1/2 can, bought Sun Jan 10, opened for Thursday)"
+  stdout = printout(
+    [(1, "Tacos (20 min); for Ana"), (4, "Soup (20 min); for Ana; {addition}")],
+    shopping: "Cans\n  [ ] beans  2 cans  for Mon, Thu",
+    reminders: "Thu Jan 14  Don't use the old beans (1/2 can, bought Sun Jan 10, opened for Monday): "
+      + "its last day was Tue Jan 12",
+    left_over: "beans  1/2 can  use by Tue Jan 12",
+  )
+  expect_result(home, CommandResult { stdout })
+}
 
 // What's in the brackets of each "add the rest" and "Don't use" line, without the date that all of
 // the pantry has. A Bowl takes half a can for each guest, and a Soup only uses the corn up.
@@ -59,4 +121,59 @@ test "a good and a spoiled package aren't both \"never frozen\"" {
     ("wednesday", 1, "Bowl"),
     ("friday", 2, "Bowl"),
   ]) == ["add 1 can, unopened", "avoid 1 can, never frozen", "avoid 1/2 can, thawed for Wednesday"]
+}
+
+// A week of one food whose packages all have the same dates, so that many of them read alike.
+// The printout is empty if the dinners can't be supplied.
+fn printout_of_twins(seed: u64) -> Text {
+  var rng = random.new(seed)
+  label = ["bought 2027-01-08", "bought 2027-01-08, use by 2027-01-14"][rng.below(2)]
+  var lines: List<Text> = [
+    "food corn; aisle: A; sold: 1 can; keeps: {2 + rng.below(4)} days",
+    "; thaws: {rng.below(2)} days; keeps thawed: {rng.below(3)} days",
+    if rng.chance(0.6) { "; keeps opened: {rng.below(3)} days" } else { "" },
+    "food rice; aisle: A; sold: 9 lb; keeps: forever",
+    "recipe Bowl; takes: 1 min; serves: 2; 1 can corn",
+    "recipe Stew; takes: 1 min; serves: 2; 1 can corn; uses up: corn",
+    "recipe Soup; takes: 1 min; serves: 2; 1 lb rice; uses up: corn",
+    "pantry",
+  ]
+
+  for notes in ["", ", opened 2027-01-08", ", frozen", ", frozen, opened 2027-01-08"] {
+    if rng.chance(0.6) { lines.push("; {1 + rng.below(3)} cans corn, {label}{notes}") }
+  }
+
+  lines.push("week; shopping: sunday")
+  var dinners = List<Str>()
+  for weekday in Weekday.all {
+    if weekday is not :monday and rng.chance(0.3) { continue }
+    lines.push("; {weekday.name}: 1 hour, {1 + rng.below(3)} guests")
+    dinners.push(["Bowl", "Bowl", "Stew", "Soup"][rng.below(4)])
+  }
+
+  household = household_of(lines.map(line => line[..]))
+  report(household, plan_of(household, dinners) catch _ { return "" }, has_details: false)
+}
+
+// The day of the week that's named last in a text, or -1 for a date before the week.
+fn last_day_in(text: Str) -> Int {
+  if text.cut_text("Jan ").1 is some(date) { return max(whole_number(date) - 10, -1) }
+  weekdays.find_where(weekday => text.ends_with(weekday)) else panic("it's a weekday")
+}
+
+fn expect_no_spoiled_twin(printed: Str) {
+  lines = instructions_in(printed)
+  for warning in lines.filter(line => line.verb is :avoid) {
+    last_day = last_day_in(warning.ending)
+    for twin in lines.filter(line => line.description == warning.description) {
+      expect twin.verb is not :add or twin.day <= last_day
+      expect twin.verb is not :thaw or last_day_in(twin.ending) <= last_day
+    }
+  }
+}
+
+test "nothing that's added or thawed reads like a package that has spoiled by then" (seed: u64) {
+  for offset in 0..20 {
+    expect_no_spoiled_twin(printout_of_twins(seed +% u64(offset)))
+  }
 }

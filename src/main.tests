@@ -684,64 +684,6 @@ test "a comment can fill a line, be empty, follow a tab or hold a \"#\"" with sc
   })
 }
 
-test "Friday's thawed beef is told from what's left of Monday's" with scenarios {
-  home = expanded([
-    beef,
-    "recipe Burgers; takes: 20 min; serves: 1; 1/2 lb beef",
-    "recipe Soup; takes: 20 min; serves: 1; 1/2 lb beef; uses up: beef",
-    "person Ana",
-    week_requesting([("Monday", "Burgers"), ("Friday", "Soup")]),
-  ])
-  addition = "add the rest of the beef (1/2 lb, bought Sun Jan 10, thawed for Friday)"
-  stdout = printout(
-    [(1, "Burgers (20 min); for Ana"), (5, "Soup (20 min); for Ana; {addition}")],
-    shopping: "Meat\n  [ ] beef  2 x 1 lb  for Mon, Fri",
-    reminders: "Sun Jan 10  Freeze beef (1 lb) for Friday\n"
-      + "Thu Jan 14  Thaw beef (1 lb, bought Sun Jan 10) for Friday\n"
-      + "Fri Jan 15  Don't use the old beef (1/2 lb, bought Sun Jan 10, opened for Monday): "
-      + "its last day was Tue Jan 12",
-    left_over: "beef  1/2 lb  use by Tue Jan 12",
-  )
-  expect_result(home, CommandResult { stdout })
-}
-
-test "beef that spoiled in the refrigerator is told from the beef to thaw" with scenarios {
-  home = expanded([
-    beef,
-    "pantry; 1 lb beef, bought 2027-01-03; 1 lb beef, frozen, bought 2027-01-03",
-    "recipe Burgers; takes: 20 min; serves: 1; 1 lb beef",
-    "person Ana",
-    "week; starts: 2027-01-10; shopping: Sunday; Monday: 1 hour, Ana",
-  ])
-  stdout = printout(
-    [(1, "Burgers (20 min); for Ana; uses beef from the freezer")],
-    reminders: "Sun Jan 10  Thaw beef (1 lb, pantry, from Sun Jan 3) for Monday\n"
-      + "Mon Jan 11  Don't use the old beef (1 lb, pantry, from Sun Jan 3, never frozen): "
-      + "its last day was Tue Jan 5",
-    left_over: "beef  1 lb  too old after Tue Jan 5",
-  )
-  expect_result(home, CommandResult { stdout })
-}
-
-test "two cans from one trip are told apart by the dinners that open them" with scenarios {
-  home = expanded([
-    "food beans; aisle: Cans; sold: 1 can; keeps: forever; keeps opened: 1 day",
-    "recipe Tacos; takes: 20 min; serves: 1; 1/2 can beans",
-    "recipe Soup; takes: 20 min; serves: 1; 1/2 can beans; uses up: beans",
-    "person Ana",
-    week_requesting([("Monday", "Tacos"), ("Thursday", "Soup")]),
-  ])
-  addition = "add the rest of the beans (1/2 can, bought Sun Jan 10, opened for Thursday)"
-  stdout = printout(
-    [(1, "Tacos (20 min); for Ana"), (4, "Soup (20 min); for Ana; {addition}")],
-    shopping: "Cans\n  [ ] beans  2 cans  for Mon, Thu",
-    reminders: "Thu Jan 14  Don't use the old beans (1/2 can, bought Sun Jan 10, opened for Monday): "
-      + "its last day was Tue Jan 12",
-    left_over: "beans  1/2 can  use by Tue Jan 12",
-  )
-  expect_result(home, CommandResult { stdout })
-}
-
 // Burgers and Chops are equally good, so the order of the recipes decides between them.
 const beef_or_pork = "{beef}\n{beef.replace("beef", "pork")}"
   + "\npantry; 1 lb beef, use by 2027-01-20; 1 lb pork, use by 2027-01-20"

@@ -1,12 +1,10 @@
 // A model of a cook who has only the printout, and does what it says in a generated household.
 // It works from the World's numbers and the printed text, and calls none of the program's rules.
-import random
-import ./calendar { Weekday }
 import ./outline { Source }
 import ./printouts {
   Instruction, date_of, first_day, instructions_in, rows_in, sizes_in, table_in, whole_number,
 }
-import ./samples { household_of, plan_of, weekdays }
+import ./samples { household_of, plan_of }
 import ./search { best_menu }
 import ./worlds {
   DayNumber, Few, Label, Ounces, World, WorldEvening, WorldFood, WorldRecipe, WorldStock,
@@ -497,59 +495,4 @@ fn HamWeek.words(self, unit: Str) -> List<Text> {
 
 test "the unit that a food is counted in changes only the printout's numbers" (week: HamWeek) {
   expect week.words(each("g", "kg", "lb")) == week.words("oz")
-}
-
-// A week of one food whose packages all have the same dates, so that many of them read alike.
-// The printout is empty if the dinners can't be supplied.
-fn printout_of_twins(seed: u64) -> Text {
-  var rng = random.new(seed)
-  label = ["bought 2027-01-08", "bought 2027-01-08, use by 2027-01-14"][rng.below(2)]
-  var lines: List<Text> = [
-    "food corn; aisle: A; sold: 1 can; keeps: {2 + rng.below(4)} days",
-    "; thaws: {rng.below(2)} days; keeps thawed: {rng.below(3)} days",
-    if rng.chance(0.6) { "; keeps opened: {rng.below(3)} days" } else { "" },
-    "food rice; aisle: A; sold: 9 lb; keeps: forever",
-    "recipe Bowl; takes: 1 min; serves: 2; 1 can corn",
-    "recipe Stew; takes: 1 min; serves: 2; 1 can corn; uses up: corn",
-    "recipe Soup; takes: 1 min; serves: 2; 1 lb rice; uses up: corn",
-    "pantry",
-  ]
-
-  for notes in ["", ", opened 2027-01-08", ", frozen", ", frozen, opened 2027-01-08"] {
-    if rng.chance(0.6) { lines.push("; {1 + rng.below(3)} cans corn, {label}{notes}") }
-  }
-
-  lines.push("week; shopping: sunday")
-  var dinners = List<Str>()
-  for weekday in Weekday.all {
-    if weekday is not :monday and rng.chance(0.3) { continue }
-    lines.push("; {weekday.name}: 1 hour, {1 + rng.below(3)} guests")
-    dinners.push(["Bowl", "Bowl", "Stew", "Soup"][rng.below(4)])
-  }
-
-  household = household_of(lines.map(line => line[..]))
-  report(household, plan_of(household, dinners) catch _ { return "" }, has_details: false)
-}
-
-// The day of the week that's named last in a text, or -1 for a date before the week.
-fn last_day_in(text: Str) -> Int {
-  if text.cut_text("Jan ").1 is some(date) { return max(whole_number(date) - 10, -1) }
-  weekdays.find_where(weekday => text.ends_with(weekday)) else panic("it's a weekday")
-}
-
-fn expect_no_spoiled_twin(printed: Str) {
-  lines = instructions_in(printed)
-  for warning in lines.filter(line => line.verb is :avoid) {
-    last_day = last_day_in(warning.ending)
-    for twin in lines.filter(line => line.description == warning.description) {
-      expect twin.verb is not :add or twin.day <= last_day
-      expect twin.verb is not :thaw or last_day_in(twin.ending) <= last_day
-    }
-  }
-}
-
-test "nothing that's added or thawed reads like a package that has spoiled by then" (seed: u64) {
-  for offset in 0..20 {
-    expect_no_spoiled_twin(printout_of_twins(seed +% u64(offset)))
-  }
 }
