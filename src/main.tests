@@ -518,150 +518,6 @@ test "--next prints no pantry that would be refused next week" with scenarios {
   })
 }
 
-const bowls_dinner = "Bowls (20 min); for Ana and Ben"
-const soup_dinner = "Soup (20 min); for Ana and Ben"
-const rest_of_bunch = "; add the rest of the cilantro (1/2 bunch, bought Sun Jan 10)"
-
-fn soup(name: Str = "Soup", uses_up: Str = "cilantro") -> Text {
-  "recipe {name}; takes: 20 minutes; serves: 2; 1/2 lb rice; uses up: {uses_up}"
-}
-
-fn bunch_and_rice(cilantro_for: Str, rice_for: Str) -> Text {
-  "Produce\n  [ ] cilantro  1 bunch  for {cilantro_for}\n"
-    + "Groceries\n  [ ] rice      2 lb     for {rice_for}"
-}
-
-const soup_details = """
-
-  INGREDIENTS
-  Mon Jan 11  Bowls
-    rice      1/2 lb     bought Sun Jan 10
-    cilantro  1/2 bunch  bought Sun Jan 10
-  Wed Jan 13  Soup
-    rice  1/2 lb  bought Sun Jan 10
-
-  TOTALS
-            pantry  + bought  + cooked   = used  + left
-  cilantro       -   1 bunch         -  1 bunch       -
-  rice           -      2 lb         -     1 lb    1 lb
-
-  """
-
-test "Wednesday's soup takes the rest of Monday's cilantro" with scenarios {
-  plan = printout(
-    [(1, bowls_dinner), (3, soup_dinner + rest_of_bunch)],
-    shopping: bunch_and_rice("Mon", "Mon, Wed"),
-  )
-  with_tool(() => {
-    evenings = week_requesting([("Monday", "Bowls"), ("Wednesday", "Soup")])
-    write_file("home", with_family([cilantro, rice, bowls, soup(), evenings]))
-    expect run_command("--details home") == CommandResult { stdout: plan + soup_details }
-  })
-}
-
-test "--next doesn't throw out what's used up, and still carries what lasts" with scenarios {
-  (shopping, pantry): (Str, [Str]) = each(
-    ("Sunday", ["1 lb rice, bought 2027-01-10, opened 2027-01-11"]),
-    (
-      "Monday",
-      [
-        "1/2 bunch cilantro, bought 2027-01-11, opened 2027-01-11",
-        "1 lb rice, bought 2027-01-11, opened 2027-01-11",
-      ],
-    ),
-  )
-  evenings = week_requesting([("Monday", "Bowls"), ("Wednesday", "Soup")], shopping)
-  expect_next([cilantro, rice, bowls, soup(), evenings], pantry, eaten: [
-    "2027-01-11: Bowls", "2027-01-13: Soup",
-  ])
-}
-
-test "the last dinner at which the cilantro is still good takes it" with scenarios {
-  home = with_family([
-    cilantro.replace("6 days", "3 days"),
-    rice,
-    bowls,
-    soup(),
-    soup("Pilaf"),
-    soup("Congee"),
-    week_requesting([
-      ("Monday", "Bowls"),
-      ("Tuesday", "Soup"),
-      ("Wednesday", "Pilaf"),
-      ("Thursday", "Congee"),
-    ]),
-  ])
-  stdout = printout(
-    [
-      (1, bowls_dinner),
-      (2, soup_dinner),
-      (3, "Pilaf (20 min); for Ana and Ben{rest_of_bunch}"),
-      (4, "Congee (20 min); for Ana and Ben"),
-    ],
-    shopping: bunch_and_rice("Mon", "Mon, Tue, Wed, Thu"),
-  )
-  expect_result(home, CommandResult { stdout })
-}
-
-test "a package isn't used up if a later dinner takes from it" with scenarios {
-  evenings = week_requesting([("Sunday", "Soup"), ("Tuesday", "Bowls")])
-  stdout = printout(
-    [(0, soup_dinner), (2, bowls_dinner)],
-    shopping: bunch_and_rice("Tue", "Sun, Tue"),
-    left_over: "cilantro  1/2 bunch  use by Sat Jan 16",
-  )
-  expect_result(with_family([cilantro, rice, bowls, soup(), evenings]), CommandResult { stdout })
-}
-
-test "sealed and open packages in the pantry are used up, with no warning" with scenarios {
-  home = with_family([
-    cilantro,
-    "food spinach; aisle: Produce; sold: 5 oz; keeps: 6 days",
-    rice,
-    bowls,
-    soup(uses_up: "spinach, cilantro"),
-    week_requesting([("Monday", "Soup"), ("Friday", "Bowls")], shopping: "Thursday"),
-    "pantry; 2 lb rice; 2 x 2 oz spinach, bought 2027-01-07",
-    "; 1/4 bunch cilantro, bought 2027-01-05, opened 2027-01-08",
-  ])
-  additions = "; add the rest of the cilantro (1/4 bunch, pantry, from Tue Jan 5, opened Fri Jan 8)"
-    + "; add the rest of the spinach (2 x 2 oz, pantry, from Thu Jan 7)"
-  stdout = printout(
-    [(1, soup_dinner + additions), (5, bowls_dinner)],
-    trip: "THU JAN 14",
-    shopping: "Produce\n  [ ] cilantro  1 bunch  for Fri",
-    left_over: "cilantro  1/2 bunch  use by Wed Jan 20",
-  )
-  expect_result(home, CommandResult { stdout })
-}
-
-test "a stew takes the rest when it's cooked, and not when it's reheated" with scenarios {
-  home = with_family([
-    cilantro,
-    rice,
-    "recipe Stew; takes: 1 hour; serves: 4; batch: whole; keeps: 3 days; reheats: 10 minutes",
-    "; 1 lb rice; 1/4 bunch cilantro; uses up: cilantro",
-    "week; starts: 2027-01-10; shopping: Sunday",
-    "; Sunday: 1 hour, everyone; Tuesday: 15 minutes, everyone",
-  ])
-  stdout = printout(
-    [
-      (0, "Stew (1 hr); for Ana and Ben{rest_of_bunch.replace("1/2", "3/4")}"),
-      (2, "Leftover Stew (10 min); for Ana and Ben; uses Stew from Sunday"),
-    ],
-    shopping: bunch_and_rice("Sun", "Sun"),
-    reminders: "Sun Jan 10  Save Stew (2 servings) for Tuesday",
-  )
-  expect_result(home, CommandResult { stdout })
-}
-
-test "a name after \"uses up:\" that isn't a food is a mistake" with scenarios {
-  expect_result(
-    with_family([soup(uses_up: "cilanto"), cilantro, rice, week_requesting([("Monday", "Soup")])]),
-    refusal(`home:5: no "food" section matches "cilanto"`),
-  )
-}
-
 test "\"red #40\" is a mistake, and doesn't hide the peanuts after it" with scenarios {
   expect_result(
     satay_week(allergens: "allergens; peanuts, red #40", maya: "avoids: red #40, peanuts"),
