@@ -660,79 +660,3 @@ test "--next carries whole egg whites" with scenarios {
     eaten: ["2027-01-16: Carbonara"],
   )
 }
-
-const example = embed "../example/"
-
-// Runs the example's family, pantry, recipes and store, with Fried Rice for nine on `party`.
-fn party_plan(days_home: [Text], party: Str) -> CommandResult {
-  evenings = days_home.map(weekday => {
-    "; {weekday}: 1 hour, everyone{if weekday == party { ", 5 guests" } else { "" }}"
-  })
-
-  for (name, contents) in example { write_file(name, contents) }
-  write_file("week.txt", expanded([
-    "week; starts: 2027-01-10; shopping: Sunday{evenings.join("")}; {party} dinner: Fried Rice",
-  ]))
-  run_command("family.txt pantry.txt recipes.txt store.txt week.txt")
-}
-
-const fried_rice_plan = """
-  DINNERS
-  Sun Jan 10  Black Bean Bowls (30 min)
-                for Ana, Ben, Maya and Theo
-                uses black beans from the pantry
-  Mon Jan 11  Black Bean Bowls (30 min)
-                for Ana, Ben, Maya and Theo
-                uses cilantro from Sunday
-  Tue Jan 12  Black Bean Bowls (30 min)
-                for Ana, Ben, Maya and Theo
-  Wed Jan 13  Fried Rice (15 min)
-                for Ana, Ben, Maya, Theo and 5 guests
-                uses eggs from the pantry
-                uses cooked rice from Sunday
-                uses cooked rice from Monday
-                uses cooked rice from Tuesday
-  Thu Jan 14  Nobody is home
-  Fri Jan 15  Nobody is home
-  Sat Jan 16  Nobody is home
-
-  SHOPPING ON SUN JAN 10
-  Produce
-    [ ] cilantro     2 bunches  for Sun, Mon, Tue
-    [ ] scallions    2 bunches  for Wed
-    [ ] limes        6          for Sun, Mon, Tue
-    [ ] carrots      1 lb       for Wed
-  Dairy
-    [ ] eggs         12-pack    for Wed
-  Groceries
-    [ ] black beans  5 cans     for Sun, Mon, Tue
-    [ ] rice         2 lb       for Tue
-
-  REMINDERS
-  Sun Jan 10  Save cooked rice (4 cups) for Wednesday
-  Mon Jan 11  Save cooked rice (4 cups) for Wednesday
-  Tue Jan 12  Save cooked rice (4 cups) for Wednesday
-
-  LEFT OVER
-  spinach      2 oz       too old after Fri Jan 8
-  sour cream   4 oz       use by Wed Jan 13
-  cooked rice  3 cups     use by Fri Jan 15
-  cilantro     1/2 bunch  use by Sat Jan 16
-  scallions    7/8 bunch  use by Sun Jan 17
-
-  """
-
-test "three nights of Black Bean Bowls leave the rice for a party" with scenarios {
-  set_time_limit(120s)
-  with_tool(() => {
-    expect party_plan(weekdays[..4], "Wednesday") == CommandResult { stdout: fried_rice_plan }
-  })
-}
-
-test "the party gets its Fried Rice in a full week too" with scenarios {
-  set_time_limit(120s)
-  with_tool(() => {
-    planned = party_plan(weekdays, each("Wednesday", "Friday"))
-    expect planned.exit_code == 0 and planned.stdout.count("Black Bean Bowls") == 3
-  })
-}

@@ -1,7 +1,86 @@
 import random
+import server/scenarios { CommandResult, run_command, write_file }
 import ./choices { Choices }
-import ./samples { household_of, weekdays }
+import ./main { with_tool }
+import ./samples { expanded, household_of, weekdays }
 import ./scoring { Scorer }
+import ./search { chosen_dinners }
+
+const example = embed "../example/"
+
+// Runs the example's family, pantry, recipes and store, with Fried Rice for nine on `party`.
+fn party_plan(days_home: [Text], party: Str) -> CommandResult {
+  evenings = days_home.map(weekday => {
+    "; {weekday}: 1 hour, everyone{if weekday == party { ", 5 guests" } else { "" }}"
+  })
+
+  for (name, contents) in example { write_file(name, contents) }
+  write_file("week.txt", expanded([
+    "week; starts: 2027-01-10; shopping: Sunday{evenings.join("")}; {party} dinner: Fried Rice",
+  ]))
+  run_command("family.txt pantry.txt recipes.txt store.txt week.txt")
+}
+
+const fried_rice_plan = """
+  DINNERS
+  Sun Jan 10  Black Bean Bowls (30 min)
+                for Ana, Ben, Maya and Theo
+                uses black beans from the pantry
+  Mon Jan 11  Black Bean Bowls (30 min)
+                for Ana, Ben, Maya and Theo
+                uses cilantro from Sunday
+  Tue Jan 12  Black Bean Bowls (30 min)
+                for Ana, Ben, Maya and Theo
+  Wed Jan 13  Fried Rice (15 min)
+                for Ana, Ben, Maya, Theo and 5 guests
+                uses eggs from the pantry
+                uses cooked rice from Sunday
+                uses cooked rice from Monday
+                uses cooked rice from Tuesday
+  Thu Jan 14  Nobody is home
+  Fri Jan 15  Nobody is home
+  Sat Jan 16  Nobody is home
+
+  SHOPPING ON SUN JAN 10
+  Produce
+    [ ] cilantro     2 bunches  for Sun, Mon, Tue
+    [ ] scallions    2 bunches  for Wed
+    [ ] limes        6          for Sun, Mon, Tue
+    [ ] carrots      1 lb       for Wed
+  Dairy
+    [ ] eggs         12-pack    for Wed
+  Groceries
+    [ ] black beans  5 cans     for Sun, Mon, Tue
+    [ ] rice         2 lb       for Tue
+
+  REMINDERS
+  Sun Jan 10  Save cooked rice (4 cups) for Wednesday
+  Mon Jan 11  Save cooked rice (4 cups) for Wednesday
+  Tue Jan 12  Save cooked rice (4 cups) for Wednesday
+
+  LEFT OVER
+  spinach      2 oz       too old after Fri Jan 8
+  sour cream   4 oz       use by Wed Jan 13
+  cooked rice  3 cups     use by Fri Jan 15
+  cilantro     1/2 bunch  use by Sat Jan 16
+  scallions    7/8 bunch  use by Sun Jan 17
+
+  """
+
+test "three nights of Black Bean Bowls leave the rice for a party" with scenarios {
+  set_time_limit(120s)
+  with_tool(() => {
+    expect party_plan(weekdays[..4], "Wednesday") == CommandResult { stdout: fried_rice_plan }
+  })
+}
+
+test "the party gets its Fried Rice in a full week too" with scenarios {
+  set_time_limit(120s)
+  with_tool(() => {
+    planned = party_plan(weekdays, each("Wednesday", "Friday"))
+    expect planned.exit_code == 0 and planned.stdout.count("Black Bean Bowls") == 3
+  })
+}
 
 // The evenings before Saturday's Party are free, and each has one guest.
 fn party_week(kitchen: [Text], evenings: Int = 6, more: Str = "") -> Household {
@@ -119,4 +198,87 @@ test "whatever the pantry has, a request is refused only if no menu would do" (s
 
     expect scorer.score(household, menu).flaws.unmet_requests == 0
   }
+}
+
+// A recipe that leaves some ounces of dough, and may take some too.
+data Baking { minutes: Int, takes: Int, leaves: Int }
+
+// `minutes` is the time on each evening before the party, or 0 if nobody's home. The pantry has
+// `at_home` ounces of dough, which are good through day `use_by`.
+data PartyWeek { bakings: List<Baking>, minutes: List<Int>, keeps: Int, at_home: Int, use_by: Int }
+
+fn PartyWeek.new(seed: u64) -> PartyWeek {
+  var rng = random.new(seed)
+  PartyWeek {
+    bakings: List.filled_by(1 + rng.below(4), _ => Baking {
+      minutes: 10 * (1 + rng.below(3)),
+      takes: if rng.chance(0.5) { 1 + rng.below(9) } else { 0 },
+      leaves: 1 + rng.below(12),
+    }),
+    minutes: List.filled_by(3 + rng.below(4), _ => [0, 10, 20, 30, 30, 30][rng.below(6)]),
+    keeps: 1 + rng.below(6),
+    at_home: 1 + rng.below(9),
+    use_by: rng.below(7),
+  }
+}
+
+// Tries every baking on every evening. `shelf` has the ounces of dough by their last day.
+fn PartyWeek.most_dough(self, day: Int, shelf: [Int]) -> Int {
+  on_hand = shelf[day..].sum()
+  minutes = @minutes.get(day) else return on_hand
+  var most = @most_dough(day + 1, shelf)
+  for baking in @bakings {
+    if baking.minutes > minutes or baking.takes > on_hand { continue }
+    var after = copy shelf, short = baking.takes
+    for last_day in day..after.size {
+      taken = min(short, after[last_day])
+      after[last_day] -= taken
+      short -= taken
+    }
+
+    after[day + @keeps] += baking.leaves
+    most = max(most, @most_dough(day + 1, after))
+  }
+
+  most
+}
+
+// The feasts would leave more than any baking, but the one truffle at home is for the party.
+fn PartyWeek.has_pizza(self, ounces: Int) -> Bool {
+  party = weekdays[@minutes.size]
+  var lines: List<Text> = [
+    "food flour; aisle: A; sold: 1 lb; keeps: forever",
+    "food truffle; keeps: forever",
+    "food dough; keeps: {@keeps} days",
+    "pantry; 1 truffle; {@at_home} oz dough, bought 2027-01-10, use by 2027-01-{10 + @use_by}",
+    "recipe Pizza; takes: 1 hour; serves: 1; {ounces} oz dough; 1 truffle",
+  ]
+
+  for n in 0..6 {
+    lines.push("recipe Plain {n}; takes: 10 min; serves: 1; 1 oz flour")
+    lines.push("recipe Feast {n}; takes: 10 min; serves: 1; 1 truffle; leaves: 99 oz dough")
+  }
+
+  for n, baking in @bakings {
+    lines.push("recipe B{n}; takes: {baking.minutes} min; serves: 1; 1 oz flour")
+    lines.push("; leaves: {baking.leaves} oz dough")
+    if baking.takes > 0 { lines.push("; {baking.takes} oz dough") }
+  }
+
+  lines.push("week; shopping: sunday; {party}: 1 hour, 1 guest; {party} dinner: Pizza")
+  for day, minutes in @minutes {
+    if minutes > 0 { lines.push("; {weekdays[day]}: {minutes} min, 1 guest") }
+  }
+
+  chosen_dinners(lines.map(line => line[..])).ends_with("Pizza")
+}
+
+test "a request is met just when earlier dinners could leave enough for it" (seed: u64) {
+  set_time_limit(120s)
+  week = PartyWeek.new(seed)
+  shelf =
+    List.filled_by(13, day => if day == min(week.use_by, week.keeps) { week.at_home } else { 0 })
+  most = week.most_dough(0, shelf)
+  expect most == 0 or week.has_pizza(most)
+  expect not week.has_pizza(most + 1)
 }

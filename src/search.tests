@@ -1,13 +1,12 @@
-import random
 import ./calendar { Weekday }
 import ./diet { can_eat }
 import ./outline { Source }
 import ./plan { Plan }
-import ./samples { household_of, weekdays }
+import ./samples { household_of }
 import ./week { Evening }
 import ./worlds { World }
 
-fn dinners(lines: [Str]) -> Text {
+pub fn chosen_dinners(lines: [Str]) -> Text {
   household = household_of(lines)
   plan = Plan.new(household, best_menu(household))
   plan.menu
@@ -16,7 +15,7 @@ fn dinners(lines: [Str]) -> Text {
 }
 
 test "the dinners that share a bunch are chosen" {
-  expect dinners([
+  expect chosen_dinners([
     "food cilantro; aisle: A; sold: 1 bunch; keeps: 5 days",
     "food basil; aisle: A; sold: 1 bunch; keeps: 5 days",
     "recipe Pasta; takes: 10 min; serves: 1; 2/3 bunch basil",
@@ -28,7 +27,7 @@ test "the dinners that share a bunch are chosen" {
 
 test "a chain of leftovers is found, and stops at the person who can't eat it" {
   (monday, expected) = each(("1 guest", "Roast, Broth, Soup"), ("Maya", "Roast, Toast, Broth"))
-  expect dinners([
+  expect chosen_dinners([
     "food chicken; aisle: A; sold: 1; keeps: 0 days",
     "food bread; aisle: A; sold: 2; keeps: 3 days",
     "food bones; keeps: 2 days",
@@ -45,7 +44,7 @@ test "a chain of leftovers is found, and stops at the person who can't eat it" {
 
 test "scarce food goes to a request first, and an evening is left open last" {
   (request, expected) = each(("", "Egg, Egg, open"), ("; tuesday dinner: Egg", "open, open, Egg"))
-  expect dinners([
+  expect chosen_dinners([
     "food eggs; keeps: forever",
     "recipe Egg; takes: 10 min; serves: 1; 1 egg",
     "pantry; 2 eggs",
@@ -55,7 +54,7 @@ test "scarce food goes to a request first, and an evening is left open last" {
 }
 
 test "a dinner is judged by the package that will really be thawed for it" {
-  expect dinners([
+  expect chosen_dinners([
     "food beef; aisle: A; sold: 1 lb; keeps: 2 days; thaws: 1 day",
     "recipe Meatloaf; takes: 10 min; serves: 1; 4 lb beef",
     "recipe Burgers; takes: 10 min; serves: 1; 2 lb beef",
@@ -127,7 +126,7 @@ fn scarce_week(foods: Int, step: Int, has_eaten: Bool) -> Text {
 
   lines.push("week; shopping: none")
   for weekday in Weekday.all { lines.push("; {weekday.name}: 1 hour, 1 guest") }
-  dinners(lines.map(line => line[..]))
+  chosen_dinners(lines.map(line => line[..]))
 }
 
 test "recent dinners leave no evening open, even where the search can miss the best menu" {
@@ -135,87 +134,4 @@ test "recent dinners leave no evening open, even where the search can miss the b
   (foods, step) = each((19, 10), (23, 5))
   expect scarce_week(foods, step, has_eaten: true).count("open")
     <= scarce_week(foods, step, has_eaten: false).count("open")
-}
-
-// A recipe that leaves some ounces of dough, and may take some too.
-data Baking { minutes: Int, takes: Int, leaves: Int }
-
-// `minutes` is the time on each evening before the party, or 0 if nobody's home. The pantry has
-// `at_home` ounces of dough, which are good through day `use_by`.
-data PartyWeek { bakings: List<Baking>, minutes: List<Int>, keeps: Int, at_home: Int, use_by: Int }
-
-fn PartyWeek.new(seed: u64) -> PartyWeek {
-  var rng = random.new(seed)
-  PartyWeek {
-    bakings: List.filled_by(1 + rng.below(4), _ => Baking {
-      minutes: 10 * (1 + rng.below(3)),
-      takes: if rng.chance(0.5) { 1 + rng.below(9) } else { 0 },
-      leaves: 1 + rng.below(12),
-    }),
-    minutes: List.filled_by(3 + rng.below(4), _ => [0, 10, 20, 30, 30, 30][rng.below(6)]),
-    keeps: 1 + rng.below(6),
-    at_home: 1 + rng.below(9),
-    use_by: rng.below(7),
-  }
-}
-
-// Tries every baking on every evening. `shelf` has the ounces of dough by their last day.
-fn PartyWeek.most_dough(self, day: Int, shelf: [Int]) -> Int {
-  on_hand = shelf[day..].sum()
-  minutes = @minutes.get(day) else return on_hand
-  var most = @most_dough(day + 1, shelf)
-  for baking in @bakings {
-    if baking.minutes > minutes or baking.takes > on_hand { continue }
-    var after = copy shelf, short = baking.takes
-    for last_day in day..after.size {
-      taken = min(short, after[last_day])
-      after[last_day] -= taken
-      short -= taken
-    }
-
-    after[day + @keeps] += baking.leaves
-    most = max(most, @most_dough(day + 1, after))
-  }
-
-  most
-}
-
-// The feasts would leave more than any baking, but the one truffle at home is for the party.
-fn PartyWeek.has_pizza(self, ounces: Int) -> Bool {
-  party = weekdays[@minutes.size]
-  var lines: List<Text> = [
-    "food flour; aisle: A; sold: 1 lb; keeps: forever",
-    "food truffle; keeps: forever",
-    "food dough; keeps: {@keeps} days",
-    "pantry; 1 truffle; {@at_home} oz dough, bought 2027-01-10, use by 2027-01-{10 + @use_by}",
-    "recipe Pizza; takes: 1 hour; serves: 1; {ounces} oz dough; 1 truffle",
-  ]
-
-  for n in 0..6 {
-    lines.push("recipe Plain {n}; takes: 10 min; serves: 1; 1 oz flour")
-    lines.push("recipe Feast {n}; takes: 10 min; serves: 1; 1 truffle; leaves: 99 oz dough")
-  }
-
-  for n, baking in @bakings {
-    lines.push("recipe B{n}; takes: {baking.minutes} min; serves: 1; 1 oz flour")
-    lines.push("; leaves: {baking.leaves} oz dough")
-    if baking.takes > 0 { lines.push("; {baking.takes} oz dough") }
-  }
-
-  lines.push("week; shopping: sunday; {party}: 1 hour, 1 guest; {party} dinner: Pizza")
-  for day, minutes in @minutes {
-    if minutes > 0 { lines.push("; {weekdays[day]}: {minutes} min, 1 guest") }
-  }
-
-  dinners(lines.map(line => line[..])).ends_with("Pizza")
-}
-
-test "a request is met just when earlier dinners could leave enough for it" (seed: u64) {
-  set_time_limit(120s)
-  week = PartyWeek.new(seed)
-  shelf =
-    List.filled_by(13, day => if day == min(week.use_by, week.keeps) { week.at_home } else { 0 })
-  most = week.most_dough(0, shelf)
-  expect most == 0 or week.has_pizza(most)
-  expect not week.has_pizza(most + 1)
 }
