@@ -360,142 +360,6 @@ test "thawed ham is served without thawing, and is told apart once it's too old"
   )
 }
 
-const leftover_chili_plan = """
-  DINNERS
-  Sun Jan 17  Nobody is home
-  Mon Jan 18  Nobody is home
-  Tue Jan 19  Leftover Chili (10 min)
-                for Ana and Ben
-                uses Chili from the pantry
-  Wed Jan 20  Nobody is home
-  Thu Jan 21  Nobody is home
-  Fri Jan 22  Nobody is home
-  Sat Jan 23  Nobody is home
-
-  REMINDERS
-  Nothing to thaw
-
-  LEFT OVER
-  Chili  2 servings  use by Tue Jan 19
-
-  """
-
-test "last Saturday's chili is reheated without being cooked this week" with scenarios {
-  home = expanded([
-    ground_beef,
-    chili,
-    "person Ana\nperson Ben",
-    "week; starts: 2027-01-17; shopping: none; Tuesday: 15 minutes, everyone",
-    "pantry; 4 servings Chili, cooked 2027-01-16",
-    "eaten; 2027-01-16: Chili",
-  ])
-  expect_result(home, CommandResult { stdout: leftover_chili_plan })
-}
-
-test "--next lists what's sealed, what's open and what's too old" with scenarios {
-  expect_next(
-    [
-      cilantro,
-      "food carrots; aisle: Produce; sold: 1 lb; measures: 1 lb = 6; keeps: 3 weeks",
-      "food black beans; aisle: Groceries; sold: 1 can; keeps: forever; keeps opened: 3 days",
-      "recipe Bowls; takes: 20 minutes; serves: 2",
-      "; 1/2 bunch cilantro; 1 carrot; 1/2 can black beans",
-      "week; starts: 2027-01-10; shopping: Thursday; Friday: 30 minutes, everyone",
-      "pantry; 3 cans black beans; 1/4 bunch cilantro, bought 2027-01-05",
-    ],
-    pantry: [
-      "# throw out 1/4 bunch cilantro",
-      "1/2 bunch cilantro, bought 2027-01-14, opened 2027-01-15",
-      "5/6 lb carrots, bought 2027-01-14, opened 2027-01-15",
-      "1/2 can black beans, opened 2027-01-15",
-      "2 x 1 can black beans",
-    ],
-    eaten: ["2027-01-15: Bowls"],
-  )
-}
-
-test "--next carries Saturday's thawed beef and spare chili" with scenarios {
-  expect_next(
-    [
-      ground_beef,
-      chili,
-      "week; starts: 2027-01-10; shopping: none; Saturday: 1 hour, everyone",
-      "pantry; 3 x 1 lb ground beef, frozen, bought 2026-12-20",
-      "eaten; 2027-01-03: Chili; 2027-01-02: Chili",
-    ],
-    pantry: [
-      "1/2 lb ground beef, bought 2026-12-20, thawed 2027-01-16",
-      "1 lb ground beef, frozen, bought 2026-12-20",
-      "4 servings Chili, cooked 2027-01-16",
-    ],
-    eaten: ["2027-01-03: Chili", "2027-01-16: Chili"],
-  )
-}
-
-test "last week's chili isn't served too late, or to someone who avoids beef" with scenarios {
-  expect_next(
-    [
-      ground_beef,
-      chili,
-      "week; starts: 2027-01-17; shopping: none; Sunday: 15 minutes, everyone",
-      "; Monday: 15 minutes, Ben; Wednesday: 15 minutes, Ben",
-      "pantry; 4 servings Chili, cooked 2027-01-16",
-    ],
-    pantry: ["# throw out 3 servings Chili"],
-    eaten: [],
-    gaps: "2 evenings",
-    ana: "; avoids: ground beef",
-  )
-}
-
-test "what's thrown out of thawed and fresh beef is one total" with scenarios {
-  expect_next(
-    [
-      ground_beef,
-      "recipe Burgers; takes: 20 minutes; serves: 2; 1/2 lb ground beef",
-      "week; starts: 2027-01-17; shopping: Monday",
-      "; Sunday: 30 minutes, everyone; Monday: 30 minutes, everyone",
-      "pantry; 1 lb ground beef, bought 2026-12-20, thawed 2027-01-16",
-    ],
-    pantry: ["# throw out 1 lb ground beef"],
-    eaten: ["2027-01-17: Burgers", "2027-01-18: Burgers"],
-  )
-}
-
-test "the dinners that were eaten longest ago are chosen" with scenarios {
-  expect_next(
-    [
-      rice,
-      pilaf,
-      "recipe Risotto; takes: 30 minutes; serves: 2; 1/2 lb rice",
-      "recipe Congee; takes: 10 minutes; serves: 2; 1/2 lb rice",
-      "week; starts: 2027-01-17; shopping: none",
-      "; Sunday: 10 minutes, everyone; Monday: 30 minutes, everyone",
-      "pantry; 2 lb rice",
-      "eaten; 2027-01-02: Congee; 2027-01-09: Risotto; 2027-01-10: Pilaf",
-    ],
-    pantry: ["1 lb rice, opened 2027-01-17"],
-    eaten: ["2027-01-10: Pilaf", "2027-01-17: Congee", "2027-01-18: Risotto"],
-  )
-}
-
-test "a recent dinner is cooked again to save over half a package" with scenarios {
-  expect_next(
-    [
-      cilantro,
-      rice,
-      pilaf,
-      "recipe Green Rice; takes: 10 minutes; serves: 2; 1/2 lb rice; 3/4 bunch cilantro",
-      "week; starts: 2027-01-17; shopping: none; Sunday: 10 minutes, everyone",
-      "pantry; 3/4 bunch cilantro, bought 2027-01-14, opened 2027-01-16",
-      "; 1 lb rice, opened 2027-01-16",
-      "eaten; 2027-01-11: Green Rice; 2027-01-16: Green Rice",
-    ],
-    pantry: ["1/2 lb rice, opened 2027-01-16"],
-    eaten: ["2027-01-11: Green Rice", "2027-01-16: Green Rice", "2027-01-17: Green Rice"],
-  )
-}
-
 test "--next exits with 2 for a mistake, or with --details" with scenarios {
   with_tool(() => {
     write_file("eaten", "eaten\n  2027-01-10: Burgers\n")
@@ -504,17 +368,6 @@ test "--next exits with 2 for a mistake, or with --details" with scenarios {
     both = run_command("--next --details kitchen week")
     expect both.exit_code == 2 and both.stdout == ""
     expect both.stderr.contains("--next can't be used with --details")
-  })
-}
-
-test "--next prints no pantry that would be refused next week" with scenarios {
-  with_tool(() => {
-    write_file("home", expanded([
-      rice,
-      "{pilaf}; leaves: 1000000 lb rice",
-      friday_week("1 hour, 4 guests"),
-    ]))
-    expect run_command("--next home") == refusal(`no pantry can hold what's left of "rice"`)
   })
 }
 

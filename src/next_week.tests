@@ -1,9 +1,76 @@
 import random
+import server/scenarios { run_command, write_file }
+import ./main { expect_next, friday_week, refusal, with_tool }
 import ./outline { Source }
 import ./quantities { Quantity }
-import ./samples { expanded }
+import ./samples { chili, cilantro, expanded, ground_beef, pilaf, rice }
 import ./search { best_menu }
 import ./worlds { World }
+
+test "--next lists what's sealed, what's open and what's too old" with scenarios {
+  expect_next(
+    [
+      cilantro,
+      "food carrots; aisle: Produce; sold: 1 lb; measures: 1 lb = 6; keeps: 3 weeks",
+      "food black beans; aisle: Groceries; sold: 1 can; keeps: forever; keeps opened: 3 days",
+      "recipe Bowls; takes: 20 minutes; serves: 2",
+      "; 1/2 bunch cilantro; 1 carrot; 1/2 can black beans",
+      "week; starts: 2027-01-10; shopping: Thursday; Friday: 30 minutes, everyone",
+      "pantry; 3 cans black beans; 1/4 bunch cilantro, bought 2027-01-05",
+    ],
+    pantry: [
+      "# throw out 1/4 bunch cilantro",
+      "1/2 bunch cilantro, bought 2027-01-14, opened 2027-01-15",
+      "5/6 lb carrots, bought 2027-01-14, opened 2027-01-15",
+      "1/2 can black beans, opened 2027-01-15",
+      "2 x 1 can black beans",
+    ],
+    eaten: ["2027-01-15: Bowls"],
+  )
+}
+
+test "--next carries Saturday's thawed beef and spare chili" with scenarios {
+  expect_next(
+    [
+      ground_beef,
+      chili,
+      "week; starts: 2027-01-10; shopping: none; Saturday: 1 hour, everyone",
+      "pantry; 3 x 1 lb ground beef, frozen, bought 2026-12-20",
+      "eaten; 2027-01-03: Chili; 2027-01-02: Chili",
+    ],
+    pantry: [
+      "1/2 lb ground beef, bought 2026-12-20, thawed 2027-01-16",
+      "1 lb ground beef, frozen, bought 2026-12-20",
+      "4 servings Chili, cooked 2027-01-16",
+    ],
+    eaten: ["2027-01-03: Chili", "2027-01-16: Chili"],
+  )
+}
+
+test "what's thrown out of thawed and fresh beef is one total" with scenarios {
+  expect_next(
+    [
+      ground_beef,
+      "recipe Burgers; takes: 20 minutes; serves: 2; 1/2 lb ground beef",
+      "week; starts: 2027-01-17; shopping: Monday",
+      "; Sunday: 30 minutes, everyone; Monday: 30 minutes, everyone",
+      "pantry; 1 lb ground beef, bought 2026-12-20, thawed 2027-01-16",
+    ],
+    pantry: ["# throw out 1 lb ground beef"],
+    eaten: ["2027-01-17: Burgers", "2027-01-18: Burgers"],
+  )
+}
+
+test "--next prints no pantry that would be refused next week" with scenarios {
+  with_tool(() => {
+    write_file("home", expanded([
+      rice,
+      "{pilaf}; leaves: 1000000 lb rice",
+      friday_week("1 hour, 4 guests"),
+    ]))
+    expect run_command("--next home") == refusal(`no pantry can hold what's left of "rice"`)
+  })
+}
 
 // `kitchen` has the week that starts on 2027-01-10, and no pantry.
 fn week_of(kitchen: Str, pantry: Str, weeks_later: Int = 0) -> Household {

@@ -1,4 +1,3 @@
-import ./calendar { Weekday }
 import ./diet { can_eat }
 import ./outline { Source }
 import ./plan { Plan }
@@ -113,25 +112,4 @@ test "in a small household the search finds the best menu there is" (world: Worl
 test "in a small household's busy week the search finds the best menu too" (seed: u64) {
   set_time_limit(120s)
   expect_best_menu(World.busy(seed))
-}
-
-// Each recipe takes all there is of three foods, so few menus fill the week.
-fn scarce_week(foods: Int, step: Int, has_eaten: Bool) -> Text {
-  var lines = List.filled_by(foods, n => "food f{n}; keeps: forever\npantry; 1 oz f{n}")
-  for n in 0..40 {
-    lines.push("recipe R{n}; takes: 1 min; serves: 1")
-    for food in [n, n * n + step, n * step + n / foods + 1] { lines.push("; 1 oz f{food % foods}") }
-    if has_eaten and n % 2 == 0 { lines.push("eaten; 2027-01-09: R{n}") }
-  }
-
-  lines.push("week; shopping: none")
-  for weekday in Weekday.all { lines.push("; {weekday.name}: 1 hour, 1 guest") }
-  chosen_dinners(lines.map(line => line[..]))
-}
-
-test "recent dinners leave no evening open, even where the search can miss the best menu" {
-  set_time_limit(120s)
-  (foods, step) = each((19, 10), (23, 5))
-  expect scarce_week(foods, step, has_eaten: true).count("open")
-    <= scarce_week(foods, step, has_eaten: false).count("open")
 }

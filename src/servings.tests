@@ -1,7 +1,9 @@
+import server/scenarios { CommandResult }
 import ./catalog { FoodKind }
 import ./household { Household }
+import ./main { expect_next, expect_result }
 import ./outline { Mistake }
-import ./samples { household_of }
+import ./samples { chili, expanded, ground_beef, household_of }
 
 // The pantry's first line is line 2.
 fn kitchen(pantry: Str, dish: Str = "Chili", more: Str = "") -> Household {
@@ -71,4 +73,52 @@ test "if that food is measured in servings, only spare servings are the recipe's
     == [(:ingredient, "4 servings chili"), (:servings, "3 servings Chili")]
   expect contents(kitchen("2 servings roast", more: "food roast; keeps: forever"))
     == [(:ingredient, "2 servings roast")]
+}
+
+const leftover_chili_plan = """
+  DINNERS
+  Sun Jan 17  Nobody is home
+  Mon Jan 18  Nobody is home
+  Tue Jan 19  Leftover Chili (10 min)
+                for Ana and Ben
+                uses Chili from the pantry
+  Wed Jan 20  Nobody is home
+  Thu Jan 21  Nobody is home
+  Fri Jan 22  Nobody is home
+  Sat Jan 23  Nobody is home
+
+  REMINDERS
+  Nothing to thaw
+
+  LEFT OVER
+  Chili  2 servings  use by Tue Jan 19
+
+  """
+
+test "last Saturday's chili is reheated without being cooked this week" with scenarios {
+  home = expanded([
+    ground_beef,
+    chili,
+    "person Ana\nperson Ben",
+    "week; starts: 2027-01-17; shopping: none; Tuesday: 15 minutes, everyone",
+    "pantry; 4 servings Chili, cooked 2027-01-16",
+    "eaten; 2027-01-16: Chili",
+  ])
+  expect_result(home, CommandResult { stdout: leftover_chili_plan })
+}
+
+test "last week's chili isn't served too late, or to someone who avoids beef" with scenarios {
+  expect_next(
+    [
+      ground_beef,
+      chili,
+      "week; starts: 2027-01-17; shopping: none; Sunday: 15 minutes, everyone",
+      "; Monday: 15 minutes, Ben; Wednesday: 15 minutes, Ben",
+      "pantry; 4 servings Chili, cooked 2027-01-16",
+    ],
+    pantry: ["# throw out 3 servings Chili"],
+    eaten: [],
+    gaps: "2 evenings",
+    ana: "; avoids: ground beef",
+  )
 }
