@@ -1,4 +1,7 @@
+import server/scenarios { CommandResult, run_command, write_file }
+import ./main { expect_next, with_tool }
 import ./outline { Mistake, Source, sections }
+import ./samples { week_requesting, with_family }
 
 type Kitchen { catalog: Catalog, cookbook: Cookbook }
 
@@ -108,4 +111,60 @@ test "a whole count is left just as it's taken, and any other amount in proporti
   } else {
     expect left * serves == recipe.leaves[0].amount * diners
   }
+}
+
+const egg_whites_plan = """
+  DINNERS
+  Sun Jan 10  Nobody is home
+  Mon Jan 11  Carbonara (20 min)
+                for Ana and Ben
+  Tue Jan 12  Omelet (20 min)
+                for Ana and Ben
+                uses egg whites from Monday
+  Wed Jan 13  Nobody is home
+  Thu Jan 14  Nobody is home
+  Fri Jan 15  Nobody is home
+  Sat Jan 16  Nobody is home
+
+  REMINDERS
+  Mon Jan 11  Save egg whites (2) for Tuesday
+
+  LEFT OVER
+  Nothing that spoils soon
+
+  INGREDIENTS
+  Mon Jan 11  Carbonara
+    eggs  2  pantry, from Sat Jan 9
+  Tue Jan 12  Omelet
+    egg whites  2  cooked Mon Jan 11
+
+  TOTALS
+              pantry  + bought  + cooked  = used  + left
+  eggs            12         -         -       2      10
+  egg whites       -         -         2       2       -
+
+  """
+
+const carbonara = "food eggs; keeps: 3 weeks\nfood egg whites; keeps: 3 days"
+  + "\npantry; 12 eggs, bought 2027-01-09"
+  + "\nrecipe Carbonara; takes: 20 min; serves: 4; 3 eggs; leaves: 3 egg whites"
+
+test "two eggs leave the two whites that the omelet takes" with scenarios {
+  with_tool(() => {
+    write_file("home", with_family([
+      carbonara,
+      "recipe Omelet; takes: 20 min; serves: 4; 3 egg whites",
+      week_requesting([("Tuesday", "Omelet")], shopping: "none"),
+      "; Monday: 1 hour, everyone",
+    ]))
+    expect run_command("--details home") == CommandResult { stdout: egg_whites_plan }
+  })
+}
+
+test "--next carries whole egg whites" with scenarios {
+  expect_next(
+    [carbonara, week_requesting([("Saturday", "Carbonara")], shopping: "none")],
+    pantry: ["10 eggs, bought 2027-01-09, opened 2027-01-16", "2 egg whites, cooked 2027-01-16"],
+    eaten: ["2027-01-16: Carbonara"],
+  )
 }

@@ -1,4 +1,7 @@
-import ./samples { household_of }
+import server/scenarios { CommandResult }
+import ./main { expect_result }
+import ./printouts { printout }
+import ./samples { expanded, household_of, satay_week }
 
 // The soup is listed before the recipes that it depends on, and the stock goes into itself.
 fn edible_recipes(avoids: Str) -> Text {
@@ -73,4 +76,27 @@ test "a leftover's label reaches its dinner, the spare servings and the other le
 test "avoiding a leftover by name rules out only the dinners that take it" {
   expect edible_beside_satay("peanuts", avoids: "satay")
     == "Skewers, Leftover Skewers, Gravy, Noodles, Grill"
+}
+
+test "Maya isn't served a dish whose leftovers have peanuts" with scenarios {
+  stdout = printout([(0, "NO DINNER FITS; Maya can't eat the satay: Skewers")])
+  expect_result(satay_week(), CommandResult {
+    exit_code: 1,
+    stdout,
+    stderr: "dinners: no dinner fits 1 evening\n",
+  })
+}
+
+test "a dish is served though one with peanuts leaves the same food" with scenarios {
+  more = expanded([
+    "food peanut sauce; aisle: Jars; sold: 8 oz; contains: peanuts; keeps: forever",
+    "recipe Peanut Skewers; takes: 20 minutes; serves: 1; 1 lb chicken; 8 oz peanut sauce",
+    "; leaves: 8 oz satay",
+  ])
+  stdout = printout(
+    [(0, "Skewers (20 min); for Maya")],
+    shopping: "Meat\n  [ ] chicken  1 lb  for Sun",
+    left_over: "satay  8 oz  use by Wed Jan 13",
+  )
+  expect_result(satay_week(satay: "keeps: 3 days", more: more), CommandResult { stdout })
 }

@@ -325,29 +325,6 @@ test "half a can doesn't last until its use-by date, as a sealed one would" with
   )
 }
 
-test "Maya isn't served a dish whose leftovers have peanuts" with scenarios {
-  stdout = printout([(0, "NO DINNER FITS; Maya can't eat the satay: Skewers")])
-  expect_result(satay_week(), CommandResult {
-    exit_code: 1,
-    stdout,
-    stderr: "dinners: no dinner fits 1 evening\n",
-  })
-}
-
-test "a dish is served though one with peanuts leaves the same food" with scenarios {
-  more = expanded([
-    "food peanut sauce; aisle: Jars; sold: 8 oz; contains: peanuts; keeps: forever",
-    "recipe Peanut Skewers; takes: 20 minutes; serves: 1; 1 lb chicken; 8 oz peanut sauce",
-    "; leaves: 8 oz satay",
-  ])
-  stdout = printout(
-    [(0, "Skewers (20 min); for Maya")],
-    shopping: "Meat\n  [ ] chicken  1 lb  for Sun",
-    left_over: "satay  8 oz  use by Wed Jan 13",
-  )
-  expect_result(satay_week(satay: "keeps: 3 days", more: more), CommandResult { stdout })
-}
-
 test "thawed ham is served without thawing, and is told apart once it's too old" with scenarios {
   ham = "sold: 16 oz; keeps: 5 days; thaws: 1 day; keeps thawed: 1 day"
   expect_ham_plan(
@@ -368,28 +345,6 @@ test "--next exits with 2 for a mistake, or with --details" with scenarios {
     both = run_command("--next --details kitchen week")
     expect both.exit_code == 2 and both.stdout == ""
     expect both.stderr.contains("--next can't be used with --details")
-  })
-}
-
-test "\"red #40\" is a mistake, and doesn't hide the peanuts after it" with scenarios {
-  expect_result(
-    satay_week(allergens: "allergens; peanuts, red #40", maya: "avoids: red #40, peanuts"),
-    refusal(
-      `home:2: after other text, "#" starts a comment only with a space or tab before it, `
-        + "and a space, a tab or the line's end after it"
-    ),
-  )
-}
-
-test "a comment can fill a line, be empty, follow a tab or hold a \"#\"" with scenarios {
-  home = satay_week(
-    allergens: "#our kitchen\nallergens #; peanuts, red 40  # the label says red #40",
-    maya: "#avoids: chicken; avoids: red 40, peanuts\t# both are serious",
-  )
-  expect_result(home, CommandResult {
-    exit_code: 1,
-    stdout: printout([(0, "NO DINNER FITS; Maya can't eat the satay: Skewers")]),
-    stderr: "dinners: no dinner fits 1 evening\n",
   })
 }
 
@@ -456,60 +411,4 @@ test "the order of the files changes no plan, no next week and no complaint" wit
     results = every_order_of(others + ["kitchen"]).map(files => run_command("{options} {files}"))
     for found in results { expect found == results[0] }
   })
-}
-
-const egg_whites_plan = """
-  DINNERS
-  Sun Jan 10  Nobody is home
-  Mon Jan 11  Carbonara (20 min)
-                for Ana and Ben
-  Tue Jan 12  Omelet (20 min)
-                for Ana and Ben
-                uses egg whites from Monday
-  Wed Jan 13  Nobody is home
-  Thu Jan 14  Nobody is home
-  Fri Jan 15  Nobody is home
-  Sat Jan 16  Nobody is home
-
-  REMINDERS
-  Mon Jan 11  Save egg whites (2) for Tuesday
-
-  LEFT OVER
-  Nothing that spoils soon
-
-  INGREDIENTS
-  Mon Jan 11  Carbonara
-    eggs  2  pantry, from Sat Jan 9
-  Tue Jan 12  Omelet
-    egg whites  2  cooked Mon Jan 11
-
-  TOTALS
-              pantry  + bought  + cooked  = used  + left
-  eggs            12         -         -       2      10
-  egg whites       -         -         2       2       -
-
-  """
-
-const carbonara = "food eggs; keeps: 3 weeks\nfood egg whites; keeps: 3 days"
-  + "\npantry; 12 eggs, bought 2027-01-09"
-  + "\nrecipe Carbonara; takes: 20 min; serves: 4; 3 eggs; leaves: 3 egg whites"
-
-test "two eggs leave the two whites that the omelet takes" with scenarios {
-  with_tool(() => {
-    write_file("home", with_family([
-      carbonara,
-      "recipe Omelet; takes: 20 min; serves: 4; 3 egg whites",
-      week_requesting([("Tuesday", "Omelet")], shopping: "none"),
-      "; Monday: 1 hour, everyone",
-    ]))
-    expect run_command("--details home") == CommandResult { stdout: egg_whites_plan }
-  })
-}
-
-test "--next carries whole egg whites" with scenarios {
-  expect_next(
-    [carbonara, week_requesting([("Saturday", "Carbonara")], shopping: "none")],
-    pantry: ["10 eggs, bought 2027-01-09, opened 2027-01-16", "2 egg whites, cooked 2027-01-16"],
-    eaten: ["2027-01-16: Carbonara"],
-  )
 }

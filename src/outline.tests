@@ -1,3 +1,8 @@
+import server/scenarios { CommandResult }
+import ./main { expect_result, refusal }
+import ./printouts { printout }
+import ./samples { satay_week }
+
 fn read(text: Str) -> List<Section> { sections(Source { name: "f", text }) }
 
 test "headings, fields, entries and comments" {
@@ -51,4 +56,26 @@ test "after other text, only a \"#\" that stands between blanks starts a comment
   }
 
   expect read("{each("", "  ", "\t")}#{after}").is_empty()
+}
+
+test "\"red #40\" is a mistake, and doesn't hide the peanuts after it" with scenarios {
+  expect_result(
+    satay_week(allergens: "allergens; peanuts, red #40", maya: "avoids: red #40, peanuts"),
+    refusal(
+      `home:2: after other text, "#" starts a comment only with a space or tab before it, `
+        + "and a space, a tab or the line's end after it"
+    ),
+  )
+}
+
+test "a comment can fill a line, be empty, follow a tab or hold a \"#\"" with scenarios {
+  home = satay_week(
+    allergens: "#our kitchen\nallergens #; peanuts, red 40  # the label says red #40",
+    maya: "#avoids: chicken; avoids: red 40, peanuts\t# both are serious",
+  )
+  expect_result(home, CommandResult {
+    exit_code: 1,
+    stdout: printout([(0, "NO DINNER FITS; Maya can't eat the satay: Skewers")]),
+    stderr: "dinners: no dinner fits 1 evening\n",
+  })
 }
