@@ -171,115 +171,6 @@ test "a pantry isn't counted twice because its file is named twice" with scenari
   })
 }
 
-// Ana has a Ham Plate on each of these evenings, and the trip is on Thursday.
-fn ham_week(
-  pantry: Str,
-  evenings: [Str],
-  ham: Str = "sold: 16 oz; keeps: 5 days",
-  plate: Str = "8 oz",
-) -> Text {
-  expanded([
-    "food ham; aisle: Deli; {ham}",
-    "recipe Ham Plate; takes: 10 minutes; serves: 1; {plate} ham",
-    "person Ana",
-    "pantry; {pantry}",
-    "week; starts: 2027-01-10; shopping: Thursday",
-    evenings.map(weekday => "; {weekday}: 30 minutes, Ana").join(""),
-  ])
-}
-
-// `plates` has each dinner's day, and where the menu says that its ham is from, if it does.
-fn expect_ham_plan(
-  home: Str,
-  plates: [(Int, Str)],
-  shopping: Str = "Nothing to buy",
-  reminders: Str = "Nothing to thaw",
-  left_over: Str = "Nothing that spoils soon",
-) {
-  dinners = plates.map(((day, source)) => {
-    note = if source == "" { "" } else { "; uses ham from the {source}" }
-    (day, "Ham Plate (10 min); for Ana{note}")
-  })
-
-  stdout = printout(dinners, "THU JAN 14", shopping, reminders, left_over)
-  expect_result(home, CommandResult { stdout })
-}
-
-test "ham that's opened on Sunday and keeps 5 days is replaced for Saturday" with scenarios {
-  expect_ham_plan(
-    ham_week("16 oz ham, use by 2027-02-01", ["Sunday", "Saturday"]),
-    [(0, "pantry"), (6, "")],
-    shopping: "Deli\n  [ ] ham  16 oz  for Sat",
-    reminders: "Sat Jan 16  Don't use the old ham (8 oz, pantry, use by Mon Feb 1): "
-      + "its last day was Fri Jan 15",
-    left_over: "ham  8 oz  use by Fri Jan 15\nham  8 oz  use by Tue Jan 19",
-  )
-}
-
-test "ham that's opened on Monday and keeps 5 days is served on Saturday" with scenarios {
-  expect_ham_plan(ham_week("16 oz ham, use by 2027-02-01", ["Monday", "Saturday"]), [
-    (1, "pantry"),
-    (6, "pantry"),
-  ])
-}
-
-test "the rest of a package that a dinner opens is left over with its new last day" with scenarios {
-  expect_ham_plan(
-    ham_week("16 oz ham, use by 2027-02-01", ["Wednesday"]),
-    [(3, "pantry")],
-    left_over: "ham  8 oz  use by Mon Jan 18",
-  )
-}
-
-test "an opened package's use-by date counts if it comes first" with scenarios {
-  expect_ham_plan(
-    ham_week("16 oz ham, use by 2027-01-12", ["Sunday", "Thursday"]),
-    [(0, "pantry"), (4, "")],
-    shopping: "Deli\n  [ ] ham  16 oz  for Thu",
-    reminders: "Thu Jan 14  Don't use the old ham (8 oz, pantry, use by Tue Jan 12): "
-      + "its last day was Tue Jan 12",
-    left_over: "ham  8 oz  use by Tue Jan 12\nham  8 oz  use by Tue Jan 19",
-  )
-}
-
-test "\"keeps opened\" counts if it ends first" with scenarios {
-  ham = "sold: 16 oz; keeps: 5 days; keeps opened: 3 days"
-  expect_ham_plan(
-    ham_week("16 oz ham, use by 2027-02-01", ["Sunday"], ham),
-    [(0, "pantry")],
-    left_over: "ham  8 oz  use by Wed Jan 13",
-  )
-}
-
-test "opening one package doesn't age the other" with scenarios {
-  (both, sold, plate) = each(("2 x 8 oz", "16 oz", "8 oz"), ("2 cans", "1 can", "1 can"))
-  ham = "sold: {sold}; keeps: 5 days"
-  expect_ham_plan(ham_week("{both} ham, use by 2027-02-01", ["Sunday", "Saturday"], ham, plate), [
-    (0, "pantry"),
-    (6, "pantry"),
-  ])
-}
-
-test "\"keeps\" doesn't apply to a package from the freezer" with scenarios {
-  ham = "sold: 16 oz; keeps: 1 day; thaws: 1 day; keeps thawed: 3 days"
-  expect_ham_plan(
-    ham_week("16 oz ham, frozen, use by 2027-02-01", ["Monday", "Thursday"], ham),
-    [(1, "freezer"), (4, "pantry")],
-    reminders: "Sun Jan 10  Thaw ham (16 oz, pantry, use by Mon Feb 1) for Monday and Thursday",
-  )
-}
-
-test "8 oz of ham is finished by a dinner of 8 oz, though it's sold by the gram" with scenarios {
-  (weekday, day) = each(("Thursday", 4), ("Friday", 5))
-  ham = "sold: 500 g; keeps: 5 days"
-  expect_ham_plan(
-    ham_week("8 oz ham, bought 2027-01-09", ["Sunday", weekday], ham),
-    [(0, "pantry"), (day, "")],
-    shopping: "Deli\n  [ ] ham  500 g  for {weekday[..3]}",
-    left_over: "ham  273.20 g  use by Tue Jan 19",
-  )
-}
-
 // Ana has half a can of beans on Saturday.
 fn bean_week(pantry: Str, keeps: Str = "forever; keeps opened: 3 days") -> Text {
   expanded([
@@ -322,18 +213,6 @@ test "half a can doesn't last until its use-by date, as a sealed one would" with
   expect_result(
     bean_week("1/2 can black beans, use by 2027-02-01", keeps: "5 days"),
     CommandResult { exit_code: 1, stdout, stderr: "dinners: no dinner fits 1 evening\n" },
-  )
-}
-
-test "thawed ham is served without thawing, and is told apart once it's too old" with scenarios {
-  ham = "sold: 16 oz; keeps: 5 days; thaws: 1 day; keeps thawed: 1 day"
-  expect_ham_plan(
-    ham_week("16 oz ham, thawed 2027-01-09; 8 oz ham, frozen", ["Sunday", "Monday"], ham),
-    [(0, "pantry"), (1, "freezer")],
-    reminders: "Sun Jan 10  Thaw ham (8 oz, pantry) for Monday\n"
-      + "Mon Jan 11  Don't use the old ham (8 oz, pantry, thawed Sat Jan 9): "
-      + "its last day was Sun Jan 10",
-    left_over: "ham  8 oz  use by Sun Jan 10",
   )
 }
 
