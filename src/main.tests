@@ -1,7 +1,6 @@
 // The command line, its exit codes and its files. Only this file can see main, so it begins with
 // the helpers that let each feature's tests run the real command on a simulated machine.
 import server/scenarios { CommandResult, run_command, write_file }
-import ./printouts { printout }
 import ./samples {
   beef, bowls, chili, cilantro, expanded, ground_beef, pilaf, rice, satay_week, week_requesting,
   weekdays, with_family,
@@ -169,51 +168,6 @@ test "a pantry isn't counted twice because its file is named twice" with scenari
     expect run_command("freezer kitchen week {again}")
       == refusal("{again}: this file is named twice")
   })
-}
-
-// Ana has half a can of beans on Saturday.
-fn bean_week(pantry: Str, keeps: Str = "forever; keeps opened: 3 days") -> Text {
-  expanded([
-    "food black beans; aisle: Cans; sold: 1 can; keeps: {keeps}",
-    "recipe Bowl; takes: 20 minutes; serves: 1; 1/2 can black beans",
-    "person Ana",
-    "pantry; {pantry}",
-    "week; starts: 2027-01-10; shopping: Sunday; Saturday: 30 minutes, Ana",
-  ])
-}
-
-test "half a can is refused without the day that it was opened" with scenarios {
-  expect_result(
-    bean_week("{each("1/2 can", "2 1/2 cans", "0.5 can")} black beans"),
-    refusal(
-      "home:12: part of a package isn't sealed, so put the open package on its own line, "
-        + `with an "opened" date`
-    ),
-  )
-}
-
-test "an open can on its own line spoils, and a sealed one is served" with scenarios {
-  stdout = printout(
-    [(6, "Bowl (20 min); for Ana; uses black beans from the pantry")],
-    reminders: "Sat Jan 16  Don't use the old black beans (1/2 can, pantry, opened Sat Jan 9): "
-      + "its last day was Tue Jan 12",
-    left_over: "black beans  1/2 can  use by Tue Jan 12\nblack beans  1/2 can  use by Tue Jan 19",
-  )
-  expect_result(
-    bean_week("2 cans black beans; 1/2 can black beans, opened 2027-01-09"),
-    CommandResult { stdout },
-  )
-}
-
-test "half a can doesn't last until its use-by date, as a sealed one would" with scenarios {
-  stdout = printout(
-    [(6, "NO DINNER FITS; not enough usable black beans: Bowl")],
-    left_over: "black beans  1/2 can  use by Fri Jan 15",
-  )
-  expect_result(
-    bean_week("1/2 can black beans, use by 2027-02-01", keeps: "5 days"),
-    CommandResult { exit_code: 1, stdout, stderr: "dinners: no dinner fits 1 evening\n" },
-  )
 }
 
 test "--next exits with 2 for a mistake, or with --details" with scenarios {

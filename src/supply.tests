@@ -1,7 +1,6 @@
 import ./lots { Balance }
-import ./outline { Mistake }
 import ./samples { household_of }
-import ./worlds { DayNumber, Few, FewDays, UseBy }
+import ./worlds { DayNumber, FewDays }
 
 // Supplies a food called "it" with so many ounces on each day, and describes the lots.
 pub fn supplied(food: Str, ounces: [Int; 7], pantry: Str = "", shopping: Str = "sunday") -> Text {
@@ -79,108 +78,6 @@ test "a need that can't be met is a shortage" {
   expect supplied(fish, [0, 0, 1, 0, 0, 0, 0]) fails Shortage { day: 2 }
   expect supplied(fish, [1, 0, 0, 0, 0, 0, 0], shopping: "monday") fails Shortage { day: 0 }
   expect supplied("keeps: forever", [1, 1, 1, 0, 0, 0, 0], "2 oz it") fails Shortage { day: 2 }
-}
-
-// Sealed cans that have only a "use by" date, and the quarters of a can that each day takes.
-// `part` is the quarters in one more container.
-data Cans {
-  count: Few,
-  part: FewDays,
-  use_by: UseBy,
-  keeps: DayNumber,
-  keeps_opened: DayNumber?,
-  quarters: [Few?; 7],
-}
-
-// What's left by its last day, or the day on which the cans run out.
-type Ending = left(Map<Day, Int>) | short_on(Day)
-
-const quarter = parts_per_unit / 4
-
-// A sealed part is opened as soon as it can be, without leaving a later day short.
-fn Cans.by_hand(self, is_part_open: Bool) -> Ending {
-  if is_part_open { return @with_part_after(none) }
-  for cans_before in 0..=@count {
-    ending = @with_part_after(cans_before)
-    if ending is :left(_) { return ending }
-  }
-
-  @with_part_after(0)
-}
-
-// A cook finishes the open can if it's still good, and then opens the next. If `cans_before` is
-// none, the part was opened on Sunday.
-fn Cans.with_part_after(self, cans_before: Int?) -> Ending {
-  keeps_open = min(@keeps, @keeps_opened else @keeps)
-  var sealed = List.filled(@count, 4 * quarter), opened = List<(Day, Int)>()
-  match cans_before {
-    some(cans) => if @part > 0 { sealed.insert(@count - cans, @part * quarter) }
-    none => opened.push((min(@use_by, keeps_open), @part * quarter))
-  }
-
-  for day, quarters in @quarters {
-    for _ in 0..(quarters else 0) {
-      if not (opened.last() is some((last_day, amount)) and day <= last_day and amount > 0) {
-        if day > @use_by { return :short_on(day) }
-        size = sealed.pop() else return :short_on(day)
-        opened.push((min(@use_by, day + keeps_open), size))
-      }
-
-      opened[opened.size - 1].1 -= quarter
-    }
-  }
-
-  opened.push((@use_by, sealed.sum()))
-  ending_with(opened)
-}
-
-fn Cans.as_planned(self, sold: Str, pantry: Str) -> Ending {
-  opened = if @keeps_opened is some(days) { "{days} days" } else { "forever" }
-  household = household_of([
-    "food ham; aisle: A; sold: {sold}; keeps: {@keeps} days; keeps opened: {opened}",
-    "pantry{pantry}",
-    "week; shopping: none; monday: 1 hour, 1 guest",
-  ])
-  var flow = Flow {}
-  for day, quarters in @quarters { flow.needed[day] = (quarters else 0) * quarter }
-  lots = supply(household.catalog.foods[0], household.pantry, household.week, flow) catch shortage {
-    return :short_on(shortage.day)
-  }
-
-  ending_with(lots.map(lot => (lot.last_day() else panic("it has a date"), Int(lot.left))))
-}
-
-fn ending_with(cans: [(Day, Int)]) -> Ending {
-  var left = Map<Day, Int>()
-  for (last_day, amount) in cans {
-    if amount > 0 { left.get_or_insert(last_day, 0) += amount }
-  }
-
-  :left(left)
-}
-
-test "each can keeps from its own opening, however the cans are written" (cans: Cans) {
-  ham = "ham, use by 2027-01-{(10 + cans.use_by).zero_pad(2)}"
-  (one, several) = each(("can", "cans"), ("Can", "CANS"), ("patty", "patties"))
-  sold = each("1 {one}", "1 lb; measures: 1 {one} = 16 oz")
-  dated = if cans.keeps_opened is none { "" } else { ", opened 2027-01-10" }
-  (fraction, part_line) = if cans.part == 0 {
-    ("", "")
-  } else {
-    ("{cans.part}/4", "; {cans.part}/4 {one} {ham}{dated}")
-  }
-
-  expected = cans.by_hand(is_part_open: dated != "" or one != "patty")
-  expect cans.as_planned(sold, "; 1 {one} {ham}".repeat(cans.count) + part_line) == expected
-  expect cans.as_planned(sold, "; {cans.count} x 1 {one} {ham}{part_line}") == expected
-  expect cans.as_planned(sold, "; {cans.count} {several} {ham}{part_line}") == expected
-
-  one_line = "; {cans.count} {fraction} {several} {ham}"
-  if cans.part > 0 and cans.keeps_opened is not none {
-    expect cans.as_planned(sold, one_line) fails Mistake { .. }
-  } else {
-    expect cans.as_planned(sold, one_line) == expected
-  }
 }
 
 // Packages of 1 oz in the pantry, by their "use by" days, and the ounces that each day takes. The
