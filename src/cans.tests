@@ -1,14 +1,16 @@
 import server/scenarios { CommandResult }
 import ./calendar { Day }
 import ./catalog { Keeping }
-import ./lots { Lot }
+import ./lots { Addition, Lot }
 import ./main { expect_result, refusal }
+import ./next_week { carried }
 import ./outline { Mistake }
 import ./pantry { History, Stock, sizes_read, stock_read }
 import ./printouts { printout }
 import ./quantities { parts_per_unit }
 import ./samples { expanded, household_of }
 import ./supply { Flow, supply }
+import ./using_up { corn_added, used_up_on }
 import ./worlds { DayNumber, Few, FewDays, UseBy }
 
 // Ana has half a can of beans on Saturday.
@@ -238,4 +240,67 @@ test "each can keeps from its own opening, however the cans are written" (cans: 
   } else {
     expect cans.as_planned(sold, one_line) == expected
   }
+}
+
+// Nothing but its "use by" date, which is Thursday, ends the time of this corn.
+fn corn(amount: Str) -> Lot {
+  household = household_of([
+    "food corn; aisle: A; sold: 1 can; measures: 1 can = 1 lb; keeps: forever",
+    "pantry; {amount} corn, use by 2027-01-14",
+    "week; shopping: none; monday: 1 hour, 1 guest",
+  ])
+  Lot.new(:pantry(household.pantry[0], 0), household.catalog.foods[0].keeping)
+}
+
+const half_can = parts_per_unit / 2
+
+test "what's left of a lot is told apart by its packages" {
+  (amount, halves_taken, expected): (Str, Int, List<(Int, Int, Day?)>) = each(
+    ("3 lb", 1, [(1, 5, 3)]),
+    ("3 cans", 1, [(2, 2, none), (1, 1, 3)]),
+    ("3 cans", 2, [(1, 2, none), (1, 2, none)]),
+    ("2 1/2 cans", 0, [(2, 2, none), (1, 1, none)]),
+  )
+  var lot = corn(amount)
+  _ = lot.draw(3, halves_taken * half_can)
+  expect lot.remainders().map(part => (Int(part.count), part.amount / half_can, part.last_use))
+    == expected
+}
+
+test "the cans that a later dinner doesn't open can be used up before it" {
+  var lot = corn("3 cans")
+  _ = lot.draw(3, half_can)
+  expect used_up_on(lot, [1, 4]) == [4, 4]
+  lot.use_up([1])
+  expect lot.additions == [Addition { day: 1, count: 2, amount: 2 * half_can }]
+  expect lot.left == half_can
+}
+
+test "each of three cans is a package, however they're written and however they keep" {
+  two_cans: List<Text> = ["Mon corn (2 x 1 can, pantry, use by Thu Jan 14)"]
+  pantry = "{each("3 cans", "3 x 1 can")} corn, use by 2027-01-14"
+  expect corn_added(pantry, each("forever", "1 day")) == two_cans
+  expect corn_added("2 1/2 cans corn, use by 2027-01-14") == two_cans
+  expect corn_added("45 oz corn, use by 2027-01-14") == []
+}
+
+test "half a can that won't last is used up, but not the can that a later dinner opens" {
+  expect corn_added("2 1/2 cans corn, use by 2027-01-14", "1 day") == [
+    "Mon corn (1/2 can, pantry, opened Sun Jan 10, use by Thu Jan 14)",
+    "Mon corn (1 can, pantry, use by Thu Jan 14)",
+  ]
+}
+
+test "only the can that a dinner opened says so, even if that changes no last day" {
+  (pantry, needed, left): (Str, Str, List<Text>) = each(
+    ("3 cans", "1/2 can", ["1/2 can corn, opened 2027-01-16", "2 x 1 can corn"]),
+    ("3 cans", "1 can", ["2 x 1 can corn"]),
+    ("2 1/2 cans", "1/2 can", ["2 x 1 can corn"]),
+    ("1 can", "1/4 can", ["3/4 can corn, opened 2027-01-16"]),
+    ("3 lb", "1 can", ["2 cans corn, opened 2027-01-16"]),
+    ("1 can corn; 3 cans", "1 can", ["3 cans corn"]),
+  )
+  kitchen = "food corn; aisle: A; sold: 1 can; measures: 1 can = 1 lb; keeps: forever"
+    + "\nrecipe Bowl; takes: 1 min; serves: 1; {needed} corn"
+  expect carried([kitchen], "{pantry} corn") == left
 }

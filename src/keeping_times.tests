@@ -1,12 +1,27 @@
 import server/scenarios { CommandResult }
 import ./calendar { Day }
-import ./catalog { Keeping }
-import ./lots { Balance, Lot, Purchase, from_pantry, purchase }
+import ./catalog { Keeping, Package }
+import ./lots { Balance, Lot, Purchase }
 import ./main { expect_result }
 import ./pantry { History, Stock }
 import ./printouts { printout }
+import ./quantities { Quantity }
 import ./samples { expanded, household_of }
 import ./worlds { DayNumber, FewDays }
+
+pub fn purchase(day: Day, is_frozen: Bool = false) -> Purchase {
+  Purchase { day, package: Package { size: 10, label: Quantity.read("1"), is_frozen }, count: 2 }
+}
+
+// The week starts on 2027-01-10.
+pub fn from_pantry(notes: Str, keeps_opened: Str = "2 days") -> Lot {
+  household = household_of([
+    "food stock; keeps: 5 days; keeps opened: {keeps_opened}; keeps frozen: 30 days; thaws: 1 day",
+    "pantry; 1 quart stock, {notes}",
+    "week; shopping: none; monday: 1 hour, 1 guest",
+  ])
+  Lot.new(:pantry(household.pantry[0], 0), household.catalog.foods[0].keeping)
+}
 
 fn Lot.usable_days(self) -> List<Day> { [0, 1, 2, 3, 4, 5, 6].filter(day => @is_usable(day)) }
 

@@ -80,7 +80,7 @@ fn week_of(kitchen: Str, pantry: Str, weeks_later: Int = 0) -> Household {
 
 // The lines of next week's pantry, after one guest has had dinner on Saturday. They have to be
 // accepted then.
-fn carried(kitchen: [Str], pantry: Str = "") -> List<Text> {
+pub fn carried(kitchen: [Str], pantry: Str = "") -> List<Text> {
   text = expanded([
     expanded(kitchen),
     "week; starts: 2027-01-10; shopping: saturday; saturday: 1 hour, 1 guest",
@@ -158,20 +158,6 @@ test "nothing is printed if more is left than a pantry may hold" {
     "food rice; keeps: forever\nrecipe Vat; takes: 1 min; serves: 1; 1 g rice; leaves: 2 g rice"
   expect carried([kitchen], "999999 g rice").size == 2
   expect carried([kitchen], "1000000 g rice") fails CannotCarry { food: "rice" }
-}
-
-test "only the can that a dinner opened says so, even if that changes no last day" {
-  (pantry, needed, left): (Str, Str, List<Text>) = each(
-    ("3 cans", "1/2 can", ["1/2 can corn, opened 2027-01-16", "2 x 1 can corn"]),
-    ("3 cans", "1 can", ["2 x 1 can corn"]),
-    ("2 1/2 cans", "1/2 can", ["2 x 1 can corn"]),
-    ("1 can", "1/4 can", ["3/4 can corn, opened 2027-01-16"]),
-    ("3 lb", "1 can", ["2 cans corn, opened 2027-01-16"]),
-    ("1 can corn; 3 cans", "1 can", ["3 cans corn"]),
-  )
-  kitchen = "food corn; aisle: A; sold: 1 can; measures: 1 can = 1 lb; keeps: forever"
-    + "\nrecipe Bowl; takes: 1 min; serves: 1; {needed} corn"
-  expect carried([kitchen], "{pantry} corn") == left
 }
 
 // A package's last day as it stands, and after a dinner on each day of the week from `start`.

@@ -1,9 +1,11 @@
 import random
 import server/scenarios { CommandResult, run_command, write_file }
 import ./carryover { Carryover }
+import ./catalog { Keeping }
 import ./diet { forbidden_foods }
 import ./dinners { menu_text }
-import ./lots { Balance }
+import ./keeping_times { from_pantry, purchase }
+import ./lots { Addition, Balance }
 import ./main { expect_next, expect_result, refusal, with_tool }
 import ./outline { Source }
 import ./plan { Plan }
@@ -200,7 +202,7 @@ test "pesto goes into the last dinner that Maya won't eat, even as leftovers" {
 }
 
 // The soup is on Monday, and Wednesday's bowl takes half a can.
-fn corn_added(pantry: Str, keeps: Str = "forever") -> List<Text> {
+pub fn corn_added(pantry: Str, keeps: Str = "forever") -> List<Text> {
   household = household_of([
     "food corn; aisle: A; sold: 1 can; measures: 1 can = 15 oz; keeps: {keeps}",
     "food rice; aisle: A; sold: 9 lb; keeps: forever",
@@ -212,21 +214,6 @@ fn corn_added(pantry: Str, keeps: Str = "forever") -> List<Text> {
   added(household, ["Soup", "Bowl"])
 }
 
-test "each of three cans is a package, however they're written and however they keep" {
-  two_cans: List<Text> = ["Mon corn (2 x 1 can, pantry, use by Thu Jan 14)"]
-  pantry = "{each("3 cans", "3 x 1 can")} corn, use by 2027-01-14"
-  expect corn_added(pantry, each("forever", "1 day")) == two_cans
-  expect corn_added("2 1/2 cans corn, use by 2027-01-14") == two_cans
-  expect corn_added("45 oz corn, use by 2027-01-14") == []
-}
-
-test "half a can that won't last is used up, but not the can that a later dinner opens" {
-  expect corn_added("2 1/2 cans corn, use by 2027-01-14", "1 day") == [
-    "Mon corn (1/2 can, pantry, opened Sun Jan 10, use by Thu Jan 14)",
-    "Mon corn (1 can, pantry, use by Thu Jan 14)",
-  ]
-}
-
 test "lines go by last day and then by size, and those that print alike are one" {
   pantry = "2 1/2 cans corn, use by 2027-01-12; 10 oz corn, bought 2027-01-07"
     + "; 15.01 oz corn, use by 2027-01-11; 15.02 oz corn, use by 2027-01-11"
@@ -236,6 +223,36 @@ test "lines go by last day and then by size, and those that print alike are one"
     "Mon corn (2/3 can, pantry, from Thu Jan 7)",
     "Mon corn (2 x 1 can, pantry, use by Tue Jan 12)",
   ]
+}
+
+// The day of each addition, if the dinners on `days` may use the lot up.
+pub fn used_up_on(before: Lot, days: [Day]) -> List<Day> {
+  var lot = copy before
+  lot.use_up(days)
+  lot.additions.map(addition => addition.day)
+}
+
+test "the rest of a package goes into the last dinner that can take it, and counts as used" {
+  var lot = Lot.new(:bought(purchase(1)), Keeping { fresh: 4 })
+  _ = lot.draw(2, 15)
+  expect used_up_on(lot, [0, 1, 6]) == [] and used_up_on(lot, [2]) == [2]
+  lot.use_up([3, 6, 5, 4])
+  expect lot.additions == [Addition { day: 5, count: 1, amount: 5 }]
+  expect Balance.of([lot]) == Balance { pantry: 0, bought: 20, cooked: 0, used: 20, left: 0 }
+}
+
+test "what lasts into next week isn't used up, even if opening it would end that" {
+  expect used_up_on(from_pantry("use by 2027-01-16"), [0]) == [0]
+  expect used_up_on(from_pantry("use by 2027-01-17"), [0]) == []
+}
+
+test "what stays frozen and the week's own leftovers aren't used up" {
+  expect used_up_on(Lot.new(:cooked(0, 5), Keeping { fresh: 2 }), [1]) == []
+  expect used_up_on(from_pantry("cooked 2027-01-09"), [1]) == [1]
+  var lot = from_pantry("frozen, use by 2027-01-15")
+  expect used_up_on(lot, [2]) == []
+  _ = lot.draw(2, 1)
+  expect used_up_on(lot, [1, 3]) == [] and used_up_on(lot, [2]) == [2]
 }
 
 // A slow model of the rule. It starts from a plan that was made with no "uses up:" lines, and
