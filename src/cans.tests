@@ -2,13 +2,13 @@ import server/scenarios { CommandResult }
 import ./calendar { Day }
 import ./catalog { Keeping }
 import ./lots { Addition, Lot }
-import ./main { expect_result, refusal }
+import ./main { expect_next, expect_result, refusal }
 import ./next_week { carried }
 import ./outline { Mistake }
 import ./pantry { History, Stock, sizes_read, stock_read }
 import ./printouts { printout }
 import ./quantities { parts_per_unit }
-import ./samples { expanded, household_of }
+import ./samples { expanded, household_of, week_requesting }
 import ./supply { Flow, supply }
 import ./using_up { corn_added, used_up_on }
 import ./worlds { DayNumber, Few, FewDays, UseBy }
@@ -55,6 +55,43 @@ test "half a can doesn't last until its use-by date, as a sealed one would" with
   expect_result(
     bean_week("1/2 can black beans, use by 2027-02-01", keeps: "5 days"),
     CommandResult { exit_code: 1, stdout, stderr: "dinners: no dinner fits 1 evening\n" },
+  )
+}
+
+test "two of three cans go into the soup, though a later dinner opens the third" with scenarios {
+  home = expanded([
+    "food corn; aisle: Cans; sold: 1 can; keeps: forever",
+    "food rice; keeps: forever",
+    "recipe Soup; takes: 20 min; serves: 1; 1 lb rice; uses up: corn",
+    "recipe Bowl; takes: 20 min; serves: 1; 1/2 can corn",
+    "person Ana",
+    "pantry; 1 lb rice; 3 cans corn, use by 2027-01-14",
+    week_requesting([("Monday", "Soup"), ("Wednesday", "Bowl")], shopping: "none"),
+  ])
+  addition = "add the rest of the corn (2 x 1 can, pantry, use by Thu Jan 14)"
+  stdout = printout(
+    [
+      (1, "Soup (20 min); for Ana; {addition}"),
+      (3, "Bowl (20 min); for Ana; uses corn from the pantry"),
+    ],
+    trip: none,
+    left_over: "corn  1/2 can  use by Thu Jan 14",
+  )
+  expect_result(home, CommandResult { stdout })
+}
+
+test "--next keeps a sealed 8 oz a weight, and dates just the can that was opened" with scenarios {
+  expect_next(
+    [
+      "food beans; aisle: Cans; sold: 1 can; measures: 1 can = 16 oz",
+      "; keeps: forever; keeps opened: 3 days",
+      "food corn; aisle: Cans; sold: 1 can; keeps: forever",
+      "recipe Bowl; takes: 20 min; serves: 1; 1/2 can corn",
+      "pantry; 8 oz beans; 3 cans corn",
+      "week; starts: 2027-01-10; shopping: none; Saturday: 1 hour, Ana; Saturday dinner: Bowl",
+    ],
+    pantry: ["8 oz beans", "1/2 can corn, opened 2027-01-16", "2 x 1 can corn"],
+    eaten: ["2027-01-16: Bowl"],
   )
 }
 

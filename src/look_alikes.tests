@@ -64,6 +64,38 @@ test "two cans from one trip are told apart by the dinners that open them" with 
   expect_result(home, CommandResult { stdout })
 }
 
+test "an open, a sealed and a frozen can with one date each read differently" with scenarios {
+  home = expanded([
+    "food corn; aisle: Cans; sold: 1 can; keeps: 2 days; keeps opened: 0 days; thaws: 0 days",
+    "food rice; keeps: forever",
+    "recipe Soup; takes: 20 min; serves: 1; 1 lb rice; uses up: corn",
+    "recipe Bowl; takes: 20 min; serves: 1; 1/2 can corn",
+    "person Ana",
+    "pantry; 1 lb rice; 1 can corn, bought 2027-01-10, opened 2027-01-10",
+    "; 1 can corn, bought 2027-01-10; 1 can corn, frozen, bought 2027-01-10",
+    week_requesting([("Monday", "Soup"), ("Wednesday", "Bowl")]),
+    "; Friday: 1 hour, Ana, 1 guest; Friday dinner: Bowl",
+  ])
+  source = "pantry, from Sun Jan 10"
+  stdout = printout(
+    [
+      (1, "Soup (20 min); for Ana; add the rest of the corn (1 can, {source}, unopened)"),
+      (3, "Bowl (20 min); for Ana; uses corn from the freezer"),
+      (5, "Bowl (20 min); for Ana and 1 guest"),
+    ],
+    shopping: "Cans\n  [ ] corn  1 can  for Fri",
+    reminders: "Sun Jan 10  Freeze corn (1 can) for Friday\n"
+      + "Wed Jan 13  Thaw corn (1 can, {source}) for Wednesday\n"
+      + "            Don't use the old corn (1 can, {source}, never frozen): "
+      + "its last day was Sun Jan 10\n"
+      + "Fri Jan 15  Thaw corn (1 can, bought Sun Jan 10) for Friday\n"
+      + "            Don't use the old corn (1/2 can, {source}, thawed for Wednesday): "
+      + "its last day was Wed Jan 13",
+    left_over: "corn  1 can    use by Sun Jan 10\ncorn  1/2 can  use by Wed Jan 13",
+  )
+  expect_result(home, CommandResult { stdout })
+}
+
 // What's in the brackets of each "add the rest" and "Don't use" line, without the date that all of
 // the pantry has. A Bowl takes half a can for each guest, and a Soup only uses the corn up.
 fn brackets(corn: Str, pantry: [Str], evenings: [(Str, Int, Str)]) -> List<Text> {

@@ -15,7 +15,7 @@ fn day_of(date: Str) -> Int? {
 // `dinners` has each dinner's day, and its lines with "; " between them.
 pub fn printout(
   dinners: [(Int, Text)],
-  trip: Str = "SUN JAN 10",
+  trip: Str? = "SUN JAN 10",
   shopping: Str = "Nothing to buy",
   reminders: Str = "Nothing to thaw",
   left_over: Str = "Nothing that spoils soon",
@@ -26,7 +26,8 @@ pub fn printout(
     menu.add("{date_of(day)}  {lines.replace("; ", "\n              ")}\n")
   }
 
-  "{menu}\nSHOPPING ON {trip}\n{shopping}\n\nREMINDERS\n{reminders}\n\nLEFT OVER\n{left_over}\n"
+  list = if trip is some(date) { "SHOPPING ON {date}\n{shopping}\n\n" } else { "" }
+  "{menu}\n{list}REMINDERS\n{reminders}\n\nLEFT OVER\n{left_over}\n"
 }
 
 // A line below a heading. `day` is that of the date at its start, or else the last date above it.

@@ -1,4 +1,7 @@
-import ./samples { household_of, plan_of }
+import server/scenarios { CommandResult }
+import ./main { expect_result }
+import ./printouts { printout }
+import ./samples { expanded, household_of, plan_of, week_requesting }
 
 fn reasons_for_tuesday(request: Str) -> List<Text> {
   household = household_of([
@@ -25,6 +28,31 @@ test "every recipe is accounted for" {
     "skipped this week: Scramble",
     "not enough usable eggs: Omelet",
   ]
+}
+
+test "the reasons are printed below the open evening" with scenarios {
+  home = expanded([
+    "food fish; aisle: Fish; sold: 1 lb; keeps: 1 day",
+    "food eggs; keeps: forever",
+    "food peanuts; keeps: forever",
+    "recipe Fish; takes: 20 min; serves: 1; 1 lb fish",
+    "recipe Chowder; takes: 1 hour; serves: 1; 1 lb fish",
+    "recipe Satay; takes: 20 min; serves: 1; 1 cup peanuts",
+    "recipe Omelet; takes: 20 min; serves: 1; 2 eggs",
+    "recipe Scramble; takes: 20 min; serves: 1; 2 eggs",
+    "person Maya; avoids: peanuts",
+    "pantry; 3 eggs",
+    week_requesting([("Tuesday", "Omelet")]),
+    "; Wednesday: 20 min, Maya; skip: Scramble",
+  ])
+  reasons = "not enough usable fish: Fish; takes over 20 min: Chowder"
+    + "; Maya can't eat the peanuts: Satay; skipped this week: Scramble"
+    + "; not enough usable eggs: Omelet"
+  expect_result(home, CommandResult {
+    exit_code: 1,
+    stdout: printout([(2, "Omelet (20 min); for Maya"), (3, "NO DINNER FITS; {reasons}")]),
+    stderr: "dinners: no dinner fits 1 evening\n",
+  })
 }
 
 test "a request is refused rather than served to someone who can't eat it" {

@@ -1,4 +1,7 @@
-import ./samples { household_of, plan_of }
+import server/scenarios { CommandResult }
+import ./main { expect_result }
+import ./printouts { printout }
+import ./samples { expanded, household_of, plan_of }
 
 // The dinner is on Monday and on Friday, and takes 1 lb of beef.
 fn reminders(beef: Str, pantry: Str = "", shopping: Str = "sunday") -> List<Text> {
@@ -62,6 +65,23 @@ test "the cook is told what to leave in the pantry for an evening that no trip c
     == ["Mon Jan 11  Keep beef (1 lb, pantry, use by Fri Jan 15, opened for Monday) for Friday"]
   expect reminders(beef, "{each("1", "2", "2 x 1")} lb beef, use by 2027-01-15")
     == ["Nothing to thaw"]
+}
+
+test "Monday's burgers leave two sealed packages for Friday's" with scenarios {
+  home = expanded([
+    "food beef; aisle: Meat; sold: 1/2 lb; keeps: 4 days",
+    "recipe Burgers; takes: 20 min; serves: 1; 1 lb beef",
+    "person Ana",
+    "pantry; 3 x 1/2 lb beef, use by 2027-01-15",
+    "week; starts: 2027-01-10; shopping: Sunday; Monday: 1 hour, Ana; Friday: 1 hour, Ana",
+  ])
+  burgers: Text = "Burgers (20 min); for Ana; uses beef from the pantry"
+  stdout = printout(
+    [(1, burgers), (5, burgers)],
+    shopping: "Meat\n  [ ] beef  1/2 lb  for Mon",
+    reminders: "Mon Jan 11  Keep beef (2 x 1/2 lb, pantry, use by Fri Jan 15, unopened) for Friday",
+  )
+  expect_result(home, CommandResult { stdout })
 }
 
 test "leftovers are saved if a later dinner counts on them" {

@@ -1,8 +1,9 @@
 import random
 import server/scenarios { CommandResult, run_command, write_file }
 import ./choices { Choices }
-import ./main { with_tool }
-import ./samples { expanded, household_of, weekdays }
+import ./main { expect_result, with_tool }
+import ./printouts { printout }
+import ./samples { expanded, household_of, week_requesting, weekdays }
 import ./scoring { Scorer }
 import ./search { chosen_dinners }
 
@@ -80,6 +81,36 @@ test "the party gets its Fried Rice in a full week too" with scenarios {
     planned = party_plan(weekdays, each("Wednesday", "Friday"))
     expect planned.exit_code == 0 and planned.stdout.count("Black Bean Bowls") == 3
   })
+}
+
+test "two roasts leave the bones for the stock that a risotto takes" with scenarios {
+  home = expanded([
+    "food chicken; aisle: Meat; sold: 1 lb; keeps: 2 days",
+    "food bones; keeps: 2 days",
+    "food stock; keeps: 1 day",
+    "food rice; keeps: forever",
+    "recipe Roast; takes: 20 min; serves: 1; 1 lb chicken; leaves: 4 oz bones",
+    "recipe Broth; takes: 20 min; serves: 1; 8 oz bones; leaves: 2 cups stock",
+    "recipe Risotto; takes: 20 min; serves: 1; 2 cups stock; 1 lb rice",
+    "recipe Pilaf; takes: 20 min; serves: 1; 1 lb rice",
+    "person Ana",
+    "pantry; 4 lb rice",
+    week_requesting([("Thursday", "Risotto")]),
+    "; Monday: 1 hour, Ana; Tuesday: 1 hour, Ana; Wednesday: 1 hour, Ana",
+  ])
+  stdout = printout(
+    [
+      (1, "Roast (20 min); for Ana"),
+      (2, "Roast (20 min); for Ana"),
+      (3, "Broth (20 min); for Ana; uses bones from Monday; uses bones from Tuesday"),
+      (4, "Risotto (20 min); for Ana; uses stock from Wednesday"),
+    ],
+    shopping: "Meat\n  [ ] chicken  2 x 1 lb  for Mon, Tue",
+    reminders: "Mon Jan 11  Save bones (4 oz) for Wednesday\n"
+      + "Tue Jan 12  Save bones (4 oz) for Wednesday\n"
+      + "Wed Jan 13  Save stock (2 cups) for Thursday",
+  )
+  expect_result(home, CommandResult { stdout })
 }
 
 // The evenings before Saturday's Party are free, and each has one guest.

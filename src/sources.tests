@@ -1,6 +1,6 @@
 import server/scenarios { CommandResult, run_command, write_file }
 import ./main { friday_week, kitchen, refusal, with_tool }
-import ./samples { beef, bowls, cilantro, expanded, pilaf, rice }
+import ./samples { beef, bowls, cilantro, expanded, pilaf, rice, with_family }
 
 test "a file from Windows reads the same" with scenarios {
   with_tool(() => {
@@ -16,6 +16,15 @@ test "a pantry isn't counted twice because its file is named twice" with scenari
     again = each("freezer", "./freezer")
     expect run_command("freezer kitchen week {again}")
       == refusal("{again}: this file is named twice")
+  })
+}
+
+test "a file that's named twice is reported by its longer path" with scenarios {
+  with_tool(() => {
+    write_file("home.txt", with_family([rice, pilaf, friday_week("1 hour, Ana")]))
+    write_file("pantry.txt", "pantry\n  1 lb rice\n")
+    expect run_command("./pantry.txt home.txt pantry.txt")
+      == refusal("./pantry.txt: this file is named twice")
   })
 }
 

@@ -11,7 +11,9 @@ import ./outline { Source }
 import ./plan { Plan }
 import ./printouts { Row, date_of, instructions_in, printout, rows_in }
 import ./report { report }
-import ./samples { bowls, cilantro, household_of, plan_of, rice, week_requesting, with_family }
+import ./samples {
+  bowls, cilantro, expanded, household_of, plan_of, rice, week_requesting, with_family,
+}
 import ./search { best_menu }
 import ./wording { source_text }
 import ./worlds { World }
@@ -158,6 +160,32 @@ test "a name after \"uses up:\" that isn't a food is a mistake" with scenarios {
     with_family([soup(uses_up: "cilanto"), cilantro, rice, week_requesting([("Monday", "Soup")])]),
     refusal(`home:5: no "food" section matches "cilanto"`),
   )
+}
+
+test "pesto goes into Monday's soup, since Maya will eat what's left of the stew" with scenarios {
+  home = expanded([
+    "allergens; nuts",
+    "food pesto; keeps: 9 days; contains: nuts",
+    "food rice; keeps: forever",
+    "recipe Soup; takes: 20 min; serves: 1; 1 lb rice; uses up: pesto",
+    "recipe Stew; takes: 20 min; serves: 3; batch: whole; keeps: 2 days; reheats: 10 min",
+    "; 1 lb rice; uses up: pesto",
+    "person Ana",
+    "guest Maya; avoids: nuts",
+    "pantry; 2 lb rice; 2 oz pesto, bought 2027-01-05",
+    week_requesting([("Monday", "Soup"), ("Tuesday", "Stew")], shopping: "none"),
+    "; Wednesday: 1 hour, Ana, Maya; Wednesday dinner: Leftover Stew",
+  ])
+  stdout = printout(
+    [
+      (1, "Soup (20 min); for Ana; add the rest of the {pesto}"),
+      (2, "Stew (20 min); for Ana"),
+      (3, "Leftover Stew (10 min); for Ana and Maya; uses Stew from Tuesday"),
+    ],
+    trip: none,
+    reminders: "Tue Jan 12  Save Stew (2 servings) for Wednesday",
+  )
+  expect_result(home, CommandResult { stdout })
 }
 
 // What the menu says to add, after each dinner's weekday.
