@@ -1,8 +1,9 @@
 import server/scenarios { CommandResult }
 import ./calendar { Day }
 import ./catalog { Keeping, Package }
-import ./lots { Balance, Lot, Purchase }
+import ./lots { Balance, Lot }
 import ./main { expect_result }
+import ./origins { Purchase }
 import ./pantry { History, Stock }
 import ./printouts { printout }
 import ./quantities { Quantity }

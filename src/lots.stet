@@ -1,18 +1,14 @@
 // A lot is some of one food with one history, such as a package, or what a dinner left. Food can
 // only be used by taking it from a lot, so the claims on Lot cover every amount in a plan.
-import ./calendar { Day, Days, days_in_week }
-import ./catalog { FoodId, Keeping, Package }
-import ./pantry { History, Stock }
+import ./calendar { Day, days_in_week }
+import ./catalog { FoodId, Keeping }
+import ./keeping_times {
+  earlier, first_day_at_hand, has_arrived, has_time_to_thaw, is_in_freezer, is_still_good,
+  is_within, last_good_day, lasts_open,
+}
+import ./origins { Count, Origin, supplied }
+import ./pantry { Stock }
 import ./quantities { Amount, PositiveAmount, parts_per_unit }
-
-pub type Origin =
-  | pantry(stock: Stock, first_day: Day)
-  | bought(Purchase)
-  | cooked(day: Day, amount: Amount)
-
-// These packages are all opened on the same evening.
-pub data Purchase { day: Day, package: Package, count: Count, is_frozen_at_home: Bool = false }
-pub type Count = Int where it >= 1
 
 // A draw is for a dinner's ingredients. An addition is the rest of `count` packages, with `amount`
 // in each, which a dinner takes so that they aren't thrown out.
@@ -54,136 +50,6 @@ spec fn is_fit_to_add(origin: Origin, keeping: Keeping, draws: [Draw], day: Int)
     and is_still_good(origin, keeping, if is_opened { draws[0].day } else { day }, day)
 }
 
-spec fn supplied(origin: Origin) -> Int {
-  match origin {
-    :pantry(stock, _) => stock.amount
-    :bought(purchase) => purchase.count * purchase.package.size
-    :cooked(_, amount) => amount
-  }
-}
-
-spec fn has_arrived(origin: Origin, day: Int) -> Bool {
-  match origin {
-    :pantry(stock, first_day) => day >= first_day
-      and day >= (stock.history.since else day)
-      and day >= (stock.history.thawed else day)
-    :bought(purchase) => day >= purchase.day
-    :cooked(cooked_on, _) => day > cooked_on
-  }
-}
-
-spec fn is_within(limit: Days?, start: Int, day: Int) -> Bool {
-  if limit is some(days) { day - start <= days } else { true }
-}
-
-// Every keeping time that applies has to hold, whichever ends first.
-spec fn is_still_good(origin: Origin, keeping: Keeping, first_use: Int, day: Int) -> Bool {
-  match origin {
-    :pantry(stock, _) => {
-      history = stock.history
-
-      // What's open was bought by then, whether or not the day of purchase was entered.
-      opened = min(history.opened else first_use, first_use)
-      had_by = min(history.since else opened, opened)
-      is_dated_well = day <= (history.use_by else day)
-      is_dated_well
-        and if history.is_frozen {
-          keeps_from_freezer(keeping, had_by, first_use, day)
-        } else if history.thawed is some(ready) {
-          keeps_from_freezer(keeping, min(had_by, ready), ready, day)
-        } else {
-          keeps_unfrozen(keeping, had_by, opened, day)
-        }
-    }
-    :bought(purchase) => if purchase.package.is_frozen or purchase.is_frozen_at_home {
-      keeps_from_freezer(keeping, purchase.day, first_use, day)
-    } else {
-      keeps_unfrozen(keeping, purchase.day, first_use, day)
-    }
-    // Homemade stock isn't sealed as a carton is.
-    :cooked(cooked_on, _) => keeps_unfrozen(keeping, cooked_on, cooked_on, day)
-  }
-}
-
-spec fn keeps_unfrozen(keeping: Keeping, since: Int, opened: Int, day: Int) -> Bool {
-  is_within(keeping.fresh, since, day) and is_within(keeping.opened, opened, day)
-}
-
-spec fn keeps_from_freezer(keeping: Keeping, since: Int, first_use: Int, day: Int) -> Bool {
-  is_within(keeping.frozen, since, day)
-    and is_within(keeping.opened, first_use, day)
-    and day - first_use <= keeping.thawed
-}
-
-spec fn lasts_open(origin: Origin, keeping: Keeping, from: Int, to: Int) -> Bool {
-  is_thawed =
-    origin.is_frozen() or (origin is :pantry(stock, _) and stock.history.thawed is not none)
-  is_within(keeping.opened, from, to)
-    and is_within(if is_thawed { keeping.thawed } else { keeping.fresh }, from, to)
-}
-
-// Food that's frozen at home has to stay in for a night, or it would just be sitting in the fridge.
-spec fn has_time_to_thaw(origin: Origin, keeping: Keeping, first_use: Int) -> Bool {
-  match origin {
-    :pantry(stock, _) => not stock.history.is_frozen
-      or (keeping.thawing is some(days) and has_arrived(origin, first_use - days))
-    :bought(purchase) => if purchase.is_frozen_at_home {
-      keeping.thawing is some(days) and first_use - days > purchase.day
-    } else {
-      not purchase.package.is_frozen
-        or (keeping.thawing is some(days) and first_use - days >= purchase.day)
-    }
-    :cooked(_, _) => true
-  }
-}
-
-pub fn Origin.amount(self) -> Amount {
-  claim result == supplied(self)
-
-  match self {
-    :pantry(stock, _) => stock.amount
-    :bought(purchase) => purchase.count * purchase.package.size
-    :cooked(_, amount) => amount
-  }
-}
-
-fn Origin.history(self) -> History {
-  match self {
-    :pantry(stock, _) => stock.history
-    :bought(purchase) => History {
-      since: purchase.day,
-      is_frozen: purchase.package.is_frozen or purchase.is_frozen_at_home,
-    }
-    :cooked(day, _) => History { since: day, opened: day, is_cooked: true }
-  }
-}
-
-pub fn Origin.is_frozen(self) -> Bool {
-  claim result == match self {
-    :pantry(stock, _) => stock.history.is_frozen
-    :bought(purchase) => purchase.package.is_frozen or purchase.is_frozen_at_home
-    :cooked(_, _) => false
-  }
-
-  @history().is_frozen
-}
-
-fn Origin.piece(self) -> PositiveAmount? {
-  if self is :pantry(stock, _) { stock.piece } else { none }
-}
-
-// The first day on which it can be cooked, or else taken out of the freezer.
-fn Origin.first_day(self) -> Day {
-  match self {
-    :pantry(stock, first_day) => {
-      History { since, thawed, .. } = stock.history
-      max(first_day, max(since else first_day, thawed else first_day))
-    }
-    :bought(purchase) => if purchase.is_frozen_at_home { purchase.day + 1 } else { purchase.day }
-    :cooked(day, _) => day + 1
-  }
-}
-
 pub fn Lot.new(origin: Origin, keeping: Keeping) -> Lot {
   Lot { origin, keeping, left: origin.amount() }
 }
@@ -221,7 +87,7 @@ pub fn Lot.last_day(self) -> Day? {
     }
   }
 
-  @last_day_if_first_used(@first_use())
+  last_good_day(@origin, @keeping, @first_use())
 }
 
 // A lot that no dinner uses is taken to stay sealed, or frozen, until that day.
@@ -242,29 +108,6 @@ pub fn Lot.first_day_in_the_way(self, days_needed: [Day]) -> Day? {
   days_needed.filter(day => day > last_day).min()
 }
 
-fn Lot.last_day_if_first_used(self, first_use: Day?) -> Day? {
-  history = @origin.history()
-  opened = earlier(history.opened, first_use)
-  start = earlier(history.since, opened)
-  (since_start, since_use) = if history.is_frozen or history.thawed is not none {
-    ready = if history.is_frozen { first_use } else { history.thawed }
-    (
-      end_of(@keeping.frozen, earlier(start, ready)),
-      earlier(end_of(@keeping.opened, ready), end_of(@keeping.thawed, ready)),
-    )
-  } else {
-    (end_of(@keeping.fresh, start), end_of(@keeping.opened, opened))
-  }
-
-  earlier(history.use_by, earlier(since_start, since_use))
-}
-
-fn end_of(limit: Days?, start: Day?) -> Day? { (try start) + (try limit) }
-
-fn earlier(one: Day?, other: Day?) -> Day? {
-  if one is some(a) and other is some(b) { min(a, b) } else { one else other }
-}
-
 pub fn Lot.is_usable(self, day: Day) -> Bool {
   // Good food is never refused, and bad food never accepted.
   spec opened = if @draws.size > 0 { @draws[0].day } else { day }
@@ -276,8 +119,8 @@ pub fn Lot.is_usable(self, day: Day) -> Bool {
 
   first_use = @first_use() else day
   wait = if @origin.is_frozen() { @keeping.thawing else return false } else { 0 }
-  @origin.first_day() + wait <= first_use <= day
-    and day <= (@last_day_if_first_used(first_use) else day)
+  first_day_at_hand(@origin) + wait <= first_use <= day
+    and day <= (last_good_day(@origin, @keeping, first_use) else day)
 }
 
 // Takes as much of `wanted` as there is, if the lot can be used that day. Returns what it took.
@@ -442,15 +285,6 @@ pub spec fn is_day_to_thaw(lot: Lot, day: Int) -> Bool {
   is_in_freezer(lot.origin, day) and every draw in lot.draws {
     ready <= draw.day <= ready + lot.keeping.thawed
       and is_within(lot.keeping.opened, ready, draw.day)
-  }
-}
-
-spec fn is_in_freezer(origin: Origin, day: Int) -> Bool {
-  match origin {
-    :pantry(stock, _) => stock.history.is_frozen and has_arrived(origin, day)
-    :bought(purchase) if purchase.is_frozen_at_home => day > purchase.day
-    :bought(purchase) => purchase.package.is_frozen and day >= purchase.day
-    :cooked(_, _) => false
   }
 }
 

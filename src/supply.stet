@@ -1,7 +1,8 @@
 // How to cover one food's needs for the week: what to use first, what to buy, and when.
 import ./calendar { Day, days_in_week }
 import ./catalog { Food, Package }
-import ./lots { Draw, Lot, Origin, Purchase }
+import ./lots { Draw, Lot }
+import ./origins { Purchase }
 import ./pantry { Stock }
 import ./quantities { Amount, parts_per_unit }
 import ./reordering { drawn_in_any_order }
