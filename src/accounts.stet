@@ -1,12 +1,12 @@
 // Where the food goes: what each dinner takes, what's left, and how that adds up.
 import unicode
+import ./balance { Balance }
 import ./calendar { Day }
 import ./catalog { FoodId }
+import ./cookbook { Recipe }
 import ./household { Household }
-import ./lots { Balance }
 import ./plan { Plan }
 import ./wording { source_text }
-import ./cookbook { Recipe }
 
 // The food that the plan leaves and that won't keep long, soonest first.
 pub fn left_to_use_text(household: Household, plan: Plan) -> Text {

@@ -1,7 +1,8 @@
 import server/scenarios { CommandResult }
+import ./balance { Balance }
 import ./calendar { Day }
 import ./catalog { Keeping, Package }
-import ./lots { Balance, Lot }
+import ./lots { Lot }
 import ./main { expect_result }
 import ./origins { Purchase }
 import ./pantry { History, Stock }

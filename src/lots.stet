@@ -1,13 +1,12 @@
 // A lot is some of one food with one history, such as a package, or what a dinner left. Food can
 // only be used by taking it from a lot, so the claims on Lot cover every amount in a plan.
 import ./calendar { Day, days_in_week }
-import ./catalog { FoodId, Keeping }
+import ./catalog { Keeping }
 import ./keeping_times {
-  earlier, first_day_at_hand, has_arrived, has_time_to_thaw, is_in_freezer, is_still_good,
-  is_within, last_good_day, lasts_open,
+  first_day_at_hand, has_arrived, has_time_to_thaw, is_in_freezer, is_still_good, is_within,
+  last_good_day, lasts_open,
 }
 import ./origins { Count, Origin, supplied }
-import ./pantry { Stock }
 import ./quantities { Amount, PositiveAmount, parts_per_unit }
 
 // A draw is for a dinner's ingredients. An addition is the rest of `count` packages, with `amount`
@@ -37,7 +36,7 @@ pub type Lot {
   // An addition empties its package. Only one of "3 cans", which a dinner is on, can stay behind.
   claim if @additions.size > 0 and @left > 0 { @origin.piece() is not none and @draws.size > 0 }
 
-spec fn total_added(additions: [Addition]) -> Int {
+pub spec fn total_added(additions: [Addition]) -> Int {
   additions.sum(addition => addition.count * addition.amount)
 }
 
@@ -235,48 +234,6 @@ fn Lot.can_be_added(self, day: Day) -> Bool {
   if is_opened { @is_usable(day) } else { Lot.new(@origin, @keeping).is_usable(day) }
 }
 
-// What's left, as next week's pantry has it. Its dates are counted from the start of that week.
-pub fn Lot.carried(self, food: FoodId) -> Stock {
-  require @left > 0
-  claim result.food == food and result.amount == @left
-
-  // It's good on just the same days as before, whichever later dinner opens or thaws it.
-  claim every first_use: Day, day: Day {
-    if has_arrived(@origin, first_use + days_in_week)
-        and (@first_use() else 0) <= first_use + days_in_week {
-      is_still_good(:pantry(result, 0), @keeping, first_use, day) == is_still_good(
-        @origin,
-        @keeping,
-        @first_use() else (first_use + days_in_week),
-        day + days_in_week,
-      )
-    }
-  }
-
-  // What was thawed doesn't go back in the freezer, and what wasn't still has to be thawed.
-  claim result.history.is_frozen == (@origin.is_frozen() and @draws.size == 0)
-
-  var history = @origin.history()
-  if not history.is_frozen {
-    if history.thawed is none { history.opened = earlier(history.opened, @first_use()) }
-  } else if @first_use() is some(day) {
-    history.is_frozen = false
-    history.thawed = day
-  }
-
-  Stock { food, amount: @left, history: history.from_next_week() }
-}
-
-// Carrying a lot over doesn't move its last day.
-pub proof fn carrying_keeps_the_last_day(lot: Lot, food: FoodId) {
-  require lot.left > 0
-  claim match (Lot.new(:pantry(lot.carried(food), 0), lot.keeping).last_day(), lot.last_day()) {
-    (some(carried), some(last)) => carried + days_in_week == last
-    (none, none) => true
-    else => false
-  }
-}
-
 // Food that comes out of the freezer on `day` is ready for each of its dinners, and has outlasted
 // neither "keeps thawed" nor "keeps opened" at any of them.
 pub spec fn is_day_to_thaw(lot: Lot, day: Int) -> Bool {
@@ -295,37 +252,4 @@ pub fn Lot.thaw_day(self) -> Day? {
 
   if not @origin.is_frozen() { return none }
   (try @first_use()) - (try @keeping.thawing)
-}
-
-// One food's totals for the week.
-pub data Balance { pantry: Int, bought: Int, cooked: Int, used: Int, left: Int }
-
-pub fn Balance.of(lots: [Lot]) -> Balance {
-  claim result.pantry + result.bought + result.cooked == result.used + result.left
-  claim result.pantry
-    == lots.sum(lot => if lot.origin is :pantry(stock, _) { stock.amount } else { 0 })
-  claim result.bought == lots.sum(lot => whole_packages(lot.origin))
-  claim result.cooked == lots.sum(lot => if lot.origin is :cooked(_, amount) { amount } else { 0 })
-  claim result.used
-    == lots.sum(lot => lot.draws.sum(draw => draw.amount) + total_added(lot.additions))
-  claim result.left == lots.sum(lot => lot.left) and result.left >= 0
-
-  var balance = Balance { pantry: 0, bought: 0, cooked: 0, used: 0, left: 0 }
-  for lot in lots {
-    match lot.origin {
-      :pantry(_, _) => balance.pantry += lot.origin.amount()
-      :bought(_) => balance.bought += lot.origin.amount()
-      :cooked(_, _) => balance.cooked += lot.origin.amount()
-    }
-
-    balance.used += lot.draws.sum(draw => draw.amount)
-    balance.used += lot.additions.sum(addition => addition.count * addition.amount)
-    balance.left += lot.left
-  }
-
-  balance
-}
-
-spec fn whole_packages(origin: Origin) -> Int {
-  if origin is :bought(purchase) { purchase.count * purchase.package.size } else { 0 }
 }

@@ -1,5 +1,5 @@
 import ./audit { Fault }
-import ./lots { Balance }
+import ./balance { Balance }
 import ./quantities { Quantity, parts_per_unit }
 import ./samples { food_id, household_of, plan_of }
 import ./supply { Shortage }

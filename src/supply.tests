@@ -1,4 +1,4 @@
-import ./lots { Balance }
+import ./balance { Balance }
 import ./samples { household_of }
 import ./worlds { DayNumber, FewDays }
 

@@ -1,8 +1,8 @@
 import random
 import server/scenarios { CommandResult }
+import ./balance { Balance }
 import ./calendar { Day }
 import ./catalog { Food }
-import ./lots { Balance }
 import ./main { expect_result }
 import ./printouts { printout }
 import ./samples { expanded, ground_beef, household_of }

@@ -1,11 +1,12 @@
 import random
 import server/scenarios { CommandResult, run_command, write_file }
+import ./balance { Balance }
 import ./carryover { Carryover }
 import ./catalog { Keeping }
 import ./diet { forbidden_foods }
 import ./dinners { menu_text }
 import ./keeping_times { from_pantry, purchase }
-import ./lots { Addition, Balance }
+import ./lots { Addition }
 import ./main { expect_next, expect_result, refusal, with_tool }
 import ./outline { Source }
 import ./plan { Plan }
