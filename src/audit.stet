@@ -8,7 +8,7 @@ import ./cookbook { FoodAmount, HeadCount, Recipe, RecipeId, total_left, total_n
 import ./diet { can_eat, is_safe_for }
 import ./household { Household }
 import ./lots { Lot }
-import ./pantry { Stock }
+import ./stock { Stock }
 import ./week { Evening, Week }
 
 pub type Fault =

@@ -5,10 +5,11 @@ import ./lots { Addition, Lot }
 import ./main { expect_next, expect_result, refusal }
 import ./next_week { carried }
 import ./outline { Mistake }
-import ./pantry { History, Stock, sizes_read, stock_read }
+import ./pantry { sizes_read, stock_read }
 import ./printouts { printout }
 import ./quantities { parts_per_unit }
 import ./samples { expanded, household_of, week_requesting }
+import ./stock { History, Stock }
 import ./supply { Flow, supply }
 import ./using_up { corn_added, used_up_on }
 import ./worlds { DayNumber, Few, FewDays, UseBy }

@@ -1,10 +1,11 @@
 // What becomes of the food that's left at the end of the week.
 import ./calendar { Day, days_in_week }
+import ./cans { max_packages_per_line }
 import ./catalog { FoodId }
 import ./keeping_times { earlier, has_arrived, is_still_good }
 import ./lots { Lot, has_spoiled }
-import ./pantry { Stock, max_packages_per_line }
 import ./quantities { Amount }
+import ./stock { Stock }
 
 // The packages' dates are counted from the start of next week.
 pub data Carryover { packages: List<Stock> = [], thrown_out: Amount = 0 }
@@ -40,7 +41,7 @@ fn packages_in(lot: Lot, food: FoodId) -> List<Stock> {
 
   together = carried_stock(lot, food)
   :pantry(entered, _) = lot.origin else return [together]
-  if entered.piece is none or lot.draws.is_empty() { return [together] }
+  if entered.can_size is none or lot.draws.is_empty() { return [together] }
   remainders = lot.remainders()
   if remainders.sum(part => part.count) > max_packages_per_line { return [together] }
 

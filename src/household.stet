@@ -3,7 +3,8 @@ import ./catalog { Catalog, Food, FoodId }
 import ./cookbook { Cookbook, Recipe, RecipeId }
 import ./eaten { Dinner, read_eaten }
 import ./outline { Mistake, Source, sections }
-import ./pantry { Stock, read_pantry }
+import ./pantry { read_pantry }
+import ./stock { Stock }
 import ./week { Person, Week, read_people }
 
 pub data Household {

@@ -3,7 +3,7 @@
 import ./calendar { Day, Days }
 import ./catalog { Keeping }
 import ./origins { Origin }
-import ./pantry { History }
+import ./stock { History }
 
 pub spec fn has_arrived(origin: Origin, day: Int) -> Bool {
   match origin {

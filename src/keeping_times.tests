@@ -5,10 +5,10 @@ import ./catalog { Keeping, Package }
 import ./lots { Lot }
 import ./main { expect_result }
 import ./origins { Purchase }
-import ./pantry { History, Stock }
 import ./printouts { printout }
 import ./quantities { Quantity }
 import ./samples { expanded, household_of }
+import ./stock { History, Stock }
 import ./worlds { DayNumber, FewDays }
 
 pub fn purchase(day: Day, is_frozen: Bool = false) -> Purchase {

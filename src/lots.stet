@@ -34,7 +34,7 @@ pub type Lot {
   }
   claim every addition in @additions { is_fit_to_add(@origin, @keeping, @draws, addition.day) }
   // An addition empties its package. Only one of "3 cans", which a dinner is on, can stay behind.
-  claim if @additions.size > 0 and @left > 0 { @origin.piece() is not none and @draws.size > 0 }
+  claim if @additions.size > 0 and @left > 0 { @origin.can_size() is not none and @draws.size > 0 }
 
 pub spec fn total_added(additions: [Addition]) -> Int {
   additions.sum(addition => addition.count * addition.amount)
@@ -163,7 +163,7 @@ pub fn Lot.remainders(self) -> List<Remainder> {
   claim result.sum(part => part.count * part.amount) == @left
 
   together = Remainder { count: 1, amount: @left, last_use: @draws.map(draw => draw.day).max() }
-  size = @origin.piece() else return [together]
+  size = @origin.can_size() else return [together]
   others = max(@left - rounding, 0) / size
   rest = @left - others * size
   last_use = if rest >= size - rounding { none } else { together.last_use }
@@ -178,7 +178,7 @@ pub fn Lot.remainders(self) -> List<Remainder> {
 // The first dinner that takes from the package that ends the week with `rest` in it. Of "3 cans",
 // that's the dinner that began on this can, and a full can has none.
 pub fn Lot.first_use_of(self, rest: Amount) -> Day? {
-  size = @origin.piece() else return @first_use()
+  size = @origin.can_size() else return @first_use()
   var taken = size - rest, first_use: Day? = none
   for draw in reverse @draws {
     if taken <= rounding { break }
@@ -199,7 +199,7 @@ pub fn Lot.use_up(edit self, days: [Day]) {
 
   // A package is finished on the last of the days that it's fit for and that no dinner needs it
   // after.
-  claim if @origin.piece() is none and not (old self).is_finished() {
+  claim if @origin.can_size() is none and not (old self).is_finished() {
     if has_spoiled(old self, days_in_week) and any day in days { is_spare_on(old self, day) } {
       @left == 0
         and @additions.size == 1

@@ -1,15 +1,17 @@
 // The file that `--next` prints: the pantry and the recent dinners, once the plan has been
 // followed.
 import ./calendar { Calendar, days_in_week }
+import ./cans { max_packages_per_line }
 import ./carryover { Carryover }
 import ./catalog { Catalog, FoodId, Keeping }
 import ./eaten { Dinner, days_remembered }
 import ./household { Household }
 import ./lots { Lot }
 import ./outline { Source, sections }
-import ./pantry { History, Stock, max_packages_per_line, read_pantry }
+import ./pantry { read_pantry }
 import ./plan { Plan }
 import ./quantities { Amount, parts_per_unit }
+import ./stock { History, Stock }
 
 // A week of dinners can leave this many parts of rounding in a package, and a simple fraction is
 // written without them. All of a food's lines together are off by under a millionth of a unit.

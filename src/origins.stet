@@ -1,8 +1,8 @@
 // Where a lot of food comes from: the pantry, the store or one of the week's dinners.
 import ./calendar { Day }
 import ./catalog { Package }
-import ./pantry { History, Stock }
 import ./quantities { Amount, PositiveAmount }
+import ./stock { History, Stock }
 
 pub type Origin =
   | pantry(stock: Stock, first_day: Day)
@@ -53,6 +53,6 @@ pub fn Origin.is_frozen(self) -> Bool {
   @history().is_frozen
 }
 
-pub fn Origin.piece(self) -> PositiveAmount? {
-  if self is :pantry(stock, _) { stock.piece } else { none }
+pub fn Origin.can_size(self) -> PositiveAmount? {
+  if self is :pantry(stock, _) { stock.can_size } else { none }
 }

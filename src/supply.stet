@@ -3,9 +3,9 @@ import ./calendar { Day, days_in_week }
 import ./catalog { Food, Package }
 import ./lots { Draw, Lot }
 import ./origins { Purchase }
-import ./pantry { Stock }
 import ./quantities { Amount, parts_per_unit }
 import ./reordering { drawn_in_any_order }
+import ./stock { Stock }
 import ./thawing { is_no_worse, with_least_spoiled }
 import ./week { Week }
 

@@ -1,7 +1,7 @@
 // How the printed plan tells one lot of a food from another.
 import ./calendar { Calendar, Day }
 import ./lots { Lot }
-import ./pantry { History }
+import ./stock { History }
 
 pub fn source_text(calendar: Calendar, lot: Lot) -> Text {
   match lot.origin {
