@@ -80,7 +80,7 @@ pub spec fn has_time_to_thaw(origin: Origin, keeping: Keeping, first_use: Int) -
   }
 }
 
-pub spec fn is_in_freezer(origin: Origin, day: Int) -> Bool {
+pub spec fn can_leave_freezer(origin: Origin, day: Int) -> Bool {
   match origin {
     :pantry(stock, _) => stock.history.is_frozen and has_arrived(origin, day)
     :bought(purchase) if purchase.is_frozen_at_home => day > purchase.day

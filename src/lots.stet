@@ -3,7 +3,7 @@
 import ./calendar { Day, days_in_week }
 import ./catalog { Keeping }
 import ./keeping_times {
-  first_day_at_hand, has_arrived, has_time_to_thaw, is_in_freezer, is_still_good, is_within,
+  can_leave_freezer, first_day_at_hand, has_arrived, has_time_to_thaw, is_still_good, is_within,
   last_good_day, lasts_open,
 }
 import ./origins { Count, Origin, supplied }
@@ -239,7 +239,7 @@ fn Lot.can_be_added(self, day: Day) -> Bool {
 pub spec fn is_day_to_thaw(lot: Lot, day: Int) -> Bool {
   thawing = lot.keeping.thawing else return false
   ready = day + thawing
-  is_in_freezer(lot.origin, day) and every draw in lot.draws {
+  can_leave_freezer(lot.origin, day) and every draw in lot.draws {
     ready <= draw.day <= ready + lot.keeping.thawed
       and is_within(lot.keeping.opened, ready, draw.day)
   }

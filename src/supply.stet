@@ -22,7 +22,7 @@ type Habit = least_surplus | always(Package)
 
 // `stock` is this food's part of the pantry.
 pub fn supply(food: Food, stock: [Stock], week: Week, flow: Flow) -> List<Lot> {
-  // Choosing what to thaw never leaves a dinner short, or buys or throws out more.
+  // Choosing what to thaw never leaves a dinner short, or buys or loses more.
   claim if usual_supply(food, stock, week, flow) returns baseline {
     succeeds and is_no_worse(result, baseline.lots)
   }
@@ -140,7 +140,7 @@ fn draw_spare(edit lot: Lot, day: Day, wanted: Amount) -> Amount {
 // What spoils first is used first, and then what's open. The freezer comes last, and its lots tie,
 // so that sorting keeps the order that was chosen for thawing them.
 pub fn urgency(lot: Lot) -> (Bool, Day, Bool, Int) {
-  if is_in_freezer(lot) { return (true, 0, true, 0) }
+  if is_still_frozen(lot) { return (true, 0, true, 0) }
   (false, lot.last_day() else Int.max_value(), lot.draws.is_empty(), lot.left)
 }
 
@@ -160,10 +160,10 @@ pub fn kept_back(lots: [Lot], day: Day) -> List<Lot> {
 }
 
 fn is_at_hand(lot: Lot, day: Day) -> Bool {
-  lot.origin is not :bought(_) and lot.is_usable(day) and not is_in_freezer(lot)
+  lot.origin is not :bought(_) and lot.is_usable(day) and not is_still_frozen(lot)
 }
 
-fn is_in_freezer(lot: Lot) -> Bool { lot.draws.is_empty() and lot.origin.is_frozen() }
+fn is_still_frozen(lot: Lot) -> Bool { lot.draws.is_empty() and lot.origin.is_frozen() }
 
 // Returns nothing if the store can't supply the food for that day.
 fn purchases(habit: Habit, food: Food, trips: [Day], day: Day, short: Amount) -> List<Purchase> {

@@ -10,20 +10,19 @@ const max_packages = 5
 // Converting units can make equal amounts differ by this much, which mustn't decide anything.
 const rounding = parts_per_unit / 1_000_000
 
-// `spoiled` is what's thawed and not eaten, or expires in the freezer. `thrown_out` adds the fresh
-// food that expires.
-data Losses { bought: Int = 0, spoiled: Int = 0, thrown_out: Int = 0 }
+// `spoiled` is what's thawed and not eaten this week, even if it's carried over, and what expires
+// in the freezer. `lost` adds the fresh food that expires.
+data Losses { bought: Int = 0, spoiled: Int = 0, lost: Int = 0 }
 
 fn Losses.of(lots: [Lot]) -> Losses {
-  claim result.bought == total_bought(lots) and result.thrown_out == total_thrown_out(lots)
+  claim result.bought == total_bought(lots) and result.lost == total_lost(lots)
 
   var losses = Losses {}
   for lot in lots {
     if lot.origin is :bought(_) { losses.bought += lot.origin.amount() }
     is_frozen = lot.origin.is_frozen()
-    expires = lot.last_day() is some(day) and day < days_in_week
-    if expires or (is_frozen and not lot.draws.is_empty()) {
-      losses.thrown_out += lot.left
+    if lot.spoils_this_week() or (is_frozen and not lot.draws.is_empty()) {
+      losses.lost += lot.left
       if is_frozen { losses.spoiled += lot.left }
     }
   }
@@ -32,7 +31,7 @@ fn Losses.of(lots: [Lot]) -> Losses {
 }
 
 fn Losses.are_within(self, limit: Losses) -> Bool {
-  @bought - limit.bought <= rounding and @thrown_out - limit.thrown_out <= rounding
+  @bought - limit.bought <= rounding and @lost - limit.lost <= rounding
 }
 
 spec fn total_bought(lots: [Lot]) -> Int {
@@ -44,7 +43,7 @@ spec fn total_bought(lots: [Lot]) -> Int {
 }
 
 // What's left of the lots that were thawed, or that are no good on the day after the week.
-spec fn total_thrown_out(lots: [Lot]) -> Int {
+spec fn total_lost(lots: [Lot]) -> Int {
   lots.sum(lot => {
     is_thawed = lot.origin.is_frozen() and lot.draws.size > 0
     if is_thawed or has_spoiled(lot, days_in_week) { lot.left } else { 0 }
@@ -53,7 +52,7 @@ spec fn total_thrown_out(lots: [Lot]) -> Int {
 
 pub spec fn is_no_worse(lots: [Lot], usual: [Lot]) -> Bool {
   (total_bought(lots) - total_bought(usual)) * 1_000_000 < parts_per_unit
-    and (total_thrown_out(lots) - total_thrown_out(usual)) * 1_000_000 < parts_per_unit
+    and (total_lost(lots) - total_lost(usual)) * 1_000_000 < parts_per_unit
 }
 
 // `usual` is the supply that takes `at_home` in its own order. `supplies` gives those for another

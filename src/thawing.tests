@@ -118,7 +118,7 @@ fn Course.spoiled(self) -> Int {
     + @frozen.sum(pack => if pack.use_by < 7 { Int(pack.ounces) } else { 0 })
 }
 
-fn Course.thrown_out(self) -> Int {
+fn Course.lost(self) -> Int {
   @spoiled()
     + @fridge.sum(pack => if not pack.is_thawed and pack.last < 7 { pack.ounces } else { 0 })
 }
@@ -211,7 +211,7 @@ fn Freezer.check(self, unit: Str) -> Bool {
   // If the usual order runs short, the plan to beat is the nearest one that doesn't.
   usual = fed[0]
   best = fed
-      .filter(course => course.bought <= usual.bought and course.thrown_out() <= usual.thrown_out())
+      .filter(course => course.bought <= usual.bought and course.lost() <= usual.lost())
       .min_by(course => course.spoiled())
     else panic("the usual course is no worse than itself")
   expect (thawed, bought) == (best.thawed.sorted(), best.bought)
