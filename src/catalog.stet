@@ -3,7 +3,9 @@ import unicode
 import ./calendar { Days, read_days }
 import ./names
 import ./outline { Line, Section }
-import ./quantities { Invalid, Measures, PositiveAmount, Purpose, Quantity, leading_number }
+import ./quantities {
+  Invalid, Measures, PositiveAmount, Purpose, Quantity, leading_number, max_amount,
+}
 
 pub type FoodId = index of Catalog.foods
 pub type Catalog { pub foods: List<Food> = [], by_name: Map<Text, FoodId> = Map() }
@@ -35,6 +37,17 @@ pub data Keeping {
 
 // An amount of one food, and how it was written.
 pub data Portion { food: FoodId, amount: PositiveAmount, written: Quantity }
+
+// Adds up a recipe's or the pantry's lines, since the limit on an amount is for each food's total.
+pub data FoodTotals { amounts: Map<FoodId, Int> = Map() }
+
+pub fn FoodTotals.add(edit self, food: FoodId, amount: PositiveAmount, line: Line) {
+  edit total = @amounts.get_or_insert(food, 0)
+  total += amount
+  if total > max_amount {
+    fail line.mistake("that makes over a million units of this food")
+  }
+}
 
 pub fn Catalog.new(sections: [Section]) -> Catalog {
   // Each food contains all that its section says it does.

@@ -1,6 +1,6 @@
 // Recipes, and how much of each food they take and leave for a number of people.
 import ./calendar { Minutes, read_minutes }
-import ./catalog { Catalog, Food, FoodId, Keeping, Portion, optional_days }
+import ./catalog { Catalog, Food, FoodId, FoodTotals, Keeping, Portion, optional_days }
 import ./names
 import ./outline { Line, Section }
 import ./quantities { Amount, Invalid, Purpose, Quantity, max_amount, parts_per_unit }
@@ -217,15 +217,10 @@ pub fn read_head_count(text: Str) -> HeadCount {
 fn read_portions(lines: [Line], purpose: Purpose, edit catalog: Catalog) -> List<Portion> {
   claim if succeeds { result.size == lines.size }
 
-  var portions = List<Portion>(), totals = Map<FoodId, Int>()
+  var portions = List<Portion>(), totals = FoodTotals {}
   for line in lines {
     portion = line.read(text => catalog.portion(text, purpose))
-    edit total = totals.get_or_insert(portion.food, 0)
-    total += portion.amount
-    if total > max_amount {
-      fail line.mistake("that makes over a million units of this food")
-    }
-
+    totals.add(portion.food, portion.amount, line)
     portions.push(portion)
   }
 

@@ -7,7 +7,7 @@ import ./keeping_times {
   last_good_day, lasts_open,
 }
 import ./origins { Count, Origin, supplied }
-import ./quantities { Amount, PositiveAmount, parts_per_unit }
+import ./quantities { Amount, PositiveAmount, negligible, parts_per_unit }
 
 // A draw is for a dinner's ingredients. An addition is the rest of `count` packages, with `amount`
 // in each, which a dinner takes so that they aren't thrown out.
@@ -69,7 +69,7 @@ pub fn Lot.is_finished(self) -> Bool {
     @left * 1_000_000 < parts_per_unit and (@left == 0 or @draws.size > 0)
   }
 
-  @left <= min(parts_per_unit / 1_000_000, @origin.amount() / 1000)
+  @left <= min(negligible, @origin.amount() / 1000)
 }
 
 // The last day on which what's left may be eaten, or none if it keeps forever.
@@ -154,9 +154,6 @@ pub fn Lot.as_of(self, day: Day) -> Lot {
 // `count` packages with `amount` left in each, and the last day on which a dinner takes from them.
 pub data Remainder { count: Count, amount: PositiveAmount, last_use: Day? }
 
-// Converting units can make a full package differ from its size by this much.
-const rounding = parts_per_unit / 1_000_000
-
 // Where "3 cans" are one lot, dinners have opened only the can that they were on. It comes last.
 pub fn Lot.remainders(self) -> List<Remainder> {
   require @left > 0
@@ -164,9 +161,9 @@ pub fn Lot.remainders(self) -> List<Remainder> {
 
   together = Remainder { count: 1, amount: @left, last_use: @draws.map(draw => draw.day).max() }
   size = @origin.can_size() else return [together]
-  others = max(@left - rounding, 0) / size
+  others = max(@left - negligible, 0) / size
   rest = @left - others * size
-  last_use = if rest >= size - rounding { none } else { together.last_use }
+  last_use = if rest >= size - negligible { none } else { together.last_use }
   last = Remainder { count: 1, amount: rest, last_use }
   if others == 0 {
     [last]
@@ -181,7 +178,7 @@ pub fn Lot.first_use_of(self, rest: Amount) -> Day? {
   size = @origin.can_size() else return @first_use()
   var taken = size - rest, first_use: Day? = none
   for draw in reverse @draws {
-    if taken <= rounding { break }
+    if taken <= negligible { break }
     taken -= draw.amount
     first_use = draw.day
   }

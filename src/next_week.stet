@@ -10,13 +10,13 @@ import ./lots { Lot }
 import ./outline { Source, sections }
 import ./pantry { read_pantry }
 import ./plan { Plan }
-import ./quantities { Amount, parts_per_unit }
+import ./quantities { Amount, negligible }
 import ./stock { History, Stock }
 
 // A week of dinners can leave this many parts of rounding in a package, and a simple fraction is
 // written without them. All of a food's lines together are off by under a millionth of a unit.
 const slack_per_package = 16
-const slack_per_food = parts_per_unit / 2_000_000
+const slack_per_food = negligible / 2
 
 // No pantry would accept what's left of this food.
 pub data CannotCarry { food: Text }

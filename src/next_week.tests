@@ -2,7 +2,7 @@ import random
 import server/scenarios { run_command, write_file }
 import ./main { expect_next, friday_week, refusal, with_tool }
 import ./outline { Source }
-import ./quantities { Quantity }
+import ./quantities { Quantity, parts_per_unit }
 import ./samples { chili, cilantro, expanded, ground_beef, pilaf, rice }
 import ./search { best_menu }
 import ./worlds { World }

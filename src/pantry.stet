@@ -1,11 +1,11 @@
 // What's already in the cupboard, the refrigerator and the freezer.
 import ./calendar { Calendar, read_date }
 import ./cans { Entry, PackageCount }
-import ./catalog { Catalog, Food, FoodId, Portion }
+import ./catalog { Catalog, Food, FoodTotals, Portion }
 import ./cookbook { Cookbook }
 import ./names
 import ./outline { Line, Section }
-import ./quantities { Invalid, max_amount }
+import ./quantities { Invalid }
 import ./servings { read_servings }
 import ./stock { History, Stock }
 
@@ -31,18 +31,13 @@ pub fn read_pantry(
     every stock in result { is_dated_enough(stock, catalog.foods) }
   }
 
-  var pantry = List<Stock>(), totals = Map<FoodId, Int>()
+  var pantry = List<Stock>(), totals = FoodTotals {}
   for section in sections {
     if section.kind is not :pantry { continue }
     section.allow_only([], has_entries: true)
     for line in section.entries {
       for stock in read_stock(line, calendar, cookbook, edit catalog) {
-        edit total = totals.get_or_insert(stock.food, 0)
-        total += stock.amount
-        if total > max_amount {
-          fail line.mistake("that makes over a million units of this food")
-        }
-
+        totals.add(stock.food, stock.amount, line)
         pantry.push(stock)
       }
     }

@@ -9,6 +9,10 @@ pub data Invalid { message: Text }
 // 2^7 * 3^3 * 5^3 * 7 * 11 * 13 parts, which makes the usual kitchen fractions whole numbers.
 pub const parts_per_unit = 432_432_000
 
+// A millionth of a unit. Converting units can make equal amounts differ by this much, which mustn't
+// decide anything. The claims spell the millionth out, so that they also check this constant.
+pub const negligible = parts_per_unit / 1_000_000
+
 // A million units for a thousand people on seven evenings still fits in an Int.
 pub const max_amount = 1_000_000 * parts_per_unit
 

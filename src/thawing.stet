@@ -2,13 +2,10 @@
 // only as needed, so trying every order tries every choice.
 import ./calendar { days_in_week }
 import ./lots { Lot, has_spoiled }
-import ./quantities { parts_per_unit }
+import ./quantities { negligible, parts_per_unit }
 
 // Five packages have 120 orders. With more, the usual one is kept.
 const max_packages = 5
-
-// Converting units can make equal amounts differ by this much, which mustn't decide anything.
-const rounding = parts_per_unit / 1_000_000
 
 // `spoiled` is what's thawed and not eaten this week, even if it's carried over, and what expires
 // in the freezer. `lost` adds the fresh food that expires.
@@ -31,7 +28,7 @@ fn Losses.of(lots: [Lot]) -> Losses {
 }
 
 fn Losses.are_within(self, limit: Losses) -> Bool {
-  @bought - limit.bought <= rounding and @lost - limit.lost <= rounding
+  @bought - limit.bought <= negligible and @lost - limit.lost <= negligible
 }
 
 spec fn total_bought(lots: [Lot]) -> Int {
@@ -70,12 +67,12 @@ pub fn with_least_spoiled(
   limit = Losses.of(usual)
   var best = usual, least = limit.spoiled
   for order in orders_of(frozen)[1..] {
-    if least <= rounding { break }
+    if least <= negligible { break }
     reordered = at_home.filter(lot => not can_be_thawed(lot)) + order.map(at => frozen[at])
     found = supplies(reordered)
     lots = found.first_where(each => Losses.of(each).are_within(limit)) else continue
     spoiled = Losses.of(lots).spoiled
-    if least - spoiled > rounding {
+    if least - spoiled > negligible {
       best = lots
       least = spoiled
     }
