@@ -5,9 +5,12 @@
 // - Otherwise the line is a stack, which is one Stock with a `can_size`. A stack is planned as one
 //   lot, so it can have any number of cans, and until a dinner takes from it, `--next` writes it
 //   back as "3 cans".
+// The cook sees separate cans either way, so the second half of this file takes a stack apart.
 import ./calendar { Day }
 import ./catalog { Food, Keeping, Portion }
-import ./quantities { Invalid, PositiveAmount, max_amount }
+import ./lots { Draw, Lot }
+import ./origins { Count, Origin }
+import ./quantities { Invalid, PositiveAmount, max_amount, negligible }
 import ./stock { History, Stock }
 
 // Each package is followed separately, so a slip such as "99999999 x" has to be refused.
@@ -87,4 +90,73 @@ fn Entry.separate_sizes(self, can_size: PositiveAmount?) -> List<PositiveAmount>
   last = ((number - F64(pieces - 1)) * F64(size)).ceil().to_int(1, max_amount)
     else panic("it's at most a whole package")
   List.filled(count - @copies, size) + List.filled(@copies, last)
+}
+
+pub spec fn is_stack(origin: Origin) -> Bool {
+  origin is :pantry(stock, _) and stock.can_size is not none
+}
+
+// `count` packages with `amount` left in each, and the first and last dinners that take from them.
+pub data Remainder {
+  count: Count,
+  amount: PositiveAmount,
+  first_use: Day? = none,
+  last_use: Day? = none,
+}
+
+// What's left of a lot, package by package. Dinners go through a stack one can at a time, so only
+// the can that they were on can be open. It comes last.
+pub fn remainders(lot: Lot) -> List<Remainder> {
+  require lot.left > 0
+  claim result.sum(part => part.count * part.amount) == lot.left
+
+  last_use = lot.draws.map(draw => draw.day).max()
+  :pantry(Stock { can_size: some(size), .. }, _) = lot.origin
+    else return [Remainder { count: 1, amount: lot.left, first_use: lot.first_use(), last_use }]
+
+  full_cans = max(lot.left - negligible, 0) / size
+  var last = Remainder { count: 1, amount: lot.left - full_cans * size }
+  taken = size - last.amount
+  if taken > negligible {
+    last.first_use = first_to_take(taken, lot.draws)
+    last.last_use = last_use
+  }
+
+  if full_cans == 0 { [last] } else { [Remainder { count: full_cans, amount: size }, last] }
+}
+
+// The first of the dinners that took the last `amount` to be drawn.
+fn first_to_take(amount: Int, draws: [Draw]) -> Day? {
+  var rest = amount
+  for draw in reverse draws {
+    rest -= draw.amount
+    if rest <= negligible { return draw.day }
+  }
+
+  draws.first()?.day
+}
+
+// A lot's packages for next week's pantry, where `together` is all that's left of it as one. Once
+// dinners have taken from a stack, its cans are listed apart, so that only one says "opened".
+pub fn unstacked(lot: Lot, together: Stock) -> List<Stock> {
+  require together.amount == lot.left
+  claim result.sum(stock => stock.amount) == lot.left
+  claim every stock in result { stock.food == together.food }
+
+  :pantry(entered, _) = lot.origin else return [together]
+  if entered.can_size is none or lot.draws.is_empty() { return [together] }
+  parts = remainders(lot)
+  if parts.sum(part => part.count) > max_packages_per_line { return [together] }
+
+  untouched = entered.history.from_next_week()
+  var packages = List<Stock>()
+  for at, part in parts {
+    invariant packages.sum(stock => stock.amount)
+      == parts[..at].sum(done => done.count * done.amount)
+
+    history = if part.last_use is none { untouched } else { together.history }
+    packages.grow_by(part.count, Stock { food: together.food, amount: part.amount, history })
+  }
+
+  packages
 }

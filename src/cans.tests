@@ -301,7 +301,7 @@ test "what's left of a lot is told apart by its packages" {
   )
   var lot = corn(amount)
   _ = lot.draw(3, halves_taken * half_can)
-  expect lot.remainders().map(part => (Int(part.count), part.amount / half_can, part.last_use))
+  expect remainders(lot).map(part => (Int(part.count), part.amount / half_can, part.last_use))
     == expected
 }
 
@@ -310,7 +310,7 @@ test "the cans that a later dinner doesn't open can be used up before it" {
   _ = lot.draw(3, half_can)
   expect used_up_on(lot, [1, 4]) == [4, 4]
   lot.use_up([1])
-  expect lot.additions == [Addition { day: 1, count: 2, amount: 2 * half_can }]
+  expect lot.additions == [Addition { day: 1, count: 2, amount: 2 * half_can, first_use: none }]
   expect lot.left == half_can
 }
 

@@ -1,6 +1,6 @@
 // What becomes of the food that's left at the end of the week.
 import ./calendar { Day, days_in_week }
-import ./cans { max_packages_per_line }
+import ./cans { unstacked }
 import ./catalog { FoodId }
 import ./keeping_times { earlier, has_arrived, is_still_good }
 import ./lots { Lot, has_spoiled }
@@ -26,36 +26,11 @@ pub fn Carryover.of(food: FoodId, lots: [Lot]) -> Carryover {
     if lot.spoils_this_week() {
       carryover.thrown_out += lot.left
     } else {
-      carryover.packages.append(packages_in(lot, food))
+      carryover.packages.append(unstacked(lot, carried_stock(lot, food)))
     }
   }
 
   carryover
-}
-
-// Where "3 cans" were one lot, only the can that dinners were on gains an "opened" date.
-fn packages_in(lot: Lot, food: FoodId) -> List<Stock> {
-  require lot.left > 0
-  claim result.sum(stock => stock.amount) == lot.left
-  claim every stock in result { stock.food == food }
-
-  together = carried_stock(lot, food)
-  :pantry(entered, _) = lot.origin else return [together]
-  if entered.can_size is none or lot.draws.is_empty() { return [together] }
-  remainders = lot.remainders()
-  if remainders.sum(part => part.count) > max_packages_per_line { return [together] }
-
-  untouched = entered.history.from_next_week()
-  var packages = List<Stock>()
-  for at, part in remainders {
-    invariant packages.sum(stock => stock.amount)
-      == remainders[..at].sum(done => done.count * done.amount)
-
-    history = if part.last_use is none { untouched } else { together.history }
-    packages.grow_by(part.count, Stock { food, amount: part.amount, history })
-  }
-
-  packages
 }
 
 spec fn left_in(lot: Lot) -> Int {

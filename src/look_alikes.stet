@@ -1,6 +1,7 @@
 // A spoiled package can have the same source as a good one that the cook is told to add or thaw.
 // Their lines then get a mark, which says what has happened to each.
 import ./calendar { Calendar }
+import ./cans { remainders }
 import ./lots { Addition, Lot, days_used }
 import ./wording { Condition, source_text }
 
@@ -51,10 +52,10 @@ fn LookAlikes.mark(self, own: Condition, others: [Condition]) -> Text {
 
 // Where "3 cans" are one warning, it goes by the can that dinners were on.
 fn condition_of_rest(lot: Lot) -> Condition {
-  last = lot.remainders().last() else panic("something is left")
-  Condition.of(lot, lot.first_use_of(last.amount))
+  last = remainders(lot).last() else panic("something is left")
+  Condition.of(lot, last.first_use)
 }
 
 fn condition_of_added(lot: Lot, addition: Addition) -> Condition {
-  Condition.of(lot, lot.first_use_of(addition.amount))
+  Condition.of(lot, addition.first_use)
 }

@@ -1,6 +1,7 @@
 // A lot is some of one food with one history, such as a package, or what a dinner left. Food can
 // only be used by taking it from a lot, so the claims on Lot cover every amount in a plan.
 import ./calendar { Day, days_in_week }
+import ./cans { is_stack, remainders }
 import ./catalog { Keeping }
 import ./keeping_times {
   can_leave_freezer, first_day_at_hand, has_arrived, has_time_to_thaw, is_still_good, is_within,
@@ -10,9 +11,10 @@ import ./origins { Count, Origin, supplied }
 import ./quantities { Amount, PositiveAmount, negligible, parts_per_unit }
 
 // A draw is for a dinner's ingredients. An addition is the rest of `count` packages, with `amount`
-// in each, which a dinner takes so that they aren't thrown out.
+// in each, which a dinner takes so that they aren't thrown out. Its `first_use` is the first dinner
+// that drew from those packages.
 pub data Draw { day: Day, amount: Amount }
-pub data Addition { day: Day, count: Count, amount: PositiveAmount }
+pub data Addition { day: Day, count: Count, amount: PositiveAmount, first_use: Day? }
 
 pub type Lot {
   pub readonly origin: Origin,
@@ -33,8 +35,8 @@ pub type Lot {
     every other in @draws { lasts_open(@origin, @keeping, one.day, other.day) }
   }
   claim every addition in @additions { is_fit_to_add(@origin, @keeping, @draws, addition.day) }
-  // An addition empties its package. Only one of "3 cans", which a dinner is on, can stay behind.
-  claim if @additions.size > 0 and @left > 0 { @origin.can_size() is not none and @draws.size > 0 }
+  // An addition empties its package. Only the can of a stack that a dinner is on can stay behind.
+  claim if @additions.size > 0 and @left > 0 { is_stack(@origin) and @draws.size > 0 }
 
 pub spec fn total_added(additions: [Addition]) -> Int {
   additions.sum(addition => addition.count * addition.amount)
@@ -151,41 +153,6 @@ pub fn Lot.as_of(self, day: Day) -> Lot {
   lot
 }
 
-// `count` packages with `amount` left in each, and the last day on which a dinner takes from them.
-pub data Remainder { count: Count, amount: PositiveAmount, last_use: Day? }
-
-// Where "3 cans" are one lot, dinners have opened only the can that they were on. It comes last.
-pub fn Lot.remainders(self) -> List<Remainder> {
-  require @left > 0
-  claim result.sum(part => part.count * part.amount) == @left
-
-  together = Remainder { count: 1, amount: @left, last_use: @draws.map(draw => draw.day).max() }
-  size = @origin.can_size() else return [together]
-  others = max(@left - negligible, 0) / size
-  rest = @left - others * size
-  last_use = if rest >= size - negligible { none } else { together.last_use }
-  last = Remainder { count: 1, amount: rest, last_use }
-  if others == 0 {
-    [last]
-  } else {
-    [Remainder { count: others, amount: size, last_use: none }, last]
-  }
-}
-
-// The first dinner that takes from the package that ends the week with `rest` in it. Of "3 cans",
-// that's the dinner that began on this can, and a full can has none.
-pub fn Lot.first_use_of(self, rest: Amount) -> Day? {
-  size = @origin.can_size() else return @first_use()
-  var taken = size - rest, first_use: Day? = none
-  for draw in reverse @draws {
-    if taken <= negligible { break }
-    taken -= draw.amount
-    first_use = draw.day
-  }
-
-  first_use
-}
-
 // Adds each package that would be thrown out to the last of those days' dinners that can take it.
 pub fn Lot.use_up(edit self, days: [Day]) {
   // The same food is bought, and each dinner still has its ingredients.
@@ -196,7 +163,7 @@ pub fn Lot.use_up(edit self, days: [Day]) {
 
   // A package is finished on the last of the days that it's fit for and that no dinner needs it
   // after.
-  claim if @origin.can_size() is none and not (old self).is_finished() {
+  claim if not is_stack(@origin) and not (old self).is_finished() {
     if has_spoiled(old self, days_in_week) and any day in days { is_spare_on(old self, day) } {
       @left == 0
         and @additions.size == 1
@@ -211,9 +178,15 @@ pub fn Lot.use_up(edit self, days: [Day]) {
 
   if @is_finished() or not @spoils_this_week() { return }
   last_fit = days.filter(day => @can_be_added(day)).max() else return
-  additions = @remainders()
+  additions = remainders(self)
     .filter(part => (part.last_use else last_fit) <= last_fit)
-    .map(part => Addition { day: last_fit, count: part.count, amount: part.amount })
+    .map(part => Addition {
+      day: last_fit,
+      count: part.count,
+      amount: part.amount,
+      first_use: part.first_use,
+    })
+
   @left -= additions.sum(addition => addition.count * addition.amount)
   @additions.append(additions)
 }

@@ -1,7 +1,7 @@
 // Where a lot of food comes from: the pantry, the store or one of the week's dinners.
 import ./calendar { Day }
 import ./catalog { Package }
-import ./quantities { Amount, PositiveAmount }
+import ./quantities { Amount }
 import ./stock { History, Stock }
 
 pub type Origin =
@@ -51,8 +51,4 @@ pub fn Origin.is_frozen(self) -> Bool {
   }
 
   @history().is_frozen
-}
-
-pub fn Origin.can_size(self) -> PositiveAmount? {
-  if self is :pantry(stock, _) { stock.can_size } else { none }
 }

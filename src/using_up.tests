@@ -266,7 +266,7 @@ test "the rest of a package goes into the last dinner that can take it, and coun
   _ = lot.draw(2, 15)
   expect used_up_on(lot, [0, 1, 6]) == [] and used_up_on(lot, [2]) == [2]
   lot.use_up([3, 6, 5, 4])
-  expect lot.additions == [Addition { day: 5, count: 1, amount: 5 }]
+  expect lot.additions == [Addition { day: 5, count: 1, amount: 5, first_use: 2 }]
   expect Balance.of([lot]) == Balance { pantry: 0, bought: 20, cooked: 0, used: 20, left: 0 }
 }
 
