@@ -9,7 +9,7 @@ import ./names
 import ./plan { Plan }
 import ./reasons { reasons_for_gap }
 import ./week { Evening }
-import ./wording { source_text, times_text }
+import ./wording { source_text, with_count }
 
 pub fn menu_text(household: Household, plan: Plan) -> Text {
   var rows = List<List<Text>>()
@@ -61,7 +61,7 @@ fn addition_lines(food: Food, lots: [Lot], day: Day, calendar: Calendar) -> List
     copies.get_or_insert("{food.measures.text(addition.amount)}, {source}", 0) += addition.count
   }
 
-  copies.map((package, count) => "  add the rest of the {food.name} ({times_text(count)}{package})")
+  copies.map((package, count) => "  add the rest of the {food.name} ({with_count(count, package)})")
 }
 
 fn gap_lines(household: Household, plan: Plan, at: Int) -> List<Text> {

@@ -12,6 +12,7 @@ import ./pantry { read_pantry }
 import ./plan { Plan }
 import ./quantities { Amount, negligible }
 import ./stock { History, Stock }
+import ./wording { with_count }
 
 // A week of dinners can leave this many parts of rounding in a package, and a simple fraction is
 // written without them. All of a food's lines together are off by under a millionth of a unit.
@@ -72,7 +73,7 @@ fn PantryWriter.food_lines(edit self, id: FoodId, lots: [Lot]) -> List<Text> {
   for line, total in copies {
     for written in 0..total by max_packages_per_line {
       count = min(total - written, max_packages_per_line)
-      lines.push(if count == 1 { line } else { "{count} x {line}" })
+      lines.push(with_count(count, line))
     }
   }
 

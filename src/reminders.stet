@@ -9,7 +9,7 @@ import ./names
 import ./plan { Plan }
 import ./shopping { packages_text }
 import ./supply { kept_back }
-import ./wording { Condition, source_text, times_text }
+import ./wording { Condition, source_text, with_count }
 
 // A day's reminders come in this order.
 table Action | verb: Str {
@@ -218,5 +218,5 @@ fn whole_amount_text(food: Food, lot: Lot) -> Text {
 fn Reminder.text(self, copies: Int) -> Text {
   // What's frozen or saved arrived that same day, so it needs no date.
   source = if @chore.action is :freeze | :save { "" } else { ", {@source}" }
-  "{@chore.action.verb} {@food} ({times_text(copies)}{@amount}{source}){@ending}"
+  "{@chore.action.verb} {@food} ({with_count(copies, @amount)}{source}){@ending}"
 }

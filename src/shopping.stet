@@ -7,6 +7,7 @@ import ./lots { Lot }
 import ./names
 import ./plan { Plan }
 import ./quantities { Quantity }
+import ./wording { with_count }
 
 // One line of a list. `days` are those of the dinners that it's for.
 type Item { package: Package, count: Int, days: List<Day> }
@@ -89,5 +90,5 @@ pub fn packages_text(count: Int, label: Quantity) -> Text {
   }
 
   size = if label.is_plain_count() { "{label.text()}-pack" } else { label.text() }
-  if count == 1 { size } else { "{count} x {size}" }
+  with_count(count, size)
 }

@@ -51,7 +51,7 @@ pub fn Condition.text(self, calendar: Calendar, others: [Condition] = []) -> Tex
   }
 }
 
-// What comes before the amount, where several packages share a line.
-pub fn times_text(copies: Int) -> Text {
-  if copies == 1 { "" } else { "{copies} x " }
+// "2 x 1 lb", or just "1 lb" for one package.
+pub fn with_count(count: Int, package: Str) -> Text {
+  if count == 1 { package } else { "{count} x {package}" }
 }
