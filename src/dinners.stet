@@ -12,9 +12,10 @@ import ./week { Evening }
 import ./wording { source_text, with_count }
 
 pub fn menu_text(household: Household, plan: Plan) -> Text {
+  additions = addition_lines(household, plan)
   var rows = List<List<Text>>()
   for day in 0..days_in_week {
-    for index, line in day_lines(household, plan, day) {
+    for index, line in day_lines(household, plan, day) + additions[day] {
       rows.push([if index == 0 { household.week.calendar.text(day) } else { "" }, line])
     }
   }
@@ -35,33 +36,41 @@ fn day_lines(household: Household, plan: Plan, day: Day) -> List<Text> {
     lines.push("  uses {names.in_words(foods)} from {source}")
   }
 
+  lines
+}
+
+// Each day's "add the rest" lines.
+fn addition_lines(household: Household, plan: Plan) -> List<List<Text>> {
+  var lines = List.filled(days_in_week, List<Text>())
   for id: FoodId, food in household.catalog.foods {
-    lines.append(addition_lines(food, plan.lots[id], day, household.week.calendar))
+    for (day, package), count in packages_added(food, plan.lots[id], household.week.calendar) {
+      lines[day].push("  add the rest of the {food.name} ({with_count(count, package)})")
+    }
   }
 
   lines
 }
 
-// By last day, and then smallest first. Packages that would print alike share a line.
-fn addition_lines(food: Food, lots: [Lot], day: Day, calendar: Calendar) -> List<Text> {
+// Counts the packages that are added on the same day and print alike. They go by last day, and
+// then smallest first.
+fn packages_added(food: Food, lots: [Lot], calendar: Calendar) -> Map<(Day, Text), Int> {
   look_alikes = LookAlikes.among(lots, calendar)
   var packages = List<(Day, Addition, Text)>()
   for lot in lots {
     for addition in lot.additions {
-      if addition.day != day { continue }
       last_day = lot.last_day() else panic("only what spoils is used up")
-      source = source_text(calendar, lot) + look_alikes.added_mark(lot, addition)
-      packages.push((last_day, addition, source))
+      package = "{food.measures.text(addition.amount)}, {look_alikes.describe_added(lot, addition)}"
+      packages.push((last_day, addition, package))
     }
   }
 
   packages.sort_by(((last_day, addition, _)) => (last_day, addition.amount))
-  var copies = Map<Text, Int>()
-  for (_, addition, source) in packages {
-    copies.get_or_insert("{food.measures.text(addition.amount)}, {source}", 0) += addition.count
+  var counts = Map<(Day, Text), Int>()
+  for (_, addition, package) in packages {
+    counts.get_or_insert((addition.day, package), 0) += addition.count
   }
 
-  copies.map((package, count) => "  add the rest of the {food.name} ({with_count(count, package)})")
+  counts
 }
 
 fn gap_lines(household: Household, plan: Plan, at: Int) -> List<Text> {

@@ -9,7 +9,7 @@ import ./names
 import ./plan { Plan }
 import ./shopping { packages_text }
 import ./supply { kept_back }
-import ./wording { Condition, source_text, with_count }
+import ./wording { source_text, with_count }
 
 // A day's reminders come in this order.
 table Action | verb: Str {
@@ -22,8 +22,8 @@ table Action | verb: Str {
 
 data Chore { day: Day, action: Action }
 
-// It reads "{verb} {food} ({amount}, {source}){ending}".
-data Reminder { chore: Chore, food: Text, amount: Text, source: Text, ending: Text }
+// It reads "{verb} {food} ({package}){ending}".
+data Reminder { chore: Chore, food: Text, package: Text, ending: Text }
 
 pub fn reminders_text(household: Household, plan: Plan) -> Text {
   rows = rows_for(reminders_in(household, plan), household.week.calendar)
@@ -59,10 +59,15 @@ fn reminders_in(household: Household, plan: Plan) -> Map<Reminder, Int> {
     every lot in plan.lots[id] { has_freezer_reminders(result, food, lot) }
   }
 
-  var copies = reminders_to_keep(household, plan)
+  calendar = household.week.calendar
+  var copies = Map<Reminder, Int>()
   for id: FoodId, food in household.catalog.foods {
     days_needed = days_used(plan.lots[id])
-    look_alikes = LookAlikes.among(plan.lots[id], household.week.calendar)
+    look_alikes = LookAlikes.among(plan.lots[id], calendar)
+    for reminder in reminders_to_keep(food, plan.lots[id], look_alikes, calendar) {
+      copies.increment(reminder)
+    }
+
     for at, lot in plan.lots[id] {
       invariant every earlier: FoodId, other in household.catalog.foods {
         if Int(earlier) < Int(id) {
@@ -72,25 +77,27 @@ fn reminders_in(household: Household, plan: Plan) -> Map<Reminder, Int> {
 
       invariant every done in plan.lots[id][..at] { has_freezer_reminders(copies, food, done) }
 
-      add_reminders(edit copies, food, lot, days_needed, look_alikes, household.week.calendar)
+      add_reminders(edit copies, food, lot, days_needed, look_alikes, calendar)
     }
   }
 
   copies
 }
 
-fn reminders_to_keep(household: Household, plan: Plan) -> Map<Reminder, Int> {
-  var copies = Map<Reminder, Int>()
-  for id: FoodId, food in household.catalog.foods {
-    for day in 0..days_in_week {
-      chore = Chore { day, action: :keep }
-      for lot in kept_back(plan.lots[id], day) {
-        copies.increment(Reminder.of(chore, food, lot, household.week.calendar))
-      }
+fn reminders_to_keep(
+  food: Food,
+  lots: [Lot],
+  look_alikes: LookAlikes,
+  calendar: Calendar,
+) -> List<Reminder> {
+  var reminders = List<Reminder>()
+  for day in 0..days_in_week {
+    for lot in kept_back(lots, day) {
+      reminders.push(Reminder.of(Chore { day, action: :keep }, food, lot, look_alikes, calendar))
     }
   }
 
-  copies
+  reminders
 }
 
 fn add_reminders(
@@ -110,9 +117,7 @@ fn add_reminders(
   for at, chore in chores {
     invariant every done in chores[..at] { has_reminder(copies, food, done) }
 
-    var reminder = Reminder.of(chore, food, lot, calendar)
-    if chore.action is :avoid { reminder.source.add(look_alikes.spoiled_mark(lot)) }
-    copies.increment(reminder)
+    copies.increment(Reminder.of(chore, food, lot, look_alikes, calendar))
   }
 }
 
@@ -181,30 +186,43 @@ fn chores_for(lot: Lot, days_needed: [Day]) -> List<Chore> {
   chores
 }
 
-fn Reminder.of(chore: Chore, food: Food, lot: Lot, calendar: Calendar) -> Reminder {
+fn Reminder.of(
+  chore: Chore,
+  food: Food,
+  lot: Lot,
+  look_alikes: LookAlikes,
+  calendar: Calendar,
+) -> Reminder {
   claim result.chore == chore and result.food == food.name
 
-  var source = source_text(calendar, lot)
-  (amount, ending) = match chore.action {
+  (package, ending) = match chore.action {
+    // What's frozen or saved arrived that same day, so it needs no source.
+    :freeze | :save => (whole_amount_text(food, lot), for_dinners(lot.draws, calendar))
+    :thaw => (
+      "{whole_amount_text(food, lot)}, {source_text(calendar, lot)}",
+      for_dinners(lot.draws, calendar),
+    )
     :avoid => {
       last_day = lot.last_day() else panic("only what has spoiled is avoided")
-      (food.measures.text(lot.left), ": its last day was {calendar.text(last_day)}")
+      (
+        "{food.measures.text(lot.left)}, {look_alikes.describe_spoiled(lot)}",
+        ": its last day was {calendar.text(last_day)}",
+      )
     }
     :keep => {
       kept = lot.as_of(chore.day + 1)
-      later = dinners_text(lot.draws.filter(draw => draw.day > chore.day), calendar)
-      source.add(Condition.of(kept, kept.first_use()).text(calendar))
-      (food.measures.text(kept.left), " for {later}")
+      (
+        "{food.measures.text(kept.left)}, {look_alikes.describe_kept(kept)}",
+        for_dinners(lot.draws.filter(draw => draw.day > chore.day), calendar),
+      )
     }
-    :freeze | :thaw | :save =>
-      (whole_amount_text(food, lot), " for {dinners_text(lot.draws, calendar)}")
   }
 
-  Reminder { chore, food: food.name, amount, source, ending }
+  Reminder { chore, food: food.name, package, ending }
 }
 
-fn dinners_text(draws: [Draw], calendar: Calendar) -> Text {
-  names.in_words(draws.map(draw => calendar.weekday(draw.day)))
+fn for_dinners(draws: [Draw], calendar: Calendar) -> Text {
+  " for {names.in_words(draws.map(draw => calendar.weekday(draw.day)))}"
 }
 
 fn whole_amount_text(food: Food, lot: Lot) -> Text {
@@ -216,7 +234,5 @@ fn whole_amount_text(food: Food, lot: Lot) -> Text {
 }
 
 fn Reminder.text(self, copies: Int) -> Text {
-  // What's frozen or saved arrived that same day, so it needs no date.
-  source = if @chore.action is :freeze | :save { "" } else { ", {@source}" }
-  "{@chore.action.verb} {@food} ({with_count(copies, @amount)}{source}){@ending}"
+  "{@chore.action.verb} {@food} ({with_count(copies, @package)}){@ending}"
 }
