@@ -3,7 +3,8 @@ import ./catalog { FoodId }
 import ./cookbook { RecipeId }
 import ./diet { forbidden_foods, ingredient_among, leftover_labeled_with }
 import ./household { Household }
-import ./supply { Flow, usual_supply }
+import ./shortfalls { shortfall_of }
+import ./supply { Flow }
 import ./week { Evening }
 
 pub type Objection =
@@ -58,14 +59,7 @@ fn objection_to(
     if leftovers.has(input.food) { continue }
     var flow = Flow {}
     flow.needed[evening.day] = input.amount
-    _ = usual_supply(
-      household.food(input.food),
-      household.stock_of(input.food),
-      household.week,
-      flow,
-    ) catch _ {
-      return :unavailable(input.food)
-    }
+    if shortfall_of(household, input.food, flow) is not none { return :unavailable(input.food) }
   }
 
   // A leftover's label is given as the reason only if there's no other.

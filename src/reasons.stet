@@ -1,12 +1,10 @@
 // Why an evening was left open, so that the parent knows what to change.
-import ./catalog { FoodId }
-import ./choices { Choices, Objection }
 import ./calendar { minutes_text }
-import ./cookbook { RecipeId }
+import ./choices { Choices, Objection }
 import ./household { Household }
 import ./names
 import ./plan { Menu }
-import ./scoring { Scorer }
+import ./shortfalls { first_shortfall }
 import ./week { Evening }
 
 const max_recipes_named = 3
@@ -18,9 +16,12 @@ pub fn reasons_for_gap(household: Household, menu: Menu, at: Int) -> List<Text> 
   choices = Choices.of(household, evening)
   var refused = choices.refused
   for recipe in choices.allowed {
-    food =
-      runs_out(household, copy menu, at, recipe) else panic("the search fills any gap that it can")
-    refused.push((recipe, :unavailable(food)))
+    // The recipe would make some food run out, on this evening or a later one.
+    var filled = copy menu
+    filled[at] = recipe
+    shortfall =
+      first_shortfall(household, filled) else panic("the search fills any gap that it can")
+    refused.push((recipe, :unavailable(shortfall.food)))
   }
 
   var by_reason = Map<Text, List<Text>>()
@@ -30,14 +31,6 @@ pub fn reasons_for_gap(household: Household, menu: Menu, at: Int) -> List<Text> 
   }
 
   by_reason.map((reason, recipes) => "{reason}: {first_few(recipes)}")
-}
-
-// The food that would run out, on this evening or a later one, if the recipe were added.
-fn runs_out(household: Household, take menu: Menu, at: Int, recipe: RecipeId) -> FoodId? {
-  menu[at] = recipe
-  var scorer = Scorer.new()
-  _ = scorer.score(household, menu) catch unworkable { return unworkable.food }
-  none
 }
 
 fn reason_text(household: Household, evening: Evening, objection: Objection) -> Text {

@@ -5,9 +5,10 @@ import ./catalog { FoodId }
 import ./cookbook { FoodAmount, RecipeId }
 import ./household { Household }
 import ./lots { Lot }
-import ./plan { Menu, flows_of }
+import ./plan { Menu }
 import ./quantities { Amount }
-import ./supply { Flow, can_buy_for, usual_supply }
+import ./shortfalls { Shortfall, shortfalls }
+import ./supply { can_buy_for }
 
 // Where several foods can run out there are too many menus to try, so this limits the work.
 const max_menus_tried = 2000
@@ -20,9 +21,6 @@ data Maker { recipe: RecipeId, turnover: Turnover, is_simple: Bool }
 
 // By the food and the evening's position. The simple come first, and then those that leave most.
 type Makers = Map<(FoodId, Int), List<Maker>>
-
-// `flow` is that of the food, which runs out on `day`.
-data Shortfall { food: FoodId, flow: Flow, day: Day }
 
 type Backtracking { household: read Household, makers: Makers, menu: Menu, tries_left: Int? }
 
@@ -88,16 +86,6 @@ fn strongest_simple(makers: Makers, food: FoodId) -> Makers {
   }
 
   strongest
-}
-
-fn shortfalls(household: Household, menu: Menu) -> List<Shortfall> {
-  flows_of(household, menu).filter_map((food, flow) => {
-    _ = usual_supply(household.food(food), household.stock_of(food), household.week, flow) catch e {
-      return Shortfall { food, flow, day: e.day }
-    }
-
-    none
-  })
 }
 
 // Gives the last free evening before a shortfall each of its makers in turn, and then none. If this
