@@ -2,9 +2,9 @@
 // time, so it can miss a request that needs several, none of which helps alone.
 import ./calendar { Day, days_in_week }
 import ./catalog { FoodId }
-import ./cookbook { FoodAmount, RecipeId }
 import ./household { Household }
 import ./lots { Lot }
+import ./makers { Maker, Makers, Turnover }
 import ./plan { Menu }
 import ./quantities { Amount }
 import ./shortfalls { Shortfall, shortfalls }
@@ -13,83 +13,38 @@ import ./supply { can_buy_for }
 // Where several foods can run out there are too many menus to try, so this limits the work.
 const max_menus_tried = 2000
 
-// How much of one food a dinner takes, and how much of it the dinner leaves.
-data Turnover { takes: Amount, leaves: Amount }
+// `passed_over` has a food and an evening's position once all of that evening's makers of the food
+// have failed. The evening stays free for makers of other foods.
+type Backtracking {
+  household: read Household,
+  makers: Makers,
+  menu: Menu,
+  tries_left: Int?,
+  passed_over: List<(FoodId, Int)> = [],
+}
 
-// A dinner that leaves some of a food. It's simple if the store can supply all else that it takes.
-data Maker { recipe: RecipeId, turnover: Turnover, is_simple: Bool }
-
-// By the food and the evening's position. The simple come first, and then those that leave most.
-type Makers = Map<(FoodId, Int), List<Maker>>
-
-type Backtracking { household: read Household, makers: Makers, menu: Menu, tries_left: Int? }
-
-// Adds dinners to `requested` until no food runs out. `allowed` has each evening's recipes. If only
-// one food is short, and simple makers could leave enough of it, this always finds them.
-pub fn with_leftovers_for(
-  household: Household,
-  allowed: [List<RecipeId>],
-  requested: Menu,
-) -> Menu? {
-  makers = makers_among(household, allowed)
+// Adds dinners to `requested` until no food runs out. If only one food is short, and simple makers
+// could leave enough of it, this always finds them.
+pub fn with_leftovers_for(household: Household, makers: Makers, requested: Menu) -> Menu? {
+  ranked = makers.best_first()
   if shortfalls(household, requested) is [only] {
-    simple = strongest_simple(makers, only.food)
+    simple = ranked.strongest_simple(only.food)
     var exact = Backtracking { household, makers: simple, menu: requested, tries_left: none }
     if exact.completes() { return exact.menu }
   }
 
-  var limited = Backtracking { household, makers, menu: requested, tries_left: max_menus_tried }
+  var limited = Backtracking {
+    household,
+    makers: ranked,
+    menu: requested,
+    tries_left: max_menus_tried,
+  }
+
   if limited.completes() { limited.menu } else { none }
 }
 
-fn makers_among(household: Household, allowed: [List<RecipeId>]) -> Makers {
-  var makers: Makers = Map()
-  for at, evening in household.week.evenings {
-    for recipe in allowed[at] {
-      inputs = household.recipe(recipe).inputs(evening.diners)
-      outputs = household.recipe(recipe).outputs(evening.diners)
-      for food in Set.of(outputs.map(output => output.food)) {
-        turnover = Turnover { takes: amount_of(food, inputs), leaves: amount_of(food, outputs) }
-        is_simple = inputs.all(input => {
-          input.food == food
-            or can_buy_for(household.food(input.food), household.week.trips, evening.day)
-        })
-
-        makers.get_or_insert((food, at), []).push(Maker { recipe, turnover, is_simple })
-      }
-    }
-  }
-
-  for _, edit list in makers {
-    list.sort_by(maker => (not maker.is_simple, -maker.turnover.leaves, maker.turnover.takes))
-  }
-
-  makers
-}
-
-fn amount_of(food: FoodId, parts: [FoodAmount]) -> Amount {
-  parts.sum(part => if part.food == food { part.amount } else { 0 })
-}
-
-// A simple maker is no use if another leaves as much and takes no more. So however many recipes
-// there are, an evening keeps just one, unless they take the very food that they leave.
-fn strongest_simple(makers: Makers, food: FoodId) -> Makers {
-  var strongest: Makers = Map()
-  for (made, at), list in makers {
-    if made != food { continue }
-    edit kept = strongest.get_or_insert((food, at), [])
-    for maker in list {
-      if maker.is_simple and kept.all(other => maker.turnover.takes < other.turnover.takes) {
-        kept.push(maker)
-      }
-    }
-  }
-
-  strongest
-}
-
 // Gives the last free evening before a shortfall each of its makers in turn, and then none. If this
-// returns false, the menu and the makers are as they were.
+// returns false, the menu and `passed_over` are as they were.
 fn Backtracking.completes(edit self) -> Bool {
   if @tries_left == 0 { return false }
   @tries_left = @tries_left.map(tries => tries - 1)
@@ -97,15 +52,15 @@ fn Backtracking.completes(edit self) -> Bool {
   Shortfall { food, day, .. } = short.first() else return true
   if not short.all(each => @could_cover(each)) { return false }
   at = @last_chance(food, day) else return false
-  makers = replace(edit @makers.get_or_insert((food, at), []), [])
-  for maker in makers {
+  for maker in copy @untried(food, at) {
     @menu[at] = maker.recipe
     if @completes() { return true }
   }
 
   @menu[at] = none
+  @passed_over.push((food, at))
   if @completes() { return true }
-  @makers[(food, at)] = makers
+  _ = @passed_over.pop()
   false
 }
 
@@ -118,7 +73,7 @@ fn Backtracking.last_chance(self, food: FoodId, day: Day) -> Int? {
 }
 
 fn Backtracking.untried(self, food: FoodId, at: Int) -> [Maker] {
-  if @menu[at] is none and @makers.get((food, at)) is some(makers) { makers } else { [] }
+  if @menu[at] is none and not @passed_over.has((food, at)) { @makers.on(food, at) } else { [] }
 }
 
 // This is false only if no makers on the free evenings would do. It works out the most that could

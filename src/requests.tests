@@ -125,13 +125,10 @@ fn recipe(name: Str, lines: Str, minutes: Int = 10) -> Text {
   "recipe {name}; takes: {minutes} min; serves: 1; 1 oz flour; {lines}"
 }
 
-fn allowed_in(household: Household) -> List<List<RecipeId>> {
-  household.week.evenings.map(evening => Choices.of(household, evening).allowed)
-}
-
 fn provided(household: Household) -> Menu? {
   requested = household.week.evenings.map(evening => evening.request)
-  with_leftovers_for(household, allowed_in(household), requested)
+  allowed = household.week.evenings.map(evening => Choices.of(household, evening).allowed)
+  with_leftovers_for(household, Makers.among(household, allowed), requested)
 }
 
 fn dinners(household: Household) -> Text? {

@@ -1,9 +1,9 @@
 // Finds a good menu by simulated annealing. Nothing here is trusted: Plan.new audits the result.
 import random
-import ./catalog { FoodId }
 import ./choices { Choices }
 import ./cookbook { RecipeId }
 import ./household { Household }
+import ./makers { Makers }
 import ./plan { Menu }
 import ./requests { with_leftovers_for }
 import ./scoring { Flaws, Score, Scorer, Unworkable }
@@ -24,13 +24,10 @@ type Scored { menu: Menu, score: Score }
 type Search {
   household: read Household,
   allowed: List<List<RecipeId>>,
-  makers: Map<FoodId, List<Placement>>,
+  makers: Makers,
   scorer: Scorer,
   rng: random.Rng,
 }
-
-// `at` is the position of an evening.
-type Placement { at: Int, recipe: RecipeId }
 
 // The seed is fixed, so the same files always give the same menu. No change to a single evening
 // would improve it, so an evening is open only if no recipe can be added there.
@@ -49,7 +46,7 @@ pub fn best_menu(household: Household) -> Menu {
 
 fn Search.new(household: Household) -> Search {
   allowed = household.week.evenings.map(evening => Choices.of(household, evening).allowed)
-  makers = makers_of_leftovers(household, allowed)
+  makers = Makers.among(household, allowed)
   Search { household, allowed, makers, scorer: Scorer.new(), rng: random.new(1) }
 }
 
@@ -67,7 +64,7 @@ fn Search.best_attempt(edit self) -> Scored {
     }
 
     requested[at] = request
-    if with_leftovers_for(@household, @allowed, requested) is some(start) {
+    if with_leftovers_for(@household, @makers, requested) is some(start) {
       best = @best_from(start)
     }
   }
@@ -85,22 +82,6 @@ fn Search.best_from(edit self, start: Menu?) -> Scored {
   }
 
   best
-}
-
-fn makers_of_leftovers(
-  household: Household,
-  allowed: [List<RecipeId>],
-) -> Map<FoodId, List<Placement>> {
-  var makers = Map<FoodId, List<Placement>>()
-  for at, recipes in allowed {
-    for recipe in recipes {
-      for food in household.recipe(recipe).leftovers() {
-        makers.get_or_insert(food, []).push(Placement { at, recipe })
-      }
-    }
-  }
-
-  makers
 }
 
 fn Search.attempt(edit self, start: Menu?, steps: Int) -> Scored {
@@ -140,23 +121,23 @@ fn Search.may_move(self, dinner: RecipeId?, to: Int) -> Bool {
 // Now and then this clears the evening, which can free scarce food for another.
 fn Search.place_any(edit self, edit menu: Menu, at: Int) {
   if @rng.chance(0.95) and @rng.choice(@allowed[at]) is some(recipe) {
-    @place(edit menu, Placement { at, recipe })
+    @place(edit menu, at, recipe)
   } else {
     menu[at] = none
   }
 }
 
 // Tacos and the roast that feeds them have to arrive together, since neither helps alone.
-fn Search.place(edit self, edit menu: Menu, placement: Placement) {
-  Placement { at, recipe } = placement
+fn Search.place(edit self, edit menu: Menu, at: Int, recipe: RecipeId) {
   if menu.find(recipe) is some(previous) { menu[previous] = @rng.choice(@allowed[previous]) }
   menu[at] = recipe
   needs = @household.recipe(recipe).needs.map(need => need.food)
   for food in needs {
-    earlier = (@makers.get(food) else continue).filter(maker => maker.at < at)
+    if not @makers.has(food) { continue }
+    earlier = @makers.before(food, at)
     is_made = earlier.any(maker => menu[maker.at] == maker.recipe)
     if @rng.chance(if is_made { 0.2 } else { 0.8 }) and @rng.choice(earlier) is some(maker) {
-      @place(edit menu, maker)
+      @place(edit menu, maker.at, maker.recipe)
     }
   }
 }
