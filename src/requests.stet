@@ -76,34 +76,29 @@ fn Backtracking.untried(self, food: FoodId, at: Int) -> [Maker] {
   if @menu[at] is none and not @passed_over.has((food, at)) { @makers.on(food, at) } else { [] }
 }
 
-// This is false only if no makers on the free evenings would do. It works out the most that could
-// be on hand for each day, as if opening a package didn't shorten its time.
+// This is false only if no makers on the free evenings would do, so it may guess too high but never
+// too low. That's why it takes it that opening a package doesn't shorten its time.
 fn Backtracking.could_cover(self, shortfall: Shortfall) -> Bool {
-  week = @household.week
-  food = @household.food(shortfall.food)
+  keeping = @household.food(shortfall.food).keeping
   arrivals = pantry_by_first_day(@household, shortfall.food)
+
+  // Of the food that's ready by today and not yet eaten, at most `most[day]` is still good on
+  // `day`, whichever makers were chosen so far. Different days' bounds may come from different
+  // choices.
   var most: ByDay = [0; days_in_week]
   for today in 0..days_in_week {
     for day in today..days_in_week { most[day] += arrivals[today][day] }
-    flow = shortfall.flow
-    var options: List<Turnover> = [
-      Turnover { takes: flow.needed[today], leaves: flow.cooked[today] },
-    ]
-    if week.evenings.find_where(evening => evening.day == today) is some(at) {
-      for maker in @untried(shortfall.food, at) { options.push(maker.turnover) }
-    }
-
-    if can_buy_for(food, week.trips, today) {
-      for edit option in options { option.takes = 0 }
-    }
-
     on_hand = most[today]
+    var options = @options_on(today, shortfall)
     options.retain(option => option.takes <= on_hand)
     if options.is_empty() { return false }
+
+    // What's good on a later day is good today too, so it's part of `on_hand`. Whichever packages
+    // a dinner takes from, that part can't grow, or be more than all that the dinner doesn't take.
+    // The dinner's own leftovers come on top, and the best option's total bounds every option's.
     for day in today + 1..days_in_week {
-      still_keeps = Lot.new(:cooked(today, 1), food.keeping).is_usable(day)
-      before = most[day]
-      most[day] = 0
+      still_keeps = Lot.new(:cooked(today, 1), keeping).is_usable(day)
+      before = replace(edit most[day], 0)
       for option in options {
         added = if still_keeps { option.leaves } else { 0 }
         most[day] = max(most[day], min(before, on_hand - option.takes) + added)
@@ -112,6 +107,23 @@ fn Backtracking.could_cover(self, shortfall: Shortfall) -> Bool {
   }
 
   true
+}
+
+// What that day's dinner could take from the food at home, and leave: as the menu stands, or with
+// any maker that's still untried.
+fn Backtracking.options_on(self, day: Day, shortfall: Shortfall) -> List<Turnover> {
+  week = @household.week
+  flow = shortfall.flow
+  var options: List<Turnover> = [Turnover { takes: flow.needed[day], leaves: flow.cooked[day] }]
+  if week.evenings.find_where(evening => evening.day == day) is some(at) {
+    for maker in @untried(shortfall.food, at) { options.push(maker.turnover) }
+  }
+
+  if can_buy_for(@household.food(shortfall.food), week.trips, day) {
+    for edit option in options { option.takes = 0 }
+  }
+
+  options
 }
 
 type ByDay = [Amount; days_in_week]

@@ -33,13 +33,13 @@ type Search {
 // would improve it, so an evening is open only if no recipe can be added there.
 pub fn best_menu(household: Household) -> Menu {
   var search = Search.new(household)
-  best = search.best_attempt()
+  best = search.best_with_requests()
   if household.eaten.is_empty() or best.score.flaws == Flaws {} { return best.menu }
 
   // Recent dinners only weigh against waste, but they can lead the search past a fuller menu.
   forgetful = Household { ..household, eaten: [] }
   var plain_search = Search.new(forgetful)
-  plain = plain_search.best_attempt()
+  plain = plain_search.best_with_requests()
   if best.score.flaws <= plain.score.flaws { return best.menu }
   search.polished(search.repaired(plain.menu)).menu
 }
@@ -52,39 +52,45 @@ fn Search.new(household: Household) -> Search {
 
 // A request that the annealing missed is built up directly, and the annealing starts over from
 // there. It never gives up a request for anything but another.
-fn Search.best_attempt(edit self) -> Scored {
-  var best = @best_from(none)
+fn Search.best_with_requests(edit self) -> Scored {
+  var best = @best_of_restarts(none)
   for at in 0..best.menu.size {
-    if best.menu[at] is not none { continue }
-    request = @household.week.evenings[at].request else continue
-    if not @allowed[at].has(request) { continue }
-    var requested = copy best.menu
-    for other, evening in @household.week.evenings {
-      if evening.request is none { requested[other] = none }
-    }
-
-    requested[at] = request
-    if with_leftovers_for(@household, @makers, requested) is some(start) {
-      best = @best_from(start)
+    if best.menu[at] is none and @start_for_request(best.menu, at) is some(start) {
+      best = @best_of_restarts(start)
     }
   }
 
   best
 }
 
-// With no `start`, each attempt has a random one.
-fn Search.best_from(edit self, start: Menu?) -> Scored {
+// A menu with that evening's request, the requests that `menu` meets, and dinners that leave enough
+// for them all.
+fn Search.start_for_request(self, menu: Menu, at: Int) -> Menu? {
+  request = try @household.week.evenings[at].request
+  if not @allowed[at].has(request) { return none }
+  var requested = copy menu
+  for other, evening in @household.week.evenings {
+    if evening.request is none { requested[other] = none }
+  }
+
+  requested[at] = request
+  with_leftovers_for(@household, @makers, requested)
+}
+
+// With no `start`, each run has a random one.
+fn Search.best_of_restarts(edit self, start: Menu?) -> Scored {
   steps = min(steps_per_choice * @allowed.sum(recipes => recipes.size), max_steps)
-  var best = @attempt(start, steps)
+  var best = @annealed(start, steps)
   for _ in 1..restarts {
-    found = @attempt(start, steps)
+    found = @annealed(start, steps)
     if found.score.beats(best.score) { best = found }
   }
 
   best
 }
 
-fn Search.attempt(edit self, start: Menu?, steps: Int) -> Scored {
+// One run of the annealing.
+fn Search.annealed(edit self, start: Menu?, steps: Int) -> Scored {
   var current = @repaired(start else @allowed.map(recipes => @rng.choice(recipes)))
   var best = current
   for step in 0..steps {
