@@ -4,10 +4,11 @@ import io
 import system
 import ./household { Household }
 import ./next_week { next_week_text }
-import ./outline { Mistake, Source }
+import ./outline { Mistake }
 import ./plan { Plan }
 import ./report { report }
 import ./search { best_menu }
+import ./sources { read_sources }
 
 // Plans a week of dinners, and prints the menu, a shopping list and reminders. The files hold your
 // foods, recipes, people, pantry, week and recent dinners, in any order. README.md says how to
@@ -27,32 +28,6 @@ table Exit      | code: u8 {
   evening_open  | 1
   invalid_input | 2
   output_lost   | 3
-}
-
-fn read_source(file: cli.File) -> Source {
-  byte_order_mark = "\u{feff}"
-  Source { name: file.text(), text: io.read_text(file.path()).trim_prefix(byte_order_mark) }
-}
-
-fn without_folders(path: Str) -> Str { path.cut_last('/').1 else path }
-
-// The order of the recipes breaks ties between menus, so it mustn't come from the command line.
-// Where only folders differ, they decide just which file a mistake is reported in.
-fn read_sources(named: [cli.File]) -> List<Source> {
-  files = named.sorted_by(file => (without_folders(file.text()), file.text().size, file.text()))
-  sources = files.map(file => read_source(file))
-
-  // A pantry that was read twice would keep food off the list.
-  for at, source in sources {
-    for earlier in 0..at {
-      if sources[earlier].text == source.text
-          and io.is_same_file(files[earlier].path(), files[at].path()) {
-        fail Mistake { place: source.name, message: "this file is named twice" }
-      }
-    }
-  }
-
-  sources.sorted_by(source => (without_folders(source.name), source.text[..]))
 }
 
 fn complain(exit: Exit, message: Str) -> u8 {
