@@ -1,15 +1,22 @@
 # Weeknight dinners and shopping
 
-`dinners` picks a week of dinners to suit each evening's time and company. It favors dinners that
-share perishables, use up what's open and turn leftovers into later meals. It prints the menu, a
-shopping list by aisle, reminders to freeze and thaw, and what will be left over.
+`dinners` is for a family that's tired of throwing out half a bunch of cilantro every week. You tell
+it your recipes, what's in the pantry, what the store sells, who is home each evening and how long
+there is to cook. It picks a week of dinners that share perishables, use up what's open and turn
+leftovers into later meals. Then it prints the menu, a shopping list by aisle, reminders to freeze
+and thaw, and what will be left over.
+
+## Planning a week
+Build the program, and run it on the household in [example/](example):
 
     stet build -o tmp/dinners
     tmp/dinners example/*.txt
-    tmp/dinners --details example/*.txt    # adds each dinner's ingredients and each food's totals
 
-Here is part of what the first run prints:
+Here are some of the lines that it prints:
 
+    DINNERS
+    Sun Jan 10  Roast Chicken (1 hr 45 min)
+                  for Ana, Ben, Maya, Theo and Grandma
     Tue Jan 12  Chicken Tacos (20 min)
                   for Ana, Ben, Maya and Theo
                   uses cilantro from Monday
@@ -26,17 +33,18 @@ Here is part of what the first run prints:
                 Save cooked chicken (1 1/2 lb) for Tuesday and Wednesday
     Thu Jan 14  Thaw salmon (2 x 12 oz, bought Sun Jan 10) for Friday
 
-It changes no files. It exits with 1 if no dinner fits some evening (the menu says why), with 2 for a
-mistake in the input, and with 3 if output was lost.
+    LEFT OVER
+    eggs            2       use by Fri Jan 22
 
-The same files always give the same plan and the same next week, in whatever order you name them.
-They're read in order of their names, without folders, and files of the same name go by their
-contents. So renaming a file can change the plan.
+Add `--details` to see each dinner's ingredients and each food's totals as well.
 
-## From one week to the next
-`--next` prints next week's pantry and your recent dinners in place of the plan, as if you'd followed
-it. It exits with the same codes, and can't be used with `--details`. Keep `pantry` and `eaten` in one
-file that has nothing else, as in the example, since what's printed replaces all of both.
+If no dinner fits an evening, no rule is bent. The command leaves that evening open and says why,
+plans the others, and exits with 1. It exits with 2 for a mistake in your files, which it reports with
+the file and the line, and with 3 if its output was lost. It never changes your files.
+
+## Carrying the week over
+`--next` prints next week's pantry and your recent dinners in place of the plan, as if you had
+followed it. These commands carry a copy of the example from one week into the next:
 
     cp -R example home
     tmp/dinners home/*.txt                      # the week of January 10
@@ -44,42 +52,42 @@ file that has nothing else, as in the example, since what's printed replaces all
     tmp/dinners --next home/*.txt > next.tmp    # at the end of that week, before any edits
     [ $? -le 1 ] && mv next.tmp home/pantry.txt
 
-    # In home/week.txt, write "starts: 2027-01-17" and the new evenings.
+    sed 's/2027-01-10/2027-01-17/' example/week.txt > home/week.txt    # or edit it by hand
     tmp/dinners home/*.txt                      # the week of January 17
 
-Don't print straight to home/pantry.txt, which the shell would empty before it's read, or to another
-home/*.txt, which would count the pantry twice. If you strayed from the plan, correct the new file.
+The new home/pantry.txt has these lines, among others. What's too old to carry is only a comment.
 
     pantry
       # throw out 2 oz spinach
-      1/2 can black beans, opened 2027-01-15
-      2 x 1 can black beans
-      4 servings Chili, cooked 2027-01-16
+      2 eggs, opened 2027-01-14, use by 2027-01-22
 
     eaten
-      2027-01-16: Chili
+      2027-01-10: Roast Chicken
+      2027-01-11: Black Bean Bowls
 
-Amounts aren't rounded, and are in the unit of TOTALS unless that would mean something else: a sealed
-8 oz isn't written as "1/2 can". What's too old for next week is only in a `# throw out` comment.
+If you strayed from the plan, correct that file. Its `eaten` section steers the next plan away from
+what you've cooked in the last 14 days.
 
-`eaten` has the dinners cooked in the last 14 days. Cooking one again counts as half a package wasted,
-or a quarter if it was last eaten over 7 days before the week starts. That never costs a request,
-leaves an evening open or causes a repeat. Reheating counts nothing.
+Keep `pantry` and `eaten` in one file that has nothing else, since what's printed replaces all of
+both. Don't print straight to that file, because the shell would empty it before it's read. You can
+name your files in any order, but renaming one can change the plan, so don't do that in midweek.
 
 ## Writing your own files
-Start from a copy of [example/](example). A section is a heading with indented lines below it.
-Sections can be in any file and any order, and case doesn't matter.
+Start from a copy of the example. A section is a heading with indented lines below it. Sections can
+be in any file and any order, and case doesn't matter. The samples below make up one household.
 
-A line that starts with `#` is a comment. After other text, `#` starts one only with a space or tab
-before it, and a space, a tab or the line's end after it. Otherwise it's a mistake, as in "red #40".
-**"red # 40" still starts a comment,** which hides the rest of its line, so write "red 40".
+A line that starts with `#` is a comment. After other text, `#` starts a comment only with a space or
+tab before it, and a space, a tab or the line's end after it. Otherwise it's a mistake.
+
+### Foods
+Each food has a section, which says how it's sold, what's in it and how long it keeps.
 
     allergens
       dairy, peanuts
 
     food ground beef
       aisle: Meat
-      sold: 1 lb                    # a line for each size, or none if you never buy it
+      sold: 1 lb                    # a line for each size, or no line if you never buy it
       sold: 3 lb, frozen
       keeps: 2 days                 # required: days, weeks, months, years or forever
       thaws: 1 day                  # without this line, a food is never frozen
@@ -94,8 +102,17 @@ before it, and a space, a tab or the line's end after it. Otherwise it's a mista
       keeps: 2 months
       keeps opened: 3 weeks
 
+    food black beans
+      aisle: Groceries
+      sold: 1 can                   # "4 cans" would be one package, which is opened all at once
+      keeps: forever
+      keeps opened: 3 days
+
     food taco meat
       keeps: 3 days
+
+### Recipes
+A recipe needs a time, the number that it serves and its ingredients. The other lines are optional.
 
     recipe Beef Bake
       takes: 1 hour 15 minutes
@@ -103,109 +120,97 @@ before it, and a space, a tab or the line's end after it. Otherwise it's a mista
       2 1/2 lb ground beef
       1 cup cheddar
       leaves: 1 lb taco meat        # set aside for a later recipe
-      uses up: cheddar              # takes the rest of these foods, if it would be thrown out
+      uses up: cheddar, black beans
       batch: whole                  # cooked in whole batches, and not scaled to the company
       keeps: 3 days                 # with these two lines, spare servings
       reheats: 10 minutes           # can be a dinner of their own
+
+If a food after `uses up:` would otherwise be thrown out, the menu tells you to "add the rest" of it
+to this dinner. It needn't be among the ingredients, and nothing is bought for it. It's never added
+where it could reach someone who can't eat it.
+
+### People
 
     person Ana
     guest Grandma                   # a guest isn't part of "everyone"
       avoids: dairy                 # allergens or foods
 
-    pantry                          # a line is one package, which is sealed unless it says opened
+Nobody is served a dinner that holds something they avoid. A dinner holds its ingredients, whatever
+is on the `contains:` lines of the foods that it leaves, and whatever those things hold in turn. So
+do its spare servings and its other leftovers.
+
+### The pantry
+
+    pantry
       2 x 1 lb ground beef, frozen, bought 2026-12-20
+      1/2 lb ground beef, thawed 2027-01-09           # the evening that it was ready
       4 oz cheddar, opened 2027-01-06, use by 2027-02-01
+      2 cans black beans
+      1/2 can black beans, opened 2027-01-09
       8 oz taco meat, cooked 2027-01-09
-      1/2 lb ground beef, thawed 2027-01-09
       2 servings Beef Bake, cooked 2027-01-09
+
+A line is one package, unless it counts them, as "2 x 1 lb" and "2 cans" do. Food that can spoil
+needs a "bought", "cooked", "thawed" or "use by" date. An "opened" date is for every package on its
+line, so give an open can a line of its own.
+
+### The week
+
+    week
+      starts: 2027-01-10
+      shopping: Sunday, Thursday    # days of this week, dates (for an earlier trip too) or none
+      Sunday: 2 hours, everyone, 2 guests
+      Monday: out                   # the same as leaving the day out
+      Tuesday: 20 minutes, Ana
+      Sunday dinner: Beef Bake      # requests a recipe, and "skip: NAME" rules one out
 
     eaten                           # dinners cooked before the week starts
       2027-01-09: Beef Bake
 
-    week
-      starts: 2027-01-10
-      shopping: Sunday, Thursday    # weekdays, dates or none
-      Sunday: 2 hours, everyone, 2 guests
-      Monday: out                   # the same as leaving the day out
-      Tuesday: 20 minutes, Ana
-      Sunday dinner: Beef Bake      # asks for a recipe, and "skip: NAME" rules one out
+The plan tries first to meet your requests, then to fill every evening, then to avoid repeating a
+recipe, and then to waste little. So if a request needs leftovers, earlier dinners are chosen, and
+repeated if need be, to leave enough for it. [NOTES.md](NOTES.md) has the finer rules.
 
-A sealed package with only a "use by" date is good through that date. Once a dinner opens it,
-`keeps:` and `keeps opened:` count from that day too. `keeps:` never applies to food from the
-freezer.
+## What to watch for
+These could make someone ill:
+- **The program only knows the labels and keeping times that you enter.** Peanut butter has peanuts
+  in it only if it says `contains: peanuts`.
+- **"red # 40" starts a comment,** which hides the rest of its line and any allergy there. "red #40"
+  is reported as a mistake, so write "red 40".
+- **A package counts as sealed unless you give the day that it was opened.** That goes for
+  "4 oz cheddar", "2 1/2 slices" of bread and even "1/2 jar salsa", so an old jar can be served.
+  Only some such lines are refused. A "1/2 can" that's accepted and isn't frozen counts as opened on
+  the week's first day, which may be too late.
+- **Avoiding a leftover doesn't avoid the dinner that leaves it.** Someone who `avoids: pulled pork`
+  is still served the roast, so name the pork itself.
+- **A recipe that takes and leaves the same food makes it new again.** Old cooked rice can be passed
+  on like that without end.
 
-"Thawed" gives the evening that the food was ready, and is the only date that it needs. It's open, and
-is used like fresh food. `keeps thawed:` and `keeps opened:` count from that evening, and "use by" and
-`keeps frozen:` still apply.
+These could leave you short:
+- **Units that are spelled nearly alike can be taken for one.** "t" and "T" are the same unit, so
+  write "tsp" and "tbsp". "Tube" and "tub" are the same too.
+- **A copy of the pantry file is counted as well as the original,** with no warning, which keeps food
+  off the list. Keep copies, and what `--next` prints, out of `home/*.txt`.
+- **`--next` can count on leftovers that you weren't told to save.** "Save" reminders are only for
+  this week's dinners. Save all that a recipe `leaves:`, or take it out of the new pantry.
 
-Servings need a "cooked" date and a recipe with `reheats:`, and can't be frozen or thawed. If a food
-has the recipe's name and is measured in servings too, write "2 spare servings" for the recipe's.
+## The limits of the search
+The search doesn't try every menu. Even in a household of the example's size, it may miss the best
+menu, a way to fill every evening or a way to meet a request, so **"NO DINNER FITS" can be wrong.**
+It's exact for a request if that's the week's only one, it takes one leftover food, and the store can
+supply all else that it and the earlier dinners take, however many recipes you have.
 
-An "opened" date is for every package on its line, so give the open can a line of its own:
+With up to five frozen packages of a food, the plan thaws those that leave the least to spoil. With
+more, it keeps to the usual order, which is what expires first and then what's smallest.
 
-    pantry
-      2 cans black beans
-      1/2 can black beans, opened 2027-01-09
-
-- `sold: 4 cans` is one package, which is opened all at once. Write cans that are sealed apart as
-  `sold: 1 can`.
-- Where a line counts the store's packages and the food has `keeps opened:`, a count that isn't
-  whole is a mistake without an "opened" or "cooked" date, unless it's frozen.
-- Any other part of a can that isn't frozen counts as opened on the week's first day, so give the
-  real date if it was sooner.
-- **A weight or a volume, such as "4 oz cheddar", counts as sealed unless you say "opened".** So
-  does any other count, such as "2 1/2 slices" of a food that's sold by the loaf.
-
-A dinner holds its ingredients, whatever is on the `contains:` lines of the foods that it leaves, and
-whatever those things hold in turn. So do its spare servings and its other leftovers. Avoiding a
-leftover by name doesn't rule out the dinner that leaves it.
-
-**The program only knows the labels and keeping times that you enter.** Peanut butter has peanuts in
-it only if it says `contains: peanuts`. [NOTES.md](NOTES.md) has the finer rules.
-
-## Requests that need leftovers
-Requests come ahead of variety, so earlier dinners are chosen, and repeated if need be, to leave
-enough for one. **This is exact if it's the week's only request, it takes one leftover food, and the
-store can supply all else that it and those dinners take,** however many recipes you have. Otherwise
-the search is limited, and can miss a way to meet a request.
-
-## Using up the rest
-A recipe can say `uses up: cilantro, spinach`, on one line or several. They needn't be among its
-ingredients, and nothing is bought for them: dinners and shopping are chosen without these lines.
-
-    Wed Jan 13  Soup (20 min)
-                  for Ana and Ben
-                  add the rest of the cilantro (1/2 bunch, bought Sun Jan 10)
-
-Each package that `--next` would throw out, sealed or open, goes into the last dinner that lists its
-food while it's at home and still good, provided no later dinner takes from it. It then counts as
-used in TOTALS, and is no longer left over, warned against or thrown out. The rest of the printout is
-the same, except for the words that tell look-alikes apart. Reheating uses up nothing, and what stays
-frozen and the week's own leftovers are left alone.
-
-**A dinner is passed over if someone who can't eat the food would be served it,** that evening or
-through leftovers. Leftovers that last into next week could reach any person or guest in your files.
-
-## Packages that read alike
-A "Don't use" reminder can have the same food and source as an "add the rest" line or a "Thaw"
-reminder for a good package. Those "Don't use" and "add the rest" lines then end their brackets with
-the first of these that applies:
-- "thawed for Friday" or "opened for Monday", if the first dinner that has it as an ingredient thaws
-  or opens it.
-- "never frozen", if it wasn't and the other was.
-- "unopened", if it's sealed.
-
-## What gets thawed
-Fresh food at home is used first, then the freezer, and then the store. The usual order of thawing is
-what expires first, and then what's smallest. The plan thaws other packages if that leaves less of
-the food to spoil over the week, without buying or losing more of it. What's thawed and not eaten this
-week counts as lost, even if it's carried over, so the plan may throw out a little in order to carry
-over less. What stays frozen with a last day within the week counts as lost too.
-
-**This is exact with up to five frozen packages of a food. With more, the usual order is kept,** so
-the plan is no better and no worse than that. Packages that have already expired aren't counted.
-To stay quick, a long search compares its later menus by the usual order, but the choice is always
-made in full for the menu that's printed.
+A hundred recipes take about half a second, and a thousand about two. A food that has five different
+frozen packages and is in many recipes adds about a second. A week is searched twice if the first
+search misses a request, or if it has `eaten` and a repeat or an open evening. A few kinds of week
+are much slower:
+- With 10,000 packages of one food in the pantry, eight recipes took 20 seconds.
+- With no shopping trip, 29 recipes that share seven packages took from 20 to 50 seconds.
+- A request can be slow if many recipes both take and leave its food. Ten such recipes took up to 6
+  seconds, and a few dozen can take far longer.
 
 ## How sure is it?
 ### Checked on every run
@@ -277,40 +282,35 @@ page: the wording, amounts and dates that are printed, also by `--next`, are onl
   tested.
 
 ### Only tested
-This covers reading numbers and dates, converting units, the rest of the printed text, requests and
-`skip:`, `eaten`, the order of the files, and how good the menu is.
-- A model cook follows the printouts of generated households, package by package. They have two
-  diets, opened, dated and frozen food, trips before the week, requests and fractional amounts, all
-  in ounces. The cook also objects if an evening is left open that a recipe plainly fits.
-- Generated weeks are planned with and without `uses up:` lines. The dinners, the shopping and the
-  rest of the printout are the same, and what's added is what a slow model of the rule adds.
-- In generated weeks whose fresh, open and frozen packages share their dates, nothing that's added or
-  thawed reads like a package that has spoiled by then.
-- Generated pantries are carried over twice, with mixed dates and units that don't convert exactly.
-  Each file is accepted, adds up to a millionth of a unit, and changes no last day, sealed or opened.
-- Generated sealed cans are followed one by one, whether they're written as "2 cans", "2 1/2 cans",
-  "2 x 1 can" or a line each, and sold by the can or by weight. Opening one ages no other.
-- In generated pantry lines, part of a can is either refused or counted as open.
-- With four generated packages and no trip, a dinner is refused only if no order of opening them
-  would do, and a cook who follows the reminders never runs short. With many different packages of
-  one food, not every order is tried.
-- With up to five generated frozen packages, a fresh one and a store that sells one size, what's
+The rest is only tested. That includes reading numbers and dates, converting units, the printed text,
+requests and `skip:`, `eaten`, the order of the files, and how good the menu is. Beside their worked
+cases, the tests generate households and check these things:
+- **The printout.** A model cook follows it, package by package, through weeks with two diets, opened,
+  dated and frozen food, early trips, requests and fractions of an ounce. The cook also objects if an
+  evening is left open that a recipe plainly fits. Counting a food in another unit changes only the
+  numbers. Nothing that's added or thawed reads like a package that has spoiled by then.
+- **The search.** In small households it matches trying every menu. A single request for a leftover
+  is refused only if no choice of earlier dinners would do, even with sealed, open and frozen packages
+  of that food, and recipes that take it as well as leave it.
+- **Cans.** Opening one ages no other, however they're written or sold. Part of a can is either
+  refused or counted as open.
+- **Opening packages.** With four packages and no trip, a dinner is refused only if no order of opening
+  them would do, and a cook who follows the reminders never runs short. With many different packages
+  of one food, the program doesn't try every order. Where dinners take whole packages of one size,
+  none is bought that the pantry could have spared.
+- **Thawing.** With up to five frozen packages, a fresh one and a store that sells one size, what's
   thawed is the best of every way of thawing, and a tie keeps the usual order.
-- Where dinners take whole packages of one size, none is bought that the pantry could have spared.
-- Counting a food in another unit changes only the numbers in a generated week's printout.
-- In a sample file, each character is dropped, doubled, swapped and mistyped, and that's either
-  reported or loses no allergy or date. The same goes for a `#` that touches a word. A slip that
-  makes another valid name, number, date or comment can't be noticed.
-- In small generated households the search matches trying every menu. In others, even of the
-  example's size, it may miss the best menu, a way to fill every evening, or a way to meet a request
-  that's outside the limit above. So "NO DINNER FITS" can be wrong.
-- In generated weeks with one request for a leftover, it's refused only if no choice of earlier
-  dinners would do. Those weeks have sealed, open and frozen packages of that food, and recipes that
-  take it as well as leave it.
-- A hundred recipes take about half a second, and a thousand about two. Thousands of pantry packages
-  of one food are slower: 10,000 took 20 seconds with eight recipes. A food that has five different
-  frozen packages and is in many recipes adds about a second. With `eaten`, a week that has a repeat
-  or an open evening is searched twice. So is a week with a request that the first search misses.
-- Two kinds of week are much slower. With no trip, 29 recipes that share seven packages took over 20
-  seconds. And a request can be slow to settle if many recipes both take and leave its food: ten such
-  recipes took up to 6 seconds, and a few dozen can take far longer.
+- **Using up.** What's added is what a slow model of the rule adds. The dinners, the shopping and the
+  rest of the printout are the same without the `uses up:` lines.
+- **Carrying over.** Pantries with mixed dates, and units that don't convert exactly, are carried over
+  twice. Each file is accepted, adds up to a millionth of a unit, and changes no last day.
+
+Another test drops, doubles, swaps and mistypes each character of a sample file, and puts a `#`
+against each word. Each slip is either reported or loses no allergy or date. But a slip that makes
+another valid name, number, date or comment can't be noticed.
+
+## Changing the program
+`stet prove --thorough` proves the claims, and `stet test --thorough --scripts` runs the tests. Each
+feature's tests are beside its code, as src/thawing.tests is beside src/thawing.stet. They get their
+households from samples.tests and worlds.tests, read printouts with printouts.tests, and run the whole
+command with the helpers at the top of main.tests.
